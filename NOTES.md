@@ -1,0 +1,51 @@
+# Notes
+
+## Open questions
+The brief leaves these open. Each says what the app does today.
+
+1. **Whose missed dates shorten the interval: the work's or the contact's?** The contact's. They're added up over all the works that the contact answers for in notices still in force, so a slip on one job brings forward the checks on the others. A notice's missed dates stop counting when it's withdrawn, or else a contact could never recover. If a work is handed to another contact, its missed dates go with it.
+2. **Is a date missed if it's put back before it arrives?** Yes, at once. Otherwise a contact who always postpones the day before would never be checked sooner. Bringing a date forward isn't a miss.
+3. **What's the interval before any date is missed?** 16 days, which halves evenly to 8, 4, 2 and 1.
+4. **May an editor withdraw a notice if they logged only some of its confirmations?** No. One is enough to need another editor, so an office with a single editor should leave confirmations to its officers.
+
+## Rules that must always hold
+### Who may do what
+Nobody joins without an admin's invitation, and a visitor sees nothing. Each role includes those above it here.
+
+| Role | May |
+|-|-|
+| Reader | Read the notices, the works and the log, but not a contact's phone number, email address or notes |
+| Officer | See those too. Enter and correct notices, works and contacts, and log requests and news |
+| Editor | Withdraw notices |
+| Admin | Invite people, give them roles and disable them |
+
+### Checking
+- Each missed finish date halves the checking interval, down to one day.
+- A date that passes never counts as completion. The work is chased until a person confirms that it's finished, in their own name.
+- Nobody can confirm a finish that's still in the future.
+
+### Withdrawing
+- A notice is only withdrawn if it has works, and every one is confirmed finished.
+- The editor who withdraws it logged none of those confirmations. That goes for admins too.
+- A confirmed work can't be altered without being reopened, which cancels the confirmation.
+- A withdrawn notice and its works never change again.
+
+### The record
+- No notice, work or contact is ever deleted, and a work never moves to another notice.
+- Every change to a notice or a work is logged, with who made it and when. The log is never rewritten.
+- A date that a contact gave stays on the work's record. Only whoever logged it can strike it out, within an hour.
+- No two notices have the same number.
+
+## Other rules
+- A date is missed once the day is over with no finish confirmed, and counts only once. If the work later turns out to have finished by that date, it no longer counts.
+- The next check is one interval after the contact was last asked or heard from, and no later than the day after the expected finish.
+- A work is due for a check at once if it's entered with a date that has passed, if it's reopened, or if its date is struck out.
+- A work may have no date, as for "until further notice". It's still checked at its contact's interval.
+- A new expected date can't be in the past.
+- A confirmation has to say how the finish is known, and a reopening has to say why.
+- A work that was canceled, or entered by mistake, is closed by confirming it with a note that says so.
+- News or a withdrawal is refused if someone else has changed the work or the notice since it was shown.
+- Notice numbers are compared without regard to case or spaces.
+- A contact needs a phone number or an email address.
+- The app sends contacts no mail. It drafts a message for the officer to send.
+- Days begin and end in the server's time zone, which the setting TZ chooses.
