@@ -1,0 +1,34 @@
+// The forms that add a contact and correct one.
+import editing { Draft }
+import ../../src/contacts { ContactForm }
+import ./controls { Field, FormButtons, FormDialog, LongField }
+
+// `on.add` is given the new contact's id.
+pub view NewContactDialog(on.add: Text, on.close) {
+  var draft = Draft<ContactForm>.blank()
+
+  <FormDialog title="New contact" on.close={on.close()}>
+    <form
+      edits={edit @draft}
+      key={1}
+      on.submit={
+        id = await Server.contacts.add(form)
+        form.reset()
+        await on.add(id)
+      }
+    >
+      <ContactFields contact={edit @draft}/>
+      <FormButtons submit="Add contact" on.cancel={on.close()}/>
+    </form>
+  </FormDialog>
+}
+
+view ContactFields(edit contact: Draft<ContactForm>) {
+  <div class="field-pair">
+    <Field label="Name" value={edit @contact.name} required autofocus autocomplete="off"/>
+    <Field label="Organization" value={edit @contact.organization} required autocomplete="off"/>
+    <Field label="Phone" type="tel" value={edit @contact.phone} autocomplete="off"/>
+    <Field label="Email" type="email" value={edit @contact.email} autocomplete="off"/>
+  </div>
+  <LongField label="Notes on reaching them" value={edit @contact.hints}/>
+}
