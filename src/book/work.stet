@@ -1,0 +1,149 @@
+// A work is one thing that a notice warns of, such as a dredger or a missing buoy. This has what
+// can happen to one, and schedule.stet has when it's checked.
+import calls
+import time { Date }
+
+pub type Kind = dredging | buoy | light | construction | survey | obstruction | other
+
+pub type Title = Text
+  where not it.is_blank() and it.char_count() <= 120, "Describe it in up to 120 characters."
+
+pub type Note = Text where it.char_count() <= 2_000, "Keep the note to 2,000 characters."
+
+pub data WorkDetails { title: Title, kind: Kind, contact_id: Text }
+
+// Who logged something, by user id, and when.
+pub data Stamp { by: Text, at: Moment }
+
+// A finish date that the contact gave.
+pub data Estimate { date: Date, logged: Stamp }
+
+pub data Confirmation { finished_on: Date, evidence: Note, logged: Stamp }
+
+// A work is `in_doubt` when what the book says of it can't be relied on, as after a reopening.
+pub type Standing = heard | asked | in_doubt
+
+pub data Work {
+  notice_id: Text,
+  details: WorkDetails,
+  estimates: List<Estimate> = [],  // oldest first
+  confirmation: Confirmation? = none,
+  standing: Standing,
+  since: Date,  // the day on which it got that standing
+}
+
+// What a contact can say.
+pub type News = new_date(Date) | no_change | finished(Date)
+
+// How long someone has to strike out a date that they've logged by mistake.
+pub const time_to_strike = 1h
+
+// An old notice may be entered with a date that has already passed.
+pub fn Work.new(
+  notice_id: Str,
+  details: WorkDetails,
+  expected: Date?,
+  stamp: Stamp,
+  today: Date,
+) -> Work {
+  claim result.confirmation is none
+
+  var work = Work { notice_id, details, standing: :heard, since: today }
+  if expected is some(date) {
+    work.estimates.push(Estimate { date, logged: stamp })
+    if date < today { work.standing = :in_doubt }
+  }
+
+  work
+}
+
+pub fn Work.is_finished(self) -> Bool { @confirmation is not none }
+
+pub fn Work.expected(self) -> Date? { @estimates.last()?.date }
+
+pub fn Work.ask(edit self, today: Date) {
+  @check_is_open()
+  (@standing, @since) = (:asked, today)
+}
+
+pub fn Work.hear(edit self, news: News, note: Note, stamp: Stamp, today: Date) {
+  claim if succeeds { @is_finished() == (news is :finished(_)) }
+  claim if succeeds and @confirmation is some(confirmed) { confirmed.finished_on <= today }
+
+  @check_is_open()
+  match news {
+    :new_date(date) => @expect_on(date, stamp, today)
+    :no_change => {}
+    :finished(date) =>
+      @confirm(Confirmation { finished_on: date, evidence: note, logged: stamp }, today)
+  }
+
+  (@standing, @since) = (:heard, today)
+}
+
+fn Work.expect_on(edit self, date: Date, stamp: Stamp, today: Date) {
+  if date < today {
+    fail calls.invalid(
+      "That date has passed. If the work is over, log it as finished.",
+      field: "news.new_date",
+    )
+  }
+
+  if @expected() == date {
+    fail calls.invalid(
+      "That's the date already expected. Choose “No change”.",
+      field: "news.new_date",
+    )
+  }
+
+  @estimates.push(Estimate { date, logged: stamp })
+}
+
+fn Work.confirm(edit self, confirmation: Confirmation, today: Date) {
+  if confirmation.finished_on > today {
+    fail calls.invalid(
+      "That day hasn't come yet. Log it as a new expected date instead.",
+      field: "news.finished",
+    )
+  }
+
+  if confirmation.evidence.is_blank() {
+    fail calls.invalid(
+      "Say how you know that it's finished. The editor relies on this.",
+      field: "note",
+    )
+  }
+
+  @confirmation = confirmation
+}
+
+pub fn Work.reopen(edit self, today: Date) {
+  if not @is_finished() { fail calls.invalid("This work is already open.") }
+  @confirmation = none
+  (@standing, @since) = (:in_doubt, today)
+}
+
+pub fn Work.may_strike_date(self, stamp: Stamp) -> Bool {
+  latest = @estimates.last() else return false
+  not @is_finished()
+    and latest.logged.by == stamp.by
+    and stamp.at - latest.logged.at <= time_to_strike
+}
+
+// Takes back the latest date, so that a slip of the finger isn't held against the contact.
+pub fn Work.strike_date(edit self, stamp: Stamp, today: Date) -> Date {
+  @check_is_open()
+  if not @may_strike_date(stamp) {
+    fail calls.forbidden("A date can only be struck out by whoever logged it, within an hour.")
+  }
+
+  struck = @estimates.pop() else panic("may_strike_date has just found it")
+  (@standing, @since) = (:in_doubt, today)
+  struck.date
+}
+
+pub fn Work.check_is_open(self) {
+  if @is_finished() {
+    fail calls.invalid("“{@details.title}” has been confirmed finished. Reopen it first.")
+  }
+}
