@@ -1,0 +1,116 @@
+// When a work is next checked. Nothing here is saved: it all follows from the dates that a contact
+// has given and from today's, so no job has to run at midnight for a date to be missed.
+import time
+import time { Date }
+import ./work { Work }
+
+// ## Missed dates
+
+// What became of a finish date that a contact gave.
+pub type Outcome = awaited | kept | missed | brought_forward
+
+pub fn outcome(work: Work, position: Int, today: Date) -> Outcome {
+  require 0 <= position < work.estimates.size
+  spec given = work.estimates[position].date
+  spec is_latest = position == work.estimates.size - 1
+
+  // Only a confirmation keeps a date. One that just passes is missed.
+  claim (result is :kept)
+    == (work.confirmation is some(confirmed) and confirmed.finished_on <= given)
+  claim if is_latest and work.confirmation is none {
+    result == if given < today { Outcome.missed } else { Outcome.awaited }
+  }
+
+  claim if is_latest and work.confirmation is not none { result is :kept | :missed }
+  claim if not is_latest and result is not :kept {
+    (result is :missed) == (work.estimates[position + 1].date > given)
+  }
+
+  date = work.estimates[position].date
+  if work.confirmation is some(confirmation) and confirmation.finished_on <= date { return :kept }
+  if work.estimates.get(position + 1) is some(next) {
+    return if next.date > date { :missed } else { :brought_forward }
+  }
+
+  if work.is_finished() or date < today { :missed } else { :awaited }
+}
+
+pub fn missed_dates(work: Work, today: Date) -> Size {
+  claim result == range_list(0, work.estimates.size).count(i => outcome(work, i, today) is :missed)
+
+  var count: Size = 0
+  for position in 0..work.estimates.size {
+    if outcome(work, position, today) is :missed { count += 1 }
+  }
+
+  count
+}
+
+// Adds up the dates that each contact has missed on these works, by contact id.
+pub fn missed_by_contact(works: [Work], today: Date) -> Map<Text, Int> {
+  claim every id: Text {
+    (result.get(id) else 0) == works.sum(work => if work.details.contact_id == id {
+      Int(missed_dates(work, today))
+    } else {
+      0
+    })
+  }
+
+  var totals = Map<Text, Int>()
+  for work in works {
+    totals.get_or_insert(work.details.contact_id, 0) += missed_dates(work, today)
+  }
+
+  totals
+}
+
+// ## The interval
+
+pub const usual_interval = 16
+
+pub type Interval = Int where 1 <= it <= usual_interval
+
+// The days between checks, for a contact who has missed this many dates.
+pub fn interval(missed: Int) -> Interval {
+  require missed >= 0
+
+  if missed >= 4 { 1 } else { usual_interval >> missed }
+}
+
+pub proof fn each_miss_halves_the_interval(missed: Size) {
+  claim interval(0) == 16
+  claim interval(missed + 1) == max(1, interval(missed) / 2)
+}
+
+// ## The next check
+
+// Returns none for a work that needs no more checks.
+pub fn next_check(work: Work, days: Interval) -> Date? {
+  // Whatever dates it has, a work is chased until it's confirmed, and never left past its interval.
+  claim (result is none) == (work.confirmation is not none)
+  claim if result is some(day) { 0 <= time.days_between(work.since, day) <= days }
+
+  // A date that's still to come is followed up no later than the day after it.
+  claim if result is some(day) and work.expected() is some(expected) and expected >= work.since {
+    time.days_between(expected, day) <= 1
+  }
+
+  if work.is_finished() { return none }
+  work.since.plus_days(days_to_wait(work, days)) else panic("the calendar ends in the year 9999")
+}
+
+fn days_to_wait(work: Work, days: Interval) -> Int {
+  if work.standing is :in_doubt { return 0 }
+  match work.expected() {
+    some(expected) if expected >= work.since =>
+      min(days, time.days_between(work.since, expected) + 1)
+    else => days
+  }
+}
+
+// A contact is never left alone for longer because they've missed more dates.
+pub proof fn slipping_never_delays_a_check(work: Work, fewer: Size, more: Size) {
+  claim if fewer <= more {
+    days_to_wait(work, interval(more)) <= days_to_wait(work, interval(fewer))
+  }
+}
