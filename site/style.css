@@ -17,3 +17,6 @@
 .me { flex-wrap: nowrap; justify-content: space-between }
 .me > a { display: flex; align-items: center; gap: .6rem; min-width: 0; color: inherit; text-decoration: none; line-height: 1.25 }
 .me small { display: block; color: var(--muted-foreground); text-transform: capitalize }
+
+.with-aside { display: grid; grid-template-columns: minmax(0, 1fr) 18rem; gap: 2.5rem; align-items: start }
+@media (max-width: 70rem) { .with-aside { grid-template-columns: minmax(0, 1fr) } }

@@ -1,9 +1,11 @@
 // Who may see and do what. Everyone who is signed in works for the same office and reads the same
 // book, so this goes by role. Queries and mutations ask here, and don't test the user themselves.
 import calls
-import server/backend { User }
+import server/backend { ServerZone, Tx, User }
 import server/private_rows { Private }
 import ./book/contact { Reach }
+import ./book/stamp { Stamp }
+import ./office
 import ./roles { Role }
 
 pub table Action | least_role: Role | refusal: Str {
@@ -19,10 +21,16 @@ pub fn permit(rank: Int, action: Action) {
   if not may(rank, action) { fail calls.forbidden(action.refusal) }
 }
 
-// Contacts belong to the whole office, and not to whoever entered them.
-const office = "office"
+// Refuses a user who may not do this, and otherwise gives what they sign the book with.
+pub fn stamp(tx: Tx, zone: ServerZone, action: Action) -> Stamp {
+  permit(tx.role, action)
+  Stamp { by: tx.user_id, at: tx.now, day: office.today(tx.now, zone) }
+}
 
-pub fn make_private(reach: Reach) -> Private<Reach> { Private(office, reach) }
+// Contacts belong to the whole office, and not to whoever entered them.
+const contacts_owner = "office"
+
+pub fn make_private(reach: Reach) -> Private<Reach> { Private(contacts_owner, reach) }
 
 // This is the only way to look inside a saved Reach, as main.stet claims.
 pub fn reach(user: User, stored: Private<Reach>) -> read Reach? {
@@ -31,5 +39,5 @@ pub fn reach(user: User, stored: Private<Reach>) -> read Reach? {
   claim if user.role < Role.officer.rank() { result is none }
 
   if not may(user.role, :keep_book) { return none }
-  stored.read(private_rows.read_as(office))
+  stored.read(private_rows.read_as(contacts_owner))
 }

@@ -43,7 +43,11 @@ test "a reader can't tell how to reach a contact" with scenarios {
 // What a reader may use comes after `except`, so a route that's added later is refused too.
 const not_for_readers = """
   /_calls/* except /_calls/account/* /_calls/reset/* /_calls/session /_calls/sign_out
-  /_calls/contacts/list
+  /_calls/contacts/list /_calls/notices/file
+  """
+
+const not_for_strangers = """
+  /_calls/* except /_calls/account/sign_in /_calls/reset/* /_calls/session /_calls/sign_out
   """
 
 // This is called twice, on one server.
@@ -58,8 +62,8 @@ fn set_up_office(name: Str) -> Customer {
     staff_only: ["/_calls/people/*"],
     refused: [
       (reader("reader-{name}"), not_for_readers),
-      (signed_out, "/_calls/account/me /_calls/contacts/*"),
-      (leaver, "/_calls/account/me /_calls/contacts/*"),
+      (signed_out, not_for_strangers),
+      (leaver, not_for_strangers),
     ],
   }
 }

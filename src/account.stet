@@ -1,18 +1,21 @@
 // Signing in, and a user's own account. Nobody joins by themselves: see people.stet.
-import server/backend { Password, Session, User }
+import time { Date }
+import server/backend { Now, Password, ServerZone, Session, User }
 import ./access
+import ./office
 import ./roles { Role }
 import ./state { database, State }
 
 pub fn name_of(db: State, user_id: Str) -> Text { db.names.get(user_id) else "" }
 
 // The page offers only what this says, and doesn't test roles itself.
-pub data Me { name: Text, role: Role, may_keep_book: Bool, may_manage_people: Bool }
+pub data Me { name: Text, role: Role, today: Date, may_keep_book: Bool, may_manage_people: Bool }
 
-export query me(user: User, db: State) -> Me {
+export query me(user: User, db: State, now: Now, zone: ServerZone) -> Me {
   Me {
     name: name_of(db, user.id),
     role: roles.with_rank(user.role),
+    today: office.today(now, zone),
     may_keep_book: access.may(user.role, :keep_book),
     may_manage_people: access.may(user.role, :manage_people),
   }

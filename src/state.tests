@@ -1,18 +1,30 @@
 // These tests break each rule in `State.rules` on purpose. The mutations never do, so nothing else
 // would notice if a rule were weakened or removed.
 
+import ./book/stamp { Stamp }
+import ./book/work { by, march }
+import ./notices { notice_details }
+
 const morag = Contact { name: "Morag", organization: "Oban Harbour" }
+
+fn stamp_of(user_id: Str) -> Stamp { by(user_id, march(20)) }
+
+fn entry_by(user_id: Str) -> Entry {
+  Entry { event: :notice_corrected, logged: stamp_of(user_id) }
+}
 
 fn sample_book() -> State {
   var book = State {}
   book.contacts.insert("morag", morag)
+  book.notices.insert("12", Notice { details: notice_details("12") })
+  book.log.insert(("12", "first"), entry_by("ann"))
   book
 }
 
 // Returns the name of the rule that this edit of the sample breaks, or "" if it's allowed.
 fn broken_by(user_id: Str, role: Role, make_edit: fn(edit State)) -> Text {
   before = sample_book()
-  var after = copy before, tx = saved_state.fake_tx(user_id, Moment.epoch(), role.rank())
+  var after = copy before, tx = saved_state.fake_tx(user_id, stamp_of(user_id).at, role.rank())
   make_edit(edit after)
   saved_state.run_rules(before, after, edit tx)
   if tx.broken_rule is some(rule) { "{rule.text()}" } else { "" }
@@ -31,7 +43,23 @@ test "a reader can't change the book" {
     == "a reader can't change the book"
 }
 
-test "a contact is never deleted" {
-  expect broken_by("ann", :admin, book => book.contacts.remove("morag"))
-    == "a contact is never deleted"
+test "nothing is deleted" {
+  expect broken_by("ann", :admin, book => book.contacts.remove("morag")) == "nothing is deleted"
+  expect broken_by("ann", :admin, book => book.notices.remove("12")) == "nothing is deleted"
+}
+
+test "every change to a notice is logged" {
+  renumbered = Notice { details: notice_details("13") }
+  expect broken_by("ann", :officer, book => book.notices.put("12", renumbered))
+    == "every change to a notice is logged"
+}
+
+test "the log only grows, in its writer's own name" {
+  rule = "the log only grows, in its writer's own name"
+  backdated = Entry { ..entry_by("bo"), logged: by("bo", march(1)) }
+  expect broken_by("bo", :officer, book => book.log.put(("12", "next"), entry_by("bo"))) == ""
+  expect broken_by("bo", :officer, book => book.log.put(("12", "next"), entry_by("ann"))) == rule
+  expect broken_by("bo", :officer, book => book.log.put(("12", "next"), backdated)) == rule
+  expect broken_by("bo", :officer, book => book.log.put(("12", "first"), entry_by("bo"))) == rule
+  expect broken_by("bo", :admin, book => book.log.remove(("12", "first"))) == rule
 }

@@ -4,6 +4,8 @@ import site
 import ./layout { Doorway }
 import ./account_screen
 import ./contacts_screen
+import ./notice_screen
+import ./notices_screen
 import ./people_screen
 import ./reset_screens
 import ./sign_in { SignInForm }

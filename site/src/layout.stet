@@ -34,6 +34,7 @@ pub view Shell(children: view()) in Layout {
     <header>
       <a class="brand" href="/"><Icon name={icons.anchor}/>"Is the Dredger Still There"</a>
       <nav>
+        <Section path="notices"><Icon name={icons.scroll_text}/>"Notices"</Section>
         <Section path=""><Icon name={icons.book_user}/>"Contacts"</Section>
         if @me.may_manage_people {
           <Section path="people"><Icon name={icons.users}/>"People"</Section>

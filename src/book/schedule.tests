@@ -42,7 +42,7 @@ test "the next check is an interval on, or the day after the expected finish if 
 
 test "asking about a date that has passed puts the next check an interval on" {
   var work = dredging(march(10))
-  work.ask(march(11))
+  work.ask(by("ann", march(11)))
   expect next_check(work, 8) == march(19)
 }
 
@@ -51,10 +51,10 @@ test "a work is due at once if it's entered late, is reopened, or has its date s
 
   var work = after_news(dredging(march(30)), :finished(march(2)), march(2))
   expect next_check(work, 16) is none
-  work.reopen(march(3))
+  work.reopen(by("ann", march(3)))
   expect next_check(work, 16) == march(3)
 
   work = after_news(work, :new_date(march(31)), march(4))
-  _ = work.strike_date(by("ann"), march(4))
+  _ = work.strike_date(by("ann", march(4)))
   expect next_check(work, 16) == march(4) and missed_dates(work, march(4)) == 0
 }

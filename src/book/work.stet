@@ -2,18 +2,14 @@
 // can happen to one, and schedule.stet has when it's checked.
 import calls
 import time { Date }
+import ./stamp { Note, Stamp }
 
 pub type Kind = dredging | buoy | light | construction | survey | obstruction | other
 
 pub type Title = Text
   where not it.is_blank() and it.char_count() <= 120, "Describe it in up to 120 characters."
 
-pub type Note = Text where it.char_count() <= 2_000, "Keep the note to 2,000 characters."
-
 pub data WorkDetails { title: Title, kind: Kind, contact_id: Text }
-
-// Who logged something, by user id, and when.
-pub data Stamp { by: Text, at: Moment }
 
 // A finish date that the contact gave.
 pub data Estimate { date: Date, logged: Stamp }
@@ -39,19 +35,13 @@ pub type News = new_date(Date) | no_change | finished(Date)
 pub const time_to_strike = 1h
 
 // An old notice may be entered with a date that has already passed.
-pub fn Work.new(
-  notice_id: Str,
-  details: WorkDetails,
-  expected: Date?,
-  stamp: Stamp,
-  today: Date,
-) -> Work {
+pub fn Work.new(notice_id: Str, details: WorkDetails, expected: Date?, stamp: Stamp) -> Work {
   claim result.confirmation is none
 
-  var work = Work { notice_id, details, standing: :heard, since: today }
+  var work = Work { notice_id, details, standing: :heard, since: stamp.day }
   if expected is some(date) {
     work.estimates.push(Estimate { date, logged: stamp })
-    if date < today { work.standing = :in_doubt }
+    if date < stamp.day { work.standing = :in_doubt }
   }
 
   work
@@ -61,28 +51,27 @@ pub fn Work.is_finished(self) -> Bool { @confirmation is not none }
 
 pub fn Work.expected(self) -> Date? { @estimates.last()?.date }
 
-pub fn Work.ask(edit self, today: Date) {
+pub fn Work.ask(edit self, stamp: Stamp) {
   @check_is_open()
-  (@standing, @since) = (:asked, today)
+  (@standing, @since) = (:asked, stamp.day)
 }
 
-pub fn Work.hear(edit self, news: News, note: Note, stamp: Stamp, today: Date) {
+pub fn Work.hear(edit self, news: News, note: Note, stamp: Stamp) {
   claim if succeeds { @is_finished() == (news is :finished(_)) }
-  claim if succeeds and @confirmation is some(confirmed) { confirmed.finished_on <= today }
+  claim if succeeds and @confirmation is some(confirmed) { confirmed.finished_on <= stamp.day }
 
   @check_is_open()
   match news {
-    :new_date(date) => @expect_on(date, stamp, today)
+    :new_date(date) => @expect_on(date, stamp)
     :no_change => {}
-    :finished(date) =>
-      @confirm(Confirmation { finished_on: date, evidence: note, logged: stamp }, today)
+    :finished(date) => @confirm(Confirmation { finished_on: date, evidence: note, logged: stamp })
   }
 
-  (@standing, @since) = (:heard, today)
+  (@standing, @since) = (:heard, stamp.day)
 }
 
-fn Work.expect_on(edit self, date: Date, stamp: Stamp, today: Date) {
-  if date < today {
+fn Work.expect_on(edit self, date: Date, stamp: Stamp) {
+  if date < stamp.day {
     fail calls.invalid(
       "That date has passed. If the work is over, log it as finished.",
       field: "news.new_date",
@@ -99,8 +88,8 @@ fn Work.expect_on(edit self, date: Date, stamp: Stamp, today: Date) {
   @estimates.push(Estimate { date, logged: stamp })
 }
 
-fn Work.confirm(edit self, confirmation: Confirmation, today: Date) {
-  if confirmation.finished_on > today {
+fn Work.confirm(edit self, confirmation: Confirmation) {
+  if confirmation.finished_on > confirmation.logged.day {
     fail calls.invalid(
       "That day hasn't come yet. Log it as a new expected date instead.",
       field: "news.finished",
@@ -117,10 +106,10 @@ fn Work.confirm(edit self, confirmation: Confirmation, today: Date) {
   @confirmation = confirmation
 }
 
-pub fn Work.reopen(edit self, today: Date) {
+pub fn Work.reopen(edit self, stamp: Stamp) {
   if not @is_finished() { fail calls.invalid("This work is already open.") }
   @confirmation = none
-  (@standing, @since) = (:in_doubt, today)
+  (@standing, @since) = (:in_doubt, stamp.day)
 }
 
 pub fn Work.may_strike_date(self, stamp: Stamp) -> Bool {
@@ -131,14 +120,14 @@ pub fn Work.may_strike_date(self, stamp: Stamp) -> Bool {
 }
 
 // Takes back the latest date, so that a slip of the finger isn't held against the contact.
-pub fn Work.strike_date(edit self, stamp: Stamp, today: Date) -> Date {
+pub fn Work.strike_date(edit self, stamp: Stamp) -> Date {
   @check_is_open()
   if not @may_strike_date(stamp) {
     fail calls.forbidden("A date can only be struck out by whoever logged it, within an hour.")
   }
 
   struck = @estimates.pop() else panic("may_strike_date has just found it")
-  (@standing, @since) = (:in_doubt, today)
+  (@standing, @since) = (:in_doubt, stamp.day)
   struck.date
 }
 

@@ -1,17 +1,17 @@
 pub fn march(day: Int) -> Date { Date.of(2027, 3, day) else panic("March has no such day") }
 
-pub fn by(user_id: Str, after: Duration = 0s) -> Stamp {
-  Stamp { by: user_id, at: Moment.epoch() + after }
+pub fn by(user_id: Str, day: Date, after: Duration = 0s) -> Stamp {
+  Stamp { by: user_id, at: day.start_of_day() + after, day }
 }
 
 // A work that Ann entered on March 1.
 pub fn dredging(expected: Date?, contact_id: Str = "morag") -> Work {
   details = WorkDetails { title: "Dredging", kind: :dredging, contact_id }
-  Work("notice", details, expected, by("ann"), march(1))
+  Work("notice", details, expected, by("ann", march(1)))
 }
 
 pub fn after_news(take work: Work, news: News, today: Date, logged_by: Str = "ann") -> Work {
-  work.hear(news, "They said so.", by(logged_by), today)
+  work.hear(news, "They said so.", by(logged_by, today))
   work
 }
 
@@ -27,25 +27,25 @@ test "a finish may be today, but not in the future, and needs evidence" {
   var work = dredging(march(10))
   expect after_news(work, :finished(march(5)), march(5)).is_finished()
   expect after_news(work, :finished(march(6)), march(5)) fails e and e.message.contains("come yet")
-  expect work.hear(:finished(march(5)), " ", by("ann"), march(5)) fails e
+  expect work.hear(:finished(march(5)), " ", by("ann", march(5))) fails e
     and e.message.contains("how you know")
 }
 
 test "a finished work takes no more requests or news until it's reopened" {
   var work = after_news(dredging(march(10)), :finished(march(5)), march(5))
-  expect work.ask(march(6)) fails _
-  expect work.strike_date(by("ann"), march(6)) fails _
+  expect work.ask(by("ann", march(6))) fails _
+  expect work.strike_date(by("ann", march(6))) fails _
   expect after_news(work, each(News.no_change, :finished(march(6))), march(6)) fails _
-  work.reopen(march(6))
+  work.reopen(by("ann", march(6)))
   expect not work.is_finished() and work.expected() == march(10)
-  expect work.reopen(march(6)) fails _
+  expect work.reopen(by("ann", march(6))) fails _
 }
 
 test "a date is struck out only by whoever logged it, within an hour" {
   var work = after_news(dredging(march(10)), :new_date(march(20)), march(1), logged_by: "bo")
-  expect work.strike_date(by("ann"), march(1)) fails _
-  expect work.strike_date(by("bo", after: 61m), march(1)) fails _
-  expect work.strike_date(by("bo", after: 60m), march(1)) == march(20)
+  expect work.strike_date(by("ann", march(1))) fails _
+  expect work.strike_date(by("bo", march(1), after: 61m)) fails _
+  expect work.strike_date(by("bo", march(1), after: 60m)) == march(20)
   expect work.expected() == march(10)
-  expect work.strike_date(by("bo"), march(1)) fails _
+  expect work.strike_date(by("bo", march(1))) fails _
 }

@@ -1,0 +1,31 @@
+// A notice's log.
+import ../../src/book/log { Event }
+import ../../src/notices { LogLine }
+import ./words
+
+const lines_at_first = 12
+
+pub view Log(lines: [LogLine]) {
+  var shows_all = false
+  live shown = if @shows_all { lines.size } else { min(lines.size, lines_at_first) }
+
+  <ol class="log">
+    for line in lines[..@shown] {
+      <li>
+        <strong>{describe(line.event)}</strong>
+        if not line.note.is_blank() { <q>{line.note}</q> }
+        <small class="muted">"{line.by}, {words.date(line.day)}"</small>
+      </li>
+    }
+  </ol>
+  if @shown < lines.size {
+    <button class="link" on.click={@shows_all = true}>"Show all {lines.size} entries"</button>
+  }
+}
+
+fn describe(event: Event) -> Text {
+  match event {
+    :notice_entered => "Notice entered"
+    :notice_corrected => "Notice corrected"
+  }
+}

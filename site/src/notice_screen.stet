@@ -1,0 +1,43 @@
+// All that the book has on one notice.
+import icons { Icon }
+import ../../src/account
+import ../../src/notices
+import ./layout { Shell }
+import ./log_view { Log }
+import ./notice_forms { CorrectNoticeDialog }
+import ./words
+
+view NoticeScreen(id: Text) at "/notices/{id}" in Shell {
+  live me = await Server.account.me()
+  live file = await Server.notices.file(id)
+  live details = @file.details
+  var is_correcting = false
+
+  <title>"{@details.number} {@details.place}"</title>
+  <header>
+    <hgroup>
+      <h1><span class="notice-number">{@details.number}</span> " {@details.place}"</h1>
+      <p>{@details.subject}</p>
+    </hgroup>
+    if @me.may_keep_book {
+      <button class="ghost" on.click={@is_correcting = true}>
+        <Icon name={icons.pencil}/>"Correct notice"
+      </button>
+    }
+  </header>
+  <div class="with-aside">
+    <div class="stack">
+      <section class="as-published" aria-label="As published">
+        <small>
+          "Issued {words.date(@details.issued_on)}"
+          if not @details.charts.is_blank() { " · Charts affected: {@details.charts}" }
+        </small>
+        if not @details.wording.is_blank() { <p>{@details.wording}</p> }
+      </section>
+    </div>
+    <aside class="stack"><h2>"Log"</h2><Log lines={@file.log}/></aside>
+  </div>
+  if @is_correcting {
+    <CorrectNoticeDialog id={id} details={@details} on.close={@is_correcting = false}/>
+  }
+}

@@ -1,0 +1,63 @@
+// Entering a notice, correcting it, and reading all that the book has on it.
+import calls { Edit }
+import time { Date }
+import server/backend { ServerZone, Tx, User }
+import ./access
+import ./account
+import ./book/log { Entry, Event }
+import ./book/notice { Notice, NoticeDetails, number_key }
+import ./state { State }
+
+pub data LogLine { key id: Text, event: Event, note: Text, by: Text, day: Date }
+
+// The log has the newest line first.
+pub data NoticeFile { id: Text, details: NoticeDetails, log: List<LogLine> }
+
+export query file(_user: User, db: State, id: Text) -> NoticeFile {
+  notice = db.notice(id)
+  log = db.log.all().under(id).reversed().map(row => log_line(db, row.key().1, row.value()))
+  NoticeFile { id, details: notice.details, log }
+}
+
+fn log_line(db: State, id: Str, entry: Entry) -> LogLine {
+  Entry { event, note, logged } = entry
+  LogLine { id, event, note, by: account.name_of(db, logged.by), day: logged.day }
+}
+
+// Returns the new notice's id.
+export mutation add(edit db: State, edit tx: Tx, zone: ServerZone, details: NoticeDetails) -> Text {
+  stamp = access.stamp(tx, zone, :keep_book)
+  id = tx.new_id()
+  check_number_is_free(db, id, details.number)
+  db.notices.insert(id, Notice { details })
+  db.log.insert((id, tx.new_id()), Entry { event: :notice_entered, logged: stamp })
+  id
+}
+
+export mutation correct(
+  edit db: State,
+  edit tx: Tx,
+  zone: ServerZone,
+  id: Text,
+  change: Edit<NoticeDetails>,
+) -> NoticeDetails {
+  stamp = access.stamp(tx, zone, :keep_book)
+  notice = db.notice(id)
+  details = change.over(notice.details)
+  if details == notice.details { return details }
+
+  check_number_is_free(db, id, details.number)
+  db.notices.put(id, Notice { ..notice, details })
+  db.log.insert((id, tx.new_id()), Entry { event: :notice_corrected, logged: stamp })
+  details
+}
+
+fn check_number_is_free(db: State, id: Str, number: Str) {
+  (other_id, other) = db.notices.find(it => it.number, number_key(number)) else return
+  if other_id != id {
+    fail calls.invalid(
+      "That number is in the book already, for {other.details.place}.",
+      field: "number",
+    )
+  }
+}

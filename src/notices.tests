@@ -1,0 +1,58 @@
+import test_tabs { css, role }
+import server/scenarios { TestClient }
+import ./book/notice { Heading, Number }
+import ./book/work { march }
+import ./main { play }
+import ./people { officer, reader }
+
+with scenarios, test_tabs
+
+pub fn notice_details(number: Number, place: Heading = "Oban Bay") -> NoticeDetails {
+  NoticeDetails { number, issued_on: march(1), place, subject: "Works.", charts: "", wording: "" }
+}
+
+pub fn add_notice(by: TestClient, number: Number, place: Heading = "Oban Bay") -> Text {
+  by.send(Server.notices.add(notice_details(number, place)))
+}
+
+test "an officer enters a notice, another corrects it, and the log has both" {
+  play(() => {
+    tab = officer("ann").open_tab("/notices")
+    tab.click("New notice")
+    tab.type(role(:field, "Number"), "12(T)/27")
+    tab.type(role(:field, "Place"), "Oban")
+    tab.type(role(:field, "Subject"), "Dredging.")
+    tab.type("Charts affected", "1790")
+    tab.click("Enter notice")
+    expect tab.is_visible("Issued 1 Mar 2027 · Charts affected: 1790")
+
+    other = officer("bo").open_tab(tab.address())
+    other.click("Correct notice")
+    other.type("Place", "Oban Bay")
+    other.click("Save")
+    expect other.texts(css("h1")) == ["12(T)/27 Oban Bay"]
+    expect other.texts(css(".log strong")) == ["Notice corrected", "Notice entered"]
+    expect other.texts(css(".log small")) == ["bo, 1 Mar 2027", "ann, 1 Mar 2027"]
+  })
+}
+
+test "a number can't be used twice, however it's spaced" {
+  play(() => {
+    ann = officer("ann")
+    (_, second) = (add_notice(ann, "12(T)/27"), add_notice(ann, "13(T)/27"))
+    refusal = "That number is in the book already, for Oban Bay."
+    expect add_notice(ann, " 12 (t)/27") fails e and e.message == refusal
+    renumbering = Edit.of(notice_details("13(T)/27"), notice_details("12(T)/27"))
+    expect ann.send(Server.notices.correct(second, renumbering)) fails e and e.message == refusal
+  })
+}
+
+test "a reader can read a notice, but not correct it" {
+  play(() => {
+    (id, rae) = (add_notice(officer("ann"), "12"), reader("rae"))
+    tab = rae.open_tab("/notices/{id}")
+    expect tab.is_visible("Notice entered") and not tab.is_visible("Correct notice")
+    change = Edit.of(notice_details("12"), notice_details("13"))
+    expect rae.send(Server.notices.correct(id, change)) fails e and e.kind is :forbidden
+  })
+}
