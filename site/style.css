@@ -3,6 +3,13 @@
 /* The build works out the page's colors from this one, the blue of deep water on a chart. */
 @palette { color: #14507a }
 
+/* Charts print their cautions in magenta, and so does the book. */
+:root {
+  --caution: light-dark(#a3156f, #f59bd2);
+  --caution-soft: light-dark(#fbe9f4, #42203a);
+}
+.badge.caution { color: var(--caution); background: var(--caution-soft) }
+
 .sign-in { width: 100%; max-width: 24rem; margin-inline: auto }
 .signed-out { visibility: hidden }
 .sign-in-again { width: 26rem; border: 0; background: none; box-shadow: none }
@@ -13,6 +20,8 @@
 
 .form-dialog { width: 38rem }
 .field-pair { display: grid; grid-template-columns: repeat(auto-fit, minmax(13rem, 1fr)); gap: 1rem }
+.field-with-button { display: grid; grid-template-columns: minmax(0, 1fr) auto; gap: .5rem; align-items: start }
+.field-with-button > button { margin-top: 1.7rem }
 
 .me { flex-wrap: nowrap; justify-content: space-between }
 .me > a { display: flex; align-items: center; gap: .6rem; min-width: 0; color: inherit; text-decoration: none; line-height: 1.25 }

@@ -1,27 +1,38 @@
 // Entering a notice, correcting it, and reading all that the book has on it.
 import calls { Edit }
 import time { Date }
-import server/backend { ServerZone, Tx, User }
+import server/backend { Now, ServerZone, Tx, User }
 import ./access
 import ./account
 import ./book/log { Entry, Event }
 import ./book/notice { Notice, NoticeDetails, number_key }
+import ./cards { Outlook, WorkCard }
 import ./state { State }
 
-pub data LogLine { key id: Text, event: Event, note: Text, by: Text, day: Date }
+// `work` is the title of the work that the line is about, if any.
+pub data LogLine { key id: Text, work: Text?, event: Event, note: Text, by: Text, day: Date }
 
 // The log has the newest line first.
-pub data NoticeFile { id: Text, details: NoticeDetails, log: List<LogLine> }
+pub data NoticeFile {
+  id: Text,
+  today: Date,
+  details: NoticeDetails,
+  works: List<WorkCard>,
+  log: List<LogLine>,
+}
 
-export query file(_user: User, db: State, id: Text) -> NoticeFile {
+export query file(user: User, db: State, now: Now, zone: ServerZone, id: Text) -> NoticeFile {
   notice = db.notice(id)
   log = db.log.all().under(id).reversed().map(row => log_line(db, row.key().1, row.value()))
-  NoticeFile { id, details: notice.details, log }
+  outlook = Outlook(db, user, now, zone)
+  works = cards.cards_of_notice(db, outlook, id)
+  NoticeFile { id, today: outlook.today(), details: notice.details, works, log }
 }
 
 fn log_line(db: State, id: Str, entry: Entry) -> LogLine {
-  Entry { event, note, logged } = entry
-  LogLine { id, event, note, by: account.name_of(db, logged.by), day: logged.day }
+  Entry { work_id, event, note, logged } = entry
+  work = if work_id is some(it) { db.works.get(it)?.details.title } else { none }
+  LogLine { id, work, event, note, by: account.name_of(db, logged.by), day: logged.day }
 }
 
 // Returns the new notice's id.

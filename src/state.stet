@@ -1,13 +1,16 @@
 // What the server saves. Rows are held in memory, and each change is synced to a log on disk before
 // the reply is sent.
 import calls
+import time { Date }
 import server/members
 import server/private_rows { Private }
 import server/saved_state
 import server/store
 import ./book/contact { Contact, Name, Reach }
-import ./book/log { Entry }
+import ./book/log { Entry, Event }
 import ./book/notice { Notice, number_key }
+import ./book/stamp { Note, Stamp }
+import ./book/work { Work }
 import ./roles { Role }
 
 pub type State {
@@ -16,6 +19,7 @@ pub type State {
   pub contacts: store.Table<Text, Contact> = store.Table(),  // by id
   pub reaches: store.Table<Text, Private<Reach>> = store.Table(),  // by contact id
   pub notices: store.Table<Text, Notice, store.InMemory, NoticeIndexes> = store.Table(),  // by id
+  pub works: store.Table<Text, Work, store.InMemory, WorkIndexes> = store.Table(),  // by id
 
   // By the notice's id and then the entry's, which is the order in which they were logged.
   pub log: store.Table<(Text, Text), Entry> = store.Table(),
@@ -23,16 +27,50 @@ pub type State {
 
 pub State is store.Tables
 
-pub data NoticeIndexes { number: store.Index<Text> }
+pub data NoticeIndexes { number: store.Index<Text>, in_force: store.Index<Date> }
 
 pub NoticeIndexes is store.Indexes<Text, Notice> {
   fn add_keys(edit self, _id: Text, notice: Notice) {
     @number.add_unique(number_key(notice.details.number))
+    if notice.withdrawal is none { @in_force.add(notice.details.issued_on) }
   }
+}
+
+pub data WorkIndexes { notice: store.Index<Text> }
+
+pub WorkIndexes is store.Indexes<Text, Work> {
+  fn add_keys(edit self, _id: Text, work: Work) { @notice.add(work.notice_id) }
 }
 
 pub fn State.notice(self, id: Str) -> Notice {
   @notices.get(id) else fail calls.not_found("There's no such notice in the book.")
+}
+
+pub fn State.works_of(self, notice_id: Str) -> List<Work> {
+  @works.all_with_key(it => it.notice, notice_id).values()
+}
+
+// Oldest first.
+pub fn State.ids_in_force(self) -> List<Text> { @notices.all_by(it => it.in_force).keys() }
+
+// The works of every notice in force, including those that are finished.
+pub fn State.works_in_force(self) -> List<Work> { @ids_in_force().flat_map(id => @works_of(id)) }
+
+pub fn State.log_work(
+  edit self,
+  edit tx: saved_state.Tx,
+  id: Str,
+  work: Work,
+  event: Event,
+  note: Note,
+  stamp: Stamp,
+) {
+  @log.insert((work.notice_id, tx.new_id()), Entry {
+    work_id: Text(id),
+    event,
+    note,
+    logged: stamp,
+  })
 }
 
 pub const database = saved_state.Database<State>.new()
@@ -54,7 +92,7 @@ pub State is saved_state.Stored {
   // This runs after every change, whichever mutation made it. If a rule is broken, nothing is
   // saved. Each `proved require` has `stet prove` show that no mutation can break its rule.
   fn rules(before: State, after: State, edit tx: saved_state.Tx) {
-    State { names, contacts, reaches, notices, log } = after
+    State { names, contacts, reaches, notices, works, log } = after
 
     only_own_name = names.all_changes(before.names, (member_id, _, _) => member_id == tx.user_id)
     tx.guard_rule(
@@ -65,6 +103,7 @@ pub State is saved_state.Stored {
     is_book_unchanged = contacts.all_changes(before.contacts, (_, _, _) => false)
       and reaches.all_changes(before.reaches, (_, _, _) => false)
       and notices.all_changes(before.notices, (_, _, _) => false)
+      and works.all_changes(before.works, (_, _, _) => false)
       and log.all_changes(before.log, (_, _, _) => false)
     kept_readers_out = tx.keeps_rule(
       "a reader can't change the book",
@@ -74,6 +113,7 @@ pub State is saved_state.Stored {
 
     nothing_goes = contacts.all_changes(before.contacts, (_, _, now) => now is not none)
       and notices.all_changes(before.notices, (_, _, now) => now is not none)
+      and works.all_changes(before.works, (_, _, now) => now is not none)
     kept_rows = tx.keeps_rule("nothing is deleted", nothing_goes)
     proved require kept_rows
 
@@ -81,7 +121,12 @@ pub State is saved_state.Stored {
       before.notices,
       (id, _, _) => log.count_under(id) > before.log.count_under(id),
     )
-    kept_logging = tx.keeps_rule("every change to a notice is logged", is_logged)
+      and works.all_changes(before.works, (_, _, now) => {
+        now is some(work)
+          and log.count_under(work.notice_id) > before.log.count_under(work.notice_id)
+      })
+
+    kept_logging = tx.keeps_rule("every change to a notice or a work is logged", is_logged)
     proved require kept_logging
 
     is_log_honest = log.all_changes(before.log, (_, was, now) => {
@@ -93,5 +138,18 @@ pub State is saved_state.Stored {
 
     kept_log = tx.keeps_rule("the log only grows, in its writer's own name", is_log_honest)
     proved require kept_log
+  }
+
+  // A release also tests these on the rows that it starts with.
+  fn invariants(before: State, after: State, edit checks: saved_state.Checks) {
+    State { contacts, notices, works, .. } = after
+    is_linked = works.all_new_values(before.works, work => work.notice_id, id => notices.has(id))
+      and works.all_new_values(
+        before.works,
+        work => work.details.contact_id,
+        id => contacts.has(id),
+      )
+    kept_links = checks.keeps_rule("a work's notice and contact are in the book", is_linked)
+    proved require kept_links
   }
 }

@@ -2,7 +2,7 @@
 // would notice if a rule were weakened or removed.
 
 import ./book/stamp { Stamp }
-import ./book/work { by, march }
+import ./book/work { by, dredging, march }
 import ./notices { notice_details }
 
 const morag = Contact { name: "Morag", organization: "Oban Harbour" }
@@ -16,8 +16,9 @@ fn entry_by(user_id: Str) -> Entry {
 fn sample_book() -> State {
   var book = State {}
   book.contacts.insert("morag", morag)
-  book.notices.insert("12", Notice { details: notice_details("12") })
-  book.log.insert(("12", "first"), entry_by("ann"))
+  book.notices.insert("notice", Notice { details: notice_details("12") })
+  book.works.insert("dredging", dredging(march(10)))
+  book.log.insert(("notice", "first"), entry_by("ann"))
   book
 }
 
@@ -45,21 +46,42 @@ test "a reader can't change the book" {
 
 test "nothing is deleted" {
   expect broken_by("ann", :admin, book => book.contacts.remove("morag")) == "nothing is deleted"
-  expect broken_by("ann", :admin, book => book.notices.remove("12")) == "nothing is deleted"
+  expect broken_by("ann", :admin, book => book.notices.remove("notice")) == "nothing is deleted"
+  expect broken_by("ann", :admin, book => book.works.remove("dredging")) == "nothing is deleted"
 }
 
-test "every change to a notice is logged" {
+test "every change to a notice or a work is logged" {
   renumbered = Notice { details: notice_details("13") }
-  expect broken_by("ann", :officer, book => book.notices.put("12", renumbered))
-    == "every change to a notice is logged"
+  expect broken_by("ann", :officer, book => book.notices.put("notice", renumbered))
+    == "every change to a notice or a work is logged"
+  expect broken_by("ann", :officer, book => book.works.put("more", dredging(none)))
+    == "every change to a notice or a work is logged"
 }
 
 test "the log only grows, in its writer's own name" {
   rule = "the log only grows, in its writer's own name"
   backdated = Entry { ..entry_by("bo"), logged: by("bo", march(1)) }
-  expect broken_by("bo", :officer, book => book.log.put(("12", "next"), entry_by("bo"))) == ""
-  expect broken_by("bo", :officer, book => book.log.put(("12", "next"), entry_by("ann"))) == rule
-  expect broken_by("bo", :officer, book => book.log.put(("12", "next"), backdated)) == rule
-  expect broken_by("bo", :officer, book => book.log.put(("12", "first"), entry_by("bo"))) == rule
-  expect broken_by("bo", :admin, book => book.log.remove(("12", "first"))) == rule
+  expect broken_by("bo", :officer, book => book.log.put(("notice", "next"), entry_by("bo"))) == ""
+  expect broken_by("bo", :officer, book => book.log.put(("notice", "next"), entry_by("ann")))
+    == rule
+  expect broken_by("bo", :officer, book => book.log.put(("notice", "next"), backdated)) == rule
+  expect broken_by("bo", :officer, book => book.log.put(("notice", "first"), entry_by("bo")))
+    == rule
+  expect broken_by("bo", :admin, book => book.log.remove(("notice", "first"))) == rule
+}
+
+// Saves a work along with the entry that the log needs.
+fn put_work(edit book: State, user_id: Str, id: Str, work: Work) {
+  book.works.put(id, work)
+  book.log.put((work.notice_id, "next"), entry_by(user_id))
+}
+
+test "a work's notice and contact are in the book" {
+  expect broken_by("ann", :officer, book => put_work(edit book, "ann", "more", dredging(none)))
+    == ""
+  expect broken_by(
+    "ann",
+    :officer,
+    book => put_work(edit book, "ann", "more", dredging(none, "nobody")),
+  ) == "a work's notice and contact are in the book"
 }

@@ -13,6 +13,7 @@ pub view Log(lines: [LogLine]) {
     for line in lines[..@shown] {
       <li>
         <strong>{describe(line.event)}</strong>
+        if line.work is some(title) { <span class="muted">{title}</span> }
         if not line.note.is_blank() { <q>{line.note}</q> }
         <small class="muted">"{line.by}, {words.date(line.day)}"</small>
       </li>
@@ -27,5 +28,7 @@ fn describe(event: Event) -> Text {
   match event {
     :notice_entered => "Notice entered"
     :notice_corrected => "Notice corrected"
+    :work_added(some(date)) => "Work added, to finish {words.date(date)}"
+    :work_added(none) => "Work added, with no finish date"
   }
 }

@@ -1,11 +1,14 @@
 // All that the book has on one notice.
 import icons { Icon }
 import ../../src/account
-import ../../src/notices
+import ../../src/notices { NoticeFile }
 import ./layout { Shell }
 import ./log_view { Log }
 import ./notice_forms { CorrectNoticeDialog }
+import ./pace_view { PaceLadder }
 import ./words
+import ./work_forms { NewWorkDialog }
+import ./work_view { WorkView }
 
 view NoticeScreen(id: Text) at "/notices/{id}" in Shell {
   live me = await Server.account.me()
@@ -34,10 +37,40 @@ view NoticeScreen(id: Text) at "/notices/{id}" in Shell {
         </small>
         if not @details.wording.is_blank() { <p>{@details.wording}</p> }
       </section>
+      <Works file={@file} may_change={@me.may_keep_book}/>
     </div>
     <aside class="stack"><h2>"Log"</h2><Log lines={@file.log}/></aside>
   </div>
   if @is_correcting {
     <CorrectNoticeDialog id={id} details={@details} on.close={@is_correcting = false}/>
+  }
+}
+
+view Works(file: NoticeFile, may_change: Bool) {
+  var is_adding = false
+
+  <div class="row">
+    <h2>"Works"</h2>
+    if may_change {
+      <button class="end" on.click={@is_adding = true}>
+        <Icon name={icons.plus}/>"Add a work"
+      </button>
+    }
+  </div>
+  if file.works.is_empty() {
+    <p class="empty">
+      "Nobody is being chased about this notice. Add each thing that it warns of as a work."
+    </p>
+  }
+  for work in file.works {
+    <div class="card">
+      <WorkView work={work} today={file.today}>
+        <p>"{work.contact_name}, {work.organization}"</p>
+        <PaceLadder pace={work.pace}/>
+      </WorkView>
+    </div>
+  }
+  if @is_adding {
+    <NewWorkDialog notice_id={file.id} on.close={@is_adding = false}/>
   }
 }

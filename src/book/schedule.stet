@@ -66,15 +66,13 @@ pub fn missed_by_contact(works: [Work], today: Date) -> Map<Text, Int> {
 
 // ## The interval
 
-pub const usual_interval = 16
-
-pub type Interval = Int where 1 <= it <= usual_interval
+pub type Interval = Int where 1 <= it <= 16
 
 // The days between checks, for a contact who has missed this many dates.
 pub fn interval(missed: Int) -> Interval {
   require missed >= 0
 
-  if missed >= 4 { 1 } else { usual_interval >> missed }
+  if missed >= 4 { 1 } else { 16 >> missed }
 }
 
 pub proof fn each_miss_halves_the_interval(missed: Size) {

@@ -1,0 +1,92 @@
+// The form that adds a work to a notice.
+import editing { Draft }
+import text_search
+import widgets/combobox
+import ../../src/book/work { Kind }
+import ../../src/contacts
+import ../../src/works { WorkForm }
+import ./contact_forms { NewContactDialog }
+import ./controls { Field, FormButtons, FormDialog }
+import ./words
+
+pub view NewWorkDialog(notice_id: Str, on.close) {
+  var draft = Draft<WorkForm>.blank()
+  var is_adding_contact = false
+
+  <FormDialog title="Add a work" on.close={on.close()}>
+    <form
+      edits={edit @draft}
+      key={notice_id}
+      on.submit={
+        _ = await Server.works.add(notice_id, form)
+        form.reset()
+        await on.close()
+      }
+    >
+      <WorkFields work={edit @draft} on.new_contact={@is_adding_contact = true}/>
+      <Field
+        label="Expected to finish (blank if until further notice)"
+        name="expected"
+        type="date"
+      />
+      <FormButtons submit="Add work" on.cancel={on.close()}/>
+    </form>
+  </FormDialog>
+  if @is_adding_contact {
+    <NewContactDialog
+      on.add={
+        @draft.contact_id.set(value)
+        @is_adding_contact = false
+      }
+      on.close={@is_adding_contact = false}
+    />
+  }
+}
+
+view WorkFields(edit work: Draft<WorkForm>, on.new_contact) {
+  <div class="field-pair">
+    <Field
+      label="What is it?"
+      value={edit @work.title}
+      placeholder="Dredging off North Pier"
+      required
+      autofocus
+    />
+    <label>
+      "Kind"
+      <select value={edit @work.kind}>
+        for kind in Kind.all { <option value={kind.name}>{words.kind(kind)}</option> }
+      </select>
+    </label>
+  </div>
+  <div class="field-with-button">
+    <ContactPicker contact_id={edit @work.contact_id}/>
+    <button type="button" on.click={on.new_contact()}>"New contact"</button>
+  </div>
+}
+
+const most_suggestions = 50
+
+view ContactPicker(edit contact_id: Draft<Text?>) {
+  var search = ""
+  live everyone = Server.contacts.list()
+  live options = (@everyone else []).map(it => combobox.Option {
+    value: it.id,
+    label: "{it.name}, {it.organization}",
+  })
+
+  live matches = @options.filter(option => text_search.contains(option.label, @search))
+
+  <div>
+    <label>
+      "Who answers for it?"
+      <combobox.SelectField
+        value={edit @contact_id}
+        options={@matches[..min(@matches.size, most_suggestions)]}
+        saved={@options.first_where(option => option.value == @contact_id.text())}
+        placeholder="Search the contacts"
+        on.search={@search = value}
+      />
+    </label>
+  </div>
+}

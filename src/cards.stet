@@ -1,0 +1,71 @@
+// A work as the screens show it, with all that follows from today's date worked out.
+import time { Date }
+import server/backend { ServerZone, User }
+import ./book/schedule { Interval, Outcome }
+import ./book/stamp { Stamp }
+import ./book/work { Standing, Work, WorkDetails }
+import ./office
+import ./state { State }
+
+// Who is looking at the book and when, and how many dates each contact has missed by then.
+pub data Outlook { viewer: Stamp, missed_by_contact: Map<Text, Int> }
+
+pub fn Outlook.new(db: State, user: User, now: Moment, zone: ServerZone) -> Outlook {
+  today = office.today(now, zone)
+  Outlook {
+    viewer: Stamp { by: user.id, at: now, day: today },
+    missed_by_contact: schedule.missed_by_contact(db.works_in_force(), today),
+  }
+}
+
+pub fn Outlook.today(self) -> Date { @viewer.day }
+
+// How often a contact is checked, and why.
+pub data Pace { missed: Int, interval: Interval }
+
+pub fn Outlook.pace(self, contact_id: Str) -> Pace {
+  missed = @missed_by_contact.get(contact_id) else 0
+  Pace { missed, interval: schedule.interval(missed) }
+}
+
+pub fn Outlook.next_check(self, work: Work) -> Date? {
+  schedule.next_check(work, @pace(work.details.contact_id).interval)
+}
+
+pub data GivenDate { date: Date, outcome: Outcome }
+
+pub data WorkCard {
+  key id: Text,
+  details: WorkDetails,
+  contact_name: Text,
+  organization: Text,
+  pace: Pace,
+  dates: List<GivenDate>,  // oldest first
+  standing: Standing,
+  since: Date,
+  next_check: Date?,
+}
+
+pub fn card(db: State, outlook: Outlook, id: Str, work: Work) -> WorkCard {
+  contact = db.contacts.get(work.details.contact_id) else panic("a work's contact is in the book")
+  WorkCard {
+    id,
+    details: work.details,
+    contact_name: contact.name,
+    organization: contact.organization,
+    pace: outlook.pace(work.details.contact_id),
+    dates: List.filled_by(work.estimates.size, position => GivenDate {
+      date: work.estimates[position].date,
+      outcome: schedule.outcome(work, position, outlook.today()),
+    }),
+    standing: work.standing,
+    since: work.since,
+    next_check: outlook.next_check(work),
+  }
+}
+
+pub fn cards_of_notice(db: State, outlook: Outlook, notice_id: Str) -> List<WorkCard> {
+  db.works
+    .all_with_key(it => it.notice, notice_id)
+    .map(row => card(db, outlook, row.key(), row.value()))
+}
