@@ -22,6 +22,9 @@
 .field-pair { display: grid; grid-template-columns: repeat(auto-fit, minmax(13rem, 1fr)); gap: 1rem }
 .field-with-button { display: grid; grid-template-columns: minmax(0, 1fr) auto; gap: .5rem; align-items: start }
 .field-with-button > button { margin-top: 1.7rem }
+.choices { display: flex; flex-flow: row wrap; gap: .5rem }
+.choices label { flex: 1 0 auto; margin: 0; padding: .6rem .8rem; border: 1px solid var(--border); border-radius: var(--radius); cursor: pointer }
+.choices label:has(:checked) { border-color: var(--primary); background: var(--selected) }
 
 .me { flex-wrap: nowrap; justify-content: space-between }
 .me > a { display: flex; align-items: center; gap: .6rem; min-width: 0; color: inherit; text-decoration: none; line-height: 1.25 }

@@ -1,6 +1,7 @@
 // A work as the screens show it, with all that follows from today's date worked out.
 import time { Date }
 import server/backend { ServerZone, User }
+import ./account
 import ./book/schedule { Interval, Outcome }
 import ./book/stamp { Stamp }
 import ./book/work { Standing, Work, WorkDetails }
@@ -34,8 +35,18 @@ pub fn Outlook.next_check(self, work: Work) -> Date? {
 
 pub data GivenDate { date: Date, outcome: Outcome }
 
+// Every change is logged, so the number of entries tells whether a screen is out of date.
+pub data Version { id: Text, entries: Int }
+
+pub fn version_of_work(db: State, id: Str) -> Version {
+  Version { id, entries: db.log.count_by(it => it.work, id) }
+}
+
+pub data Finish { date: Date, evidence: Text, confirmed_by: Text, confirmed_on: Date }
+
 pub data WorkCard {
   key id: Text,
+  version: Version,
   details: WorkDetails,
   contact_name: Text,
   organization: Text,
@@ -44,12 +55,14 @@ pub data WorkCard {
   standing: Standing,
   since: Date,
   next_check: Date?,
+  finish: Finish?,
 }
 
 pub fn card(db: State, outlook: Outlook, id: Str, work: Work) -> WorkCard {
   contact = db.contacts.get(work.details.contact_id) else panic("a work's contact is in the book")
   WorkCard {
     id,
+    version: version_of_work(db, id),
     details: work.details,
     contact_name: contact.name,
     organization: contact.organization,
@@ -61,6 +74,12 @@ pub fn card(db: State, outlook: Outlook, id: Str, work: Work) -> WorkCard {
     standing: work.standing,
     since: work.since,
     next_check: outlook.next_check(work),
+    finish: work.confirmation.map(it => Finish {
+      date: it.finished_on,
+      evidence: it.evidence,
+      confirmed_by: account.name_of(db, it.logged.by),
+      confirmed_on: it.logged.day,
+    }),
   }
 }
 

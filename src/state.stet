@@ -22,7 +22,7 @@ pub type State {
   pub works: store.Table<Text, Work, store.InMemory, WorkIndexes> = store.Table(),  // by id
 
   // By the notice's id and then the entry's, which is the order in which they were logged.
-  pub log: store.Table<(Text, Text), Entry> = store.Table(),
+  pub log: store.Table<(Text, Text), Entry, store.InMemory, LogIndexes> = store.Table(),
 }
 
 pub State is store.Tables
@@ -40,6 +40,18 @@ pub data WorkIndexes { notice: store.Index<Text> }
 
 pub WorkIndexes is store.Indexes<Text, Work> {
   fn add_keys(edit self, _id: Text, work: Work) { @notice.add(work.notice_id) }
+}
+
+pub data LogIndexes { work: store.Index<Text> }
+
+pub LogIndexes is store.Indexes<(Text, Text), Entry> {
+  fn add_keys(edit self, _key: (Text, Text), entry: Entry) {
+    if entry.work_id is some(id) { @work.add(id) }
+  }
+}
+
+pub fn State.work(self, id: Str) -> Work {
+  @works.get(id) else fail calls.not_found("There's no such work in the book.")
 }
 
 pub fn State.notice(self, id: Str) -> Notice {
@@ -116,6 +128,19 @@ pub State is saved_state.Stored {
       and works.all_changes(before.works, (_, _, now) => now is not none)
     kept_rows = tx.keeps_rule("nothing is deleted", nothing_goes)
     proved require kept_rows
+
+    // A job or a passing date has no user, so neither could ever finish a work.
+    is_signed = works.all_new_values(
+      before.works,
+      work => work.confirmation,
+      confirmation => {
+        confirmation is none
+          or (confirmation is some(it) and it.logged.by == tx.user_id and it.logged.at == tx.now)
+      },
+    )
+    kept_signing =
+      tx.keeps_rule("a finish is only confirmed by a person, in their own name", is_signed)
+    proved require kept_signing
 
     is_logged = notices.all_changes(
       before.notices,

@@ -2,7 +2,7 @@
 // would notice if a rule were weakened or removed.
 
 import ./book/stamp { Stamp }
-import ./book/work { by, dredging, march }
+import ./book/work { after_news, by, dredging, march }
 import ./notices { notice_details }
 
 const morag = Contact { name: "Morag", organization: "Oban Harbour" }
@@ -84,4 +84,11 @@ test "a work's notice and contact are in the book" {
     :officer,
     book => put_work(edit book, "ann", "more", dredging(none, "nobody")),
   ) == "a work's notice and contact are in the book"
+}
+
+test "a finish is only confirmed by a person, in their own name" {
+  finished = after_news(dredging(march(10)), :finished(march(20)), march(20), logged_by: "ann")
+  expect broken_by("ann", :officer, book => put_work(edit book, "ann", "dredging", finished)) == ""
+  expect broken_by("bo", :admin, book => put_work(edit book, "bo", "dredging", finished))
+    == "a finish is only confirmed by a person, in their own name"
 }

@@ -1,10 +1,11 @@
-// Adding a work to a notice.
-import calls
+// Adding a work to a notice, and logging what becomes of it.
+import calls { Seen }
 import time { Date }
 import server/backend { ServerZone, Tx }
 import ./access
-import ./book/log { Event }
-import ./book/work { Kind, Title, Work, WorkDetails }
+import ./book/stamp { Note }
+import ./book/work { Kind, News, Title, Work, WorkDetails }
+import ./cards { Version }
 import ./state { State }
 
 // The contact is none until one has been picked.
@@ -24,8 +25,31 @@ export mutation add(
   id = tx.new_id()
   work = Work(notice_id, details_of(db, entered), expected, stamp)
   db.works.insert(id, work)
-  db.log_work(edit tx, id, work, Event.work_added(expected), "", stamp)
+  db.log_work(edit tx, id, work, :work_added(expected), "", stamp)
   id
+}
+
+export mutation log_news(
+  edit db: State,
+  edit tx: Tx,
+  zone: ServerZone,
+  seen: Seen<Version>,
+  news: News,
+  note: Note,
+) {
+  stamp = access.stamp(tx, zone, :keep_book)
+  var work = work_as_seen(db, seen)
+  work.hear(news, note, stamp)
+  db.works.put(seen.value.id, work)
+  db.log_work(edit tx, seen.value.id, work, :heard(news), note, stamp)
+}
+
+// Refuses if anything has been logged about the work since the person's screen showed it.
+fn work_as_seen(db: State, seen: Seen<Version>) -> Work {
+  id = seen.value.id
+  work = db.work(id)
+  seen.check_unchanged(cards.version_of_work(db, id))
+  work
 }
 
 fn details_of(db: State, entered: WorkForm) -> WorkDetails {

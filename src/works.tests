@@ -1,10 +1,11 @@
-import test_tabs { css, role }
-import server/scenarios { TestClient, move_clock }
+import test_tabs { BrowserTab, css, role }
+import server/scenarios { TestClient, move_clock, wait }
 import ./book/work { march }
+import ./cards { WorkCard }
 import ./contacts { add_contact }
 import ./main { play }
 import ./notices { add_notice }
-import ./people { officer }
+import ./people { officer, reader }
 
 with scenarios, test_tabs
 
@@ -16,6 +17,29 @@ pub fn add_work(
   expected: Date?,
 ) -> Text {
   by.send(Server.works.add(notice_id, WorkForm { title, contact_id: Text(contact_id) }, expected))
+}
+
+// Enters a notice with one work, "Dredging", and returns the notice's id.
+pub fn add_dredging(by: TestClient, expected: Date?) -> Text {
+  notice_id = add_notice(by, "12")
+  _ = add_work(by, notice_id, "Dredging", add_contact(by, "Morag"), expected)
+  notice_id
+}
+
+pub fn work_card(by: TestClient, notice_id: Str, position: Int = 0) -> WorkCard {
+  copy by.send(Server.notices.file(notice_id)).works[position]
+}
+
+pub fn send_news(by: TestClient, notice_id: Str, news: News, position: Int = 0) {
+  seen = Seen.of(work_card(by, notice_id, position).version)
+  by.send(Server.works.log_news(seen, news, "They said so."))
+}
+
+fn log_new_date(tab: BrowserTab, date: Date) {
+  tab.click("Log news of Dredging")
+  tab.click("New date")
+  tab.type("Now expected to finish", "{date}")
+  tab.click("Log it")
 }
 
 pub fn pass_days(days: Int) { move_clock(24h * days) }
@@ -78,5 +102,90 @@ test "a work needs a notice and a contact that are in the book" {
     (morag, oban) = (add_contact(ann, "Morag"), add_notice(ann, "12"))
     expect add_work(ann, "nowhere", "Dredging", morag, none) fails e and e.kind is :not_found
     expect add_work(ann, oban, "Dredging", "nobody", none) fails e and e.message.contains("Choose")
+  })
+}
+
+// ## News
+
+test "each date that's put back halves the interval, down to one day" {
+  play(() => {
+    ann = officer("ann")
+    tab = ann.open_tab("/notices/{add_dredging(ann, march(20))}")
+    for (day, interval, check) in [
+      (21, "8", "9 Mar"), (22, "4", "5 Mar"), (23, "2", "3 Mar"), (24, "1", "tomorrow"),
+      (25, "1", "tomorrow"),
+    ] {
+      log_new_date(tab, march(day))
+      expect tab.texts(css(".pace .current")) == [interval] and tab.is_visible("Next check {check}")
+    }
+
+    expect tab.is_visible("Every day, after 5 missed dates")
+    expect tab.texts(css(".trail li")).join(", ")
+      == "20 Mar missed, 21 Mar missed, 22 Mar missed, 23 Mar missed, 24 Mar missed, 25 Mar expected"
+  })
+}
+
+test "a finish needs evidence and a day that has come, and then ends the checks" {
+  play(() => {
+    ann = officer("ann")
+    tab = ann.open_tab("/notices/{add_dredging(ann, march(20))}")
+    tab.click("Log news of Dredging")
+    tab.click("Finished")
+    tab.click("Log it")
+    expect tab.is_visible("Say how you know that it's finished. The editor relies on this.")
+    tab.type("How do you know?", "Morag saw it sail.")
+    tab.type("Finished on", "2027-03-02")
+    tab.click("Log it")
+    expect tab.is_visible("That day hasn't come yet. Log it as a new expected date instead.")
+    tab.type("Finished on", "2027-02-28")
+    tab.click("Log it")
+
+    expect tab.is_visible("Finished 28 Feb") and tab.is_visible("Confirmed by ann, 1 Mar")
+    expect tab.texts(css(".trail li")) == ["20 Mar kept"] and tab.count(css(".check")) == 0
+    expect tab.texts(css(".log strong"))[0] == "Confirmed finished on 28 Feb 2027"
+    expect not tab.is_visible("Log news of Dredging")
+  })
+}
+
+test "news is stopped once if a colleague has logged some since the form was opened" {
+  play(() => {
+    (ann, bo) = (officer("ann"), officer("bo"))
+    id = add_dredging(ann, march(10))
+    tab = ann.open_tab("/notices/{id}")
+    tab.click("Log news of Dredging")
+    tab.type("Note", "Still going.")
+    stale = Seen.of(work_card(ann, id).version)
+    send_news(bo, id, :new_date(march(15)))
+    expect ann.send(Server.works.log_news(stale, :no_change, "")) fails e
+      and e.code == "changed_elsewhere"
+
+    tab.click("Log it")
+    expect tab.has_text(css("dialog"), "changed since") and tab.value("Note") == "Still going."
+    expect tab.is_visible("It's still expected to finish on 15 Mar.")
+    tab.click("Log it")
+    expect tab.texts(css(".log strong"))[..2] == ["No change reported", "Now expected 15 Mar 2027"]
+  })
+}
+
+test "a slip is logged once, whatever the network does" {
+  play(() => {
+    ann = officer("ann")
+    id = add_dredging(ann, march(10))
+    tab = ann.open_tab("/notices/{id}")
+    tab.set_network(each(:lost_request(1), :lost_reply(1), :repeat(5s)), only: "log_news")
+    log_new_date(tab, march(20))
+    wait(45s)
+    expect work_card(ann, id).dates.size == 2 and tab.count(css("dialog")) == 0
+  })
+}
+
+test "a reader isn't offered a way to change a work, and the server refuses them" {
+  play(() => {
+    (id, rae) = (add_dredging(officer("ann"), march(10)), reader("rae"))
+    tab = rae.open_tab("/notices/{id}")
+    expect tab.is_visible("Dredging") and tab.count(css("main button")) == 0
+    expect send_news(rae, id, :finished(march(1))) fails e and e.kind is :forbidden
+    expect add_work(rae, id, "Piling", work_card(rae, id).details.contact_id, none) fails e
+      and e.kind is :forbidden
   })
 }

@@ -30,5 +30,8 @@ fn describe(event: Event) -> Text {
     :notice_corrected => "Notice corrected"
     :work_added(some(date)) => "Work added, to finish {words.date(date)}"
     :work_added(none) => "Work added, with no finish date"
+    :heard(:no_change) => "No change reported"
+    :heard(:new_date(date)) => "Now expected {words.date(date)}"
+    :heard(:finished(date)) => "Confirmed finished on {words.date(date)}"
   }
 }

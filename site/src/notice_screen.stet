@@ -7,6 +7,7 @@ import ./log_view { Log }
 import ./notice_forms { CorrectNoticeDialog }
 import ./pace_view { PaceLadder }
 import ./words
+import ./work_actions { WorkActions }
 import ./work_forms { NewWorkDialog }
 import ./work_view { WorkView }
 
@@ -65,8 +66,11 @@ view Works(file: NoticeFile, may_change: Bool) {
   for work in file.works {
     <div class="card">
       <WorkView work={work} today={file.today}>
-        <p>"{work.contact_name}, {work.organization}"</p>
-        <PaceLadder pace={work.pace}/>
+        view about() {
+          <p>"{work.contact_name}, {work.organization}"</p>
+          if work.finish is none { <PaceLadder pace={work.pace}/> }
+        }
+        if may_change { <WorkActions work={work} today={file.today}/> }
       </WorkView>
     </div>
   }

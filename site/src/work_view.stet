@@ -5,9 +5,14 @@ import ../../src/book/work { Kind }
 import ../../src/cards { GivenDate, WorkCard }
 import ./words
 
-// `children` goes under the title.
-pub view WorkView(work: WorkCard, today: Date, children: view()) {
-  <article class="work" aria-label={work.details.title} tabindex="-1">
+// `about` goes under the title, and `children` at the foot.
+pub view WorkView(work: WorkCard, today: Date, about: view(), children: view()) {
+  <article
+    class="work"
+    class.finished={work.finish is not none}
+    aria-label={work.details.title}
+    tabindex="-1"
+  >
     <span class="symbol" title={words.kind(work.details.kind)}>
       <KindIcon kind={work.details.kind}/>
     </span>
@@ -19,9 +24,21 @@ pub view WorkView(work: WorkCard, today: Date, children: view()) {
             {words.next_check(day, today)}
           </span>
         }
+        if work.finish is some(finish) {
+          <span class="badge success">"Finished {words.near_date(finish.date, today)}"</span>
+        }
       </div>
-      children()
+      about()
       <DateTrail dates={work.dates} today={today}/>
+      if work.finish is some(finish) {
+        <blockquote>
+          <q>{finish.evidence}</q>
+          <small>
+            "Confirmed by {finish.confirmed_by}, {words.near_date(finish.confirmed_on, today)}"
+          </small>
+        </blockquote>
+      }
+      children()
     </div>
   </article>
 }

@@ -1,0 +1,82 @@
+// The form that logs what a contact has said.
+import calls { Seen }
+import time { Date }
+import widgets/toasts
+import ../../src/cards { Version, WorkCard }
+import ../../src/works
+import ./controls { Field, FormButtons, FormDialog, LongField }
+import ./words
+
+table Answer | label: Str {
+  no_change  | "No change"
+  new_date   | "New date"
+  finished   | "Finished"
+}
+
+pub view NewsDialog(work: WorkCard, seen: Seen<Version>, today: Date, on.close) {
+  var answer = Answer.no_change
+
+  <FormDialog title="News of {work.details.title}" on.close={on.close()}>
+    <form
+      key={work.id}
+      on.submit={
+        await Server.works.log_news(seen, form)
+        toasts.show("The news is logged.", kind: :success)
+        await on.close()
+      }
+    >
+      <fieldset class="choices">
+        <legend>"What does {work.contact_name} say?"</legend>
+        for choice in Answer.all {
+          <label>
+            <input
+              type="radio"
+              name="news"
+              value={choice.name}
+              checked={choice == @answer}
+              on.change={@answer = choice}
+            />
+            {choice.label}
+          </label>
+        }
+      </fieldset>
+      match @answer {
+        :no_change => {}
+        :new_date => <Field
+          label="Now expected to finish"
+          name="news.new_date"
+          type="date"
+          required
+        />
+        :finished => <Field
+          label="Finished on"
+          name="news.finished"
+          type="date"
+          value="{today}"
+          required
+        />
+      }
+      <p class="muted">{consequence(work, @answer, today)}</p>
+      <LongField
+        label={if @answer is :finished { "How do you know?" } else { "Note" }}
+        name="note"
+      />
+      <FormButtons submit="Log it" on.cancel={on.close()}/>
+    </form>
+  </FormDialog>
+}
+
+fn consequence(work: WorkCard, answer: Answer, today: Date) -> Text {
+  if answer is :finished {
+    return "The confirmation will be in your name, so someone else has to withdraw the notice."
+  }
+
+  latest = work.dates.last() else return "No finish date has been given so far."
+  date = words.near_date(latest.date, today)
+  if latest.outcome is :missed { return "{date} has passed, and counts as a missed date." }
+  if answer is :new_date {
+    "If it's later than {date}, that counts as a missed date."
+  } else {
+    "It's still expected to finish on {date}."
+  }
+}
