@@ -56,6 +56,7 @@ pub data WorkCard {
   since: Date,
   next_check: Date?,
   finish: Finish?,
+  may_strike_date: Bool,
 }
 
 pub fn card(db: State, outlook: Outlook, id: Str, work: Work) -> WorkCard {
@@ -80,6 +81,7 @@ pub fn card(db: State, outlook: Outlook, id: Str, work: Work) -> WorkCard {
       confirmed_by: account.name_of(db, it.logged.by),
       confirmed_on: it.logged.day,
     }),
+    may_strike_date: work.may_strike_date(outlook.viewer),
   }
 }
 

@@ -10,7 +10,7 @@ import ./book/contact { Contact, Name, Reach }
 import ./book/log { Entry, Event }
 import ./book/notice { Notice, number_key }
 import ./book/stamp { Note, Stamp }
-import ./book/work { Work }
+import ./book/work { Estimate, Work }
 import ./roles { Role }
 
 pub type State {
@@ -48,6 +48,10 @@ pub LogIndexes is store.Indexes<(Text, Text), Entry> {
   fn add_keys(edit self, _key: (Text, Text), entry: Entry) {
     if entry.work_id is some(id) { @work.add(id) }
   }
+}
+
+pub fn State.contact(self, id: Str) -> Contact {
+  @contacts.get(id) else fail calls.not_found("There's no such contact in the book.")
 }
 
 pub fn State.work(self, id: Str) -> Work {
@@ -142,6 +146,23 @@ pub State is saved_state.Stored {
       tx.keeps_rule("a finish is only confirmed by a person, in their own name", is_signed)
     proved require kept_signing
 
+    is_settled = works.all_changes(
+      before.works,
+      (_, was, now) => was?.confirmation is none or now?.confirmation is none,
+    )
+    kept_settled = tx.keeps_rule("a confirmed work only changes by being reopened", is_settled)
+    proved require kept_settled
+
+    keeps_history = works.all_changes(before.works, (_, was, now) => {
+      (some(earlier), some(later)) = (was, now) else return true
+      later.notice_id == earlier.notice_id
+        and keeps_dates(earlier.estimates, later.estimates, tx.user_id, tx.now)
+    })
+
+    kept_history =
+      tx.keeps_rule("a work keeps its notice and the dates that were given", keeps_history)
+    proved require kept_history
+
     is_logged = notices.all_changes(
       before.notices,
       (id, _, _) => log.count_under(id) > before.log.count_under(id),
@@ -177,4 +198,11 @@ pub State is saved_state.Stored {
     kept_links = checks.keeps_rule("a work's notice and contact are in the book", is_linked)
     proved require kept_links
   }
+}
+
+// Dates are only added, except that whoever logged the last one may take it off within an hour.
+fn keeps_dates(was: [Estimate], now: [Estimate], user_id: Str, at: Moment) -> Bool {
+  if now.size >= was.size { return now[..was.size] == was }
+  struck = was[was.size - 1].logged
+  now == was[..was.size - 1] and struck.by == user_id and at - struck.at <= 1h
 }

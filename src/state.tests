@@ -13,11 +13,14 @@ fn entry_by(user_id: Str) -> Entry {
   Entry { event: :notice_corrected, logged: stamp_of(user_id) }
 }
 
+// One notice has three works. Ann confirmed the buoy, and has just put back the piling's date.
 fn sample_book() -> State {
   var book = State {}
   book.contacts.insert("morag", morag)
   book.notices.insert("notice", Notice { details: notice_details("12") })
   book.works.insert("dredging", dredging(march(10)))
+  book.works.insert("buoy", after_news(dredging(none), :finished(march(2)), march(2)))
+  book.works.insert("piling", after_news(dredging(march(10)), :new_date(march(30)), march(20)))
   book.log.insert(("notice", "first"), entry_by("ann"))
   book
 }
@@ -91,4 +94,27 @@ test "a finish is only confirmed by a person, in their own name" {
   expect broken_by("ann", :officer, book => put_work(edit book, "ann", "dredging", finished)) == ""
   expect broken_by("bo", :admin, book => put_work(edit book, "bo", "dredging", finished))
     == "a finish is only confirmed by a person, in their own name"
+}
+
+// Returns the rule that's broken if this user edits one of the sample's works.
+fn broken_by_editing(user_id: Str, id: Str, make_edit: fn(edit Work)) -> Text {
+  var work = sample_book().works.get(id) else panic("the sample has no such work")
+  make_edit(edit work)
+  broken_by(user_id, :admin, book => put_work(edit book, user_id, id, work))
+}
+
+test "a confirmed work only changes by being reopened" {
+  expect broken_by_editing("bo", "buoy", work => work.confirmation = none) == ""
+  expect broken_by_editing("ann", "buoy", work => work.details.title = "Another buoy")
+    == "a confirmed work only changes by being reopened"
+}
+
+test "a work keeps its notice and the dates that were given" {
+  rule = "a work keeps its notice and the dates that were given"
+  expect broken_by_editing("ann", "piling", work => work.estimates.truncate(1)) == ""
+  expect broken_by_editing("bo", "piling", work => work.estimates.truncate(1)) == rule
+  expect broken_by_editing("ann", "piling", work => work.estimates.clear()) == rule
+  expect broken_by_editing("ann", "dredging", work => work.estimates.clear()) == rule
+  expect broken_by_editing("ann", "piling", work => work.estimates[0].date = march(31)) == rule
+  expect broken_by_editing("ann", "piling", work => work.notice_id = "another") == rule
 }

@@ -1,8 +1,9 @@
 // Adding a work to a notice, and logging what becomes of it.
-import calls { Seen }
+import calls { Edit, Seen }
 import time { Date }
 import server/backend { ServerZone, Tx }
 import ./access
+import ./book/log { Event }
 import ./book/stamp { Note }
 import ./book/work { Kind, News, Title, Work, WorkDetails }
 import ./cards { Version }
@@ -42,6 +43,62 @@ export mutation log_news(
   work.hear(news, note, stamp)
   db.works.put(seen.value.id, work)
   db.log_work(edit tx, seen.value.id, work, :heard(news), note, stamp)
+}
+
+export mutation correct(
+  edit db: State,
+  edit tx: Tx,
+  zone: ServerZone,
+  id: Text,
+  change: Edit<WorkForm>,
+) -> WorkForm {
+  stamp = access.stamp(tx, zone, :keep_book)
+  var work = db.work(id)
+  was = WorkForm {
+    title: work.details.title,
+    kind: work.details.kind,
+    contact_id: work.details.contact_id,
+  }
+
+  entered = change.over(was)
+  if entered == was { return entered }
+
+  work.correct(details_of(db, entered), stamp)
+  event: Event = if entered.contact_id == was.contact_id {
+    :work_corrected
+  } else {
+    :handed_over(db.contact(work.details.contact_id).name)
+  }
+
+  db.works.put(id, work)
+  db.log_work(edit tx, id, work, event, "", stamp)
+  entered
+}
+
+export mutation strike_date(edit db: State, edit tx: Tx, zone: ServerZone, seen: Seen<Version>) {
+  stamp = access.stamp(tx, zone, :keep_book)
+  var work = work_as_seen(db, seen)
+  struck = work.strike_date(stamp)
+  db.works.put(seen.value.id, work)
+  db.log_work(edit tx, seen.value.id, work, :date_struck(struck), "", stamp)
+}
+
+export mutation reopen(
+  edit db: State,
+  edit tx: Tx,
+  zone: ServerZone,
+  seen: Seen<Version>,
+  reason: Note,
+) {
+  stamp = access.stamp(tx, zone, :keep_book)
+  var work = work_as_seen(db, seen)
+  if reason.is_blank() {
+    fail calls.invalid("Say why it's being reopened.", field: "reason")
+  }
+
+  work.reopen(stamp)
+  db.works.put(seen.value.id, work)
+  db.log_work(edit tx, seen.value.id, work, :reopened, reason, stamp)
 }
 
 // Refuses if anything has been logged about the work since the person's screen showed it.

@@ -189,3 +189,79 @@ test "a reader isn't offered a way to change a work, and the server refuses them
       and e.kind is :forbidden
   })
 }
+
+// ## Mistakes
+
+test "an officer strikes out a date that they've just logged, and the contact isn't blamed" {
+  play(() => {
+    ann = officer("ann")
+    id = add_dredging(ann, march(10))
+    wait(2h)
+    tab = ann.open_tab("/notices/{id}")
+    log_new_date(tab, march(31))
+    tab.click("More about Dredging")
+    tab.click("Strike out the last date…")
+    tab.click("Strike it out")
+    expect tab.texts(css(".trail li")) == ["10 Mar expected"] and tab.is_visible("Every 16 days")
+    expect tab.texts(css(".log strong"))[..2]
+      == ["31 Mar 2027 struck out as a mistake", "Now expected 31 Mar 2027"]
+
+    tab.click("More about Dredging")
+    expect not tab.is_visible("Strike out the last date…")
+    expect ann.send(Server.works.strike_date(Seen.of(work_card(ann, id).version))) fails e
+      and e.message == "A date can only be struck out by whoever logged it, within an hour."
+  })
+}
+
+test "reopening a work needs a reason, and puts it back to be checked today" {
+  play(() => {
+    ann = officer("ann")
+    id = add_dredging(ann, march(10))
+    before_finish = Seen.of(work_card(ann, id).version)
+    send_news(ann, id, :finished(march(1)))
+    tab = officer("bo").open_tab("/notices/{id}")
+    tab.click("Reopen Dredging")
+    tab.click("Reopen it")
+    expect tab.is_visible("Say why it's being reopened.")
+    tab.type("Why?", "A pilot saw it this morning.")
+    tab.click("Reopen it")
+    expect tab.is_visible("Check due today") and not tab.is_visible("Finished 1 Mar")
+
+    // The work looks as it did at first, but a confirmation that arrives late mustn't close it.
+    expect ann.send(Server.works.log_news(before_finish, :finished(march(1)), "Gone.")) fails e
+      and e.code == "changed_elsewhere"
+  })
+}
+
+test "a work that's handed over takes its missed dates with it" {
+  play(() => {
+    ann = officer("ann")
+    id = add_dredging(ann, march(10))
+    _ = add_work(ann, id, "Piling", work_card(ann, id).details.contact_id, none)
+    _ = add_contact(ann, "Iain")
+    send_news(ann, id, :new_date(march(20)))
+    tab = ann.open_tab("/notices/{id}")
+    expect tab.texts(css(".pace .current")) == ["8", "8"]
+    tab.click("More about Dredging")
+    tab.click("Correct or hand over…")
+    tab.type("Who answers for it?", "Iain")
+    tab.click(role(:option, "Iain, Port Ellen Harbour"))
+    tab.click("Save")
+    expect tab.texts(css(".pace .current")) == ["8", "16"] and tab.is_visible("Handed over to Iain")
+    expect tab.texts(css(".check")) == ["Check due today", "Next check 17 Mar"]
+  })
+}
+
+test "a confirmed work can't be corrected into something else" {
+  play(() => {
+    ann = officer("ann")
+    id = add_dredging(ann, none)
+    send_news(ann, id, :finished(march(1)))
+    work = work_card(ann, id)
+    was = WorkForm { title: "Dredging", contact_id: work.details.contact_id }
+    expect ann.send(Server.works.correct(work.id, Edit.of(was, WorkForm {
+      ..was,
+      title: "Blasting",
+    }))) fails e and e.message == "“Dredging” has been confirmed finished. Reopen it first."
+  })
+}

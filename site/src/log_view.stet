@@ -30,6 +30,10 @@ fn describe(event: Event) -> Text {
     :notice_corrected => "Notice corrected"
     :work_added(some(date)) => "Work added, to finish {words.date(date)}"
     :work_added(none) => "Work added, with no finish date"
+    :work_corrected => "Work corrected"
+    :handed_over(name) => "Handed over to {name}"
+    :date_struck(date) => "{words.date(date)} struck out as a mistake"
+    :reopened => "Reopened"
     :heard(:no_change) => "No change reported"
     :heard(:new_date(date)) => "Now expected {words.date(date)}"
     :heard(:finished(date)) => "Confirmed finished on {words.date(date)}"

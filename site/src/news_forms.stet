@@ -1,4 +1,4 @@
-// The form that logs what a contact has said.
+// The forms that log what a contact has said, and that reopen a work.
 import calls { Seen }
 import time { Date }
 import widgets/toasts
@@ -79,4 +79,20 @@ fn consequence(work: WorkCard, answer: Answer, today: Date) -> Text {
   } else {
     "It's still expected to finish on {date}."
   }
+}
+
+pub view ReopenDialog(work: WorkCard, seen: Seen<Version>, on.close) {
+  <FormDialog title="Reopen {work.details.title}" on.close={on.close()}>
+    <form
+      key={work.id}
+      on.submit={
+        await Server.works.reopen(seen, form)
+        await on.close()
+      }
+    >
+      <p>"This cancels the confirmation, and makes the work due for a check today."</p>
+      <LongField label="Why?" name="reason" autofocus/>
+      <FormButtons submit="Reopen it" on.cancel={on.close()}/>
+    </form>
+  </FormDialog>
 }

@@ -1,8 +1,9 @@
-// The form that adds a work to a notice.
+// The forms that add a work to a notice and correct one.
 import editing { Draft }
 import text_search
 import widgets/combobox
 import ../../src/book/work { Kind }
+import ../../src/cards { WorkCard }
 import ../../src/contacts
 import ../../src/works { WorkForm }
 import ./contact_forms { NewContactDialog }
@@ -30,6 +31,41 @@ pub view NewWorkDialog(notice_id: Str, on.close) {
         type="date"
       />
       <FormButtons submit="Add work" on.cancel={on.close()}/>
+    </form>
+  </FormDialog>
+  if @is_adding_contact {
+    <NewContactDialog
+      on.add={
+        @draft.contact_id.set(value)
+        @is_adding_contact = false
+      }
+      on.close={@is_adding_contact = false}
+    />
+  }
+}
+
+pub view CorrectWorkDialog(work: WorkCard, on.close) {
+  live details = work.details
+  var draft = Draft.of(WorkForm {
+    title: @details.title,
+    kind: @details.kind,
+    contact_id: @details.contact_id,
+  })
+
+  var is_adding_contact = false
+
+  <FormDialog title="Correct or hand over" on.close={on.close()}>
+    <form
+      edits={edit @draft}
+      key={work.id}
+      on.submit={
+        await Server.works.correct(work.id, form)
+        await on.close()
+      }
+    >
+      <WorkFields work={edit @draft} on.new_contact={@is_adding_contact = true}/>
+      <p class="muted">"A work's missed dates go with it to a new contact."</p>
+      <FormButtons submit="Save" on.cancel={on.close()}/>
     </form>
   </FormDialog>
   if @is_adding_contact {

@@ -3,7 +3,16 @@ import time { Date }
 import ./stamp { Note, Stamp }
 import ./work { News }
 
-pub type Event = notice_entered | notice_corrected | work_added(expected: Date?) | heard(News)
+// `handed_over` has the new contact's name, as it was then.
+pub type Event =
+  | notice_entered
+  | notice_corrected
+  | work_added(expected: Date?)
+  | work_corrected
+  | handed_over(to: Text)
+  | heard(News)
+  | date_struck(Date)
+  | reopened
 
 // `work_id` is none for an entry about the notice as a whole.
 pub data Entry { work_id: Text? = none, event: Event, note: Note = "", logged: Stamp }

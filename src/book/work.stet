@@ -112,6 +112,13 @@ pub fn Work.reopen(edit self, stamp: Stamp) {
   (@standing, @since) = (:in_doubt, stamp.day)
 }
 
+// A new contact hasn't been asked anything yet, so a handover makes the work due.
+pub fn Work.correct(edit self, details: WorkDetails, stamp: Stamp) {
+  @check_is_open()
+  if details.contact_id != @details.contact_id { (@standing, @since) = (:in_doubt, stamp.day) }
+  @details = details
+}
+
 pub fn Work.may_strike_date(self, stamp: Stamp) -> Bool {
   latest = @estimates.last() else return false
   not @is_finished()
@@ -131,7 +138,7 @@ pub fn Work.strike_date(edit self, stamp: Stamp) -> Date {
   struck.date
 }
 
-pub fn Work.check_is_open(self) {
+fn Work.check_is_open(self) {
   if @is_finished() {
     fail calls.invalid("“{@details.title}” has been confirmed finished. Reopen it first.")
   }
