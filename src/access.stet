@@ -5,6 +5,8 @@ import server/backend { ServerZone, Tx, User }
 import server/private_rows { Private }
 import ./book/contact { Reach }
 import ./book/stamp { Stamp }
+import ./book/withdrawal
+import ./book/work { Work }
 import ./office
 import ./roles { Role }
 
@@ -25,6 +27,16 @@ pub fn permit(rank: Int, action: Action) {
 pub fn stamp(tx: Tx, zone: ServerZone, action: Action) -> Stamp {
   permit(tx.role, action)
   Stamp { by: tx.user_id, at: tx.now, day: office.today(tx.now, zone) }
+}
+
+// Returns why this user may not withdraw a notice that has these works, or none if they may. The
+// screens ask this too, so they offer only what the server would allow.
+pub fn withdrawal_refusal(user_id: Str, rank: Int, works: [Work]) -> Text? {
+  claim (result is none)
+    == (rank >= Role.editor.rank() and withdrawal.obstacle(works, user_id) is none)
+
+  if not may(rank, :withdraw) { return Action.withdraw.refusal }
+  withdrawal.obstacle(works, user_id)?.explanation()
 }
 
 // Contacts belong to the whole office, and not to whoever entered them.

@@ -61,6 +61,7 @@ fn set_up_office(name: Str) -> Customer {
     staff: [admin],
     staff_only: ["/_calls/people/*"],
     refused: [
+      (officer("other-{name}"), "/_calls/withdrawals/withdraw"),
       (reader("reader-{name}"), not_for_readers),
       (signed_out, not_for_strangers),
       (leaver, not_for_strangers),

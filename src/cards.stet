@@ -1,20 +1,24 @@
-// A work as the screens show it, with all that follows from today's date worked out.
+// Works and notices as the screens show them, with all that follows from today's date worked out.
 import time { Date }
 import server/backend { ServerZone, User }
+import ./access
 import ./account
+import ./book/notice { Notice, NoticeDetails }
 import ./book/schedule { Interval, Outcome }
 import ./book/stamp { Stamp }
+import ./book/withdrawal { Status }
 import ./book/work { Standing, Work, WorkDetails }
 import ./office
 import ./state { State }
 
 // Who is looking at the book and when, and how many dates each contact has missed by then.
-pub data Outlook { viewer: Stamp, missed_by_contact: Map<Text, Int> }
+pub data Outlook { viewer: Stamp, rank: Int, missed_by_contact: Map<Text, Int> }
 
 pub fn Outlook.new(db: State, user: User, now: Moment, zone: ServerZone) -> Outlook {
   today = office.today(now, zone)
   Outlook {
     viewer: Stamp { by: user.id, at: now, day: today },
+    rank: user.role,
     missed_by_contact: schedule.missed_by_contact(db.works_in_force(), today),
   }
 }
@@ -42,6 +46,10 @@ pub fn version_of_work(db: State, id: Str) -> Version {
   Version { id, entries: db.log.count_by(it => it.work, id) }
 }
 
+pub fn version_of_notice(db: State, id: Str) -> Version {
+  Version { id, entries: db.log.count_under(id) }
+}
+
 pub data Finish { date: Date, evidence: Text, confirmed_by: Text, confirmed_on: Date }
 
 pub data WorkCard {
@@ -59,7 +67,7 @@ pub data WorkCard {
   may_strike_date: Bool,
 }
 
-pub fn card(db: State, outlook: Outlook, id: Str, work: Work) -> WorkCard {
+pub fn work_card(db: State, outlook: Outlook, id: Str, work: Work) -> WorkCard {
   contact = db.contacts.get(work.details.contact_id) else panic("a work's contact is in the book")
   WorkCard {
     id,
@@ -85,8 +93,32 @@ pub fn card(db: State, outlook: Outlook, id: Str, work: Work) -> WorkCard {
   }
 }
 
-pub fn cards_of_notice(db: State, outlook: Outlook, notice_id: Str) -> List<WorkCard> {
-  db.works
-    .all_with_key(it => it.notice, notice_id)
-    .map(row => card(db, outlook, row.key(), row.value()))
+pub data Withdrawal { by: Text, day: Date }
+
+pub data NoticeCard {
+  key id: Text,
+  version: Version,
+  details: NoticeDetails,
+  status: Status,
+  works: List<WorkCard>,
+  withdrawal: Withdrawal?,
+  refusal: Text?,  // why the viewer may not withdraw it
+}
+
+pub fn notice_card(db: State, outlook: Outlook, id: Str, notice: Notice) -> NoticeCard {
+  works = db.works_of(id)
+  NoticeCard {
+    id,
+    version: version_of_notice(db, id),
+    details: notice.details,
+    status: withdrawal.status(notice, works),
+    works: db.works
+      .all_with_key(it => it.notice, id)
+      .map(row => work_card(db, outlook, row.key(), row.value())),
+    withdrawal: notice.withdrawal.map(it => Withdrawal {
+      by: account.name_of(db, it.by),
+      day: it.day,
+    }),
+    refusal: access.withdrawal_refusal(outlook.viewer.by, outlook.rank, works),
+  }
 }

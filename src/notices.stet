@@ -6,27 +6,20 @@ import ./access
 import ./account
 import ./book/log { Entry, Event }
 import ./book/notice { Notice, NoticeDetails, number_key }
-import ./cards { Outlook, WorkCard }
+import ./cards { NoticeCard, Outlook }
 import ./state { State }
 
 // `work` is the title of the work that the line is about, if any.
 pub data LogLine { key id: Text, work: Text?, event: Event, note: Text, by: Text, day: Date }
 
 // The log has the newest line first.
-pub data NoticeFile {
-  id: Text,
-  today: Date,
-  details: NoticeDetails,
-  works: List<WorkCard>,
-  log: List<LogLine>,
-}
+pub data NoticeFile { today: Date, notice: NoticeCard, log: List<LogLine> }
 
 export query file(user: User, db: State, now: Now, zone: ServerZone, id: Text) -> NoticeFile {
   notice = db.notice(id)
-  log = db.log.all().under(id).reversed().map(row => log_line(db, row.key().1, row.value()))
   outlook = Outlook(db, user, now, zone)
-  works = cards.cards_of_notice(db, outlook, id)
-  NoticeFile { id, today: outlook.today(), details: notice.details, works, log }
+  log = db.log.all().under(id).reversed().map(row => log_line(db, row.key().1, row.value()))
+  NoticeFile { today: outlook.today(), notice: cards.notice_card(db, outlook, id, notice), log }
 }
 
 fn log_line(db: State, id: Str, entry: Entry) -> LogLine {
@@ -53,7 +46,7 @@ export mutation correct(
   change: Edit<NoticeDetails>,
 ) -> NoticeDetails {
   stamp = access.stamp(tx, zone, :keep_book)
-  notice = db.notice(id)
+  notice = db.notice_in_force(id)
   details = change.over(notice.details)
   if details == notice.details { return details }
 

@@ -8,6 +8,7 @@ import ./notices
 import ./people
 import ./reset
 import ./state { database }
+import ./withdrawals
 import ./works
 
 pub fn config() -> http.Config {
@@ -23,6 +24,7 @@ pub fn add(edit router: backend.Router) {
   notices.add_routes(edit router)
   people.add_routes(edit router)
   reset.add_routes(edit router)
+  withdrawals.add_routes(edit router)
   works.add_routes(edit router)
   backend.add_sign_out(edit router, database)
   router.background(() => account_mail.send_links(database))

@@ -54,12 +54,23 @@ pub fn State.contact(self, id: Str) -> Contact {
   @contacts.get(id) else fail calls.not_found("There's no such contact in the book.")
 }
 
-pub fn State.work(self, id: Str) -> Work {
-  @works.get(id) else fail calls.not_found("There's no such work in the book.")
+pub fn State.work_in_force(self, id: Str) -> Work {
+  work = @works.get(id) else fail calls.not_found("There's no such work in the book.")
+  _ = @notice_in_force(work.notice_id)
+  work
 }
 
 pub fn State.notice(self, id: Str) -> Notice {
   @notices.get(id) else fail calls.not_found("There's no such notice in the book.")
+}
+
+pub fn State.notice_in_force(self, id: Str) -> Notice {
+  notice = @notice(id)
+  if notice.withdrawal is not none {
+    fail calls.invalid("Notice {notice.details.number} has been withdrawn, and can't be changed.")
+  }
+
+  notice
 }
 
 pub fn State.works_of(self, notice_id: Str) -> List<Work> {
@@ -163,6 +174,27 @@ pub State is saved_state.Stored {
       tx.keeps_rule("a work keeps its notice and the dates that were given", keeps_history)
     proved require kept_history
 
+    is_withdrawn_soundly = notices.all_changes(before.notices, (id, _, now) => {
+      withdrawal = now?.withdrawal else return true
+      tx.role >= Role.editor.rank()
+        and withdrawal.by == tx.user_id
+        and are_confirmed_by_others(after.works_of(id), tx.user_id)
+    })
+
+    kept_withdrawals = tx.keeps_rule(
+      "only an editor withdraws a notice, once others have confirmed all of its works",
+      is_withdrawn_soundly,
+    )
+    proved require kept_withdrawals
+
+    is_closed = notices.all_old_rows(before.notices, notice => notice.withdrawal is none)
+      and works.all_changes(
+        before.works,
+        (_, _, now) => now is some(work) and notices.get(work.notice_id)?.withdrawal is none,
+      )
+    kept_closed = tx.keeps_rule("a withdrawn notice and its works never change", is_closed)
+    proved require kept_closed
+
     is_logged = notices.all_changes(
       before.notices,
       (id, _, _) => log.count_under(id) > before.log.count_under(id),
@@ -205,4 +237,8 @@ fn keeps_dates(was: [Estimate], now: [Estimate], user_id: Str, at: Moment) -> Bo
   if now.size >= was.size { return now[..was.size] == was }
   struck = was[was.size - 1].logged
   now == was[..was.size - 1] and struck.by == user_id and at - struck.at <= 1h
+}
+
+fn are_confirmed_by_others(works: [Work], editor_id: Str) -> Bool {
+  works.size > 0 and works.all(work => work.confirmation is some(it) and it.logged.by != editor_id)
 }

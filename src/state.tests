@@ -25,13 +25,16 @@ fn sample_book() -> State {
   book
 }
 
-// Returns the name of the rule that this edit of the sample breaks, or "" if it's allowed.
-fn broken_by(user_id: Str, role: Role, make_edit: fn(edit State)) -> Text {
-  before = sample_book()
+// Returns the name of the rule that this edit breaks, or "" if it's allowed.
+fn broken_in(before: State, user_id: Str, role: Role, make_edit: fn(edit State)) -> Text {
   var after = copy before, tx = saved_state.fake_tx(user_id, stamp_of(user_id).at, role.rank())
   make_edit(edit after)
   saved_state.run_rules(before, after, edit tx)
   if tx.broken_rule is some(rule) { "{rule.text()}" } else { "" }
+}
+
+fn broken_by(user_id: Str, role: Role, make_edit: fn(edit State)) -> Text {
+  broken_in(sample_book(), user_id, role, make_edit)
 }
 
 test "only an admin can set someone else's name" {
@@ -117,4 +120,51 @@ test "a work keeps its notice and the dates that were given" {
   expect broken_by_editing("ann", "dredging", work => work.estimates.clear()) == rule
   expect broken_by_editing("ann", "piling", work => work.estimates[0].date = march(31)) == rule
   expect broken_by_editing("ann", "piling", work => work.notice_id = "another") == rule
+}
+
+// Withdraws the sample's notice in this editor's name, without any of the mutation's checks.
+fn force_withdrawal(edit book: State, editor_id: Str, user_id: Str) {
+  book.notices.put("notice", Notice {
+    details: notice_details("12"),
+    withdrawal: stamp_of(editor_id),
+  })
+
+  book.log.put(("notice", "withdrawal"), entry_by(user_id))
+}
+
+// The sample with only its buoy, which Ann confirmed.
+fn finished_book() -> State {
+  var book = sample_book()
+  for id in ["dredging", "piling"] { book.works.remove(id) }
+  book
+}
+
+test "only an editor withdraws a notice, once others have confirmed all of its works" {
+  rule = "only an editor withdraws a notice, once others have confirmed all of its works"
+  finished = finished_book()
+  var empty = finished_book()
+  empty.works.remove("buoy")
+  expect broken_in(finished, "ed", :editor, book => force_withdrawal(edit book, "ed", "ed")) == ""
+  expect broken_in(finished, "ed", :officer, book => force_withdrawal(edit book, "ed", "ed"))
+    == rule
+  expect broken_in(finished, "ed", :editor, book => force_withdrawal(edit book, "eve", "ed"))
+    == rule
+  expect broken_in(finished, "ann", :admin, book => force_withdrawal(edit book, "ann", "ann"))
+    == rule
+  expect broken_in(empty, "ed", :editor, book => force_withdrawal(edit book, "ed", "ed")) == rule
+  expect broken_by("ed", :editor, book => force_withdrawal(edit book, "ed", "ed")) == rule
+}
+
+test "a withdrawn notice and its works never change" {
+  rule = "a withdrawn notice and its works never change"
+  var closed = finished_book()
+  force_withdrawal(edit closed, "ed", "ed")
+  in_force = Notice { details: notice_details("12") }
+  expect broken_in(closed, "ed", :admin, book => book.notices.put("notice", in_force)) == rule
+  expect broken_in(
+    closed,
+    "ed",
+    :admin,
+    book => put_work(edit book, "ed", each("buoy", "more"), dredging(none)),
+  ) == rule
 }

@@ -22,7 +22,7 @@ export mutation add(
   expected: Date?,
 ) -> Text {
   stamp = access.stamp(tx, zone, :keep_book)
-  _ = db.notice(notice_id)
+  _ = db.notice_in_force(notice_id)
   id = tx.new_id()
   work = Work(notice_id, details_of(db, entered), expected, stamp)
   db.works.insert(id, work)
@@ -53,7 +53,7 @@ export mutation correct(
   change: Edit<WorkForm>,
 ) -> WorkForm {
   stamp = access.stamp(tx, zone, :keep_book)
-  var work = db.work(id)
+  var work = db.work_in_force(id)
   was = WorkForm {
     title: work.details.title,
     kind: work.details.kind,
@@ -104,7 +104,7 @@ export mutation reopen(
 // Refuses if anything has been logged about the work since the person's screen showed it.
 fn work_as_seen(db: State, seen: Seen<Version>) -> Work {
   id = seen.value.id
-  work = db.work(id)
+  work = db.work_in_force(id)
   seen.check_unchanged(cards.version_of_work(db, id))
   work
 }

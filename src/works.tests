@@ -27,7 +27,7 @@ pub fn add_dredging(by: TestClient, expected: Date?) -> Text {
 }
 
 pub fn work_card(by: TestClient, notice_id: Str, position: Int = 0) -> WorkCard {
-  copy by.send(Server.notices.file(notice_id)).works[position]
+  copy by.send(Server.notices.file(notice_id)).notice.works[position]
 }
 
 pub fn send_news(by: TestClient, notice_id: Str, news: News, position: Int = 0) {

@@ -34,6 +34,7 @@ fn describe(event: Event) -> Text {
     :handed_over(name) => "Handed over to {name}"
     :date_struck(date) => "{words.date(date)} struck out as a mistake"
     :reopened => "Reopened"
+    :withdrawn => "Notice withdrawn"
     :heard(:no_change) => "No change reported"
     :heard(:new_date(date)) => "Now expected {words.date(date)}"
     :heard(:finished(date)) => "Confirmed finished on {words.date(date)}"

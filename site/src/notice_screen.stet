@@ -1,11 +1,14 @@
 // All that the book has on one notice.
 import icons { Icon }
+import time { Date }
 import ../../src/account
-import ../../src/notices { NoticeFile }
+import ../../src/cards { NoticeCard }
+import ../../src/notices
 import ./layout { Shell }
 import ./log_view { Log }
 import ./notice_forms { CorrectNoticeDialog }
 import ./pace_view { PaceLadder }
+import ./withdrawal_view { WithdrawalBar }
 import ./words
 import ./work_actions { WorkActions }
 import ./work_forms { NewWorkDialog }
@@ -14,7 +17,8 @@ import ./work_view { WorkView }
 view NoticeScreen(id: Text) at "/notices/{id}" in Shell {
   live me = await Server.account.me()
   live file = await Server.notices.file(id)
-  live details = @file.details
+  live details = @file.notice.details
+  live may_change = @me.may_keep_book and @file.notice.status is not :withdrawn
   var is_correcting = false
 
   <title>"{@details.number} {@details.place}"</title>
@@ -23,7 +27,7 @@ view NoticeScreen(id: Text) at "/notices/{id}" in Shell {
       <h1><span class="notice-number">{@details.number}</span> " {@details.place}"</h1>
       <p>{@details.subject}</p>
     </hgroup>
-    if @me.may_keep_book {
+    if @may_change {
       <button class="ghost" on.click={@is_correcting = true}>
         <Icon name={icons.pencil}/>"Correct notice"
       </button>
@@ -31,6 +35,7 @@ view NoticeScreen(id: Text) at "/notices/{id}" in Shell {
   </header>
   <div class="with-aside">
     <div class="stack">
+      <WithdrawalBar notice={@file.notice}/>
       <section class="as-published" aria-label="As published">
         <small>
           "Issued {words.date(@details.issued_on)}"
@@ -38,7 +43,7 @@ view NoticeScreen(id: Text) at "/notices/{id}" in Shell {
         </small>
         if not @details.wording.is_blank() { <p>{@details.wording}</p> }
       </section>
-      <Works file={@file} may_change={@me.may_keep_book}/>
+      <Works notice={@file.notice} today={@file.today} may_change={@may_change}/>
     </div>
     <aside class="stack"><h2>"Log"</h2><Log lines={@file.log}/></aside>
   </div>
@@ -47,7 +52,7 @@ view NoticeScreen(id: Text) at "/notices/{id}" in Shell {
   }
 }
 
-view Works(file: NoticeFile, may_change: Bool) {
+view Works(notice: NoticeCard, today: Date, may_change: Bool) {
   var is_adding = false
 
   <div class="row">
@@ -58,23 +63,23 @@ view Works(file: NoticeFile, may_change: Bool) {
       </button>
     }
   </div>
-  if file.works.is_empty() {
+  if notice.works.is_empty() {
     <p class="empty">
       "Nobody is being chased about this notice. Add each thing that it warns of as a work."
     </p>
   }
-  for work in file.works {
+  for work in notice.works {
     <div class="card">
-      <WorkView work={work} today={file.today}>
+      <WorkView work={work} today={today}>
         view about() {
           <p>"{work.contact_name}, {work.organization}"</p>
           if work.finish is none { <PaceLadder pace={work.pace}/> }
         }
-        if may_change { <WorkActions work={work} today={file.today}/> }
+        if may_change { <WorkActions work={work} today={today}/> }
       </WorkView>
     </div>
   }
   if @is_adding {
-    <NewWorkDialog notice_id={file.id} on.close={@is_adding = false}/>
+    <NewWorkDialog notice_id={notice.id} on.close={@is_adding = false}/>
   }
 }

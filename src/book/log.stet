@@ -13,6 +13,7 @@ pub type Event =
   | heard(News)
   | date_struck(Date)
   | reopened
+  | withdrawn
 
 // `work_id` is none for an entry about the notice as a whole.
 pub data Entry { work_id: Text? = none, event: Event, note: Note = "", logged: Stamp }

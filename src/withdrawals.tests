@@ -1,0 +1,132 @@
+import calls { Edit, ExportCall }
+import tasks
+import test_tabs { css }
+import server/scenarios { TestClient, kill, start }
+import ./account { signed_in }
+import ./book/withdrawal { Status }
+import ./book/work { march }
+import ./main { play }
+import ./notices { add_notice, notice_details }
+import ./people { editor, officer }
+import ./works { add_dredging, add_work, pass_days, send_news, work_card }
+
+with scenarios, test_tabs
+
+fn withdrawing(by: TestClient, id: Str) -> ExportCall<()> {
+  Server.withdrawals.withdraw(Seen.of(by.send(Server.notices.file(id)).notice.version))
+}
+
+pub fn send_withdrawal(by: TestClient, id: Str) { by.send(withdrawing(by, id)) }
+
+fn status_of(by: TestClient, id: Str) -> Status { by.send(Server.notices.file(id)).notice.status }
+
+fn add_second_work(by: TestClient, id: Str) {
+  _ = add_work(by, id, "Buoy", work_card(by, id).details.contact_id, none)
+}
+
+test "an editor withdraws a notice once every work is confirmed, and no sooner" {
+  play(() => {
+    (ann, ed) = (officer("ann"), editor("ed"))
+    id = add_dredging(ann, march(10))
+    add_second_work(ann, id)
+    send_news(ann, id, :finished(march(1)))
+    tab = ed.open_tab("/notices/{id}")
+    expect tab.is_visible("In force. 1 of 2 works confirmed finished.")
+      and not tab.is_visible("Withdraw 12")
+    expect send_withdrawal(ed, id) fails e and e.message == "“Buoy” hasn't been confirmed finished."
+
+    send_news(ann, id, :finished(march(1)), position: 1)
+    tab.click("Withdraw 12")
+    tab.click("Withdraw it")
+    expect tab.is_visible("Withdrawn by ed on 1 Mar 2027.") and tab.count(css("main button")) == 0
+    kill()
+    start([])
+    expect status_of(ed, id) is :withdrawn
+  })
+}
+
+test "a date that has passed doesn't let a notice be withdrawn, and nor does having no works" {
+  play(() => {
+    (ann, ed) = (officer("ann"), editor("ed"))
+    (id, empty) = (add_dredging(ann, march(2)), add_notice(ann, "13"))
+    pass_days(5)
+    expect status_of(ed, id) is :under_way and status_of(ed, empty) is :no_works
+    expect send_withdrawal(ed, id) fails e and e.message.contains("hasn't been confirmed")
+    expect send_withdrawal(ed, empty) fails e and e.message.contains("has no works")
+  })
+}
+
+test "an editor or an admin who logged even one confirmation needs another editor" {
+  play(() => {
+    (ann, both) =
+      (officer("ann"), if each(true, false) { editor("ed") } else { signed_in("admin") })
+    id = add_dredging(ann, none)
+    add_second_work(ann, id)
+    send_news(ann, id, :finished(march(1)))
+    send_news(both, id, :finished(march(1)), position: 1)
+
+    reason = "You logged the confirmation of “Buoy”, so another editor has to withdraw this notice."
+    tab = both.open_tab("/notices/{id}")
+    expect tab.is_visible(reason) and not tab.is_visible("Withdraw 12")
+    expect send_withdrawal(both, id) fails e and e.message == reason
+    send_withdrawal(editor("eve"), id)
+  })
+}
+
+test "an officer can't withdraw a notice, even on a colleague's confirmation" {
+  play(() => {
+    (ann, bo) = (officer("ann"), officer("bo"))
+    id = add_dredging(ann, none)
+    send_news(ann, id, :finished(march(1)))
+    tab = bo.open_tab("/notices/{id}")
+    expect tab.is_visible("Only an editor can withdraw a notice.")
+      and not tab.is_visible("Withdraw 12")
+    expect send_withdrawal(bo, id) fails e and e.message == "Only an editor can withdraw a notice."
+  })
+}
+
+test "a withdrawal is refused if the evidence has changed since the editor read it" {
+  play(() => {
+    (ann, ed) = (officer("ann"), editor("ed"))
+    id = add_dredging(ann, none)
+    send_news(ann, id, :finished(march(1)))
+    stale = withdrawing(ed, id)
+    add_second_work(ann, id)
+    expect ed.send(stale) fails e and e.message == "“Buoy” hasn't been confirmed finished."
+    send_news(ann, id, :finished(march(1)), position: 1)
+    expect ed.send(stale) fails e and e.code == "changed_elsewhere"
+  })
+}
+
+test "a withdrawn notice takes no more changes" {
+  play(() => {
+    (ann, ed) = (officer("ann"), editor("ed"))
+    id = add_dredging(ann, none)
+    send_news(ann, id, :finished(march(1)))
+    send_withdrawal(ed, id)
+
+    reason = "Notice 12 has been withdrawn, and can't be changed."
+    renumbering = Edit.of(notice_details("12"), notice_details("13"))
+    reopening = Server.works.reopen(Seen.of(work_card(ann, id).version), "It's back.")
+    expect ann.send(reopening) fails e and e.message == reason
+    expect ann.send(Server.notices.correct(id, renumbering)) fails e and e.message == reason
+    expect add_second_work(ann, id) fails e and e.message == reason
+    expect send_withdrawal(ed, id) fails e and e.message == reason
+  })
+}
+
+test "of two withdrawals and a reopening at the same moment, exactly one goes through" {
+  play(() => {
+    simulate(only: [], () => {
+      people = [officer("ann"), editor("ed"), editor("eve")]
+      id = add_dredging(people[0], none)
+      send_news(people[0], id, :finished(march(1)))
+      reopening = Server.works.reopen(Seen.of(work_card(people[0], id).version), "It's back.")
+      attempts = [reopening, withdrawing(people[1], id), withdrawing(people[2], id)]
+      statuses = tasks.map_index(3, i => people[i].post_call(attempts[i]).status())
+      expect statuses.count(status => status == 200) == 1
+      expect status_of(people[0], id)
+        == if statuses[0] == 200 { Status.under_way } else { Status.withdrawn }
+    })
+  })
+}
