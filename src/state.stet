@@ -10,8 +10,9 @@ import ./book/contact { Contact, Name, Reach }
 import ./book/log { Entry, Event }
 import ./book/notice { Notice, number_key }
 import ./book/stamp { Note, Stamp }
-import ./book/work { Estimate, Work }
+import ./book/work { Work }
 import ./roles { Role }
+import ./rules
 
 pub type State {
   // The office's own people, by user id. Show these to others, and not email addresses.
@@ -26,6 +27,8 @@ pub type State {
 }
 
 pub State is store.Tables
+
+// ## Indexes
 
 pub data NoticeIndexes { number: store.Index<Text>, in_force: store.Index<Date> }
 
@@ -49,6 +52,8 @@ pub LogIndexes is store.Indexes<(Text, Text), Entry> {
     if entry.work_id is some(id) { @work.add(id) }
   }
 }
+
+// ## Rows
 
 pub fn State.contact(self, id: Str) -> Contact {
   @contacts.get(id) else fail calls.not_found("There's no such contact in the book.")
@@ -100,6 +105,8 @@ pub fn State.log_work(
   })
 }
 
+// ## The store
+
 pub const database = saved_state.Database<State>.new()
 
 // Users sign in with an email address that they've shown is theirs. Their session is in a cookie.
@@ -116,109 +123,65 @@ pub State is saved_state.Stored {
   keeps_jobs = true
   staff_role = Role.admin.rank()  // The lowest rank for an export that takes `Staff`.
 
-  // This runs after every change, whichever mutation made it. If a rule is broken, nothing is
-  // saved. Each `proved require` has `stet prove` show that no mutation can break its rule.
+  // This runs after every change. If a rule is broken, nothing is saved. Each `proved require` also
+  // has `stet prove` show that no mutation can break its rule, including any that's added later.
   fn rules(before: State, after: State, edit tx: saved_state.Tx) {
-    State { names, contacts, reaches, notices, works, log } = after
-
-    only_own_name = names.all_changes(before.names, (member_id, _, _) => member_id == tx.user_id)
     tx.guard_rule(
       "only an admin can set someone else's name",
-      only_own_name or tx.role >= Role.admin.rank(),
+      rules.names_are_own(before, after, tx),
     )
 
-    is_book_unchanged = contacts.all_changes(before.contacts, (_, _, _) => false)
-      and reaches.all_changes(before.reaches, (_, _, _) => false)
-      and notices.all_changes(before.notices, (_, _, _) => false)
-      and works.all_changes(before.works, (_, _, _) => false)
-      and log.all_changes(before.log, (_, _, _) => false)
-    kept_readers_out = tx.keeps_rule(
-      "a reader can't change the book",
-      tx.role >= Role.officer.rank() or is_book_unchanged,
+    readers =
+      tx.keeps_rule("a reader can't change the book", rules.readers_only_read(before, after, tx))
+    proved require readers
+
+    rows = tx.keeps_rule("nothing is deleted", rules.nothing_is_deleted(before, after))
+    proved require rows
+
+    signed = tx.keeps_rule(
+      "a finish is only confirmed by a person, in their own name",
+      rules.confirmations_are_signed(before, after, tx),
     )
-    proved require kept_readers_out
+    proved require signed
 
-    nothing_goes = contacts.all_changes(before.contacts, (_, _, now) => now is not none)
-      and notices.all_changes(before.notices, (_, _, now) => now is not none)
-      and works.all_changes(before.works, (_, _, now) => now is not none)
-    kept_rows = tx.keeps_rule("nothing is deleted", nothing_goes)
-    proved require kept_rows
-
-    // A job or a passing date has no user, so neither could ever finish a work.
-    is_signed = works.all_new_values(
-      before.works,
-      work => work.confirmation,
-      confirmation => {
-        confirmation is none
-          or (confirmation is some(it) and it.logged.by == tx.user_id and it.logged.at == tx.now)
-      },
+    settled = tx.keeps_rule(
+      "a confirmed work only changes by being reopened",
+      rules.confirmed_works_are_fixed(before, after),
     )
-    kept_signing =
-      tx.keeps_rule("a finish is only confirmed by a person, in their own name", is_signed)
-    proved require kept_signing
+    proved require settled
 
-    is_settled = works.all_changes(
-      before.works,
-      (_, was, now) => was?.confirmation is none or now?.confirmation is none,
+    history = tx.keeps_rule(
+      "a work keeps its notice and the dates that were given",
+      rules.works_keep_their_history(before, after, tx),
     )
-    kept_settled = tx.keeps_rule("a confirmed work only changes by being reopened", is_settled)
-    proved require kept_settled
+    proved require history
 
-    keeps_history = works.all_changes(before.works, (_, was, now) => {
-      (some(earlier), some(later)) = (was, now) else return true
-      later.notice_id == earlier.notice_id
-        and keeps_dates(earlier.estimates, later.estimates, tx.user_id, tx.now)
-    })
-
-    kept_history =
-      tx.keeps_rule("a work keeps its notice and the dates that were given", keeps_history)
-    proved require kept_history
-
-    is_withdrawn_soundly = notices.all_changes(before.notices, (id, _, now) => {
-      withdrawal = now?.withdrawal else return true
-      tx.role >= Role.editor.rank()
-        and withdrawal.by == tx.user_id
-        and are_confirmed_by_others(after.works_of(id), tx.user_id)
-    })
-
-    kept_withdrawals = tx.keeps_rule(
+    withdrawals = tx.keeps_rule(
       "only an editor withdraws a notice, once others have confirmed all of its works",
-      is_withdrawn_soundly,
+      rules.withdrawals_are_sound(before, after, tx),
     )
-    proved require kept_withdrawals
+    proved require withdrawals
 
-    is_closed = notices.all_old_rows(before.notices, notice => notice.withdrawal is none)
-      and works.all_changes(
-        before.works,
-        (_, _, now) => now is some(work) and notices.get(work.notice_id)?.withdrawal is none,
-      )
-    kept_closed = tx.keeps_rule("a withdrawn notice and its works never change", is_closed)
-    proved require kept_closed
-
-    is_logged = notices.all_changes(
-      before.notices,
-      (id, _, _) => log.count_under(id) > before.log.count_under(id),
+    closed = tx.keeps_rule(
+      "a withdrawn notice and its works never change",
+      rules.withdrawn_notices_are_fixed(before, after),
     )
-      and works.all_changes(before.works, (_, _, now) => {
-        now is some(work)
-          and log.count_under(work.notice_id) > before.log.count_under(work.notice_id)
-      })
+    proved require closed
 
-    kept_logging = tx.keeps_rule("every change to a notice or a work is logged", is_logged)
-    proved require kept_logging
+    logged = tx.keeps_rule(
+      "every change to a notice or a work is logged",
+      rules.changes_are_logged(before, after),
+    )
+    proved require logged
 
-    is_log_honest = log.all_changes(before.log, (_, was, now) => {
-      was is none
-        and now is some(entry)
-        and entry.logged.by == tx.user_id
-        and entry.logged.at == tx.now
-    })
-
-    kept_log = tx.keeps_rule("the log only grows, in its writer's own name", is_log_honest)
-    proved require kept_log
+    honest = tx.keeps_rule(
+      "the log only grows, in its writer's own name",
+      rules.log_only_grows(before, after, tx),
+    )
+    proved require honest
   }
 
-  // A release also tests these on the rows that it starts with.
+  // A release also tests this on the rows that it starts with.
   fn invariants(before: State, after: State, edit checks: saved_state.Checks) {
     State { contacts, notices, works, .. } = after
     is_linked = works.all_new_values(before.works, work => work.notice_id, id => notices.has(id))
@@ -230,15 +193,4 @@ pub State is saved_state.Stored {
     kept_links = checks.keeps_rule("a work's notice and contact are in the book", is_linked)
     proved require kept_links
   }
-}
-
-// Dates are only added, except that whoever logged the last one may take it off within an hour.
-fn keeps_dates(was: [Estimate], now: [Estimate], user_id: Str, at: Moment) -> Bool {
-  if now.size >= was.size { return now[..was.size] == was }
-  struck = was[was.size - 1].logged
-  now == was[..was.size - 1] and struck.by == user_id and at - struck.at <= 1h
-}
-
-fn are_confirmed_by_others(works: [Work], editor_id: Str) -> Bool {
-  works.size > 0 and works.all(work => work.confirmation is some(it) and it.logged.by != editor_id)
 }

@@ -1,6 +1,9 @@
-// These tests break each rule in `State.rules` on purpose. The mutations never do, so nothing else
+// These tests break each rule on purpose. The mutations never do, so nothing else
 // would notice if a rule were weakened or removed.
 
+import ./book/contact { Contact }
+import ./book/log { Entry }
+import ./book/notice { Notice }
 import ./book/stamp { Stamp }
 import ./book/work { after_news, by, dredging, march }
 import ./notices { notice_details }

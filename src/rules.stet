@@ -1,0 +1,104 @@
+// What each rule in `State.rules` means. Each compares the State before a change with the State
+// after it. They don't call the code in book/, so a mistake there isn't repeated here.
+import server/saved_state { Tx }
+import ./book/work { Estimate, Work }
+import ./roles { Role }
+import ./state { State }
+
+// ## Who may write
+
+pub fn names_are_own(before: State, after: State, tx: Tx) -> Bool {
+  tx.role >= Role.admin.rank()
+    or after.names.all_changes(before.names, (id, _, _) => id == tx.user_id)
+}
+
+// A job has no role, so this also stops one from finishing a work whose date has passed.
+pub fn readers_only_read(before: State, after: State, tx: Tx) -> Bool {
+  // A new table won't compile until it's listed here.
+  State { names: _, contacts, reaches, notices, works, log } = after
+  tx.role >= Role.officer.rank()
+    or (contacts.all_changes(before.contacts, (_, _, _) => false)
+      and reaches.all_changes(before.reaches, (_, _, _) => false)
+      and notices.all_changes(before.notices, (_, _, _) => false)
+      and works.all_changes(before.works, (_, _, _) => false)
+      and log.all_changes(before.log, (_, _, _) => false))
+}
+
+// ## Confirming and withdrawing
+
+pub fn confirmations_are_signed(before: State, after: State, tx: Tx) -> Bool {
+  after.works.all_new_values(
+    before.works,
+    work => work.confirmation,
+    confirmation => {
+      signed = confirmation?.logged else return true
+      signed.by == tx.user_id and signed.at == tx.now
+    },
+  )
+}
+
+pub fn confirmed_works_are_fixed(before: State, after: State) -> Bool {
+  after.works.all_changes(before.works, (_, was, now) => {
+    was?.confirmation is none or now?.confirmation is none
+  })
+}
+
+pub fn withdrawals_are_sound(before: State, after: State, tx: Tx) -> Bool {
+  after.notices.all_changes(before.notices, (id, _, now) => {
+    withdrawal = now?.withdrawal else return true
+    tx.role >= Role.editor.rank()
+      and withdrawal.by == tx.user_id
+      and are_confirmed_by_others(after.works_of(id), tx.user_id)
+  })
+}
+
+fn are_confirmed_by_others(works: [Work], editor_id: Str) -> Bool {
+  works.size > 0 and works.all(work => work.confirmation is some(it) and it.logged.by != editor_id)
+}
+
+pub fn withdrawn_notices_are_fixed(before: State, after: State) -> Bool {
+  after.notices.all_old_rows(before.notices, notice => notice.withdrawal is none)
+    and after.works.all_changes(before.works, (_, _, now) => {
+      now is some(work) and after.notices.get(work.notice_id)?.withdrawal is none
+    })
+}
+
+// ## The record
+
+pub fn nothing_is_deleted(before: State, after: State) -> Bool {
+  after.contacts.all_changes(before.contacts, (_, _, now) => now is not none)
+    and after.notices.all_changes(before.notices, (_, _, now) => now is not none)
+    and after.works.all_changes(before.works, (_, _, now) => now is not none)
+}
+
+pub fn works_keep_their_history(before: State, after: State, tx: Tx) -> Bool {
+  after.works.all_changes(before.works, (_, was, now) => {
+    (some(earlier), some(later)) = (was, now) else return true
+    later.notice_id == earlier.notice_id and keeps_dates(earlier.estimates, later.estimates, tx)
+  })
+}
+
+// Dates are only added, except that whoever logged the last one may take it off within an hour.
+fn keeps_dates(was: [Estimate], now: [Estimate], tx: Tx) -> Bool {
+  if now.size >= was.size { return now[..was.size] == was }
+  struck = was[was.size - 1].logged
+  now == was[..was.size - 1] and struck.by == tx.user_id and tx.now - struck.at <= 1h
+}
+
+pub fn changes_are_logged(before: State, after: State) -> Bool {
+  after.notices.all_changes(before.notices, (id, _, _) => has_new_entry(before, after, id))
+    and after.works.all_changes(before.works, (_, _, now) => {
+      now is some(work) and has_new_entry(before, after, work.notice_id)
+    })
+}
+
+fn has_new_entry(before: State, after: State, notice_id: Str) -> Bool {
+  after.log.count_under(notice_id) > before.log.count_under(notice_id)
+}
+
+pub fn log_only_grows(before: State, after: State, tx: Tx) -> Bool {
+  after.log.all_changes(before.log, (_, was, now) => {
+    (none, some(entry)) = (was, now) else return false
+    entry.logged.by == tx.user_id and entry.logged.at == tx.now
+  })
+}
