@@ -6,9 +6,11 @@
 /* Charts print their cautions in magenta, and so does the book. */
 :root {
   --caution: light-dark(#a3156f, #f59bd2);
+  --shoal: light-dark(#eef6fb, #16232e);
   --caution-soft: light-dark(#fbe9f4, #42203a);
 }
 .badge.caution { color: var(--caution); background: var(--caution-soft) }
+.count { min-width: 1.4rem; padding: 0 .4rem; border-radius: 1rem; font-size: .78rem; font-weight: 600; text-align: center; background: var(--secondary) }
 
 .sign-in { width: 100%; max-width: 24rem; margin-inline: auto }
 .signed-out { visibility: hidden }

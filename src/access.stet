@@ -9,6 +9,7 @@ import ./book/withdrawal
 import ./book/work { Work }
 import ./office
 import ./roles { Role }
+import ./state { State }
 
 pub table Action | least_role: Role | refusal: Str {
   keep_book      | :officer         | "Only an officer or an editor can change the book."
@@ -43,6 +44,11 @@ pub fn withdrawal_refusal(user_id: Str, rank: Int, works: [Work]) -> Text? {
 const contacts_owner = "office"
 
 pub fn make_private(reach: Reach) -> Private<Reach> { Private(contacts_owner, reach) }
+
+pub fn reach_of(db: State, user: User, contact_id: Str) -> Reach? {
+  stored = try db.reaches.get(contact_id)
+  copy try reach(user, stored)
+}
 
 // This is the only way to look inside a saved Reach, as main.stet claims.
 pub fn reach(user: User, stored: Private<Reach>) -> read Reach? {

@@ -43,7 +43,7 @@ test "a reader can't tell how to reach a contact" with scenarios {
 // What a reader may use comes after `except`, so a route that's added later is refused too.
 const not_for_readers = """
   /_calls/* except /_calls/account/* /_calls/reset/* /_calls/session /_calls/sign_out
-  /_calls/contacts/list /_calls/notices/file
+  /_calls/contacts/list /_calls/notices/file /_calls/chasing/totals /_calls/chasing/round
   """
 
 const not_for_strangers = """

@@ -1,4 +1,6 @@
-// Works and notices as the screens show them, with all that follows from today's date worked out.
+// Contacts, works and notices as the screens show them, with all that follows from today's date
+// worked out.
+import email { Email }
 import time { Date }
 import server/backend { ServerZone, User }
 import ./access
@@ -37,6 +39,23 @@ pub fn Outlook.next_check(self, work: Work) -> Date? {
   schedule.next_check(work, @pace(work.details.contact_id).interval)
 }
 
+pub data ReachCard { phone: Text, email: Email?, hints: Text }
+
+// `reach` is none for someone who may not see it.
+pub data ContactCard { key id: Text, name: Text, organization: Text, reach: ReachCard?, pace: Pace }
+
+pub fn contact_card(db: State, user: User, outlook: Outlook, id: Str) -> ContactCard {
+  contact = db.contact(id)
+  ContactCard {
+    id,
+    name: contact.name,
+    organization: contact.organization,
+    reach: access.reach_of(db, user, id)
+      .map(it => ReachCard { phone: it.phone, email: it.email, hints: it.hints }),
+    pace: outlook.pace(id),
+  }
+}
+
 pub data GivenDate { date: Date, outcome: Outcome }
 
 // Every change is logged, so the number of entries tells whether a screen is out of date.
@@ -52,10 +71,30 @@ pub fn version_of_notice(db: State, id: Str) -> Version {
 
 pub data Finish { date: Date, evidence: Text, confirmed_by: Text, confirmed_on: Date }
 
+// The newest note in a work's log, which is what someone needs before they ring.
+pub data LastWord { note: Text, by: Text, day: Date }
+
+fn last_word(db: State, work_id: Str) -> LastWord? {
+  for row in db.log.all_with_key(it => it.work, work_id).reversed() {
+    entry = row.value()
+    if entry.note.is_blank() { continue }
+    return LastWord {
+      note: entry.note,
+      by: account.name_of(db, entry.logged.by),
+      day: entry.logged.day,
+    }
+  }
+
+  none
+}
+
 pub data WorkCard {
   key id: Text,
   version: Version,
   details: WorkDetails,
+  notice_id: Text,
+  notice_number: Text,
+  place: Text,
   contact_name: Text,
   organization: Text,
   pace: Pace,
@@ -63,16 +102,21 @@ pub data WorkCard {
   standing: Standing,
   since: Date,
   next_check: Date?,
+  last_word: LastWord?,
   finish: Finish?,
   may_strike_date: Bool,
 }
 
 pub fn work_card(db: State, outlook: Outlook, id: Str, work: Work) -> WorkCard {
   contact = db.contacts.get(work.details.contact_id) else panic("a work's contact is in the book")
+  notice = db.notices.get(work.notice_id) else panic("a work's notice is in the book")
   WorkCard {
     id,
     version: version_of_work(db, id),
     details: work.details,
+    notice_id: work.notice_id,
+    notice_number: notice.details.number,
+    place: notice.details.place,
     contact_name: contact.name,
     organization: contact.organization,
     pace: outlook.pace(work.details.contact_id),
@@ -83,6 +127,7 @@ pub fn work_card(db: State, outlook: Outlook, id: Str, work: Work) -> WorkCard {
     standing: work.standing,
     since: work.since,
     next_check: outlook.next_check(work),
+    last_word: last_word(db, id),
     finish: work.confirmation.map(it => Finish {
       date: it.finished_on,
       evidence: it.evidence,

@@ -17,7 +17,7 @@ pub ContactRow is fields.Fields
 export query list(user: User, db: State) -> List<ContactRow> {
   db.contacts.all().map(row => {
     (id, contact) = (row.key(), row.value())
-    reach = reach_of(db, user, id)
+    reach = access.reach_of(db, user, id)
     ContactRow {
       id,
       name: contact.name,
@@ -44,9 +44,4 @@ fn save(edit db: State, id: Str, entered: ContactForm) {
 
   db.contacts.put(id, Contact { name, organization })
   db.reaches.put(id, access.make_private(Reach { phone, email: address, hints }))
-}
-
-fn reach_of(db: State, user: User, id: Str) -> Reach? {
-  stored = try db.reaches.get(id)
-  copy try access.reach(user, stored)
 }

@@ -15,7 +15,7 @@ pub fn add_contact(by: TestClient, name: Name) -> Text {
 
 test "an officer adds a contact, who needs a phone number or an email address" {
   play(() => {
-    tab = officer("ann").open_tab("/")
+    tab = officer("ann").open_tab("/contacts")
     expect tab.is_visible("There are no contacts yet.")
     tab.click("New contact")
     tab.type(role(:field, "Name"), "Morag Bain")
@@ -32,7 +32,7 @@ test "a reader sees who the contacts are, but can't reach them or add one" {
   play(() => {
     _ = add_contact(officer("ann"), "Morag Bain")
     rae = reader("rae")
-    tab = rae.open_tab("/")
+    tab = rae.open_tab("/contacts")
     expect tab.texts(css("tbody td")) == ["Morag Bain", "Port Ellen Harbour"]
     expect not tab.is_visible("New contact") and not tab.received_text().contains("960 001")
     expect add_contact(rae, "Iain Gow") fails e

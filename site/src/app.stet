@@ -3,6 +3,7 @@ import calls { CallError }
 import site
 import ./layout { Doorway }
 import ./account_screen
+import ./chase_screen
 import ./contacts_screen
 import ./notice_screen
 import ./notices_screen

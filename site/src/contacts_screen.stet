@@ -6,7 +6,7 @@ import ../../src/contacts
 import ./contact_forms { NewContactDialog }
 import ./layout { Shell }
 
-view ContactsScreen() at "/" in Shell {
+view ContactsScreen() at "/contacts" in Shell {
   live me = await Server.account.me()
   live rows = await Server.contacts.list()
   live table =

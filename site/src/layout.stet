@@ -5,6 +5,7 @@ import router
 import widgets/dialog
 import widgets/toasts
 import ../../src/account
+import ../../src/chasing
 import ./sign_in { SignInAgain }
 
 // Goes around every screen, including the sign-in form.
@@ -27,15 +28,27 @@ pub view Doorway(children: view()) in Layout { <main class="flow narrow">childre
 // Goes around the book itself.
 pub view Shell(children: view()) in Layout {
   live me = await Server.account.me()
+  live totals = await Server.chasing.totals()
 
   task live { await Server.follow_changes() }
+
+  // Nothing is saved at midnight, so following changes wouldn't bring the new day's checks.
+  task follow_the_date {
+    loop {
+      await sleep(5m)
+      Server.refresh()
+    }
+  }
 
   <div class="shell side">
     <header>
       <a class="brand" href="/"><Icon name={icons.anchor}/>"Is the Dredger Still There"</a>
       <nav>
+        <Section path="">
+          <Icon name={icons.phone_call}/>"To chase" <Count number={@totals.due}/>
+        </Section>
         <Section path="notices"><Icon name={icons.scroll_text}/>"Notices"</Section>
-        <Section path=""><Icon name={icons.book_user}/>"Contacts"</Section>
+        <Section path="contacts"><Icon name={icons.book_user}/>"Contacts"</Section>
         if @me.may_manage_people {
           <Section path="people"><Icon name={icons.users}/>"People"</Section>
         }
@@ -67,4 +80,8 @@ view Section(path: Str, children: view()) {
   <a href={@address} aria-current={if @is_current { "page" }}>
     children()
   </a>
+}
+
+view Count(number: Int) {
+  if number > 0 { <span class="count">"{number}"</span> }
 }

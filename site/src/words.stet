@@ -16,6 +16,11 @@ pub fn near_date(day: Date, today: Date) -> Text {
   "{day.day} {locale.month_name(day.month, short: true)}"
 }
 
+// As in "Monday 8 March 2027".
+pub fn day_in_full(day: Date) -> Text {
+  "{locale.date(day, :weekday)} {day.day} {locale.month_name(day.month)} {day.year}"
+}
+
 pub fn days(count: Int) -> Text { count.with_noun("day", "days") }
 
 pub fn next_check(day: Date, today: Date) -> Text {

@@ -37,10 +37,18 @@ pub view WorkView(work: WorkCard, today: Date, about: view(), children: view()) 
             "Confirmed by {finish.confirmed_by}, {words.near_date(finish.confirmed_on, today)}"
           </small>
         </blockquote>
+      } else if work.last_word is some(word) {
+        <blockquote>
+          <q>{word.note}</q><small>"{word.by}, {words.near_date(word.day, today)}"</small>
+        </blockquote>
       }
       children()
     </div>
   </article>
+}
+
+pub view NoticeLink(work: WorkCard) {
+  <p><a href="/notices/{work.notice_id}">"{work.notice_number} {work.place}"</a></p>
 }
 
 view KindIcon(kind: Kind) {

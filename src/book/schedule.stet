@@ -35,6 +35,10 @@ pub fn outcome(work: Work, position: Int, today: Date) -> Outcome {
   if work.is_finished() or date < today { :missed } else { :awaited }
 }
 
+pub fn is_past_its_date(work: Work, today: Date) -> Bool {
+  not work.is_finished() and work.expected() is some(expected) and expected < today
+}
+
 pub fn missed_dates(work: Work, today: Date) -> Size {
   claim result == range_list(0, work.estimates.size).count(i => outcome(work, i, today) is :missed)
 

@@ -1,0 +1,99 @@
+// The first screen: whom to chase today.
+import avatar { Avatar }
+import time { Date }
+import widgets/tabs
+import ../../src/account
+import ../../src/chasing { Call, Pile, Totals }
+import ./contact_view { ReachLinks }
+import ./layout { Shell }
+import ./pace_view { PaceLadder }
+import ./words
+import ./work_actions { WorkActions }
+import ./work_view { NoticeLink, WorkView }
+
+const contacts_at_a_time = 20
+
+view ChaseScreen(edit pile: Pile = :due, edit limit: Size = contacts_at_a_time) at "/" in Shell {
+  live me = await Server.account.me()
+  live totals = await Server.chasing.totals()
+  live round = await Server.chasing.round(@pile, @limit)
+
+  <title>"To chase"</title>
+  <header>
+    <hgroup><h1>"To chase"</h1><p>{summary(@totals, @round.today)}</p></hgroup>
+  </header>
+  <tabs.Tabs
+    id="piles"
+    aria-label="Works"
+    items={Pile.all}
+    selected={@pile}
+    on.select={@pile = value}
+  >
+    view label(it) {
+      "{title(it)} " <span class="count">"{count(@totals, it)}"</span>
+    }
+  </tabs.Tabs>
+  <tabs.Panel id="piles" class="stack">
+    for call in @round.calls key call.contact.id {
+      <CallCard call={call} today={@round.today} may_change={@me.may_keep_book}/>
+    }
+    if @round.calls.is_empty() { <p class="empty">{when_empty(@pile)}</p> }
+    if @round.more > 0 {
+      <button on.click={@limit += contacts_at_a_time}>
+        "Show more contacts ({@round.more} left)"
+      </button>
+    }
+  </tabs.Panel>
+}
+
+view CallCard(call: Call, today: Date, may_change: Bool) {
+  live contact = call.contact
+
+  <section class="card call" aria-label={@contact.name}>
+    <div class="who">
+      <div class="name">
+        <Avatar name={@contact.name}/>
+        <div><h2>{@contact.name}</h2><small class="muted">{@contact.organization}</small></div>
+      </div>
+      if @contact.reach is some(reach) { <ReachLinks reach={reach}/> }
+      <PaceLadder pace={@contact.pace}/>
+    </div>
+    <div class="works">
+      for work in call.works {
+        <WorkView work={work} today={today}>
+          view about() { <NoticeLink work={work}/> }
+          if may_change { <WorkActions work={work} today={today}/> }
+        </WorkView>
+      }
+    </div>
+  </section>
+}
+
+fn summary(totals: Totals, today: Date) -> Text {
+  day = words.day_in_full(today)
+  match totals.past_their_date {
+    0 => "{day}."
+    1 => "{day}. 1 work is past its date with no finish confirmed."
+    count => "{day}. {count} works are past their dates with no finish confirmed."
+  }
+}
+
+table title(pile: Pile) -> Str {
+  :due            => "Due"
+  :awaiting_reply => "Awaiting a reply"
+  :coming_up      => "Coming up"
+}
+
+table when_empty(pile: Pile) -> Str {
+  :due            => "Nobody needs chasing today."
+  :awaiting_reply => "Nobody owes you a reply."
+  :coming_up      => "No other checks are scheduled. Enter a notice and its works to start one."
+}
+
+fn count(totals: Totals, pile: Pile) -> Int {
+  match pile {
+    :due => totals.due
+    :awaiting_reply => totals.awaiting_reply
+    :coming_up => totals.coming_up
+  }
+}

@@ -1,0 +1,72 @@
+// The day's round: which contacts to chase, and about what.
+import time { Date }
+import server/backend { Now, ServerZone, User }
+import ./book/schedule
+import ./book/work { Work }
+import ./cards { ContactCard, Outlook, WorkCard }
+import ./state { State }
+
+// Every unfinished work is in exactly one of these.
+pub type Pile = due | awaiting_reply | coming_up
+
+fn pile_of(work: Work, outlook: Outlook) -> Pile? {
+  // No unfinished work can drop off the lists.
+  claim (result is none) == (work.confirmation is not none)
+
+  next_check = try outlook.next_check(work)
+  if next_check <= outlook.today() { return :due }
+  if work.standing is :asked { :awaiting_reply } else { :coming_up }
+}
+
+// All of these count works.
+pub data Totals { due: Int, awaiting_reply: Int, coming_up: Int, past_their_date: Int }
+
+export query totals(user: User, db: State, now: Now, zone: ServerZone) -> Totals {
+  outlook = Outlook(db, user, now, zone)
+  works = db.works_in_force()
+  piles = works.filter_map(work => pile_of(work, outlook))
+  Totals {
+    due: piles.count(pile => pile is :due),
+    awaiting_reply: piles.count(pile => pile is :awaiting_reply),
+    coming_up: piles.count(pile => pile is :coming_up),
+    past_their_date: works.count(work => schedule.is_past_its_date(work, outlook.today())),
+  }
+}
+
+// One contact and their works in a pile, so that one call can cover them all.
+pub data Call { contact: ContactCard, works: List<WorkCard> }
+
+// `more` is how many contacts come after these.
+pub data Round { today: Date, calls: List<Call>, more: Int }
+
+// Gives the first `limit` contacts in a pile, starting with whoever's check is the earliest.
+export query round(
+  user: User,
+  db: State,
+  now: Now,
+  zone: ServerZone,
+  pile: Pile,
+  limit: Size,
+) -> Round {
+  outlook = Outlook(db, user, now, zone)
+  var found = db.ids_in_force()
+    .flat_map(id => db.works.all_with_key(it => it.notice, id).to_list())
+    .filter(((_, work)) => pile_of(work, outlook) == pile)
+  found.sort_by(((_, work)) => outlook.next_check(work)?.day_number() else 0)
+
+  var by_contact = Map<Text, List<(Text, Work)>>()
+  for (id, work) in found {
+    by_contact.get_or_insert(work.details.contact_id, []).push((id, work))
+  }
+
+  var calls = List<Call>()
+  for contact_id, works in by_contact {
+    if calls.size == limit { break }
+    calls.push(Call {
+      contact: cards.contact_card(db, user, outlook, contact_id),
+      works: works.map(((id, work)) => cards.work_card(db, outlook, id, work)),
+    })
+  }
+
+  Round { today: outlook.today(), calls, more: by_contact.size - calls.size }
+}

@@ -1,0 +1,93 @@
+import test_tabs { BrowserTab, css }
+import server/scenarios { TestClient, becomes_true, wait }
+import ./book/work { march }
+import ./contacts { add_contact }
+import ./main { play }
+import ./notices { add_notice }
+import ./people { officer, reader }
+import ./works { add_dredging, add_work, pass_days, send_news }
+
+with scenarios, test_tabs
+
+fn tabs_of(tab: BrowserTab) -> List<Text> { tab.texts(css("[role=tab]")) }
+
+// Leaves the clock at March 8. Morag has then missed two dates, and Iain one.
+fn fill_book(ann: TestClient) {
+  (morag, iain) = (add_contact(ann, "Morag"), add_contact(ann, "Iain"))
+  (oban, mull) = (add_notice(ann, "12"), add_notice(ann, "13", "Mull"))
+  _ = add_work(ann, oban, "Finished survey", iain, march(2))
+  _ = add_work(ann, oban, "Buoy", iain, march(7))
+  _ = add_work(ann, oban, "Light", iain, none)
+  _ = add_work(ann, oban, "Piling", morag, march(30))
+  _ = add_work(ann, mull, "Dredging", morag, march(2))
+  _ = add_work(ann, mull, "Blasting", morag, march(3))
+  send_news(ann, oban, :finished(march(1)))
+  pass_days(7)
+}
+
+test "the list has the works that are due, by contact, with the longest overdue first" {
+  play(() => {
+    ann = officer("ann")
+    fill_book(ann)
+    tab = ann.open_tab("/")
+    expect tab.is_visible(
+      "Monday 8 March 2027. 3 works are past their dates with no finish confirmed."
+    )
+    expect tabs_of(tab) == ["Due 4", "Awaiting a reply 0", "Coming up 1"]
+    expect tab.texts(css(".call h2, .work h3"))
+      == ["Morag", "Dredging", "Blasting", "Piling", "Iain", "Buoy"]
+    expect tab.texts(css(".check"))
+      == ["Check 5 days overdue", "Check 4 days overdue", "Check 3 days overdue", "Check due today"]
+    expect tab.texts(css(".pace .current")) == ["4", "8"]
+    expect tab.texts(css(".work a")) == ["13 Mull", "13 Mull", "12 Oban Bay", "12 Oban Bay"]
+
+    tab.click("Coming up 1")
+    expect tab.texts(css(".work h3")) == ["Light"] and tab.is_visible("Next check tomorrow")
+  })
+}
+
+test "logging news takes a work off the list, on a colleague's screen too" {
+  play(() => {
+    (ann, rae) = (officer("ann"), reader("rae"))
+    _ = add_dredging(ann, march(2))
+    pass_days(2)
+    (tab, onlooker) = (ann.open_tab("/"), rae.open_tab("/"))
+    expect tab.is_visible("+44 1632 960 001") and not onlooker.received_text().contains("960 001")
+    expect onlooker.is_visible("Dredging") and not onlooker.is_visible("Log news of Dredging")
+
+    tab.click("Log news of Dredging")
+    tab.type("Note", "Waiting for a part.")
+    tab.click("Log it")
+    expect tab.is_visible("Nobody needs chasing today.") and tab.is_visible("The news is logged.")
+    expect becomes_true(
+      5s,
+      () => tabs_of(onlooker) == ["Due 0", "Awaiting a reply 0", "Coming up 1"],
+    )
+    tab.click("Coming up 1")
+    expect tab.is_visible("Next check 11 Mar")
+      and tab.texts(css(".work q")) == ["Waiting for a part."]
+  })
+}
+
+test "a screen that's left open overnight shows the new day's checks" {
+  play(() => {
+    ann = officer("ann")
+    _ = add_dredging(ann, march(1))
+    wait(14h + 50m)
+    tab = ann.open_tab("/")
+    expect tab.is_visible("Nobody needs chasing today.")
+    wait(20m)
+    expect tab.is_visible("Check due today")
+  })
+}
+
+test "a long list comes a part at a time" {
+  play(() => {
+    ann = officer("ann")
+    fill_book(ann)
+    tab = ann.open_tab("/?limit=1")
+    expect tab.texts(css(".call h2")) == ["Morag"]
+    tab.click("Show more contacts (1 left)")
+    expect tab.texts(css(".call h2")) == ["Morag", "Iain"]
+  })
+}
