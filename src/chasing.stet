@@ -1,7 +1,11 @@
 // The day's round: which contacts to chase, and about what.
+import calls
 import time { Date }
-import server/backend { Now, ServerZone, User }
+import server/backend { Now, ServerZone, Tx, User }
+import ./access
+import ./book/log { Channel }
 import ./book/schedule
+import ./book/stamp { Note }
 import ./book/work { Work }
 import ./cards { ContactCard, Outlook, WorkCard }
 import ./state { State }
@@ -59,14 +63,36 @@ export query round(
     by_contact.get_or_insert(work.details.contact_id, []).push((id, work))
   }
 
-  var calls = List<Call>()
+  var shown = List<Call>()
   for contact_id, works in by_contact {
-    if calls.size == limit { break }
-    calls.push(Call {
+    if shown.size == limit { break }
+    shown.push(Call {
       contact: cards.contact_card(db, user, outlook, contact_id),
       works: works.map(((id, work)) => cards.work_card(db, outlook, id, work)),
     })
   }
 
-  Round { today: outlook.today(), calls, more: by_contact.size - calls.size }
+  Round { today: outlook.today(), calls: shown, more: by_contact.size - shown.size }
+}
+
+// Logs one request for news of all of these works, or of none if any has been finished meanwhile.
+export mutation log_request(
+  edit db: State,
+  edit tx: Tx,
+  zone: ServerZone,
+  work_ids: List<Text>,
+  channel: Channel,
+  note: Note,
+) {
+  stamp = access.stamp(tx, zone, :keep_book)
+  if work_ids.is_empty() {
+    fail calls.invalid("Tick at least one work that you asked about.")
+  }
+
+  for id in Set.of(work_ids) {
+    var work = db.work_in_force(id)
+    work.ask(stamp)
+    db.works.put(id, work)
+    db.log_work(edit tx, id, work, :asked(channel), note, stamp)
+  }
 }

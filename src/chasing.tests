@@ -5,7 +5,7 @@ import ./contacts { add_contact }
 import ./main { play }
 import ./notices { add_notice }
 import ./people { officer, reader }
-import ./works { add_dredging, add_work, pass_days, send_news }
+import ./works { add_dredging, add_work, pass_days, send_news, work_card }
 
 with scenarios, test_tabs
 
@@ -89,5 +89,61 @@ test "a long list comes a part at a time" {
     expect tab.texts(css(".call h2")) == ["Morag"]
     tab.click("Show more contacts (1 left)")
     expect tab.texts(css(".call h2")) == ["Morag", "Iain"]
+  })
+}
+
+// ## Asking for news
+
+test "an officer drafts a request about some of a contact's works, which then await a reply" {
+  play(() => {
+    ann = officer("ann")
+    fill_book(ann)
+    tab = ann.open_tab("/")
+    tab.click("Ask Morag for news")
+    tab.click("Blasting (13)")
+    tab.click("By email")
+    tab.click("Copy")
+    expect (tab.copied() else "").lines().filter(line => line.starts_with("- ")) == [
+      "- Dredging, Mull (notice 13): was due to finish 2 Mar 2027",
+      "- Piling, Oban Bay (notice 12): expected to finish 30 Mar 2027",
+    ]
+
+    tab.click("Log that I asked")
+    expect tabs_of(tab) == ["Due 2", "Awaiting a reply 2", "Coming up 1"]
+    tab.click("Awaiting a reply 2")
+    expect tab.texts(css(".work .badge")).join(". ")
+      == "Asked 8 Mar, no reply yet. Next check 12 Mar. Asked 8 Mar, no reply yet. Next check 12 Mar"
+    tab.click("13 Mull")
+    expect tab.texts(css(".log strong"))[0] == "Asked by email"
+  })
+}
+
+test "a request that's never answered falls due again" {
+  play(() => {
+    ann = officer("ann")
+    id = work_card(ann, add_dredging(ann, march(1))).id
+    pass_days(1)
+    ann.send(Server.chasing.log_request([id], :phone, ""))
+    pass_days(7)
+    expect ann.send(Server.chasing.totals()).awaiting_reply == 1
+    pass_days(1)
+    expect ann.send(Server.chasing.totals()).due == 1
+  })
+}
+
+test "a request is refused whole if it's about nothing or a finished work, or from a reader" {
+  play(() => {
+    ann = officer("ann")
+    notice_id = add_dredging(ann, none)
+    dredging = work_card(ann, notice_id)
+    piling = add_work(ann, notice_id, "Piling", dredging.details.contact_id, none)
+    send_news(ann, notice_id, :finished(march(1)))
+    expect ann.send(Server.chasing.log_request([], :phone, "")) fails e
+      and e.message.contains("at least one")
+    expect ann.send(Server.chasing.log_request([piling, dredging.id], :phone, "")) fails e
+      and e.message == "“Dredging” has already been confirmed finished."
+    expect reader("rae").send(Server.chasing.log_request([piling], :phone, "")) fails e
+      and e.kind is :forbidden
+    expect ann.send(Server.chasing.totals()).awaiting_reply == 0
   })
 }

@@ -262,6 +262,6 @@ test "a confirmed work can't be corrected into something else" {
     expect ann.send(Server.works.correct(work.id, Edit.of(was, WorkForm {
       ..was,
       title: "Blasting",
-    }))) fails e and e.message == "“Dredging” has been confirmed finished. Reopen it first."
+    }))) fails e and e.message == "“Dredging” has already been confirmed finished."
   })
 }

@@ -1,5 +1,6 @@
 // The first screen: whom to chase today.
 import avatar { Avatar }
+import icons { Icon }
 import time { Date }
 import widgets/tabs
 import ../../src/account
@@ -7,6 +8,7 @@ import ../../src/chasing { Call, Pile, Totals }
 import ./contact_view { ReachLinks }
 import ./layout { Shell }
 import ./pace_view { PaceLadder }
+import ./request_form { RequestDialog }
 import ./words
 import ./work_actions { WorkActions }
 import ./work_view { NoticeLink, WorkView }
@@ -17,6 +19,7 @@ view ChaseScreen(edit pile: Pile = :due, edit limit: Size = contacts_at_a_time) 
   live me = await Server.account.me()
   live totals = await Server.chasing.totals()
   live round = await Server.chasing.round(@pile, @limit)
+  var asking: Call? = none
 
   <title>"To chase"</title>
   <header>
@@ -35,7 +38,12 @@ view ChaseScreen(edit pile: Pile = :due, edit limit: Size = contacts_at_a_time) 
   </tabs.Tabs>
   <tabs.Panel id="piles" class="stack">
     for call in @round.calls key call.contact.id {
-      <CallCard call={call} today={@round.today} may_change={@me.may_keep_book}/>
+      <CallCard
+        call={call}
+        today={@round.today}
+        may_change={@me.may_keep_book}
+        on.ask={@asking = call}
+      />
     }
     if @round.calls.is_empty() { <p class="empty">{when_empty(@pile)}</p> }
     if @round.more > 0 {
@@ -44,9 +52,18 @@ view ChaseScreen(edit pile: Pile = :due, edit limit: Size = contacts_at_a_time) 
       </button>
     }
   </tabs.Panel>
+  if @asking is some(call) {
+    <RequestDialog
+      key={call.contact.id}
+      contact={call.contact}
+      works={call.works}
+      sender={@me.name}
+      on.close={@asking = none}
+    />
+  }
 }
 
-view CallCard(call: Call, today: Date, may_change: Bool) {
+view CallCard(call: Call, today: Date, may_change: Bool, on.ask) {
   live contact = call.contact
 
   <section class="card call" aria-label={@contact.name}>
@@ -57,6 +74,11 @@ view CallCard(call: Call, today: Date, may_change: Bool) {
       </div>
       if @contact.reach is some(reach) { <ReachLinks reach={reach}/> }
       <PaceLadder pace={@contact.pace}/>
+      if may_change {
+        <button class="primary" aria-label="Ask {@contact.name} for news" on.click={on.ask()}>
+          <Icon name={icons.send}/>"Ask for news"
+        </button>
+      }
     </div>
     <div class="works">
       for work in call.works {

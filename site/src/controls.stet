@@ -1,5 +1,7 @@
 // The parts that every form is made of.
+import icons { Icon }
 import widgets/dialog
+import widgets/toasts
 
 // An input and its label. If what's typed is refused, Stet puts the reason after the label, inside
 // the div.
@@ -22,4 +24,20 @@ pub view FormButtons(submit: Str, on.cancel) {
     <button type="button" on.click={on.cancel()}>"Cancel"</button>
     <button class="primary">{submit}</button>
   </footer>
+}
+
+pub view CopyButton(label: Str, text: Str) {
+  <button
+    type="button"
+    class="small"
+    on.click={
+      if await Clipboard.write(text) {
+        toasts.show("Copied.", kind: :success)
+      } else {
+        toasts.show("The browser wouldn't allow that. Select the text and copy it.", kind: :warning)
+      }
+    }
+  >
+    <Icon name={icons.clipboard_copy}/>{label}
+  </button>
 }

@@ -35,6 +35,7 @@ fn describe(event: Event) -> Text {
     :date_struck(date) => "{words.date(date)} struck out as a mistake"
     :reopened => "Reopened"
     :withdrawn => "Notice withdrawn"
+    :asked(channel) => "Asked by {channel.name}"
     :heard(:no_change) => "No change reported"
     :heard(:new_date(date)) => "Now expected {words.date(date)}"
     :heard(:finished(date)) => "Confirmed finished on {words.date(date)}"

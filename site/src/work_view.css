@@ -2,8 +2,8 @@
 .symbol { display: grid; place-items: center; width: 2.4rem; height: 2.4rem; border: 1.5px dashed var(--caution); border-radius: 50%; color: var(--caution) }
 .finished .symbol { border: 1.5px solid var(--success); color: var(--success) }
 .body { display: grid; gap: .55rem }
-.heading { display: flex; flex-wrap: wrap; align-items: baseline; justify-content: space-between; gap: .25rem 1rem }
-.heading h3 { margin: 0; font-size: 1.05rem }
+.heading { display: flex; flex-wrap: wrap; align-items: baseline; gap: .25rem .4rem }
+.heading h3 { margin: 0 auto 0 0; padding-right: .6rem; font-size: 1.05rem }
 blockquote { margin: 0; padding: 0 0 0 .7rem; border-left: 2px solid var(--border); color: inherit; white-space: pre-line }
 .finished blockquote { border-color: var(--success) }
 blockquote small { display: block; color: var(--muted-foreground) }

@@ -19,6 +19,11 @@ pub view WorkView(work: WorkCard, today: Date, about: view(), children: view()) 
     <div class="body">
       <div class="heading">
         <h3>{work.details.title}</h3>
+        if work.standing is :asked {
+          <span class="badge asked">
+            "Asked {words.near_date(work.since, today)}, no reply yet"
+          </span>
+        }
         if work.next_check is some(day) {
           <span class="badge check" class.caution={day <= today}>
             {words.next_check(day, today)}

@@ -3,6 +3,8 @@ import time { Date }
 import ./stamp { Note, Stamp }
 import ./work { News }
 
+pub type Channel = email | phone | radio | letter
+
 // `handed_over` has the new contact's name, as it was then.
 pub type Event =
   | notice_entered
@@ -10,6 +12,7 @@ pub type Event =
   | work_added(expected: Date?)
   | work_corrected
   | handed_over(to: Text)
+  | asked(Channel)
   | heard(News)
   | date_struck(Date)
   | reopened

@@ -140,6 +140,6 @@ pub fn Work.strike_date(edit self, stamp: Stamp) -> Date {
 
 fn Work.check_is_open(self) {
   if @is_finished() {
-    fail calls.invalid("“{@details.title}” has been confirmed finished. Reopen it first.")
+    fail calls.invalid("“{@details.title}” has already been confirmed finished.")
   }
 }
