@@ -9,8 +9,11 @@
   --shoal: light-dark(#eef6fb, #16232e);
   --caution-soft: light-dark(#fbe9f4, #42203a);
 }
+.caution { color: var(--caution); font-weight: 600 }
 .badge.caution { color: var(--caution); background: var(--caution-soft) }
 .count { min-width: 1.4rem; padding: 0 .4rem; border-radius: 1rem; font-size: .78rem; font-weight: 600; text-align: center; background: var(--secondary) }
+.two-lines b { font-weight: 500 }
+.two-lines small { display: block; color: var(--muted-foreground) }
 
 .sign-in { width: 100%; max-width: 24rem; margin-inline: auto }
 .signed-out { visibility: hidden }

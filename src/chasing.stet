@@ -6,6 +6,7 @@ import ./access
 import ./book/log { Channel }
 import ./book/schedule
 import ./book/stamp { Note }
+import ./book/withdrawal
 import ./book/work { Work }
 import ./cards { ContactCard, Outlook, WorkCard }
 import ./state { State }
@@ -22,18 +23,26 @@ fn pile_of(work: Work, outlook: Outlook) -> Pile? {
   if work.standing is :asked { :awaiting_reply } else { :coming_up }
 }
 
-// All of these count works.
-pub data Totals { due: Int, awaiting_reply: Int, coming_up: Int, past_their_date: Int }
+// These count works, unless they say otherwise.
+pub data Totals {
+  due: Int,
+  awaiting_reply: Int,
+  coming_up: Int,
+  past_their_date: Int,
+  notices_without_works: Int,
+}
 
 export query totals(user: User, db: State, now: Now, zone: ServerZone) -> Totals {
   outlook = Outlook(db, user, now, zone)
   works = db.works_in_force()
   piles = works.filter_map(work => pile_of(work, outlook))
+  statuses = db.ids_in_force().map(id => withdrawal.status(db.notice(id), db.works_of(id)))
   Totals {
     due: piles.count(pile => pile is :due),
     awaiting_reply: piles.count(pile => pile is :awaiting_reply),
     coming_up: piles.count(pile => pile is :coming_up),
     past_their_date: works.count(work => schedule.is_past_its_date(work, outlook.today())),
+    notices_without_works: statuses.count(status => status is :no_works),
   }
 }
 

@@ -7,6 +7,7 @@ import ./chasing
 import ./contacts
 import ./notices
 import ./people
+import ./register
 import ./reset
 import ./state { database }
 import ./withdrawals
@@ -25,6 +26,7 @@ pub fn add(edit router: backend.Router) {
   contacts.add_routes(edit router)
   notices.add_routes(edit router)
   people.add_routes(edit router)
+  register.add_routes(edit router)
   reset.add_routes(edit router)
   withdrawals.add_routes(edit router)
   works.add_routes(edit router)

@@ -30,12 +30,19 @@ pub State is store.Tables
 
 // ## Indexes
 
-pub data NoticeIndexes { number: store.Index<Text>, in_force: store.Index<Date> }
+pub data NoticeIndexes {
+  number: store.Index<Text>,
+  in_force: store.Index<Date>,
+  withdrawn: store.Index<Date>,
+}
 
 pub NoticeIndexes is store.Indexes<Text, Notice> {
   fn add_keys(edit self, _id: Text, notice: Notice) {
     @number.add_unique(number_key(notice.details.number))
-    if notice.withdrawal is none { @in_force.add(notice.details.issued_on) }
+    match notice.withdrawal {
+      none => @in_force.add(notice.details.issued_on)
+      some(stamp) => @withdrawn.add(stamp.day)
+    }
   }
 }
 

@@ -25,6 +25,7 @@ view ChaseScreen(edit pile: Pile = :due, edit limit: Size = contacts_at_a_time) 
   <header>
     <hgroup><h1>"To chase"</h1><p>{summary(@totals, @round.today)}</p></hgroup>
   </header>
+  if @totals.notices_without_works > 0 { <Unchased count={@totals.notices_without_works}/> }
   <tabs.Tabs
     id="piles"
     aria-label="Works"
@@ -61,6 +62,18 @@ view ChaseScreen(edit pile: Pile = :due, edit limit: Size = contacts_at_a_time) 
       on.close={@asking = none}
     />
   }
+}
+
+view Unchased(count: Int) {
+  <p class="alert warning">
+    <a href="/notices?filter=status:no_works">
+      if count == 1 {
+        "1 notice in force has no works, so nobody is being chased about it."
+      } else {
+        "{count} notices in force have no works, so nobody is being chased about them."
+      }
+    </a>
+  </p>
 }
 
 view CallCard(call: Call, today: Date, may_change: Bool, on.ask) {

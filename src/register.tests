@@ -1,0 +1,72 @@
+import test_tabs { BrowserTab, css }
+import server/scenarios { TestClient, wait }
+import ./book/work { march }
+import ./contacts { add_contact }
+import ./main { play }
+import ./notices { add_notice }
+import ./people { editor, officer }
+import ./withdrawals { send_withdrawal }
+import ./works { add_work, send_news }
+
+with scenarios, test_tabs
+
+// Enters one notice of each status.
+fn fill_book(ann: TestClient) {
+  morag = add_contact(ann, "Morag")
+  (gone, ready) = (add_notice(ann, "8", "Tiree"), add_notice(ann, "9", "Coll"))
+  busy = add_notice(ann, "10", "Mull")
+  _ = add_notice(ann, "11", "Jura")
+  for id in [gone, ready, busy] {
+    _ = add_work(ann, id, "Dredging", morag, march(2))
+    send_news(ann, id, :finished(march(1)))
+  }
+
+  _ = add_work(ann, busy, "Piling", morag, none)
+  _ = add_work(ann, busy, "Buoy", morag, march(5))
+  send_withdrawal(editor("ed"), gone)
+}
+
+fn numbers(tab: BrowserTab) -> List<Text> { tab.texts(css("tbody a")) }
+
+test "the register gives each notice's status and its earliest check" {
+  play(() => {
+    ann = officer("ann")
+    fill_book(ann)
+    tab = ann.open_tab("/notices")
+    expect numbers(tab) == ["11", "10", "9"]
+    expect tab.texts(css("tbody .badge")) == ["No works", "1 of 3 finished", "Ready to withdraw"]
+    expect tab.texts(css("tbody td:last-child")) == ["", "6 Mar", ""]
+
+    tab.click("Withdrawn")
+    expect numbers(tab) == ["8"] and tab.texts(css("tbody td:last-child")) == ["1 Mar 2027"]
+  })
+}
+
+test "the register is searched, filtered and sorted" {
+  play(() => {
+    ann = officer("ann")
+    fill_book(ann)
+    tab = ann.open_tab("/notices")
+    tab.click("Number")
+    expect numbers(tab) == ["9", "10", "11"]
+    tab.click("Place")
+    expect numbers(tab) == ["9", "11", "10"]
+    tab.click("Next check")
+    expect numbers(tab)[0] == "10"
+    tab.type("Search", "dredg MULL")
+    wait(1s)
+    expect numbers(tab) == ["10"]
+    tab.visit("/notices?filter=status:ready")
+    expect numbers(tab) == ["9"]
+  })
+}
+
+test "the round points out a notice that nobody is being chased about" {
+  play(() => {
+    ann = officer("ann")
+    fill_book(ann)
+    tab = ann.open_tab("/")
+    tab.click("1 notice in force has no works, so nobody is being chased about it.")
+    expect numbers(tab) == ["11"]
+  })
+}
