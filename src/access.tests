@@ -44,7 +44,7 @@ test "a reader can't tell how to reach a contact" with scenarios {
 const not_for_readers = """
   /_calls/* except /_calls/account/* /_calls/reset/* /_calls/session /_calls/sign_out
   /_calls/contacts/list /_calls/notices/file /_calls/chasing/totals /_calls/chasing/round
-  /_calls/register/list
+  /_calls/register/list /_calls/withdrawals/desk
   """
 
 const not_for_strangers = """

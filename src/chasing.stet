@@ -30,6 +30,7 @@ pub data Totals {
   coming_up: Int,
   past_their_date: Int,
   notices_without_works: Int,
+  notices_ready: Int,
 }
 
 export query totals(user: User, db: State, now: Now, zone: ServerZone) -> Totals {
@@ -43,6 +44,7 @@ export query totals(user: User, db: State, now: Now, zone: ServerZone) -> Totals
     coming_up: piles.count(pile => pile is :coming_up),
     past_their_date: works.count(work => schedule.is_past_its_date(work, outlook.today())),
     notices_without_works: statuses.count(status => status is :no_works),
+    notices_ready: statuses.count(status => status is :ready),
   }
 }
 

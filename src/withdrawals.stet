@@ -1,11 +1,51 @@
 // Withdrawing a notice whose works are all over.
 import calls { Seen }
-import server/backend { ServerZone, Tx }
+import time { Date }
+import server/backend { Now, ServerZone, Tx, User }
 import ./access
+import ./account
 import ./book/log { Entry }
 import ./book/notice { Notice }
-import ./cards { Version }
+import ./book/withdrawal
+import ./cards { NoticeCard, Outlook, Version }
 import ./state { State }
+
+pub data Withdrawn { key id: Text, number: Text, place: Text, by: Text, day: Date }
+
+// `ready` starts with the oldest notice, and `this_week` with the latest withdrawal.
+pub data Desk { today: Date, ready: List<NoticeCard>, this_week: List<Withdrawn> }
+
+export query desk(user: User, db: State, now: Now, zone: ServerZone) -> Desk {
+  outlook = Outlook(db, user, now, zone)
+  var ready = List<NoticeCard>()
+  for id in db.ids_in_force() {
+    notice = db.notice(id)
+    if withdrawal.status(notice, db.works_of(id)) is :ready {
+      ready.push(cards.notice_card(db, outlook, id, notice))
+    }
+  }
+
+  Desk { today: outlook.today(), ready, this_week: withdrawn_this_week(db, outlook.today()) }
+}
+
+// That's today and the six days before it.
+fn withdrawn_this_week(db: State, today: Date) -> List<Withdrawn> {
+  var found = List<Withdrawn>()
+  for row in db.notices.all_by(it => it.withdrawn).reversed() {
+    Notice { details, withdrawal: some(stamp) } = row.value() else continue
+    if time.days_between(stamp.day, today) >= 7 { break }
+    by = account.name_of(db, stamp.by)
+    found.push(Withdrawn {
+      id: row.key(),
+      number: details.number,
+      place: details.place,
+      by,
+      day: stamp.day,
+    })
+  }
+
+  found
+}
 
 // `seen` is the notice's version, so an editor can't withdraw on evidence that they weren't shown.
 export mutation withdraw(edit db: State, edit tx: Tx, zone: ServerZone, seen: Seen<Version>) {

@@ -5,6 +5,7 @@ import server/scenarios { TestClient, kill, start }
 import ./account { signed_in }
 import ./book/withdrawal { Status }
 import ./book/work { march }
+import ./contacts { add_contact }
 import ./main { play }
 import ./notices { add_notice, notice_details }
 import ./people { editor, officer }
@@ -128,5 +129,62 @@ test "of two withdrawals and a reopening at the same moment, exactly one goes th
       expect status_of(people[0], id)
         == if statuses[0] == 200 { Status.under_way } else { Status.withdrawn }
     })
+  })
+}
+
+// ## The desk
+
+test "the desk has just the notices that are ready, with their evidence" {
+  play(() => {
+    (ann, ed) = (officer("ann"), editor("ed"))
+    tab = ed.open_tab("/withdrawals")
+    expect tab.has_text(css("main"), "Nothing is ready.")
+
+    morag = add_contact(ann, "Morag")
+    ids = ["1", "2", "3", "4"].map(number => add_notice(ann, number))
+    for id in ids[..3] { _ = add_work(ann, id, "Dredging", morag, march(1)) }
+    send_news(ann, ids[0], :finished(march(1)))
+    send_news(ed, ids[1], :finished(march(1)))
+    pass_days(2)
+    tab.reload()
+    expect tab.texts(css(".ready-notice h2")) == ["1 Oban Bay", "2 Oban Bay"]
+    expect tab.texts(css("blockquote small"))
+      == ["Confirmed by ann, 1 Mar", "Confirmed by ed, 1 Mar"]
+    expect tab.texts(css("nav .count")) == ["1", "2"]
+    expect not tab.is_visible("Withdraw 2")
+
+    tab.click("Withdraw 1")
+    tab.click("Withdraw it")
+    expect tab.texts(css(".ready-notice h2")) == ["2 Oban Bay"]
+      and tab.is_visible("1 is withdrawn.")
+    tab.click("Copy for the bulletin")
+    expect tab.copied() == "1 Oban Bay: withdrawn 3 Mar 2027"
+  })
+}
+
+test "a withdrawal stays on the desk for seven days" {
+  play(() => {
+    (ann, ed) = (officer("ann"), editor("ed"))
+    id = add_dredging(ann, none)
+    send_news(ann, id, :finished(march(1)))
+    send_withdrawal(ed, id)
+    pass_days(6)
+    expect ed.send(Server.withdrawals.desk()).this_week.size == 1
+    pass_days(1)
+    expect ed.send(Server.withdrawals.desk()).this_week.is_empty()
+  })
+}
+
+test "a work that's reopened while the editor is being asked stops the withdrawal" {
+  play(() => {
+    ann = officer("ann")
+    id = add_dredging(ann, none)
+    send_news(ann, id, :finished(march(1)))
+    tab = editor("ed").open_tab("/withdrawals")
+    tab.click("Withdraw 12")
+    ann.send(Server.works.reopen(Seen.of(work_card(ann, id).version), "It's back."))
+    tab.click("Withdraw it")
+    expect tab.has_text(css("body"), "“Dredging” hasn't been confirmed finished.")
+    expect status_of(ann, id) is :under_way
   })
 }

@@ -10,6 +10,7 @@ import ./notices_screen
 import ./people_screen
 import ./reset_screens
 import ./sign_in { SignInForm }
+import ./withdrawals_screen
 
 const config = site.Config {}
 

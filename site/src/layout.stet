@@ -47,6 +47,9 @@ pub view Shell(children: view()) in Layout {
         <Section path="">
           <Icon name={icons.phone_call}/>"To chase" <Count number={@totals.due}/>
         </Section>
+        <Section path="withdrawals">
+          <Icon name={icons.stamp}/>"To withdraw" <Count number={@totals.notices_ready}/>
+        </Section>
         <Section path="notices"><Icon name={icons.scroll_text}/>"Notices"</Section>
         <Section path="contacts"><Icon name={icons.book_user}/>"Contacts"</Section>
         if @me.may_manage_people {
