@@ -1,3 +1,4 @@
+import calls { Edit }
 import server/access_test { Customer }
 import server/scenarios { anonymous }
 import server/two_worlds
@@ -37,6 +38,11 @@ test "a reader can't tell how to reach a contact" with scenarios {
       () => ann.post_call(Server.contacts.add(contact_form("Morag", phone: "01632 960 111"))),
       () => ann.post_call(Server.contacts.add(contact_form("Morag", phone: "01632 960 222"))),
     )
+
+    // An Edit says what was saved before, so a refusal could tell whether a guess was right.
+    guess = contact_form("Morag", phone: "01632 960 111")
+    id = copy rae.send(Server.contacts.list())[0].id
+    _ = rae.post_call(Server.contacts.correct(id, Edit.of(guess, guess)))
   })
 }
 
@@ -44,7 +50,7 @@ test "a reader can't tell how to reach a contact" with scenarios {
 const not_for_readers = """
   /_calls/* except /_calls/account/* /_calls/reset/* /_calls/session /_calls/sign_out
   /_calls/contacts/list /_calls/notices/file /_calls/chasing/totals /_calls/chasing/round
-  /_calls/register/list /_calls/withdrawals/desk
+  /_calls/register/list /_calls/withdrawals/desk /_calls/contacts/file
   """
 
 const not_for_strangers = """

@@ -1,20 +1,31 @@
 // The office's address book.
-import calls
+import calls { Edit }
 import email { Email }
 import fields
-import server/backend { Tx, User }
+import server/backend { Now, ServerZone, Tx, User }
 import ./access
 import ./book/contact { Contact, Hints, Name, Phone, Reach }
+import ./book/schedule { Outcome }
+import ./cards { ContactCard, Outlook, Pace, WorkCard }
 import ./state { State }
 
-// All that an officer enters about a contact.
-pub data ContactForm { name: Name, organization: Name, phone: Phone, email: Email?, hints: Hints }
+// ## Reading
 
 // `phone` and `email` are blank for someone who may not see them.
-pub data ContactRow { key id: Text, name: Text, organization: Text, phone: Text, email: Text }
+pub data ContactRow {
+  key id: Text,
+  name: Text,
+  organization: Text,
+  phone: Text,
+  email: Text,
+  open_works: Int,
+  pace: Pace,
+}
+
 pub ContactRow is fields.Fields
 
-export query list(user: User, db: State) -> List<ContactRow> {
+export query list(user: User, db: State, now: Now, zone: ServerZone) -> List<ContactRow> {
+  outlook = Outlook(db, user, now, zone)
   db.contacts.all().map(row => {
     (id, contact) = (row.key(), row.value())
     reach = access.reach_of(db, user, id)
@@ -24,8 +35,51 @@ export query list(user: User, db: State) -> List<ContactRow> {
       organization: contact.organization,
       phone: reach?.phone else "",
       email: if reach?.email is some(address) { "{address}" } else { "" },
+      open_works: db.works.count_by(it => it.open_for_contact, id),
+      pace: outlook.pace(id),
     }
   })
+}
+
+pub data ContactFile {
+  contact: ContactCard,
+  form: ContactForm?,     // none for someone who may not see all of it
+  works: List<WorkCard>,  // under notices in force, with the unfinished ones first
+
+  // These include the works of withdrawn notices.
+  dates_kept: Int,
+  dates_missed: Int,
+}
+
+export query file(user: User, db: State, now: Now, zone: ServerZone, id: Text) -> ContactFile {
+  outlook = Outlook(db, user, now, zone)
+  contact = cards.contact_card(db, user, outlook, id)
+  var works = List<WorkCard>(), outcomes = List<Outcome>()
+  for (work_id, work) in db.works.all_with_key(it => it.contact, id).to_list() {
+    card = cards.work_card(db, outlook, work_id, work)
+    outcomes.append(card.dates.map(given => given.outcome))
+    if db.notice(work.notice_id).withdrawal is none { works.push(card) }
+  }
+
+  works.sort_by(work => work.finish is not none)
+  ContactFile {
+    contact,
+    form: form_of(db, user, id),
+    works,
+    dates_kept: outcomes.count(outcome => outcome is :kept),
+    dates_missed: outcomes.count(outcome => outcome is :missed),
+  }
+}
+
+// ## Writing
+
+// All that an officer enters about a contact.
+pub data ContactForm { name: Name, organization: Name, phone: Phone, email: Email?, hints: Hints }
+
+fn form_of(db: State, user: User, id: Str) -> ContactForm? {
+  Contact { name, organization } = db.contact(id)
+  Reach { phone, email: address, hints } = try access.reach_of(db, user, id)
+  ContactForm { name, organization, phone, email: address, hints }
 }
 
 // Returns the new contact's id.
@@ -34,6 +88,20 @@ export mutation add(edit db: State, edit tx: Tx, entered: ContactForm) -> Text {
   id = tx.new_id()
   save(edit db, id, entered)
   id
+}
+
+export mutation correct(
+  user: User,
+  edit db: State,
+  edit tx: Tx,
+  id: Text,
+  change: Edit<ContactForm>,
+) -> ContactForm {
+  access.permit(tx.role, :keep_book)
+  saved = form_of(db, user, id) else fail calls.forbidden(access.Action.keep_book.refusal)
+  entered = change.over(saved)
+  save(edit db, id, entered)
+  entered
 }
 
 fn save(edit db: State, id: Str, entered: ContactForm) {

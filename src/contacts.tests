@@ -1,7 +1,12 @@
 import test_tabs { css, role }
+import time { Date }
 import server/scenarios { TestClient }
+import ./book/work { march }
 import ./main { play }
-import ./people { officer, reader }
+import ./notices { add_notice }
+import ./people { editor, officer, reader }
+import ./withdrawals { send_withdrawal }
+import ./works { add_work, send_news }
 
 with scenarios, test_tabs
 
@@ -24,18 +29,69 @@ test "an officer adds a contact, who needs a phone number or an email address" {
     expect tab.is_visible("Give a phone number or an email address.")
     tab.type("Email", "morag@harbour.example")
     tab.click("Add contact")
-    expect tab.texts(css("tbody td")) == ["Morag Bain", "Oban Harbour", "", "morag@harbour.example"]
+    expect tab.texts(css("tbody a, .two-lines small"))
+      == ["Morag Bain", "Oban Harbour", "morag@harbour.example"]
   })
 }
 
-test "a reader sees who the contacts are, but can't reach them or add one" {
+test "a reader sees who the contacts are, but can't reach them, add one or correct one" {
   play(() => {
-    _ = add_contact(officer("ann"), "Morag Bain")
+    id = add_contact(officer("ann"), "Morag Bain")
     rae = reader("rae")
     tab = rae.open_tab("/contacts")
-    expect tab.texts(css("tbody td")) == ["Morag Bain", "Port Ellen Harbour"]
+    expect tab.texts(css("tbody a, .two-lines small")) == ["Morag Bain", "Port Ellen Harbour"]
     expect not tab.is_visible("New contact") and not tab.received_text().contains("960 001")
+    tab.click("Morag Bain")
+    expect tab.count(css("main button")) == 0 and not tab.received_text().contains("960 001")
+    change = Edit.of(contact_form("Morag Bain"), contact_form("Morag"))
+    expect rae.send(Server.contacts.correct(id, change)) fails e and e.kind is :forbidden
     expect add_contact(rae, "Iain Gow") fails e
       and e.message == "Only an officer or an editor can change the book."
+  })
+}
+
+test "a correction doesn't overwrite a colleague's until the officer says so" {
+  play(() => {
+    (ann, bo) = (officer("ann"), officer("bo"))
+    address = "/contacts/{add_contact(ann, "Morag")}"
+    (first, second) = (ann.open_tab(address), bo.open_tab(address))
+    for (tab, phone) in [(first, "111"), (second, "222")] {
+      tab.click("Correct contact")
+      tab.type("Phone", phone)
+    }
+
+    first.click("Save")
+    second.click("Save")
+    expect second.has_text(css("dialog"), "This changed to “111” while you were editing")
+    second.click("Keep mine")
+    second.click("Save")
+    expect second.texts(css(".reach li")) == ["222"]
+  })
+}
+
+test "a missed date sets the pace until its notice is withdrawn, and stays on the record" {
+  play(() => {
+    ann = officer("ann")
+    (morag, oban, mull) = (add_contact(ann, "Morag"), add_notice(ann, "12"), add_notice(ann, "13"))
+    _ = add_work(ann, oban, "Dredging", morag, Date.of(2027, 2, 1))
+    _ = add_work(ann, oban, "Survey", morag, march(9))
+    _ = add_work(ann, mull, "Piling", morag, march(9))
+    send_news(ann, oban, :finished(march(1)))
+    send_news(ann, oban, :finished(march(1)), position: 1)
+    send_news(ann, mull, :new_date(march(10)))
+    tab = ann.open_tab("/contacts")
+    expect tab.is_visible("Every 4 days, after 2 missed dates")
+      and tab.texts(css("td:last-child")) == ["1"]
+    tab.click("Morag")
+    expect tab.texts(css(".work h3")) == ["Piling", "Dredging", "Survey"]
+
+    send_withdrawal(editor("ed"), oban)
+    tab.reload()
+    expect tab.is_visible("Every 8 days, after 1 missed date")
+      and tab.texts(css(".work h3")) == ["Piling"]
+    expect tab.texts(css(".stats dt, .stats dd")) == ["Dates kept", "1", "Dates missed", "2"]
+    tab.click("Ask for news")
+    tab.click("Log that I asked")
+    expect tab.is_visible("Asked 1 Mar, no reply yet")
   })
 }

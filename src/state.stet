@@ -46,10 +46,18 @@ pub NoticeIndexes is store.Indexes<Text, Notice> {
   }
 }
 
-pub data WorkIndexes { notice: store.Index<Text> }
+pub data WorkIndexes {
+  notice: store.Index<Text>,
+  contact: store.Index<Text>,
+  open_for_contact: store.Index<Text>,
+}
 
 pub WorkIndexes is store.Indexes<Text, Work> {
-  fn add_keys(edit self, _id: Text, work: Work) { @notice.add(work.notice_id) }
+  fn add_keys(edit self, _id: Text, work: Work) {
+    @notice.add(work.notice_id)
+    @contact.add(work.details.contact_id)
+    if not work.is_finished() { @open_for_contact.add(work.details.contact_id) }
+  }
 }
 
 pub data LogIndexes { work: store.Index<Text> }

@@ -4,6 +4,7 @@ import site
 import ./layout { Doorway }
 import ./account_screen
 import ./chase_screen
+import ./contact_screen
 import ./contacts_screen
 import ./notice_screen
 import ./notices_screen

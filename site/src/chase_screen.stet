@@ -83,7 +83,10 @@ view CallCard(call: Call, today: Date, may_change: Bool, on.ask) {
     <div class="who">
       <div class="name">
         <Avatar name={@contact.name}/>
-        <div><h2>{@contact.name}</h2><small class="muted">{@contact.organization}</small></div>
+        <div>
+          <h2><a href="/contacts/{@contact.id}">{@contact.name}</a></h2>
+          <small class="muted">{@contact.organization}</small>
+        </div>
       </div>
       if @contact.reach is some(reach) { <ReachLinks reach={reach}/> }
       <PaceLadder pace={@contact.pace}/>

@@ -23,6 +23,24 @@ pub view NewContactDialog(on.add: Text, on.close) {
   </FormDialog>
 }
 
+pub view CorrectContactDialog(id: Str, saved: ContactForm, on.close) {
+  var draft = Draft.of(saved)
+
+  <FormDialog title="Correct {saved.name}" on.close={on.close()}>
+    <form
+      edits={edit @draft}
+      key={id}
+      on.submit={
+        await Server.contacts.correct(id, form)
+        await on.close()
+      }
+    >
+      <ContactFields contact={edit @draft}/>
+      <FormButtons submit="Save" on.cancel={on.close()}/>
+    </form>
+  </FormDialog>
+}
+
 view ContactFields(edit contact: Draft<ContactForm>) {
   <div class="field-pair">
     <Field label="Name" value={edit @contact.name} required autofocus autocomplete="off"/>

@@ -2,9 +2,10 @@
 import icons { Icon }
 import extra/data_table
 import ../../src/account
-import ../../src/contacts
+import ../../src/contacts { ContactRow }
 import ./contact_forms { NewContactDialog }
 import ./layout { Shell }
+import ./pace_view { PaceLadder }
 
 view ContactsScreen() at "/contacts" in Shell {
   live me = await Server.account.me()
@@ -22,19 +23,35 @@ view ContactsScreen() at "/contacts" in Shell {
       </button>
     }
   </header>
-  <data_table.DataTable table={@table} label="Contacts" empty="There are no contacts yet."/>
+  <data_table.DataTable table={@table} label="Contacts" empty="There are no contacts yet.">
+    view cell(row, field) { <Cell row={row} field={field}/> }
+  </data_table.DataTable>
   if @is_adding {
     <NewContactDialog on.add={@is_adding = false} on.close={@is_adding = false}/>
   }
 }
 
 fn columns(shows_reach: Bool) -> List<data_table.Column> {
-  var all =
-    [data_table.column("name", "Name"), data_table.column("organization", "Organization")].list()
+  var all: List<data_table.Column> = [
+    data_table.column("name", "Name", also_shows: ["organization"]),
+  ]
   if shows_reach {
-    all.push(data_table.column("phone", "Phone", sortable: false))
-    all.push(data_table.column("email", "Email", sortable: false))
+    all.push(data_table.column("phone", "Phone and email", sortable: false, also_shows: ["email"]))
   }
 
-  all
+  all + [
+    data_table.column("pace.interval", "Checked", searchable: false),
+    data_table.column("open_works", "Open works", searchable: false),
+  ]
+}
+
+view Cell(row: ContactRow, field: Str) {
+  match field {
+    "name" => <div class="two-lines">
+      <a class="row-link" href="/contacts/{row.id}">{row.name}</a> <small>{row.organization}</small>
+    </div>
+    "phone" => <div class="two-lines">{row.phone} <small>{row.email}</small></div>
+    "pace.interval" => <PaceLadder pace={row.pace}/>
+    else => "{row.open_works}"
+  }
 }

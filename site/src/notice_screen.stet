@@ -12,7 +12,7 @@ import ./withdrawal_view { WithdrawalBar }
 import ./words
 import ./work_actions { WorkActions }
 import ./work_forms { NewWorkDialog }
-import ./work_view { WorkView }
+import ./work_view { ContactLink, WorkView }
 
 view NoticeScreen(id: Text) at "/notices/{id}" in Shell {
   live me = await Server.account.me()
@@ -72,7 +72,7 @@ view Works(notice: NoticeCard, today: Date, may_change: Bool) {
     <div class="card">
       <WorkView work={work} today={today}>
         view about() {
-          <p>"{work.contact_name}, {work.organization}"</p>
+          <ContactLink work={work}/>
           if work.finish is none { <PaceLadder pace={work.pace}/> }
         }
         if may_change { <WorkActions work={work} today={today}/> }

@@ -6,7 +6,7 @@ import ./controls { CopyButton }
 import ./layout { Shell }
 import ./withdrawal_view { WithdrawalBar }
 import ./words
-import ./work_view { WorkView }
+import ./work_view { ContactLink, WorkView }
 
 view WithdrawalsScreen() at "/withdrawals" in Shell {
   live desk = await Server.withdrawals.desk()
@@ -45,7 +45,7 @@ view ReadyNotice(notice: NoticeCard, today: Date) {
     </hgroup>
     for work in notice.works {
       <WorkView work={work} today={today}>
-        view about() { <p>"{work.contact_name}, {work.organization}"</p> }
+        view about() { <ContactLink work={work}/> }
       </WorkView>
     }
     <WithdrawalBar notice={notice}/>

@@ -56,6 +56,12 @@ pub view NoticeLink(work: WorkCard) {
   <p><a href="/notices/{work.notice_id}">"{work.notice_number} {work.place}"</a></p>
 }
 
+pub view ContactLink(work: WorkCard) {
+  <p>
+    <a href="/contacts/{work.details.contact_id}">{work.contact_name}</a> ", {work.organization}"
+  </p>
+}
+
 view KindIcon(kind: Kind) {
   match kind {
     :dredging => <Icon name={icons.ship}/>

@@ -1,0 +1,82 @@
+// One contact: how to reach them, how well they keep their dates, and what they answer for.
+import icons { Icon }
+import ../../src/account
+import ../../src/contacts { ContactFile }
+import ./contact_forms { CorrectContactDialog }
+import ./contact_view { ReachLinks }
+import ./layout { Shell }
+import ./pace_view { PaceLadder }
+import ./request_form { RequestDialog }
+import ./work_actions { WorkActions }
+import ./work_view { NoticeLink, WorkView }
+import ../../src/cards { WorkCard }
+
+view ContactScreen(id: Text) at "/contacts/{id}" in Shell {
+  live me = await Server.account.me()
+  live file = await Server.contacts.file(id)
+  live contact = @file.contact
+  live open_works = @file.works.filter(work => work.finish is none)
+  var is_correcting = false
+  var asking_about: List<WorkCard>? = none
+
+  <title>{@contact.name}</title>
+  <header>
+    <hgroup><h1>{@contact.name}</h1><p>{@contact.organization}</p></hgroup>
+    if @me.may_keep_book {
+      <button class="ghost" on.click={@is_correcting = true}>
+        <Icon name={icons.pencil}/>"Correct contact"
+      </button>
+      if not @open_works.is_empty() {
+        <button class="primary" on.click={@asking_about = @open_works}>
+          <Icon name={icons.send}/>"Ask for news"
+        </button>
+      }
+    }
+  </header>
+  <div class="with-aside">
+    <div class="stack">
+      <h2>"Works under notices in force"</h2>
+      for work in @file.works {
+        <div class="card">
+          <WorkView work={work} today={@me.today}>
+            view about() { <NoticeLink work={work}/> }
+            if @me.may_keep_book { <WorkActions work={work} today={@me.today}/> }
+          </WorkView>
+        </div>
+      }
+      if @file.works.is_empty() {
+        <p class="empty">"There's nothing to ask {@contact.name} about."</p>
+      }
+    </div>
+    <aside class="stack"><Particulars file={@file}/></aside>
+  </div>
+  if @is_correcting and @file.form is some(saved) {
+    <CorrectContactDialog id={id} saved={saved} on.close={@is_correcting = false}/>
+  }
+  if @asking_about is some(works) {
+    <RequestDialog
+      key={id}
+      contact={@contact}
+      works={works}
+      sender={@me.name}
+      on.close={@asking_about = none}
+    />
+  }
+}
+
+view Particulars(file: ContactFile) {
+  if file.contact.reach is some(reach) {
+    <h2>"Reaching them"</h2>
+    <ReachLinks reach={reach}/>
+  }
+  <h2>"Checks"</h2>
+  <PaceLadder pace={file.contact.pace}/>
+  <small class="muted">
+    "Each missed date halves the days between checks, until its notice is withdrawn."
+  </small>
+  <h2>"All-time record"</h2>
+  <dl class="stats">
+    <div><dt>"Dates kept"</dt><dd>"{file.dates_kept}"</dd></div>
+    <div><dt>"Dates missed"</dt><dd>"{file.dates_missed}"</dd></div>
+  </dl>
+}
