@@ -39,7 +39,7 @@ Nobody joins without an admin's invitation, and a visitor sees nothing. Each rol
 ## Other rules
 - A date is missed once the day is over with no finish confirmed, and counts only once. If the work later turns out to have finished by that date, it no longer counts.
 - The next check is one interval after the contact was last asked or heard from, and no later than the day after the expected finish.
-- A work is due for a check at once if it's entered with a date that has passed, if it's reopened or handed to another contact, or if its date is struck out.
+- A work is “in doubt”, and due for a check at once, if it's entered with a date that has passed, if it's reopened or handed to another contact, or if its date is struck out.
 - A work may have no date, as for "until further notice". It's still checked at its contact's interval.
 - A new expected date can't be in the past.
 - A confirmation has to say how the finish is known, and a reopening has to say why.

@@ -36,8 +36,8 @@ test "the list has the works that are due, by contact, with the longest overdue 
     expect tabs_of(tab) == ["Due 4", "Awaiting a reply 0", "Coming up 1"]
     expect tab.texts(css(".call h2, .work h3"))
       == ["Morag", "Dredging", "Blasting", "Piling", "Iain", "Buoy"]
-    expect tab.texts(css(".check"))
-      == ["Check 5 days overdue", "Check 4 days overdue", "Check 3 days overdue", "Check due today"]
+    expect tab.texts(css(".check")) == List.filled(4, Text("Check due"))
+    expect tab.texts(css(".standing")) == List.filled(4, Text("Last heard 7 days ago"))
     expect tab.texts(css(".pace .current")) == ["4", "8"]
     expect tab.texts(css(".work a")) == ["13 Mull", "13 Mull", "12 Oban Bay", "12 Oban Bay"]
 
@@ -77,7 +77,7 @@ test "a screen that's left open overnight shows the new day's checks" {
     tab = ann.open_tab("/")
     expect tab.is_visible("Nobody needs chasing today.")
     wait(20m)
-    expect tab.is_visible("Check due today")
+    expect tab.is_visible("Check due")
   })
 }
 
@@ -111,8 +111,8 @@ test "an officer drafts a request about some of a contact's works, which then aw
     tab.click("Log that I asked")
     expect tabs_of(tab) == ["Due 2", "Awaiting a reply 2", "Coming up 1"]
     tab.click("Awaiting a reply 2")
-    expect tab.texts(css(".work .badge")).join(". ")
-      == "Asked 8 Mar, no reply yet. Next check 12 Mar. Asked 8 Mar, no reply yet. Next check 12 Mar"
+    expect tab.texts(css(".standing, .check")).join(". ")
+      == "Next check 12 Mar. Asked today, no reply. Next check 12 Mar. Asked today, no reply"
     tab.click("13 Mull")
     expect tab.texts(css(".log strong"))[0] == "Asked by email"
   })

@@ -92,6 +92,6 @@ test "a missed date sets the pace until its notice is withdrawn, and stays on th
     expect tab.texts(css(".stats dt, .stats dd")) == ["Dates kept", "1", "Dates missed", "2"]
     tab.click("Ask for news")
     tab.click("Log that I asked")
-    expect tab.is_visible("Asked 1 Mar, no reply yet")
+    expect tab.is_visible("Asked today, no reply")
   })
 }

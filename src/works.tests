@@ -92,7 +92,7 @@ test "a date that passes halves the interval on all of that contact's works, and
     expect tab.texts(css(".pace .current")) == ["8", "16"]
     expect tab.texts(css(".pace small")) == ["Every 8 days, after 1 missed date", "Every 16 days"]
     tab.visit("/notices/{oban}")
-    expect tab.texts(css(".trail li")) == ["3 Mar missed"] and tab.is_visible("Check due today")
+    expect tab.texts(css(".trail li")) == ["3 Mar missed"] and tab.is_visible("Check due")
   })
 }
 
@@ -225,7 +225,8 @@ test "reopening a work needs a reason, and puts it back to be checked today" {
     expect tab.is_visible("Say why it's being reopened.")
     tab.type("Why?", "A pilot saw it this morning.")
     tab.click("Reopen it")
-    expect tab.is_visible("Check due today") and not tab.is_visible("Finished 1 Mar")
+    expect tab.is_visible("Check due") and not tab.is_visible("Finished 1 Mar")
+    expect tab.is_visible("In doubt since 1 Mar")
 
     // The work looks as it did at first, but a confirmation that arrives late mustn't close it.
     expect ann.send(Server.works.log_news(before_finish, :finished(march(1)), "Gone.")) fails e
@@ -248,7 +249,7 @@ test "a work that's handed over takes its missed dates with it" {
     tab.click(role(:option, "Iain, Port Ellen Harbour"))
     tab.click("Save")
     expect tab.texts(css(".pace .current")) == ["8", "16"] and tab.is_visible("Handed over to Iain")
-    expect tab.texts(css(".check")) == ["Check due today", "Next check 17 Mar"]
+    expect tab.texts(css(".check")) == ["Check due", "Next check 17 Mar"]
   })
 }
 

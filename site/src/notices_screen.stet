@@ -116,7 +116,11 @@ view Cell(row: NoticeRow, field: Str, today: Date) {
     "issued_on" => "{words.date(row.issued_on)}"
     "status" => <StatusBadge row={row}/>
     "next_check" => if row.next_check is some(day) {
-      <span class.caution={day <= today}>{words.near_date(day, today)}</span>
+      if day <= today {
+        <span class="badge caution">"Due"</span>
+      } else {
+        "{words.near_date(day, today)}"
+      }
     }
     else => if row.withdrawn_on is some(day) { {words.date(day)} }
   }

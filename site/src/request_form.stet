@@ -14,6 +14,7 @@ pub view RequestDialog(contact: ContactCard, works: [WorkCard], sender: Str, on.
   live chosen = works.filter(work => not @left_out.has(work.id))
 
   <FormDialog title="Ask {contact.name} for news" on.close={on.close()}>
+    // allow(unchecked-edit): This only adds to the log, and the saved address just suggests a channel.
     <form
       key={contact.id}
       on.submit={

@@ -2,7 +2,7 @@
 import locale
 import time { Date }
 import ../../src/book/schedule { Outcome }
-import ../../src/book/work { Kind }
+import ../../src/book/work { Kind, Standing }
 import ../../src/cards { Pace }
 
 // As in "3 Mar 2027". The month is always a word, so no reader can swap it with the day.
@@ -21,14 +21,28 @@ pub fn day_in_full(day: Date) -> Text {
   "{locale.date(day, :weekday)} {day.day} {locale.month_name(day.month)} {day.year}"
 }
 
-pub fn days(count: Int) -> Text { count.with_noun("day", "days") }
-
+// This doesn't say how late a check is. When an interval halves, the check can move to a day that
+// has already gone, which is no fault of the officers.
 pub fn next_check(day: Date, today: Date) -> Text {
-  match time.days_between(today, day) {
-    0 => "Check due today"
-    1 => "Next check tomorrow"
-    ahead if ahead < 0 => "Check {days(-ahead)} overdue"
-    else => "Next check {near_date(day, today)}"
+  if day <= today { return "Check due" }
+  if time.days_between(today, day) == 1 {
+    "Next check tomorrow"
+  } else {
+    "Next check {near_date(day, today)}"
+  }
+}
+
+pub fn standing(standing: Standing, since: Date, today: Date) -> Text {
+  when = match time.days_between(since, today) {
+    0 => "today"
+    1 => "yesterday"
+    days => "{days} days ago"
+  }
+
+  match standing {
+    :heard => "Last heard {when}"
+    :asked => "Asked {when}, no reply"
+    :in_doubt => "In doubt since {near_date(since, today)}"
   }
 }
 

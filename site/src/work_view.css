@@ -1,9 +1,31 @@
-.work { display: grid; grid-template-columns: auto minmax(0, 1fr); gap: .9rem; outline: none; overflow-wrap: anywhere }
-.symbol { display: grid; place-items: center; width: 2.4rem; height: 2.4rem; border: 1.5px dashed var(--caution); border-radius: 50%; color: var(--caution) }
-.finished .symbol { border: 1.5px solid var(--success); color: var(--success) }
-.body { display: grid; gap: .55rem }
-.heading { display: flex; flex-wrap: wrap; align-items: baseline; gap: .25rem .4rem }
-.heading h3 { margin: 0 auto 0 0; padding-right: .6rem; font-size: 1.05rem }
+.work {
+  display: grid;
+  grid-template-columns: auto minmax(0, 1fr) auto;
+  gap: .75rem 1rem;
+  outline: none;
+  overflow-wrap: anywhere;
+}
+.work h3 { margin: 0; font-size: 1.15rem }
+.work p { margin: 0 }
+.body { display: grid; align-content: start; gap: .6rem }
+
+/* A dashed magenta line is how a chart marks an area of works. */
+.symbol {
+  display: grid;
+  place-items: center;
+  width: 2.5rem;
+  height: 2.5rem;
+  border: 1.5px dashed;
+  border-radius: 50%;
+  color: var(--caution);
+  font-size: 1.15rem;
+}
+.finished .symbol { border-style: solid; color: var(--success) }
+
+.state { display: flex; flex-direction: column; align-items: end; gap: .2rem }
+.state > :global(.row) { --gap: .25rem; margin-top: auto; padding-top: .4rem }
+.standing { color: var(--muted-foreground) }
+
 blockquote { margin: 0; padding: 0 0 0 .7rem; border-left: 2px solid var(--border); color: inherit; white-space: pre-line }
 .finished blockquote { border-color: var(--success) }
 blockquote small { display: block; color: var(--muted-foreground) }
@@ -14,5 +36,11 @@ blockquote small { display: block; color: var(--muted-foreground) }
 .trail b { font-weight: 600 }
 .trail .awaited { border-color: var(--input); color: var(--foreground) }
 .trail .missed { border-color: transparent; color: var(--caution); background: var(--caution-soft) }
-.trail .missed b, .trail .brought_forward b { text-decoration: line-through }
 .trail .kept { border-color: transparent; color: var(--success); background: var(--success-soft) }
+.trail .missed b, .trail .brought_forward b { text-decoration: line-through }
+
+@media (max-width: 44rem) {
+  .work { grid-template-columns: auto minmax(0, 1fr) }
+  .state { grid-column: 2; flex-flow: row wrap; align-items: center; gap: .2rem .6rem }
+  .state > :global(.row) { flex-basis: 100% }
+}

@@ -5,7 +5,7 @@ import ../../src/book/work { Kind }
 import ../../src/cards { GivenDate, WorkCard }
 import ./words
 
-// `about` goes under the title, and `children` at the foot.
+// `about` goes under the title, and `children` is for buttons.
 pub view WorkView(work: WorkCard, today: Date, about: view(), children: view()) {
   <article
     class="work"
@@ -17,39 +17,38 @@ pub view WorkView(work: WorkCard, today: Date, about: view(), children: view()) 
       <KindIcon kind={work.details.kind}/>
     </span>
     <div class="body">
-      <div class="heading">
-        <h3>{work.details.title}</h3>
-        if work.standing is :asked {
-          <span class="badge asked">
-            "Asked {words.near_date(work.since, today)}, no reply yet"
-          </span>
-        }
-        if work.next_check is some(day) {
-          <span class="badge check" class.caution={day <= today}>
-            {words.next_check(day, today)}
-          </span>
-        }
-        if work.finish is some(finish) {
-          <span class="badge success">"Finished {words.near_date(finish.date, today)}"</span>
-        }
-      </div>
-      about()
+      <div><h3>{work.details.title}</h3>about()</div>
       <DateTrail dates={work.dates} today={today}/>
+      <Quotation work={work} today={today}/>
+    </div>
+    <div class="state">
       if work.finish is some(finish) {
-        <blockquote>
-          <q>{finish.evidence}</q>
-          <small>
-            "Confirmed by {finish.confirmed_by}, {words.near_date(finish.confirmed_on, today)}"
-          </small>
-        </blockquote>
-      } else if work.last_word is some(word) {
-        <blockquote>
-          <q>{word.note}</q><small>"{word.by}, {words.near_date(word.day, today)}"</small>
-        </blockquote>
+        <span class="badge success">"Finished {words.near_date(finish.date, today)}"</span>
+      }
+      if work.next_check is some(day) {
+        <span class="badge check" class.caution={day <= today}>{words.next_check(day, today)}</span>
+        <small class="standing">{words.standing(work.standing, work.since, today)}</small>
       }
       children()
     </div>
   </article>
+}
+
+// The evidence for a finish, or else the last thing that was noted.
+view Quotation(work: WorkCard, today: Date) {
+  if work.finish is some(finish) {
+    <blockquote>
+      <q>{finish.evidence}</q>
+      <small>
+        "Confirmed by {finish.confirmed_by}, {words.near_date(finish.confirmed_on, today)}"
+      </small>
+    </blockquote>
+  } else if work.last_word is some(word) {
+    <blockquote>
+      <q>{word.note}</q>
+      <small>"{word.by}, {words.near_date(word.day, today)}"</small>
+    </blockquote>
+  }
 }
 
 pub view NoticeLink(work: WorkCard) {
