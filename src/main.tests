@@ -1,6 +1,7 @@
 // Scenes run the real main on a simulated network, disk and clock.
 import server/scenarios
-import ./people { officer }  // so that stet eval has it
+
+// These are here so that `stet eval` has them.
 
 // Starts the server and runs a scene.
 pub fn play(scene: fn()) {

@@ -65,7 +65,7 @@ view ChaseScreen(edit pile: Pile = :due, edit limit: Size = contacts_at_a_time) 
 }
 
 view Unchased(count: Int) {
-  <p class="alert warning">
+  <div class="alert warning">
     <a href="/notices?filter=status:no_works">
       if count == 1 {
         "1 notice in force has no works, so nobody is being chased about it."
@@ -73,13 +73,13 @@ view Unchased(count: Int) {
         "{count} notices in force have no works, so nobody is being chased about them."
       }
     </a>
-  </p>
+  </div>
 }
 
 view CallCard(call: Call, today: Date, may_change: Bool, on.ask) {
   live contact = call.contact
 
-  <section class="card call" aria-label={@contact.name}>
+  <div class="card call" role="group" aria-label={@contact.name}>
     <div class="who">
       <div class="name">
         <Avatar name={@contact.name}/>
@@ -104,7 +104,7 @@ view CallCard(call: Call, today: Date, may_change: Bool, on.ask) {
         </WorkView>
       }
     </div>
-  </section>
+  </div>
 }
 
 fn summary(totals: Totals, today: Date) -> Text {

@@ -41,7 +41,7 @@ pub view Shell(children: view()) in Layout {
   }
 
   <div class="shell side">
-    <header>
+    <header class="dark">
       <a class="brand" href="/"><Icon name={icons.anchor}/>"Is the Dredger Still There"</a>
       <nav>
         <Section path="">

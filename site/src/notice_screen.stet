@@ -36,13 +36,13 @@ view NoticeScreen(id: Text) at "/notices/{id}" in Shell {
   <div class="with-aside">
     <div class="stack">
       <WithdrawalBar notice={@file.notice}/>
-      <section class="as-published" aria-label="As published">
+      <div class="as-published">
         <small>
           "Issued {words.date(@details.issued_on)}"
           if not @details.charts.is_blank() { " · Charts affected: {@details.charts}" }
         </small>
         if not @details.wording.is_blank() { <p>{@details.wording}</p> }
-      </section>
+      </div>
       <Works notice={@file.notice} today={@file.today} may_change={@may_change}/>
     </div>
     <aside class="stack"><h2>"Log"</h2><Log lines={@file.log}/></aside>

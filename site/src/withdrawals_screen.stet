@@ -34,7 +34,7 @@ view WithdrawalsScreen() at "/withdrawals" in Shell {
 view ReadyNotice(notice: NoticeCard, today: Date) {
   live details = notice.details
 
-  <section class="card stack ready-notice" aria-label={@details.number}>
+  <div class="card stack ready-notice" role="group" aria-label={@details.number}>
     <hgroup>
       <h2>
         <a href="/notices/{notice.id}">
@@ -49,7 +49,7 @@ view ReadyNotice(notice: NoticeCard, today: Date) {
       </WorkView>
     }
     <WithdrawalBar notice={notice}/>
-  </section>
+  </div>
 }
 
 view Recent(notices: [Withdrawn], today: Date) {

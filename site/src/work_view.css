@@ -5,7 +5,8 @@
   outline: none;
   overflow-wrap: anywhere;
 }
-.work h3 { margin: 0; font-size: 1.15rem }
+.work h3 { margin: 0; font-size: 1.05rem }
+.work :global(.pace) { margin-top: .4rem }
 .work p { margin: 0 }
 .body { display: grid; align-content: start; gap: .6rem }
 
