@@ -1,7 +1,7 @@
 // Scenes run the real main on a simulated network, disk and clock.
 import server/scenarios
-
-// These are here so that `stet eval` has them.
+import ./account { signed_in }        // so that stet eval has it
+import ./busy_office { busy_office }  // so that stet eval has it
 
 // Starts the server and runs a scene.
 pub fn play(scene: fn()) {
