@@ -32,12 +32,12 @@ Nobody joins without an admin's invitation, and a visitor sees nothing. Each rol
 
 ### The record
 - No notice, work or contact is ever deleted, and a work never moves to another notice.
-- Every change to a notice or a work is logged, with who made it and when. The log is never rewritten.
+- Every change to a notice or a work is logged, with who made it and when, and a correction's entry keeps what it replaced. The log is never rewritten.
 - A date that a contact gave stays on the work's record. Only whoever logged it can strike it out, within an hour.
 - No two notices have the same number.
 
 ## Other rules
-- A date is missed once the day is over with no finish confirmed, and counts only once. If the work later turns out to have finished by that date, it no longer counts.
+- A date is missed once the day is over with no finish confirmed, and doesn't count again when a new date replaces it. If the work later turns out to have finished by that date, it no longer counts.
 - The next check is one interval after the contact was last asked or heard from, and no later than the day after the expected finish.
 - A work is “in doubt”, and due for a check at once, if it's entered with a date that has passed, if it's reopened or handed to another contact, or if its date is struck out.
 - A work may have no date, as for "until further notice". It's still checked at its contact's interval.

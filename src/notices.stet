@@ -4,7 +4,7 @@ import time { Date }
 import server/backend { Now, ServerZone, Tx, User }
 import ./access
 import ./account
-import ./book/log { Entry, Event }
+import ./book/log { Entry, Event, Replaced }
 import ./book/notice { Notice, NoticeDetails, number_key }
 import ./cards { NoticeCard, Outlook }
 import ./state { State }
@@ -18,8 +18,12 @@ pub data NoticeFile { today: Date, notice: NoticeCard, log: List<LogLine> }
 export query file(user: User, db: State, now: Now, zone: ServerZone, id: Text) -> NoticeFile {
   notice = db.notice(id)
   outlook = Outlook(db, user, now, zone)
-  log = db.log.all().under(id).reversed().map(row => log_line(db, row.key().1, row.value()))
-  NoticeFile { today: outlook.today(), notice: cards.notice_card(db, outlook, id, notice), log }
+  lines = db.log.all().under(id).reversed().map(row => log_line(db, row.key().1, row.value()))
+  NoticeFile {
+    today: outlook.today(),
+    notice: cards.notice_card(db, outlook, id, notice),
+    log: lines,
+  }
 }
 
 fn log_line(db: State, id: Str, entry: Entry) -> LogLine {
@@ -51,9 +55,22 @@ export mutation correct(
   if details == notice.details { return details }
 
   check_number_is_free(db, id, details.number)
+  event = Event.notice_corrected(differences(notice.details, details))
   db.notices.put(id, Notice { ..notice, details })
-  db.log.insert((id, tx.new_id()), Entry { event: :notice_corrected, logged: stamp })
+  db.log.insert((id, tx.new_id()), Entry { event, logged: stamp })
   details
+}
+
+fn differences(was: NoticeDetails, now: NoticeDetails) -> List<Replaced> {
+  (was_issued, now_issued) = (Text("{was.issued_on}"), Text("{now.issued_on}"))
+  log.replaced([
+    ("Number", was.number, now.number),
+    ("Issue date", was_issued, now_issued),
+    ("Place", was.place, now.place),
+    ("Subject", was.subject, now.subject),
+    ("Charts", was.charts, now.charts),
+    ("Wording", was.wording, now.wording),
+  ])
 }
 
 fn check_number_is_free(db: State, id: Str, number: Str) {

@@ -32,6 +32,7 @@ test "an officer enters a notice, another corrects it, and the log has both" {
     other.click("Save")
     expect other.texts(css("h1")) == ["12(T)/27 Oban Bay"]
     expect other.texts(css(".log strong")) == ["Notice corrected", "Notice entered"]
+    expect other.texts(css(".log .was")) == ["Place was “Oban”"]
     expect other.texts(css(".log small")) == ["bo, 1 Mar 2027", "ann, 1 Mar 2027"]
   })
 }

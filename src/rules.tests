@@ -12,9 +12,7 @@ const morag = Contact { name: "Morag", organization: "Oban Harbour" }
 
 fn stamp_of(user_id: Str) -> Stamp { by(user_id, march(20)) }
 
-fn entry_by(user_id: Str) -> Entry {
-  Entry { event: :notice_corrected, logged: stamp_of(user_id) }
-}
+fn entry_by(user_id: Str) -> Entry { Entry { event: :notice_entered, logged: stamp_of(user_id) } }
 
 // One notice has three works. Ann confirmed the buoy, and has just put back the piling's date.
 fn sample_book() -> State {

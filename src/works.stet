@@ -3,7 +3,7 @@ import calls { Edit, Seen }
 import time { Date }
 import server/backend { ServerZone, Tx }
 import ./access
-import ./book/log { Event }
+import ./book/log
 import ./book/stamp { Note }
 import ./book/work { Kind, News, Title, Work, WorkDetails }
 import ./cards { Version }
@@ -64,14 +64,18 @@ export mutation correct(
   if entered == was { return entered }
 
   work.correct(details_of(db, entered), stamp)
-  event: Event = if entered.contact_id == was.contact_id {
-    :work_corrected
-  } else {
-    :handed_over(db.contact(work.details.contact_id).name)
+  db.works.put(id, work)
+  replaced =
+    log.replaced([("Title", was.title, entered.title), ("Kind", was.kind.name, entered.kind.name)])
+  if not replaced.is_empty() {
+    db.log_work(edit tx, id, work, :work_corrected(replaced), "", stamp)
   }
 
-  db.works.put(id, work)
-  db.log_work(edit tx, id, work, event, "", stamp)
+  if entered.contact_id != was.contact_id {
+    new_contact = db.contact(work.details.contact_id)
+    db.log_work(edit tx, id, work, :handed_over(new_contact.name), "", stamp)
+  }
+
   entered
 }
 

@@ -14,6 +14,13 @@ pub view Log(lines: [LogLine]) {
       <li>
         <strong>{describe(line.event)}</strong>
         if line.work is some(title) { <span class="muted">{title}</span> }
+        if line.event is :notice_corrected(fields) | :work_corrected(fields) {
+          for it in fields key it.field {
+            <span class="was">
+              if it.was.is_empty() { "{it.field} was blank" } else { "{it.field} was “{it.was}”" }
+            </span>
+          }
+        }
         if not line.note.is_blank() { <q>{line.note}</q> }
         <small class="muted">"{line.by}, {words.date(line.day)}"</small>
       </li>
@@ -27,10 +34,10 @@ pub view Log(lines: [LogLine]) {
 fn describe(event: Event) -> Text {
   match event {
     :notice_entered => "Notice entered"
-    :notice_corrected => "Notice corrected"
+    :notice_corrected(_) => "Notice corrected"
     :work_added(some(date)) => "Work added, to finish {words.date(date)}"
     :work_added(none) => "Work added, with no finish date"
-    :work_corrected => "Work corrected"
+    :work_corrected(_) => "Work corrected"
     :handed_over(name) => "Handed over to {name}"
     :date_struck(date) => "{words.date(date)} struck out as a mistake"
     :reopened => "Reopened"

@@ -5,12 +5,20 @@ import ./work { News }
 
 pub type Channel = email | phone | radio | letter
 
+// What a field held before it was corrected.
+pub data Replaced { field: Text, was: Text }
+
+// Takes each field's name, its old value and its new one.
+pub fn replaced(fields: [(Str, Str, Str)]) -> List<Replaced> {
+  fields.filter(((_, was, now)) => was != now).map(((field, was, _)) => Replaced { field, was })
+}
+
 // `handed_over` has the new contact's name, as it was then.
 pub type Event =
   | notice_entered
-  | notice_corrected
+  | notice_corrected(List<Replaced>)
   | work_added(expected: Date?)
-  | work_corrected
+  | work_corrected(List<Replaced>)
   | handed_over(to: Text)
   | asked(Channel)
   | heard(News)
