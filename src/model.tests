@@ -1,0 +1,221 @@
+// Compares the server with a plain model of NOTES.md, over generated weeks of an office's work. The
+// model uses none of the server's code. Its days are counted from March 1, on which a scene starts.
+import calls { Edit, Seen }
+import time { Date }
+import server/scenarios { TestClient, kill, start }
+import ./book/work { march }
+import ./cards { WorkCard }
+import ./chasing
+import ./contacts { add_contact }
+import ./main { play }
+import ./notices { add_notice }
+import ./people { editor, officer }
+import ./withdrawals { send_withdrawal }
+import ./works { WorkForm, add_work, pass_days }
+
+// Ann is an officer, and the others are editors.
+type Person = ann | ed | eve
+
+// The first two are under one notice, and the light is under the other.
+type Job = dredging | buoy | light
+type Days = Int where -2 <= it <= 9
+
+type Step =
+  | wait(Days)
+  | ask(Job)
+  | no_change(Job)
+  | new_date(Job, Days)
+  | finish(Job, Person, Days)
+  | reopen(Job)
+  | hand_over(Job)
+  | withdraw(Job, Person)
+  | crash
+
+type Steps = List<Step> where it.size <= 30
+
+data ModelWork {
+  notice: Int,
+  contact: Int,
+  expected: Int?,
+  put_back: List<Int> = [],
+  finish: (Int, Person)? = none,
+  last_check: Int = 0,
+  is_in_doubt: Bool = false,
+}
+
+data Model { today: Int = 0, works: List<ModelWork>, withdrawn: Set<Int> = Set() }
+
+// Returns whether the step is allowed.
+fn Model.take_step(edit self, step: Step) -> Bool {
+  match step {
+    :wait(days) => @today += days.abs()
+    :crash => {}
+    :withdraw(job, person) => return @withdraw(@works[Int(job)].notice, person)
+    :ask(job)
+        | :no_change(job)
+        | :new_date(job, _)
+        | :finish(job, _, _)
+        | :reopen(job)
+        | :hand_over(job) => {
+      if @withdrawn.has(@works[Int(job)].notice) { return false }
+      today = @today
+      return @works[Int(job)].take_step(step, today)
+    }
+  }
+
+  true
+}
+
+fn Model.withdraw(edit self, notice: Int, person: Person) -> Bool {
+  if person is :ann or @withdrawn.has(notice) { return false }
+  for work in @works {
+    if work.notice == notice and (work.finish is none or work.finish?.1 == person) { return false }
+  }
+
+  @withdrawn.add(notice)
+}
+
+fn ModelWork.take_step(edit self, step: Step, today: Int) -> Bool {
+  if (@finish is none) == (step is :reopen(_)) { return false }
+  match step {
+    :new_date(_, days) => {
+      if days < 0 or @expected == today + days { return false }
+      if @expected is some(day) and day < today + days { @put_back.push(day) }
+      @expected = today + days
+    }
+    :finish(_, person, days_ago) => {
+      if days_ago < 0 { return false }
+      @finish = (today - days_ago, person)
+    }
+    :reopen(_) => @finish = none
+    :hand_over(_) => @contact = 1 - @contact
+    else => {}
+  }
+
+  (@last_check, @is_in_doubt) = (today, step is :reopen(_) | :hand_over(_))
+  true
+}
+
+fn ModelWork.misses(self, today: Int) -> Int {
+  lasted_until = @finish?.0 else today
+  count = @put_back.count(day => @finish is none or day < lasted_until)
+  if @expected is some(day) and day < lasted_until { count + 1 } else { count }
+}
+
+fn Model.next_check(self, work: ModelWork) -> Int? {
+  if work.finish is not none { return none }
+  if work.is_in_doubt { return work.last_check }
+  var interval = 16
+  for other in @works {
+    if other.contact != work.contact or @withdrawn.has(other.notice) { continue }
+    for _ in 0..other.misses(@today) { interval = max(1, interval / 2) }
+  }
+
+  var day = work.last_check + 1
+  while day < work.last_check + interval and work.expected != day - 1 { day += 1 }
+  day
+}
+
+// ## The real thing
+
+data Scene { people: List<TestClient>, notices: List<Text>, contacts: List<Text> }
+
+fn date_of(day: Int) -> Date {
+  march(1).plus_days(day) else panic("a scene lasts under a year")
+}
+
+fn Scene.card(self, job: Job) -> WorkCard {
+  file = @people[0].send(Server.notices.file(@notices[Int(job) / 2]))
+  copy file.notice.works[Int(job) % 2]
+}
+
+fn Scene.take_step(self, step: Step, today: Int) {
+  ann = @people[0]
+  match step {
+    :wait(days) => pass_days(days.abs())
+    :ask(job) => ann.send(Server.chasing.log_request([@card(job).id], :phone, ""))
+    :no_change(job) => ann.send(Server.works.log_news(Seen.of(@card(job).version), :no_change, ""))
+    :new_date(job, days) => ann.send(
+      Server.works.log_news(Seen.of(@card(job).version), :new_date(date_of(today + days)), "")
+    )
+    :finish(job, person, days_ago) => {
+      finishing = Server.works.log_news(
+        Seen.of(@card(job).version),
+        :finished(date_of(today - days_ago)),
+        "Seen.",
+      )
+      @people[Int(person)].send(finishing)
+    }
+    :reopen(job) => ann.send(Server.works.reopen(Seen.of(@card(job).version), "It's back."))
+    :hand_over(job) => @hand_over(@card(job))
+    :withdraw(job, person) => send_withdrawal(@people[Int(person)], @notices[Int(job) / 2])
+    :crash => {
+      kill()
+      start([])
+    }
+  }
+}
+
+fn Scene.hand_over(self, card: WorkCard) {
+  was = WorkForm { title: card.details.title, contact_id: card.details.contact_id }
+  other = @contacts.first_where(id => id != card.details.contact_id)
+  _ = @people[0].send(Server.works.correct(card.id, Edit.of(was, WorkForm {
+    ..was,
+    contact_id: other,
+  })))
+}
+
+fn set_the_scene() -> (Scene, Model) {
+  ann = officer("ann")
+  scene = Scene {
+    people: [ann, editor("ed"), editor("eve")],
+    notices: [add_notice(ann, "1"), add_notice(ann, "2")],
+    contacts: [add_contact(ann, "Morag"), add_contact(ann, "Iain")],
+  }
+
+  works: List<ModelWork> = [
+    ModelWork { notice: 0, contact: 0, expected: 3 },
+    ModelWork { notice: 0, contact: 1, expected: none },
+    ModelWork { notice: 1, contact: 0, expected: 1 },
+  ]
+
+  for work in works {
+    expected = work.expected.map(day => date_of(day))
+    _ = add_work(ann, scene.notices[work.notice], "Work", scene.contacts[work.contact], expected)
+  }
+
+  (scene, Model { works })
+}
+
+fn compare(steps: [Step]) {
+  play(() => {
+    (scene, first_model) = set_the_scene()
+    var model = first_model
+    for step in steps {
+      today = model.today
+      is_refused = scene.take_step(step, today) fails e and e.kind is :invalid | :forbidden
+      expect is_refused != model.take_step(step)
+
+      checks = model.works.map(work => model.next_check(work))
+      expect Job.all.map(job => scene.card(job).next_check)
+        == checks.map(check => check.map(day => date_of(day)))
+      expect scene.people[0].send(Server.chasing.totals()).due
+        == checks.count(check => check is some(day) and day <= model.today)
+    }
+  })
+}
+
+test "the server agrees with a plain model" (steps: Steps) with scenarios {
+  set_time_limit(3m)
+  compare(steps)
+}
+
+test "the server agrees with the model from the first slip to the last withdrawal" with scenarios {
+  compare([
+    :wait(4), :new_date(:light, 1), :wait(3), :ask(:dredging), :finish(:light, :ed, 0),
+    :withdraw(:light, :ed), :withdraw(:light, :eve), :reopen(:light), :hand_over(:dredging), :crash,
+    :finish(:dredging, :ed, 9), :finish(:buoy, :eve, 1), :withdraw(:buoy, :ed),
+    :withdraw(:buoy, :eve), :reopen(:buoy), :finish(:buoy, :ann, 0), :withdraw(:buoy, :ann),
+    :withdraw(:buoy, :eve),
+  ])
+}
