@@ -1,8 +1,9 @@
+import email { Email }
 import test_tabs { BrowserTab, css }
 import server/scenarios { TestClient, becomes_true, wait }
 import ./book/work { march }
-import ./contacts { add_contact }
-import ./main { play }
+import ./contacts { ContactForm, add_contact, contact_form }
+import ./main { play, play_in }
 import ./notices { add_notice }
 import ./people { officer, reader }
 import ./works { add_dredging, add_work, pass_days, send_news, work_card }
@@ -81,6 +82,29 @@ test "a screen that's left open overnight shows the new day's checks" {
   })
 }
 
+test "a date is missed at the office's midnight, wherever the reader is" {
+  // Nine hours ahead of UTC, a scene starts just after 18:00. The browser stays in UTC.
+  play_in("JST-9", () => {
+    ann = officer("ann")
+    _ = add_dredging(ann, march(1))
+    wait(5h + 55m)
+    expect ann.send(Server.chasing.totals()).due == 0
+    wait(10m)
+    tab = ann.open_tab("/")
+    expect tab.is_visible("Tuesday 2 March 2027. 1 work is past its date with no finish confirmed.")
+    expect tab.texts(css(".trail li")) == ["1 Mar missed"]
+      and tab.is_visible("Last heard yesterday")
+  })
+}
+
+test "an empty book says where to begin" {
+  play(() => {
+    tab = officer("ann").open_tab("/")
+    tab.click("Enter a notice and its works")
+    expect tab.is_visible("There are no notices here yet.") and tab.is_visible("New notice")
+  })
+}
+
 test "a long list comes a part at a time" {
   play(() => {
     ann = officer("ann")
@@ -145,5 +169,25 @@ test "a request is refused whole if it's about nothing or a finished work, or fr
     expect reader("rae").send(Server.chasing.log_request([piling], :phone, "")) fails e
       and e.kind is :forbidden
     expect ann.send(Server.chasing.totals()).awaiting_reply == 0
+  })
+}
+
+test "a drafted mail goes to the contact, with its subject and body escaped" {
+  play(() => {
+    ann = officer("ann")
+    entered = ContactForm { ..contact_form("Morag"), email: Email.read("morag@harbour.example") }
+    _ = add_work(
+      ann,
+      add_notice(ann, "12&13"),
+      "Dredging",
+      ann.send(Server.contacts.add(entered)),
+      none,
+    )
+    tab = ann.open_tab("/?pile=coming_up")
+    tab.click("Ask Morag for news")
+    link = tab.attribute("Open in my mail", "href") else ""
+    expect link.starts_with(
+      "mailto:morag@harbour.example?subject=News%20for%20Notices%20to%20Mariners%3A%2012%2613&body=Dear%20Morag"
+    )
   })
 }

@@ -268,3 +268,16 @@ test "a confirmed work can't be corrected into something else" {
     }))) fails e and e.message == "“Dredging” has already been confirmed finished."
   })
 }
+
+test "news and its log entry are saved together, once, even if the server crashes or its disk fails" {
+  play(() => {
+    ann = officer("ann")
+    id = add_dredging(ann, march(10))
+    slip = Server.works.log_news(Seen.of(work_card(ann, id).version), :new_date(march(20)), "")
+    same_call = ann.with_header("idempotency-key", "one-slip")
+    _ = simulate(() => same_call.post_call(slip))
+    same_call.send(slip)
+    file = ann.send(Server.notices.file(id))
+    expect file.notice.works[0].pace.missed == 1 and file.log.size == 3
+  })
+}

@@ -46,7 +46,14 @@ view ChaseScreen(edit pile: Pile = :due, edit limit: Size = contacts_at_a_time) 
         on.ask={@asking = call}
       />
     }
-    if @round.calls.is_empty() { <p class="empty">{when_empty(@pile)}</p> }
+    if @totals.due + @totals.awaiting_reply + @totals.coming_up == 0 {
+      <div class="empty">
+        <p>"The book has no unfinished works."</p>
+        if @me.may_keep_book { <a href="/notices">"Enter a notice and its works"</a> }
+      </div>
+    } else if @round.calls.is_empty() {
+      <div class="empty">{when_empty(@pile)}</div>
+    }
     if @round.more > 0 {
       <button on.click={@limit += contacts_at_a_time}>
         "Show more contacts ({@round.more} left)"
@@ -125,7 +132,7 @@ table title(pile: Pile) -> Str {
 table when_empty(pile: Pile) -> Str {
   :due            => "Nobody needs chasing today."
   :awaiting_reply => "Nobody owes you a reply."
-  :coming_up      => "No other checks are scheduled. Enter a notice and its works to start one."
+  :coming_up      => "No other checks are scheduled."
 }
 
 fn count(totals: Totals, pile: Pile) -> Int {
