@@ -1,0 +1,89 @@
+#!/usr/bin/env python3
+"""Fills the built server with a large office's book, and reads back each screen's query."""
+import datetime
+import http.client
+import json
+import os
+import subprocess
+import time
+import uuid
+
+NOTICES = 2_000
+CONTACTS = 400
+ADMIN = {"email": "admin@example.com", "password": "a-long-enough-password"}
+
+
+class Client:
+    def __init__(self):
+        self.connection = http.client.HTTPConnection("127.0.0.1", int(os.environ["PORT"]), timeout=30)
+        self.headers = {"content-type": "application/json", "origin": os.environ["URL"].rstrip("/")}
+
+    def call(self, export, **arguments):
+        headers = {**self.headers, "idempotency-key": uuid.uuid4().hex}
+        self.connection.request("POST", f"/_calls/{export}", json.dumps(arguments), headers)
+        reply = self.connection.getresponse()
+        body = reply.read()
+        assert reply.status < 300, (export, reply.status, body)
+        if cookie := reply.getheader("set-cookie"):
+            self.headers["cookie"] = cookie.split(";")[0]
+        return json.loads(body or "null")
+
+    def timed(self, export, **arguments):
+        start = time.monotonic()
+        result = self.call(export, **arguments)
+        print(f"{export}: {(time.monotonic() - start) * 1000:.0f} ms")
+        return result
+
+
+def sign_in():
+    for _ in range(300):
+        try:
+            client = Client()
+            client.call("account/sign_in", **ADMIN)
+            return client
+        except ConnectionError:
+            time.sleep(0.1)
+    raise SystemExit("the server didn't start")
+
+
+def fill(client):
+    """Gives each notice two works, of which one is past its date and the other has years to run."""
+    today = datetime.date.today()
+    contact = {"name": "Morag", "organization": "Harbour", "phone": "01632 960 001", "hints": ""}
+    contact_ids = [client.call("contacts/add", entered=contact) for _ in range(CONTACTS)]
+    for number in range(NOTICES):
+        details = {
+            "number": f"{number}(T)",
+            "issued_on": str(today),
+            "place": f"Sound {number}",
+            "subject": "Works.",
+            "charts": "",
+            "wording": "w" * 5_000,
+        }
+        notice_id = client.call("notices/add", details=details)
+        work = {"title": "Dredging", "kind": "dredging", "contact_id": contact_ids[number % CONTACTS]}
+        for days in (-30, 900):
+            expected = str(today + datetime.timedelta(days))
+            client.call("works/add", notice_id=notice_id, entered=work, expected=expected)
+    return notice_id
+
+
+def read_back(client, notice_id):
+    assert client.timed("chasing/totals")["past_their_date"] == NOTICES
+    assert client.timed("chasing/round", pile="due", limit=20)["more"] == CONTACTS - 20
+    assert client.timed("withdrawals/desk")["ready"] == []
+    assert len(client.timed("notices/file", id=notice_id)["notice"]["works"]) == 2
+    assert client.timed("register/list", shelf="in_force", query={"search": "dredg"})["total"] == NOTICES
+    paces = [row["pace"] for row in client.timed("contacts/list")]
+    assert paces == [{"missed": NOTICES // CONTACTS, "interval": 1}] * CONTACTS
+
+
+settings = {"ADMIN_EMAIL": ADMIN["email"], "ADMIN_PASSWORD": ADMIN["password"]}
+with open("server.log", "w") as log:
+    server = subprocess.Popen([os.environ["PROGRAM"]], env={**os.environ, **settings}, stderr=log)
+    try:
+        admin = sign_in()
+        read_back(admin, fill(admin))
+    finally:
+        server.terminate()
+        server.wait()
