@@ -18,6 +18,11 @@ fn pile_of(work: Work, outlook: Outlook) -> Pile? {
   // No unfinished work can drop off the lists.
   claim (result is none) == (work.confirmation is not none)
 
+  // Nor can one be left alone for over 16 days, whatever dates have been given.
+  claim if work.confirmation is none and time.days_between(work.since, outlook.today()) >= 16 {
+    result == Pile.due
+  }
+
   next_check = try outlook.next_check(work)
   if next_check <= outlook.today() { return :due }
   if work.standing is :asked { :awaiting_reply } else { :coming_up }
@@ -100,7 +105,22 @@ export mutation log_request(
     fail calls.invalid("Tick at least one work that you asked about.")
   }
 
+  spec first = db
   for id in Set.of(work_ids) {
+    // Each work that has changed so far has kept its notice and its dates, and has been logged.
+    invariant every notice_id: Text {
+      db.log.count_in(:under(notice_id)) >= first.log.count_in(:under(notice_id))
+    }
+
+    invariant every work_id: Text {
+      identical(db.works.row(work_id), first.works.row(work_id))
+        or (db.works.row(work_id) is some(now)
+          and first.works.row(work_id) is some(was)
+          and now.notice_id == was.notice_id
+          and identical(now.estimates, was.estimates)
+          and db.log.count_in(:under(now.notice_id)) > first.log.count_in(:under(now.notice_id)))
+    }
+
     var work = db.work_in_force(id)
     work.ask(stamp)
     db.works.put(id, work)

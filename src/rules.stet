@@ -80,6 +80,7 @@ pub fn works_keep_their_history(before: State, after: State, tx: Tx) -> Bool {
 
 // Dates are only added, except that whoever logged the last one may take it off within an hour.
 fn keeps_dates(was: [Estimate], now: [Estimate], tx: Tx) -> Bool {
+  if now == was { return true }
   if now.size >= was.size { return now[..was.size] == was }
   struck = was[was.size - 1].logged
   now == was[..was.size - 1] and struck.by == tx.user_id and tx.now - struck.at <= 1h

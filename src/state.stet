@@ -94,6 +94,13 @@ pub fn State.notice_in_force(self, id: Str) -> Notice {
 }
 
 pub fn State.works_of(self, notice_id: Str) -> List<Work> {
+  // The rule on withdrawals calls this too, so only this claim would notice a work being left out.
+  claim every id: Text {
+    if @works.row(id) is some(work) and work.notice_id == notice_id { result.has(work) }
+  }
+
+  claim every work in result { work.notice_id == notice_id }
+
   @works.all_with_key(it => it.notice, notice_id).values()
 }
 

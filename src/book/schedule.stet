@@ -50,6 +50,11 @@ pub fn missed_dates(work: Work, today: Date) -> Size {
   count
 }
 
+// Waiting never clears a contact's record.
+pub proof fn time_never_forgives(work: Work, earlier: Date, later: Date) {
+  claim if earlier <= later { missed_dates(work, earlier) <= missed_dates(work, later) }
+}
+
 // Adds up the dates that each contact has missed on these works, by contact id.
 pub fn missed_by_contact(works: [Work], today: Date) -> Map<Text, Int> {
   claim every id: Text {

@@ -15,6 +15,7 @@ pub data WorkDetails { title: Title, kind: Kind, contact_id: Text }
 pub data Estimate { date: Date, logged: Stamp }
 
 pub data Confirmation { finished_on: Date, evidence: Note, logged: Stamp }
+  where finished_on <= logged.day
 
 // A work is `in_doubt` when what the book says of it can't be relied on, as after a reopening.
 pub type Standing = heard | asked | in_doubt
@@ -49,7 +50,15 @@ pub fn Work.new(notice_id: Str, details: WorkDetails, expected: Date?, stamp: St
 
 pub fn Work.is_finished(self) -> Bool { @confirmation is not none }
 
-pub fn Work.expected(self) -> Date? { @estimates.last()?.date }
+pub fn Work.expected(self) -> Date? {
+  claim if @estimates.is_empty() {
+    result is none
+  } else {
+    result == @estimates[@estimates.size - 1].date
+  }
+
+  @estimates.last()?.date
+}
 
 pub fn Work.ask(edit self, stamp: Stamp) {
   @check_is_open()
@@ -64,7 +73,7 @@ pub fn Work.hear(edit self, news: News, note: Note, stamp: Stamp) {
   match news {
     :new_date(date) => @expect_on(date, stamp)
     :no_change => {}
-    :finished(date) => @confirm(Confirmation { finished_on: date, evidence: note, logged: stamp })
+    :finished(date) => @confirm(date, note, stamp)
   }
 
   (@standing, @since) = (:heard, stamp.day)
@@ -88,22 +97,22 @@ fn Work.expect_on(edit self, date: Date, stamp: Stamp) {
   @estimates.push(Estimate { date, logged: stamp })
 }
 
-fn Work.confirm(edit self, confirmation: Confirmation) {
-  if confirmation.finished_on > confirmation.logged.day {
+fn Work.confirm(edit self, finished_on: Date, evidence: Note, stamp: Stamp) {
+  if finished_on > stamp.day {
     fail calls.invalid(
       "That day hasn't come yet. Log it as a new expected date instead.",
       field: "news.finished",
     )
   }
 
-  if confirmation.evidence.is_blank() {
+  if evidence.is_blank() {
     fail calls.invalid(
       "Say how you know that it's finished. The editor relies on this.",
       field: "note",
     )
   }
 
-  @confirmation = confirmation
+  @confirmation = Confirmation { finished_on, evidence, logged: stamp }
 }
 
 pub fn Work.reopen(edit self, stamp: Stamp) {
