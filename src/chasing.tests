@@ -1,5 +1,6 @@
 import email { Email }
 import test_tabs { BrowserTab, css }
+import time { Date }
 import server/scenarios { TestClient, becomes_true, wait }
 import ./book/work { march }
 import ./contacts { ContactForm, add_contact, contact_form }
@@ -40,6 +41,7 @@ test "the list has the works that are due, by contact, with the longest overdue 
     expect tab.texts(css(".check")) == List.filled(4, Text("Check due"))
     expect tab.texts(css(".standing")) == List.filled(4, Text("Last heard 7 days ago"))
     expect tab.texts(css(".pace .current")) == ["4", "8"]
+    expect tab.texts(css(".pace .passed")) == ["16", "8", "16"]
     expect tab.texts(css(".work a")) == ["13 Mull", "13 Mull", "12 Oban Bay", "12 Oban Bay"]
 
     tab.click("Coming up 1")
@@ -76,7 +78,7 @@ test "a screen that's left open overnight shows the new day's checks" {
     _ = add_dredging(ann, march(1))
     wait(14h + 50m)
     tab = ann.open_tab("/")
-    expect tab.is_visible("Nobody needs chasing today.")
+    expect tab.is_visible("Nobody needs chasing today.") and tab.is_visible("Monday 1 March 2027.")
     wait(20m)
     expect tab.is_visible("Check due")
   })
@@ -152,6 +154,19 @@ test "a request that's never answered falls due again" {
     expect ann.send(Server.chasing.totals()).awaiting_reply == 1
     pass_days(1)
     expect ann.send(Server.chasing.totals()).due == 1
+  })
+}
+
+test "a reply ends the wait, and its note replaces the request's" {
+  play(() => {
+    ann = officer("ann")
+    notice_id = add_dredging(ann, none)
+    ann.send(Server.chasing.log_request([work_card(ann, notice_id).id], :phone, "Left a message."))
+    send_news(ann, notice_id, :new_date(Date.of(2028, 1, 5) else panic("that's a date")))
+    tab = ann.open_tab("/?pile=coming_up")
+    expect tabs_of(tab) == ["Due 0", "Awaiting a reply 0", "Coming up 1"]
+    expect tab.texts(css(".trail li, .work q, .standing"))
+      == ["5 Jan 2028 expected", "They said so.", "Last heard today"]
   })
 }
 

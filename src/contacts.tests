@@ -84,6 +84,9 @@ test "a missed date sets the pace until its notice is withdrawn, and stays on th
       and tab.texts(css("td:last-child")) == ["1"]
     tab.click("Morag")
     expect tab.texts(css(".work h3")) == ["Piling", "Dredging", "Survey"]
+    tab.click("Ask for news")
+    expect tab.texts(css("dialog label:has([type=checkbox])")) == ["Piling (13)"]
+    tab.click("Cancel")
 
     send_withdrawal(editor("ed"), oban)
     tab.reload()

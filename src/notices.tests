@@ -4,6 +4,7 @@ import ./book/notice { Heading, Number }
 import ./book/work { march }
 import ./main { play }
 import ./people { officer, reader }
+import ./works { add_dredging, send_news }
 
 with scenarios, test_tabs
 
@@ -55,5 +56,17 @@ test "a reader can read a notice, but not correct it" {
     expect tab.is_visible("Notice entered") and not tab.is_visible("Correct notice")
     change = Edit.of(notice_details("12"), notice_details("13"))
     expect rae.send(Server.notices.correct(id, change)) fails e and e.kind is :forbidden
+  })
+}
+
+test "a long log shows its newest entries, and the rest when asked" {
+  play(() => {
+    ann = officer("ann")
+    id = add_dredging(ann, none)
+    for _ in 0..11 { send_news(ann, id, :no_change) }
+    tab = ann.open_tab("/notices/{id}")
+    expect tab.count(css(".log li")) == 12 and not tab.is_visible("Notice entered")
+    tab.click("Show all 13 entries")
+    expect tab.is_visible("Notice entered")
   })
 }

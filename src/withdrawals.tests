@@ -169,9 +169,13 @@ test "a withdrawal stays on the desk for seven days" {
     send_news(ann, id, :finished(march(1)))
     send_withdrawal(ed, id)
     pass_days(6)
-    expect ed.send(Server.withdrawals.desk()).this_week.size == 1
+    later = add_notice(ann, "13")
+    _ = add_work(ann, later, "Buoy", add_contact(ann, "Iain"), none)
+    send_news(ann, later, :finished(march(7)))
+    send_withdrawal(ed, later)
+    expect ed.send(Server.withdrawals.desk()).this_week.map(it => it.number) == ["13", "12"]
     pass_days(1)
-    expect ed.send(Server.withdrawals.desk()).this_week.is_empty()
+    expect ed.send(Server.withdrawals.desk()).this_week.map(it => it.number) == ["13"]
   })
 }
 
