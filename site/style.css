@@ -20,41 +20,101 @@ h2 a:hover { text-decoration: underline }
 /* ## The frame */
 
 .shell > header, .shell > header nav { background: #0e2a40; color: var(--foreground) }
-.shell .brand { font: italic 600 1.2rem/1.1 var(--font-heading); letter-spacing: 0; text-wrap: balance }
+.shell .brand {
+  font: italic 600 1.2rem/1.1 var(--font-heading);
+  letter-spacing: 0;
+  text-wrap: balance;
+}
 .shell > header nav a { position: relative }
 .shell nav a[aria-current] { background: #1d4564 }
 .signed-out { visibility: hidden }
 
 .me { flex-wrap: nowrap; justify-content: space-between }
-.me > a { display: flex; align-items: center; gap: .6rem; min-width: 0; color: inherit; text-decoration: none; line-height: 1.25 }
+.me > a {
+  display: flex;
+  align-items: center;
+  gap: .6rem;
+  min-width: 0;
+  color: inherit;
+  text-decoration: none;
+  line-height: 1.25;
+}
 .me small { display: block; color: var(--muted-foreground); text-transform: capitalize }
 
-.with-aside { display: grid; grid-template-columns: minmax(0, 1fr) 18rem; gap: 2.5rem; align-items: start }
+.with-aside {
+  display: grid;
+  grid-template-columns: minmax(0, 1fr) 18rem;
+  gap: 2.5rem;
+  align-items: start;
+}
 @media (max-width: 70rem) { .with-aside { grid-template-columns: minmax(0, 1fr) } }
 
 /* ## Small parts */
 
 .badge.caution { color: var(--caution); background: var(--caution-soft); font-weight: 600 }
-.count { min-width: 1.4rem; padding: 0 .4rem; border-radius: 1rem; font-size: .78rem; font-weight: 600; text-align: center; background: var(--secondary) }
-nav .count { position: absolute; top: .4rem; right: .5rem; line-height: 1.25rem; color: #fff; background: #b3247e }
+.count {
+  min-width: 1.4rem;
+  padding: 0 .4rem;
+  border-radius: 1rem;
+  font-size: .78rem;
+  font-weight: 600;
+  text-align: center;
+  background: var(--secondary);
+}
+nav .count {
+  position: absolute;
+  top: .4rem;
+  right: .5rem;
+  line-height: 1.25rem;
+  color: #fff;
+  background: #b3247e;
+}
 .notice-number { color: var(--caution); font-weight: 600 }
 .two-lines { padding-block: .2rem }
 .two-lines b, .two-lines a { font-weight: 600 }
 .two-lines small { display: block; color: var(--muted-foreground) }
 td .pace { flex-direction: row-reverse }
 
-.as-published { display: grid; gap: .4rem; padding: 1rem 1.25rem; border-radius: var(--radius); background: var(--land) }
-.as-published p { max-width: none; margin: 0; font: 1.05rem/1.45 var(--font-heading); white-space: pre-line; overflow-wrap: anywhere }
+.as-published {
+  display: grid;
+  gap: .4rem;
+  padding: 1rem 1.25rem;
+  border-radius: var(--radius);
+  background: var(--land);
+}
+.as-published p {
+  max-width: none;
+  margin: 0;
+  font: 1.05rem/1.45 var(--font-heading);
+  white-space: pre-line;
+  overflow-wrap: anywhere;
+}
 
 /* ## Forms */
 
 .short-form { max-width: 28rem }
 .form-dialog { width: 38rem }
-.field-pair { display: grid; grid-template-columns: repeat(auto-fit, minmax(13rem, 1fr)); gap: 1rem }
-.field-with-button { display: grid; grid-template-columns: minmax(0, 1fr) auto; gap: .5rem; align-items: start }
+.field-pair {
+  display: grid;
+  grid-template-columns: repeat(auto-fit, minmax(13rem, 1fr));
+  gap: 1rem;
+}
+.field-with-button {
+  display: grid;
+  grid-template-columns: minmax(0, 1fr) auto;
+  gap: .5rem;
+  align-items: start;
+}
 .field-with-button > button { margin-top: 1.7rem }
 .choices { display: flex; flex-flow: row wrap; gap: .5rem }
-.choices label { flex: 1 0 auto; margin: 0; padding: .6rem .8rem; border: 1px solid var(--border); border-radius: var(--radius); cursor: pointer }
+.choices label {
+  flex: 1 0 auto;
+  margin: 0;
+  padding: .6rem .8rem;
+  border: 1px solid var(--border);
+  border-radius: var(--radius);
+  cursor: pointer;
+}
 .choices label:has(:checked) { border-color: var(--primary); background: var(--selected) }
 
 /* ## Signing in */

@@ -2,42 +2,17 @@
 // worked out.
 import email { Email }
 import time { Date }
-import server/backend { ServerZone, User }
+import server/backend { User }
 import ./access
 import ./account
 import ./book/notice { Notice, NoticeDetails }
-import ./book/schedule { Interval, Outcome }
-import ./book/stamp { Stamp }
+import ./book/schedule { Outcome }
 import ./book/withdrawal { Status }
 import ./book/work { Standing, Work, WorkDetails }
-import ./office
+import ./outlook { Outlook, Pace }
 import ./state { State }
 
-// Who is looking at the book and when, and how many dates each contact has missed by then.
-pub data Outlook { viewer: Stamp, rank: Int, missed_by_contact: Map<Text, Int> }
-
-pub fn Outlook.new(db: State, user: User, now: Moment, zone: ServerZone) -> Outlook {
-  today = office.today(now, zone)
-  Outlook {
-    viewer: Stamp { by: user.id, at: now, day: today },
-    rank: user.role,
-    missed_by_contact: schedule.missed_by_contact(db.works_in_force(), today),
-  }
-}
-
-pub fn Outlook.today(self) -> Date { @viewer.day }
-
-// How often a contact is checked, and why.
-pub data Pace { missed: Int, interval: Interval }
-
-pub fn Outlook.pace(self, contact_id: Str) -> Pace {
-  missed = @missed_by_contact.get(contact_id) else 0
-  Pace { missed, interval: schedule.interval(missed) }
-}
-
-pub fn Outlook.next_check(self, work: Work) -> Date? {
-  schedule.next_check(work, @pace(work.details.contact_id).interval)
-}
+// ## Contacts
 
 pub data ReachCard { phone: Text, email: Email?, hints: Text }
 
@@ -56,7 +31,7 @@ pub fn contact_card(db: State, user: User, outlook: Outlook, id: Str) -> Contact
   }
 }
 
-pub data GivenDate { date: Date, outcome: Outcome }
+// ## Versions
 
 // Every change is logged, so the number of entries tells whether a screen is out of date.
 pub data Version { id: Text, entries: Int }
@@ -69,6 +44,9 @@ pub fn version_of_notice(db: State, id: Str) -> Version {
   Version { id, entries: db.log.count_under(id) }
 }
 
+// ## Works
+
+pub data GivenDate { date: Date, outcome: Outcome }
 pub data Finish { date: Date, evidence: Text, confirmed_by: Text, confirmed_on: Date }
 
 // The newest note in a work's log, which is what someone needs before they ring.
@@ -137,6 +115,8 @@ pub fn work_card(db: State, outlook: Outlook, id: Str, work: Work) -> WorkCard {
     may_strike_date: work.may_strike_date(outlook.viewer),
   }
 }
+
+// ## Notices
 
 pub data Withdrawal { by: Text, day: Date }
 

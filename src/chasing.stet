@@ -8,7 +8,8 @@ import ./book/schedule
 import ./book/stamp { Note }
 import ./book/withdrawal
 import ./book/work { Work }
-import ./cards { ContactCard, Outlook, WorkCard }
+import ./cards { ContactCard, WorkCard }
+import ./outlook { Outlook }
 import ./state { State }
 
 // Every unfinished work is in exactly one of these.
@@ -69,16 +70,7 @@ export query round(
   limit: Size,
 ) -> Round {
   outlook = Outlook(db, user, now, zone)
-  var found = db.ids_in_force()
-    .flat_map(id => db.works.all_with_key(it => it.notice, id).to_list())
-    .filter(((_, work)) => pile_of(work, outlook) == pile)
-  found.sort_by(((_, work)) => outlook.next_check(work)?.day_number() else 0)
-
-  var by_contact = Map<Text, List<(Text, Work)>>()
-  for (id, work) in found {
-    by_contact.get_or_insert(work.details.contact_id, []).push((id, work))
-  }
-
+  by_contact = works_by_contact(db, outlook, pile)
   var shown = List<Call>()
   for contact_id, works in by_contact {
     if shown.size == limit { break }
@@ -89,6 +81,21 @@ export query round(
   }
 
   Round { today: outlook.today(), calls: shown, more: by_contact.size - shown.size }
+}
+
+// Gives a pile's works with their ids, under their contacts' ids, in the order of their checks.
+fn works_by_contact(db: State, outlook: Outlook, pile: Pile) -> Map<Text, List<(Text, Work)>> {
+  var found = db.ids_in_force()
+    .flat_map(id => db.works.all_with_key(it => it.notice, id).to_list())
+    .filter(((_, work)) => pile_of(work, outlook) == pile)
+  found.sort_by(((_, work)) => outlook.next_check(work) else panic("a work in a pile has a check"))
+
+  var by_contact = Map<Text, List<(Text, Work)>>()
+  for (id, work) in found {
+    by_contact.get_or_insert(work.details.contact_id, []).push((id, work))
+  }
+
+  by_contact
 }
 
 // Logs one request for news of all of these works, or of none if any has been finished meanwhile.

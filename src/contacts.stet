@@ -6,7 +6,8 @@ import server/backend { Now, ServerZone, Tx, User }
 import ./access
 import ./book/contact { Contact, Hints, Name, Phone, Reach }
 import ./book/schedule { Outcome }
-import ./cards { ContactCard, Outlook, Pace, WorkCard }
+import ./cards { ContactCard, WorkCard }
+import ./outlook { Outlook, Pace }
 import ./state { State }
 
 // ## Reading

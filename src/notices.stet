@@ -6,7 +6,8 @@ import ./access
 import ./account
 import ./book/log { Entry, Event, Replaced }
 import ./book/notice { Notice, NoticeDetails, number_key }
-import ./cards { NoticeCard, Outlook }
+import ./cards { NoticeCard }
+import ./outlook { Outlook }
 import ./state { State }
 
 // `work` is the title of the work that the line is about, if any.

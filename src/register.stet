@@ -8,7 +8,7 @@ import server/backend { Now, ServerZone, User }
 import ./book/notice { Notice }
 import ./book/withdrawal { Status }
 import ./book/work { Work }
-import ./cards { Outlook }
+import ./outlook { Outlook }
 import ./state { State }
 
 pub type Shelf = in_force | withdrawn

@@ -7,7 +7,8 @@ import ./account
 import ./book/log { Entry }
 import ./book/notice { Notice }
 import ./book/withdrawal
-import ./cards { NoticeCard, Outlook, Version }
+import ./cards { NoticeCard, Version }
+import ./outlook { Outlook }
 import ./state { State }
 
 pub data Withdrawn { key id: Text, number: Text, place: Text, by: Text, day: Date }

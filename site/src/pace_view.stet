@@ -1,5 +1,5 @@
 // How often a contact is checked, drawn as the steps by which that halves.
-import ../../src/cards { Pace }
+import ../../src/outlook { Pace }
 import ./words
 
 const steps = [16, 8, 4, 2, 1]

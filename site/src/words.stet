@@ -3,7 +3,7 @@ import locale
 import time { Date }
 import ../../src/book/schedule { Outcome }
 import ../../src/book/work { Kind, Standing }
-import ../../src/cards { Pace }
+import ../../src/outlook { Pace }
 
 // As in "3 Mar 2027". The month is always a word, so no reader can swap it with the day.
 pub fn date(day: Date) -> Text {

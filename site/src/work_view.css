@@ -27,13 +27,39 @@
 .state > :global(.row) { --gap: .25rem; margin-top: auto; padding-top: .4rem }
 .standing { color: var(--muted-foreground) }
 
-blockquote { margin: 0; padding: 0 0 0 .7rem; border-left: 2px solid var(--border); color: inherit; white-space: pre-line }
+blockquote {
+  margin: 0;
+  padding: 0 0 0 .7rem;
+  border-left: 2px solid var(--border);
+  color: inherit;
+  white-space: pre-line;
+}
 .finished blockquote { border-color: var(--success) }
 blockquote small { display: block; color: var(--muted-foreground) }
 
-.trail { display: flex; flex-wrap: wrap; gap: .3rem 1.4rem; margin: 0; padding: 0; list-style: none; font-size: .8rem }
-.trail li { position: relative; margin: 0; padding: .1rem .5rem; border: 1px solid var(--border); border-radius: 4px; color: var(--muted-foreground) }
-.trail li:not(:last-child)::after { content: "→" / ""; position: absolute; right: -1.15rem; color: var(--muted-foreground) }
+.trail {
+  display: flex;
+  flex-wrap: wrap;
+  gap: .3rem 1.4rem;
+  margin: 0;
+  padding: 0;
+  list-style: none;
+  font-size: .8rem;
+}
+.trail li {
+  position: relative;
+  margin: 0;
+  padding: .1rem .5rem;
+  border: 1px solid var(--border);
+  border-radius: 4px;
+  color: var(--muted-foreground);
+}
+.trail li:not(:last-child)::after {
+  content: "→" / "";
+  position: absolute;
+  right: -1.15rem;
+  color: var(--muted-foreground);
+}
 .trail b { font-weight: 600 }
 .trail .awaited { border-color: var(--input); color: var(--foreground) }
 .trail .missed { border-color: transparent; color: var(--caution); background: var(--caution-soft) }

@@ -1,0 +1,34 @@
+// What every query works out first, since a work's next check depends on its contact's other works.
+import time { Date }
+import server/backend { ServerZone, User }
+import ./book/schedule { Interval }
+import ./book/stamp { Stamp }
+import ./book/work { Work }
+import ./office
+import ./state { State }
+
+// Who is looking at the book and when, and how many dates each contact has missed by then.
+pub data Outlook { viewer: Stamp, rank: Int, missed_by_contact: Map<Text, Int> }
+
+pub fn Outlook.new(db: State, user: User, now: Moment, zone: ServerZone) -> Outlook {
+  today = office.today(now, zone)
+  Outlook {
+    viewer: Stamp { by: user.id, at: now, day: today },
+    rank: user.role,
+    missed_by_contact: schedule.missed_by_contact(db.works_in_force(), today),
+  }
+}
+
+pub fn Outlook.today(self) -> Date { @viewer.day }
+
+// How often a contact is checked, and why.
+pub data Pace { missed: Int, interval: Interval }
+
+pub fn Outlook.pace(self, contact_id: Str) -> Pace {
+  missed = @missed_by_contact.get(contact_id) else 0
+  Pace { missed, interval: schedule.interval(missed) }
+}
+
+pub fn Outlook.next_check(self, work: Work) -> Date? {
+  schedule.next_check(work, @pace(work.details.contact_id).interval)
+}
