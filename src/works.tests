@@ -60,6 +60,7 @@ test "an officer adds a work for a contact in the book, and another for a new on
 
     tab.click("Add a work")
     tab.type("What is it?", "Buoy missing")
+    tab.type("Kind", "Buoy or beacon")
     tab.click("New contact")
     tab.type("Name", "Iain")
     tab.type("Organization", "Lights")
@@ -71,6 +72,9 @@ test "an officer adds a work for a contact in the book, and another for a new on
     expect tab.texts(css(".work h3")) == ["Dredging", "Buoy missing"]
     expect tab.texts(css(".trail li")) == ["10 Mar expected", "No finish date given"]
     expect tab.texts(css(".check")) == ["Next check 11 Mar", "Next check 17 Mar"]
+    tab.hover(css(".card:last-of-type .symbol"))
+    wait(1s)
+    expect tab.texts(role(:tooltip)) == ["Buoy or beacon"]
   })
 }
 

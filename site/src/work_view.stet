@@ -13,7 +13,12 @@ pub view WorkView(work: WorkCard, today: Date, about: view(), children: view()) 
     aria-label={work.details.title}
     tabindex="-1"
   >
-    <span class="symbol" title={words.kind(work.details.kind)}>
+    <span
+      class="symbol"
+      role="img"
+      aria-label={words.kind(work.details.kind)}
+      data-tip={words.kind(work.details.kind)}
+    >
       <KindIcon kind={work.details.kind}/>
     </span>
     <div class="body">
