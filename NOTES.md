@@ -38,7 +38,7 @@ Nobody joins without an admin's invitation, and a visitor sees nothing. Each rol
 
 ## Other rules
 - A date is missed once the day is over with no finish confirmed, and doesn't count again when a new date replaces it. If the work later turns out to have finished by that date, it no longer counts.
-- The next check is one interval after the contact was last asked or heard from, and no later than the day after the expected finish.
+- The next check is one interval after the work was last asked about or heard of, and no later than the day after the expected finish.
 - A work is “in doubt”, and due for a check at once, if it's entered with a date that has passed, if it's reopened or handed to another contact, or if its date is struck out.
 - A work may have no date, as for "until further notice". It's still checked at its contact's interval.
 - A new expected date can't be in the past.
@@ -48,4 +48,5 @@ Nobody joins without an admin's invitation, and a visitor sees nothing. Each rol
 - Notice numbers are compared without regard to case or spaces.
 - A contact needs a phone number or an email address.
 - The app sends contacts no mail. It drafts a message for the officer to send.
+- A sign-in lasts 30 days at most.
 - Days begin and end in the server's time zone, which the setting TZ chooses.

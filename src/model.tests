@@ -3,6 +3,7 @@
 import calls { Edit, Seen }
 import time { Date }
 import server/scenarios { TestClient, kill, start }
+import ./account { signed_in }
 import ./book/work { march }
 import ./cards { WorkCard }
 import ./chasing
@@ -129,10 +130,15 @@ fn Scene.card(self, job: Job) -> WorkCard {
   copy file.notice.works[Int(job) % 2]
 }
 
-fn Scene.take_step(self, step: Step, today: Int) {
-  ann = @people[0]
+fn Scene.take_step(edit self, step: Step, today: Int) {
+  ann = copy @people[0]
   match step {
-    :wait(days) => pass_days(days.abs())
+    :wait(days) => {
+      pass_days(days.abs())
+
+      // A session ends after 30 days, and a scene can last longer.
+      @people = Person.all.map(person => signed_in(person.name))
+    }
     :ask(job) => ann.send(Server.chasing.log_request([@card(job).id], :phone, ""))
     :no_change(job) => ann.send(Server.works.log_news(Seen.of(@card(job).version), :no_change, ""))
     :new_date(job, days) => ann.send(
@@ -189,8 +195,7 @@ fn set_the_scene() -> (Scene, Model) {
 
 fn compare(steps: [Step]) {
   play(() => {
-    (scene, first_model) = set_the_scene()
-    var model = first_model
+    var (scene, model) = set_the_scene()
     for step in steps {
       today = model.today
       is_refused = scene.take_step(step, today) fails e and e.kind is :invalid | :forbidden
@@ -208,6 +213,10 @@ fn compare(steps: [Step]) {
 test "the server agrees with a plain model" (steps: Steps) with scenarios {
   set_time_limit(3m)
   compare(steps)
+}
+
+test "the server agrees with the model after a month in which nobody checks" with scenarios {
+  compare([:wait(1), :wait(7), :wait(1), :wait(7), :wait(7), :wait(7)])
 }
 
 test "the server agrees with the model from the first slip to the last withdrawal" with scenarios {
