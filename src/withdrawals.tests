@@ -118,17 +118,16 @@ test "a withdrawn notice takes no more changes" {
 
 test "of two withdrawals and a reopening at the same moment, exactly one goes through" {
   play(() => {
-    simulate(only: [], () => {
-      people = [officer("ann"), editor("ed"), editor("eve")]
-      id = add_dredging(people[0], none)
-      send_news(people[0], id, :finished(march(1)))
-      reopening = Server.works.reopen(Seen.of(work_card(people[0], id).version), "It's back.")
-      attempts = [reopening, withdrawing(people[1], id), withdrawing(people[2], id)]
-      statuses = tasks.map_index(3, i => people[i].post_call(attempts[i]).status())
-      expect statuses.count(status => status == 200) == 1
-      expect status_of(people[0], id)
-        == if statuses[0] == 200 { Status.under_way } else { Status.withdrawn }
-    })
+    people = [officer("ann"), editor("ed"), editor("eve")]
+    id = add_dredging(people[0], none)
+    send_news(people[0], id, :finished(march(1)))
+    reopening = Server.works.reopen(Seen.of(work_card(people[0], id).version), "It's back.")
+    attempts = [reopening, withdrawing(people[1], id), withdrawing(people[2], id)]
+    statuses =
+      simulate(only: [], () => tasks.map_index(3, i => people[i].post_call(attempts[i]).status()))
+    expect statuses.count(status => status == 200) == 1
+    expect status_of(people[0], id)
+      == if statuses[0] == 200 { Status.under_way } else { Status.withdrawn }
   })
 }
 
