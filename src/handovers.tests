@@ -3,12 +3,12 @@ import calls { Edit }
 import test_tabs { css }
 import time { Date }
 import server/scenarios { TestClient, kill, start }
-import ./book/work { march }
+import ./book/work { Kind, march }
 import ./contacts { add_contact, contact_form }
 import ./main { play }
 import ./notices { add_notice }
 import ./people { officer }
-import ./works { WorkForm, add_work, pass_days, send_hand_over, send_news }
+import ./works { WorkForm, add_work, pass_days, send_hand_over, send_news, work_card }
 
 with scenarios, test_tabs
 
@@ -58,5 +58,25 @@ test "the log names both contacts as they were called then, even after a renamin
     kill()
     start([])
     expect book.shown(".log strong")[0] == "Handed over from Morag to Iain"
+  })
+}
+
+test "whichever of a work's fields are corrected together, the log shows what each one replaced" {
+  play(() => {
+    book = entered(march(5))
+    was = WorkForm { title: "Dredging", kind: :dredging, contact_id: book.morag }
+    now = WorkForm {
+      title: each("Dredging", "Blasting"),
+      kind: each(Kind.dredging, :survey),
+      contact_id: each(book.morag, book.iain),
+    }
+
+    _ = book.ann.send(Server.works.correct(work_card(book.ann, book.notice_id).id, Edit.of(was, now)))
+    shown = book.shown(".log strong, .log .was")
+
+    WorkForm { title, kind, contact_id } = now  // A new field won't compile until it's listed here.
+    expect shown.has("Title was “Dredging”") == (title != was.title)
+    expect shown.has("Kind was “dredging”") == (kind != was.kind)
+    expect shown.has("Handed over from Morag to Iain") == (contact_id != was.contact_id)
   })
 }

@@ -1,6 +1,7 @@
 // What each rule in `State.rules` means. Each compares the State before a change with the State
 // after it. They don't call the code in book/, so a mistake there isn't repeated here.
 import server/saved_state { Tx }
+import ./book/log { Event }
 import ./book/work { Estimate, Work }
 import ./roles { Role }
 import ./state { State }
@@ -95,6 +96,32 @@ pub fn changes_are_logged(before: State, after: State) -> Bool {
 
 fn has_new_entry(before: State, after: State, notice_id: Str) -> Bool {
   after.log.count_under(notice_id) > before.log.count_under(notice_id)
+}
+
+pub fn handovers_name_both_contacts(before: State, after: State) -> Bool {
+  after.works.all_changes(before.works, (id, was, now) => {
+    (some(earlier), some(later)) = (was, now) else return true
+    if later.details.contact_id == earlier.details.contact_id { return true }
+    outgoing = after.contacts.get(earlier.details.contact_id) else return false
+    incoming = after.contacts.get(later.details.contact_id) else return false
+    is_logged(
+      before,
+      after,
+      later.notice_id,
+      id,
+      :changed_hands(from: outgoing.name, to: incoming.name),
+    )
+  })
+}
+
+// Whether this change adds an entry that says so of the work.
+fn is_logged(before: State, after: State, notice_id: Str, work_id: Str, event: Event) -> Bool {
+  not after.log.all_changes(before.log, (key, _, now) => {
+    not (now is some(entry)
+      and key.0 == notice_id
+      and entry.work_id == work_id
+      and entry.event == event)
+  })
 }
 
 pub fn log_only_grows(before: State, after: State, tx: Tx) -> Bool {

@@ -2,7 +2,7 @@
 // would notice if a rule were weakened or removed.
 
 import ./book/contact { Contact }
-import ./book/log { Entry }
+import ./book/log { Entry, Event }
 import ./book/notice { Notice }
 import ./book/stamp { Stamp }
 import ./book/work { after_news, by, dredging, march }
@@ -18,6 +18,7 @@ fn entry_by(user_id: Str) -> Entry { Entry { event: :notice_entered, logged: sta
 fn sample_book() -> State {
   var book = State {}
   book.contacts.insert("morag", morag)
+  book.contacts.insert("iain", Contact { ..morag, name: "Iain" })
   book.notices.insert("notice", Notice { details: notice_details("12") })
   book.works.insert("dredging", dredging(march(10)))
   book.works.insert("buoy", after_news(dredging(none), :finished(march(2)), march(2)))
@@ -121,6 +122,32 @@ test "a work keeps its notice and the dates that were given" {
   expect broken_by_editing("ann", "dredging", work => work.estimates.clear()) == rule
   expect broken_by_editing("ann", "piling", work => work.estimates[0].date = march(31)) == rule
   expect broken_by_editing("ann", "piling", work => work.notice_id = "another") == rule
+}
+
+// Gives one of Morag's works to Iain, and logs that event about the work `logged_for`.
+fn force_handover(edit book: State, id: Str, logged_for: Str, event: Event) {
+  _ = book.works.update(id, work => { work.details.contact_id = "iain" })
+  book.log.put(("notice", "next"), Entry { ..entry_by("ann"), work_id: Text(logged_for), event })
+}
+
+test "the log says who had a work before and after a handover" {
+  rule = "the log says who had a work before and after a handover"
+  both = Event.changed_hands("Morag", "Iain")
+  wrong = each(
+    Event.handed_over("Iain"),
+    :changed_hands("Iain", "Morag"),
+    :changed_hands("Morag", "Morag"),
+    :changed_hands("Iain", "Iain"),
+  )
+  expect broken_by("ann", :officer, book => force_handover(edit book, "dredging", "dredging", both))
+    == ""
+  expect broken_by("ann", :officer, book => force_handover(edit book, "dredging", "piling", both))
+    == rule
+  expect broken_by(
+    "ann",
+    :officer,
+    book => force_handover(edit book, "dredging", "dredging", wrong),
+  ) == rule
 }
 
 // Withdraws the sample's notice in this editor's name, without any of the mutation's checks.

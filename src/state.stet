@@ -196,6 +196,12 @@ pub State is saved_state.Stored {
     )
     proved require logged
 
+    named = tx.keeps_rule(
+      "the log says who had a work before and after a handover",
+      rules.handovers_name_both_contacts(before, after),
+    )
+    proved require named
+
     honest = tx.keeps_rule(
       "the log only grows, in its writer's own name",
       rules.log_only_grows(before, after, tx),

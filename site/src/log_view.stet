@@ -39,6 +39,7 @@ fn describe(event: Event) -> Text {
     :work_added(none) => "Work added, with no finish date"
     :work_corrected(_) => "Work corrected"
     :handed_over(name) => "Handed over to {name}"
+    :changed_hands(from, to) => "Handed over from {from} to {to}"
     :date_struck(date) => "{words.date(date)} struck out as a mistake"
     :reopened => "Reopened"
     :withdrawn => "Notice withdrawn"

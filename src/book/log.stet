@@ -13,7 +13,8 @@ pub fn replaced(fields: [(Str, Str, Str)]) -> List<Replaced> {
   fields.filter(((_, was, now)) => was != now).map(((field, was, _)) => Replaced { field, was })
 }
 
-// `handed_over` has the new contact's name, as it was then.
+// `changed_hands` has the contacts' names, as they were then. Older books have `handed_over` in its
+// place, which is no longer written.
 pub type Event =
   | notice_entered
   | notice_corrected(List<Replaced>)
@@ -25,6 +26,7 @@ pub type Event =
   | date_struck(Date)
   | reopened
   | withdrawn
+  | changed_hands(from: Text, to: Text)
 
 // `work_id` is none for an entry about the notice as a whole.
 pub data Entry { work_id: Text? = none, event: Event, note: Note = "", logged: Stamp }
