@@ -33,6 +33,7 @@ Nobody joins without an admin's invitation, and a visitor sees nothing. Each rol
 ### The record
 - No notice, work or contact is ever deleted, and a work never moves to another notice.
 - Every change to a notice or a work is logged, with who made it and when, and a correction's entry keeps what it replaced. The log is never rewritten.
+- The log shows who had a work before and after each handover, by their names at the time. Entries from before this rule name only the new contact.
 - A date that a contact gave stays on the work's record. Only whoever logged it can strike it out, within an hour.
 - No two notices have the same number.
 

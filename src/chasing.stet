@@ -114,7 +114,8 @@ export mutation log_request(
 
   spec first = db
   for id in Set.of(work_ids) {
-    // Each work that has changed so far has kept its notice and its dates, and has been logged.
+    // Each work that has changed so far has kept its notice, contact and dates, and has been
+    // logged.
     invariant every notice_id: Text {
       db.log.count_in(:under(notice_id)) >= first.log.count_in(:under(notice_id))
     }
@@ -124,6 +125,7 @@ export mutation log_request(
         or (db.works.row(work_id) is some(now)
           and first.works.row(work_id) is some(was)
           and now.notice_id == was.notice_id
+          and now.details.contact_id == was.details.contact_id
           and identical(now.estimates, was.estimates)
           and db.log.count_in(:under(now.notice_id)) > first.log.count_in(:under(now.notice_id)))
     }

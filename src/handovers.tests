@@ -71,7 +71,9 @@ test "whichever of a work's fields are corrected together, the log shows what ea
       contact_id: each(book.morag, book.iain),
     }
 
-    _ = book.ann.send(Server.works.correct(work_card(book.ann, book.notice_id).id, Edit.of(was, now)))
+    _ = book.ann.send(
+      Server.works.correct(work_card(book.ann, book.notice_id).id, Edit.of(was, now))
+    )
     shown = book.shown(".log strong, .log .was")
 
     WorkForm { title, kind, contact_id } = now  // A new field won't compile until it's listed here.

@@ -63,6 +63,7 @@ export mutation correct(
   entered = change.over(was)
   if entered == was { return entered }
 
+  outgoing = db.contact(work.details.contact_id)
   work.correct(details_of(db, entered), stamp)
   db.works.put(id, work)
   replaced =
@@ -72,8 +73,15 @@ export mutation correct(
   }
 
   if entered.contact_id != was.contact_id {
-    new_contact = db.contact(work.details.contact_id)
-    db.log_work(edit tx, id, work, :handed_over(new_contact.name), "", stamp)
+    incoming = db.contact(work.details.contact_id)
+    db.log_work(
+      edit tx,
+      id,
+      work,
+      :changed_hands(from: outgoing.name, to: incoming.name),
+      "",
+      stamp,
+    )
   }
 
   entered

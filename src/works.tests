@@ -262,7 +262,8 @@ test "a work that's handed over takes its missed dates with it" {
     tab.click(role(:option, "Iain, Port Ellen Harbour"))
     tab.type("What is it?", "Capital dredging")
     tab.click("Save")
-    expect tab.texts(css(".pace .current")) == ["8", "16"] and tab.is_visible("Handed over to Iain")
+    expect tab.texts(css(".pace .current")) == ["8", "16"]
+      and tab.is_visible("Handed over from Morag to Iain")
     expect tab.texts(css(".log .was")) == ["Title was “Dredging”"]
     expect tab.texts(css(".check")) == ["Check due", "Next check 17 Mar"]
   })
