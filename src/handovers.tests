@@ -1,5 +1,5 @@
 // Handing a work from one contact to another: what the log says, and whose its dates then are.
-import calls { Edit }
+import calls { Edit, Seen }
 import test_tabs { css }
 import time { Date }
 import server/scenarios { TestClient, kill, start }
@@ -7,8 +7,10 @@ import ./book/work { Kind, march }
 import ./contacts { add_contact, contact_form }
 import ./main { play }
 import ./notices { add_notice }
-import ./people { officer }
+import ./people { editor, officer }
+import ./withdrawals { send_withdrawal }
 import ./works { WorkForm, add_work, pass_days, send_hand_over, send_news, work_card }
+import ./chasing
 
 with scenarios, test_tabs
 
@@ -36,6 +38,10 @@ fn handed_to_iain() -> Book {
 
 fn Book.hand_to(self, contact_id: Str) { send_hand_over(@ann, @notice_id, contact_id) }
 
+fn Book.strike_date(self) {
+  @ann.send(Server.works.strike_date(Seen.of(work_card(@ann, @notice_id).version)))
+}
+
 // What the notice's screen shows in these elements.
 fn Book.shown(self, selector: Str) -> List<Text> {
   tab = @ann.open_tab("/notices/{@notice_id}")
@@ -43,6 +49,19 @@ fn Book.shown(self, selector: Str) -> List<Text> {
   tab.close()
   texts
 }
+
+// What the contact's screen says of their interval, and then of their all-time record.
+fn Book.record(self, contact_id: Str) -> Text {
+  tab = @ann.open_tab("/contacts/{contact_id}")
+  (pace, counts) = (tab.texts(css("aside .pace small")), tab.texts(css(".stats dd")))
+  tab.close()
+  "{pace[0]}. {counts[0]} kept, {counts[1]} missed"
+}
+
+const clean = "Every 16 days. 0 kept, 0 missed"
+const one_kept = "Every 16 days. 1 kept, 0 missed"
+const one_missed = "Every 8 days, after 1 missed date. 0 kept, 1 missed"
+const two_missed = "Every 4 days, after 2 missed dates. 0 kept, 2 missed"
 
 // ## The log
 
@@ -58,6 +77,7 @@ test "the log names both contacts as they were called then, even after a renamin
     kill()
     start([])
     expect book.shown(".log strong")[0] == "Handed over from Morag to Iain"
+    expect book.record(book.morag) == one_missed
   })
 }
 
@@ -80,5 +100,128 @@ test "whichever of a work's fields are corrected together, the log shows what ea
     expect shown.has("Title was “Dredging”") == (title != was.title)
     expect shown.has("Kind was “dredging”") == (kind != was.kind)
     expect shown.has("Handed over from Morag to Iain") == (contact_id != was.contact_id)
+  })
+}
+
+// ## Whose dates they are
+
+test "dates that were put back stay with the contact who gave them" {
+  play(() => {
+    book = entered(march(5))
+    for day in [10, 20] { send_news(book.ann, book.notice_id, :new_date(march(day))) }
+    book.hand_to(book.iain)
+    expect book.record(book.morag) == two_missed and book.record(book.iain) == clean
+  })
+}
+
+test "a work that's handed over is due under its new contact alone, with all of its dates" {
+  play(() => {
+    book = handed_to_iain()
+    expect book.record(book.morag) == one_missed and book.record(book.iain) == clean
+    expect book.shown(".trail li") == ["5 Mar missed", "16 Mar expected"]
+    expect book.shown(".check, .pace small") == ["Check due", "Every 16 days"]
+
+    round = book.ann.send(Server.chasing.round(:due, 10))
+    expect round.calls.map(call => (call.contact.id, call.works.size)) == [(book.iain, 1)]
+    expect [book.morag, book.iain].map(id => book.ann.send(Server.contacts.file(id)).works.size)
+      == [0, 1]
+    expect book.ann.send(Server.contacts.list()).map(row => (row.open_works, row.pace.missed))
+      == [(0, 1), (1, 0)]
+  })
+}
+
+test "the date that went with the work is the new contact's to miss" {
+  play(() => {
+    book = handed_to_iain()
+    send_news(book.ann, book.notice_id, :no_change)
+    expect book.shown(".check") == ["Next check 17 Mar"]
+    pass_days(9)
+    expect book.record(book.morag) == one_missed and book.record(book.iain) == one_missed
+  })
+}
+
+test "a finish that's heard of after a handover can still keep the old contact's date" {
+  play(() => {
+    book = handed_to_iain()
+    pass_days(2)
+    send_news(book.ann, book.notice_id, :finished(march(4)))
+    expect book.record(book.morag) == one_kept and book.record(book.iain) == one_kept
+  })
+}
+
+test "the old contact's missed date sets their pace until the notice is withdrawn" {
+  play(() => {
+    book = handed_to_iain()
+    pass_days(2)
+    send_news(book.ann, book.notice_id, :finished(march(9)))
+    expect book.record(book.morag) == one_missed
+
+    send_withdrawal(editor("ed"), book.notice_id)
+    expect book.record(book.morag) == "Every 16 days. 0 kept, 1 missed"
+    expect book.record(book.iain) == one_kept
+  })
+}
+
+test "handing a work back moves only the date that's still to come" {
+  play(() => {
+    book = handed_to_iain()
+    pass_days(1)
+    send_news(book.ann, book.notice_id, :new_date(march(25)))
+    pass_days(1)
+    book.hand_to(book.morag)
+    expect book.record(book.morag) == one_missed and book.record(book.iain) == one_missed
+    expect book.shown(".log strong")[..3] == [
+      "Handed over from Iain to Morag",
+      "Now expected 25 Mar 2027",
+      "Handed over from Morag to Iain",
+    ]
+
+    pass_days(16)
+    expect book.record(book.morag) == two_missed and book.record(book.iain) == one_missed
+  })
+}
+
+test "a date goes with the work on its own day" {
+  play(() => {
+    book = entered(march(8))
+    pass_days(7)
+    book.hand_to(book.iain)
+    pass_days(1)
+    expect book.record(book.morag) == clean and book.record(book.iain) == one_missed
+  })
+}
+
+test "a date stays behind from the day after it" {
+  play(() => {
+    book = entered(march(8))
+    pass_days(8)
+    book.hand_to(book.iain)
+    expect book.record(book.morag) == one_missed and book.record(book.iain) == clean
+  })
+}
+
+test "a date that has stayed with someone is still theirs when a strike makes it the latest again" {
+  play(() => {
+    book = entered(march(5))
+    send_news(book.ann, book.notice_id, :new_date(march(16)))
+    book.hand_to(book.iain)
+    book.strike_date()
+    book.hand_to(book.morag)
+    book.hand_to(book.iain)
+    expect book.record(book.morag) == clean
+    pass_days(5)
+    expect book.record(book.morag) == one_missed and book.record(book.iain) == clean
+  })
+}
+
+test "a mistaken date can be struck out after it has stayed behind, and the next is the new contact's" {
+  play(() => {
+    book = entered(Date.of(2026, 3, 5) else panic("that's a date"))
+    book.hand_to(book.iain)
+    expect book.record(book.morag) == one_missed
+    book.strike_date()
+    send_news(book.ann, book.notice_id, :new_date(march(5)))
+    pass_days(5)
+    expect book.record(book.morag) == clean and book.record(book.iain) == one_missed
   })
 }

@@ -247,7 +247,7 @@ test "reopening a work needs a reason, and puts it back to be checked today" {
   })
 }
 
-test "a work that's handed over takes its missed dates with it" {
+test "a work that's handed over leaves its missed dates behind" {
   play(() => {
     ann = officer("ann")
     id = add_dredging(ann, march(10))
@@ -262,10 +262,10 @@ test "a work that's handed over takes its missed dates with it" {
     tab.click(role(:option, "Iain, Port Ellen Harbour"))
     tab.type("What is it?", "Capital dredging")
     tab.click("Save")
-    expect tab.texts(css(".pace .current")) == ["8", "16"]
+    expect tab.texts(css(".pace .current")) == ["16", "8"]
       and tab.is_visible("Handed over from Morag to Iain")
     expect tab.texts(css(".log .was")) == ["Title was “Dredging”"]
-    expect tab.texts(css(".check")) == ["Check due", "Next check 17 Mar"]
+    expect tab.texts(css(".check")) == ["Check due", "Next check 9 Mar"]
   })
 }
 
