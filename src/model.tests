@@ -1,6 +1,6 @@
 // Compares the server with a plain model of NOTES.md, over generated weeks of an office's work. The
 // model uses none of the server's code. Its days are counted from March 1, on which a scene starts.
-import calls { Edit, Seen }
+import calls { Seen }
 import time { Date }
 import server/scenarios { TestClient, kill, start }
 import ./account { signed_in }
@@ -12,7 +12,7 @@ import ./main { play }
 import ./notices { add_notice }
 import ./people { editor, officer }
 import ./withdrawals { send_withdrawal }
-import ./works { WorkForm, add_work, pass_days }
+import ./works { add_work, pass_days, send_hand_over }
 
 // Ann is an officer, and the others are editors.
 type Person = ann | ed | eve
@@ -29,16 +29,19 @@ type Step =
   | finish(Job, Person, Days)
   | reopen(Job)
   | hand_over(Job)
+  | strike_date(Job)
   | withdraw(Job, Person)
   | crash
 
 type Steps = List<Step> where it.size <= 30
 
+// `contact` is whom it counts for.
+data ModelDate { day: Int, contact: Int, logged_on: Int = 0, has_stayed: Bool = false }
+
 data ModelWork {
   notice: Int,
   contact: Int,
-  expected: Int?,
-  put_back: List<Int> = [],
+  dates: List<ModelDate>,
   finish: (Int, Person)? = none,
   last_check: Int = 0,
   is_in_doubt: Bool = false,
@@ -57,7 +60,8 @@ fn Model.take_step(edit self, step: Step) -> Bool {
         | :new_date(job, _)
         | :finish(job, _, _)
         | :reopen(job)
-        | :hand_over(job) => {
+        | :hand_over(job)
+        | :strike_date(job) => {
       if @withdrawn.has(@works[Int(job)].notice) { return false }
       today = @today
       return @works[Int(job)].take_step(step, today)
@@ -80,40 +84,68 @@ fn ModelWork.take_step(edit self, step: Step, today: Int) -> Bool {
   if (@finish is none) == (step is :reopen(_)) { return false }
   match step {
     :new_date(_, days) => {
-      if days < 0 or @expected == today + days { return false }
-      if @expected is some(day) and day < today + days { @put_back.push(day) }
-      @expected = today + days
+      if days < 0 or @dates.last()?.day == today + days { return false }
+      @dates.push(ModelDate { day: today + days, contact: @contact, logged_on: today })
     }
     :finish(_, person, days_ago) => {
       if days_ago < 0 { return false }
       @finish = (today - days_ago, person)
     }
     :reopen(_) => @finish = none
-    :hand_over(_) => @contact = 1 - @contact
+    :hand_over(_) => @hand_over(today)
+    :strike_date(_) => {
+      // Ann logs every date, and a day's steps take under an hour.
+      if @dates.last()?.logged_on != today { return false }
+      _ = @dates.pop()
+    }
     else => {}
   }
 
-  (@last_check, @is_in_doubt) = (today, step is :reopen(_) | :hand_over(_))
+  (@last_check, @is_in_doubt) = (today, step is :reopen(_) | :hand_over(_) | :strike_date(_))
   true
 }
 
-fn ModelWork.misses(self, today: Int) -> Int {
-  lasted_until = @finish?.0 else today
-  count = @put_back.count(day => @finish is none or day < lasted_until)
-  if @expected is some(day) and day < lasted_until { count + 1 } else { count }
+fn ModelWork.hand_over(edit self, today: Int) {
+  @contact = 1 - @contact
+  for i in 0..@dates.size {
+    if i == @dates.size - 1 and @dates[i].day >= today and not @dates[i].has_stayed {
+      @dates[i].contact = @contact
+    } else {
+      @dates[i].has_stayed = true
+    }
+  }
+}
+
+fn ModelWork.keeps(self, contact: Int) -> Int {
+  finished_on = @finish?.0 else return 0
+  @dates.count(date => date.contact == contact and date.day >= finished_on)
+}
+
+fn ModelWork.misses(self, contact: Int, today: Int) -> Int {
+  var count = 0
+  for i, date in @dates {
+    if date.contact != contact { continue }
+    if @finish is some((finished_on, _)) and finished_on <= date.day { continue }
+
+    // It was outlasted by the next date, or else by the work itself.
+    if date.day < (@dates.get(i + 1)?.day else today) { count += 1 }
+  }
+
+  count
+}
+
+fn Model.misses_in_force(self, contact: Int) -> Int {
+  @works.sum(work => if @withdrawn.has(work.notice) { 0 } else { work.misses(contact, @today) })
 }
 
 fn Model.next_check(self, work: ModelWork) -> Int? {
   if work.finish is not none { return none }
   if work.is_in_doubt { return work.last_check }
   var interval = 16
-  for other in @works {
-    if other.contact != work.contact or @withdrawn.has(other.notice) { continue }
-    for _ in 0..other.misses(@today) { interval = max(1, interval / 2) }
-  }
+  for _ in 0..@misses_in_force(work.contact) { interval = max(1, interval / 2) }
 
   var day = work.last_check + 1
-  while day < work.last_check + interval and work.expected != day - 1 { day += 1 }
+  while day < work.last_check + interval and work.dates.last()?.day != day - 1 { day += 1 }
   day
 }
 
@@ -153,7 +185,8 @@ fn Scene.take_step(edit self, step: Step, today: Int) {
       @people[Int(person)].send(finishing)
     }
     :reopen(job) => ann.send(Server.works.reopen(Seen.of(@card(job).version), "It's back."))
-    :hand_over(job) => @hand_over(@card(job))
+    :hand_over(job) => @hand_over(job)
+    :strike_date(job) => ann.send(Server.works.strike_date(Seen.of(@card(job).version)))
     :withdraw(job, person) => send_withdrawal(@people[Int(person)], @notices[Int(job) / 2])
     :crash => {
       kill()
@@ -162,13 +195,9 @@ fn Scene.take_step(edit self, step: Step, today: Int) {
   }
 }
 
-fn Scene.hand_over(self, card: WorkCard) {
-  was = WorkForm { title: card.details.title, contact_id: card.details.contact_id }
-  other = @contacts.first_where(id => id != card.details.contact_id)
-  _ = @people[0].send(Server.works.correct(card.id, Edit.of(was, WorkForm {
-    ..was,
-    contact_id: other,
-  })))
+fn Scene.hand_over(self, job: Job) {
+  other = if @card(job).details.contact_id == @contacts[0] { 1 } else { 0 }
+  send_hand_over(@people[0], @notices[Int(job) / 2], @contacts[other], position: Int(job) % 2)
 }
 
 fn set_the_scene() -> (Scene, Model) {
@@ -180,13 +209,13 @@ fn set_the_scene() -> (Scene, Model) {
   }
 
   works: List<ModelWork> = [
-    ModelWork { notice: 0, contact: 0, expected: 3 },
-    ModelWork { notice: 0, contact: 1, expected: none },
-    ModelWork { notice: 1, contact: 0, expected: 1 },
+    ModelWork { notice: 0, contact: 0, dates: [ModelDate { day: 3, contact: 0 }] },
+    ModelWork { notice: 0, contact: 1, dates: [] },
+    ModelWork { notice: 1, contact: 0, dates: [ModelDate { day: 1, contact: 0 }] },
   ]
 
   for work in works {
-    expected = work.expected.map(day => date_of(day))
+    expected = work.dates.last().map(date => date_of(date.day))
     _ = add_work(ann, scene.notices[work.notice], "Work", scene.contacts[work.contact], expected)
   }
 
@@ -206,6 +235,16 @@ fn compare(steps: [Step]) {
         == checks.map(check => check.map(day => date_of(day)))
       expect scene.people[0].send(Server.chasing.totals()).due
         == checks.count(check => check is some(day) and day <= model.today)
+
+      for contact, id in scene.contacts {
+        file = scene.people[0].send(Server.contacts.file(id))
+        expect file.contact.pace.missed == model.misses_in_force(contact)
+        expect file.dates_missed == model.works.sum(work => work.misses(contact, model.today))
+        expect file.dates_kept == model.works.sum(work => work.keeps(contact))
+        expect file.works.size == model.works.count(
+          work => work.contact == contact and not model.withdrawn.has(work.notice)
+        )
+      }
     }
   })
 }
@@ -227,4 +266,23 @@ test "the server agrees with the model from the first slip to the last withdrawa
     :withdraw(:buoy, :eve), :reopen(:buoy), :finish(:buoy, :ann, 0), :withdraw(:buoy, :ann),
     :withdraw(:buoy, :eve),
   ])
+}
+
+// Steps that are drawn for three works seldom hand the same one over twice.
+type Turn = wait(Days) | new_date(Days) | hand_over | strike_date
+type Turns = List<Turn> where it.size <= 12
+
+test "the server agrees with the model as one work goes back and forth" (
+  turns: Turns,
+  days_ago: Days,
+) with scenarios {
+  set_time_limit(3m)
+  steps = turns.map(turn => match turn {
+    :wait(days) => Step.wait(days)
+    :new_date(days) => :new_date(:light, days)
+    :hand_over => :hand_over(:light)
+    :strike_date => :strike_date(:light)
+  })
+
+  compare(steps + [:finish(:light, :ann, days_ago), :withdraw(:light, :ed)])
 }

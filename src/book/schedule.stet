@@ -2,7 +2,8 @@
 // has given and from today's, so no job has to run at midnight for a date to be missed.
 import time
 import time { Date }
-import ./work { Work }
+import ./stamp { Stamp }
+import ./work { Work, WorkDetails }
 
 // ## Missed dates
 
@@ -71,6 +72,17 @@ pub fn missed_by_contact(works: [Work], today: Date) -> Map<Text, Int> {
   }
 
   totals
+}
+
+// Nobody gains or loses a missed date because a work is handed over, or otherwise corrected.
+pub proof fn a_handover_moves_no_blame(work: Work, details: WorkDetails, stamp: Stamp, id: Text) {
+  claim (missed_by_contact([corrected(work, details, stamp)], stamp.day).get(id) else 0)
+    == (missed_by_contact([work], stamp.day).get(id) else 0)
+}
+
+fn corrected(take work: Work, details: WorkDetails, stamp: Stamp) -> Work {
+  work.correct(details, stamp) catch _ { }
+  work
 }
 
 // ## The interval
