@@ -3,7 +3,7 @@
 ## Open questions
 The brief leaves these open. Each says what the app does today.
 
-1. **Whose missed dates shorten the interval: the work's or the contact's?** The contact's. They're added up over all the works that the contact answers for in notices still in force, so a slip on one job brings forward the checks on the others. A notice's missed dates stop counting when it's withdrawn, or else a contact could never recover. If a work is handed to another contact, its missed dates go with it.
+1. **Whose missed dates shorten the interval: the work's or the contact's?** The contact's. They're added up over all the dates that count for the contact in notices still in force, so a slip on one job brings forward the checks on the others. A notice's missed dates stop counting when it's withdrawn, or else a contact could never recover.
 2. **Is a date missed if it's put back before it arrives?** Yes, at once. Otherwise a contact who always postpones the day before would never be checked sooner. Bringing a date forward isn't a miss.
 3. **What's the interval before any date is missed?** 16 days, which halves evenly to 8, 4, 2 and 1.
 4. **May an editor withdraw a notice if they logged only some of its confirmations?** No. One is enough to need another editor, so an office with a single editor should leave confirmations to its officers.
@@ -22,6 +22,7 @@ Nobody joins without an admin's invitation, and a visitor sees nothing. Each rol
 ### Checking
 - Each missed finish date halves the checking interval, down to one day.
 - A date that passes never counts as completion. The work is chased until a person confirms that it's finished, in their own name.
+- Every date counts for exactly one contact, and a handover never changes how many missed dates anyone has.
 - Nobody can confirm a finish that's still in the future.
 
 ### Withdrawing
@@ -39,6 +40,11 @@ Nobody joins without an admin's invitation, and a visitor sees nothing. Each rol
 
 ## Other rules
 - A date is missed once the day is over with no finish confirmed, and doesn't count again when a new date replaces it. If the work later turns out to have finished by that date, it no longer counts.
+- At a handover, each date that has been replaced or has passed stays with the outgoing contact for good. The latest date goes with the work if it's today or later, and hasn't already stayed with someone.
+- Whether a date is kept, missed or brought forward doesn't depend on whose it is. It counts for the contact it belongs to, in their interval and in their all-time record.
+- A work shows all of its dates, is listed under its present contact alone, and goes by that contact's interval.
+- A date that has stayed with someone can still be struck out within its hour, and then counts for nobody.
+- A handover that was logged as only “Handed over to …” left no dates behind: they all went with the work.
 - The next check is one interval after the work was last asked about or heard of, and no later than the day after the expected finish.
 - A work is “in doubt”, and due for a check at once, if it's entered with a date that has passed, if it's reopened or handed to another contact, or if its date is struck out.
 - A work may have no date, as for "until further notice". It's still checked at its contact's interval.

@@ -5,7 +5,7 @@ import fields
 import server/backend { Now, ServerZone, Tx, User }
 import ./access
 import ./book/contact { Contact, Hints, Name, Phone, Reach }
-import ./book/schedule { Outcome }
+import ./book/schedule
 import ./cards { ContactCard, WorkCard }
 import ./outlook { Outlook, Pace }
 import ./state { State }
@@ -47,7 +47,7 @@ pub data ContactFile {
   form: ContactForm?,     // none for someone who may not see all of it
   works: List<WorkCard>,  // under notices in force, with the unfinished ones first
 
-  // These include the works of withdrawn notices.
+  // These include the works of withdrawn notices, and dates that stayed with them at a handover.
   dates_kept: Int,
   dates_missed: Int,
 }
@@ -55,21 +55,17 @@ pub data ContactFile {
 export query file(user: User, db: State, now: Now, zone: ServerZone, id: Text) -> ContactFile {
   outlook = Outlook(db, user, now, zone)
   contact = cards.contact_card(db, user, outlook, id)
-  var works = List<WorkCard>(), outcomes = List<Outcome>()
+  var works = List<WorkCard>(), dates_kept = 0, dates_missed = 0
   for (work_id, work) in db.works.all_with_key(it => it.contact, id).to_list() {
-    card = cards.work_card(db, outlook, work_id, work)
-    outcomes.append(card.dates.map(given => given.outcome))
-    if db.notice(work.notice_id).withdrawal is none { works.push(card) }
+    dates_kept += schedule.count_dates(work, id, :kept, outlook.today())
+    dates_missed += schedule.count_dates(work, id, :missed, outlook.today())
+    if work.details.contact_id == id and db.notice(work.notice_id).withdrawal is none {
+      works.push(cards.work_card(db, outlook, work_id, work))
+    }
   }
 
   works.sort_by(work => work.finish is not none)
-  ContactFile {
-    contact,
-    form: form_of(db, user, id),
-    works,
-    dates_kept: outcomes.count(outcome => outcome is :kept),
-    dates_missed: outcomes.count(outcome => outcome is :missed),
-  }
+  ContactFile { contact, form: form_of(db, user, id), works, dates_kept, dates_missed }
 }
 
 // ## Writing

@@ -119,7 +119,7 @@ test "a work that's handed over is due under its new contact alone, with all of 
     book = handed_to_iain()
     expect book.record(book.morag) == one_missed and book.record(book.iain) == clean
     expect book.shown(".trail li") == ["5 Mar missed", "16 Mar expected"]
-    expect book.shown(".check, .pace small") == ["Check due", "Every 16 days"]
+    expect book.shown(".pace small, .check") == ["Every 16 days", "Check due"]
 
     round = book.ann.send(Server.chasing.round(:due, 10))
     expect round.calls.map(call => (call.contact.id, call.works.size)) == [(book.iain, 1)]

@@ -81,10 +81,39 @@ pub fn works_keep_their_history(before: State, after: State, tx: Tx) -> Bool {
 
 // Dates are only added, except that whoever logged the last one may take it off within an hour.
 fn keeps_dates(was: [Estimate], now: [Estimate], tx: Tx) -> Bool {
-  if now == was { return true }
-  if now.size >= was.size { return now[..was.size] == was }
+  for i in 0..min(was.size, now.size) {
+    if now[i].date != was[i].date or now[i].logged != was[i].logged { return false }
+  }
+
+  if now.size >= was.size { return true }
   struck = was[was.size - 1].logged
-  now == was[..was.size - 1] and struck.by == tx.user_id and tx.now - struck.at <= 1h
+  now.size == was.size - 1 and struck.by == tx.user_id and tx.now - struck.at <= 1h
+}
+
+pub fn dates_stay_with_their_contacts(before: State, after: State) -> Bool {
+  after.works.all_changes(before.works, (_, was, now) => {
+    (some(earlier), some(later)) = (was, now) else return true
+    for i in 0..min(earlier.estimates.size, later.estimates.size) {
+      if not is_with_right_contact(earlier, later, i) { return false }
+    }
+
+    true
+  })
+}
+
+// A date is only left with a contact by a handover, and then for good. `since` is the handover's
+// day.
+fn is_with_right_contact(earlier: Work, later: Work, position: Int) -> Bool {
+  require 0 <= position < min(earlier.estimates.size, later.estimates.size)
+
+  (was, now) = (earlier.estimates[position], later.estimates[position])
+  is_handover = later.details.contact_id != earlier.details.contact_id
+  is_still_to_come = position == earlier.estimates.size - 1 and was.date >= later.since
+  if is_handover and was.stays_with is none and not is_still_to_come {
+    now.stays_with == earlier.details.contact_id
+  } else {
+    now.stays_with == was.stays_with
+  }
 }
 
 pub fn changes_are_logged(before: State, after: State) -> Bool {

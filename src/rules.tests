@@ -121,6 +121,7 @@ test "a work keeps its notice and the dates that were given" {
   expect broken_by_editing("ann", "piling", work => work.estimates.clear()) == rule
   expect broken_by_editing("ann", "dredging", work => work.estimates.clear()) == rule
   expect broken_by_editing("ann", "piling", work => work.estimates[0].date = march(31)) == rule
+  expect broken_by_editing("ann", "piling", work => work.estimates[0].logged.by = "bo") == rule
   expect broken_by_editing("ann", "piling", work => work.notice_id = "another") == rule
 }
 
@@ -148,6 +149,40 @@ test "the log says who had a work before and after a handover" {
     :officer,
     book => force_handover(edit book, "dredging", "dredging", wrong),
   ) == rule
+}
+
+// Returns the rule that's broken if Morag's piling, with its dates of the 10th and the 30th, goes
+// to Iain on this day and leaves those dates with these contacts.
+fn broken_by_leaving(day: Int, first: Text?, second: Text?) -> Text {
+  broken_by("ann", :officer, book => {
+    force_handover(edit book, "piling", "piling", :changed_hands("Morag", "Iain"))
+    _ = book.works.update("piling", work => {
+      work.since = march(day)
+      work.estimates[0].stays_with = first
+      work.estimates[1].stays_with = second
+    })
+  })
+}
+
+test "a handover leaves behind just the dates that are over, for good" {
+  rule = "a handover leaves behind just the dates that are over, for good"
+  expect broken_by_leaving(30, "morag", none) == ""
+  expect broken_by_leaving(31, "morag", "morag") == ""
+  expect broken_by_leaving(30, none, none) == rule
+  expect broken_by_leaving(30, "iain", none) == rule
+  expect broken_by_leaving(30, "morag", "morag") == rule
+  expect broken_by_leaving(31, "morag", none) == rule
+  expect broken_by_editing("ann", "piling", work => work.estimates[0].stays_with = "iain") == rule
+
+  var handed_back = sample_book()
+  _ = handed_back.works.update("piling", work => { work.estimates[0].stays_with = "iain" })
+  stays_with: Text? = each(none, "morag", "iain")
+  broken = broken_in(handed_back, "ann", :officer, book => {
+    force_handover(edit book, "piling", "piling", :changed_hands("Morag", "Iain"))
+    _ = book.works.update("piling", work => { work.estimates[0].stays_with = stays_with })
+  })
+
+  expect broken == if stays_with == "iain" { "" } else { rule }
 }
 
 // Withdraws the sample's notice in this editor's name, without any of the mutation's checks.

@@ -48,14 +48,22 @@ pub NoticeIndexes is store.Indexes<Text, Notice> {
 
 pub data WorkIndexes {
   notice: store.Index<Text>,
-  contact: store.Index<Text>,
+  contact: store.Index<Text>,  // the present one, and each with whom a date has stayed
   open_for_contact: store.Index<Text>,
 }
 
 pub WorkIndexes is store.Indexes<Text, Work> {
   fn add_keys(edit self, _id: Text, work: Work) {
+    claim every id: Text {
+      @notice.has(id) == ((old @notice).has(id) or id == work.notice_id)
+    }
+
     @notice.add(work.notice_id)
     @contact.add(work.details.contact_id)
+    for estimate in work.estimates {
+      if estimate.stays_with is some(contact_id) { @contact.add(contact_id) }
+    }
+
     if not work.is_finished() { @open_for_contact.add(work.details.contact_id) }
   }
 }
@@ -177,6 +185,12 @@ pub State is saved_state.Stored {
       rules.works_keep_their_history(before, after, tx),
     )
     proved require history
+
+    attributed = tx.keeps_rule(
+      "a handover leaves behind just the dates that are over, for good",
+      rules.dates_stay_with_their_contacts(before, after),
+    )
+    proved require attributed
 
     withdrawals = tx.keeps_rule(
       "only an editor withdraws a notice, once others have confirmed all of its works",

@@ -258,6 +258,7 @@ test "a work that's handed over leaves its missed dates behind" {
     expect tab.texts(css(".pace .current")) == ["8", "8"]
     tab.click("More about Dredging")
     tab.click("Correct or hand over…")
+    expect tab.has_text(css("dialog"), "passed or been replaced stay with the outgoing contact")
     tab.type("Who answers for it?", "Iain")
     tab.click(role(:option, "Iain, Port Ellen Harbour"))
     tab.type("What is it?", "Capital dredging")

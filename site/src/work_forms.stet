@@ -64,7 +64,10 @@ pub view CorrectWorkDialog(work: WorkCard, on.close) {
       }
     >
       <WorkFields work={edit @draft} on.new_contact={@is_adding_contact = true}/>
-      <p class="muted">"A work's missed dates go with it to a new contact."</p>
+      <p class="muted">
+        "At a handover, dates that have passed or been replaced stay with the outgoing contact. "
+        "The latest date goes with the work if it's today or later, and hasn't stayed with anyone."
+      </p>
       <FormButtons submit="Save" on.cancel={on.close()}/>
     </form>
   </FormDialog>

@@ -40,35 +40,57 @@ pub fn is_past_its_date(work: Work, today: Date) -> Bool {
   not work.is_finished() and work.expected() is some(expected) and expected < today
 }
 
-pub fn missed_dates(work: Work, today: Date) -> Size {
-  claim result == range_list(0, work.estimates.size).count(i => outcome(work, i, today) is :missed)
+// How many of this work's dates count for this contact and have that outcome.
+pub fn count_dates(work: Work, contact_id: Str, wanted: Outcome, today: Date) -> Size {
+  claim result == range_list(0, work.estimates.size)
+    .count(i => work.contact_for_date(i) == contact_id and outcome(work, i, today) == wanted)
 
   var count: Size = 0
   for position in 0..work.estimates.size {
-    if outcome(work, position, today) is :missed { count += 1 }
+    if work.contact_for_date(position) == contact_id and outcome(work, position, today) == wanted {
+      count += 1
+    }
   }
 
   count
 }
 
 // Waiting never clears a contact's record.
-pub proof fn time_never_forgives(work: Work, earlier: Date, later: Date) {
-  claim if earlier <= later { missed_dates(work, earlier) <= missed_dates(work, later) }
+pub proof fn time_never_forgives(work: Work, id: Text, earlier: Date, later: Date) {
+  claim if earlier <= later {
+    count_dates(work, id, :missed, earlier) <= count_dates(work, id, :missed, later)
+  }
 }
 
 // Adds up the dates that each contact has missed on these works, by contact id.
 pub fn missed_by_contact(works: [Work], today: Date) -> Map<Text, Int> {
   claim every id: Text {
-    (result.get(id) else 0) == works.sum(work => if work.details.contact_id == id {
-      Int(missed_dates(work, today))
-    } else {
-      0
-    })
+    (result.get(id) else 0) == works.sum(work => Int(count_dates(work, id, :missed, today)))
   }
 
+  // No missed date is lost, or held against two contacts.
+  claim result.values().sum() == works.sum(
+    work => range_list(0, work.estimates.size).count(i => outcome(work, i, today) is :missed)
+  )
+
   var totals = Map<Text, Int>()
-  for work in works {
-    totals.get_or_insert(work.details.contact_id, 0) += missed_dates(work, today)
+  for done, work in works {
+    invariant every id: Text {
+      (totals.get(id) else 0) == works[..done].sum(it => Int(count_dates(it, id, :missed, today)))
+    }
+
+    spec before = totals
+    for position in 0..work.estimates.size {
+      invariant every id: Text {
+        (totals.get(id) else 0)
+          == (before.get(id) else 0) + range_list(0, position)
+            .count(i => work.contact_for_date(i) == id and outcome(work, i, today) == :missed)
+      }
+
+      if outcome(work, position, today) is :missed {
+        totals.get_or_insert(work.contact_for_date(position), 0) += 1
+      }
+    }
   }
 
   totals
@@ -80,8 +102,9 @@ pub proof fn a_handover_moves_no_blame(work: Work, details: WorkDetails, stamp: 
     == (missed_by_contact([work], stamp.day).get(id) else 0)
 }
 
+// A correction that's refused leaves the work as it was.
 fn corrected(take work: Work, details: WorkDetails, stamp: Stamp) -> Work {
-  work.correct(details, stamp) catch _ { }
+  work.correct(details, stamp) catch _ {}
   work
 }
 

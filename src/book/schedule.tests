@@ -4,6 +4,8 @@ fn outcomes(work: Work, today: Date) -> List<Outcome> {
   List.filled_by(work.estimates.size, position => outcome(work, position, today))
 }
 
+fn missed_dates(work: Work, today: Date) -> Int { count_dates(work, "morag", :missed, today) }
+
 expect [0, 1, 2, 3, 4, 5, 1_000].map(missed => interval(missed)) == [16, 8, 4, 2, 1, 1, 1]
 
 test "a date is missed once its day is over, and only once" {

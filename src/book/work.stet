@@ -11,8 +11,9 @@ pub type Title = Text
 
 pub data WorkDetails { title: Title, kind: Kind, contact_id: Text }
 
-// A finish date that the contact gave.
-pub data Estimate { date: Date, logged: Stamp }
+// A finish date that a contact gave. Once a handover has left it behind, `stays_with` is the id of
+// the contact who had the work until then.
+pub data Estimate { date: Date, logged: Stamp, stays_with: Text? = none }
 
 pub data Confirmation { finished_on: Date, evidence: Note, logged: Stamp }
   where finished_on <= logged.day
@@ -58,6 +59,13 @@ pub fn Work.expected(self) -> Date? {
   }
 
   @estimates.last()?.date
+}
+
+// The id of the one contact whom this date counts for.
+pub fn Work.contact_for_date(self, position: Int) -> Str {
+  require 0 <= position < @estimates.size
+
+  @estimates[position].stays_with else @details.contact_id
 }
 
 pub fn Work.ask(edit self, stamp: Stamp) {
@@ -124,8 +132,25 @@ pub fn Work.reopen(edit self, stamp: Stamp) {
 // A new contact hasn't been asked anything yet, so a handover makes the work due.
 pub fn Work.correct(edit self, details: WorkDetails, stamp: Stamp) {
   @check_is_open()
-  if details.contact_id != @details.contact_id { (@standing, @since) = (:in_doubt, stamp.day) }
+  if details.contact_id != @details.contact_id {
+    @leave_dates_behind(stamp.day)
+    (@standing, @since) = (:in_doubt, stamp.day)
+  }
+
   @details = details
+}
+
+// Only the latest date can go with the work, and only if it hasn't passed.
+fn Work.leave_dates_behind(edit self, today: Date) {
+  @estimates = List.filled_by(@estimates.size, position => {
+    estimate = @estimates[position]
+    is_over = position < @estimates.size - 1 or estimate.date < today
+    if is_over {
+      Estimate { ..estimate, stays_with: Text(@contact_for_date(position)) }
+    } else {
+      estimate
+    }
+  })
 }
 
 pub fn Work.may_strike_date(self, stamp: Stamp) -> Bool {
