@@ -1,5 +1,6 @@
 // Handing a work from one contact to another: what the log says, and whose its dates then are.
 import calls { Edit, Seen }
+import tasks
 import test_tabs { css }
 import time { Date }
 import server/scenarios { TestClient, kill, start }
@@ -223,5 +224,30 @@ test "a mistaken date can be struck out after it has stayed behind, and the next
     send_news(book.ann, book.notice_id, :new_date(march(5)))
     pass_days(5)
     expect book.record(book.morag) == clean and book.record(book.iain) == one_missed
+  })
+}
+
+test "of two handovers at the same moment, one goes through, and the log says which" {
+  play(() => {
+    book = entered(march(5))
+    send_news(book.ann, book.notice_id, :new_date(march(16)))
+    (officers, names) = ([book.ann, officer("bo")], ["Iain", "Priya"])
+    takers = [book.iain, add_contact(book.ann, "Priya")]
+    id = work_card(book.ann, book.notice_id).id
+    was = WorkForm { title: "Dredging", contact_id: book.morag }
+    attempts = takers.map(taker => Server.works.correct(id, Edit.of(was, WorkForm {
+      ..was,
+      contact_id: taker,
+    })))
+
+    statuses =
+      simulate(only: [], () => tasks.map_index(2, i => officers[i].post_call(attempts[i]).status()))
+    expect statuses.count(status => status == 200) == 1
+
+    winner = if statuses[0] == 200 { 0 } else { 1 }
+    file = book.ann.send(Server.notices.file(book.notice_id))
+    expect file.log.size == 4 and file.log[0].event == :changed_hands("Morag", names[winner])
+    expect file.notice.works[0].details.contact_id == takers[winner]
+    expect book.ann.send(Server.contacts.list()).map(row => row.pace.missed) == [1, 0, 0]
   })
 }

@@ -1,5 +1,6 @@
 #!/usr/bin/env python3
 """Fills the built server with a large office's book, and reads back each screen's query."""
+import contextlib
 import datetime
 import http.client
 import json
@@ -46,6 +47,24 @@ def sign_in():
     raise SystemExit("the server didn't start")
 
 
+@contextlib.contextmanager
+def serving():
+    """Runs the built server on the folder data/, and gives its admin's client."""
+    settings = {"ADMIN_EMAIL": ADMIN["email"], "ADMIN_PASSWORD": ADMIN["password"]}
+    with open("server.log", "w") as log:
+        server = subprocess.Popen([os.environ["PROGRAM"]], env={**os.environ, **settings}, stderr=log)
+        try:
+            yield sign_in()
+        finally:
+            server.terminate()
+            server.wait()
+
+
+def hand_over(client, work, contact_id):
+    change = {"was": work["details"], "now": {**work["details"], "contact_id": contact_id}}
+    client.timed("works/correct", id=work["id"], change=change)
+
+
 def fill(client):
     """Gives each notice two works, of which one is past its date and the other has years to run."""
     today = datetime.date.today()
@@ -69,6 +88,13 @@ def fill(client):
 
 
 def read_back(client, notice_id):
+    # This handover leaves everyone's missed dates as they were.
+    late_work = client.call("notices/file", id=notice_id)["notice"]["works"][0]
+    hand_over(client, late_work, client.call("contacts/list")[0]["id"])
+    outgoing = client.timed("contacts/file", id=late_work["details"]["contact_id"])
+    assert outgoing["dates_missed"] == NOTICES // CONTACTS
+    assert len(outgoing["works"]) == 2 * NOTICES // CONTACTS - 1
+
     assert client.timed("chasing/totals")["past_their_date"] == NOTICES
     assert client.timed("chasing/round", pile="due", limit=20)["more"] == CONTACTS - 20
     assert client.timed("withdrawals/desk")["ready"] == []
@@ -78,12 +104,6 @@ def read_back(client, notice_id):
     assert paces == [{"missed": NOTICES // CONTACTS, "interval": 1}] * CONTACTS
 
 
-settings = {"ADMIN_EMAIL": ADMIN["email"], "ADMIN_PASSWORD": ADMIN["password"]}
-with open("server.log", "w") as log:
-    server = subprocess.Popen([os.environ["PROGRAM"]], env={**os.environ, **settings}, stderr=log)
-    try:
-        admin = sign_in()
+if __name__ == "__main__":
+    with serving() as admin:
         read_back(admin, fill(admin))
-    finally:
-        server.terminate()
-        server.wait()
