@@ -1,12 +1,7 @@
 # Notes
 
 ## Open questions
-The brief leaves these open. Each says what the app does today.
-
-1. **Whose missed dates shorten the interval: the work's or the contact's?** The contact's. They're added up over all the dates that count for the contact in notices still in force, so a slip on one job brings forward the checks on the others. A notice's missed dates stop counting when it's withdrawn, or else a contact could never recover.
-2. **Is a date missed if it's put back before it arrives?** Yes, at once. Otherwise a contact who always postpones the day before would never be checked sooner. Bringing a date forward isn't a miss.
-3. **What's the interval before any date is missed?** 16 days, which halves evenly to 8, 4, 2 and 1.
-4. **May an editor withdraw a notice if they logged only some of its confirmations?** No. One is enough to need another editor, so an office with a single editor should leave confirmations to its officers.
+None.
 
 ## Rules that must always hold
 ### Who may do what
@@ -27,7 +22,7 @@ Nobody joins without an admin's invitation, and a visitor sees nothing. Each rol
 
 ### Withdrawing
 - A notice is only withdrawn if it has works, and every one is confirmed finished.
-- The editor who withdraws it logged none of those confirmations. That goes for admins too.
+- The editor who withdraws it logged none of those confirmations. That goes for admins too. One of their own is enough to bar them, so an office with a single editor should leave confirmations to its officers. The rule goes by accounts, and the owner accepts that limit.
 - A confirmed work can't be altered without being reopened, which cancels the confirmation.
 - A withdrawn notice and its works never change again.
 
@@ -39,6 +34,9 @@ Nobody joins without an admin's invitation, and a visitor sees nothing. Each rol
 - No two notices have the same number.
 
 ## Other rules
+- The interval starts at 16 days.
+- Missed dates add up per contact, over the notices in force. So a slip on one job brings forward the checks on the others, and stops counting when its notice is withdrawn.
+- A date that's put back is missed at once, even before it arrives. Bringing one forward isn't a miss.
 - A date is missed once the day is over with no finish confirmed, and doesn't count again when a new date replaces it. If the work later turns out to have finished by that date, it no longer counts.
 - At a handover, each date that has been replaced or has passed stays with the outgoing contact for good. The latest date goes with the work if it's today or later, and hasn't already stayed with someone.
 - Whether a date is kept, missed or brought forward doesn't depend on whose it is. It counts for the contact it belongs to, in their interval and in their all-time record.
