@@ -65,6 +65,12 @@ pub fn Work.expected(self) -> Date? {
 pub fn Work.contact_for_date(self, position: Int) -> Str {
   require 0 <= position < @estimates.size
 
+  // The claims on missed dates call this too, so only this one would notice a wrong contact.
+  claim match @estimates[position].stays_with {
+    some(id) => result == id
+    none => result == @details.contact_id
+  }
+
   @estimates[position].stays_with else @details.contact_id
 }
 
