@@ -40,7 +40,12 @@ pub fn confirmations_are_signed(before: State, after: State, tx: Tx) -> Bool {
 
 pub fn confirmed_works_are_fixed(before: State, after: State) -> Bool {
   after.works.all_changes(before.works, (_, was, now) => {
-    was?.confirmation is none or now?.confirmation is none
+    (some(earlier), some(later)) = (was, now) else return true
+
+    // Reopening it changes its standing too, and nothing else.
+    earlier.confirmation is none
+      or later
+        == Work { ..earlier, confirmation: none, standing: later.standing, since: later.since }
   })
 }
 

@@ -109,9 +109,29 @@ fn broken_by_editing(user_id: Str, id: Str, make_edit: fn(edit Work)) -> Text {
 }
 
 test "a confirmed work only changes by being reopened" {
+  rule = "a confirmed work only changes by being reopened"
   expect broken_by_editing("bo", "buoy", work => work.confirmation = none) == ""
-  expect broken_by_editing("ann", "buoy", work => work.details.title = "Another buoy")
-    == "a confirmed work only changes by being reopened"
+  expect broken_by_editing("ann", "buoy", work => work.details.title = "Another buoy") == rule
+  expect broken_by_editing("ann", "buoy", work => work.since = march(20)) == rule
+}
+
+type Alteration = title | kind | contact | date | confirmation
+
+test "a reopening can't alter the work as well" {
+  stamp = stamp_of("bo")
+  alteration = each(Alteration.all)
+  broken = broken_by_editing("bo", "buoy", work => {
+    work.reopen(stamp)
+    match alteration {
+      :title => work.details.title = "Another buoy"
+      :kind => work.details.kind = :buoy
+      :contact => work.details.contact_id = "iain"
+      :date => work.hear(:new_date(march(30)), "", stamp)
+      :confirmation => work.hear(:finished(march(2)), "They said so.", stamp)
+    }
+  })
+
+  expect broken == "a confirmed work only changes by being reopened"
 }
 
 test "a work keeps its notice and the dates that were given" {
