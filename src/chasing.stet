@@ -114,8 +114,8 @@ export mutation log_request(
 
   spec first = db
   for id in Set.of(work_ids) {
-    // Each work that has changed so far has kept its notice, contact and dates, and has been
-    // logged.
+    // So far, works have only been marked as asked, and the log has only gained entries that say
+    // so.
     invariant every notice_id: Text {
       db.log.count_in(:under(notice_id)) >= first.log.count_in(:under(notice_id))
     }
@@ -124,10 +124,13 @@ export mutation log_request(
       identical(db.works.row(work_id), first.works.row(work_id))
         or (db.works.row(work_id) is some(now)
           and first.works.row(work_id) is some(was)
-          and now.notice_id == was.notice_id
-          and now.details.contact_id == was.details.contact_id
-          and identical(now.estimates, was.estimates)
+          and identical(now, Work { ..was, standing: :asked, since: stamp.day })
           and db.log.count_in(:under(now.notice_id)) > first.log.count_in(:under(now.notice_id)))
+    }
+
+    invariant every key: (Text, Text) {
+      identical(db.log.row(key), first.log.row(key))
+        or (first.log.row(key) is none and db.log.row(key)?.logged == stamp)
     }
 
     var work = db.work_in_force(id)

@@ -2,6 +2,7 @@
 // after it. They don't call the code in book/, so a mistake there isn't repeated here.
 import server/saved_state { Tx }
 import ./book/log { Event }
+import ./book/stamp { Stamp }
 import ./book/work { Estimate, Work }
 import ./roles { Role }
 import ./state { State }
@@ -25,6 +26,8 @@ pub fn readers_only_read(before: State, after: State, tx: Tx) -> Bool {
       and log.all_changes(before.log, (_, _, _) => false))
 }
 
+fn is_signed_now(stamp: Stamp, tx: Tx) -> Bool { stamp.by == tx.user_id and stamp.at == tx.now }
+
 // ## Confirming and withdrawing
 
 pub fn confirmations_are_signed(before: State, after: State, tx: Tx) -> Bool {
@@ -33,7 +36,7 @@ pub fn confirmations_are_signed(before: State, after: State, tx: Tx) -> Bool {
     work => work.confirmation,
     confirmation => {
       signed = confirmation?.logged else return true
-      signed.by == tx.user_id and signed.at == tx.now
+      is_signed_now(signed, tx)
     },
   )
 }
@@ -53,7 +56,7 @@ pub fn withdrawals_are_sound(before: State, after: State, tx: Tx) -> Bool {
   after.notices.all_changes(before.notices, (id, _, now) => {
     withdrawal = now?.withdrawal else return true
     tx.role >= Role.editor.rank()
-      and withdrawal.by == tx.user_id
+      and is_signed_now(withdrawal, tx)
       and are_confirmed_by_others(after.works_of(id), tx.user_id)
   })
 }
@@ -95,7 +98,25 @@ fn keeps_dates(was: [Estimate], now: [Estimate], tx: Tx) -> Bool {
   now.size == was.size - 1 and struck.by == tx.user_id and tx.now - struck.at <= 1h
 }
 
+// The right to strike out a date goes by its stamp.
+pub fn new_dates_are_signed(before: State, after: State, tx: Tx) -> Bool {
+  all_new_dates(before, after, date => is_signed_now(date.logged, tx))
+}
+
+// Tests each date that this change adds, whether to a new work or to one that was there.
+fn all_new_dates(before: State, after: State, rule: fn(Estimate) -> Bool) -> Bool {
+  after.works.all_changes(before.works, (_, was, now) => {
+    later = now else return true
+    for i in (was?.estimates.size else 0)..later.estimates.size {
+      if not rule(later.estimates[i]) { return false }
+    }
+
+    true
+  })
+}
+
 pub fn dates_stay_with_their_contacts(before: State, after: State) -> Bool {
+  if not all_new_dates(before, after, date => date.stays_with is none) { return false }
   after.works.all_changes(before.works, (_, was, now) => {
     (some(earlier), some(later)) = (was, now) else return true
     for i in 0..min(earlier.estimates.size, later.estimates.size) {
@@ -161,6 +182,6 @@ fn is_logged(before: State, after: State, notice_id: Str, work_id: Str, event: E
 pub fn log_only_grows(before: State, after: State, tx: Tx) -> Bool {
   after.log.all_changes(before.log, (_, was, now) => {
     (none, some(entry)) = (was, now) else return false
-    entry.logged.by == tx.user_id and entry.logged.at == tx.now
+    is_signed_now(entry.logged, tx)
   })
 }

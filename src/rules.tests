@@ -145,6 +145,31 @@ test "a work keeps its notice and the dates that were given" {
   expect broken_by_editing("ann", "piling", work => work.notice_id = "another") == rule
 }
 
+// Returns the rule that's broken if Bo adds this date to a new work, or to one that has a date.
+fn broken_by_giving(date: Estimate, is_new_work: Bool) -> Text {
+  if not is_new_work {
+    return broken_by_editing("bo", "dredging", work => work.estimates.push(date))
+  }
+
+  work = Work { ..dredging(none), estimates: [date] }
+  broken_by("bo", :officer, book => put_work(edit book, "bo", "more", work))
+}
+
+test "a date is signed by whoever logs it" {
+  rule = "a date is signed by whoever logs it"
+  (date, is_new_work) = (march(30), each(true, false))
+  expect broken_by_giving(Estimate { date, logged: stamp_of("bo") }, is_new_work) == ""
+  for logged in [stamp_of("ann"), by("bo", march(19)), by("bo", march(20), after: 2h)] {
+    expect broken_by_giving(Estimate { date, logged }, is_new_work) == rule
+  }
+}
+
+test "a new date hasn't stayed with anyone" {
+  date = Estimate { date: march(30), logged: stamp_of("bo"), stays_with: each("morag", "iain") }
+  expect broken_by_giving(date, is_new_work: each(true, false))
+    == "a handover leaves behind just the dates that are over, for good"
+}
+
 // Gives one of Morag's works to Iain, and logs that event about the work `logged_for`.
 fn force_handover(edit book: State, id: Str, logged_for: Str, event: Event) {
   _ = book.works.update(id, work => { work.details.contact_id = "iain" })
@@ -234,6 +259,11 @@ test "only an editor withdraws a notice, once others have confirmed all of its w
     == rule
   expect broken_in(finished, "ann", :admin, book => force_withdrawal(edit book, "ann", "ann"))
     == rule
+  expect broken_in(finished, "ed", :editor, book => {
+    force_withdrawal(edit book, "ed", "ed")
+    _ = book.notices.update("notice", notice => { notice.withdrawal = by("ed", march(19)) })
+  }) == rule
+
   expect broken_in(empty, "ed", :editor, book => force_withdrawal(edit book, "ed", "ed")) == rule
   expect broken_by("ed", :editor, book => force_withdrawal(edit book, "ed", "ed")) == rule
 }

@@ -186,6 +186,12 @@ pub State is saved_state.Stored {
     )
     proved require history
 
+    given = tx.keeps_rule(
+      "a date is signed by whoever logs it",
+      rules.new_dates_are_signed(before, after, tx),
+    )
+    proved require given
+
     attributed = tx.keeps_rule(
       "a handover leaves behind just the dates that are over, for good",
       rules.dates_stay_with_their_contacts(before, after),
