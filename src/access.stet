@@ -26,8 +26,10 @@ pub fn permit(rank: Int, action: Action) {
 
 // Refuses a user who may not do this, and otherwise gives what they sign the book with.
 pub fn stamp(tx: Tx, zone: ServerZone, action: Action) -> Stamp {
+  claim if succeeds { result.day == office.today(tx.now, zone) }
+
   permit(tx.role, action)
-  Stamp { by: tx.user_id, at: tx.now, day: office.today(tx.now, zone) }
+  Stamp(tx.user_id, tx.now, zone)
 }
 
 // Returns why this user may not withdraw a notice that has these works, or none if they may. The

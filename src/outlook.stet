@@ -4,18 +4,17 @@ import server/backend { ServerZone, User }
 import ./book/schedule { Interval }
 import ./book/stamp { Stamp }
 import ./book/work { Work }
-import ./office
 import ./state { State }
 
 // Who is looking at the book and when, and how many dates each contact has missed by then.
 pub data Outlook { viewer: Stamp, rank: Int, missed_by_contact: Map<Text, Int> }
 
 pub fn Outlook.new(db: State, user: User, now: Moment, zone: ServerZone) -> Outlook {
-  today = office.today(now, zone)
+  viewer = Stamp(user.id, now, zone)
   Outlook {
-    viewer: Stamp { by: user.id, at: now, day: today },
+    viewer,
     rank: user.role,
-    missed_by_contact: schedule.missed_by_contact(db.works_in_force(), today),
+    missed_by_contact: schedule.missed_by_contact(db.works_in_force(), viewer.day),
   }
 }
 

@@ -1,5 +1,6 @@
 // What each rule in `State.rules` means. Each compares the State before a change with the State
 // after it. They don't call the code in book/, so a mistake there isn't repeated here.
+import time
 import server/saved_state { Tx }
 import ./book/log { Event }
 import ./book/stamp { Stamp }
@@ -26,7 +27,13 @@ pub fn readers_only_read(before: State, after: State, tx: Tx) -> Bool {
       and log.all_changes(before.log, (_, _, _) => false))
 }
 
-fn is_signed_now(stamp: Stamp, tx: Tx) -> Bool { stamp.by == tx.user_id and stamp.at == tx.now }
+// A rule can't read the office's time zone, so it allows a day either side of UTC. `Stamp.new`
+// claims the exact day.
+fn is_signed_now(stamp: Stamp, tx: Tx) -> Bool {
+  stamp.by == tx.user_id
+    and stamp.at == tx.now
+    and time.date(tx.now - 24h) <= stamp.day <= time.date(tx.now + 24h)
+}
 
 // ## Confirming and withdrawing
 

@@ -4,7 +4,7 @@
 import ./book/contact { Contact }
 import ./book/log { Entry, Event }
 import ./book/notice { Notice }
-import ./book/stamp { Stamp }
+import ./book/stamp { Stamp, forged }
 import ./book/work { after_news, by, dredging, march }
 import ./notices { notice_details }
 
@@ -78,6 +78,13 @@ test "the log only grows, in its writer's own name" {
   expect broken_by("bo", :admin, book => book.log.remove(("notice", "first"))) == rule
 }
 
+test "a stamp's day is no more than one from the clock's" {
+  day = each(18..=22)
+  entry = Entry { ..entry_by("bo"), logged: forged("bo", stamp_of("bo").at, march(day)) }
+  expect broken_by("bo", :officer, book => book.log.put(("notice", "next"), entry))
+    == if 19 <= day <= 21 { "" } else { "the log only grows, in its writer's own name" }
+}
+
 // Saves a work along with the entry that the log needs.
 fn put_work(edit book: State, user_id: Str, id: Str, work: Work) {
   book.works.put(id, work)
@@ -99,6 +106,15 @@ test "a finish is only confirmed by a person, in their own name" {
   expect broken_by("ann", :officer, book => put_work(edit book, "ann", "dredging", finished)) == ""
   expect broken_by("bo", :admin, book => put_work(edit book, "bo", "dredging", finished))
     == "a finish is only confirmed by a person, in their own name"
+}
+
+test "a finish that's still to come can't be confirmed by dating its stamp ahead" {
+  logged = forged("ann", stamp_of("ann").at, march(25))
+  expect broken_by_editing(
+    "ann",
+    "dredging",
+    work => work.hear(:finished(march(25)), "Seen.", logged),
+  ) == "a finish is only confirmed by a person, in their own name"
 }
 
 // Returns the rule that's broken if this user edits one of the sample's works.
@@ -141,7 +157,8 @@ test "a work keeps its notice and the dates that were given" {
   expect broken_by_editing("ann", "piling", work => work.estimates.clear()) == rule
   expect broken_by_editing("ann", "dredging", work => work.estimates.clear()) == rule
   expect broken_by_editing("ann", "piling", work => work.estimates[0].date = march(31)) == rule
-  expect broken_by_editing("ann", "piling", work => work.estimates[0].logged.by = "bo") == rule
+  expect broken_by_editing("ann", "piling", work => work.estimates[0].logged = by("bo", march(1)))
+    == rule
   expect broken_by_editing("ann", "piling", work => work.notice_id = "another") == rule
 }
 

@@ -1,7 +1,9 @@
+import zone { Zone }
+
 pub fn march(day: Int) -> Date { Date.of(2027, 3, day) else panic("March has no such day") }
 
 pub fn by(user_id: Str, day: Date, after: Duration = 0s) -> Stamp {
-  Stamp { by: user_id, at: day.start_of_day() + after, day }
+  Stamp(user_id, day.start_of_day() + after, Zone.new_utc())
 }
 
 // A work that Ann entered on March 1.
