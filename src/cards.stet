@@ -37,7 +37,7 @@ pub fn contact_card(db: State, user: User, outlook: Outlook, id: Str) -> Contact
 pub data Version { id: Text, entries: Int }
 
 pub fn version_of_work(db: State, id: Str) -> Version {
-  Version { id, entries: db.log.count_by(it => it.work, id) }
+  Version { id, entries: db.entries_about(id) }
 }
 
 pub fn version_of_notice(db: State, id: Str) -> Version {

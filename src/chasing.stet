@@ -116,21 +116,29 @@ export mutation log_request(
   for id in Set.of(work_ids) {
     // So far, works have only been marked as asked, and the log has only gained entries that say
     // so.
-    invariant every notice_id: Text {
-      db.log.count_in(:under(notice_id)) >= first.log.count_in(:under(notice_id))
-    }
-
+    invariant db.log.has_same_origin(first.log)
     invariant every work_id: Text {
       identical(db.works.row(work_id), first.works.row(work_id))
-        or (db.works.row(work_id) is some(now)
-          and first.works.row(work_id) is some(was)
-          and identical(now, Work { ..was, standing: :asked, since: stamp.day })
-          and db.log.count_in(:under(now.notice_id)) > first.log.count_in(:under(now.notice_id)))
+        or (first.works.row(work_id) is some(was)
+          and identical(
+            db.works.row(work_id),
+            some(Work { ..was, standing: :asked, since: stamp.day }),
+          ))
     }
 
     invariant every key: (Text, Text) {
       identical(db.log.row(key), first.log.row(key))
-        or (first.log.row(key) is none and db.log.row(key)?.logged == stamp)
+        or (first.log.row(key) is none
+          and db.log.row(key) is some(entry)
+          and entry.logged == stamp
+          and entry.work_id is some(work_id)
+          and db.works.row(work_id)?.notice_id == key.0)
+    }
+
+    invariant every work_id: Text {
+      identical(db.works.row(work_id), first.works.row(work_id)) or any key: (Text, Text) {
+        first.log.row(key) is none and db.log.row(key)?.work_id == work_id
+      }
     }
 
     var work = db.work_in_force(id)

@@ -149,15 +149,26 @@ fn is_with_right_contact(earlier: Work, later: Work, position: Int) -> Bool {
   }
 }
 
+// These are the counts that tell whether a screen is out of date.
 pub fn changes_are_logged(before: State, after: State) -> Bool {
-  after.notices.all_changes(before.notices, (id, _, _) => has_new_entry(before, after, id))
-    and after.works.all_changes(before.works, (_, _, now) => {
-      now is some(work) and has_new_entry(before, after, work.notice_id)
-    })
+  after.notices.all_changes(before.notices, (id, _, _) => {
+    after.log.count_under(id) > before.log.count_under(id)
+  }) and after.works.all_changes(before.works, (id, _, _) => has_more_entries(before, after, id))
 }
 
-fn has_new_entry(before: State, after: State, notice_id: Str) -> Bool {
-  after.log.count_under(notice_id) > before.log.count_under(notice_id)
+// The count answers at once, however many works a request is about. The search says the same, and
+// is what a proof can follow through a loop.
+fn has_more_entries(before: State, after: State, work_id: Str) -> Bool {
+  after.entries_about(work_id) > before.entries_about(work_id)
+    or not after.log.all_changes(before.log, (_, _, now) => now?.work_id != work_id)
+}
+
+// So a change to a work adds to its notice's count too.
+pub fn entries_are_filed_by_notice(before: State, after: State) -> Bool {
+  after.log.all_changes(before.log, (key, _, now) => {
+    work_id = now?.work_id else return after.notices.has(key.0)
+    after.works.get(work_id)?.notice_id == key.0
+  })
 }
 
 pub fn handovers_name_both_contacts(before: State, after: State) -> Bool {

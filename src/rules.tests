@@ -66,6 +66,31 @@ test "every change to a notice or a work is logged" {
     == "every change to a notice or a work is logged"
 }
 
+test "a change to one work can't be logged against another, or against its notice alone" {
+  work_id: Text? = each("dredging", "piling", none)
+  broken = broken_by("ann", :officer, book => {
+    _ = book.works.update("dredging", work => work.ask(stamp_of("ann")))
+    book.log.put(("notice", "next"), Entry {
+      work_id,
+      event: :asked(:phone),
+      logged: stamp_of("ann"),
+    })
+  })
+
+  expect broken
+    == if work_id == "dredging" { "" } else { "every change to a notice or a work is logged" }
+}
+
+test "an entry is filed under the notice that it's about" {
+  var two_notices = sample_book()
+  two_notices.notices.insert("other", Notice { details: notice_details("13") })
+  (notice_id, work_id): (Text, Text?) =
+    each(("other", some("dredging")), ("notice", some("nothing")), ("nowhere", none))
+  expect broken_in(two_notices, "ann", :officer, book => {
+    book.log.put((notice_id, "next"), Entry { ..entry_by("ann"), work_id })
+  }) == "an entry is filed under the notice that it's about"
+}
+
 test "the log only grows, in its writer's own name" {
   rule = "the log only grows, in its writer's own name"
   backdated = Entry { ..entry_by("bo"), logged: by("bo", march(1)) }
@@ -88,7 +113,7 @@ test "a stamp's day is no more than one from the clock's" {
 // Saves a work along with the entry that the log needs.
 fn put_work(edit book: State, user_id: Str, id: Str, work: Work) {
   book.works.put(id, work)
-  book.log.put((work.notice_id, "next"), entry_by(user_id))
+  book.log.put((work.notice_id, "next"), Entry { ..entry_by(user_id), work_id: Text(id) })
 }
 
 test "a work's notice and contact are in the book" {
@@ -204,8 +229,11 @@ test "the log says who had a work before and after a handover" {
   )
   expect broken_by("ann", :officer, book => force_handover(edit book, "dredging", "dredging", both))
     == ""
-  expect broken_by("ann", :officer, book => force_handover(edit book, "dredging", "piling", both))
-    == rule
+  expect broken_by("ann", :officer, book => {
+    force_handover(edit book, "dredging", "piling", both)
+    book.log.put(("notice", "other"), Entry { ..entry_by("ann"), work_id: "dredging" })
+  }) == rule
+
   expect broken_by(
     "ann",
     :officer,

@@ -72,6 +72,8 @@ pub data LogIndexes { work: store.Index<Text> }
 
 pub LogIndexes is store.Indexes<(Text, Text), Entry> {
   fn add_keys(edit self, _key: (Text, Text), entry: Entry) {
+    claim every id: Text { @work.has(id) == ((old @work).has(id) or entry.work_id == id) }
+
     if entry.work_id is some(id) { @work.add(id) }
   }
 }
@@ -117,6 +119,13 @@ pub fn State.ids_in_force(self) -> List<Text> { @notices.all_by(it => it.in_forc
 
 // The works of every notice in force, including those that are finished.
 pub fn State.works_in_force(self) -> List<Work> { @ids_in_force().flat_map(id => @works_of(id)) }
+
+pub fn State.entries_about(self, work_id: Str) -> Int {
+  // A screen's version and the rule on logging both call this.
+  claim result == min(@log.rows_with(it => it.work, work_id).size(), 1 << 50)
+
+  @log.count_by(it => it.work, work_id)
+}
 
 pub fn State.log_work(
   edit self,
@@ -215,6 +224,12 @@ pub State is saved_state.Stored {
       rules.changes_are_logged(before, after),
     )
     proved require logged
+
+    filed = tx.keeps_rule(
+      "an entry is filed under the notice that it's about",
+      rules.entries_are_filed_by_notice(before, after),
+    )
+    proved require filed
 
     named = tx.keeps_rule(
       "the log says who had a work before and after a handover",
