@@ -8,6 +8,7 @@ import ./book/log { Entry, Event, Replaced }
 import ./book/notice { Notice, NoticeDetails, number_key }
 import ./cards { NoticeCard }
 import ./outlook { Outlook }
+import ./rules
 import ./state { State }
 
 // `work` is the title of the work that the line is about, if any.
@@ -63,6 +64,8 @@ export mutation correct(
 }
 
 fn differences(was: NoticeDetails, now: NoticeDetails) -> List<Replaced> {
+  claim rules.keeps_details(result, was, now)
+
   (was_issued, now_issued) = (Text("{was.issued_on}"), Text("{now.issued_on}"))
   log.replaced([
     ("Number", was.number, now.number),

@@ -2,9 +2,10 @@
 // after it. They don't call the code in book/, so a mistake there isn't repeated here.
 import time
 import server/saved_state { Tx }
-import ./book/log { Event }
+import ./book/log { Entry, Event, Replaced }
+import ./book/notice { NoticeDetails }
 import ./book/stamp { Stamp }
-import ./book/work { Estimate, Work }
+import ./book/work { Estimate, Work, WorkDetails }
 import ./roles { Role }
 import ./state { State }
 
@@ -171,35 +172,92 @@ pub fn entries_are_filed_by_notice(before: State, after: State) -> Bool {
   })
 }
 
+pub fn log_only_grows(before: State, after: State, tx: Tx) -> Bool {
+  after.log.all_changes(before.log, (_, was, now) => {
+    (none, some(entry)) = (was, now) else return false
+    is_signed_now(entry.logged, tx)
+  })
+}
+
+// ## What the log says
+
+// Whether this change adds such an entry about the work.
+fn is_logged(before: State, after: State, work_id: Str, is_wanted: fn(Entry) -> Bool) -> Bool {
+  not after.log.all_changes(before.log, (_, _, now) => {
+    not (now is some(entry) and entry.work_id == work_id and is_wanted(entry))
+  })
+}
+
 pub fn handovers_name_both_contacts(before: State, after: State) -> Bool {
   after.works.all_changes(before.works, (id, was, now) => {
     (some(earlier), some(later)) = (was, now) else return true
     if later.details.contact_id == earlier.details.contact_id { return true }
     outgoing = after.contacts.get(earlier.details.contact_id) else return false
     incoming = after.contacts.get(later.details.contact_id) else return false
-    is_logged(
-      before,
-      after,
-      later.notice_id,
-      id,
-      :changed_hands(from: outgoing.name, to: incoming.name),
-    )
+    handover = Event.changed_hands(from: outgoing.name, to: incoming.name)
+    is_logged(before, after, id, entry => entry.event == handover)
   })
 }
 
-// Whether this change adds an entry that says so of the work.
-fn is_logged(before: State, after: State, notice_id: Str, work_id: Str, event: Event) -> Bool {
-  not after.log.all_changes(before.log, (key, _, now) => {
-    not (now is some(entry)
-      and key.0 == notice_id
-      and entry.work_id == work_id
-      and entry.event == event)
+// A reopening takes the confirmation off the work, so only the log then has its evidence.
+pub fn finishes_and_reopenings_are_explained(before: State, after: State) -> Bool {
+  after.works.all_changes(before.works, (id, was, now) => {
+    match (was?.confirmation, now?.confirmation) {
+      (none, some(finish)) => not finish.evidence.is_blank()
+        and is_logged(before, after, id, entry => {
+          entry.event == :heard(:finished(finish.finished_on))
+            and entry.note == finish.evidence
+            and entry.logged == finish.logged
+        })
+      (some(_), none) => is_logged(
+        before,
+        after,
+        id,
+        entry => entry.event is :reopened and not entry.note.is_blank(),
+      )
+      else => true
+    }
   })
 }
 
-pub fn log_only_grows(before: State, after: State, tx: Tx) -> Bool {
-  after.log.all_changes(before.log, (_, was, now) => {
-    (none, some(entry)) = (was, now) else return false
-    is_signed_now(entry.logged, tx)
+pub fn work_corrections_keep_what_they_replace(before: State, after: State) -> Bool {
+  after.works.all_changes(before.works, (id, was, now) => {
+    (some(earlier), some(later)) = (was, now) else return true
+
+    // A new field won't compile until it's listed here. A handover has a rule of its own.
+    WorkDetails { title, kind, contact_id: _ } = earlier.details
+    (title == later.details.title and kind == later.details.kind)
+      or is_logged(before, after, id, entry => {
+        entry.event is :work_corrected(kept)
+          and (title == later.details.title or keeps(kept, "Title", title))
+          and (kind == later.details.kind or keeps(kept, "Kind", kind.name))
+      })
   })
+}
+
+pub fn notice_corrections_keep_what_they_replace(before: State, after: State) -> Bool {
+  after.notices.all_changes(before.notices, (id, was, now) => {
+    (some(earlier), some(later)) = (was?.details, now?.details) else return true
+    earlier == later or not after.log.all_changes(before.log, (key, _, added) => {
+      not (key.0 == id
+        and added?.event is some(:notice_corrected(kept))
+        and keeps_details(kept, earlier, later))
+    })
+  })
+}
+
+pub fn keeps_details(kept: [Replaced], was: NoticeDetails, now: NoticeDetails) -> Bool {
+  // A new field won't compile until it's listed here.
+  NoticeDetails { number, issued_on, place, subject, charts, wording } = was
+  (number == now.number or keeps(kept, "Number", number))
+    and (issued_on == now.issued_on
+      or kept.any(it => it.field == "Issue date" and time.Date.parse(it.was) == issued_on))
+    and (place == now.place or keeps(kept, "Place", place))
+    and (subject == now.subject or keeps(kept, "Subject", subject))
+    and (charts == now.charts or keeps(kept, "Charts", charts))
+    and (wording == now.wording or keeps(kept, "Wording", wording))
+}
+
+fn keeps(kept: [Replaced], field: Str, was: Str) -> Bool {
+  kept.any(it => it.field == field and it.was == was)
 }

@@ -2,10 +2,10 @@
 // would notice if a rule were weakened or removed.
 
 import ./book/contact { Contact }
-import ./book/log { Entry, Event }
+import ./book/log { Entry, Event, Replaced }
 import ./book/notice { Notice }
-import ./book/stamp { Stamp, forged }
-import ./book/work { after_news, by, dredging, march }
+import ./book/stamp { Note, Stamp, forged }
+import ./book/work { Confirmation, Kind, News, after_news, by, dredging, march }
 import ./notices { notice_details }
 
 const morag = Contact { name: "Morag", organization: "Oban Harbour" }
@@ -110,10 +110,22 @@ test "a stamp's day is no more than one from the clock's" {
     == if 19 <= day <= 21 { "" } else { "the log only grows, in its writer's own name" }
 }
 
-// Saves a work along with the entry that the log needs.
-fn put_work(edit book: State, user_id: Str, id: Str, work: Work) {
+// Saves a work along with an entry about it, which by default says nothing.
+fn put_work(
+  edit book: State,
+  user_id: Str,
+  id: Str,
+  work: Work,
+  event: Event = :work_corrected([]),
+  note: Note = "",
+) {
   book.works.put(id, work)
-  book.log.put((work.notice_id, "next"), Entry { ..entry_by(user_id), work_id: Text(id) })
+  book.log.put((work.notice_id, "next"), Entry {
+    work_id: Text(id),
+    event,
+    note,
+    logged: stamp_of(user_id),
+  })
 }
 
 test "a work's notice and contact are in the book" {
@@ -127,10 +139,19 @@ test "a work's notice and contact are in the book" {
 }
 
 test "a finish is only confirmed by a person, in their own name" {
-  finished = after_news(dredging(march(10)), :finished(march(20)), march(20), logged_by: "ann")
-  expect broken_by("ann", :officer, book => put_work(edit book, "ann", "dredging", finished)) == ""
-  expect broken_by("bo", :admin, book => put_work(edit book, "bo", "dredging", finished))
-    == "a finish is only confirmed by a person, in their own name"
+  (news, user_id) = (News.finished(march(20)), each("ann", "bo"))
+  expect broken_by_logging(
+    user_id,
+    "dredging",
+    :heard(news),
+    "Seen.",
+    work => work.hear(news, "Seen.", stamp_of("ann")),
+  )
+    == if user_id == "ann" {
+      ""
+    } else {
+      "a finish is only confirmed by a person, in their own name"
+    }
 }
 
 test "a finish that's still to come can't be confirmed by dating its stamp ahead" {
@@ -142,16 +163,36 @@ test "a finish that's still to come can't be confirmed by dating its stamp ahead
   ) == "a finish is only confirmed by a person, in their own name"
 }
 
-// Returns the rule that's broken if this user edits one of the sample's works.
-fn broken_by_editing(user_id: Str, id: Str, make_edit: fn(edit Work)) -> Text {
+// Returns the rule that's broken if this user edits one of the sample's works, and logs this.
+fn broken_by_logging(
+  user_id: Str,
+  id: Str,
+  event: Event,
+  note: Note,
+  make_edit: fn(edit Work),
+) -> Text {
   var work = sample_book().works.get(id) else panic("the sample has no such work")
   make_edit(edit work)
-  broken_by(user_id, :admin, book => put_work(edit book, user_id, id, work))
+  broken_by(
+    user_id,
+    :admin,
+    book => put_work(edit book, user_id, id, work, event: event, note: note),
+  )
+}
+
+fn broken_by_editing(user_id: Str, id: Str, make_edit: fn(edit Work)) -> Text {
+  broken_by_logging(user_id, id, :work_corrected([]), "", make_edit)
 }
 
 test "a confirmed work only changes by being reopened" {
   rule = "a confirmed work only changes by being reopened"
-  expect broken_by_editing("bo", "buoy", work => work.confirmation = none) == ""
+  expect broken_by_logging(
+    "bo",
+    "buoy",
+    :reopened,
+    "It's back.",
+    work => work.reopen(stamp_of("bo")),
+  ) == ""
   expect broken_by_editing("ann", "buoy", work => work.details.title = "Another buoy") == rule
   expect broken_by_editing("ann", "buoy", work => work.since = march(20)) == rule
 }
@@ -325,4 +366,93 @@ test "a withdrawn notice and its works never change" {
     :admin,
     book => put_work(edit book, "ed", each("buoy", "more"), dredging(none)),
   ) == rule
+}
+
+// ## What the log says
+
+test "a confirmation says how the finish is known, on the work and in the log" {
+  rule = "a confirmation says how the finish is known, and a reopening says why"
+  confirmation = Confirmation {
+    finished_on: march(19),
+    evidence: each("Seen.", " "),
+    logged: stamp_of("ann"),
+  }
+
+  event = each(Event.heard(:finished(march(19))), :heard(:finished(march(18))), :heard(:no_change))
+  note = each("Seen.", " ")
+  broken = broken_by_logging("ann", "dredging", event, note, work => {
+    (work.confirmation, work.since) = (confirmation, march(20))
+  })
+
+  is_fair =
+    confirmation.evidence == "Seen." and note == "Seen." and event == :heard(:finished(march(19)))
+  expect broken == if is_fair { "" } else { rule }
+}
+
+test "a reopening is logged as one, and says why" {
+  (event, note) = each((Event.reopened, " "), (Event.heard(:no_change), "It's back."))
+  expect broken_by_logging("bo", "buoy", event, note, work => work.reopen(stamp_of("bo")))
+    == "a confirmation says how the finish is known, and a reopening says why"
+}
+
+// The fields as they're given, and then with each one left out, and with each one's value lost.
+fn whole_and_damaged(fields: List<Replaced>) -> List<List<Replaced>> {
+  var versions: List<List<Replaced>> = [fields]
+  for i in 0..fields.size {
+    var shorter = copy fields, wrong = copy fields
+    shorter.remove(i)
+    wrong[i].was = "Something else"
+    versions.extend([shorter, wrong])
+  }
+
+  versions
+}
+
+test "the entry for a work's correction keeps what it replaced" {
+  fields: List<Replaced> = [
+    Replaced { field: "Title", was: "Dredging" },
+    Replaced { field: "Kind", was: "dredging" },
+  ]
+  for kept in whole_and_damaged(fields) {
+    broken = broken_by_logging("ann", "dredging", :work_corrected(kept), "", work => {
+      (work.details.title, work.details.kind) = ("Sonar", Kind.survey)
+    })
+
+    expect broken
+      == if kept == fields {
+        ""
+      } else {
+        "the entry for a work's correction keeps what it replaced"
+      }
+  }
+}
+
+test "the entry for a notice's correction keeps what it replaced" {
+  details = NoticeDetails {
+    number: "13",
+    issued_on: march(2),
+    place: "Mull",
+    subject: "Wreck.",
+    charts: "1790",
+    wording: "Keep clear.",
+  }
+
+  fields = [
+    ("Number", "12"), ("Issue date", "2027-03-01"), ("Place", "Oban Bay"), ("Subject", "Works."),
+    ("Charts", ""), ("Wording", ""),
+  ].map(((field, was)) => Replaced { field, was })
+
+  for kept in whole_and_damaged(fields) {
+    broken = broken_by("ann", :officer, book => {
+      book.notices.put("notice", Notice { details })
+      book.log.put(("notice", "next"), Entry { ..entry_by("ann"), event: :notice_corrected(kept) })
+    })
+
+    expect broken
+      == if kept == fields {
+        ""
+      } else {
+        "the entry for a notice's correction keeps what it replaced"
+      }
+  }
 }

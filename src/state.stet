@@ -72,7 +72,9 @@ pub data LogIndexes { work: store.Index<Text> }
 
 pub LogIndexes is store.Indexes<(Text, Text), Entry> {
   fn add_keys(edit self, _key: (Text, Text), entry: Entry) {
-    claim every id: Text { @work.has(id) == ((old @work).has(id) or entry.work_id == id) }
+    claim every id: Text {
+      @work.has(id) == ((old @work).has(id) or entry.work_id == id)
+    }
 
     if entry.work_id is some(id) { @work.add(id) }
   }
@@ -242,6 +244,24 @@ pub State is saved_state.Stored {
       rules.log_only_grows(before, after, tx),
     )
     proved require honest
+
+    explained = tx.keeps_rule(
+      "a confirmation says how the finish is known, and a reopening says why",
+      rules.finishes_and_reopenings_are_explained(before, after),
+    )
+    proved require explained
+
+    works_recoverable = tx.keeps_rule(
+      "the entry for a work's correction keeps what it replaced",
+      rules.work_corrections_keep_what_they_replace(before, after),
+    )
+    proved require works_recoverable
+
+    notices_recoverable = tx.keeps_rule(
+      "the entry for a notice's correction keeps what it replaced",
+      rules.notice_corrections_keep_what_they_replace(before, after),
+    )
+    proved require notices_recoverable
   }
 
   // A release also tests this on the rows that it starts with.

@@ -10,6 +10,10 @@ pub data Replaced { field: Text, was: Text }
 
 // Takes each field's name, its old value and its new one.
 pub fn replaced(fields: [(Str, Str, Str)]) -> List<Replaced> {
+  claim every (field, was, now) in fields {
+    if was != now { result.any(it => it.field == field and it.was == was) }
+  }
+
   fields.filter(((_, was, now)) => was != now).map(((field, was, _)) => Replaced { field, was })
 }
 
