@@ -131,7 +131,10 @@ export mutation log_request(
         or (first.log.row(key) is none
           and db.log.row(key) is some(entry)
           and entry.logged == stamp
+          and entry.event is :asked(_)
           and entry.work_id is some(work_id)
+          and first.works.row(work_id) is some(was)
+          and was.confirmation is none
           and db.works.row(work_id)?.notice_id == key.0)
     }
 

@@ -3,7 +3,7 @@
 import time
 import server/saved_state { Tx }
 import ./book/log { Entry, Event, Replaced }
-import ./book/notice { NoticeDetails }
+import ./book/notice { Notice, NoticeDetails }
 import ./book/stamp { Stamp }
 import ./book/work { Estimate, Work, WorkDetails }
 import ./roles { Role }
@@ -188,6 +188,79 @@ fn is_logged(before: State, after: State, work_id: Str, is_wanted: fn(Entry) -> 
   })
 }
 
+// The same, for an entry about the notice as a whole.
+fn is_logged_on_notice(before: State, after: State, id: Str, is_wanted: fn(Entry) -> Bool) -> Bool {
+  not after.log.all_changes(before.log, (key, _, now) => {
+    not (now is some(entry) and key.0 == id and entry.work_id is none and is_wanted(entry))
+  })
+}
+
+pub fn beginnings_and_withdrawals_are_logged(before: State, after: State) -> Bool {
+  after.notices.all_changes(before.notices, (id, was, now) => {
+    (was is not none
+        or is_logged_on_notice(before, after, id, entry => entry.event is :notice_entered))
+      and (now?.withdrawal is none
+        or is_logged_on_notice(before, after, id, entry => entry.event is :withdrawn))
+  })
+    and after.works.all_changes(before.works, (id, was, _) => {
+      was is not none or is_logged(before, after, id, entry => entry.event is :work_added(_))
+    })
+}
+
+// Once a date has been struck out, only the log has it.
+pub fn dates_are_logged(before: State, after: State) -> Bool {
+  after.works.all_changes(before.works, (id, was, now) => {
+    later = now else return true
+    earlier = was else return later.estimates.size <= 1  // which its first entry gives
+    if later.estimates.size < earlier.estimates.size {
+      return is_logged(before, after, id, entry => entry.event is :date_struck(_))
+    }
+
+    later.estimates.size == earlier.estimates.size
+      or (later.estimates.size == earlier.estimates.size + 1
+        and is_logged(before, after, id, entry => entry.event is :heard(:new_date(_))))
+  })
+}
+
+// So news can't be logged and then left off the work, where it would go uncounted.
+pub fn entries_are_true(before: State, after: State) -> Bool {
+  after.log.all_changes(before.log, (key, _, now) => {
+    entry = now else return true
+    id = entry.work_id else return is_true_of_notice(
+      entry.event,
+      before.notices.get(key.0),
+      after.notices.get(key.0),
+    )
+    later = after.works.get(id) else return false
+    earlier =
+      before.works.get(id) else return entry.event == :work_added(later.estimates.last()?.date)
+    is_true_of_work(entry.event, earlier, later)
+  })
+}
+
+fn is_true_of_notice(event: Event, was: Notice?, now: Notice?) -> Bool {
+  match event {
+    :notice_entered => was is none
+    :notice_corrected(_) => was is not none
+    :withdrawn => was?.withdrawal is none and now?.withdrawal is not none
+    else => false
+  }
+}
+
+fn is_true_of_work(event: Event, was: Work, now: Work) -> Bool {
+  match event {
+    :heard(:new_date(date)) =>
+      now.estimates.size > was.estimates.size and now.estimates.last()?.date == date
+    :date_struck(date) =>
+      now.estimates.size < was.estimates.size and was.estimates.last()?.date == date
+    :heard(:finished(date)) => was.confirmation is none and now.confirmation?.finished_on == date
+    :reopened => was.confirmation is not none and now.confirmation is none
+    :changed_hands(_, _) => now.details.contact_id != was.details.contact_id
+    :asked(_) | :heard(:no_change) | :work_corrected(_) => was.confirmation is none
+    :work_added(_) | :handed_over(_) | :notice_entered | :notice_corrected(_) | :withdrawn => false
+  }
+}
+
 pub fn handovers_name_both_contacts(before: State, after: State) -> Bool {
   after.works.all_changes(before.works, (id, was, now) => {
     (some(earlier), some(later)) = (was, now) else return true
@@ -238,10 +311,8 @@ pub fn work_corrections_keep_what_they_replace(before: State, after: State) -> B
 pub fn notice_corrections_keep_what_they_replace(before: State, after: State) -> Bool {
   after.notices.all_changes(before.notices, (id, was, now) => {
     (some(earlier), some(later)) = (was?.details, now?.details) else return true
-    earlier == later or not after.log.all_changes(before.log, (key, _, added) => {
-      not (key.0 == id
-        and added?.event is some(:notice_corrected(kept))
-        and keeps_details(kept, earlier, later))
+    earlier == later or is_logged_on_notice(before, after, id, entry => {
+      entry.event is :notice_corrected(kept) and keeps_details(kept, earlier, later)
     })
   })
 }

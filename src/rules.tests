@@ -12,7 +12,9 @@ const morag = Contact { name: "Morag", organization: "Oban Harbour" }
 
 fn stamp_of(user_id: Str) -> Stamp { by(user_id, march(20)) }
 
-fn entry_by(user_id: Str) -> Entry { Entry { event: :notice_entered, logged: stamp_of(user_id) } }
+fn entry_by(user_id: Str, event: Event = :notice_corrected([])) -> Entry {
+  Entry { event, logged: stamp_of(user_id) }
+}
 
 // One notice has three works. Ann confirmed the buoy, and has just put back the piling's date.
 fn sample_book() -> State {
@@ -129,12 +131,15 @@ fn put_work(
 }
 
 test "a work's notice and contact are in the book" {
-  expect broken_by("ann", :officer, book => put_work(edit book, "ann", "more", dredging(none)))
-    == ""
   expect broken_by(
     "ann",
     :officer,
-    book => put_work(edit book, "ann", "more", dredging(none, "nobody")),
+    book => put_work(edit book, "ann", "more", dredging(none), :work_added(none)),
+  ) == ""
+  expect broken_by(
+    "ann",
+    :officer,
+    book => put_work(edit book, "ann", "more", dredging(none, "nobody"), :work_added(none)),
   ) == "a work's notice and contact are in the book"
 }
 
@@ -218,7 +223,13 @@ test "a reopening can't alter the work as well" {
 
 test "a work keeps its notice and the dates that were given" {
   rule = "a work keeps its notice and the dates that were given"
-  expect broken_by_editing("ann", "piling", work => work.estimates.truncate(1)) == ""
+  expect broken_by_logging(
+    "ann",
+    "piling",
+    :date_struck(march(30)),
+    "",
+    work => _ = work.strike_date(stamp_of("ann")),
+  ) == ""
   expect broken_by_editing("bo", "piling", work => work.estimates.truncate(1)) == rule
   expect broken_by_editing("ann", "piling", work => work.estimates.clear()) == rule
   expect broken_by_editing("ann", "dredging", work => work.estimates.clear()) == rule
@@ -230,12 +241,16 @@ test "a work keeps its notice and the dates that were given" {
 
 // Returns the rule that's broken if Bo adds this date to a new work, or to one that has a date.
 fn broken_by_giving(date: Estimate, is_new_work: Bool) -> Text {
-  if not is_new_work {
-    return broken_by_editing("bo", "dredging", work => work.estimates.push(date))
+  var work = if is_new_work { dredging(none) } else { dredging(march(10)) }
+  work.estimates.push(date)
+  work.since = march(20)
+  (id, event) = if is_new_work {
+    ("more", Event.work_added(date.date))
+  } else {
+    ("dredging", Event.heard(:new_date(date.date)))
   }
 
-  work = Work { ..dredging(none), estimates: [date] }
-  broken_by("bo", :officer, book => put_work(edit book, "bo", "more", work))
+  broken_by("bo", :officer, book => put_work(edit book, "bo", id, work, event))
 }
 
 test "a date is signed by whoever logs it" {
@@ -323,7 +338,7 @@ fn force_withdrawal(edit book: State, editor_id: Str, user_id: Str) {
     withdrawal: stamp_of(editor_id),
   })
 
-  book.log.put(("notice", "withdrawal"), entry_by(user_id))
+  book.log.put(("notice", "withdrawal"), entry_by(user_id, :withdrawn))
 }
 
 // The sample with only its buoy, which Ann confirmed.
@@ -445,7 +460,7 @@ test "the entry for a notice's correction keeps what it replaced" {
   for kept in whole_and_damaged(fields) {
     broken = broken_by("ann", :officer, book => {
       book.notices.put("notice", Notice { details })
-      book.log.put(("notice", "next"), Entry { ..entry_by("ann"), event: :notice_corrected(kept) })
+      book.log.put(("notice", "next"), entry_by("ann", :notice_corrected(kept)))
     })
 
     expect broken
@@ -455,4 +470,86 @@ test "the entry for a notice's correction keeps what it replaced" {
         "the entry for a notice's correction keeps what it replaced"
       }
   }
+}
+
+test "the log says when a notice or a work was entered, and when a notice was withdrawn" {
+  rule = "the log says when a notice or a work was entered, and when a notice was withdrawn"
+  event = each(Event.notice_entered, :notice_corrected([]))
+  expect broken_by("ann", :officer, book => {
+    book.notices.put("other", Notice { details: notice_details("13") })
+    book.log.put(("other", "first"), entry_by("ann", event))
+  }) == if event is :notice_entered { "" } else { rule }
+
+  expect broken_by("ann", :officer, book => put_work(edit book, "ann", "more", dredging(none)))
+    == rule
+  expect broken_in(finished_book(), "ed", :editor, book => {
+    force_withdrawal(edit book, "ed", "ed")
+    book.log.put(("notice", "withdrawal"), entry_by("ed", event))
+  }) == rule
+}
+
+test "the log has each date that's given or struck out" {
+  rule = "the log has each date that's given or struck out"
+  dates = [29, 31].map(day => Estimate { date: march(day), logged: stamp_of("ann") })
+  expect broken_by_editing("ann", "piling", work => work.estimates.push(dates[0])) == rule
+  expect broken_by_editing("ann", "piling", work => work.estimates.truncate(1)) == rule
+  expect broken_by_logging(
+    "ann",
+    "piling",
+    :heard(:new_date(march(31))),
+    "",
+    work => work.estimates.extend(dates),
+  ) == rule
+  with_both = Work { ..dredging(none), estimates: dates }
+  expect broken_by(
+    "ann",
+    :officer,
+    book => put_work(edit book, "ann", "more", with_both, :work_added(march(31))),
+  ) == rule
+}
+
+test "an entry can't tell of a change that wasn't made" {
+  (work_id, event): (Text?, Event) = each(
+    (none, Event.notice_entered),
+    (none, Event.withdrawn),
+    (none, Event.reopened),
+    (some("piling"), Event.work_added(march(30))),
+    (some("piling"), Event.heard(:new_date(march(30)))),
+    (some("piling"), Event.heard(:finished(march(20)))),
+    (some("piling"), Event.date_struck(march(30))),
+    (some("piling"), Event.reopened),
+    (some("piling"), Event.changed_hands("Morag", "Iain")),
+    (some("buoy"), Event.heard(:finished(march(2)))),
+    (some("buoy"), Event.reopened),
+    (some("buoy"), Event.asked(:phone)),
+  )
+  expect broken_by("ann", :officer, book => book.log.put(("notice", "next"), Entry {
+    work_id,
+    event,
+    logged: stamp_of("ann"),
+  })) == "an entry only says what has happened"
+}
+
+test "an entry can't give a different date from the work's" {
+  rule = "an entry only says what has happened"
+  (stamp, wrong) = (stamp_of("ann"), march(29))
+  expect broken_by_logging(
+    "ann",
+    "piling",
+    :heard(:new_date(wrong)),
+    "",
+    work => work.hear(:new_date(march(31)), "", stamp),
+  ) == rule
+  expect broken_by_logging(
+    "ann",
+    "piling",
+    :date_struck(wrong),
+    "",
+    work => _ = work.strike_date(stamp),
+  ) == rule
+  expect broken_by(
+    "ann",
+    :officer,
+    book => put_work(edit book, "ann", "more", dredging(none), :work_added(wrong)),
+  ) == rule
 }

@@ -262,6 +262,18 @@ pub State is saved_state.Stored {
       rules.notice_corrections_keep_what_they_replace(before, after),
     )
     proved require notices_recoverable
+
+    bookended = tx.keeps_rule(
+      "the log says when a notice or a work was entered, and when a notice was withdrawn",
+      rules.beginnings_and_withdrawals_are_logged(before, after),
+    )
+    proved require bookended
+
+    dated = tx.keeps_rule("the log has each date that's given or struck out", rules.dates_are_logged(before, after))
+    proved require dated
+
+    truthful = tx.keeps_rule("an entry only says what has happened", rules.entries_are_true(before, after))
+    proved require truthful
   }
 
   // A release also tests this on the rows that it starts with.
