@@ -135,7 +135,8 @@ export mutation log_request(
           and entry.work_id is some(work_id)
           and first.works.row(work_id) is some(was)
           and was.confirmation is none
-          and db.works.row(work_id)?.notice_id == key.0)
+          and was.notice_id == key.0
+          and identical(db.works.row(work_id), some(Work { ..was, standing: :asked, since: stamp.day })))
     }
 
     invariant every work_id: Text {

@@ -5,7 +5,7 @@ import server/saved_state { Tx }
 import ./book/log { Entry, Event, Replaced }
 import ./book/notice { Notice, NoticeDetails }
 import ./book/stamp { Stamp }
-import ./book/work { Estimate, Work, WorkDetails }
+import ./book/work { Estimate, Standing, Work, WorkDetails }
 import ./roles { Role }
 import ./state { State }
 
@@ -80,6 +80,36 @@ pub fn withdrawn_notices_are_fixed(before: State, after: State) -> Bool {
     })
 }
 
+// ## Checking
+
+// The next check is counted from `since`, which is also the day that a handover goes by. Every
+// change to a work has an entry, so this covers them all.
+pub fn standings_follow_the_log(before: State, after: State) -> Bool {
+  after.log.all_changes(before.log, (_, _, now) => {
+    entry = now else return true
+    id = entry.work_id else return true
+    work = after.works.get(id) else return false
+    if standing_after(entry) is some(standing) {
+      return work.standing == standing and work.since == entry.logged.day
+    }
+
+    // A correction leaves it as it was, unless it comes with a handover.
+    earlier = before.works.get(id) else return false
+    work.details.contact_id != earlier.details.contact_id
+      or (work.standing == earlier.standing and work.since == earlier.since)
+  })
+}
+
+fn standing_after(entry: Entry) -> Standing? {
+  match entry.event {
+    :asked(_) => :asked
+    :work_added(some(date)) if date < entry.logged.day => :in_doubt
+    :work_added(_) | :heard(_) => :heard
+    :reopened | :date_struck(_) | :changed_hands(_, _) => :in_doubt
+    else => none
+  }
+}
+
 // ## The record
 
 pub fn nothing_is_deleted(before: State, after: State) -> Bool {
@@ -136,7 +166,7 @@ pub fn dates_stay_with_their_contacts(before: State, after: State) -> Bool {
 }
 
 // A date is only left with a contact by a handover, and then for good. `since` is the handover's
-// day.
+// day, by `standings_follow_the_log`.
 fn is_with_right_contact(earlier: Work, later: Work, position: Int) -> Bool {
   require 0 <= position < min(earlier.estimates.size, later.estimates.size)
 

@@ -134,12 +134,24 @@ test "a work's notice and contact are in the book" {
   expect broken_by(
     "ann",
     :officer,
-    book => put_work(edit book, "ann", "more", dredging(none), :work_added(none)),
+    book => put_work(
+      edit book,
+      "ann",
+      "more",
+      Work { ..dredging(none), since: march(20) },
+      :work_added(none),
+    ),
   ) == ""
   expect broken_by(
     "ann",
     :officer,
-    book => put_work(edit book, "ann", "more", dredging(none, "nobody"), :work_added(none)),
+    book => put_work(
+      edit book,
+      "ann",
+      "more",
+      Work { ..dredging(none, "nobody"), since: march(20) },
+      :work_added(none),
+    ),
   ) == "a work's notice and contact are in the book"
 }
 
@@ -268,9 +280,13 @@ test "a new date hasn't stayed with anyone" {
     == "a handover leaves behind just the dates that are over, for good"
 }
 
+fn hand_to_iain(edit work: Work) {
+  work.correct(WorkDetails { ..work.details, contact_id: "iain" }, stamp_of("ann"))
+}
+
 // Gives one of Morag's works to Iain, and logs that event about the work `logged_for`.
 fn force_handover(edit book: State, id: Str, logged_for: Str, event: Event) {
-  _ = book.works.update(id, work => { work.details.contact_id = "iain" })
+  _ = book.works.update(id, work => hand_to_iain(edit work))
   book.log.put(("notice", "next"), Entry { ..entry_by("ann"), work_id: Text(logged_for), event })
 }
 
@@ -297,13 +313,14 @@ test "the log says who had a work before and after a handover" {
   ) == rule
 }
 
-// Returns the rule that's broken if Morag's piling, with its dates of the 10th and the 30th, goes
-// to Iain on this day and leaves those dates with these contacts.
+// Returns the rule that's broken if Morag's piling, with its dates of the 10th and of this day,
+// goes to Iain on the 20th and leaves those dates with these contacts.
 fn broken_by_leaving(day: Int, first: Text?, second: Text?) -> Text {
-  broken_by("ann", :officer, book => {
+  var before = sample_book()
+  _ = before.works.update("piling", work => { work.estimates[1].date = march(day) })
+  broken_in(before, "ann", :officer, book => {
     force_handover(edit book, "piling", "piling", :changed_hands("Morag", "Iain"))
     _ = book.works.update("piling", work => {
-      work.since = march(day)
       work.estimates[0].stays_with = first
       work.estimates[1].stays_with = second
     })
@@ -312,12 +329,12 @@ fn broken_by_leaving(day: Int, first: Text?, second: Text?) -> Text {
 
 test "a handover leaves behind just the dates that are over, for good" {
   rule = "a handover leaves behind just the dates that are over, for good"
-  expect broken_by_leaving(30, "morag", none) == ""
-  expect broken_by_leaving(31, "morag", "morag") == ""
-  expect broken_by_leaving(30, none, none) == rule
-  expect broken_by_leaving(30, "iain", none) == rule
-  expect broken_by_leaving(30, "morag", "morag") == rule
-  expect broken_by_leaving(31, "morag", none) == rule
+  expect broken_by_leaving(20, "morag", none) == ""
+  expect broken_by_leaving(19, "morag", "morag") == ""
+  expect broken_by_leaving(20, none, none) == rule
+  expect broken_by_leaving(20, "iain", none) == rule
+  expect broken_by_leaving(20, "morag", "morag") == rule
+  expect broken_by_leaving(19, "morag", none) == rule
   expect broken_by_editing("ann", "piling", work => work.estimates[0].stays_with = "iain") == rule
 
   var handed_back = sample_book()
@@ -381,6 +398,54 @@ test "a withdrawn notice and its works never change" {
     :admin,
     book => put_work(edit book, "ed", each("buoy", "more"), dredging(none)),
   ) == rule
+}
+
+// ## Checking
+
+test "a handover can't go by some other day, to leave more or fewer dates behind" {
+  other_day = each(9, 31)
+  broken = broken_by_logging(
+    "ann",
+    each("dredging", "piling"),
+    :changed_hands("Morag", "Iain"),
+    "",
+    work => {
+      work.correct(WorkDetails { ..work.details, contact_id: "iain" }, by("ann", march(other_day)))
+    },
+  )
+
+  expect broken == "a work's standing is what its entry says, from that day"
+}
+
+test "a check is only put off by asking or hearing" {
+  rule = "a work's standing is what its entry says, from that day"
+  stamp = stamp_of("ann")
+  expect broken_by_editing("ann", "dredging", work => work.since = march(20)) == rule
+  expect broken_by_editing("ann", "dredging", work => work.standing = :asked) == rule
+  expect broken_by_logging(
+    "ann",
+    "dredging",
+    :asked(:phone),
+    "",
+    work => work.ask(by("ann", march(21))),
+  ) == rule
+  expect broken_by_logging("ann", "dredging", :heard(:no_change), "", work => work.ask(stamp))
+    == rule
+  expect broken_by_logging("ann", "buoy", :reopened, "It's back.", work => {
+    work.reopen(stamp)
+    work.standing = :heard
+  }) == rule
+
+  late = Work {
+    ..Work("notice", dredging(none).details, march(19), stamp),
+    standing: each(Standing.all),
+  }
+
+  expect broken_by(
+    "ann",
+    :officer,
+    book => put_work(edit book, "ann", "more", late, :work_added(march(19))),
+  ) == if late.standing is :in_doubt { "" } else { rule }
 }
 
 // ## What the log says

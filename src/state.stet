@@ -274,6 +274,9 @@ pub State is saved_state.Stored {
 
     truthful = tx.keeps_rule("an entry only says what has happened", rules.entries_are_true(before, after))
     proved require truthful
+
+    chased = tx.keeps_rule("a work's standing is what its entry says, from that day", rules.standings_follow_the_log(before, after))
+    proved require chased
   }
 
   // A release also tests this on the rows that it starts with.
