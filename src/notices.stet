@@ -37,8 +37,8 @@ fn log_line(db: State, id: Str, entry: Entry) -> LogLine {
 // Returns the new notice's id.
 export mutation add(edit db: State, edit tx: Tx, zone: ServerZone, details: NoticeDetails) -> Text {
   stamp = access.stamp(tx, zone, :keep_book)
+  check_number_is_free(db, details.number)
   id = tx.new_id()
-  check_number_is_free(db, id, details.number)
   db.notices.insert(id, Notice { details })
   db.log.insert((id, tx.new_id()), Entry { event: :notice_entered, logged: stamp })
   id
@@ -56,7 +56,10 @@ export mutation correct(
   details = change.over(notice.details)
   if details == notice.details { return details }
 
-  check_number_is_free(db, id, details.number)
+  if number_key(details.number) != number_key(notice.details.number) {
+    check_number_is_free(db, details.number)
+  }
+
   event = Event.notice_corrected(differences(notice.details, details))
   db.notices.put(id, Notice { ..notice, details })
   db.log.insert((id, tx.new_id()), Entry { event, logged: stamp })
@@ -77,12 +80,12 @@ fn differences(was: NoticeDetails, now: NoticeDetails) -> List<Replaced> {
   ])
 }
 
-fn check_number_is_free(db: State, id: Str, number: Str) {
-  (other_id, other) = db.notices.find(it => it.number, number_key(number)) else return
-  if other_id != id {
-    fail calls.invalid(
-      "That number is in the book already, for {other.details.place}.",
-      field: "number",
-    )
-  }
+fn check_number_is_free(db: State, number: Str) {
+  key = number_key(number)
+  if db.notices.count_by(it => it.number, key) == 0 { return }
+  other = db.notices.all_with_key(it => it.number, key).values()[0]
+  fail calls.invalid(
+    "That number is in the book already, for {other.details.place}.",
+    field: "number",
+  )
 }

@@ -1,3 +1,4 @@
+import tasks
 import test_tabs { css, role }
 import server/scenarios { TestClient }
 import ./book/notice { Heading, Number }
@@ -5,6 +6,7 @@ import ./book/work { march }
 import ./main { play }
 import ./people { officer, reader }
 import ./works { add_dredging, send_news }
+import ./chasing
 
 with scenarios, test_tabs
 
@@ -46,6 +48,29 @@ test "a number can't be used twice, however it's spaced" {
     expect add_notice(ann, " 12 (t)/27") fails e and e.message == refusal
     renumbering = Edit.of(notice_details("13(T)/27"), notice_details("12(T)/27"))
     expect ann.send(Server.notices.correct(second, renumbering)) fails e and e.message == refusal
+    respacing = Edit.of(notice_details("13(T)/27"), notice_details("13 (T)/27"))
+    expect ann.send(Server.notices.correct(second, respacing)).number == "13 (T)/27"
+  })
+}
+
+test "a number that's pasted with another kind of space is still the same number" {
+  play(() => {
+    ann = officer("ann")
+    _ = add_notice(ann, "12 (T)/27")
+    for space in ["\u{a0}", "\u{202f}", "\u{2009}", "\u{3000}", "\u{200b}", "\t"] {
+      expect add_notice(ann, "12{space}(T)/27") fails e and e.message.contains("already")
+    }
+  })
+}
+
+test "of two officers who enter a number at the same moment, one gets it" {
+  play(() => {
+    (officers, numbers) = ([officer("ann"), officer("bo")], ["12(T)/27", "12 (t)/27"])
+    attempts = numbers.map(number => Server.notices.add(notice_details(number)))
+    statuses =
+      simulate(only: [], () => tasks.map_index(2, i => officers[i].post_call(attempts[i]).status()))
+    expect statuses.count(status => status == 200) == 1
+    expect officers[0].send(Server.chasing.totals()).notices_without_works == 1
   })
 }
 

@@ -3,7 +3,7 @@
 import time
 import server/saved_state { Tx }
 import ./book/log { Entry, Event, Replaced }
-import ./book/notice { Notice, NoticeDetails }
+import ./book/notice { Notice, NoticeDetails, number_key }
 import ./book/stamp { Stamp }
 import ./book/work { Estimate, Standing, Work, WorkDetails }
 import ./roles { Role }
@@ -116,6 +116,14 @@ pub fn nothing_is_deleted(before: State, after: State) -> Bool {
   after.contacts.all_changes(before.contacts, (_, _, now) => now is not none)
     and after.notices.all_changes(before.notices, (_, _, now) => now is not none)
     and after.works.all_changes(before.works, (_, _, now) => now is not none)
+}
+
+pub fn numbers_are_unique(before: State, after: State) -> Bool {
+  after.notices.all_new_values(
+    before.notices,
+    notice => number_key(notice.details.number),
+    key => after.notices.count_by(it => it.number, key) == 1,
+  )
 }
 
 pub fn works_keep_their_history(before: State, after: State, tx: Tx) -> Bool {

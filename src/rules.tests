@@ -233,6 +233,20 @@ test "a reopening can't alter the work as well" {
   expect broken == "a confirmed work only changes by being reopened"
 }
 
+test "a notice isn't given another's number" {
+  rule = "a notice isn't given another's number"
+  var before = sample_book()
+  before.notices.insert("other", Notice { details: notice_details("13") })
+  (id, number) = (each("other", "new"), each("12", "1\u{a0}2"))
+  expect broken_in(before, "ann", :officer, book => book.notices.put(id, Notice { details: notice_details(number) })) == rule
+}
+
+test "a notice that shares its number in an older book can still be withdrawn" {
+  var before = finished_book()
+  before.notices.insert("twin", Notice { details: notice_details("1\u{a0}2") })
+  expect broken_in(before, "ed", :editor, book => force_withdrawal(edit book, "ed", "ed")) == ""
+}
+
 test "a work keeps its notice and the dates that were given" {
   rule = "a work keeps its notice and the dates that were given"
   expect broken_by_logging(

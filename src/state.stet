@@ -38,7 +38,9 @@ pub data NoticeIndexes {
 
 pub NoticeIndexes is store.Indexes<Text, Notice> {
   fn add_keys(edit self, _id: Text, notice: Notice) {
-    @number.add_unique(number_key(notice.details.number))
+    // A rule keeps these unique. With `add_unique`, an older book wouldn't open if it has two
+    // numbers that differ only by an unusual space.
+    @number.add(number_key(notice.details.number))
     match notice.withdrawal {
       none => @in_force.add(notice.details.issued_on)
       some(stamp) => @withdrawn.add(stamp.day)
@@ -190,6 +192,9 @@ pub State is saved_state.Stored {
       rules.confirmed_works_are_fixed(before, after),
     )
     proved require settled
+
+    distinct_numbers = tx.keeps_rule("a notice isn't given another's number", rules.numbers_are_unique(before, after))
+    proved require distinct_numbers
 
     history = tx.keeps_rule(
       "a work keeps its notice and the dates that were given",

@@ -23,5 +23,13 @@ pub data NoticeDetails {
 
 pub data Notice { details: NoticeDetails, withdrawal: Stamp? = none }
 
-// "12(T)/27" and "12 (t)/27" are the same notice.
-pub fn number_key(number: Str) -> Text { unicode.name_key(number).replace(" ", "") }
+// "12(T)/27" and "12 (t)/27" are the same notice. A number that's pasted from a bulletin may have a
+// no-break space, so this drops every kind.
+pub fn number_key(number: Str) -> Text {
+  var key = ""
+  for character in unicode.name_key(number).chars {
+    if not "{character}".is_blank() { key.push_char(character) }
+  }
+
+  key
+}
