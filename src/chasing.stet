@@ -24,6 +24,12 @@ fn pile_of(work: Work, outlook: Outlook) -> Pile? {
     result == Pile.due
   }
 
+  // It's due from the day of its check, and waits for a reply only if someone has asked.
+  claim if outlook.next_check(work) is some(day) {
+    (result == Pile.due) == (day <= outlook.today())
+      and (result == Pile.awaiting_reply) == (day > outlook.today() and work.standing is :asked)
+  }
+
   next_check = try outlook.next_check(work)
   if next_check <= outlook.today() { return :due }
   if work.standing is :asked { :awaiting_reply } else { :coming_up }
@@ -136,7 +142,10 @@ export mutation log_request(
           and first.works.row(work_id) is some(was)
           and was.confirmation is none
           and was.notice_id == key.0
-          and identical(db.works.row(work_id), some(Work { ..was, standing: :asked, since: stamp.day })))
+          and identical(
+            db.works.row(work_id),
+            some(Work { ..was, standing: :asked, since: stamp.day }),
+          ))
     }
 
     invariant every work_id: Text {

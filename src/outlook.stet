@@ -4,12 +4,19 @@ import server/backend { ServerZone, User }
 import ./book/schedule { Interval }
 import ./book/stamp { Stamp }
 import ./book/work { Work }
+import ./office
 import ./state { State }
 
 // Who is looking at the book and when, and how many dates each contact has missed by then.
 pub data Outlook { viewer: Stamp, rank: Int, missed_by_contact: Map<Text, Int> }
 
 pub fn Outlook.new(db: State, user: User, now: Moment, zone: ServerZone) -> Outlook {
+  claim result.viewer.day == office.today(now, zone)
+  claim every id: Text {
+    (result.missed_by_contact.get(id) else 0) == db.works_in_force()
+      .sum(work => Int(schedule.count_dates(work, id, :missed, result.viewer.day)))
+  }
+
   viewer = Stamp(user.id, now, zone)
   Outlook {
     viewer,
@@ -24,10 +31,18 @@ pub fn Outlook.today(self) -> Date { @viewer.day }
 pub data Pace { missed: Int, interval: Interval }
 
 pub fn Outlook.pace(self, contact_id: Str) -> Pace {
+  claim result.missed == (@missed_by_contact.get(contact_id) else 0)
+  claim result.interval == max(1, 16 / (1 << result.missed))
+
   missed = @missed_by_contact.get(contact_id) else 0
   Pace { missed, interval: schedule.interval(missed) }
 }
 
 pub fn Outlook.next_check(self, work: Work) -> Date? {
+  claim result == schedule.next_check(
+    work,
+    schedule.interval(@missed_by_contact.get(work.details.contact_id) else 0),
+  )
+
   schedule.next_check(work, @pace(work.details.contact_id).interval)
 }

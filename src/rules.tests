@@ -238,7 +238,9 @@ test "a notice isn't given another's number" {
   var before = sample_book()
   before.notices.insert("other", Notice { details: notice_details("13") })
   (id, number) = (each("other", "new"), each("12", "1\u{a0}2"))
-  expect broken_in(before, "ann", :officer, book => book.notices.put(id, Notice { details: notice_details(number) })) == rule
+  expect broken_in(before, "ann", :officer, book => book.notices.put(id, Notice {
+    details: notice_details(number),
+  })) == rule
 }
 
 test "a notice that shares its number in an older book can still be withdrawn" {

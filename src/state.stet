@@ -119,10 +119,26 @@ pub fn State.works_of(self, notice_id: Str) -> List<Work> {
 }
 
 // Oldest first.
-pub fn State.ids_in_force(self) -> List<Text> { @notices.all_by(it => it.in_force).keys() }
+pub fn State.ids_in_force(self) -> List<Text> {
+  claim every id: Text { result.has(id) == @is_in_force(id) }
+
+  @notices.all_by(it => it.in_force).keys()
+}
+
+spec fn State.is_in_force(self, notice_id: Str) -> Bool {
+  @notices.row(notice_id) is some(notice) and notice.withdrawal is none
+}
 
 // The works of every notice in force, including those that are finished.
-pub fn State.works_in_force(self) -> List<Work> { @ids_in_force().flat_map(id => @works_of(id)) }
+pub fn State.works_in_force(self) -> List<Work> {
+  claim every id: Text {
+    if @works.row(id) is some(work) and @is_in_force(work.notice_id) { result.has(work) }
+  }
+
+  claim every work in result { @is_in_force(work.notice_id) }
+
+  @ids_in_force().flat_map(id => @works_of(id))
+}
 
 pub fn State.entries_about(self, work_id: Str) -> Int {
   // A screen's version and the rule on logging both call this.
@@ -193,7 +209,10 @@ pub State is saved_state.Stored {
     )
     proved require settled
 
-    distinct_numbers = tx.keeps_rule("a notice isn't given another's number", rules.numbers_are_unique(before, after))
+    distinct_numbers = tx.keeps_rule(
+      "a notice isn't given another's number",
+      rules.numbers_are_unique(before, after),
+    )
     proved require distinct_numbers
 
     history = tx.keeps_rule(
@@ -274,13 +293,20 @@ pub State is saved_state.Stored {
     )
     proved require bookended
 
-    dated = tx.keeps_rule("the log has each date that's given or struck out", rules.dates_are_logged(before, after))
+    dated = tx.keeps_rule(
+      "the log has each date that's given or struck out",
+      rules.dates_are_logged(before, after),
+    )
     proved require dated
 
-    truthful = tx.keeps_rule("an entry only says what has happened", rules.entries_are_true(before, after))
+    truthful =
+      tx.keeps_rule("an entry only says what has happened", rules.entries_are_true(before, after))
     proved require truthful
 
-    chased = tx.keeps_rule("a work's standing is what its entry says, from that day", rules.standings_follow_the_log(before, after))
+    chased = tx.keeps_rule(
+      "a work's standing is what its entry says, from that day",
+      rules.standings_follow_the_log(before, after),
+    )
     proved require chased
   }
 

@@ -137,6 +137,17 @@ pub fn next_check(work: Work, days: Interval) -> Date? {
     time.days_between(expected, day) <= 1
   }
 
+  // It comes no sooner than one of those asks, unless the work is in doubt and so due at once.
+  claim if result is some(day) {
+    if work.standing is :in_doubt {
+      day == work.since
+    } else {
+      day > work.since
+        and (time.days_between(work.since, day) == days
+          or (work.expected() is some(expected) and time.days_between(expected, day) == 1))
+    }
+  }
+
   if work.is_finished() { return none }
   work.since.plus_days(days_to_wait(work, days)) else panic("the calendar ends in the year 9999")
 }
