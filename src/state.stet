@@ -125,7 +125,7 @@ pub fn State.ids_in_force(self) -> List<Text> {
   @notices.all_by(it => it.in_force).keys()
 }
 
-spec fn State.is_in_force(self, notice_id: Str) -> Bool {
+pub spec fn State.is_in_force(self, notice_id: Str) -> Bool {
   @notices.row(notice_id) is some(notice) and notice.withdrawal is none
 }
 

@@ -9,6 +9,7 @@ import ./book/notice { Notice }
 import ./book/withdrawal
 import ./cards { NoticeCard, Version }
 import ./outlook { Outlook }
+import ./roles { Role }
 import ./state { State }
 
 pub data Withdrawn { key id: Text, number: Text, place: Text, by: Text, day: Date }
@@ -50,6 +51,18 @@ fn withdrawn_this_week(db: State, today: Date) -> List<Withdrawn> {
 
 // `seen` is the notice's version, so an editor can't withdraw on evidence that they weren't shown.
 export mutation withdraw(edit db: State, edit tx: Tx, zone: ServerZone, seen: Seen<Version>) {
+  // The rules say when it mustn't go through. This adds that otherwise it does.
+  spec works = old db.works_of(seen.value.id)
+  claim succeeds
+    == (old tx.role >= Role.editor.rank()
+      and old db.is_in_force(seen.value.id)
+      and works.size > 0
+      and every work in works {
+        work.confirmation is some(it) and it.logged.by != old tx.user_id
+      }
+      and seen.value.entries == old db.log.count_under(seen.value.id))
+  claim if succeeds { db.notices.row(seen.value.id)?.withdrawal is not none }
+
   stamp = access.stamp(tx, zone, :withdraw)
   id = seen.value.id
   notice = db.notice_in_force(id)

@@ -7,6 +7,8 @@ import ./book/log
 import ./book/stamp { Note }
 import ./book/work { Kind, News, Title, Work, WorkDetails }
 import ./cards { Version }
+import ./office
+import ./roles { Role }
 import ./state { State }
 
 // The contact is none until one has been picked.
@@ -38,6 +40,32 @@ export mutation log_news(
   news: News,
   note: Note,
 ) {
+  // An officer's news of an open work is refused only if their screen is out of date, or it can't
+  // be so.
+  spec was = old db.works.row(seen.value.id)
+  spec today = office.today(old tx.now, zone)
+  claim succeeds
+    == (old tx.role >= Role.officer.rank()
+      and was is some(open)
+      and open.confirmation is none
+      and old db.is_in_force(open.notice_id)
+      and seen.value.entries == old db.entries_about(seen.value.id)
+      and match news {
+        :new_date(date) => date >= today and open.expected() != date
+        :no_change => true
+        :finished(date) => date <= today and not note.is_blank()
+      })
+
+  // What's saved is what they said.
+  claim if succeeds {
+    db.works.row(seen.value.id) is some(saved) and match news {
+      :new_date(date) => saved.expected() == date and saved.confirmation is none
+      :no_change => saved.expected() == was?.expected() and saved.confirmation is none
+      :finished(date) =>
+        saved.confirmation?.finished_on == date and saved.confirmation?.evidence == note
+    }
+  }
+
   stamp = access.stamp(tx, zone, :keep_book)
   var work = work_as_seen(db, seen)
   work.hear(news, note, stamp)
@@ -115,6 +143,8 @@ export mutation reopen(
 
 // Refuses if anything has been logged about the work since the person's screen showed it.
 fn work_as_seen(db: State, seen: Seen<Version>) -> Work {
+  claim if succeeds { seen.value.entries == db.entries_about(seen.value.id) }
+
   id = seen.value.id
   work = db.work_in_force(id)
   seen.check_unchanged(cards.version_of_work(db, id))
