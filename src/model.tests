@@ -1,28 +1,34 @@
 // Compares the server with a plain model of NOTES.md, over generated weeks of an office's work. The
 // model uses none of the server's code. Its days are counted from March 1, on which a scene starts.
-import calls { Seen }
+import calls { Edit, Seen }
 import time { Date }
 import server/scenarios { TestClient, kill, start }
 import ./account { signed_in }
+import ./book/withdrawal { Status }
 import ./book/work { march }
 import ./cards { WorkCard }
-import ./chasing
+import ./chasing { Pile, Totals }
 import ./contacts { add_contact }
 import ./main { play }
 import ./notices { add_notice }
 import ./people { editor, officer }
 import ./withdrawals { send_withdrawal }
-import ./works { add_work, pass_days, send_hand_over }
+import ./works { WorkForm, add_work, pass_days, send_hand_over, work_card }
 
 // Ann is an officer, and the others are editors.
 type Person = ann | ed | eve
 
-// The first two are under one notice, and the light is under the other.
-type Job = dredging | buoy | light
+// The dredging and the buoy are under Oban's notice, and the light is under Mull's. Jura's starts
+// with no works. `newest` is whichever work was added last.
+type Place = oban | mull | jura
+type Job = dredging | buoy | light | newest
+type Harbor = morag | iain
 type Days = Int where -2 <= it <= 9
 
 type Step =
   | wait(Days)
+  | add_work(Place, Harbor, Days?)
+  | retitle(Job)
   | ask(Job)
   | no_change(Job)
   | new_date(Job, Days)
@@ -45,29 +51,48 @@ data ModelWork {
   finish: (Int, Person)? = none,
   last_check: Int = 0,
   is_in_doubt: Bool = false,
+  is_asked: Bool = false,
 }
 
 data Model { today: Int = 0, works: List<ModelWork>, withdrawn: Set<Int> = Set() }
+
+fn Job.among(self, works: Int) -> Int {
+  if self is :newest { works - 1 } else { Int(self) }
+}
 
 // Returns whether the step is allowed.
 fn Model.take_step(edit self, step: Step) -> Bool {
   match step {
     :wait(days) => @today += days.abs()
     :crash => {}
-    :withdraw(job, person) => return @withdraw(@works[Int(job)].notice, person)
-    :ask(job)
+    :withdraw(job, person) => return @withdraw(@works[job.among(@works.size)].notice, person)
+    :add_work(place, harbor, days) => return @add_work(Int(place), Int(harbor), days)
+    :retitle(job)
+        | :ask(job)
         | :no_change(job)
         | :new_date(job, _)
         | :finish(job, _, _)
         | :reopen(job)
         | :hand_over(job)
         | :strike_date(job) => {
-      if @withdrawn.has(@works[Int(job)].notice) { return false }
-      today = @today
-      return @works[Int(job)].take_step(step, today)
+      (position, today) = (job.among(@works.size), @today)
+      if @withdrawn.has(@works[position].notice) { return false }
+      return @works[position].take_step(step, today)
     }
   }
 
+  true
+}
+
+fn Model.add_work(edit self, notice: Int, contact: Int, days: Days?) -> Bool {
+  if @withdrawn.has(notice) { return false }
+  var work = ModelWork { notice, contact, dates: [], last_check: @today }
+  if days is some(ahead) {
+    work.dates.push(ModelDate { day: @today + ahead, contact, logged_on: @today })
+    work.is_in_doubt = ahead < 0
+  }
+
+  @works.push(work)
   true
 }
 
@@ -91,6 +116,7 @@ fn ModelWork.take_step(edit self, step: Step, today: Int) -> Bool {
       if days_ago < 0 { return false }
       @finish = (today - days_ago, person)
     }
+    :retitle(_) => return true
     :reopen(_) => @finish = none
     :hand_over(_) => @hand_over(today)
     :strike_date(_) => {
@@ -102,6 +128,7 @@ fn ModelWork.take_step(edit self, step: Step, today: Int) -> Bool {
   }
 
   (@last_check, @is_in_doubt) = (today, step is :reopen(_) | :hand_over(_) | :strike_date(_))
+  @is_asked = step is :ask(_)
   true
 }
 
@@ -149,17 +176,55 @@ fn Model.next_check(self, work: ModelWork) -> Int? {
   day
 }
 
+fn Model.pile(self, work: ModelWork) -> Pile? {
+  check = try @next_check(work)
+  if check <= @today { :due } else if work.is_asked { :awaiting_reply } else { :coming_up }
+}
+
+fn Model.status(self, notice: Int) -> Status {
+  if @withdrawn.has(notice) { return :withdrawn }
+  if not @works.any(work => work.notice == notice) { return :no_works }
+  if @works.any(work => work.notice == notice and work.finish is none) {
+    :under_way
+  } else {
+    :ready
+  }
+}
+
+fn Model.totals(self) -> Totals {
+  statuses = Place.all.map(place => @status(Int(place)))
+  Totals {
+    due: @works.count(work => @pile(work) == Pile.due),
+    awaiting_reply: @works.count(work => @pile(work) == Pile.awaiting_reply),
+    coming_up: @works.count(work => @pile(work) == Pile.coming_up),
+    past_their_date: @works.count(
+      work => work.finish is none and work.dates.last() is some(date) and date.day < @today
+    ),
+    notices_without_works: statuses.count(status => status is :no_works),
+    notices_ready: statuses.count(status => status is :ready),
+  }
+}
+
 // ## The real thing
 
-data Scene { people: List<TestClient>, notices: List<Text>, contacts: List<Text> }
+// `position` is among its notice's works.
+data SceneWork { id: Text, notice_id: Text, position: Int }
+
+data Scene {
+  people: List<TestClient>,
+  notices: List<Text>,
+  contacts: List<Text>,
+  works: List<SceneWork> = [],
+}
 
 fn date_of(day: Int) -> Date {
   march(1).plus_days(day) else panic("a scene lasts under a year")
 }
 
+fn Scene.work(self, job: Job) -> read SceneWork { @works[job.among(@works.size)] }
+
 fn Scene.card(self, job: Job) -> WorkCard {
-  file = @people[0].send(Server.notices.file(@notices[Int(job) / 2]))
-  copy file.notice.works[Int(job) % 2]
+  work_card(@people[0], @work(job).notice_id, @work(job).position)
 }
 
 fn Scene.take_step(edit self, step: Step, today: Int) {
@@ -170,6 +235,21 @@ fn Scene.take_step(edit self, step: Step, today: Int) {
 
       // A session ends after 30 days, and a scene can last longer.
       @people = Person.all.map(person => signed_in(person.name))
+    }
+    :add_work(place, harbor, days) => {
+      notice_id = copy @notices[Int(place)]
+      expected = days.map(ahead => date_of(today + ahead))
+      id = add_work(ann, notice_id, "Work", @contacts[Int(harbor)], expected)
+      position = @works.count(work => work.notice_id == notice_id)
+      @works.push(SceneWork { id, notice_id, position })
+    }
+    :retitle(job) => {
+      WorkCard { id, details, .. } = @card(job)
+      was = WorkForm { title: details.title, contact_id: details.contact_id }
+      _ = ann.send(Server.works.correct(id, Edit.of(was, WorkForm {
+        ..was,
+        title: "{was.title}.",
+      })))
     }
     :ask(job) => ann.send(Server.chasing.log_request([@card(job).id], :phone, ""))
     :no_change(job) => ann.send(Server.works.log_news(Seen.of(@card(job).version), :no_change, ""))
@@ -187,7 +267,7 @@ fn Scene.take_step(edit self, step: Step, today: Int) {
     :reopen(job) => ann.send(Server.works.reopen(Seen.of(@card(job).version), "It's back."))
     :hand_over(job) => @hand_over(job)
     :strike_date(job) => ann.send(Server.works.strike_date(Seen.of(@card(job).version)))
-    :withdraw(job, person) => send_withdrawal(@people[Int(person)], @notices[Int(job) / 2])
+    :withdraw(job, person) => send_withdrawal(@people[Int(person)], @work(job).notice_id)
     :crash => {
       kill()
       start([])
@@ -197,30 +277,29 @@ fn Scene.take_step(edit self, step: Step, today: Int) {
 
 fn Scene.hand_over(self, job: Job) {
   other = if @card(job).details.contact_id == @contacts[0] { 1 } else { 0 }
-  send_hand_over(@people[0], @notices[Int(job) / 2], @contacts[other], position: Int(job) % 2)
+  send_hand_over(@people[0], @work(job).notice_id, @contacts[other], position: @work(job).position)
 }
 
 fn set_the_scene() -> (Scene, Model) {
   ann = officer("ann")
-  scene = Scene {
+  var model = Model { works: [] }
+  var scene = Scene {
     people: [ann, editor("ed"), editor("eve")],
-    notices: [add_notice(ann, "1"), add_notice(ann, "2")],
+    notices: Place.all.map(place => add_notice(ann, place.name)),
     contacts: [add_contact(ann, "Morag"), add_contact(ann, "Iain")],
   }
 
-  works: List<ModelWork> = [
-    ModelWork { notice: 0, contact: 0, dates: [ModelDate { day: 3, contact: 0 }] },
-    ModelWork { notice: 0, contact: 1, dates: [] },
-    ModelWork { notice: 1, contact: 0, dates: [ModelDate { day: 1, contact: 0 }] },
-  ]
-
-  for work in works {
-    expected = work.dates.last().map(date => date_of(date.day))
-    _ = add_work(ann, scene.notices[work.notice], "Work", scene.contacts[work.contact], expected)
+  for step in [
+    Step.add_work(:oban, :morag, 3), :add_work(:oban, :iain, none), :add_work(:mull, :morag, 1),
+  ] {
+    scene.take_step(step, 0)
+    expect model.take_step(step)
   }
 
-  (scene, Model { works })
+  (scene, model)
 }
+
+// ## Comparing them
 
 fn compare(steps: [Step]) {
   play(() => {
@@ -230,23 +309,60 @@ fn compare(steps: [Step]) {
       is_refused = scene.take_step(step, today) fails e and e.kind is :invalid | :forbidden
       expect is_refused != model.take_step(step)
 
-      checks = model.works.map(work => model.next_check(work))
-      expect Job.all.map(job => scene.card(job).next_check)
-        == checks.map(check => check.map(day => date_of(day)))
-      expect scene.people[0].send(Server.chasing.totals()).due
-        == checks.count(check => check is some(day) and day <= model.today)
-
-      for contact, id in scene.contacts {
-        file = scene.people[0].send(Server.contacts.file(id))
-        expect file.contact.pace.missed == model.misses_in_force(contact)
-        expect file.dates_missed == model.works.sum(work => work.misses(contact, model.today))
-        expect file.dates_kept == model.works.sum(work => work.keeps(contact))
-        expect file.works.size == model.works.count(
-          work => work.contact == contact and not model.withdrawn.has(work.notice)
-        )
-      }
+      compare_notices(scene, model)
+      compare_piles(scene, model)
+      compare_contacts(scene, model)
     }
   })
+}
+
+fn compare_notices(scene: Scene, model: Model) {
+  var ready = List<Text>()
+  for notice, id in scene.notices {
+    shown = scene.people[0].send(Server.notices.file(id)).notice
+    works = model.works.filter(work => work.notice == notice)
+    expect shown.status == model.status(notice)
+    expect shown.works.map(card => card.next_check)
+      == works.map(work => model.next_check(work).map(day => date_of(day)))
+    expect shown.works.map(card => card.dates.map(it => it.date))
+      == works.map(work => work.dates.map(it => date_of(it.day)))
+    if model.status(notice) is :ready { ready.push(id) }
+  }
+
+  expect scene.people[0].send(Server.withdrawals.desk()).ready.map(notice => notice.id) == ready
+}
+
+fn compare_piles(scene: Scene, model: Model) {
+  expect scene.people[0].send(Server.chasing.totals()) == model.totals()
+  for pile in Pile.all {
+    var wanted = List<(Text, Text)>()
+    for i, work in model.works {
+      if model.pile(work) == pile {
+        wanted.push((scene.contacts[work.contact], scene.works[i].id))
+      }
+    }
+
+    calls = scene.people[0].send(Server.chasing.round(pile, 10)).calls
+    expect calls.flat_map(call => call.works.map(card => (call.contact.id, card.id))).sorted()
+      == wanted.sorted()
+    expect calls.size == Set.of(wanted.map(it => it.0)).size
+
+    // Each contact's works start with the earliest check, and so do the contacts.
+    checks = calls.map(call => call.works.filter_map(card => card.next_check))
+    firsts = checks.map(days => days[0])
+    expect checks.all(days => days == days.sorted()) and firsts == firsts.sorted()
+  }
+}
+
+fn compare_contacts(scene: Scene, model: Model) {
+  for contact, id in scene.contacts {
+    file = scene.people[0].send(Server.contacts.file(id))
+    expect file.contact.pace.missed == model.misses_in_force(contact)
+    expect file.dates_missed == model.works.sum(work => work.misses(contact, model.today))
+    expect file.dates_kept == model.works.sum(work => work.keeps(contact))
+    expect file.works.size
+      == model.works.count(work => work.contact == contact and not model.withdrawn.has(work.notice))
+  }
 }
 
 test "the server agrees with a plain model" (steps: Steps) with scenarios {
@@ -268,7 +384,17 @@ test "the server agrees with the model from the first slip to the last withdrawa
   ])
 }
 
-// Steps that are drawn for three works seldom hand the same one over twice.
+test "the server agrees with the model on works that are added later" with scenarios {
+  compare([
+    :wait(5), :add_work(:jura, :iain, -2), :retitle(:newest), :ask(:newest),
+    :add_work(:mull, :iain, 0), :wait(1), :finish(:light, :ann, 0), :finish(:newest, :ann, 1),
+    :add_work(:mull, :morag, -1), :withdraw(:light, :ed), :hand_over(:newest),
+    :strike_date(:newest), :finish(:newest, :ann, 0), :withdraw(:light, :ed),
+    :add_work(:mull, :morag, none), :wait(7),
+  ])
+}
+
+// Steps that are drawn for several works seldom hand the same one over twice.
 type Turn = wait(Days) | new_date(Days) | hand_over | strike_date
 type Turns = List<Turn> where it.size <= 12
 
