@@ -1,11 +1,16 @@
-import calls { Edit }
+import calls { Edit, Seen }
+import email { Email }
 import server/access_test { Customer }
 import server/scenarios { anonymous }
 import server/two_worlds
 import ./account { signed_in }
-import ./contacts { contact_form }
+import ./book/log { Channel }
+import ./book/work { march }
+import ./chasing
+import ./contacts { ContactForm, add_contact, contact_form }
 import ./main { play }
 import ./people { editor, invited, officer, reader }
+import ./works { add_dredging, add_work, send_hand_over, send_news, work_card }
 
 // The whole office shares one book, so this is about roles. It finds each export by itself.
 test "each route refuses the roles that may not use it" with scenarios {
@@ -13,7 +18,7 @@ test "each route refuses the roles that may not use it" with scenarios {
   access_test.run(play, set_up_office, [:shared("/*")])
 }
 
-// These two play a scene twice, changing only a secret, and fail if any route then sends an
+// These three play a scene twice, changing only a secret, and fail if any route then sends an
 // outsider something different.
 test "only an admin can tell what a colleague's email address is" with scenarios {
   set_time_limit(5m)
@@ -46,7 +51,41 @@ test "a reader can't tell how to reach a contact" with scenarios {
   })
 }
 
-// What a reader may use comes after `except`, so a route that's added later is refused too.
+test "nor can a reader tell from what officers then do about that contact's works" with scenarios {
+  set_time_limit(5m)
+  two_worlds.run(play, worlds => {
+    (ann, rae) = (officer("ann"), reader("rae"))
+    notice_id = add_dredging(ann, march(1))
+    work = work_card(ann, notice_id)
+    (morag, was) = (work.details.contact_id, contact_form("Morag"))
+    at_home = ContactForm { ..was, phone: "01632 960 111", hints: "Ring her at home." }
+    by_mail = ContactForm { ..was, phone: "", email: Email.read("morag@harbour.example") }
+    _ = worlds.secretly_either(
+      owner: ann,
+      outsiders: [rae, anonymous()],
+      () => ann.post_call(Server.contacts.correct(morag, Edit.of(was, at_home))),
+      () => ann.post_call(Server.contacts.correct(morag, Edit.of(was, by_mail))),
+    )
+
+    // Any of these could copy it into the log, which a reader sees.
+    for channel in [Channel.phone, :email] {
+      ann.send(Server.chasing.log_request([work.id], channel, ""))
+    }
+
+    send_news(ann, notice_id, :new_date(march(5)))
+    for contact_id in [add_contact(ann, "Iain"), morag] {
+      send_hand_over(ann, notice_id, contact_id)
+    }
+
+    _ = add_work(ann, notice_id, "Piling", morag, none)
+    send_news(ann, notice_id, :finished(march(1)), position: 1)
+    finished = Seen.of(work_card(rae, notice_id, position: 1).version)
+    _ = rae.post_call(Server.works.reopen(finished, "It's back."))
+  })
+}
+
+// What a reader may use comes after `except`, so a route that's added later is refused too. A
+// query that's added here needs a case in privacy.stet.
 const not_for_readers = """
   /_calls/* except /_calls/account/* /_calls/reset/* /_calls/session /_calls/sign_out
   /_calls/contacts/list /_calls/notices/file /_calls/chasing/totals /_calls/chasing/round

@@ -77,16 +77,17 @@ export query round(
 ) -> Round {
   outlook = Outlook(db, user, now, zone)
   by_contact = works_by_contact(db, outlook, pile)
-  var shown = List<Call>()
-  for contact_id, works in by_contact {
-    if shown.size == limit { break }
-    shown.push(Call {
-      contact: cards.contact_card(db, user, outlook, contact_id),
-      works: works.map(((id, work)) => cards.work_card(db, outlook, id, work)),
-    })
-  }
+  contact_ids = by_contact.keys()
+  shown = contact_ids[..min(limit, contact_ids.size)].map(contact_id => Call {
+    contact: cards.contact_card(db, user, outlook, contact_id),
+    works: cards_of(db, outlook, by_contact[contact_id]),
+  })
 
   Round { today: outlook.today(), calls: shown, more: by_contact.size - shown.size }
+}
+
+fn cards_of(db: State, outlook: Outlook, works: [(Text, Work)]) -> List<WorkCard> {
+  works.map(((id, work)) => cards.work_card(db, outlook, id, work))
 }
 
 // Gives a pile's works with their ids, under their contacts' ids, in the order of their checks.

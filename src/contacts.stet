@@ -27,8 +27,7 @@ pub ContactRow is fields.Fields
 
 export query list(user: User, db: State, now: Now, zone: ServerZone) -> List<ContactRow> {
   outlook = Outlook(db, user, now, zone)
-  db.contacts.all().map(row => {
-    (id, contact) = (row.key(), row.value())
+  db.contacts.all().to_list().map(((id, contact)) => {
     reach = access.reach_of(db, user, id)
     ContactRow {
       id,
@@ -55,6 +54,12 @@ pub data ContactFile {
 export query file(user: User, db: State, now: Now, zone: ServerZone, id: Text) -> ContactFile {
   outlook = Outlook(db, user, now, zone)
   contact = cards.contact_card(db, user, outlook, id)
+  (works, dates_kept, dates_missed) = record_of(db, outlook, id)
+  ContactFile { contact, form: form_of(db, user, id), works, dates_kept, dates_missed }
+}
+
+// Gives a contact's works, and how many dates they've kept and missed.
+fn record_of(db: State, outlook: Outlook, id: Str) -> (List<WorkCard>, Int, Int) {
   var works = List<WorkCard>(), dates_kept = 0, dates_missed = 0
   for (work_id, work) in db.works.all_with_key(it => it.contact, id).to_list() {
     dates_kept += schedule.count_dates(work, id, :kept, outlook.today())
@@ -65,7 +70,7 @@ export query file(user: User, db: State, now: Now, zone: ServerZone, id: Text) -
   }
 
   works.sort_by(work => work.finish is not none)
-  ContactFile { contact, form: form_of(db, user, id), works, dates_kept, dates_missed }
+  (works, dates_kept, dates_missed)
 }
 
 // ## Writing

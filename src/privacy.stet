@@ -1,0 +1,66 @@
+// Proves that no query of the book tells a reader how to reach a contact. Nothing calls this code.
+import extra/data_table { Query }
+import server/backend { Now, ServerZone, User }
+import server/private_rows { Private }
+import ./account
+import ./book/contact { Reach }
+import ./chasing { Pile }
+import ./contacts
+import ./notices
+import ./register { Shelf }
+import ./roles { Role }
+import ./state { State }
+import ./withdrawals
+
+// Every query that a reader may use, with its arguments. Add a case for each new one.
+pub type Question =
+  | me
+  | totals
+  | round(Pile, limit: Size)
+  | contact_list
+  | contact_file(id: Text)
+  | notice_file(id: Text)
+  | register(Shelf, Query)
+  | desk
+
+// Changing a contact's phone number, email address and notes makes no difference to a reader's
+// reply, or to their refusal.
+pub fn hidden_reach_changes_no_reply(
+  edit db: State,
+  user: User,
+  now: Now,
+  zone: ServerZone,
+  question: Question,
+  contact_id: Text,
+  other: Private<Reach>,
+) -> ProofOnly<Bool> fails nothing {
+  claim result
+
+  if user.role >= Role.officer.rank() { return proof_only(true) }
+  before = copy db
+  db.reaches.put(contact_id, other)
+  match question {
+    :me => agree(before, db, book => account.me(user, book, now, zone))
+    :totals => agree(before, db, book => chasing.totals(user, book, now, zone))
+    :round(pile, limit) =>
+      agree(before, db, book => chasing.round(user, book, now, zone, pile, limit))
+    :contact_list => agree(before, db, book => contacts.list(user, book, now, zone))
+    :contact_file(id) => agree(before, db, book => contacts.file(user, book, now, zone, id))
+    :notice_file(id) => agree(before, db, book => notices.file(user, book, now, zone, id))
+    :register(shelf, query) =>
+      agree(before, db, book => register.list(user, book, now, zone, shelf, query))
+    :desk => agree(before, db, book => withdrawals.desk(user, book, now, zone))
+  }
+}
+
+fn agree<T, E>(one: State, other: State, ask: fn(State) -> T fails E) -> ProofOnly<Bool>
+    fails nothing {
+  (first, second) = (outcome(() => ask(one)), outcome(() => ask(other)))
+  proof_only(identical(first, second))
+}
+
+type Outcome<T, E> = replied(T) | refused(E)
+
+fn outcome<T, E>(call: fn() -> T fails E) -> Outcome<T, E> {
+  :replied(call() catch failure { return :refused(failure) })
+}
