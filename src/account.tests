@@ -2,7 +2,8 @@
 import test_tabs { BrowserTab, open_tab }
 import server/scenarios { Checkpoint, TestClient, anonymous, as_user, becomes_true, last_as_reply }
 import ./main { play }
-import ./people { invited }
+import ./people { invited, reader }
+import ./works { pass_days }
 
 // Returns the code in the newest mail to them, which starts with a link that ends in it.
 pub fn mailed_code(name: Str, since: Checkpoint) -> Text {
@@ -35,5 +36,18 @@ test "signing in takes the right password, which its owner can change" with scen
     tab.type("New password", "another-password")
     tab.click("Change password")
     expect tab.is_visible("Your password has been changed.")
+  })
+}
+
+test "a sign-in ends after 30 days, however often it's used" with scenarios {
+  play(() => {
+    ann = reader("ann")
+    for _ in 0..29 {
+      pass_days(1)
+      expect ann.send(Server.account.me()).name == "ann"
+    }
+
+    pass_days(1)
+    expect ann.send(Server.account.me()) fails e and e.kind is :signed_out
   })
 }

@@ -2,6 +2,7 @@ import test_tabs { css }
 import server/scenarios { TestClient, anonymous, checkpoint }
 import ./account { mailed_code, signed_in }
 import ./main { play }
+import ./notices { add_notice }
 import ./people
 import ./reset
 import ./roles { Role }
@@ -64,5 +65,18 @@ test "an admin can disable another, even the first, but not themselves" with sce
     ann.send(Server.people.set_disabled(id_of(ann, "admin"), true))
     expect first.send(Server.people.list()) fails e and e.kind is :signed_out
     expect ann.send(Server.people.set_disabled(ann_id, true)) fails e and e.kind is :forbidden
+  })
+}
+
+// The log has user ids, so changing a name would rewrite what it shows.
+test "an admin can't rename or remove someone who has written in the log" with scenarios {
+  play(() => {
+    ((ann, ann_id), admin) = (invited("ann", :officer), signed_in("admin"))
+    id = add_notice(ann, "12")
+    is_disabled = each(false, true)
+    admin.send(Server.people.set_disabled(ann_id, is_disabled))
+    expect admin.send(Server.people.uninvite(ann_id)) fails _
+    expect admin.send(Server.people.invite("bo", "ann@example.com", :officer)) fails _
+    expect admin.send(Server.notices.file(id)).log.map(line => line.by) == ["ann"]
   })
 }

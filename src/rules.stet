@@ -114,6 +114,7 @@ fn standing_after(entry: Entry) -> Standing? {
 
 pub fn nothing_is_deleted(before: State, after: State) -> Bool {
   after.contacts.all_changes(before.contacts, (_, _, now) => now is not none)
+    and after.reaches.all_changes(before.reaches, (_, _, now) => now is not none)
     and after.notices.all_changes(before.notices, (_, _, now) => now is not none)
     and after.works.all_changes(before.works, (_, _, now) => now is not none)
 }

@@ -1,7 +1,9 @@
 // These tests break each rule on purpose. The mutations never do, so nothing else
 // would notice if a rule were weakened or removed.
 
-import ./book/contact { Contact }
+import server/private_rows { Private }
+import ./access
+import ./book/contact { Contact, Phone, Reach }
 import ./book/log { Entry, Event, Replaced }
 import ./book/notice { Notice }
 import ./book/stamp { Note, Stamp, forged }
@@ -9,6 +11,10 @@ import ./book/work { Confirmation, Kind, News, after_news, by, dredging, march }
 import ./notices { notice_details }
 
 const morag = Contact { name: "Morag", organization: "Oban Harbour" }
+
+fn reach(phone: Phone) -> Private<Reach> {
+  access.make_private(Reach { phone, email: none, hints: "" })
+}
 
 fn stamp_of(user_id: Str) -> Stamp { by(user_id, march(20)) }
 
@@ -20,6 +26,7 @@ fn entry_by(user_id: Str, event: Event = :notice_corrected([])) -> Entry {
 fn sample_book() -> State {
   var book = State {}
   book.contacts.insert("morag", morag)
+  book.reaches.insert("morag", reach("01632 960 001"))
   book.contacts.insert("iain", Contact { ..morag, name: "Iain" })
   book.notices.insert("notice", Notice { details: notice_details("12") })
   book.works.insert("dredging", dredging(march(10)))
@@ -49,13 +56,22 @@ test "only an admin can set someone else's name" {
 }
 
 test "a reader can't change the book" {
+  rule = "a reader can't change the book"
   expect broken_by("ann", :officer, book => book.contacts.put("new", morag)) == ""
-  expect broken_by("rae", :reader, book => book.contacts.put("new", morag))
-    == "a reader can't change the book"
+  expect broken_by("rae", :reader, book => book.contacts.put("new", morag)) == rule
+  expect broken_by("rae", :reader, book => book.reaches.put("morag", reach("999"))) == rule
+  expect broken_by("rae", :reader, book => book.notices.put("new", Notice {
+    details: notice_details("13"),
+  })) == rule
+
+  expect broken_by("rae", :reader, book => book.works.put("new", dredging(none))) == rule
+  expect broken_by("rae", :reader, book => book.log.put(("notice", "next"), entry_by("rae")))
+    == rule
 }
 
 test "nothing is deleted" {
   expect broken_by("ann", :admin, book => book.contacts.remove("morag")) == "nothing is deleted"
+  expect broken_by("ann", :admin, book => book.reaches.remove("morag")) == "nothing is deleted"
   expect broken_by("ann", :admin, book => book.notices.remove("notice")) == "nothing is deleted"
   expect broken_by("ann", :admin, book => book.works.remove("dredging")) == "nothing is deleted"
 }

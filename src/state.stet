@@ -185,10 +185,11 @@ pub State is saved_state.Stored {
   // This runs after every change. If a rule is broken, nothing is saved. Each `proved require` also
   // has `stet prove` show that no mutation can break its rule, including any that's added later.
   fn rules(before: State, after: State, edit tx: saved_state.Tx) {
-    tx.guard_rule(
+    own = tx.keeps_rule(
       "only an admin can set someone else's name",
       rules.names_are_own(before, after, tx),
     )
+    proved require own
 
     readers =
       tx.keeps_rule("a reader can't change the book", rules.readers_only_read(before, after, tx))
