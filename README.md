@@ -9,30 +9,38 @@ When a work is handed over, its dates that have passed or been replaced stay wit
 Sign in at http://127.0.0.1:8081, and invite your colleagues from People. With no mail settings, their links are printed in the terminal. The server also starts with no settings at all, but nobody can sign in until there's an admin. `stet test` runs the tests, and `stet prove` the proofs. The tests and `--watch` need Node 22.15 or later.
 
 ## What's proved
-These are proved of every mutation, including any that's added later, and are also checked as each change is saved:
+These are proved of every mutation, including any that's added later, and are also checked as each change is saved. They're about changes, so they say nothing of what an earlier release saved.
 - A notice is only withdrawn by an editor or an admin, when it has works and every one is confirmed finished by some other account. After that, neither it nor its works change.
-- A finish is only confirmed by an officer or above, in their own name, so no job or passing date can do it. A confirmed work only changes by losing its confirmation.
-- A reader changes no contact, notice, work or log entry, and none of those is ever deleted.
-- Each change to a notice or a work adds to that notice's log, in the name of whoever made it, and no entry is rewritten. A handover's entry names both contacts. What the other entries say is only tested.
+- A finish is only confirmed by an officer or above, in their own name and with evidence that isn't blank, so no job or passing date can do it.
+- A confirmed work only changes by being reopened, with a reason. That puts it in doubt, and leaves its details and its dates as they were.
+- A reader changes no contact, notice, work or log entry, and none of those is ever deleted. Only an admin changes a colleague's name.
+- A work never moves to another notice, and its notice and its contact are always in the book.
+- A notice is never given a number that another has. That case and spaces are ignored in comparing them is only tested.
+- Each change to a notice or a work adds to that notice's log, and a work's entry is about that work. No entry is rewritten.
+- The log has each notice and work that's entered, each date that's given or struck out, each finish with its evidence, each reopening and each withdrawal, and tells of none of those that didn't happen. A correction's entry keeps every field that it replaced, and a handover's names both contacts. A request's channel and note, and the note on other news, are only tested. A contact's own corrections aren't logged.
+- Each new entry, date, confirmation and withdrawal has the name of whoever saved it, the clock's time, and a day that's within one of UTC's. The exact day is below.
 - A date that was given stays on its work, unless whoever logged it strikes it out within an hour.
-- A handover leaves with the outgoing contact each date that has been replaced or has passed, and no other. A date that has stayed with someone never moves to anyone else. That the day it goes by is the office's today is only tested.
+- A handover leaves with the outgoing contact each date that has been replaced, or has passed by its entry's day, and no other. A new date belongs to the work's contact, and one that has stayed with someone never moves to anyone else.
+- The day that a work's next check is counted from only moves when the log says that it was asked about, heard of or put in doubt, and then to that entry's day.
 
 These are proved of the functions that decide:
-- The interval starts at 16 days, and each missed date halves it, down to one.
-- A date is only kept if a finish is confirmed by then. Otherwise it's missed once it passes or is put back, and waiting never lowers the count. Picking out the works of notices in force, and passing a contact's count to the interval, is only tested.
+- One function makes every stamp, and gives it the day that its time zone shows at that moment. A confirmation's type lets no finish be dated after its stamp's day, so none is in the future. That each mutation passes on the server's own zone is only tested. A zone that's more than a day from UTC is stopped by a check on every call.
+- The interval starts at 16 days, and each missed date halves it, down to one. A work goes by its present contact's count, over the works of just the notices in force. That none of those is listed twice is only tested.
+- A date is only kept if a finish is confirmed by then. Otherwise it's missed once it passes or is put back, and waiting never lowers the count.
 - Each missed date is in exactly one contact's count, and a handover leaves everyone's count as it was. Finding the works for a contact's all-time record, and adding them up, is only tested.
-- An unfinished work always has a next check, no more than an interval after it was last asked about, heard of or put in doubt. If its date was still to come then, the check is no later than the day after it. That the check is no earlier than it need be is only tested.
-- A notice is ready exactly when it's in force, has works, and all of them are confirmed. An editor's withdrawal is then allowed unless they logged one of the confirmations. That an allowed withdrawal is saved is only tested.
-- One function can look inside a contact's phone number, email address and notes, and it gives a reader nothing. That no reply gives them away is only tested.
+- An unfinished work always has a next check. That's at once if it's in doubt. Otherwise it's one interval after it was last asked about or heard of, or the day after a date that was still to come then, if that's sooner. It's in the pile of those that are due from that day on. Listing and counting the piles is only tested.
+- A notice is ready exactly when it's in force, has works, and all of them are confirmed. An editor's withdrawal then goes through, unless they logged one of the confirmations or the notice's log has grown since they saw it.
+- An officer's news of an open work in force goes through, as they gave it, unless the work's log has grown since they saw it, a new date has passed or is already expected, or a finish is in the future or has no evidence. That the other mutations accept what they should is only tested.
+- One function can look inside a contact's phone number, email address and notes, and it gives a reader nothing. Changing them makes no difference to a reader's reply or refusal from any query in src/privacy.stet, which lists all that read the book today. That says nothing of timing. That no mutation gives them away, or copies them into the log, is only tested.
 
-The proofs go by accounts. An admin could invite themselves under a second address, and withdraw a notice on their own confirmation. Nor can the book know whether a confirmation is true.
+The proofs go by accounts. An admin could invite themselves under a second address, and withdraw a notice on their own confirmation. Nor can the book know whether a confirmation is true, or whether the server's clock is right. The proofs take Stet's store and sign-in on trust, and say nothing of a call that panics, which saves nothing.
 
 ## What's only tested
-Everything else, which includes all that the page shows, the office's midnight, screens that are out of date, lost replies, crashes, and people acting at once. src/model.tests compares the server with a plain model over generated weeks of work, test/full_book.py runs the built server with 2,000 notices in force, and test/older_book.py opens a book that the first release saved.
+Everything else, which includes all that the page shows, who may sign in and manage people, lost replies, crashes, and people acting at once. src/rules.tests breaks each rule on purpose, and src/model.tests compares the server with a plain model over generated weeks of work. test/full_book.py runs the built server with 2,000 notices in force, and test/older_book.py opens a book that the first release saved.
 
 ## Finding your way
 - src/book/ has the works, the schedule and the test for a withdrawal, as plain functions. Start there.
-- src/state.stet has the tables and names their rules, and src/rules.stet says what each rule means. src/access.stet says who may do what.
+- src/state.stet has the tables and names their rules, and src/rules.stet says what each rule means. src/access.stet says who may do what, and src/privacy.stet has the proof of what a reader can't learn.
 - src/routes.stet lists the files of queries and mutations, and site/src/app.stet the screens.
 - src/busy_office.tests fills a book, for pictures: in `stet eval src/main.stet`, try `busy_office().officer.open_tab("/").screenshot("round")`.
 
