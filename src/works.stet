@@ -4,8 +4,8 @@ import time { Date }
 import server/backend { ServerZone, Tx }
 import ./access
 import ./book/log
-import ./book/stamp { Note }
-import ./book/work { Kind, News, Title, Work, WorkDetails }
+import ./book/stamp { Note, Stamp }
+import ./book/work { Estimate, Kind, News, Title, Work, WorkDetails }
 import ./cards { Version }
 import ./office
 import ./roles { Role }
@@ -56,7 +56,20 @@ export mutation log_news(
         :finished(date) => date <= today and not note.is_blank()
       })
 
-  // What's saved is what they said.
+  // What's saved is what they said, and the earlier dates and the other works are left alone.
+  claim db.works.differs_only_at(old db.works, seen.value.id)
+  claim if succeeds and was is some(earlier) and db.works.row(seen.value.id) is some(saved) {
+    saved.details == earlier.details
+      and if news is :new_date(date) {
+        identical(
+          saved.estimates[..],
+          earlier.estimates + [Estimate { date, logged: Stamp(old tx.user_id, old tx.now, zone) }],
+        )
+      } else {
+        identical(saved.estimates, earlier.estimates)
+      }
+  }
+
   claim if succeeds {
     db.works.row(seen.value.id) is some(saved) and match news {
       :new_date(date) => saved.expected() == date and saved.confirmation is none
