@@ -7,7 +7,7 @@ import ./contacts { ContactForm, add_contact, contact_form }
 import ./main { play, play_in }
 import ./notices { add_notice }
 import ./people { officer, reader }
-import ./works { add_dredging, add_work, pass_days, send_news, work_card }
+import ./works { add_dredging, add_work, pass_days, send_hand_over, send_news, work_card }
 
 with scenarios, test_tabs
 
@@ -184,6 +184,29 @@ test "a request is refused whole if it's about nothing or a finished work, or fr
     expect reader("rae").send(Server.chasing.log_request([piling], :phone, "")) fails e
       and e.kind is :forbidden
     expect ann.send(Server.chasing.totals()).awaiting_reply == 0
+  })
+}
+
+test "a request to one contact doesn't take a work that's been handed to another off the list" {
+  play(() => {
+    (ann, bo) = (officer("ann"), officer("bo"))
+    notice_id = add_dredging(ann, march(1))
+    morag = work_card(ann, notice_id).details.contact_id
+    _ = add_work(ann, notice_id, "Piling", morag, march(1))
+    pass_days(1)
+    tab = ann.open_tab(each("/", "/contacts/{morag}"))
+    tab.click(css("button", text: "Ask for news"))
+    tab.type("Note", "Left a message.")
+    send_hand_over(bo, notice_id, add_contact(bo, "Iain"))
+    tab.click("Log that I asked")
+    expect ann.send(Server.chasing.totals()).due == 2
+    expect tab.is_visible("“Dredging” has been handed to another contact, who hasn't been asked.")
+
+    tab.click("Dredging (12)")
+    tab.click("Log that I asked")
+    (dredging, piling) = (work_card(ann, notice_id), work_card(ann, notice_id, position: 1))
+    expect dredging.standing is :in_doubt and dredging.next_check == march(2)
+    expect piling.standing is :asked and piling.last_word?.note == "Left a message."
   })
 }
 
