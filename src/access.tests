@@ -69,7 +69,7 @@ test "nor can a reader tell from what officers then do about that contact's work
 
     // Any of these could copy it into the log, which a reader sees.
     for channel in [Channel.phone, :email] {
-      ann.send(Server.chasing.log_request([work.id], channel, ""))
+      ann.send(Server.chasing.log_request(morag, [work.id], channel, ""))
     }
 
     send_news(ann, notice_id, :new_date(march(5)))

@@ -10,6 +10,7 @@ import ./book/withdrawal
 import ./book/work { Work }
 import ./cards { ContactCard, WorkCard }
 import ./outlook { Outlook }
+import ./roles { Role }
 import ./state { State }
 
 // Every unfinished work is in exactly one of these.
@@ -105,15 +106,34 @@ fn works_by_contact(db: State, outlook: Outlook, pile: Pile) -> Map<Text, List<(
   by_contact
 }
 
-// Logs one request for news of all of these works, or of none if any has been finished meanwhile.
+// Logs one request to this contact for news of all of these works, or of none if any has been
+// finished or handed over meanwhile.
 export mutation log_request(
   edit db: State,
   edit tx: Tx,
   zone: ServerZone,
+  contact_id: Text,
   work_ids: List<Text>,
   channel: Channel,
   note: Note,
 ) {
+  // No check is put off unless the work's own contact was asked about it.
+  claim every id: Text {
+    identical(db.works.row(id), old db.works.row(id))
+      or (work_ids.has(id) and (old db.works.row(id))?.details.contact_id == contact_id)
+  }
+
+  // An officer's request goes through if every work is still open, in force and that contact's.
+  claim succeeds
+    == (old tx.role >= Role.officer.rank()
+      and not work_ids.is_empty()
+      and every id in work_ids {
+        old db.works.row(id) is some(work)
+          and work.confirmation is none
+          and old db.is_in_force(work.notice_id)
+          and work.details.contact_id == contact_id
+      })
+
   stamp = access.stamp(tx, zone, :keep_book)
   if work_ids.is_empty() {
     fail calls.invalid("Tick at least one work that you asked about.")

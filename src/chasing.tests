@@ -120,6 +120,12 @@ test "a long list comes a part at a time" {
 
 // ## Asking for news
 
+// Asks the contact of a notice's first work about it.
+pub fn send_request(by: TestClient, notice_id: Str, note: Note = "") {
+  work = work_card(by, notice_id)
+  by.send(Server.chasing.log_request(work.details.contact_id, [work.id], :phone, note))
+}
+
 test "an officer drafts a request about some of a contact's works, which then await a reply" {
   play(() => {
     ann = officer("ann")
@@ -147,9 +153,9 @@ test "an officer drafts a request about some of a contact's works, which then aw
 test "a request that's never answered falls due again" {
   play(() => {
     ann = officer("ann")
-    id = work_card(ann, add_dredging(ann, march(1))).id
+    notice_id = add_dredging(ann, march(1))
     pass_days(1)
-    ann.send(Server.chasing.log_request([id], :phone, ""))
+    send_request(ann, notice_id)
     pass_days(7)
     expect ann.send(Server.chasing.totals()).awaiting_reply == 1
     pass_days(1)
@@ -161,7 +167,7 @@ test "a reply ends the wait, and its note replaces the request's" {
   play(() => {
     ann = officer("ann")
     notice_id = add_dredging(ann, none)
-    ann.send(Server.chasing.log_request([work_card(ann, notice_id).id], :phone, "Left a message."))
+    send_request(ann, notice_id, note: "Left a message.")
     send_news(ann, notice_id, :new_date(Date.of(2028, 1, 5) else panic("that's a date")))
     tab = ann.open_tab("/?pile=coming_up")
     expect tabs_of(tab) == ["Due 0", "Awaiting a reply 0", "Coming up 1"]
@@ -175,13 +181,14 @@ test "a request is refused whole if it's about nothing or a finished work, or fr
     ann = officer("ann")
     notice_id = add_dredging(ann, none)
     dredging = work_card(ann, notice_id)
-    piling = add_work(ann, notice_id, "Piling", dredging.details.contact_id, none)
+    morag = dredging.details.contact_id
+    piling = add_work(ann, notice_id, "Piling", morag, none)
     send_news(ann, notice_id, :finished(march(1)))
-    expect ann.send(Server.chasing.log_request([], :phone, "")) fails e
+    expect ann.send(Server.chasing.log_request(morag, [], :phone, "")) fails e
       and e.message.contains("at least one")
-    expect ann.send(Server.chasing.log_request([piling, dredging.id], :phone, "")) fails e
+    expect ann.send(Server.chasing.log_request(morag, [piling, dredging.id], :phone, "")) fails e
       and e.message == "“Dredging” has already been confirmed finished."
-    expect reader("rae").send(Server.chasing.log_request([piling], :phone, "")) fails e
+    expect reader("rae").send(Server.chasing.log_request(morag, [piling], :phone, "")) fails e
       and e.kind is :forbidden
     expect ann.send(Server.chasing.totals()).awaiting_reply == 0
   })

@@ -29,7 +29,7 @@ type Step =
   | wait(Days)
   | add_work(Place, Harbor, Days?)
   | retitle(Job)
-  | ask(Job)
+  | ask(Job, Harbor)
   | no_change(Job)
   | new_date(Job, Days)
   | finish(Job, Person, Days)
@@ -68,7 +68,7 @@ fn Model.take_step(edit self, step: Step) -> Bool {
     :withdraw(job, person) => return @withdraw(@works[job.among(@works.size)].notice, person)
     :add_work(place, harbor, days) => return @add_work(Int(place), Int(harbor), days)
     :retitle(job)
-        | :ask(job)
+        | :ask(job, _)
         | :no_change(job)
         | :new_date(job, _)
         | :finish(job, _, _)
@@ -116,6 +116,7 @@ fn ModelWork.take_step(edit self, step: Step, today: Int) -> Bool {
       if days_ago < 0 { return false }
       @finish = (today - days_ago, person)
     }
+    :ask(_, harbor) => if Int(harbor) != @contact { return false }
     :retitle(_) => return true
     :reopen(_) => @finish = none
     :hand_over(_) => @hand_over(today)
@@ -128,7 +129,7 @@ fn ModelWork.take_step(edit self, step: Step, today: Int) -> Bool {
   }
 
   (@last_check, @is_in_doubt) = (today, step is :reopen(_) | :hand_over(_) | :strike_date(_))
-  @is_asked = step is :ask(_)
+  @is_asked = step is :ask(_, _)
   true
 }
 
@@ -251,7 +252,8 @@ fn Scene.take_step(edit self, step: Step, today: Int) {
         title: "{was.title}.",
       })))
     }
-    :ask(job) => ann.send(Server.chasing.log_request([@card(job).id], :phone, ""))
+    :ask(job, harbor) =>
+      ann.send(Server.chasing.log_request(@contacts[Int(harbor)], [@card(job).id], :phone, ""))
     :no_change(job) => ann.send(Server.works.log_news(Seen.of(@card(job).version), :no_change, ""))
     :new_date(job, days) => ann.send(
       Server.works.log_news(Seen.of(@card(job).version), :new_date(date_of(today + days)), "")
@@ -376,7 +378,7 @@ test "the server agrees with the model after a month in which nobody checks" wit
 
 test "the server agrees with the model from the first slip to the last withdrawal" with scenarios {
   compare([
-    :wait(4), :new_date(:light, 1), :wait(3), :ask(:dredging), :finish(:light, :ed, 0),
+    :wait(4), :new_date(:light, 1), :wait(3), :ask(:dredging, :morag), :finish(:light, :ed, 0),
     :withdraw(:light, :ed), :withdraw(:light, :eve), :reopen(:light), :hand_over(:dredging), :crash,
     :finish(:dredging, :ed, 9), :finish(:buoy, :eve, 1), :withdraw(:buoy, :ed),
     :withdraw(:buoy, :eve), :reopen(:buoy), :finish(:buoy, :ann, 0), :withdraw(:buoy, :ann),
@@ -386,7 +388,7 @@ test "the server agrees with the model from the first slip to the last withdrawa
 
 test "the server agrees with the model on works that are added later" with scenarios {
   compare([
-    :wait(5), :add_work(:jura, :iain, -2), :retitle(:newest), :ask(:newest),
+    :wait(5), :add_work(:jura, :iain, -2), :retitle(:newest), :ask(:newest, :iain),
     :add_work(:mull, :iain, 0), :wait(1), :finish(:light, :ann, 0), :finish(:newest, :ann, 1),
     :add_work(:mull, :morag, -1), :withdraw(:light, :ed), :hand_over(:newest),
     :strike_date(:newest), :finish(:newest, :ann, 0), :withdraw(:light, :ed),
@@ -395,7 +397,7 @@ test "the server agrees with the model on works that are added later" with scena
 }
 
 // Steps that are drawn for several works seldom hand the same one over twice.
-type Turn = wait(Days) | new_date(Days) | hand_over | strike_date
+type Turn = wait(Days) | new_date(Days) | ask(Harbor) | hand_over | strike_date
 type Turns = List<Turn> where it.size <= 12
 
 test "the server agrees with the model as one work goes back and forth" (
@@ -406,6 +408,7 @@ test "the server agrees with the model as one work goes back and forth" (
   steps = turns.map(turn => match turn {
     :wait(days) => Step.wait(days)
     :new_date(days) => :new_date(:light, days)
+    :ask(harbor) => :ask(:light, harbor)
     :hand_over => :hand_over(:light)
     :strike_date => :strike_date(:light)
   })

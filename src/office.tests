@@ -2,7 +2,7 @@
 import calls { Edit, Seen }
 import server/scenarios { wait }
 import ./book/work { march }
-import ./chasing
+import ./chasing { send_request }
 import ./contacts { add_contact }
 import ./main { play_in }
 import ./notices { notice_details }
@@ -27,7 +27,7 @@ test "every mutation signs with the office's day" {
     ann = officer("ann")
     id = add_dredging(ann, none)
     _ = ann.send(Server.notices.correct(id, Edit.of(notice_details("12"), notice_details("13"))))
-    ann.send(Server.chasing.log_request([work_card(ann, id).id], :phone, ""))
+    send_request(ann, id)
     send_news(ann, id, :new_date(march(day)))
     ann.send(Server.works.strike_date(Seen.of(work_card(ann, id).version)))
     send_hand_over(ann, id, add_contact(ann, "Iain"))

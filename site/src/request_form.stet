@@ -18,7 +18,7 @@ pub view RequestDialog(contact: ContactCard, works: [WorkCard], sender: Str, on.
     <form
       key={contact.id}
       on.submit={
-        await Server.chasing.log_request(@chosen.map(work => work.id), @channel, form)
+        await Server.chasing.log_request(contact.id, @chosen.map(work => work.id), @channel, form)
         toasts.show("The request is logged.", kind: :success)
         await on.close()
       }
