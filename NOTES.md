@@ -1,7 +1,7 @@
 # Notes
 
 ## Open questions
-- Should a request be refused if its work has been handed over since it was shown? Today it's logged, as only news and withdrawals are checked for that. So if an officer asks the old contact while a colleague hands the work over, it awaits a reply for an interval, though the new contact was never asked.
+None.
 
 ## Rules that must always hold
 ### Who may do what
@@ -18,6 +18,7 @@ Nobody joins without an admin's invitation, and a visitor sees nothing. Each rol
 - Each missed finish date halves the checking interval, down to one day.
 - A date that passes never counts as completion. The work is chased until a person confirms that it's finished, in their own name.
 - Every date counts for exactly one contact, and a handover never changes how many missed dates anyone has.
+- A request only puts off the checks on the works of the contact who was asked.
 - Nobody can confirm a finish that's still in the future.
 
 ### Withdrawing
@@ -50,6 +51,7 @@ Nobody joins without an admin's invitation, and a visitor sees nothing. Each rol
 - A confirmation has to say how the finish is known, and a reopening has to say why.
 - A work that was canceled, or entered by mistake, is closed by confirming it with a note that says so.
 - News or a withdrawal is refused if someone else has changed the work or the notice since it was shown.
+- A request is refused whole if one of its works has been finished or handed over meanwhile. The officer unticks that one, and logs the rest.
 - Notice numbers are compared without regard to case or to spaces of any kind. If an older book has two that differ only by an unusual space, such as a no-break one, both stay, and can be corrected or withdrawn.
 - A contact needs a phone number or an email address.
 - The app sends contacts no mail. It drafts a message for the officer to send.

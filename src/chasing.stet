@@ -127,12 +127,7 @@ export mutation log_request(
   claim succeeds
     == (old tx.role >= Role.officer.rank()
       and not work_ids.is_empty()
-      and every id in work_ids {
-        old db.works.row(id) is some(work)
-          and work.confirmation is none
-          and old db.is_in_force(work.notice_id)
-          and work.details.contact_id == contact_id
-      })
+      and every id in work_ids { may_ask_about(old db, contact_id, id) })
 
   stamp = access.stamp(tx, zone, :keep_book)
   if work_ids.is_empty() {
@@ -140,7 +135,8 @@ export mutation log_request(
   }
 
   spec first = db
-  for id in Set.of(work_ids) {
+  ids = Set.of(work_ids)
+  for id in ids {
     // So far, works have only been marked as asked, and the log has only gained entries that say
     // so.
     invariant db.log.has_same_origin(first.log)
@@ -175,9 +171,21 @@ export mutation log_request(
       }
     }
 
+    // Each work that's been dealt with could be asked about.
+    invariant every work_id in work_ids {
+      _rest.has(work_id) or may_ask_about(first, contact_id, work_id)
+    }
+
     var work = db.work_in_force(id)
-    work.ask(stamp)
+    work.ask(contact_id, stamp)
     db.works.put(id, work)
     db.log_work(edit tx, id, work, :asked(channel), note, stamp)
   }
+}
+
+spec fn may_ask_about(db: State, contact_id: Str, work_id: Str) -> Bool {
+  db.works.row(work_id) is some(work)
+    and work.confirmation is none
+    and db.is_in_force(work.notice_id)
+    and work.details.contact_id == contact_id
 }

@@ -251,3 +251,19 @@ test "of two handovers at the same moment, one goes through, and the log says wh
     expect book.ann.send(Server.contacts.list()).map(row => row.pace.missed) == [1, 0, 0]
   })
 }
+
+test "a request and a handover at the same moment leave the work due, whichever comes first" {
+  play(() => {
+    book = entered(march(5))
+    id = work_card(book.ann, book.notice_id).id
+    was = WorkForm { title: "Dredging", contact_id: book.morag }
+    handover = Server.works.correct(id, Edit.of(was, WorkForm { ..was, contact_id: book.iain }))
+    (request, bo) = (Server.chasing.log_request(book.morag, [id], :phone, ""), officer("bo"))
+    _ = simulate(only: [], () => tasks.map_index(2, i => {
+      if i == 0 { book.ann.post_call(request).status() } else { bo.post_call(handover).status() }
+    }))
+
+    expect book.ann.send(Server.chasing.round(:due, 10)).calls.map(it => it.contact.name)
+      == ["Iain"]
+  })
+}

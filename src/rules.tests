@@ -87,7 +87,7 @@ test "every change to a notice or a work is logged" {
 test "a change to one work can't be logged against another, or against its notice alone" {
   work_id: Text? = each("dredging", "piling", none)
   broken = broken_by("ann", :officer, book => {
-    _ = book.works.update("dredging", work => work.ask(stamp_of("ann")))
+    _ = book.works.update("dredging", work => work.ask("morag", stamp_of("ann")))
     book.log.put(("notice", "next"), Entry {
       work_id,
       event: :asked(:phone),
@@ -459,10 +459,15 @@ test "a check is only put off by asking or hearing" {
     "dredging",
     :asked(:phone),
     "",
-    work => work.ask(by("ann", march(21))),
+    work => work.ask("morag", by("ann", march(21))),
   ) == rule
-  expect broken_by_logging("ann", "dredging", :heard(:no_change), "", work => work.ask(stamp))
-    == rule
+  expect broken_by_logging(
+    "ann",
+    "dredging",
+    :heard(:no_change),
+    "",
+    work => work.ask("morag", stamp),
+  ) == rule
   expect broken_by_logging("ann", "buoy", :reopened, "It's back.", work => {
     work.reopen(stamp)
     work.standing = :heard

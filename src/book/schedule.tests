@@ -44,7 +44,7 @@ test "the next check is an interval on, or the day after the expected finish if 
 
 test "asking about a date that has passed puts the next check an interval on" {
   var work = dredging(march(10))
-  work.ask(by("ann", march(11)))
+  work.ask("morag", by("ann", march(11)))
   expect next_check(work, 8) == march(19)
 }
 

@@ -74,8 +74,14 @@ pub fn Work.contact_for_date(self, position: Int) -> Str {
   @estimates[position].stays_with else @details.contact_id
 }
 
-pub fn Work.ask(edit self, stamp: Stamp) {
+pub fn Work.ask(edit self, contact_id: Str, stamp: Stamp) {
   @check_is_open()
+  if contact_id != @details.contact_id {
+    fail calls.invalid(
+      "“{@details.title}” has been handed to another contact, who hasn't been asked."
+    )
+  }
+
   (@standing, @since) = (:asked, stamp.day)
 }
 

@@ -35,7 +35,7 @@ test "a finish may be today, but not in the future, and needs evidence" {
 
 test "a finished work takes no more requests or news until it's reopened" {
   var work = after_news(dredging(march(10)), :finished(march(5)), march(5))
-  expect work.ask(by("ann", march(6))) fails _
+  expect work.ask("morag", by("ann", march(6))) fails _
   expect work.strike_date(by("ann", march(6))) fails _
   expect after_news(work, each(News.no_change, :finished(march(6))), march(6)) fails _
   work.reopen(by("ann", march(6)))
