@@ -63,6 +63,16 @@ test "a number that's pasted with another kind of space is still the same number
   })
 }
 
+test "a number that's pasted with an invisible mark is still the same number" {
+  play(() => {
+    ann = officer("ann")
+    _ = add_notice(ann, "12(T)/27")
+    for pasted in ["12(T)/27\u{200e}", "\u{202a}12(T)/27\u{202c}", "12\u{ad}(T)/27"] {
+      expect add_notice(ann, pasted) fails e and e.message.contains("already")
+    }
+  })
+}
+
 test "of two officers who enter a number at the same moment, one gets it" {
   play(() => {
     (officers, numbers) = ([officer("ann"), officer("bo")], ["12(T)/27", "12 (t)/27"])
