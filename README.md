@@ -15,7 +15,7 @@ These are proved of every mutation, including any that's added later, and are al
 - A confirmed work only changes by being reopened, with a reason. That puts it in doubt, and leaves its details and its dates as they were.
 - A reader changes no contact, notice, work or log entry, and none of those is ever deleted. Only an admin changes a colleague's name.
 - A work never moves to another notice, and its notice and its contact are always in the book.
-- A notice is never given a number that another has. That case and spaces are ignored in comparing them is only tested.
+- A notice is never given a number that another has. That case, spaces and invisible characters are ignored in comparing them is only tested.
 - Each change to a notice or a work adds to that notice's log, and a work's entry is about that work. No entry is rewritten.
 - The log has each notice and work that's entered, each date that's given or struck out, each finish with its evidence, each reopening and each withdrawal, and tells of none of those that didn't happen. A correction's entry keeps every field that it replaced, and a handover's names both contacts. A request's channel and note, and the note on other news, are only tested. A contact's own corrections aren't logged.
 - Each new entry, date, confirmation and withdrawal has the name of whoever saved it, the clock's time, and a day that's within one of UTC's. The exact day is below.

@@ -39,7 +39,7 @@ pub data NoticeIndexes {
 pub NoticeIndexes is store.Indexes<Text, Notice> {
   fn add_keys(edit self, _id: Text, notice: Notice) {
     // A rule keeps these unique. With `add_unique`, an older book wouldn't open if it has two
-    // numbers that differ only by an unusual space.
+    // numbers that differ only by something that can't be seen.
     @number.add(number_key(notice.details.number))
     match notice.withdrawal {
       none => @in_force.add(notice.details.issued_on)

@@ -24,12 +24,18 @@ pub data NoticeDetails {
 pub data Notice { details: NoticeDetails, withdrawal: Stamp? = none }
 
 // "12(T)/27" and "12 (t)/27" are the same notice. A number that's pasted from a bulletin may have a
-// no-break space, so this drops every kind.
+// no-break space, a soft hyphen or a direction mark, so this keeps only what can be seen.
 pub fn number_key(number: Str) -> Text {
-  var key = ""
-  for character in unicode.name_key(number).chars {
-    if not "{character}".is_blank() { key.push_char(character) }
+  var seen = ""
+  for character in number.chars {
+    if leaves_a_mark(character) { seen.push_char(character) }
   }
 
-  key
+  unicode.name_key(seen)
+}
+
+fn leaves_a_mark(character: Char) -> Bool {
+  not (character.is_space()
+    or character.is_unsafe_to_print()
+    or unicode.is_default_ignorable(character))
 }
