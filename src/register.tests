@@ -70,3 +70,15 @@ test "the round points out a notice that nobody is being chased about" {
     expect numbers(tab) == ["11"]
   })
 }
+
+test "a number that's refused as being in the book already can be found as it was typed" {
+  play(() => {
+    ann = officer("ann")
+    _ = (add_notice(ann, "12 (T)/27"), add_notice(ann, "13 (T)/27"))
+    expect add_notice(ann, "12(T)/27") fails e and e.message.contains("already")
+    tab = ann.open_tab("/notices")
+    tab.type("Search", "12(T)/27")
+    wait(1s)
+    expect numbers(tab) == ["12 (T)/27"]
+  })
+}
