@@ -3,7 +3,7 @@ import server/scenarios { TestClient, wait }
 import ./book/work { march }
 import ./contacts { add_contact }
 import ./main { play }
-import ./notices { add_notice }
+import ./notices { add_notice, notice_details }
 import ./people { editor, officer }
 import ./withdrawals { send_withdrawal }
 import ./works { add_work, send_news }
@@ -81,4 +81,33 @@ test "a number that's refused as being in the book already can be found as it wa
     wait(1s)
     expect numbers(tab) == ["12 (T)/27"]
   })
+}
+
+// Each is what comes before one part of a number.
+type Gap = nothing | space | no_break_space | soft_hyphen
+type Spelling = [Gap; 4]
+
+fn spelled(parts: [Str], gaps: Spelling) -> Text {
+  var number = ""
+  for i, part in parts {
+    number.add(match gaps[i] {
+      :nothing => part
+      :space => " {part}"
+      :no_break_space => "\u{a0}{part}"
+      :soft_hyphen => "\u{ad}{part}"
+    })
+  }
+
+  number
+}
+
+test "any spelling of a number finds any other, and no other number" (
+  saved: Spelling,
+  typed: Spelling,
+) {
+  words = Query { search: spelled(["12", "(t)", "/", "27"], typed) }.search_words()
+  for (first_part, is_found) in [("12", true), ("13", false)] {
+    notice = Notice { details: notice_details(spelled([first_part, "(T)", "/", "27"], saved)) }
+    expect words.all(word => mentions(notice, [], word)) == is_found
+  }
 }
