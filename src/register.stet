@@ -5,7 +5,7 @@ import time { Date }
 import extra/data_table { Query, ServerPage }
 import extra/text_order
 import server/backend { Now, ServerZone, User }
-import ./book/notice { Notice }
+import ./book/notice { Notice, number_key }
 import ./book/withdrawal { Status }
 import ./book/work { Work }
 import ./outlook { Outlook }
@@ -59,6 +59,7 @@ export query list(
 fn mentions(notice: Notice, works: [Work], word: Str) -> Bool {
   details = notice.details
   text_search.contains("{details.number} {details.place} {details.subject} {details.charts}", word)
+    or text_search.contains(number_key(details.number), number_key(word))
     or works.any(work => text_search.contains(work.details.title, word))
 }
 
