@@ -104,6 +104,20 @@ def read_back(client, notice_id):
     assert paces == [{"missed": NOTICES // CONTACTS, "interval": 1}] * CONTACTS
 
 
+def check_is_cheap(client, export, **arguments):
+    """An ordinary query takes about 10 ms, and this allows for a far slower machine."""
+    start = time.monotonic()
+    client.call(export, **arguments)
+    seconds = time.monotonic() - start
+    assert seconds < 2, f"{export} took {seconds:.1f} s, given {str(arguments)[:80]}"
+
+
+def send_the_longest_texts(client):
+    words = " ".join(f"w{number}" for number in range(100_000))
+    check_is_cheap(client, "register/list", shelf="in_force", query={"search": words})
+
+
 if __name__ == "__main__":
     with serving() as admin:
         read_back(admin, fill(admin))
+        send_the_longest_texts(admin)
