@@ -113,8 +113,17 @@ def check_is_cheap(client, export, **arguments):
 
 
 def send_the_longest_texts(client):
-    words = " ".join(f"w{number}" for number in range(100_000))
-    check_is_cheap(client, "register/list", shelf="in_force", query={"search": words})
+    """Fills each text of the register's query with as much as a request holds."""
+    numbers = range(70_000)
+    texts = [
+        "z" * 1_000_000,
+        "ж" * 160_000,
+        " ".join(f"w{number}" for number in numbers),
+        ",".join(f"status:{number}" for number in numbers),
+    ]
+    for field in ("search", "filter", "sort"):
+        for text in texts:
+            check_is_cheap(client, "register/list", shelf="in_force", query={field: text})
 
 
 if __name__ == "__main__":
