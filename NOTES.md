@@ -53,6 +53,7 @@ Nobody joins without an admin's invitation, and a visitor sees nothing. Each rol
 - News or a withdrawal is refused if someone else has changed the work or the notice since it was shown.
 - A request is refused whole if one of its works has been finished or handed over meanwhile. The officer unticks that one, and logs the rest.
 - Notice numbers are compared, and searched for, without regard to case, to spaces of any kind, or to invisible characters such as a soft hyphen or a direction mark. If an older book has two that differ only by those, both stay, and can be corrected or withdrawn.
+- A search of the notices goes by the first 500 bytes that are typed.
 - A contact needs a phone number or an email address.
 - The app sends contacts no mail. It drafts a message for the officer to send.
 - A sign-in lasts 30 days at most.

@@ -37,7 +37,8 @@ export query list(
   query: Query,
 ) -> ServerPage<NoticeRow> {
   outlook = Outlook(db, user, now, zone)
-  (words, statuses) = (query.search_words(), query.filter_values("status"))
+  asked = shortened(query)
+  (words, statuses) = (asked.search_words(), asked.filter_values("status"))
   var rows = List<NoticeRow>()
   for id in if shelf is :in_force {
     db.ids_in_force()
@@ -50,10 +51,24 @@ export query list(
     if statuses.is_empty() or statuses.has(row.status.name) { rows.push(row) }
   }
 
-  order = query.order("-issued_on")
+  order = asked.order("-issued_on")
   sort(edit rows, order.field)
   if order.is_descending { rows.reverse() }
   query.page_of(rows)
+}
+
+// That's room for the longest place or title, in any script.
+const longest_search = 500
+
+// Anyone can send texts that would take seconds to go through. They're cut and not refused, so a
+// long paste into the search box doesn't replace the screen with an error.
+fn shortened(query: Query) -> Query {
+  Query {
+    ..query,
+    search: query.search.first_bytes(longest_search),
+    filter: query.filter.first_bytes(longest_search),
+    sort: query.sort.first_bytes(longest_search),
+  }
 }
 
 fn mentions(notice: Notice, works: [Work], word: Str) -> Bool {

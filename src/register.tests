@@ -111,3 +111,14 @@ test "any spelling of a number finds any other, and no other number" (
     expect words.all(word => mentions(notice, [], word)) == is_found
   }
 }
+
+test "a search for the longest place goes by all of it, and a longer paste is no error" {
+  play(() => {
+    (ann, stem) = (officer("ann"), "𠮷".repeat(119))
+    _ = (add_notice(ann, "12", "{stem}東"), add_notice(ann, "13", "{stem}西"))
+    tab = ann.open_tab("/notices")
+    tab.type("Search", "{stem}西 ".repeat(each(1, 3)))
+    wait(1s)
+    expect numbers(tab) == ["13"]
+  })
+}
