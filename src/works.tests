@@ -87,6 +87,20 @@ test "an officer adds a work for a contact in the book, and another for a new on
   })
 }
 
+test "someone with only a keyboard can find out what a work's symbol means" {
+  play(() => {
+    tab = reader("rae").open_tab("/notices/{add_dredging(officer("ann"), none)}")
+    var tips = List<Text>()
+    for _ in 0..12 {
+      tab.press("tab")
+      wait(1s)
+      tips += tab.texts(role(:tooltip))
+    }
+
+    expect tips.has("Sign out") and tips.has("Dredging")
+  })
+}
+
 test "a date that passes halves the interval on all of that contact's works, and on nobody else's" {
   play(() => {
     ann = officer("ann")
