@@ -88,6 +88,9 @@ test "every screen opens for every role, and none for a visitor" with scenarios,
       for person in [office.officer, office.editor, office.reader] {
         tab = person.open_tab(address)
         expect tab.texts(css("h1")) == [heading]
+
+        // A keyboard can only bring up the tooltip of something that takes the focus.
+        expect tab.count(css("[data-tip]:not(a, button, [tabindex='0'])")) == 0
         tab.close()
       }
 
