@@ -16,6 +16,7 @@ pub view WorkView(work: WorkCard, today: Date, about: view(), children: view()) 
     <span
       class="symbol"
       role="img"
+      tabindex="0"
       aria-label={words.kind(work.details.kind)}
       data-tip={words.kind(work.details.kind)}
     >
