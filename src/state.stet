@@ -38,6 +38,11 @@ pub data NoticeIndexes {
 
 pub NoticeIndexes is store.Indexes<Text, Notice> {
   fn add_keys(edit self, _id: Text, notice: Notice) {
+    // The rule on numbers counts by this index, so only this claim would notice a notice left out.
+    claim every key: Text {
+      @number.has(key) == ((old @number).has(key) or key == number_key(notice.details.number))
+    }
+
     // A rule keeps these unique. With `add_unique`, an older book wouldn't open if it has two
     // numbers that differ only by something that can't be seen.
     @number.add(number_key(notice.details.number))

@@ -116,6 +116,16 @@ test "a withdrawn notice takes no more changes" {
   })
 }
 
+test "a withdrawn notice's number can't be used again" {
+  play(() => {
+    ann = officer("ann")
+    id = add_dredging(ann, none)
+    send_news(ann, id, :finished(march(1)))
+    send_withdrawal(editor("ed"), id)
+    expect add_notice(ann, "12") fails e and e.message.contains("in the book already")
+  })
+}
+
 test "of two withdrawals and a reopening at the same moment, exactly one goes through" {
   play(() => {
     people = [officer("ann"), editor("ed"), editor("eve")]
