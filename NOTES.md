@@ -50,7 +50,7 @@ Nobody joins without an admin's invitation, and a visitor sees nothing. Each rol
 - A new expected date can't be in the past.
 - A confirmation has to say how the finish is known, and a reopening has to say why.
 - A work that was canceled, or entered by mistake, is closed by confirming it with a note that says so.
-- News or a withdrawal is refused if someone else has changed the work or the notice since it was shown.
+- News, a strike or a reopening is refused if the work has changed since it was shown, and so is a withdrawal if the notice or any of its works has.
 - A request is refused whole if one of its works has been finished or handed over meanwhile. The officer unticks that one, and logs the rest.
 - Notice numbers are compared, and searched for, without regard to case, to spaces of any kind, or to invisible characters such as a soft hyphen or a direction mark. If an older book has two that differ only by those, both stay, and can be corrected or withdrawn.
 - A search of the notices goes by the first 500 bytes that are typed.

@@ -129,6 +129,9 @@ export mutation correct(
 }
 
 export mutation strike_date(edit db: State, edit tx: Tx, zone: ServerZone, seen: Seen<Version>) {
+  // So it's the date that they were shown, and not a later one.
+  claim if succeeds { seen.value.entries == old db.entries_about(seen.value.id) }
+
   stamp = access.stamp(tx, zone, :keep_book)
   var work = work_as_seen(db, seen)
   struck = work.strike_date(stamp)
@@ -143,6 +146,9 @@ export mutation reopen(
   seen: Seen<Version>,
   reason: Note,
 ) {
+  // So it's the confirmation that they were shown, and not a later one.
+  claim if succeeds { seen.value.entries == old db.entries_about(seen.value.id) }
+
   stamp = access.stamp(tx, zone, :keep_book)
   var work = work_as_seen(db, seen)
   if reason.is_blank() {

@@ -261,6 +261,22 @@ test "reopening a work needs a reason, and puts it back to be checked today" {
   })
 }
 
+test "a strike or a reopening that arrives late doesn't undo what has been logged since" {
+  play(() => {
+    ann = officer("ann")
+    id = add_dredging(ann, march(10))
+    strike = Server.works.strike_date(Seen.of(work_card(ann, id).version))
+    send_news(ann, id, :new_date(march(20)))
+    expect ann.send(strike) fails e and e.code == "changed_elsewhere"
+
+    send_news(ann, id, :finished(march(1)))
+    reopening = Server.works.reopen(Seen.of(work_card(ann, id).version), "It's back.")
+    officer("bo").send(reopening)
+    send_news(ann, id, :finished(march(1)))
+    expect ann.send(reopening) fails e and e.code == "changed_elsewhere"
+  })
+}
+
 test "a work that's handed over leaves its missed dates behind" {
   play(() => {
     ann = officer("ann")
