@@ -30,7 +30,7 @@ export query file(user: User, db: State, now: Now, zone: ServerZone, id: Text) -
 
 fn log_line(db: State, id: Str, entry: Entry) -> LogLine {
   Entry { work_id, event, note, logged } = entry
-  work = if work_id is some(it) { db.works.get(it)?.details.title } else { none }
+  work = work_id.map(it => (db.works.get(it) else panic("no work is deleted")).details.title)
   LogLine { id, work, event, note, by: account.name_of(db, logged.by), day: logged.day }
 }
 

@@ -14,7 +14,7 @@ import ./state { State }
 
 pub data Withdrawn { key id: Text, number: Text, place: Text, by: Text, day: Date }
 
-// `ready` starts with the oldest notice, and `this_week` with the latest withdrawal.
+// `ready` starts with the oldest notice, and `this_week` with the latest day.
 pub data Desk { today: Date, ready: List<NoticeCard>, this_week: List<Withdrawn> }
 
 export query desk(user: User, db: State, now: Now, zone: ServerZone) -> Desk {
@@ -34,7 +34,8 @@ export query desk(user: User, db: State, now: Now, zone: ServerZone) -> Desk {
 fn withdrawn_this_week(db: State, today: Date) -> List<Withdrawn> {
   var found = List<Withdrawn>()
   for row in db.notices.all_by(it => it.withdrawn).reversed() {
-    Notice { details, withdrawal: some(stamp) } = row.value() else continue
+    Notice { details, withdrawal: some(stamp) } =
+      row.value() else panic("this index has only withdrawn notices")
     if time.days_between(stamp.day, today) >= 7 { break }
     by = account.name_of(db, stamp.by)
     found.push(Withdrawn {
