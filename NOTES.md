@@ -1,7 +1,11 @@
 # Notes
 
 ## Open questions
-None.
+- **Should correcting a notice after its works are confirmed call for a second person?** Today it stays ready, and the editor who corrected it can withdraw it. So a hazard that's added to its wording, with no work entered for it, is withdrawn unconfirmed. An editor can even renumber two notices, so that the bulletin withdraws the number whose work is unfinished. The log shows each step. The alternative is to bar whoever last corrected its number, place, subject or wording, as a confirmation does, which a single editor would feel at every typo.
+- **Should the bulletin list everything since it was last copied?** Today it has today and the six days before. An office that copies it each Monday morning never lists what was withdrawn on a Monday afternoon. Eight days would list some twice, so the alternative is to let the editor choose the first day.
+- **Should a contact's corrections be logged?** Today they aren't, and the old details are lost. Typing a successor's name over a contact gives them that contact's missed dates with no handover, and changes the name on confirmed works and withdrawn notices. The alternative is a log for each contact, which readers would see only part of.
+- **Should a finish be refused if it's before the notice was issued?** Today any day that has come is accepted. So a mistyped year turns the work's missed dates into kept ones, and lengthens the contact's interval, until someone reopens it. But a work can really be over before its notice comes out.
+- **Should people's names be correctable?** Today none is once they've joined, and every admin that ADMIN_EMAIL adds is called “Admin”, so the log can't tell two of those apart. But renaming someone would change what the log shows of them.
 
 ## Rules that must always hold
 ### Who may do what

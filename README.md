@@ -15,7 +15,7 @@ These are proved of every mutation, including any that's added later, and are al
 - A confirmed work only changes by being reopened, with a reason. That puts it in doubt, and leaves its details and its dates as they were.
 - A reader changes no contact, notice, work or log entry, and none of those is ever deleted. Only an admin changes a colleague's name.
 - A work never moves to another notice, and its notice and its contact are always in the book.
-- A notice is never given a number that another has. That case, spaces and invisible characters are ignored in comparing them is only tested.
+- A notice is never given a number that another has, even one that's withdrawn. That case, spaces and invisible characters are ignored in comparing them is only tested.
 - Each change to a notice or a work adds to that notice's log, and a work's entry is about that work. No entry is rewritten.
 - The log has each notice and work that's entered, each date that's given or struck out, each finish with its evidence, each reopening and each withdrawal, and tells of none of those that didn't happen. A correction's entry keeps every field that it replaced, and a handover's names both contacts. A request's channel and note, and the note on other news, are only tested. A contact's own corrections aren't logged.
 - Each new entry, date, confirmation and withdrawal has the name of whoever saved it, the clock's time, and a day that's within one of UTC's. The exact day is below.
@@ -30,13 +30,14 @@ These are proved of the functions that decide:
 - Each missed date is in exactly one contact's count, and a handover leaves everyone's count as it was. Finding the works for a contact's all-time record, and adding them up, is only tested.
 - An unfinished work always has a next check. That's at once if it's in doubt. Otherwise it's one interval after it was last asked about or heard of, or the day after a date that was still to come then, if that's sooner. It's in the pile of those that are due from that day on. Listing and counting the piles is only tested.
 - A notice is ready exactly when it's in force, has works, and all of them are confirmed. An editor's withdrawal then goes through, unless they logged one of the confirmations or the notice's log has grown since they saw it.
-- An officer's news of an open work in force goes through, as they gave it, unless the work's log has grown since they saw it, a new date has passed or is already expected, or a finish is in the future or has no evidence. That the other mutations accept what they should is only tested.
+- An officer's news of an open work in force goes through, as they gave it, unless the work's log has grown since they saw it, a new date has passed or is already expected, or a finish is in the future or has no evidence. A strike or a reopening is refused too if the log has grown.
+- A request changes only works that it names and that belong to the contact who was asked. An officer's is accepted exactly when it names some, and all are open, in force and that contact's. That the page names the right contact, that every one of those works is then marked as asked, and that the other mutations accept what they should, is only tested.
 - One function can look inside a contact's phone number, email address and notes, and it gives a reader nothing. Changing them makes no difference to a reader's reply or refusal from any query in src/privacy.stet, which lists all that read the book today. That says nothing of timing. That no mutation gives them away, or copies them into the log, is only tested.
 
-The proofs go by accounts. An admin could invite themselves under a second address, and withdraw a notice on their own confirmation. Nor can the book know whether a confirmation is true, or whether the server's clock is right. The proofs take Stet's store and sign-in on trust, and say nothing of a call that panics, which saves nothing.
+The proofs go by accounts. An admin could invite themselves under a second address, and withdraw a notice on their own confirmation. And a notice is the same one however it's corrected, so they don't say that its works still match its number and wording. Nor can the book know whether a confirmation is true, or whether the server's clock is right. The proofs take Stet's store and sign-in on trust, and say nothing of a call that panics, which saves nothing.
 
 ## What's only tested
-Everything else, which includes all that the page shows, who may sign in and manage people, lost replies, crashes, and people acting at once. src/rules.tests breaks each rule on purpose, and src/model.tests compares the server with a plain model over generated weeks of work. test/full_book.py runs the built server with 2,000 notices in force, and test/older_book.py opens a book that the first release saved.
+Everything else, which includes all that the page shows, who may sign in and manage people, lost replies, crashes, and people acting at once. src/rules.tests breaks each rule on purpose, and src/model.tests compares the server with a plain model over generated weeks of work. test/full_book.py runs the built server with 2,000 notices in force and the longest searches, and test/older_book.py opens a book that the first release saved.
 
 ## Finding your way
 - src/book/ has the works, the schedule and the test for a withdrawal, as plain functions. Start there.

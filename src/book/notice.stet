@@ -34,6 +34,7 @@ pub fn number_key(number: Str) -> Text {
   unicode.name_key(seen)
 }
 
+// Control characters are among those that are unsafe to print.
 fn leaves_a_mark(character: Char) -> Bool {
   not (character.is_space()
     or character.is_unsafe_to_print()
