@@ -1,8 +1,9 @@
 import calls { Edit, ExportCall }
 import tasks
 import test_tabs { css }
-import server/scenarios { TestClient, kill, start }
+import server/scenarios { TestClient, kill, move_clock, start }
 import ./account { signed_in }
+import ./book/notice { NoticeDetails }
 import ./book/withdrawal { Status }
 import ./book/work { march }
 import ./contacts { add_contact }
@@ -138,6 +139,84 @@ test "of two withdrawals and a reopening at the same moment, exactly one goes th
     expect statuses.count(status => status == 200) == 1
     expect status_of(people[0], id)
       == if statuses[0] == 200 { Status.under_way } else { Status.withdrawn }
+  })
+}
+
+// ## Corrections
+
+pub fn send_correction(by: TestClient, id: Str, correct: fn(edit NoticeDetails)) {
+  was = copy by.send(Server.notices.file(id)).notice.details
+  var now = copy was
+  correct(edit now)
+  _ = by.send(Server.notices.correct(id, Edit.of(was, now)))
+}
+
+const own_correction = """
+  You corrected this notice after a work was confirmed. Another editor has to withdraw it, unless a colleague reopens the works that were confirmed before then and confirms them again.
+  """
+
+test "an editor or an admin who renumbers a ready notice needs another editor, who sees it" {
+  play(() => {
+    (ann, bo, eve) = (officer("ann"), officer("bo"), editor("eve"))
+    name = each("ed", "admin")
+    ed = if name == "ed" { editor("ed") } else { signed_in("admin") }
+    (ready, missing) = (add_dredging(ann, none), add_notice(ann, "13"))
+    _ = add_work(ann, missing, "Buoy", add_contact(ann, "Iain"), none)
+    send_news(ann, ready, :finished(march(1)))
+    send_correction(ed, missing, it => it.number = "14")
+    send_correction(ed, ready, it => it.number = "13")
+    expect status_of(ed, ready) is :ready
+    expect send_withdrawal(ed, ready) fails e and e.message == own_correction
+    for address in ["/withdrawals", "/notices/{ready}"] {
+      tab = ed.open_tab(address)
+      expect tab.is_visible(own_correction) and not tab.is_visible("Withdraw 13")
+    }
+
+    send_correction(bo, ready, it => it.subject = "Dredging.")
+    expect send_withdrawal(ed, ready) fails e and e.message == own_correction
+
+    tab = eve.open_tab("/")
+    for address in ["/notices", "/notices/{ready}", "/withdrawals"] {
+      tab.visit(address)
+      expect tab.texts(css(".late-corrections li > *")) == [
+        "Subject was “Works.”",
+        "bo, 1 Mar 2027",
+        "Number was “12”",
+        if name == "ed" { "ed, 1 Mar 2027" } else { "Admin, 1 Mar 2027" },
+      ]
+    }
+
+    tab.click("Withdraw 13")
+    tab.click("Withdraw it")
+    expect status_of(eve, ready) is :withdrawn
+    tab.visit("/notices/{ready}")
+    expect tab.count(css(".late-corrections")) == 0
+  })
+}
+
+test "a correction bars its editor until each earlier confirmation has been made again" {
+  play(() => {
+    (ann, ed) = (officer("ann"), editor("ed"))
+    id = add_dredging(ann, none)
+    add_second_work(ann, id)
+    send_news(ann, id, :finished(march(1)))
+
+    // It goes by the order of the log, even if the clock is set back.
+    move_clock(each(0s, -30s, -2h))
+    send_correction(ed, id, it => it.wording = "Keep clear.")
+    send_news(ann, id, :finished(march(1)), position: 1)
+    expect send_withdrawal(ed, id) fails e and e.message == own_correction
+    tab = ed.open_tab("/notices/{id}")
+    expect tab.texts(css(".late-corrections .was")) == ["Wording was blank"]
+
+    ann.send(Server.works.reopen(Seen.of(work_card(ann, id).version), "The wording changed."))
+    send_news(ann, id, :finished(march(1)))
+    for address in ["/notices", "/notices/{id}", "/withdrawals"] {
+      tab.visit(address)
+      expect tab.count(css(".late-corrections")) == 0
+    }
+
+    send_withdrawal(ed, id)
   })
 }
 
