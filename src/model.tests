@@ -12,7 +12,7 @@ import ./contacts { add_contact }
 import ./main { play }
 import ./notices { add_notice }
 import ./people { editor, officer }
-import ./withdrawals { send_withdrawal }
+import ./withdrawals { send_correction, send_withdrawal }
 import ./works { WorkForm, add_work, pass_days, send_hand_over, work_card }
 
 // Ann is an officer, and the others are editors.
@@ -36,6 +36,7 @@ type Step =
   | reopen(Job)
   | hand_over(Job)
   | strike_date(Job)
+  | correct_notice(Job, Person)
   | withdraw(Job, Person)
   | crash
 
@@ -44,6 +45,7 @@ type Steps = List<Step> where it.size <= 30
 // `contact` is whom it counts for.
 data ModelDate { day: Int, contact: Int, logged_on: Int = 0, has_stayed: Bool = false }
 
+// `corrections` are its notice's since it was confirmed, as positions in the Model's `correctors`.
 data ModelWork {
   notice: Int,
   contact: Int,
@@ -52,9 +54,15 @@ data ModelWork {
   last_check: Int = 0,
   is_in_doubt: Bool = false,
   is_asked: Bool = false,
+  corrections: List<Int> = [],
 }
 
-data Model { today: Int = 0, works: List<ModelWork>, withdrawn: Set<Int> = Set() }
+data Model {
+  today: Int = 0,
+  works: List<ModelWork>,
+  correctors: List<Person> = [],
+  withdrawn: Set<Int> = Set(),
+}
 
 fn Job.among(self, works: Int) -> Int {
   if self is :newest { works - 1 } else { Int(self) }
@@ -66,6 +74,8 @@ fn Model.take_step(edit self, step: Step) -> Bool {
     :wait(days) => @today += days.abs()
     :crash => {}
     :withdraw(job, person) => return @withdraw(@works[job.among(@works.size)].notice, person)
+    :correct_notice(job, person) =>
+      return @correct_notice(@works[job.among(@works.size)].notice, person)
     :add_work(place, harbor, days) => return @add_work(Int(place), Int(harbor), days)
     :retitle(job)
         | :ask(job, _)
@@ -96,8 +106,29 @@ fn Model.add_work(edit self, notice: Int, contact: Int, days: Days?) -> Bool {
   true
 }
 
+fn Model.correct_notice(edit self, notice: Int, person: Person) -> Bool {
+  if @withdrawn.has(notice) { return false }
+  for edit work in @works {
+    if work.notice == notice and work.finish is not none { work.corrections.push(@correctors.size) }
+  }
+
+  @correctors.push(person)
+  true
+}
+
+// Who made each correction since a confirmation that still stands, newest first.
+fn Model.late_correctors(self, notice: Int) -> List<Person> {
+  var found = List<Person>()
+  for i, person in reverse @correctors {
+    if @works.any(work => work.notice == notice and work.corrections.has(i)) { found.push(person) }
+  }
+
+  found
+}
+
 fn Model.withdraw(edit self, notice: Int, person: Person) -> Bool {
   if person is :ann or @withdrawn.has(notice) { return false }
+  if @late_correctors(notice).has(person) { return false }
   for work in @works {
     if work.notice == notice and (work.finish is none or work.finish?.1 == person) { return false }
   }
@@ -118,7 +149,7 @@ fn ModelWork.take_step(edit self, step: Step, today: Int) -> Bool {
     }
     :ask(_, harbor) => if Int(harbor) != @contact { return false }
     :retitle(_) => return true
-    :reopen(_) => @finish = none
+    :reopen(_) => (@finish, @corrections) = (none, [])
     :hand_over(_) => @hand_over(today)
     :strike_date(_) => {
       // Ann logs every date, and a day's steps take under an hour.
@@ -269,6 +300,8 @@ fn Scene.take_step(edit self, step: Step, today: Int) {
     :reopen(job) => ann.send(Server.works.reopen(Seen.of(@card(job).version), "It's back."))
     :hand_over(job) => @hand_over(job)
     :strike_date(job) => ann.send(Server.works.strike_date(Seen.of(@card(job).version)))
+    :correct_notice(job, person) =>
+      send_correction(@people[Int(person)], @work(job).notice_id, it => it.wording += ".")
     :withdraw(job, person) => send_withdrawal(@people[Int(person)], @work(job).notice_id)
     :crash => {
       kill()
@@ -414,4 +447,22 @@ test "the server agrees with the model as one work goes back and forth" (
   })
 
   compare(steps + [:finish(:light, :ann, days_ago), :withdraw(:light, :ed)])
+}
+
+// Nor do they often bring a notice as far as a withdrawal, so this begins with a ready one.
+type Ending = correct(Person) | reopen(is_buoy: Bool) | confirm(is_buoy: Bool) | withdraw(Person)
+type Endings = List<Ending> where it.size <= 10
+
+test "the server agrees with the model as a notice is corrected and confirmed again" (
+  endings: Endings,
+) with scenarios {
+  set_time_limit(3m)
+  first: List<Ending> = [:confirm(true), :confirm(false)]
+  last: List<Ending> = [:confirm(true), :confirm(false), :withdraw(:ed), :withdraw(:eve)]
+  compare((first + endings + last).map(ending => match ending {
+    :correct(person) => Step.correct_notice(:buoy, person)
+    :reopen(is_buoy) => :reopen(if is_buoy { :buoy } else { :dredging })
+    :confirm(is_buoy) => :finish(if is_buoy { :buoy } else { :dredging }, :ann, 0)
+    :withdraw(person) => :withdraw(:buoy, person)
+  }))
 }

@@ -73,6 +73,28 @@ fn are_confirmed_by_others(works: [Work], editor_id: Str) -> Bool {
   works.size > 0 and works.all(work => work.confirmation is some(it) and it.logged.by != editor_id)
 }
 
+// A withdrawal can't bring a correction with it, so the earlier log has them all.
+pub fn corrections_get_a_second_person(before: State, after: State, tx: Tx) -> Bool {
+  after.notices.all_changes(before.notices, (id, was, now) => {
+    now?.withdrawal is none
+      or (now?.details == was?.details
+        and not has_corrected_since_a_confirmation(before.log_of(id), tx.user_id))
+  })
+}
+
+pub fn has_corrected_since_a_confirmation(entries: [Entry], user_id: Str) -> Bool {
+  for i, entry in entries {
+    since = entries[i + 1..]
+    if entry.event is :heard(:finished(_))
+        and not since.any(it => it.event is :reopened and it.work_id == entry.work_id)
+        and since.any(it => it.event is :notice_corrected(_) and it.logged.by == user_id) {
+      return true
+    }
+  }
+
+  false
+}
+
 pub fn withdrawn_notices_are_fixed(before: State, after: State) -> Bool {
   after.notices.all_old_rows(before.notices, notice => notice.withdrawal is none)
     and after.works.all_changes(before.works, (_, _, now) => {

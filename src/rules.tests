@@ -418,6 +418,29 @@ test "only an editor withdraws a notice, once others have confirmed all of its w
   expect broken_by("ed", :editor, book => force_withdrawal(edit book, "ed", "ed")) == rule
 }
 
+// Returns the rule that's broken if Ed withdraws a notice whose log has these entries.
+fn broken_by_withdrawing_after(entries: [Entry]) -> Text {
+  var before = finished_book()
+  for i, entry in entries { before.log.insert(("notice", "later {i}"), entry) }
+  broken_in(before, "ed", :admin, book => force_withdrawal(edit book, "ed", "ed"))
+}
+
+test "nobody withdraws a notice on a confirmation that's older than their own correction of it" {
+  rule = "nobody withdraws a notice on a confirmation that's older than their own correction of it"
+  (own, other) = (entry_by("ed"), entry_by("bo"))
+  finish = Entry { ..entry_by("ann", :heard(:finished(march(2)))), work_id: "buoy" }
+  reopening = Entry { ..entry_by("ann", :reopened), work_id: "buoy" }
+  expect broken_by_withdrawing_after([own, finish, other]) == ""
+  expect broken_by_withdrawing_after([finish, own, reopening, finish]) == ""
+  expect broken_by_withdrawing_after([finish, own, other]) == rule
+  expect broken_by_withdrawing_after([finish, own, Entry { ..reopening, work_id: "piling" }])
+    == rule
+  expect broken_in(finished_book(), "ed", :editor, book => {
+    force_withdrawal(edit book, "ed", "ed")
+    _ = book.notices.update("notice", notice => { notice.details.number = "13" })
+  }) == rule
+}
+
 test "a withdrawn notice and its works never change" {
   rule = "a withdrawn notice and its works never change"
   var closed = finished_book()

@@ -145,6 +145,16 @@ pub fn State.works_in_force(self) -> List<Work> {
   @ids_in_force().flat_map(id => @works_of(id))
 }
 
+// A notice's log, oldest first. Ids keep that order even if the clock is set back.
+pub fn State.log_of(self, notice_id: Str) -> List<Entry> {
+  // The rule on corrections calls this too, so only this claim would notice an entry left out.
+  claim every id: Text {
+    if @log.row((notice_id, id)) is some(entry) { result.has(entry) }
+  }
+
+  @log.all().under(notice_id).values()
+}
+
 pub fn State.entries_about(self, work_id: Str) -> Int {
   // A screen's version and the rule on logging both call this.
   claim result == min(@log.rows_with(it => it.work, work_id).size(), 1 << 50)
@@ -244,6 +254,12 @@ pub State is saved_state.Stored {
       rules.withdrawals_are_sound(before, after, tx),
     )
     proved require withdrawals
+
+    seconded = tx.keeps_rule(
+      "nobody withdraws a notice on a confirmation that's older than their own correction of it",
+      rules.corrections_get_a_second_person(before, after, tx),
+    )
+    proved require seconded
 
     closed = tx.keeps_rule(
       "a withdrawn notice and its works never change",
