@@ -1,7 +1,6 @@
 # Notes
 
 ## Open questions
-- **Should correcting a notice after its works are confirmed call for a second person?** Today it stays ready, and the editor who corrected it can withdraw it. So a hazard that's added to its wording, with no work entered for it, is withdrawn unconfirmed. An editor can even renumber two notices, so that the bulletin withdraws the number whose work is unfinished. The log shows each step. The alternative is to bar whoever last corrected its number, place, subject or wording, as a confirmation does, which a single editor would feel at every typo.
 - **Should the bulletin list everything since it was last copied?** Today it has today and the six days before. An office that copies it each Monday morning never lists what was withdrawn on a Monday afternoon. Eight days would list some twice, so the alternative is to let the editor choose the first day.
 - **Should a contact's corrections be logged?** Today they aren't, and the old details are lost. Typing a successor's name over a contact gives them that contact's missed dates with no handover, and changes the name on confirmed works and withdrawn notices. The alternative is a log for each contact, which readers would see only part of.
 - **Should a finish be refused if it's before the notice was issued?** Today any day that has come is accepted. So a mistyped year turns the work's missed dates into kept ones, and lengthens the contact's interval, until someone reopens it. But a work can really be over before its notice comes out.
@@ -28,6 +27,7 @@ Nobody joins without an admin's invitation, and a visitor sees nothing. Each rol
 ### Withdrawing
 - A notice is only withdrawn if it has works, and every one is confirmed finished.
 - The editor who withdraws it logged none of those confirmations. That goes for admins too. One of their own is enough to bar them, so an office with a single editor should leave confirmations to its officers. The rule goes by accounts, and the owner accepts that limit.
+- Nobody withdraws a notice on a confirmation that's older than their own correction of it, whichever field that changed. That goes for admins, and for corrections from before this rule. Another editor may withdraw it, or a colleague may reopen those works and confirm them again.
 - A confirmed work can't be altered without being reopened, which cancels the confirmation.
 - A withdrawn notice and its works never change again.
 
@@ -55,6 +55,8 @@ Nobody joins without an admin's invitation, and a visitor sees nothing. Each rol
 - A confirmation has to say how the finish is known, and a reopening has to say why.
 - A work that was canceled, or entered by mistake, is closed by confirming it with a note that says so.
 - News, a strike or a reopening is refused if the work has changed since it was shown, and so is a withdrawal if the notice or any of its works has.
+- Whether a correction came after a confirmation goes by the order of the log, and not by the clock. Changing a field back doesn't lift the bar.
+- Wherever a notice is shown as ready, which includes the list of notices, each correction since a confirmation that still stands is shown with it, newest first: who, when, and what it replaced.
 - A request is refused whole if one of its works has been finished or handed over meanwhile. The officer unticks that one, and logs the rest.
 - Notice numbers are compared, and searched for, without regard to case, to spaces of any kind, or to invisible characters such as a soft hyphen or a direction mark. If an older book has two that differ only by those, both stay, and can be corrected or withdrawn.
 - A search of the notices goes by the first 500 bytes that are typed.

@@ -1,6 +1,6 @@
 # Is the Dredger Still There
 
-A chart office's follow-up book. Officers enter each temporary notice and the works that it warns of, ask the harbor contacts for news, and log a new date or a confirmed finish. Each date that a contact misses halves the days between checks: 16, 8, 4, 2, 1. Once every work is confirmed finished, an editor who logged none of those confirmations withdraws the notice. NOTES.md has the roles and the rules.
+A chart office's follow-up book. Officers enter each temporary notice and the works that it warns of, ask the harbor contacts for news, and log a new date or a confirmed finish. Each date that a contact misses halves the days between checks: 16, 8, 4, 2, 1. Once every work is confirmed finished, an editor who logged none of those confirmations, and hasn't corrected the notice since any of them, withdraws it. NOTES.md has the roles and the rules.
 
 When a work is handed over, its dates that have passed or been replaced stay with the outgoing contact, and one that's still to come goes with the work. A handover is also how to mend a work that was entered for the wrong contact, and the book can't tell the two apart. So any date that has passed or been replaced by then stays with the wrong contact for good.
 
@@ -11,6 +11,7 @@ Sign in at http://127.0.0.1:8081, and invite your colleagues from People. With n
 ## What's proved
 These are proved of every mutation, including any that's added later, and are also checked as each change is saved. They're about changes, so they say nothing of what an earlier release saved.
 - A notice is only withdrawn by an editor or an admin, when it has works and every one is confirmed finished by some other account. After that, neither it nor its works change.
+- Nobody withdraws a notice whose log has their own correction of it after a confirmation that hasn't been reopened since, or corrects and withdraws it in one change. That the log's order is the order in which things were saved is taken on trust from Stet's ids.
 - A finish is only confirmed by an officer or above, in their own name and with evidence that isn't blank, so no job or passing date can do it.
 - A confirmed work only changes by being reopened, with a reason. That puts it in doubt, and leaves its details and its dates as they were.
 - A reader changes no contact, notice, work or log entry, and none of those is ever deleted. Only an admin changes a colleague's name.
@@ -29,12 +30,12 @@ These are proved of the functions that decide:
 - A date is only kept if a finish is confirmed by then. Otherwise it's missed once it passes or is put back, and waiting never lowers the count.
 - Each missed date is in exactly one contact's count, and a handover leaves everyone's count as it was. Finding the works for a contact's all-time record, and adding them up, is only tested.
 - An unfinished work always has a next check. That's at once if it's in doubt. Otherwise it's one interval after it was last asked about or heard of, or the day after a date that was still to come then, if that's sooner. It's in the pile of those that are due from that day on. Listing and counting the piles is only tested.
-- A notice is ready exactly when it's in force, has works, and all of them are confirmed. An editor's withdrawal then goes through, unless they logged one of the confirmations or the notice's log has grown since they saw it.
+- A notice is ready exactly when it's in force, has works, and all of them are confirmed. An editor's withdrawal then goes through, unless they logged one of the confirmations, have corrected the notice since one of them, or the notice's log has grown since they saw it. Which corrections are shown with a ready notice is only tested.
 - An officer's news of an open work in force goes through, as they gave it, unless the work's log has grown since they saw it, a new date has passed or is already expected, or a finish is in the future or has no evidence. A strike or a reopening is refused too if the log has grown.
 - A request changes only works that it names and that belong to the contact who was asked. An officer's is accepted exactly when it names some, and all are open, in force and that contact's. That the page names the right contact, that every one of those works is then marked as asked, and that the other mutations accept what they should, is only tested.
 - One function can look inside a contact's phone number, email address and notes, and it gives a reader nothing. Changing them makes no difference to a reader's reply or refusal from any query in src/privacy.stet, which lists all that read the book today. That says nothing of timing. That no mutation gives them away, or copies them into the log, is only tested.
 
-The proofs go by accounts. An admin could invite themselves under a second address, and withdraw a notice on their own confirmation. And a notice is the same one however it's corrected, so they don't say that its works still match its number and wording. Nor can the book know whether a confirmation is true, or whether the server's clock is right. The proofs take Stet's store and sign-in on trust, and say nothing of a call that panics, which saves nothing.
+The proofs go by accounts. An admin could invite themselves under a second address, and withdraw a notice on their own confirmation. And a notice is the same one however it's corrected, so they don't say that its works still match its number and wording. That's left to the second person, who is shown the corrections. Nor can the book know whether a confirmation is true, or whether the server's clock is right. The proofs take Stet's store and sign-in on trust, and say nothing of a call that panics, which saves nothing.
 
 ## What's only tested
 Everything else, which includes all that the page shows, who may sign in and manage people, lost replies, crashes, and people acting at once. src/rules.tests breaks each rule on purpose, and src/model.tests compares the server with a plain model over generated weeks of work. test/full_book.py runs the built server with 2,000 notices in force and the longest searches, and test/older_book.py opens a book that the first release saved.

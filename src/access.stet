@@ -4,6 +4,7 @@ import calls
 import server/backend { ServerZone, Tx, User }
 import server/private_rows { Private }
 import ./book/contact { Reach }
+import ./book/log { Entry }
 import ./book/stamp { Stamp }
 import ./book/withdrawal
 import ./book/work { Work }
@@ -32,14 +33,14 @@ pub fn stamp(tx: Tx, zone: ServerZone, action: Action) -> Stamp {
   Stamp(tx.user_id, tx.now, zone)
 }
 
-// Returns why this user may not withdraw a notice that has these works, or none if they may. The
-// screens ask this too, so they offer only what the server would allow.
-pub fn withdrawal_refusal(user_id: Str, rank: Int, works: [Work]) -> Text? {
+// Returns why this user may not withdraw a notice that has these works and this log, or none if
+// they may. The screens ask this too, so they offer only what the server would allow.
+pub fn withdrawal_refusal(user_id: Str, rank: Int, works: [Work], entries: [Entry]) -> Text? {
   claim (result is none)
-    == (rank >= Role.editor.rank() and withdrawal.obstacle(works, user_id) is none)
+    == (rank >= Role.editor.rank() and withdrawal.obstacle(works, entries, user_id) is none)
 
   if not may(rank, :withdraw) { return Action.withdraw.refusal }
-  withdrawal.obstacle(works, user_id)?.explanation()
+  withdrawal.obstacle(works, entries, user_id)?.explanation()
 }
 
 // Contacts belong to the whole office, and not to whoever entered them.

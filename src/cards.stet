@@ -5,6 +5,7 @@ import time { Date }
 import server/backend { User }
 import ./access
 import ./account
+import ./book/log { Replaced }
 import ./book/notice { Notice, NoticeDetails }
 import ./book/schedule { Outcome }
 import ./book/withdrawal { Status }
@@ -120,11 +121,23 @@ pub fn work_card(db: State, outlook: Outlook, id: Str, work: Work) -> WorkCard {
 
 pub data Withdrawal { by: Text, day: Date }
 
+pub data LateCorrection { replaced: List<Replaced>, by: Text, day: Date }
+
+// Whatever shows a notice as ready shows these with it, newest first.
+pub fn late_corrections(db: State, notice_id: Str, status: Status) -> List<LateCorrection> {
+  if status is not :ready { return [] }
+  withdrawal.late_corrections(db.log_of(notice_id)).reversed().map(entry => {
+    :notice_corrected(replaced) = entry.event else panic("these are all corrections")
+    LateCorrection { replaced, by: account.name_of(db, entry.logged.by), day: entry.logged.day }
+  })
+}
+
 pub data NoticeCard {
   key id: Text,
   version: Version,
   details: NoticeDetails,
   status: Status,
+  late_corrections: List<LateCorrection>,
   works: List<WorkCard>,
   withdrawal: Withdrawal?,
   refusal: Text?,  // why the viewer may not withdraw it
@@ -132,11 +145,13 @@ pub data NoticeCard {
 
 pub fn notice_card(db: State, outlook: Outlook, id: Str, notice: Notice) -> NoticeCard {
   works = db.works_of(id)
+  status = withdrawal.status(notice, works)
   NoticeCard {
     id,
     version: version_of_notice(db, id),
     details: notice.details,
-    status: withdrawal.status(notice, works),
+    status,
+    late_corrections: late_corrections(db, id, status),
     works: db.works
       .all_with_key(it => it.notice, id)
       .map(row => work_card(db, outlook, row.key(), row.value())),
@@ -144,6 +159,6 @@ pub fn notice_card(db: State, outlook: Outlook, id: Str, notice: Notice) -> Noti
       by: account.name_of(db, it.by),
       day: it.day,
     }),
-    refusal: access.withdrawal_refusal(outlook.viewer.by, outlook.rank, works),
+    refusal: access.withdrawal_refusal(outlook.viewer.by, outlook.rank, works, db.log_of(id)),
   }
 }

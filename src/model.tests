@@ -357,6 +357,8 @@ fn compare_notices(scene: Scene, model: Model) {
     shown = scene.people[0].send(Server.notices.file(id)).notice
     works = model.works.filter(work => work.notice == notice)
     expect shown.status == model.status(notice)
+    expect shown.late_corrections.map(it => it.by)
+      == model.late_correctors(notice).filter(_ => shown.status is :ready).map(it => Text(it.name))
     expect shown.works.map(card => card.next_check)
       == works.map(work => model.next_check(work).map(day => date_of(day)))
     expect shown.works.map(card => card.dates.map(it => it.date))

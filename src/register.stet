@@ -8,6 +8,7 @@ import server/backend { Now, ServerZone, User }
 import ./book/notice { Notice, number_key }
 import ./book/withdrawal { Status }
 import ./book/work { Work }
+import ./cards { LateCorrection }
 import ./outlook { Outlook }
 import ./state { State }
 
@@ -20,6 +21,7 @@ pub data NoticeRow {
   subject: Text,
   issued_on: Date,
   status: Status,
+  late_corrections: List<LateCorrection> = [],
   finished_works: Int,
   all_works: Int,
   next_check: Date?,
@@ -54,7 +56,14 @@ export query list(
   order = asked.order("-issued_on")
   sort(edit rows, order.field)
   if order.is_descending { rows.reverse() }
-  query.page_of(rows)
+  var page = query.page_of(rows)
+
+  // These take reading a notice's whole log, so they're only found for the rows that are shown.
+  for edit row in page.rows {
+    row.late_corrections = cards.late_corrections(db, row.id, row.status)
+  }
+
+  page
 }
 
 // That's room for the longest place or title, in any script.

@@ -10,6 +10,7 @@ import ./book/withdrawal
 import ./cards { NoticeCard, Version }
 import ./outlook { Outlook }
 import ./roles { Role }
+import ./rules
 import ./state { State }
 
 pub data Withdrawn { key id: Text, number: Text, place: Text, by: Text, day: Date }
@@ -61,13 +62,15 @@ export mutation withdraw(edit db: State, edit tx: Tx, zone: ServerZone, seen: Se
       and every work in works {
         work.confirmation is some(it) and it.logged.by != old tx.user_id
       }
+      and not rules.has_corrected_since_a_confirmation(old db.log_of(seen.value.id), old tx.user_id)
       and seen.value.entries == old db.log.count_under(seen.value.id))
   claim if succeeds { db.notices.row(seen.value.id)?.withdrawal is not none }
 
   stamp = access.stamp(tx, zone, :withdraw)
   id = seen.value.id
   notice = db.notice_in_force(id)
-  if access.withdrawal_refusal(tx.user_id, tx.role, db.works_of(id)) is some(reason) {
+  if access.withdrawal_refusal(tx.user_id, tx.role, db.works_of(id), db.log_of(id))
+      is some(reason) {
     fail calls.forbidden(reason)
   }
 

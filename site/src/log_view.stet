@@ -1,5 +1,5 @@
 // A notice's log.
-import ../../src/book/log { Event }
+import ../../src/book/log { Event, Replaced }
 import ../../src/notices { LogLine }
 import ./words
 
@@ -15,11 +15,7 @@ pub view Log(lines: [LogLine]) {
         <strong>{describe(line.event)}</strong>
         if line.work is some(title) { <span class="muted">{title}</span> }
         if line.event is :notice_corrected(fields) | :work_corrected(fields) {
-          for it in fields key it.field {
-            <span class="was">
-              if it.was.is_empty() { "{it.field} was blank" } else { "{it.field} was “{it.was}”" }
-            </span>
-          }
+          <ReplacedFields fields={fields}/>
         }
         if not line.note.is_blank() { <q>{line.note}</q> }
         <small class="muted">"{line.by}, {words.date(line.day)}"</small>
@@ -28,6 +24,14 @@ pub view Log(lines: [LogLine]) {
   </ol>
   if @shown < lines.size {
     <button class="link" on.click={@shows_all = true}>"Show all {lines.size} entries"</button>
+  }
+}
+
+pub view ReplacedFields(fields: [Replaced]) {
+  for it in fields key it.field {
+    <span class="was">
+      if it.was.is_empty() { "{it.field} was blank" } else { "{it.field} was “{it.was}”" }
+    </span>
   }
 }
 

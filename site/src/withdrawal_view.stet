@@ -3,8 +3,9 @@ import calls
 import icons { Icon }
 import widgets/dialog
 import widgets/toasts
-import ../../src/cards { NoticeCard }
+import ../../src/cards { LateCorrection, NoticeCard }
 import ../../src/withdrawals
+import ./log_view { ReplacedFields }
 import ./words
 
 pub view WithdrawalBar(notice: NoticeCard) {
@@ -36,6 +37,23 @@ pub view WithdrawalBar(notice: NoticeCard) {
       </button>
     }
   </div>
+  <LateCorrections corrections={notice.late_corrections}/>
+}
+
+pub view LateCorrections(corrections: [LateCorrection]) {
+  if not corrections.is_empty() {
+    <div class="late-corrections">
+      <strong>"Corrected since a work was confirmed"</strong>
+      <ul>
+        for i, correction in corrections key i {
+          <li>
+            <ReplacedFields fields={correction.replaced}/>
+            <small class="muted">"{correction.by}, {words.date(correction.day)}"</small>
+          </li>
+        }
+      </ul>
+    </div>
+  }
 }
 
 fn headline(notice: NoticeCard) -> Text {

@@ -1,4 +1,5 @@
 // When a notice may be withdrawn, and by whom.
+import ./log { Entry }
 import ./notice { Notice }
 import ./work { Work }
 
@@ -16,21 +17,50 @@ pub fn status(notice: Notice, works: [Work]) -> Status {
   if works.all(work => work.is_finished()) { :ready } else { :under_way }
 }
 
-pub type Obstacle = no_works | unfinished(title: Text) | own_confirmation(title: Text)
+// A correction is late while a confirmation that was logged before it still stands, since that was
+// about the notice as it used to read. `entries` is the notice's log, oldest first.
+pub fn late_corrections(entries: [Entry]) -> List<Entry> {
+  for position in 0..entries.size {
+    if is_standing_confirmation(entries, position) {
+      return entries[position + 1..].filter(entry => entry.event is :notice_corrected(_))
+    }
+  }
 
-// Returns what stops this editor from withdrawing a notice that has these works.
-pub fn obstacle(works: [Work], editor_id: Str) -> Obstacle? {
+  []
+}
+
+fn is_standing_confirmation(entries: [Entry], position: Int) -> Bool {
+  require 0 <= position < entries.size
+
+  entry = entries[position]
+  entry.event is :heard(:finished(_))
+    and not entries[position + 1..].any(it => it.event is :reopened and it.work_id == entry.work_id)
+}
+
+pub type Obstacle =
+  | no_works
+  | unfinished(title: Text)
+  | own_confirmation(title: Text)
+  | own_correction
+
+// Returns what stops this editor from withdrawing a notice that has these works and this log.
+pub fn obstacle(works: [Work], entries: [Entry], editor_id: Str) -> Obstacle? {
   claim (result is none)
     == (works.size > 0
-      and every work in works { work.confirmation is some(it) and it.logged.by != editor_id })
+      and every work in works { work.confirmation is some(it) and it.logged.by != editor_id }
+      and every late in late_corrections(entries) { late.logged.by != editor_id })
 
   if works.is_empty() { return :no_works }
   if works.first_where(work => not work.is_finished()) is some(open) {
     return :unfinished(open.details.title)
   }
 
-  own = try works.first_where(work => work.confirmation?.logged.by == editor_id)
-  :own_confirmation(own.details.title)
+  if works.first_where(work => work.confirmation?.logged.by == editor_id) is some(own) {
+    return :own_confirmation(own.details.title)
+  }
+
+  if late_corrections(entries).any(late => late.logged.by == editor_id) { return :own_correction }
+  none
 }
 
 pub fn Obstacle.explanation(self) -> Text {
@@ -39,5 +69,8 @@ pub fn Obstacle.explanation(self) -> Text {
     :unfinished(title) => "“{title}” hasn't been confirmed finished."
     :own_confirmation(title) =>
       "You logged the confirmation of “{title}”, so another editor has to withdraw this notice."
+    :own_correction =>
+      "You corrected this notice after a work was confirmed. Another editor has to withdraw it, "
+        + "unless a colleague reopens the works that were confirmed before then and confirms them again."
   }
 }
