@@ -1,9 +1,9 @@
 import calls { Edit, ExportCall }
 import tasks
-import test_tabs { css }
-import server/scenarios { TestClient, kill, move_clock, start }
+import test_tabs { BrowserTab, css }
+import server/scenarios { TestClient, kill, move_clock, start, wait }
 import ./account { signed_in }
-import ./book/notice { NoticeDetails }
+import ./book/notice { NoticeDetails, Number }
 import ./book/withdrawal { Status }
 import ./book/work { march }
 import ./contacts { add_contact }
@@ -278,5 +278,54 @@ test "a work that's reopened while the editor is being asked stops the withdrawa
     tab.click("Withdraw it")
     expect tab.has_text(css("body"), "“Dredging” hasn't been confirmed finished.")
     expect status_of(ann, id) is :under_way
+  })
+}
+
+// ## The bulletin
+
+fn add_ready_notice(by: TestClient, number: Number) -> Text {
+  id = add_notice(by, number)
+  _ = add_work(by, id, "Buoy", add_contact(by, "Iain"), none)
+  send_news(by, id, :finished(march(1)))
+  id
+}
+
+fn choose_days(tab: BrowserTab, first: Int, last: Int) {
+  tab.type("First day", "{march(first)}")
+  tab.type("Last day", "{march(last)}")
+}
+
+fn listed(tab: BrowserTab) -> List<Text> { tab.texts(css("aside li a")) }
+
+fn copied_lines(tab: BrowserTab) -> List<Text> {
+  tab.click("Copy for the bulletin")
+  (tab.copied() else "").lines().map(line => Text(line))
+}
+
+test "an editor chooses the bulletin's first and last day" {
+  play(() => {
+    (ann, ed) = (officer("ann"), editor("ed"))
+    ids = ["1", "2", "3", "4"].map(number => add_ready_notice(ann, number))
+    wait(6h)
+    for (id, days) in [(ids[0], 0), (ids[1], 6), (ids[2], 1)] {
+      pass_days(days)
+      send_withdrawal(ed, id)
+    }
+
+    tab = ed.open_tab("/withdrawals")
+    expect listed(tab) == ["3 Oban Bay", "2 Oban Bay"]
+    expect tab.value("First day") == "2027-03-02" and tab.value("Last day") == "2027-03-08"
+    choose_days(tab, 1, 7)
+    expect listed(tab) == ["2 Oban Bay", "1 Oban Bay"]
+    expect copied_lines(tab)
+      == ["2 Oban Bay: withdrawn 7 Mar 2027", "1 Oban Bay: withdrawn 1 Mar 2027"]
+    choose_days(tab, 8, 8)
+    expect listed(tab) == ["3 Oban Bay"]
+      and copied_lines(tab) == ["3 Oban Bay: withdrawn 8 Mar 2027"]
+
+    choose_days(tab, 8, 7)
+    expect tab.is_visible("The first day can't be after the last.")
+    expect listed(tab).is_empty() and not tab.is_visible("Copy for the bulletin")
+    expect tab.texts(css(".ready-notice h2")) == ["4 Oban Bay"] and tab.is_visible("Withdraw 4")
   })
 }
