@@ -329,3 +329,34 @@ test "an editor chooses the bulletin's first and last day" {
     expect tab.texts(css(".ready-notice h2")) == ["4 Oban Bay"] and tab.is_visible("Withdraw 4")
   })
 }
+
+// Each is a day from March 1 on: how many notices it withdraws, and whether a bulletin ends with
+// it.
+type Few = Int where 0 <= it <= 2
+type Diary = List<(Few, Bool)> where it.size <= 10
+
+test "every withdrawal is in exactly one of any run of bulletins" (diary: Diary) {
+  set_time_limit(3m)
+  play(() => {
+    (ann, ed) = (officer("ann"), editor("ed"))
+    var withdrawn = List<Text>(), published = List<Text>(), first = 1
+    for i, (count, _) in diary {
+      for n in 0..count {
+        send_withdrawal(ed, add_ready_notice(ann, "{i}/{n}"))
+        withdrawn.push("{i}/{n} Oban Bay: withdrawn {i + 1} Mar 2027")
+      }
+
+      pass_days(1)
+    }
+
+    tab = ed.open_tab("/withdrawals")
+    for i, (_, ends_bulletin) in diary {
+      if not ends_bulletin and i < diary.size - 1 { continue }
+      choose_days(tab, first, i + 1)
+      if not listed(tab).is_empty() { published += copied_lines(tab) }
+      first = i + 2
+    }
+
+    expect published.sorted() == withdrawn.sorted()
+  })
+}
