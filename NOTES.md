@@ -1,7 +1,6 @@
 # Notes
 
 ## Open questions
-- **Should the bulletin list everything since it was last copied?** Today it has today and the six days before. An office that copies it each Monday morning never lists what was withdrawn on a Monday afternoon. Eight days would list some twice, so the alternative is to let the editor choose the first day.
 - **Should a contact's corrections be logged?** Today they aren't, and the old details are lost. Typing a successor's name over a contact gives them that contact's missed dates with no handover, and changes the name on confirmed works and withdrawn notices. The alternative is a log for each contact, which readers would see only part of.
 - **Should a finish be refused if it's before the notice was issued?** Today any day that has come is accepted. So a mistyped year turns the work's missed dates into kept ones, and lengthens the contact's interval, until someone reopens it. But a work can really be over before its notice comes out.
 - **Should people's names be correctable?** Today none is once they've joined, and every admin that ADMIN_EMAIL adds is called “Admin”, so the log can't tell two of those apart. But renaming someone would change what the log shows of them.
@@ -30,6 +29,7 @@ Nobody joins without an admin's invitation, and a visitor sees nothing. Each rol
 - Nobody withdraws a notice on a confirmation that's older than their own correction of it, whichever field that changed. That goes for admins, and for corrections from before this rule. Another editor may withdraw it, or a colleague may reopen those works and confirm them again.
 - A confirmed work can't be altered without being reopened, which cancels the confirmation.
 - A withdrawn notice and its works never change again.
+- Every withdrawal is in exactly one of any run of bulletins that covers its day without overlap.
 
 ### The record
 - No notice, work or contact is ever deleted, and a work never moves to another notice.
@@ -57,6 +57,7 @@ Nobody joins without an admin's invitation, and a visitor sees nothing. Each rol
 - News, a strike or a reopening is refused if the work has changed since it was shown, and so is a withdrawal if the notice or any of its works has.
 - Whether a correction came after a confirmation goes by the order of the log, and not by the clock. Changing a field back doesn't lift the bar.
 - Wherever a notice is shown as ready, which includes the list of notices, each correction since a confirmation that still stands is shown with it, newest first: who, when, and what it replaced.
+- The bulletin's list and its copy go from a first day to a last, both included. They start as today and the six days before, and a first day after the last is refused. A copy has only what has been withdrawn by then, so the screen warns of a bulletin that includes today.
 - A request is refused whole if one of its works has been finished or handed over meanwhile. The officer unticks that one, and logs the rest.
 - Notice numbers are compared, and searched for, without regard to case, to spaces of any kind, or to invisible characters such as a soft hyphen or a direction mark. If an older book has two that differ only by those, both stay, and can be corrected or withdrawn.
 - A search of the notices goes by the first 500 bytes that are typed.

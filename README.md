@@ -31,6 +31,7 @@ These are proved of the functions that decide:
 - Each missed date is in exactly one contact's count, and a handover leaves everyone's count as it was. Finding the works for a contact's all-time record, and adding them up, is only tested.
 - An unfinished work always has a next check. That's at once if it's in doubt. Otherwise it's one interval after it was last asked about or heard of, or the day after a date that was still to come then, if that's sooner. It's in the pile of those that are due from that day on. Listing and counting the piles is only tested.
 - A notice is ready exactly when it's in force, has works, and all of them are confirmed. An editor's withdrawal then goes through, unless they logged one of the confirmations, have corrected the notice since one of them, or the notice's log has grown since they saw it. Which corrections are shown with a ready notice is only tested.
+- A bulletin has just the notices that were withdrawn from its first day to its last, both included, and is refused only if the first is after the last. That it lists none twice, and that the page asks for the chosen days and copies every line, is only tested.
 - An officer's news of an open work in force goes through, as they gave it, unless the work's log has grown since they saw it, a new date has passed or is already expected, or a finish is in the future or has no evidence. A strike or a reopening is refused too if the log has grown.
 - A request changes only works that it names and that belong to the contact who was asked. An officer's is accepted exactly when it names some, and all are open, in force and that contact's. That the page names the right contact, that every one of those works is then marked as asked, and that the other mutations accept what they should, is only tested.
 - One function can look inside a contact's phone number, email address and notes, and it gives a reader nothing. Changing them makes no difference to a reader's reply or refusal from any query in src/privacy.stet, which lists all that read the book today. That says nothing of timing. That no mutation gives them away, or copies them into the log, is only tested.

@@ -89,7 +89,7 @@ test "nor can a reader tell from what officers then do about that contact's work
 const not_for_readers = """
   /_calls/* except /_calls/account/* /_calls/reset/* /_calls/session /_calls/sign_out
   /_calls/contacts/list /_calls/notices/file /_calls/chasing/totals /_calls/chasing/round
-  /_calls/register/list /_calls/withdrawals/desk /_calls/contacts/file
+  /_calls/register/list /_calls/withdrawals/desk /_calls/withdrawals/bulletin /_calls/contacts/file
   """
 
 const not_for_strangers = """

@@ -1,4 +1,5 @@
 // Proves that no query of the book tells a reader how to reach a contact. Nothing calls this code.
+import time { Date }
 import extra/data_table { Query }
 import server/backend { Now, ServerZone, User }
 import server/private_rows { Private }
@@ -22,6 +23,7 @@ pub type Question =
   | notice_file(id: Text)
   | register(Shelf, Query)
   | desk
+  | bulletin(first: Date, last: Date)
 
 // Changing a contact's phone number, email address and notes makes no difference to a reader's
 // reply, or to their refusal.
@@ -50,6 +52,8 @@ pub fn hidden_reach_changes_no_reply(
     :register(shelf, query) =>
       agree(before, db, book => register.list(user, book, now, zone, shelf, query))
     :desk => agree(before, db, book => withdrawals.desk(user, book, now, zone))
+    :bulletin(first, last) =>
+      agree(before, db, book => withdrawals.bulletin(user, book, first, last))
   }
 }
 

@@ -33,7 +33,7 @@ pub State is store.Tables
 pub data NoticeIndexes {
   number: store.Index<Text>,
   in_force: store.Index<Date>,
-  withdrawn: store.Index<Date>,
+  withdrawn: store.Index<Int>,  // the day's number, since a proof can follow a range of those
 }
 
 pub NoticeIndexes is store.Indexes<Text, Notice> {
@@ -48,7 +48,7 @@ pub NoticeIndexes is store.Indexes<Text, Notice> {
     @number.add(number_key(notice.details.number))
     match notice.withdrawal {
       none => @in_force.add(notice.details.issued_on)
-      some(stamp) => @withdrawn.add(stamp.day)
+      some(stamp) => @withdrawn.add(stamp.day.day_number())
     }
   }
 }
@@ -132,6 +132,18 @@ pub fn State.ids_in_force(self) -> List<Text> {
 
 pub spec fn State.is_in_force(self, notice_id: Str) -> Bool {
   @notices.row(notice_id) is some(notice) and notice.withdrawal is none
+}
+
+// Earliest day first.
+pub fn State.ids_withdrawn_in(self, first: Date, last: Date) -> List<Text> {
+  claim every id: Text { result.has(id) == @was_withdrawn_in(id, first, last) }
+
+  (low, high): (Int, Int) = (first.day_number(), last.day_number())
+  @notices.all_by(it => it.withdrawn).through(high).from(low).keys()
+}
+
+pub spec fn State.was_withdrawn_in(self, notice_id: Str, first: Date, last: Date) -> Bool {
+  @notices.row(notice_id)?.withdrawal is some(stamp) and first <= stamp.day <= last
 }
 
 // The works of every notice in force, including those that are finished.

@@ -13,10 +13,8 @@ import ./roles { Role }
 import ./rules
 import ./state { State }
 
-pub data Withdrawn { key id: Text, number: Text, place: Text, by: Text, day: Date }
-
-// `ready` starts with the oldest notice, and `this_week` with the latest day.
-pub data Desk { today: Date, ready: List<NoticeCard>, this_week: List<Withdrawn> }
+// `ready` starts with the oldest notice.
+pub data Desk { today: Date, ready: List<NoticeCard> }
 
 export query desk(user: User, db: State, now: Now, zone: ServerZone) -> Desk {
   outlook = Outlook(db, user, now, zone)
@@ -28,27 +26,33 @@ export query desk(user: User, db: State, now: Now, zone: ServerZone) -> Desk {
     }
   }
 
-  Desk { today: outlook.today(), ready, this_week: withdrawn_this_week(db, outlook.today()) }
+  Desk { today: outlook.today(), ready }
 }
 
-// That's today and the six days before it.
-fn withdrawn_this_week(db: State, today: Date) -> List<Withdrawn> {
-  var found = List<Withdrawn>()
-  for row in db.notices.all_by(it => it.withdrawn).reversed() {
-    Notice { details, withdrawal: some(stamp) } =
-      row.value() else panic("this index has only withdrawn notices")
-    if time.days_between(stamp.day, today) >= 7 { break }
-    by = account.name_of(db, stamp.by)
-    found.push(Withdrawn {
-      id: row.key(),
-      number: details.number,
-      place: details.place,
-      by,
-      day: stamp.day,
-    })
+pub data Withdrawn { key id: Text, number: Text, place: Text, by: Text, day: Date }
+
+// What was withdrawn on these two days and those between, starting with the latest day.
+export query bulletin(_user: User, db: State, first: Date, last: Date) -> List<Withdrawn> {
+  claim succeeds == (first <= last)
+
+  // So bulletins that don't overlap share no withdrawal, and those that leave no gap miss none.
+  claim if succeeds {
+    every id: Text {
+      result.any(line => line.id == id) == db.was_withdrawn_in(id, first, last)
+    }
   }
 
-  found
+  if first > last { fail calls.invalid("The first day can't be after the last.") }
+  db.ids_withdrawn_in(first, last).reversed().map(id => bulletin_line(db, id))
+}
+
+fn bulletin_line(db: State, id: Str) -> Withdrawn {
+  claim result.id == id
+
+  some(Notice { details, withdrawal: some(stamp) }) =
+    db.notices.get(id) else panic("this index has only withdrawn notices")
+  by = account.name_of(db, stamp.by)
+  Withdrawn { id, number: details.number, place: details.place, by, day: stamp.day }
 }
 
 // `seen` is the notice's version, so an editor can't withdraw on evidence that they weren't shown.

@@ -250,7 +250,7 @@ test "the desk has just the notices that are ready, with their evidence" {
   })
 }
 
-test "a withdrawal stays on the desk for seven days" {
+test "a withdrawal stays on the desk for seven days, unless other days are chosen" {
   play(() => {
     (ann, ed) = (officer("ann"), editor("ed"))
     id = add_dredging(ann, none)
@@ -261,9 +261,11 @@ test "a withdrawal stays on the desk for seven days" {
     _ = add_work(ann, later, "Buoy", add_contact(ann, "Iain"), none)
     send_news(ann, later, :finished(march(7)))
     send_withdrawal(ed, later)
-    expect ed.send(Server.withdrawals.desk()).this_week.map(it => it.number) == ["13", "12"]
+    tab = ed.open_tab("/withdrawals")
+    expect listed(tab) == ["13 Oban Bay", "12 Oban Bay"]
     pass_days(1)
-    expect ed.send(Server.withdrawals.desk()).this_week.map(it => it.number) == ["13"]
+    wait(5m)
+    expect listed(tab) == ["13 Oban Bay"] and tab.value("Last day") == "2027-03-08"
   })
 }
 
@@ -316,6 +318,7 @@ test "an editor chooses the bulletin's first and last day" {
     expect listed(tab) == ["3 Oban Bay", "2 Oban Bay"]
     expect tab.value("First day") == "2027-03-02" and tab.value("Last day") == "2027-03-08"
     choose_days(tab, 1, 7)
+    expect tab.is_visible("Withdrawn from 1 Mar to 7 Mar")
     expect listed(tab) == ["2 Oban Bay", "1 Oban Bay"]
     expect copied_lines(tab)
       == ["2 Oban Bay: withdrawn 7 Mar 2027", "1 Oban Bay: withdrawn 1 Mar 2027"]

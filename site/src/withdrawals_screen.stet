@@ -1,8 +1,9 @@
-// The editor's desk: the notices that are ready to withdraw, and those that just have been.
+// The editor's desk: the notices that are ready to withdraw, and the bulletin of those that have
+// been.
 import time { Date }
 import ../../src/cards { NoticeCard }
 import ../../src/withdrawals { Withdrawn }
-import ./controls { CopyButton }
+import ./controls { CopyButton, Field }
 import ./layout { Shell }
 import ./withdrawal_view { WithdrawalBar }
 import ./words
@@ -27,7 +28,7 @@ view WithdrawalsScreen() at "/withdrawals" in Shell {
         </p>
       }
     </div>
-    <aside class="stack"><Recent notices={@desk.this_week} today={@desk.today}/></aside>
+    <aside class="stack"><Bulletin today={@desk.today}/></aside>
   </div>
 }
 
@@ -52,8 +53,31 @@ view ReadyNotice(notice: NoticeCard, today: Date) {
   </div>
 }
 
-view Recent(notices: [Withdrawn], today: Date) {
-  <h2>"Withdrawn in the last 7 days"</h2>
+view Bulletin(today: Date) {
+  // Until a day is chosen it follows today's date, since a screen may be left open overnight.
+  var chosen_first: Date? = none
+  var chosen_last: Date? = none
+  live first = @chosen_first else (today.plus_days(-6) else panic("today isn't in the year 0"))
+  live last = @chosen_last else today
+
+  // This isn't awaited, so a refusal leaves the rest of the screen as it is.
+  live found = Server.withdrawals.bulletin(@first, @last)
+
+  <h2>"Bulletin"</h2>
+  <Field label="First day" type="date" value={@first} on.change={@chosen_first = value}/>
+  <Field label="Last day" type="date" value={@last} on.change={@chosen_last = value}/>
+  if @found.failure is some(refusal) {
+    <p class="alert danger" role="alert">{refusal.message}</p>
+  } else if @found is some(notices) {
+    <h3>"Withdrawn from {words.near_date(@first, today)} to {words.near_date(@last, today)}"</h3>
+    <WithdrawnList notices={notices} today={today}/>
+    if @last >= today {
+      <small class="muted">"Today isn't over, so more may yet be withdrawn in these days."</small>
+    }
+  }
+}
+
+view WithdrawnList(notices: [Withdrawn], today: Date) {
   if notices.is_empty() {
     <p class="muted">"None."</p>
   } else {
