@@ -5,7 +5,8 @@ import ./cards { WorkCard }
 import ./contacts { add_contact }
 import ./main { play }
 import ./notices { add_notice }
-import ./people { officer, reader }
+import ./people { editor, officer, reader }
+import ./withdrawals { send_correction, send_withdrawal }
 
 with scenarios, test_tabs
 
@@ -171,6 +172,57 @@ test "a finish needs evidence and a day that has come, and then ends the checks"
     expect tab.texts(css(".trail li")) == ["20 Mar kept"] and tab.count(css(".check")) == 0
     expect tab.texts(css(".log strong"))[0] == "Confirmed finished on 28 Feb 2027"
     expect not tab.is_visible("Log news of Dredging")
+  })
+}
+
+fn date(text: Str) -> Date { Date.parse(text) else panic("that's not a date") }
+
+test "a finish long before the notice is refused, so it can't clear a contact's record" {
+  play(() => {
+    ann = officer("ann")
+    id = add_dredging(ann, march(2))
+    pass_days(4)
+    before = ann.send(Server.notices.file(id))
+    expect before.notice.works[0].pace.interval == 8
+    refusal = "That's too long ago. The earliest day allowed is 30 January 2027."
+    for day in ["0001-01-01", "2026-03-04", "2027-01-29"] {
+      expect send_news(ann, id, :finished(date(day))) fails e and e.message == refusal
+    }
+
+    tab = ann.open_tab("/notices/{id}")
+    tab.click("Log news of Dredging")
+    tab.click("Finished")
+    tab.type("How do you know?", "Morag saw it sail.")
+    tab.type("Finished on", "2026-03-04")
+    tab.click("Log it")
+    expect tab.texts(css(".field-error")) == [refusal]
+    expect ann.send(Server.notices.file(id)) == before
+    tab.type("Finished on", "2027-01-30")
+    tab.click("Log it")
+
+    send_correction(ann, id, it => it.issued_on = march(4))
+    expect work_card(ann, id).finish?.date == date("2027-01-30")
+    send_withdrawal(editor("ed"), id)
+  })
+}
+
+test "a notice whose issue date is still to come allows a finish 30 days before today" {
+  play(() => {
+    ann = officer("ann")
+    id = add_dredging(ann, none)
+    send_correction(ann, id, it => it.issued_on = date("9999-12-31"))
+    expect send_news(ann, id, :finished(date("2027-01-29"))) fails e
+      and e.message.contains("30 January 2027")
+    send_news(ann, id, :finished(date("2027-01-30")))
+  })
+}
+
+test "a notice from the calendar's first day allows any finish that has come" {
+  play(() => {
+    ann = officer("ann")
+    id = add_dredging(ann, none)
+    send_correction(ann, id, it => it.issued_on = date("0000-01-01"))
+    send_news(ann, id, :finished(date("0000-01-01")))
   })
 }
 
