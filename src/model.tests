@@ -24,6 +24,7 @@ type Place = oban | mull | jura
 type Job = dredging | buoy | light | newest
 type Harbor = morag | iain
 type Days = Int where -2 <= it <= 9
+type DaysAgo = Int where -2 <= it <= 45
 
 type Step =
   | wait(Days)
@@ -32,7 +33,7 @@ type Step =
   | ask(Job, Harbor)
   | no_change(Job)
   | new_date(Job, Days)
-  | finish(Job, Person, Days)
+  | finish(Job, Person, DaysAgo)
   | reopen(Job)
   | hand_over(Job)
   | strike_date(Job)
@@ -144,7 +145,8 @@ fn ModelWork.take_step(edit self, step: Step, today: Int) -> Bool {
       @dates.push(ModelDate { day: today + days, contact: @contact, logged_on: today })
     }
     :finish(_, person, days_ago) => {
-      if days_ago < 0 { return false }
+      // Every notice is issued on day 0.
+      if days_ago < 0 or (days_ago > 30 and today - days_ago < -30) { return false }
       @finish = (today - days_ago, person)
     }
     :ask(_, harbor) => if Int(harbor) != @contact { return false }
@@ -428,6 +430,13 @@ test "the server agrees with the model on works that are added later" with scena
     :add_work(:mull, :morag, -1), :withdraw(:light, :ed), :hand_over(:newest),
     :strike_date(:newest), :finish(:newest, :ann, 0), :withdraw(:light, :ed),
     :add_work(:mull, :morag, none), :wait(7),
+  ])
+}
+
+test "the server agrees with the model on how long ago a work can have finished" with scenarios {
+  compare([
+    :finish(:light, :ann, 31), :finish(:light, :ann, 30), :wait(9), :finish(:buoy, :ann, 40),
+    :finish(:buoy, :ann, 39),
   ])
 }
 

@@ -49,6 +49,18 @@ pub fn confirmations_are_signed(before: State, after: State, tx: Tx) -> Bool {
   )
 }
 
+// A finish that was saved earlier stands, whatever becomes of its notice's issue date.
+pub fn finishes_are_recent(before: State, after: State) -> Bool {
+  after.works.all_changes(before.works, (_, was, now) => {
+    work = now else return true
+    finish = work.confirmation else return true
+    if was?.confirmation == finish { return true }
+    notice = after.notices.get(work.notice_id) else return false
+    time.days_between(finish.finished_on, finish.logged.day) <= 30
+      or time.days_between(finish.finished_on, notice.details.issued_on) <= 30
+  })
+}
+
 pub fn confirmed_works_are_fixed(before: State, after: State) -> Bool {
   after.works.all_changes(before.works, (_, was, now) => {
     (some(earlier), some(later)) = (was, now) else return true

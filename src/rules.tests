@@ -196,6 +196,21 @@ test "a finish that's still to come can't be confirmed by dating its stamp ahead
   ) == "a finish is only confirmed by a person, in their own name"
 }
 
+test "a new finish isn't over 30 days before both its confirmation and its notice" {
+  rule = "a new finish isn't over 30 days before both its confirmation and its notice"
+
+  // It's confirmed on the 20th.
+  (issued_on, earlier) = each((march(1), march(1)), (march(25), march(20)))
+  days = each(30, 31, 365)
+  news = News.finished(earlier.plus_days(-days) else panic("that's a date"))
+  var before = sample_book(), work = dredging(march(10))
+  _ = before.notices.update("notice", notice => { notice.details.issued_on = issued_on })
+  work.hear(news, "Seen.", stamp_of("ann"))
+  expect broken_in(before, "ann", :officer, book => {
+    put_work(edit book, "ann", "dredging", work, :heard(news), "Seen.")
+  }) == if days == 30 { "" } else { rule }
+}
+
 // Returns the rule that's broken if this user edits one of the sample's works, and logs this.
 fn broken_by_logging(
   user_id: Str,

@@ -231,6 +231,12 @@ pub State is saved_state.Stored {
     )
     proved require signed
 
+    recent = tx.keeps_rule(
+      "a new finish isn't over 30 days before both its confirmation and its notice",
+      rules.finishes_are_recent(before, after),
+    )
+    proved require recent
+
     settled = tx.keeps_rule(
       "a confirmed work only changes by being reopened",
       rules.confirmed_works_are_fixed(before, after),
