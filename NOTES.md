@@ -2,7 +2,6 @@
 
 ## Open questions
 - **Should a contact's corrections be logged?** Today they aren't, and the old details are lost. Typing a successor's name over a contact gives them that contact's missed dates with no handover, and changes the name on confirmed works and withdrawn notices. The alternative is a log for each contact, which readers would see only part of.
-- **Should a finish be refused if it's before the notice was issued?** Today any day that has come is accepted. So a mistyped year turns the work's missed dates into kept ones, and lengthens the contact's interval, until someone reopens it. But a work can really be over before its notice comes out.
 - **Should people's names be correctable?** Today none is once they've joined, and every admin that ADMIN_EMAIL adds is called “Admin”, so the log can't tell two of those apart. But renaming someone would change what the log shows of them.
 
 ## Rules that must always hold
@@ -21,7 +20,7 @@ Nobody joins without an admin's invitation, and a visitor sees nothing. Each rol
 - A date that passes never counts as completion. The work is chased until a person confirms that it's finished, in their own name.
 - Every date counts for exactly one contact, and a handover never changes how many missed dates anyone has.
 - A request only puts off the checks on the works of the contact who was asked.
-- Nobody can confirm a finish that's still in the future.
+- Nobody can confirm a finish that's still in the future, or that's more than 30 days before both today and the notice's issue date. That refusal names the earliest day allowed. A saved finish stands, even if the issue date is corrected.
 
 ### Withdrawing
 - A notice is only withdrawn if it has works, and every one is confirmed finished.

@@ -4,6 +4,8 @@ A chart office's follow-up book. Officers enter each temporary notice and the wo
 
 When a work is handed over, its dates that have passed or been replaced stay with the outgoing contact, and one that's still to come goes with the work. A handover is also how to mend a work that was entered for the wrong contact, and the book can't tell the two apart. So any date that has passed or been replaced by then stays with the wrong contact for good.
 
+A finish is refused if it's more than 30 days before both today and the notice's issue date. A wrong date within that limit isn't caught, and can still turn missed dates into kept ones until someone reopens the work. The limit goes by the issue date as it was typed.
+
     ADMIN_EMAIL=you@example.com ADMIN_PASSWORD=a-long-password stet run --watch
 
 Sign in at http://127.0.0.1:8081, and invite your colleagues from People. With no mail settings, their links are printed in the terminal. The server also starts with no settings at all, but nobody can sign in until there's an admin. `stet test` runs the tests, and `stet prove` the proofs. The tests and `--watch` need Node 22.15 or later.
@@ -12,7 +14,7 @@ Sign in at http://127.0.0.1:8081, and invite your colleagues from People. With n
 These are proved of every mutation, including any that's added later, and are also checked as each change is saved. They're about changes, so they say nothing of what an earlier release saved.
 - A notice is only withdrawn by an editor or an admin, when it has works and every one is confirmed finished by some other account. After that, neither it nor its works change.
 - Nobody withdraws a notice whose log has their own correction of it after a confirmation that hasn't been reopened since, or corrects and withdraws it in one change. That the log's order is the order in which things were saved is taken on trust from Stet's ids.
-- A finish is only confirmed by an officer or above, in their own name and with evidence that isn't blank, so no job or passing date can do it.
+- A finish is only confirmed by an officer or above, in their own name and with evidence that isn't blank, so no job or passing date can do it. It's never more than 30 days before both the day it's confirmed and its notice's issue date at that time. The earliest day that a refusal names is only tested.
 - A confirmed work only changes by being reopened, with a reason. That puts it in doubt, and leaves its details and its dates as they were.
 - A reader changes no contact, notice, work or log entry, and none of those is ever deleted. Only an admin changes a colleague's name.
 - A work never moves to another notice, and its notice and its contact are always in the book.
@@ -32,7 +34,7 @@ These are proved of the functions that decide:
 - An unfinished work always has a next check. That's at once if it's in doubt. Otherwise it's one interval after it was last asked about or heard of, or the day after a date that was still to come then, if that's sooner. It's in the pile of those that are due from that day on. Listing and counting the piles is only tested.
 - A notice is ready exactly when it's in force, has works, and all of them are confirmed. An editor's withdrawal then goes through, unless they logged one of the confirmations, have corrected the notice since one of them, or the notice's log has grown since they saw it. Which corrections are shown with a ready notice is only tested.
 - A bulletin has just the notices that were withdrawn from its first day to its last, both included, and is refused only if the first is after the last. That it lists none twice, and that the page asks for the chosen days and copies every line, is only tested.
-- An officer's news of an open work in force goes through, as they gave it, unless the work's log has grown since they saw it, a new date has passed or is already expected, or a finish is in the future or has no evidence. A strike or a reopening is refused too if the log has grown.
+- An officer's news of an open work in force goes through, as they gave it, unless the work's log has grown since they saw it, a new date has passed or is already expected, or a finish is in the future, is past that 30-day limit or has no evidence. A strike or a reopening is refused too if the log has grown.
 - A request changes only works that it names and that belong to the contact who was asked. An officer's is accepted exactly when it names some, and all are open, in force and that contact's. That the page names the right contact, that every one of those works is then marked as asked, and that the other mutations accept what they should, is only tested.
 - One function can look inside a contact's phone number, email address and notes, and it gives a reader nothing. Changing them makes no difference to a reader's reply or refusal from any query in src/privacy.stet, which lists all that read the book today. That says nothing of timing. That no mutation gives them away, or copies them into the log, is only tested.
 

@@ -5,7 +5,7 @@ import server/backend { ServerZone, Tx }
 import ./access
 import ./book/log
 import ./book/stamp { Note, Stamp }
-import ./book/work { Estimate, Kind, News, Title, Work, WorkDetails }
+import ./book/work { Estimate, Kind, News, Title, Work, WorkDetails, check_finish_is_recent }
 import ./cards { Version }
 import ./office
 import ./roles { Role }
@@ -53,7 +53,11 @@ export mutation log_news(
       and match news {
         :new_date(date) => date >= today and open.expected() != date
         :no_change => true
-        :finished(date) => date <= today and not note.is_blank()
+        :finished(date) => date <= today
+          and not note.is_blank()
+          and (old db.notices.row(open.notice_id)) is some(notice)
+          and (time.days_between(date, today) <= 30
+            or time.days_between(date, notice.details.issued_on) <= 30)
       })
 
   // What's saved is what they said, and the earlier dates and the other works are left alone.
@@ -82,6 +86,10 @@ export mutation log_news(
   stamp = access.stamp(tx, zone, :keep_book)
   var work = work_as_seen(db, seen)
   work.hear(news, note, stamp)
+  if news is :finished(date) {
+    check_finish_is_recent(date, db.notice(work.notice_id).details.issued_on, stamp.day)
+  }
+
   db.works.put(seen.value.id, work)
   db.log_work(edit tx, seen.value.id, work, :heard(news), note, stamp)
 }

@@ -135,6 +135,26 @@ fn Work.confirm(edit self, finished_on: Date, evidence: Note, stamp: Stamp) {
   @confirmation = Confirmation { finished_on, evidence, logged: stamp }
 }
 
+// A work can be over before its notice comes out, but not by more than this.
+const most_days_early = 30
+
+// A finish that's earlier still is taken for a slip, which would turn missed dates into kept ones.
+pub fn check_finish_is_recent(finished_on: Date, issued_on: Date, today: Date) {
+  claim succeeds
+    == (time.days_between(finished_on, today) <= 30
+      or time.days_between(finished_on, issued_on) <= 30)
+
+  // The calendar has no day before the year 0.
+  earliest = min(issued_on, today).plus_days(-most_days_early) else return
+  if finished_on < earliest {
+    day = "{earliest.day} {time.month_names[earliest.month - 1]} {earliest.year}"
+    fail calls.invalid(
+      "That's too long ago. The earliest day allowed is {day}.",
+      field: "news.finished",
+    )
+  }
+}
+
 pub fn Work.reopen(edit self, stamp: Stamp) {
   if not @is_finished() { fail calls.invalid("This work is already open.") }
   @confirmation = none
