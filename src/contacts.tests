@@ -69,6 +69,34 @@ test "a correction doesn't overwrite a colleague's until the officer says so" {
   })
 }
 
+test "a correction is logged on the contact's page, with no phone number for a reader" {
+  play(() => {
+    ann = officer("ann")
+    id = ann.send(Server.contacts.add(contact_form("Morag", phone: "01632 960001")))
+    tab = ann.open_tab("/contacts/{id}")
+    tab.click("Correct contact")
+    tab.type(role(:field, "Name"), "Iain")
+    tab.type("Phone", "01632 960002")
+    tab.click("Save")
+    entry: List<Text> = [
+      "Contact corrected",
+      "Name was “Morag”",
+      "Phone number changed",
+      "ann, 1 Mar 2027",
+    ]
+    expect tab.texts(css(".log li > *")) == entry
+
+    onlooker = reader("rae").open_tab("/contacts/{id}")
+    expect onlooker.texts(css(".log li > *")) == entry
+      and not onlooker.received_text().contains("01632 96")
+
+    tab.click("Correct contact")
+    expect tab.has_text(css("dialog"), "A different person needs a new contact and a handover.")
+    tab.click("Save")
+    expect tab.count(css("dialog")) == 0 and tab.texts(css(".log li > *")) == entry
+  })
+}
+
 test "a missed date sets the pace until its notice is withdrawn, and stays on the record" {
   play(() => {
     ann = officer("ann")
