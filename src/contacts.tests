@@ -6,7 +6,7 @@ import ./main { play }
 import ./notices { add_notice }
 import ./people { editor, officer, reader }
 import ./withdrawals { send_withdrawal }
-import ./works { add_work, send_news }
+import ./works { add_work, pass_days, send_news }
 
 with scenarios, test_tabs
 
@@ -94,6 +94,47 @@ test "a correction is logged on the contact's page, with no phone number for a r
     expect tab.has_text(css("dialog"), "A different person needs a new contact and a handover.")
     tab.click("Save")
     expect tab.count(css("dialog")) == 0 and tab.texts(css(".log li > *")) == entry
+  })
+}
+
+// Each says which of a contact's five fields one save changes.
+type Saves = List<[Bool; 5]> where it.size <= 4
+
+test "a contact's page has just what each save changed, newest first" (saves: Saves) {
+  set_time_limit(3m)
+  play(() => {
+    ann = officer("ann")
+    id = add_contact(ann, "Morag")
+    var was = contact_form("Morag"), wanted = List<Text>()
+    for i, changes in saves {
+      var now = copy was
+      if changes[0] { now.name = "Name {i}" }
+      if changes[1] { now.organization = "Harbour {i}" }
+      if changes[2] { now.phone = "secret {i}" }
+      if changes[3] { now.email = Email.read("secret{i}@harbour.example") }
+      if changes[4] { now.hints = "A secret, {i}." }
+      _ = ann.send(Server.contacts.correct(id, Edit.of(was, now)))
+
+      lines: List<Text> = [
+        "Name was “{was.name}”", "Organization was “{was.organization}”", "Phone number changed",
+        "Email address changed", "Notes changed",
+      ]
+      var entry = List<Text>()
+      for field, line in lines {
+        if changes[field] { entry.push(line) }
+      }
+
+      if not entry.is_empty() {
+        entry.insert(0, "Contact corrected")
+        entry.push("ann, {i + 1} Mar 2027")
+      }
+
+      (was, wanted) = (now, entry + wanted)
+      pass_days(1)
+    }
+
+    tab = reader("rae").open_tab("/contacts/{id}")
+    expect tab.texts(css(".log li > *")) == wanted and not tab.received_text().contains("secret")
   })
 }
 

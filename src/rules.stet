@@ -2,6 +2,7 @@
 // after it. They don't call the code in book/, so a mistake there isn't repeated here.
 import time
 import server/saved_state { Tx }
+import ./book/contact { Contact }
 import ./book/log { Entry, Event, Replaced }
 import ./book/notice { Notice, NoticeDetails, number_key }
 import ./book/stamp { Stamp }
@@ -19,13 +20,14 @@ pub fn names_are_own(before: State, after: State, tx: Tx) -> Bool {
 // A job has no role, so this also stops one from finishing a work whose date has passed.
 pub fn readers_only_read(before: State, after: State, tx: Tx) -> Bool {
   // A new table won't compile until it's listed here.
-  State { names: _, contacts, reaches, notices, works, log } = after
+  State { names: _, contacts, reaches, notices, works, log, contact_log } = after
   tx.role >= Role.officer.rank()
     or (contacts.all_changes(before.contacts, (_, _, _) => false)
       and reaches.all_changes(before.reaches, (_, _, _) => false)
       and notices.all_changes(before.notices, (_, _, _) => false)
       and works.all_changes(before.works, (_, _, _) => false)
-      and log.all_changes(before.log, (_, _, _) => false))
+      and log.all_changes(before.log, (_, _, _) => false)
+      and contact_log.all_changes(before.contact_log, (_, _, _) => false))
 }
 
 // A rule can't read the office's time zone, so it allows a day either side of UTC. `Stamp.new`
@@ -404,4 +406,41 @@ pub fn keeps_details(kept: [Replaced], was: NoticeDetails, now: NoticeDetails) -
 
 fn keeps(kept: [Replaced], field: Str, was: Str) -> Bool {
   kept.any(it => it.field == field and it.was == was)
+}
+
+// ## A contact's log
+
+pub fn contact_corrections_are_logged(before: State, after: State) -> Bool {
+  after.contacts.all_changes(before.contacts, (id, was, _) => {
+    was is none or is_logged_on_contact(before, after, id)
+  })
+    and after.reaches.all_changes(before.reaches, (id, was, _) => {
+      was is none or is_logged_on_contact(before, after, id)
+    })
+}
+
+fn is_logged_on_contact(before: State, after: State, id: Str) -> Bool {
+  not after.contact_log.all_changes(before.contact_log, (key, _, _) => key.0 != id)
+}
+
+// An entry's only texts are the ones that the contact had, so none is a copy from their Reach. A
+// rule can't look inside that, and only knows whether it changed.
+pub fn contact_log_is_true(before: State, after: State, tx: Tx) -> Bool {
+  after.contact_log.all_changes(before.contact_log, (key, was, now) => {
+    (none, some(entry)) = (was, now) else return false
+
+    // A new field won't compile until it's listed here.
+    Contact { name, organization } = before.contacts.get(key.0) else return false
+    later = after.contacts.get(key.0) else return false
+    has_new_reach = after.reaches.get(key.0) != before.reaches.get(key.0)
+    is_signed_now(entry.logged, tx)
+      and keeps_if_replaced(entry.name_was, name, later.name)
+      and keeps_if_replaced(entry.organization_was, organization, later.organization)
+      and (entry.has_new_phone or entry.has_new_email or entry.has_new_hints) == has_new_reach
+      and (has_new_reach or name != later.name or organization != later.organization)
+  })
+}
+
+fn keeps_if_replaced(kept: Text?, was: Str, now: Str) -> Bool {
+  if was == now { kept is none } else { kept == was }
 }

@@ -3,7 +3,7 @@
 
 import server/private_rows { Private }
 import ./access
-import ./book/contact { Contact, Phone, Reach }
+import ./book/contact { Contact, Correction, Name, Phone, Reach }
 import ./book/log { Entry, Event, Replaced }
 import ./book/notice { Notice }
 import ./book/stamp { Note, Stamp, forged }
@@ -67,6 +67,9 @@ test "a reader can't change the book" {
   expect broken_by("rae", :reader, book => book.works.put("new", dredging(none))) == rule
   expect broken_by("rae", :reader, book => book.log.put(("notice", "next"), entry_by("rae")))
     == rule
+  expect broken_by("rae", :reader, book => {
+    book.contact_log.put(("morag", "next"), Correction { logged: stamp_of("rae") })
+  }) == rule
 }
 
 test "nothing is deleted" {
@@ -692,4 +695,59 @@ test "an entry can't give a different date from the work's" {
     :officer,
     book => put_work(edit book, "ann", "more", dredging(none), :work_added(wrong)),
   ) == rule
+}
+
+// ## A contact's log
+
+// Returns the rule that's broken if Ann gives Morag this name and phone number, and logs this.
+fn broken_by_correcting(
+  name: Name,
+  phone: Phone,
+  entry: Correction,
+  logged_for: Str = "morag",
+) -> Text {
+  broken_by("ann", :admin, book => {
+    book.contacts.put("morag", Contact { ..morag, name })
+    book.reaches.put("morag", reach(phone))
+    book.contact_log.put((logged_for, "next"), entry)
+  })
+}
+
+test "every correction of a contact is logged" {
+  rule = "every correction of a contact is logged"
+  for later in [Contact { ..morag, name: "Iain" }, Contact { ..morag, organization: "Lights" }] {
+    expect broken_by("ann", :admin, book => book.contacts.put("morag", later)) == rule
+  }
+
+  expect broken_by("ann", :admin, book => book.reaches.put("morag", reach("999"))) == rule
+  entry = Correction { has_new_phone: true, logged: stamp_of("ann") }
+  expect broken_by_correcting("Morag", "999", entry, logged_for: "iain") == rule
+}
+
+test "a contact's log only grows, by signed entries that say just what changed" {
+  rule = "a contact's log only grows, by signed entries that say just what changed"
+  (logged, phone) = (stamp_of("ann"), "01632 960 001")
+  fair = Correction { name_was: "Morag", has_new_phone: true, logged }
+  expect broken_by_correcting("Iain", "999", fair) == ""
+  expect broken_by_correcting("Iain", phone, fair) == rule
+  expect broken_by_correcting("Morag", "999", fair) == rule
+  expect broken_by_correcting("Morag", phone, Correction { logged }) == rule
+  for wrong in [
+    Correction { ..fair, name_was: none },
+    Correction { ..fair, name_was: "Morag, {phone}" },
+    Correction { ..fair, organization_was: Text(phone) },
+    Correction { ..fair, has_new_phone: false },
+    Correction { ..fair, logged: stamp_of("bo") },
+  ] {
+    expect broken_by_correcting("Iain", "999", wrong) == rule
+  }
+
+  var before = sample_book()
+  before.contact_log.insert(("morag", "first"), fair)
+  expect broken_in(before, "ann", :admin, book => book.contact_log.remove(("morag", "first")))
+    == rule
+  expect broken_in(before, "ann", :admin, book => {
+    book.reaches.put("morag", reach("999"))
+    book.contact_log.put(("morag", "first"), Correction { has_new_phone: true, logged })
+  }) == rule
 }

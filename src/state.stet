@@ -6,7 +6,7 @@ import server/members
 import server/private_rows { Private }
 import server/saved_state
 import server/store
-import ./book/contact { Contact, Name, Reach }
+import ./book/contact { Contact, Correction, Name, Reach }
 import ./book/log { Entry, Event }
 import ./book/notice { Notice, number_key }
 import ./book/stamp { Note, Stamp }
@@ -24,6 +24,9 @@ pub type State {
 
   // By the notice's id and then the entry's, which is the order in which they were logged.
   pub log: store.Table<(Text, Text), Entry, store.InMemory, LogIndexes> = store.Table(),
+
+  // By the contact's id and then the entry's, in the same way.
+  pub contact_log: store.Table<(Text, Text), Correction> = store.Table(),
 }
 
 pub State is store.Tables
@@ -326,6 +329,18 @@ pub State is saved_state.Stored {
       rules.notice_corrections_keep_what_they_replace(before, after),
     )
     proved require notices_recoverable
+
+    contacts_logged = tx.keeps_rule(
+      "every correction of a contact is logged",
+      rules.contact_corrections_are_logged(before, after),
+    )
+    proved require contacts_logged
+
+    contacts_truthful = tx.keeps_rule(
+      "a contact's log only grows, by signed entries that say just what changed",
+      rules.contact_log_is_true(before, after, tx),
+    )
+    proved require contacts_truthful
 
     bookended = tx.keeps_rule(
       "the log says when a notice or a work was entered, and when a notice was withdrawn",

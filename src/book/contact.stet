@@ -1,5 +1,6 @@
 // The people at harbors, contractors and lighthouse services who know how a work is going.
 import email { Email }
+import ./stamp { Stamp }
 
 // A form shows the message that follows each `where`.
 pub type Name = Text
@@ -12,3 +13,13 @@ pub data Contact { name: Name, organization: Name }
 
 // How to reach a contact. It's often a personal number, so it's kept in a private table.
 pub data Reach { phone: Phone, email: Email?, hints: Hints }
+
+// An entry in a contact's log. Readers see these, so of a Reach it can only say which parts changed.
+pub data Correction {
+  name_was: Name? = none,
+  organization_was: Name? = none,
+  has_new_phone: Bool = false,
+  has_new_email: Bool = false,
+  has_new_hints: Bool = false,
+  logged: Stamp,
+}
