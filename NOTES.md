@@ -1,7 +1,6 @@
 # Notes
 
 ## Open questions
-- **Should a contact's corrections be logged?** Today they aren't, and the old details are lost. Typing a successor's name over a contact gives them that contact's missed dates with no handover, and changes the name on confirmed works and withdrawn notices. The alternative is a log for each contact, which readers would see only part of.
 - **Should people's names be correctable?** Today none is once they've joined, and every admin that ADMIN_EMAIL adds is called “Admin”, so the log can't tell two of those apart. But renaming someone would change what the log shows of them.
 
 ## Rules that must always hold
@@ -34,6 +33,7 @@ Nobody joins without an admin's invitation, and a visitor sees nothing. Each rol
 - No notice, work or contact is ever deleted, and a work never moves to another notice.
 - Every change to a notice or a work is logged, with who made it and when, and a correction's entry keeps what it replaced. The log is never rewritten.
 - The log shows who had a work before and after each handover, by their names at the time. Entries from before this rule name only the new contact.
+- Every correction of a contact is logged on their page, newest first, with who made it and when. The entry keeps a name or organization that it replaced, and of a phone number, email address or notes says only which changed. It's never rewritten. Saving no change logs nothing.
 - A date that a contact gave stays on the work's record. Only whoever logged it can strike it out, within an hour.
 - No two notices have the same number.
 
@@ -61,6 +61,7 @@ Nobody joins without an admin's invitation, and a visitor sees nothing. Each rol
 - Notice numbers are compared, and searched for, without regard to case, to spaces of any kind, or to invisible characters such as a soft hyphen or a direction mark. If an older book has two that differ only by those, both stay, and can be corrected or withdrawn.
 - A search of the notices goes by the first 500 bytes that are typed.
 - A contact needs a phone number or an email address.
+- Works show a contact's present name, and correcting it moves no missed date. So the form says that a different person needs a new contact and a handover.
 - The app sends contacts no mail. It drafts a message for the officer to send.
 - A sign-in lasts 30 days at most.
 - Days begin and end in the server's time zone, which the setting TZ chooses.

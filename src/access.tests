@@ -57,9 +57,13 @@ test "nor can a reader tell from what officers then do about that contact's work
     (ann, rae) = (officer("ann"), reader("rae"))
     notice_id = add_dredging(ann, march(1))
     work = work_card(ann, notice_id)
-    (morag, was) = (work.details.contact_id, contact_form("Morag"))
-    at_home = ContactForm { ..was, phone: "01632 960 111", hints: "Ring her at home." }
-    by_mail = ContactForm { ..was, phone: "", email: Email.read("morag@harbour.example") }
+    (morag, first) = (work.details.contact_id, contact_form("Morag"))
+
+    // A reader is told which fields changed, so both corrections change all three.
+    was = ContactForm { ..first, email: Email.read("office@harbour.example"), hints: "Weekdays." }
+    _ = ann.send(Server.contacts.correct(morag, Edit.of(first, was)))
+    at_home = ContactForm { ..first, phone: "01632 960 111", hints: "Ring her at home." }
+    by_mail = ContactForm { ..first, phone: "", email: Email.read("morag@harbour.example") }
     _ = worlds.secretly_either(
       owner: ann,
       outsiders: [rae, anonymous()],

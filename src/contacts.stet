@@ -2,10 +2,15 @@
 import calls { Edit }
 import email { Email }
 import fields
+import time { Date }
 import server/backend { Now, ServerZone, Tx, User }
+import server/private_rows { Private }
 import ./access
-import ./book/contact { Contact, Hints, Name, Phone, Reach }
+import ./account
+import ./book/contact { Contact, Correction, Hints, Name, Phone, Reach }
+import ./book/log { Replaced }
 import ./book/schedule
+import ./book/stamp { Stamp }
 import ./cards { ContactCard, WorkCard }
 import ./outlook { Outlook, Pace }
 import ./state { State }
@@ -41,6 +46,15 @@ export query list(user: User, db: State, now: Now, zone: ServerZone) -> List<Con
   })
 }
 
+// `changed` names the fields whose old values aren't kept.
+pub data CorrectionLine {
+  key id: Text,
+  replaced: List<Replaced>,
+  changed: List<Text>,
+  by: Text,
+  day: Date,
+}
+
 pub data ContactFile {
   contact: ContactCard,
   form: ContactForm?,     // none for someone who may not see all of it
@@ -49,13 +63,36 @@ pub data ContactFile {
   // These include the works of withdrawn notices, and dates that stayed with them at a handover.
   dates_kept: Int,
   dates_missed: Int,
+  log: List<CorrectionLine>,  // newest first
 }
 
 export query file(user: User, db: State, now: Now, zone: ServerZone, id: Text) -> ContactFile {
   outlook = Outlook(db, user, now, zone)
   contact = cards.contact_card(db, user, outlook, id)
   (works, dates_kept, dates_missed) = record_of(db, outlook, id)
-  ContactFile { contact, form: form_of(db, user, id), works, dates_kept, dates_missed }
+  ContactFile {
+    contact,
+    form: form_of(db, user, id),
+    works,
+    dates_kept,
+    dates_missed,
+    log: log_of(db, id),
+  }
+}
+
+fn log_of(db: State, id: Str) -> List<CorrectionLine> {
+  db.contact_log.all().under(id).reversed().map(row => log_line(db, row.key().1, row.value()))
+}
+
+fn log_line(db: State, id: Str, entry: Correction) -> CorrectionLine {
+  var replaced = List<Replaced>(), changed = List<Text>()
+  if entry.name_was is some(was) { replaced.push(Replaced { field: "Name", was }) }
+  if entry.organization_was is some(was) { replaced.push(Replaced { field: "Organization", was }) }
+  if entry.has_new_phone { changed.push("Phone number") }
+  if entry.has_new_email { changed.push("Email address") }
+  if entry.has_new_hints { changed.push("Notes") }
+  by = account.name_of(db, entry.logged.by)
+  CorrectionLine { id, replaced, changed, by, day: entry.logged.day }
 }
 
 // Gives a contact's works, and how many dates they've kept and missed.
@@ -88,7 +125,9 @@ fn form_of(db: State, user: User, id: Str) -> ContactForm? {
 export mutation add(edit db: State, edit tx: Tx, entered: ContactForm) -> Text {
   access.permit(tx.role, :keep_book)
   id = tx.new_id()
-  save(edit db, id, entered)
+  (contact, reach) = rows_of(entered)
+  db.contacts.insert(id, contact)
+  db.reaches.insert(id, reach)
   id
 }
 
@@ -96,22 +135,38 @@ export mutation correct(
   user: User,
   edit db: State,
   edit tx: Tx,
+  zone: ServerZone,
   id: Text,
   change: Edit<ContactForm>,
 ) -> ContactForm {
-  access.permit(tx.role, :keep_book)
+  stamp = access.stamp(tx, zone, :keep_book)
   saved = form_of(db, user, id) else fail calls.forbidden(access.Action.keep_book.refusal)
   entered = change.over(saved)
-  save(edit db, id, entered)
+  if entered == saved { return entered }
+
+  (contact, reach) = rows_of(entered)
+  db.contacts.put(id, contact)
+  db.reaches.put(id, reach)
+  db.contact_log.insert((id, tx.new_id()), differences(saved, entered, stamp))
   entered
 }
 
-fn save(edit db: State, id: Str, entered: ContactForm) {
+fn differences(was: ContactForm, now: ContactForm, logged: Stamp) -> Correction {
+  Correction {
+    name_was: if was.name != now.name { was.name } else { none },
+    organization_was: if was.organization != now.organization { was.organization } else { none },
+    has_new_phone: was.phone != now.phone,
+    has_new_email: was.email != now.email,
+    has_new_hints: was.hints != now.hints,
+    logged,
+  }
+}
+
+fn rows_of(entered: ContactForm) -> (Contact, Private<Reach>) {
   ContactForm { name, organization, phone, email: address, hints } = entered
   if phone.is_blank() and address is none {
     fail calls.invalid("Give a phone number or an email address.", field: "phone")
   }
 
-  db.contacts.put(id, Contact { name, organization })
-  db.reaches.put(id, access.make_private(Reach { phone, email: address, hints }))
+  (Contact { name, organization }, access.make_private(Reach { phone, email: address, hints }))
 }

@@ -3,7 +3,7 @@ import calls { Edit, Seen }
 import server/scenarios { wait }
 import ./book/work { march }
 import ./chasing { send_request }
-import ./contacts { add_contact }
+import ./contacts { add_contact, contact_form }
 import ./main { play_in }
 import ./notices { notice_details }
 import ./people { editor, officer }
@@ -38,6 +38,9 @@ test "every mutation signs with the office's day" {
 
     file = ann.send(Server.notices.file(id))
     expect file.log.map(line => line.day) == List.filled(11, march(day))
+    morag = copy ann.send(Server.contacts.list())[0].id
+    _ = ann.send(Server.contacts.correct(morag, Edit.of(contact_form("Morag"), contact_form("Mo"))))
+    expect ann.send(Server.contacts.file(morag)).log.map(line => line.day) == [march(day)]
     expect file.today == march(day) and ann.send(Server.account.me()).today == march(day)
   })
 }

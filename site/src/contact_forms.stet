@@ -36,6 +36,10 @@ pub view CorrectContactDialog(id: Str, saved: ContactForm, on.close) {
       }
     >
       <ContactFields contact={edit @draft}/>
+      <p class="muted">
+        "A different person needs a new contact and a handover. "
+        "This one keeps its missed dates, and all of its works will show the name that you save."
+      </p>
       <FormButtons submit="Save" on.cancel={on.close()}/>
     </form>
   </FormDialog>

@@ -5,6 +5,7 @@ import ../../src/contacts { ContactFile }
 import ./contact_forms { CorrectContactDialog }
 import ./contact_view { ReachLinks }
 import ./layout { Shell }
+import ./log_view { ContactLog }
 import ./pace_view { PaceLadder }
 import ./request_form { RequestDialog }
 import ./work_actions { WorkActions }
@@ -79,4 +80,8 @@ view Particulars(file: ContactFile) {
     <div><dt>"Dates kept"</dt><dd>"{file.dates_kept}"</dd></div>
     <div><dt>"Dates missed"</dt><dd>"{file.dates_missed}"</dd></div>
   </dl>
+  if not file.log.is_empty() {
+    <h2>"Log"</h2>
+    <ContactLog lines={file.log}/>
+  }
 }

@@ -1,5 +1,6 @@
-// A notice's log.
+// A notice's log, and a contact's.
 import ../../src/book/log { Event, Replaced }
+import ../../src/contacts { CorrectionLine }
 import ../../src/notices { LogLine }
 import ./words
 
@@ -25,6 +26,19 @@ pub view Log(lines: [LogLine]) {
   if @shown < lines.size {
     <button class="link" on.click={@shows_all = true}>"Show all {lines.size} entries"</button>
   }
+}
+
+pub view ContactLog(lines: [CorrectionLine]) {
+  <ol class="log">
+    for line in lines {
+      <li>
+        <strong>"Contact corrected"</strong>
+        <ReplacedFields fields={line.replaced}/>
+        for field in line.changed { <span>"{field} changed"</span> }
+        <small class="muted">"{line.by}, {words.date(line.day)}"</small>
+      </li>
+    }
+  </ol>
 }
 
 pub view ReplacedFields(fields: [Replaced]) {
