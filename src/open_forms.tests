@@ -1,11 +1,13 @@
 // What becomes of a work's form while colleagues change the work.
-import test_tabs { css }
-import server/scenarios { becomes_true }
+import test_tabs { BrowserTab, css }
+import server/scenarios { TestClient, becomes_true, wait }
 import ./book/work { march }
 import ./chasing { send_request }
+import ./contacts { add_contact }
 import ./main { play }
-import ./people { officer }
-import ./works { add_dredging, pass_days }
+import ./people { editor, officer }
+import ./withdrawals { send_withdrawal }
+import ./works { add_dredging, pass_days, send_hand_over, send_news, work_card }
 import ./notices
 
 with scenarios, test_tabs
@@ -35,5 +37,116 @@ test "half-written news outlasts a colleague's request, and is then logged witho
     expect tab.count(css("dialog")) == 0 and log.size == 4
     expect log[0].event == :heard(:new_date(march(20))) and log[0].note == "Waiting for a part."
     expect log[1].event == :asked(:phone)
+  })
+}
+
+// What a colleague can do to an open work, and the last that the work's log then says.
+table Meanwhile | entry: Str                         | leaves_it_open: Bool {
+  request       | "Asked by phone"                   | true
+  new_date      | "Now expected 30 Mar 2027"         | true
+  handover      | "Handed over from Morag to Iain"   | true
+  finish        | "Confirmed finished on 3 Mar 2027" | false
+  withdrawal    | "Confirmed finished on 3 Mar 2027" | false
+}
+
+fn Meanwhile.happen(self, bo: TestClient, id: Str) {
+  match self {
+    :request => send_request(bo, id)
+    :new_date => send_news(bo, id, :new_date(march(30)))
+    :handover => send_hand_over(bo, id, add_contact(bo, "Iain"))
+    :finish | :withdrawal => send_news(bo, id, :finished(march(3)))
+  }
+
+  if self is :withdrawal { send_withdrawal(editor("ed"), id) }
+  wait(5s)
+}
+
+// Opens each screen that has a work's buttons.
+fn open_each_screen(ann: TestClient, id: Str) -> BrowserTab {
+  ann.open_tab(each("/", "/notices/{id}", "/contacts/{work_card(ann, id).details.contact_id}"))
+}
+
+test "news is kept on every screen whatever a colleague does, and is logged once that's shown" {
+  set_time_limit(3m)
+  play(() => {
+    (ann, bo, meanwhile) = (officer("ann"), officer("bo"), each(Meanwhile.all))
+    id = add_dredging(ann, march(2))
+    pass_days(2)
+    tab = open_each_screen(ann, id)
+
+    // With its stream held up, the page only learns of the change when the server refuses.
+    if each(false, true) { tab.set_network(:hold_streams) }
+    tab.click("Log news of Dredging")
+    tab.click("Finished")
+    tab.type("Finished on", "2027-03-02")
+    tab.type("How do you know?", "Morag saw it sail.")
+    meanwhile.happen(bo, id)
+    entries = work_card(ann, id).version.entries
+
+    tab.click("Log it")
+    expect work_card(ann, id).version.entries == entries
+    expect tab.texts(css("dialog .log strong")) == [meanwhile.entry]
+    tab.click("Log it")
+    work = work_card(ann, id)
+    if meanwhile.leaves_it_open {
+      expect work.finish?.date == march(2) and work.finish?.evidence == "Morag saw it sail."
+      expect work.version.entries == entries + 1 and tab.count(css("dialog")) == 0
+    } else {
+      expect work.version.entries == entries and tab.count(css("dialog .form-error")) == 1
+      expect tab.value("Finished on") == "2027-03-02"
+        and tab.value("How do you know?") == "Morag saw it sail."
+    }
+  })
+}
+
+test "a work's correction is kept on every screen whatever a colleague does" {
+  set_time_limit(3m)
+  play(() => {
+    (ann, bo, meanwhile) = (officer("ann"), officer("bo"), each(Meanwhile.all))
+    id = add_dredging(ann, march(2))
+    pass_days(2)
+    tab = open_each_screen(ann, id)
+    tab.click("More about Dredging")
+    tab.click("Correct or hand over…")
+    tab.type("What is it?", "Blasting")
+    meanwhile.happen(bo, id)
+    expect tab.value("What is it?") == "Blasting"
+
+    // The first press is stopped to point out the new contact.
+    if meanwhile is :handover { tab.click("Save") }
+    tab.click("Save")
+    work = work_card(ann, id)
+    expect (work.details.title == "Blasting") == meanwhile.leaves_it_open
+    expect (work.contact_name == "Iain") == (meanwhile is :handover)
+  })
+}
+
+test "a reason for reopening a work is kept if its notice is withdrawn meanwhile" {
+  play(() => {
+    ann = officer("ann")
+    id = add_dredging(ann, none)
+    send_news(ann, id, :finished(march(1)))
+    tab = ann.open_tab(each("/notices/{id}", "/contacts/{work_card(ann, id).details.contact_id}"))
+    tab.click("Reopen Dredging")
+    tab.type("Why?", "A pilot saw it this morning.")
+    send_withdrawal(editor("ed"), id)
+    wait(5s)
+    tab.click("Reopen it")
+    expect tab.is_visible("Notice 12 has been withdrawn, and can't be changed.")
+    expect tab.value("Why?") == "A pilot saw it this morning."
+  })
+}
+
+test "a change that was drawn just before the form opened stops the first press too" {
+  play(() => {
+    (ann, bo) = (officer("ann"), officer("bo"))
+    id = add_dredging(ann, march(10))
+    tab = ann.open_tab("/notices/{id}")
+    Meanwhile.new_date.happen(bo, id)
+    tab.click("Log news of Dredging")
+    tab.click("Log it")
+    expect tab.has_text(css("dialog"), "changed since")
+    tab.click("Log it")
+    expect tab.count(css("dialog")) == 0 and work_card(ann, id).version.entries == 3
   })
 }
