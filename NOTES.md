@@ -54,6 +54,7 @@ Nobody joins without an admin's invitation, and a visitor sees nothing. Each rol
 - A confirmation has to say how the finish is known, and a reopening has to say why.
 - A work that was canceled, or entered by mistake, is closed by confirming it with a note that says so.
 - News, a strike or a reopening is refused if the work has changed since it was shown, and so is a withdrawal if the notice or any of its works has.
+- A work's form stays open, with all that was entered, when the work leaves the list. It shows what has been logged about the work since it opened. News is then stopped once, and the next press logs it if the work is still open.
 - Whether a correction came after a confirmation goes by the order of the log, and not by the clock. Changing a field back doesn't lift the bar.
 - Wherever a notice is shown as ready, which includes the list of notices, each correction since a confirmation that still stands is shown with it, newest first: who, when, and what it replaced.
 - The bulletin's list and its copy go from a first day to a last, both included. They start as today and the six days before, and a first day after the last is refused. A copy has only what has been withdrawn by then, so the screen warns of a bulletin that includes today.

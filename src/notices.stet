@@ -12,7 +12,15 @@ import ./rules
 import ./state { State }
 
 // `work` is the title of the work that the line is about, if any.
-pub data LogLine { key id: Text, work: Text?, event: Event, note: Text, by: Text, day: Date }
+pub data LogLine {
+  key id: Text,
+  work_id: Text?,
+  work: Text?,
+  event: Event,
+  note: Text,
+  by: Text,
+  day: Date,
+}
 
 // The log has the newest line first.
 pub data NoticeFile { today: Date, notice: NoticeCard, log: List<LogLine> }
@@ -31,7 +39,7 @@ export query file(user: User, db: State, now: Now, zone: ServerZone, id: Text) -
 fn log_line(db: State, id: Str, entry: Entry) -> LogLine {
   Entry { work_id, event, note, logged } = entry
   work = work_id.map(it => (db.works.get(it) else panic("no work is deleted")).details.title)
-  LogLine { id, work, event, note, by: account.name_of(db, logged.by), day: logged.day }
+  LogLine { id, work_id, work, event, note, by: account.name_of(db, logged.by), day: logged.day }
 }
 
 // Returns the new notice's id.

@@ -66,6 +66,10 @@ fn open_each_screen(ann: TestClient, id: Str) -> BrowserTab {
   ann.open_tab(each("/", "/notices/{id}", "/contacts/{work_card(ann, id).details.contact_id}"))
 }
 
+// When the colleague's change reaches the page: before the first press, only after it, or while
+// it's on its way.
+type Timing = shown | unheard | overtaking
+
 test "news is kept on every screen whatever a colleague does, and is logged once that's shown" {
   set_time_limit(3m)
   play(() => {
@@ -73,26 +77,30 @@ test "news is kept on every screen whatever a colleague does, and is logged once
     id = add_dredging(ann, march(2))
     pass_days(2)
     tab = open_each_screen(ann, id)
-
-    // With its stream held up, the page only learns of the change when the server refuses.
-    if each(false, true) { tab.set_network(:hold_streams) }
     tab.click("Log news of Dredging")
     tab.click("Finished")
     tab.type("Finished on", "2027-03-02")
     tab.type("How do you know?", "Morag saw it sail.")
-    meanwhile.happen(bo, id)
-    entries = work_card(ann, id).version.entries
 
-    tab.click("Log it")
-    expect work_card(ann, id).version.entries == entries
+    timing = each(Timing.all)
+    if timing is :unheard { tab.set_network(:offline) }
+    if timing is :overtaking {
+      tab.set_network(:late_request(4s), only: "log_news")
+      tab.click("Log it")
+    }
+
+    meanwhile.happen(bo, id)
+    tab.set_network(:ok)
+    if timing is not :overtaking { tab.click("Log it") }
+    expect work_card(ann, id).version.entries == 2
     expect tab.texts(css("dialog .log strong")) == [meanwhile.entry]
     tab.click("Log it")
     work = work_card(ann, id)
     if meanwhile.leaves_it_open {
       expect work.finish?.date == march(2) and work.finish?.evidence == "Morag saw it sail."
-      expect work.version.entries == entries + 1 and tab.count(css("dialog")) == 0
+      expect work.version.entries == 3 and tab.count(css("dialog")) == 0
     } else {
-      expect work.version.entries == entries and tab.count(css("dialog .form-error")) == 1
+      expect work.version.entries == 2 and tab.count(css("dialog .form-error")) == 1
       expect tab.value("Finished on") == "2027-03-02"
         and tab.value("How do you know?") == "Morag saw it sail."
     }
@@ -148,5 +156,24 @@ test "a change that was drawn just before the form opened stops the first press 
     expect tab.has_text(css("dialog"), "changed since")
     tab.click("Log it")
     expect tab.count(css("dialog")) == 0 and work_card(ann, id).version.entries == 3
+  })
+}
+
+test "news is kept when a new day moves its work to another list" {
+  play(() => {
+    (ann, bo) = (officer("ann"), officer("bo"))
+    id = add_dredging(ann, march(1))
+    wait(14h + 50m)
+    tab = ann.open_tab("/?pile=coming_up")
+    send_news(bo, id, :no_change)
+    wait(5s)
+    tab.click("Log news of Dredging")
+    tab.type("Note", "Still going.")
+    wait(20m)
+    expect tab.count(css(".work")) == 0 and tab.value("Note") == "Still going."
+    tab.click("Log it")
+    expect tab.has_text(css("dialog"), "changed since")
+    tab.click("Log it")
+    expect work_card(ann, id).last_word?.note == "Still going."
   })
 }

@@ -10,7 +10,7 @@ import ./layout { Shell }
 import ./pace_view { PaceLadder }
 import ./request_form { RequestDialog }
 import ./words
-import ./work_actions { WorkActions }
+import ./work_actions { OpenForm, WorkActions, WorkDialog }
 import ./work_view { NoticeLink, WorkView }
 
 const contacts_at_a_time = 20
@@ -20,6 +20,7 @@ view ChaseScreen(edit pile: Pile = :due, edit limit: Size = contacts_at_a_time) 
   live totals = await Server.chasing.totals()
   live round = await Server.chasing.round(@pile, @limit)
   var asking: Call? = none
+  var opened: OpenForm? = none
 
   <title>"To chase"</title>
   <header>
@@ -44,6 +45,7 @@ view ChaseScreen(edit pile: Pile = :due, edit limit: Size = contacts_at_a_time) 
         today={@round.today}
         may_change={@me.may_keep_book}
         on.ask={@asking = call}
+        on.open={@opened = value}
       />
     }
     if @totals.due + @totals.awaiting_reply + @totals.coming_up == 0 {
@@ -60,6 +62,9 @@ view ChaseScreen(edit pile: Pile = :due, edit limit: Size = contacts_at_a_time) 
       </button>
     }
   </tabs.Panel>
+  if @opened is some(form) {
+    <WorkDialog opened={form} today={@round.today} on.close={@opened = none}/>
+  }
   if @asking is some(call) {
     <RequestDialog
       key={call.contact.id}
@@ -83,7 +88,7 @@ view Unchased(count: Int) {
   </div>
 }
 
-view CallCard(call: Call, today: Date, may_change: Bool, on.ask) {
+view CallCard(call: Call, today: Date, may_change: Bool, on.ask, on.open: OpenForm) {
   live contact = call.contact
 
   <div class="card call" role="group" aria-label={@contact.name}>
@@ -107,7 +112,7 @@ view CallCard(call: Call, today: Date, may_change: Bool, on.ask) {
       for work in call.works {
         <WorkView work={work} today={today}>
           view about() { <NoticeLink work={work}/> }
-          if may_change { <WorkActions work={work} today={today}/> }
+          if may_change { <WorkActions work={work} on.open={on.open(value)}/> }
         </WorkView>
       }
     </div>

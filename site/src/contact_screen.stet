@@ -8,7 +8,7 @@ import ./layout { Shell }
 import ./log_view { ContactLog }
 import ./pace_view { PaceLadder }
 import ./request_form { RequestDialog }
-import ./work_actions { WorkActions }
+import ./work_actions { OpenForm, WorkActions, WorkDialog }
 import ./work_view { NoticeLink, WorkView }
 import ../../src/cards { WorkCard }
 
@@ -19,6 +19,7 @@ view ContactScreen(id: Text) at "/contacts/{id}" in Shell {
   live open_works = @file.works.filter(work => work.finish is none)
   var is_correcting = false
   var asking_about: List<WorkCard>? = none
+  var opened: OpenForm? = none
 
   <title>{@contact.name}</title>
   <header>
@@ -41,7 +42,7 @@ view ContactScreen(id: Text) at "/contacts/{id}" in Shell {
         <div class="card">
           <WorkView work={work} today={@me.today}>
             view about() { <NoticeLink work={work}/> }
-            if @me.may_keep_book { <WorkActions work={work} today={@me.today}/> }
+            if @me.may_keep_book { <WorkActions work={work} on.open={@opened = value}/> }
           </WorkView>
         </div>
       }
@@ -51,6 +52,9 @@ view ContactScreen(id: Text) at "/contacts/{id}" in Shell {
     </div>
     <aside class="stack"><Particulars file={@file}/></aside>
   </div>
+  if @opened is some(form) {
+    <WorkDialog opened={form} today={@me.today} on.close={@opened = none}/>
+  }
   if @is_correcting and @file.form is some(saved) {
     <CorrectContactDialog id={id} saved={saved} on.close={@is_correcting = false}/>
   }

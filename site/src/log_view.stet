@@ -28,6 +28,16 @@ pub view Log(lines: [LogLine]) {
   }
 }
 
+// What colleagues have logged about a work while its form has been open.
+pub view LoggedMeanwhile(lines: [LogLine]) {
+  if not lines.is_empty() {
+    <div class="meanwhile" role="status">
+      <p>"Logged since you opened this form:"</p>
+      <Log lines={lines}/>
+    </div>
+  }
+}
+
 pub view ContactLog(lines: [CorrectionLine]) {
   <ol class="log">
     for line in lines {

@@ -3,8 +3,10 @@ import calls { Seen }
 import time { Date }
 import widgets/toasts
 import ../../src/cards { Version, WorkCard }
+import ../../src/notices { LogLine }
 import ../../src/works
 import ./controls { Field, FormButtons, FormDialog, LongField }
+import ./log_view { LoggedMeanwhile }
 import ./words
 
 table Answer | label: Str {
@@ -13,7 +15,13 @@ table Answer | label: Str {
   finished   | "Finished"
 }
 
-pub view NewsDialog(work: WorkCard, seen: Seen<Version>, today: Date, on.close) {
+pub view NewsDialog(
+  work: WorkCard,
+  changes: [LogLine],
+  seen: Seen<Version>,
+  today: Date,
+  on.close,
+) {
   var answer = Answer.no_change
 
   <FormDialog title="News of {work.details.title}" on.close={on.close()}>
@@ -61,6 +69,7 @@ pub view NewsDialog(work: WorkCard, seen: Seen<Version>, today: Date, on.close) 
         label={if @answer is :finished { "How do you know?" } else { "Note" }}
         name="note"
       />
+      <LoggedMeanwhile lines={changes}/>
       <FormButtons submit="Log it" on.cancel={on.close()}/>
     </form>
   </FormDialog>
@@ -81,7 +90,7 @@ fn consequence(work: WorkCard, answer: Answer, today: Date) -> Text {
   }
 }
 
-pub view ReopenDialog(work: WorkCard, seen: Seen<Version>, on.close) {
+pub view ReopenDialog(work: WorkCard, changes: [LogLine], seen: Seen<Version>, on.close) {
   <FormDialog title="Reopen {work.details.title}" on.close={on.close()}>
     <form
       key={work.id}
@@ -92,6 +101,7 @@ pub view ReopenDialog(work: WorkCard, seen: Seen<Version>, on.close) {
     >
       <p>"This cancels the confirmation, and makes the work due for a check today."</p>
       <LongField label="Why?" name="reason" autofocus/>
+      <LoggedMeanwhile lines={changes}/>
       <FormButtons submit="Reopen it" on.cancel={on.close()}/>
     </form>
   </FormDialog>

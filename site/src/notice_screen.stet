@@ -10,7 +10,7 @@ import ./notice_forms { CorrectNoticeDialog }
 import ./pace_view { PaceLadder }
 import ./withdrawal_view { WithdrawalBar }
 import ./words
-import ./work_actions { WorkActions }
+import ./work_actions { OpenForm, WorkActions, WorkDialog }
 import ./work_forms { NewWorkDialog }
 import ./work_view { ContactLink, WorkView }
 
@@ -54,6 +54,7 @@ view NoticeScreen(id: Text) at "/notices/{id}" in Shell {
 
 view Works(notice: NoticeCard, today: Date, may_change: Bool) {
   var is_adding = false
+  var opened: OpenForm? = none
 
   <div class="row">
     <h2>"Works"</h2>
@@ -75,9 +76,12 @@ view Works(notice: NoticeCard, today: Date, may_change: Bool) {
           <ContactLink work={work}/>
           if work.finish is none { <PaceLadder pace={work.pace}/> }
         }
-        if may_change { <WorkActions work={work} today={today}/> }
+        if may_change { <WorkActions work={work} on.open={@opened = value}/> }
       </WorkView>
     </div>
+  }
+  if @opened is some(form) {
+    <WorkDialog opened={form} today={today} on.close={@opened = none}/>
   }
   if @is_adding {
     <NewWorkDialog notice_id={notice.id} on.close={@is_adding = false}/>

@@ -1,21 +1,34 @@
 // What an officer can do about a work.
-import calls
+import calls { Seen }
 import icons { Icon }
 import time { Date }
 import widgets/dialog
 import widgets/menus
-import ../../src/cards { WorkCard }
+import ../../src/cards { Version, WorkCard }
+import ../../src/notices
 import ../../src/works
 import ./news_forms { NewsDialog, ReopenDialog }
 import ./words
 import ./work_forms { CorrectWorkDialog }
 
-type Form = news | correction | reopening
+pub type Form = news | correction | reopening
 
-pub view WorkActions(work: WorkCard, today: Date) {
+// `work` is as it was shown when the form was opened. If its row had changed by then, only the
+// row's decision knows whether that was a colleague's doing, and so `seen` is the row's.
+pub data OpenForm { form: Form, work: WorkCard, seen: Seen<Version>? }
+
+pub view WorkActions(work: WorkCard, on.open: OpenForm) {
   live title = work.details.title
   live decision = calls.deciding_on(work.version)
-  var open: Form? = none
+  var first_drawn = work.version
+
+  fn open(form: Form) {
+    on.open(OpenForm {
+      form,
+      work,
+      seen: if work.version != @first_drawn { @decision.seen } else { none },
+    })
+  }
 
   action strike(date: Date) {
     skip if running
@@ -34,12 +47,12 @@ pub view WorkActions(work: WorkCard, today: Date) {
 
   <div class="row">
     if work.finish is none {
-      <button aria-label="Log news of {@title}" on.click={@open = :news}>
+      <button aria-label="Log news of {@title}" on.click={open(:news)}>
         <Icon name={icons.notebook_pen}/>"Log news"
       </button>
       <menus.Menu class="ghost icon" aria-label="More about {@title}">
         view label() { <Icon name={icons.ellipsis}/> }
-        <menus.MenuItem on.click={@open = :correction}>"Correct or hand over…"</menus.MenuItem>
+        <menus.MenuItem on.click={open(:correction)}>"Correct or hand over…"</menus.MenuItem>
         if work.may_strike_date and work.dates.last() is some(latest) {
           <menus.MenuItem on.click={strike(latest.date)}>
             "Strike out the last date…"
@@ -47,20 +60,33 @@ pub view WorkActions(work: WorkCard, today: Date) {
         }
       </menus.Menu>
     } else {
-      <button class="ghost" aria-label="Reopen {@title}" on.click={@open = :reopening}>
+      <button class="ghost" aria-label="Reopen {@title}" on.click={open(:reopening)}>
         <Icon name={icons.rotate_ccw}/>"Reopen"
       </button>
     }
   </div>
-  match @open {
-    none => {}
-    some(:news) => <NewsDialog
-      work={work}
-      seen={@decision.seen}
+}
+
+// A screen draws this outside its lists, since a colleague's change can take the work off those
+// while its form is open.
+pub view WorkDialog(opened: OpenForm, today: Date, on.close) {
+  live latest = Server.notices.file(opened.work.notice_id)
+  live file = calls.keep_previous(@latest)
+  live work = @file.value?.notice.works.first_where(it => it.id == opened.work.id) else opened.work
+  live lines = (@file.value?.log else []).filter(line => line.work_id == opened.work.id)
+  live changes = @lines[..@work.version.entries - opened.work.version.entries]
+  live decision = calls.deciding_on(@work.version)
+  live seen = if @changes.is_empty() and opened.seen is some(it) { it } else { @decision.seen }
+
+  match opened.form {
+    :news => <NewsDialog
+      work={@work}
+      changes={@changes}
+      seen={@seen}
       today={today}
-      on.close={@open = none}
+      on.close={on.close()}
     />
-    some(:correction) => <CorrectWorkDialog work={work} on.close={@open = none}/>
-    some(:reopening) => <ReopenDialog work={work} seen={@decision.seen} on.close={@open = none}/>
+    :correction => <CorrectWorkDialog work={@work} changes={@changes} on.close={on.close()}/>
+    :reopening => <ReopenDialog work={@work} changes={@changes} seen={@seen} on.close={on.close()}/>
   }
 }

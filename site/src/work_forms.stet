@@ -5,9 +5,11 @@ import widgets/combobox
 import ../../src/book/work { Kind }
 import ../../src/cards { WorkCard }
 import ../../src/contacts
+import ../../src/notices { LogLine }
 import ../../src/works { WorkForm }
 import ./contact_forms { NewContactDialog }
 import ./controls { Field, FormButtons, FormDialog }
+import ./log_view { LoggedMeanwhile }
 import ./words
 
 pub view NewWorkDialog(notice_id: Str, on.close) {
@@ -44,7 +46,7 @@ pub view NewWorkDialog(notice_id: Str, on.close) {
   }
 }
 
-pub view CorrectWorkDialog(work: WorkCard, on.close) {
+pub view CorrectWorkDialog(work: WorkCard, changes: [LogLine], on.close) {
   live details = work.details
   var draft = Draft.of(WorkForm {
     title: @details.title,
@@ -68,6 +70,7 @@ pub view CorrectWorkDialog(work: WorkCard, on.close) {
         "At a handover, dates that have passed or been replaced stay with the outgoing contact. "
         "The latest date goes with the work if it's today or later, and hasn't stayed with anyone."
       </p>
+      <LoggedMeanwhile lines={changes}/>
       <FormButtons submit="Save" on.cancel={on.close()}/>
     </form>
   </FormDialog>

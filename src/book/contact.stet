@@ -14,7 +14,7 @@ pub data Contact { name: Name, organization: Name }
 // How to reach a contact. It's often a personal number, so it's kept in a private table.
 pub data Reach { phone: Phone, email: Email?, hints: Hints }
 
-// An entry in a contact's log. Readers see these, so of a Reach it can only say which parts changed.
+// An entry in a contact's log. Readers see these, so it says only which parts of a Reach changed.
 pub data Correction {
   name_was: Name? = none,
   organization_was: Name? = none,
