@@ -1,5 +1,5 @@
 import test_tabs { css }
-import server/scenarios { TestClient, anonymous, checkpoint }
+import server/scenarios { TestClient, anonymous, checkpoint, start }
 import ./account { mailed_code, signed_in }
 import ./main { play }
 import ./notices { add_notice }
@@ -78,5 +78,24 @@ test "an admin can't rename or remove someone who has written in the log" with s
     expect admin.send(Server.people.uninvite(ann_id)) fails _
     expect admin.send(Server.people.invite("bo", "ann@example.com", :officer)) fails _
     expect admin.send(Server.notices.file(id)).log.map(line => line.by) == ["ann"]
+  })
+}
+
+// ## Admins from the settings
+
+fn start_with_admin(name: Str) { start(["ADMIN_EMAIL={name}@example.com"]) }
+
+test "each admin that the settings add has a name of their own, which lasts"
+    with scenarios, test_tabs {
+  play(() => {
+    id = add_notice(officer("Ann"), "12")
+    start_with_admin("second")
+    start_with_admin(each("second", "admin"))
+    admin = signed_in("second")
+    expect admin.send(Server.people.invite("Zed", "ann@example.com", :officer)) fails _
+    tab = admin.open_tab("/people")
+    expect tab.texts(css("tbody b")) == ["Admin", "Admin 2", "Ann"]
+    tab.visit("/notices/{id}")
+    expect tab.texts(css(".log small")) == ["Ann, 1 Mar 2027"]
   })
 }
