@@ -99,3 +99,41 @@ test "each admin that the settings add has a name of their own, which lasts"
     expect tab.texts(css(".log small")) == ["Ann, 1 Mar 2027"]
   })
 }
+
+// An invitation is under the name of that number, and in lower case if it says so.
+type Nth = Int where 1 <= it <= 4
+type Arrival = from_settings | invitation(Nth, is_lower_case: Bool) | canceled_invitation(Nth)
+type Arrivals = List<Arrival> where it.size <= 6
+
+fn nth_name(n: Int) -> Name {
+  if n == 1 { "Admin" } else { "Admin {n}" }
+}
+
+test "an admin from the settings takes the first name that nobody has" (arrivals: Arrivals)
+    with scenarios {
+  set_time_limit(3m)
+  play(() => {
+    admin = signed_in("admin")
+    var taken = Set.of([1])
+    for i, arrival in arrivals + [Arrival.from_settings] {
+      address = "person{i}@example.com"
+      match arrival {
+        :invitation(n, is_lower_case) => {
+          name = if is_lower_case { nth_name(n).lower_ascii() } else { nth_name(n) }
+          admin.send(Server.people.invite(name, address, :reader))
+          _ = taken.add(n)
+        }
+        :canceled_invitation(n) => {
+          admin.send(Server.people.invite(nth_name(n), address, :reader))
+          admin.send(Server.people.uninvite(id_of(admin, "person{i}")))
+        }
+        :from_settings => {
+          start_with_admin("person{i}")
+          var n = 1
+          while not taken.add(n) { n += 1 }
+          expect signed_in("person{i}").send(Server.account.me()).name == nth_name(n)
+        }
+      }
+    }
+  })
+}
