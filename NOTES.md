@@ -1,7 +1,7 @@
 # Notes
 
 ## Open questions
-- **Should people's names be correctable?** Today none is once they've joined, and every admin that ADMIN_EMAIL adds is called “Admin”, so the log can't tell two of those apart. But renaming someone would change what the log shows of them.
+None.
 
 ## Rules that must always hold
 ### Who may do what
@@ -64,5 +64,6 @@ Nobody joins without an admin's invitation, and a visitor sees nothing. Each rol
 - A contact needs a phone number or an email address.
 - Works show a contact's present name, and correcting it moves no missed date. So the form says that a different person needs a new contact and a handover.
 - The app sends contacts no mail. It drafts a message for the officer to send.
+- An admin whom ADMIN_EMAIL adds takes the first name that nobody has among “Admin”, “Admin 2”, “Admin 3” and so on. That ignores case, and counts people who are invited or disabled. Earlier admins keep their names, even if two are “Admin”.
 - A sign-in lasts 30 days at most.
 - Days begin and end in the server's time zone, which the setting TZ chooses.
