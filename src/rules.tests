@@ -1,7 +1,10 @@
 // These tests break each rule on purpose. The mutations never do, so nothing else
 // would notice if a rule were weakened or removed.
 
+import system
+import server/members
 import server/private_rows { Private }
+import server/rules as server_rules
 import ./access
 import ./book/contact { Contact, Correction, Name, Phone, Reach }
 import ./book/log { Entry, Event, Replaced }
@@ -9,6 +12,7 @@ import ./book/notice { Notice }
 import ./book/stamp { Note, Stamp, forged }
 import ./book/work { Confirmation, Kind, News, after_news, by, dredging, march }
 import ./notices { notice_details }
+import ./state { database, store_options }
 
 const morag = Contact { name: "Morag", organization: "Oban Harbour" }
 
@@ -46,6 +50,48 @@ fn broken_in(before: State, user_id: Str, role: Role, make_edit: fn(edit State))
 
 fn broken_by(user_id: Str, role: Role, make_edit: fn(edit State)) -> Text {
   broken_in(sample_book(), user_id, role, make_edit)
+}
+
+// Returns Ann's id, and the accounts with hers among them. Only an open store can make one.
+fn account_of_ann(has_joined: Bool) -> (Text, members.Members) {
+  with saved_state.Store = database.open(store_options) {
+    password = if has_joined {
+      members.hash_password("a-password", database)
+    } else {
+      members.no_password()
+    }
+
+    database.change(server_rules.no_caller(), (_, tx) => {
+      id = copy members.add_account(edit tx, "ann@example.com", password, database).id
+      tx.rollback()
+      (id, copy tx.members)
+    })
+  }
+}
+
+// Returns the rule that's broken if an admin, or Ann herself, gives Ann this name or removes hers.
+fn broken_by_renaming(has_joined: Bool, is_herself: Bool, name: Name?) -> Text {
+  (id, accounts) = account_of_ann(has_joined)
+  var tx =
+    saved_state.fake_tx(if is_herself { id } else { "bo" }, stamp_of("bo").at, Role.admin.rank())
+  tx.members = accounts
+
+  var before = State {}
+  before.names.insert(id, "Ann")
+  var after = copy before
+  if name is some(it) { after.names.put(id, it) } else { after.names.remove(id) }
+  saved_state.run_rules(before, after, edit tx)
+  if tx.broken_rule is some(rule) { "{rule.text()}" } else { "" }
+}
+
+test "nobody's name changes once they've joined"
+    with Fs, Disk, FileInfo, FileControl = system.FakeDisk.new() {
+  rule = "nobody's name changes once they've joined"
+  is_herself = each(false, true)
+  expect broken_by_renaming(has_joined: false, is_herself: false, "Zed") == ""
+  expect broken_by_renaming(has_joined: true, is_herself, "Ann") == ""
+  expect broken_by_renaming(has_joined: true, is_herself, "Zed") == rule
+  expect broken_by_renaming(has_joined: true, is_herself, none) == rule
 }
 
 test "only an admin can set someone else's name" {
