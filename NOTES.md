@@ -35,6 +35,7 @@ Nobody joins without an admin's invitation, and a visitor sees nothing. Each rol
 - The log shows who had a work before and after each handover, by their names at the time. Entries from before this rule name only the new contact.
 - Every correction of a contact is logged on their page, newest first, with who made it and when. The entry keeps a name or organization that it replaced, and of a phone number, email address or notes says only which changed. It's never rewritten. Saving no change logs nothing.
 - A date that a contact gave stays on the work's record. Only whoever logged it can strike it out, within an hour.
+- Nobody's name changes once they've joined, since the log shows it. Until then, inviting them again can change it.
 - No two notices have the same number.
 
 ## Other rules

@@ -16,7 +16,8 @@ These are proved of every mutation, including any that's added later, and are al
 - Nobody withdraws a notice whose log has their own correction of it after a confirmation that hasn't been reopened since, or corrects and withdraws it in one change. That the log's order is the order in which things were saved is taken on trust from Stet's ids.
 - A finish is only confirmed by an officer or above, in their own name and with evidence that isn't blank, so no job or passing date can do it. It's never more than 30 days before both the day it's confirmed and its notice's issue date at that time. The earliest day that a refusal names is only tested.
 - A confirmed work only changes by being reopened, with a reason. That puts it in doubt, and leaves its details and its dates as they were.
-- A reader changes no contact, notice, work or log entry, and none of those is ever deleted. Only an admin changes a colleague's name.
+- A reader changes no contact, notice, work or log entry, and none of those is ever deleted.
+- Only an admin sets a colleague's name, and nobody's is changed or removed once they've joined, even by themselves. That an invitation, or canceling one, only touches someone who hasn't joined is checked on every call.
 - A work never moves to another notice, and its notice and its contact are always in the book.
 - A notice is never given a number that another has, even one that's withdrawn. That case, spaces and invisible characters are ignored in comparing them is only tested.
 - Each change to a notice or a work adds to that notice's log, and a work's entry is about that work. No entry is rewritten.

@@ -10,6 +10,7 @@ import server/compression
 import server/config
 import server/earlier_pages
 import server/http
+import server/members
 import server/private_rows
 import server/saved_state
 import ./access
@@ -20,6 +21,12 @@ import ./state { database }
 
 // Only access.reach can look at a contact's phone number, email address or notes.
 claim never uses private_rows.read_as except [access.reach]
+
+// Someone who has joined keeps their account, and never goes back to being invited. Either would
+// let their name change.
+claim never uses members.remove_account
+claim never uses members.delete_account
+claim never uses members.set_password
 
 fn main() {
   system.private_file_modes()  // so that this machine's other users can't read what it saves

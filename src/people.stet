@@ -78,6 +78,10 @@ Invitation is backend.Change {
   fn save(self, staff: Staff, edit db: State, edit tx: Tx) {
     member = password_reset.invite(edit tx, @email, members.as_staff(staff), database)
     members.set_role(edit tx, member.id, @role.rank(), members.as_staff(staff), database)
+    if tx.members.get(member.id)?.invited != true {
+      panic("someone who has joined can't be invited")
+    }
+
     db.names.put(member.id, @name)
   }
 }
@@ -85,6 +89,7 @@ Invitation is backend.Change {
 // Removes someone who hasn't accepted, which ends their link and frees their address.
 export mutation uninvite(staff: Staff, edit db: State, edit tx: Tx, id: Text) {
   members.withdraw_invitation(edit tx, id, members.as_staff(staff), database)
+  if tx.members.get(id) is not none { panic("withdrawing an invitation removes its account") }
   db.names.remove(id)
 }
 

@@ -81,6 +81,17 @@ test "an admin can't rename or remove someone who has written in the log" with s
   })
 }
 
+test "someone who hasn't joined yet can be invited again under another name" with scenarios {
+  play(() => {
+    admin = signed_in("admin")
+    for name in ["Anne", "Ann"] {
+      admin.send(Server.people.invite(name, "ann@example.com", :officer))
+    }
+
+    expect admin.send(Server.people.list()).map(person => person.name) == ["Admin", "Ann"]
+  })
+}
+
 // ## Admins from the settings
 
 fn start_with_admin(name: Str) { start(["ADMIN_EMAIL={name}@example.com"]) }

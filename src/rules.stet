@@ -17,6 +17,14 @@ pub fn names_are_own(before: State, after: State, tx: Tx) -> Bool {
     or after.names.all_changes(before.names, (id, _, _) => id == tx.user_id)
 }
 
+// The log shows these names. An invitation can be sent again under another, or be canceled, which
+// removes the account too. main.stet claims that no other account is removed.
+pub fn names_are_fixed_on_joining(before: State, after: State, tx: Tx) -> Bool {
+  after.names.all_changes(before.names, (id, was, now) => {
+    was is none or if tx.members.get(id) is some(member) { member.invited } else { now is none }
+  })
+}
+
 // A job has no role, so this also stops one from finishing a work whose date has passed.
 pub fn readers_only_read(before: State, after: State, tx: Tx) -> Bool {
   // A new table won't compile until it's listed here.

@@ -221,6 +221,12 @@ pub State is saved_state.Stored {
     )
     proved require own
 
+    named_for_good = tx.keeps_rule(
+      "nobody's name changes once they've joined",
+      rules.names_are_fixed_on_joining(before, after, tx),
+    )
+    proved require named_for_good
+
     readers =
       tx.keeps_rule("a reader can't change the book", rules.readers_only_read(before, after, tx))
     proved require readers
