@@ -83,6 +83,20 @@ test "a number that's refused as being in the book already can be found as it wa
   })
 }
 
+test "a number in full-width characters is taken, and finds the ordinary one" {
+  play(() => {
+    ann = officer("ann")
+    _ = (add_notice(ann, "12(T)/27"), add_notice(ann, "13(T)/27"))
+    tab = ann.open_tab("/notices")
+    for typed in ["１２（Ｔ）\u{ff0f}２７", "１２(T)/27"] {
+      expect add_notice(ann, typed) fails e and e.message.contains("already")
+      tab.type("Search", typed)
+      wait(1s)
+      expect numbers(tab) == ["12(T)/27"]
+    }
+  })
+}
+
 // Each is what comes before one part of a number.
 type Gap = nothing | space | no_break_space | soft_hyphen
 type Spelling = [Gap; 4]
