@@ -1,5 +1,6 @@
 import test_tabs { BrowserTab, css }
 import server/scenarios { TestClient, wait }
+import ./book/notice { full_width }
 import ./book/work { march }
 import ./contacts { add_contact }
 import ./main { play }
@@ -97,14 +98,16 @@ test "a number in full-width characters is taken, and finds the ordinary one" {
   })
 }
 
-// Each is what comes before one part of a number.
+// For each part of a number, what comes before it, and whether it's in full-width characters.
 type Gap = nothing | space | no_break_space | soft_hyphen
-type Spelling = [Gap; 4]
+type Spelling = [(Gap, Bool); 4]
 
-fn spelled(parts: [Str], gaps: Spelling) -> Text {
+fn spelled(parts: [Str], spelling: Spelling) -> Text {
   var number = ""
-  for i, part in parts {
-    number.add(match gaps[i] {
+  for i, plain in parts {
+    (gap, is_wide) = spelling[i]
+    part = if is_wide { full_width(plain) } else { Text(plain) }
+    number.add(match gap {
       :nothing => part
       :space => " {part}"
       :no_break_space => "\u{a0}{part}"

@@ -26,3 +26,27 @@ test "every capital, digit and sign makes a number different" {
     expect number_key("12{seen}") != number_key("12")
   }
 }
+
+// Unicode has a full-width twin for each printable character of ASCII, at a fixed distance.
+pub fn full_width(ascii: Str) -> Text {
+  var wide = ""
+  for byte in ascii.bytes {
+    wide.push_char(Char.of(u32(byte) + 0xfee0) else panic("it's a character"))
+  }
+
+  wide
+}
+
+test "a full-width digit, letter or sign is the same as its twin, and as no other" {
+  for one in u8('!')..=u8('~') {
+    for other in u8('!')..=u8('~') {
+      (first, second) = (Text("{Char(one)}"), Text("{Char(other)}"))
+      expect (number_key("12{full_width(first)}") == number_key("12{second}"))
+        == first.equals_no_case_ascii(second)
+    }
+  }
+}
+
+test "a raised or circled digit isn't taken for an ordinary one" {
+  expect number_key(each("1²", "1②")) != number_key("12")
+}
