@@ -47,7 +47,7 @@ pub NoticeIndexes is store.Indexes<Text, Notice> {
     }
 
     // A rule keeps these unique. With `add_unique`, an older book wouldn't open if it has two
-    // numbers that differ only by something that can't be seen.
+    // numbers that were once told apart.
     @number.add(number_key(notice.details.number))
     match notice.withdrawal {
       none => @in_force.add(notice.details.issued_on)

@@ -28,11 +28,18 @@ pub data Notice { details: NoticeDetails, withdrawal: Stamp? = none }
 pub fn number_key(number: Str) -> Text {
   var seen = ""
   for character in number.chars {
-    if leaves_a_mark(character) { seen.push_char(character) }
+    if is_full_width(character) {
+      seen.add(unicode.nfkc("{character}"))
+    } else if leaves_a_mark(character) {
+      seen.push_char(character)
+    }
   }
 
   unicode.name_key(seen)
 }
+
+// Only these are made ordinary, since NFKC of the whole number would also take 1² for 12.
+fn is_full_width(character: Char) -> Bool { character is '\u{ff01}'..='\u{ff60}' }
 
 // Control characters are among those that are unsafe to print.
 fn leaves_a_mark(character: Char) -> Bool {
