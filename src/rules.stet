@@ -2,6 +2,7 @@
 // after it. They don't call the code in book/, so a mistake there isn't repeated here.
 import time
 import server/saved_state { Tx }
+import ./book/blank { looks_blank }
 import ./book/contact { Contact }
 import ./book/log { Entry, Event, Replaced }
 import ./book/notice { Notice, NoticeDetails, number_key }
@@ -170,6 +171,20 @@ pub fn numbers_are_unique(before: State, after: State) -> Bool {
     key => after.notices.count_by(it => it.number, key) == 1,
   )
 }
+
+// These are all the texts whose types refuse a blank. What an older book has may stay.
+pub fn new_texts_can_be_seen(before: State, after: State) -> Bool {
+  State { names, contacts, notices, works, .. } = after
+  names.all_new_values(before.names, it => it, can_be_seen)
+    and contacts.all_new_values(before.contacts, it => it.name, can_be_seen)
+    and contacts.all_new_values(before.contacts, it => it.organization, can_be_seen)
+    and notices.all_new_values(before.notices, it => it.details.number, can_be_seen)
+    and notices.all_new_values(before.notices, it => it.details.place, can_be_seen)
+    and notices.all_new_values(before.notices, it => it.details.subject, can_be_seen)
+    and works.all_new_values(before.works, it => it.details.title, can_be_seen)
+}
+
+fn can_be_seen(text: Text) -> Bool { not looks_blank(text) }
 
 pub fn works_keep_their_history(before: State, after: State, tx: Tx) -> Bool {
   after.works.all_changes(before.works, (_, was, now) => {
@@ -359,7 +374,7 @@ pub fn handovers_name_both_contacts(before: State, after: State) -> Bool {
 pub fn finishes_and_reopenings_are_explained(before: State, after: State) -> Bool {
   after.works.all_changes(before.works, (id, was, now) => {
     match (was?.confirmation, now?.confirmation) {
-      (none, some(finish)) => not finish.evidence.is_blank()
+      (none, some(finish)) => not looks_blank(finish.evidence)
         and is_logged(before, after, id, entry => {
           entry.event == :heard(:finished(finish.finished_on))
             and entry.note == finish.evidence
@@ -369,7 +384,7 @@ pub fn finishes_and_reopenings_are_explained(before: State, after: State) -> Boo
         before,
         after,
         id,
-        entry => entry.event is :reopened and not entry.note.is_blank(),
+        entry => entry.event is :reopened and not looks_blank(entry.note),
       )
       else => true
     }

@@ -329,6 +329,34 @@ test "a notice that shares its number in an older book can still be withdrawn" {
   expect broken_in(before, "ed", :editor, book => force_withdrawal(edit book, "ed", "ed")) == ""
 }
 
+// Gives one of the seven texts that can't be blank a lone direction mark.
+fn make_invisible(edit book: State, which: Int) {
+  mark = "\u{200e}"
+  match which {
+    0 => book.names.put("cy", mark)
+    1 => _ = book.contacts.update("morag", it => { it.name = mark })
+    2 => _ = book.contacts.update("morag", it => { it.organization = mark })
+    3 => _ = book.notices.update("notice", it => { it.details.number = mark })
+    4 => _ = book.notices.update("notice", it => { it.details.place = mark })
+    5 => _ = book.notices.update("notice", it => { it.details.subject = mark })
+    else => _ = book.works.update("buoy", it => { it.details.title = mark })
+  }
+}
+
+test "a new name, number, place, subject or title can be seen, and an older one may stay" {
+  which = each(0..7)
+  var open = finished_book(), older = finished_book()
+  _ = open.works.update("buoy", work => work.reopen(stamp_of("ann")))
+  expect broken_in(open, "ann", :admin, book => make_invisible(edit book, which))
+    == "a new name, number, place, subject or title can be seen"
+
+  make_invisible(edit older, which)
+  expect broken_in(older, "ed", :editor, book => {
+    _ = book.notices.update("notice", notice => { notice.withdrawal = stamp_of("ed") })
+    book.log.put(("notice", "withdrawal"), entry_by("ed", :withdrawn))
+  }) == ""
+}
+
 test "a work keeps its notice and the dates that were given" {
   rule = "a work keeps its notice and the dates that were given"
   expect broken_by_logging(
@@ -578,12 +606,12 @@ test "a confirmation says how the finish is known, on the work and in the log" {
   rule = "a confirmation says how the finish is known, and a reopening says why"
   confirmation = Confirmation {
     finished_on: march(19),
-    evidence: each("Seen.", " "),
+    evidence: each("Seen.", " ", "\u{200e}"),
     logged: stamp_of("ann"),
   }
 
   event = each(Event.heard(:finished(march(19))), :heard(:finished(march(18))), :heard(:no_change))
-  note = each("Seen.", " ")
+  note = each("Seen.", " ", "\u{200e}")
   broken = broken_by_logging("ann", "dredging", event, note, work => {
     (work.confirmation, work.since) = (confirmation, march(20))
   })
@@ -594,7 +622,11 @@ test "a confirmation says how the finish is known, on the work and in the log" {
 }
 
 test "a reopening is logged as one, and says why" {
-  (event, note) = each((Event.reopened, " "), (Event.heard(:no_change), "It's back."))
+  (event, note) = each(
+    (Event.reopened, " "),
+    (Event.reopened, "\u{200e}"),
+    (Event.heard(:no_change), "It's back."),
+  )
   expect broken_by_logging("bo", "buoy", event, note, work => work.reopen(stamp_of("bo")))
     == "a confirmation says how the finish is known, and a reopening says why"
 }

@@ -258,6 +258,12 @@ pub State is saved_state.Stored {
     )
     proved require distinct_numbers
 
+    legible = tx.keeps_rule(
+      "a new name, number, place, subject or title can be seen",
+      rules.new_texts_can_be_seen(before, after),
+    )
+    proved require legible
+
     history = tx.keeps_rule(
       "a work keeps its notice and the dates that were given",
       rules.works_keep_their_history(before, after, tx),

@@ -1,6 +1,7 @@
 // A temporary notice to mariners.
 import time { Date }
 import unicode
+import ./blank { leaves_a_mark }
 import ./stamp { Stamp }
 
 pub type Number = Text
@@ -40,10 +41,3 @@ pub fn number_key(number: Str) -> Text {
 
 // Only these are made ordinary, since NFKC of the whole number would also take 1² for 12.
 fn is_full_width(character: Char) -> Bool { character is '\u{ff01}'..='\u{ff60}' }
-
-// Control characters are among those that are unsafe to print.
-fn leaves_a_mark(character: Char) -> Bool {
-  not (character.is_space()
-    or character.is_unsafe_to_print()
-    or unicode.is_default_ignorable(character))
-}

@@ -1,6 +1,6 @@
 // The rule on numbers goes by `number_key`, so only these tests would notice a mistake in it.
 
-fn characters_with(property: Str) -> List<Char> {
+pub fn characters_with(property: Str) -> List<Char> {
   bounds = unicode.property_ranges(property) else panic("Unicode has no such property")
   var found = List<Char>()
   for range in bounds.chunks(2) {
