@@ -61,6 +61,7 @@ Nobody joins without an admin's invitation, and a visitor sees nothing. Each rol
 - The bulletin's list and its copy go from a first day to a last, both included. They start as today and the six days before, and a first day after the last is refused. A copy has only what has been withdrawn by then, so the screen warns of a bulletin that includes today.
 - A request is refused whole if one of its works has been finished or handed over meanwhile. The officer unticks that one, and logs the rest.
 - Notice numbers are compared, and searched for, without regard to case, to spaces of any kind, or to invisible characters such as a soft hyphen or a direction mark. Full-width digits, letters and punctuation count as the ordinary ones. If an older book has two that differ only in those ways, both stay, and can be corrected or withdrawn.
+- Wherever blank text is refused, so is new text that has only spaces and invisible characters. Such text in an older book stays, and doesn't stop a correction of another field.
 - A search of the notices goes by the first 500 bytes that are typed.
 - A contact needs a phone number or an email address.
 - Works show a contact's present name, and correcting it moves no missed date. So the form says that a different person needs a new contact and a handover.

@@ -20,6 +20,7 @@ These are proved of every mutation, including any that's added later, and are al
 - Only an admin sets a colleague's name, and nobody's is changed or removed once they've joined, even by themselves. That an invitation, or canceling one, only touches someone who hasn't joined is checked on every call.
 - A work never moves to another notice, and its notice and its contact are always in the book.
 - A notice is never given a number that another has, even one that's withdrawn. That case, width, spaces and invisible characters are ignored in comparing them is only tested.
+- No name, organization, notice's number, place or subject, or work's title is given text that looks blank, and nor is a finish's evidence or a reopening's reason. Which characters count as invisible, and the same rule for a contact's only phone number, is only tested.
 - Each change to a notice or a work adds to that notice's log, and a work's entry is about that work. No entry is rewritten.
 - The log has each notice and work that's entered, each date that's given or struck out, each finish with its evidence, each reopening and each withdrawal, and tells of none of those that didn't happen. A correction's entry keeps every field that it replaced, and a handover's names both contacts. A request's channel and note, and the note on other news, are only tested.
 - Each correction of a contact adds to that contact's log, and no entry is rewritten or added for no change. An entry's only texts are the name and the organization that it replaced, and it says whether anything changed among the phone number, email address and notes. Which of those three it names is only tested. If someone types a phone number as a name, readers see it, and the log keeps it.

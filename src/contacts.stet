@@ -7,6 +7,7 @@ import server/backend { Now, ServerZone, Tx, User }
 import server/private_rows { Private }
 import ./access
 import ./account
+import ./book/blank { check_can_be_seen, looks_blank }
 import ./book/contact { Contact, Correction, Hints, Name, Phone, Reach }
 import ./book/log { Replaced }
 import ./book/schedule
@@ -124,6 +125,7 @@ fn form_of(db: State, user: User, id: Str) -> ContactForm? {
 // Returns the new contact's id.
 export mutation add(edit db: State, edit tx: Tx, entered: ContactForm) -> Text {
   access.permit(tx.role, :keep_book)
+  check_form(entered, none)
   id = tx.new_id()
   (contact, reach) = rows_of(entered)
   db.contacts.insert(id, contact)
@@ -144,6 +146,7 @@ export mutation correct(
   entered = change.over(saved)
   if entered == saved { return entered }
 
+  check_form(entered, saved)
   (contact, reach) = rows_of(entered)
   db.contacts.put(id, contact)
   db.reaches.put(id, reach)
@@ -162,11 +165,18 @@ fn differences(was: ContactForm, now: ContactForm, logged: Stamp) -> Correction 
   }
 }
 
-fn rows_of(entered: ContactForm) -> (Contact, Private<Reach>) {
-  ContactForm { name, organization, phone, email: address, hints } = entered
-  if phone.is_blank() and address is none {
+fn check_form(entered: ContactForm, was: ContactForm?) {
+  check_can_be_seen("name", entered.name, was: was?.name)
+  check_can_be_seen("organization", entered.organization, was: was?.organization)
+
+  // An older book may have a contact with only an invisible phone number, who can still be renamed.
+  is_as_it_was = was is some(it) and it.phone == entered.phone and it.email == entered.email
+  if looks_blank(entered.phone) and entered.email is none and not is_as_it_was {
     fail calls.invalid("Give a phone number or an email address.", field: "phone")
   }
+}
 
+fn rows_of(entered: ContactForm) -> (Contact, Private<Reach>) {
+  ContactForm { name, organization, phone, email: address, hints } = entered
   (Contact { name, organization }, access.make_private(Reach { phone, email: address, hints }))
 }

@@ -4,6 +4,7 @@ import time { Date }
 import server/backend { Now, ServerZone, Tx, User }
 import ./access
 import ./account
+import ./book/blank { check_can_be_seen }
 import ./book/log { Entry, Event, Replaced }
 import ./book/notice { Notice, NoticeDetails, number_key }
 import ./cards { NoticeCard }
@@ -45,6 +46,7 @@ fn log_line(db: State, id: Str, entry: Entry) -> LogLine {
 // Returns the new notice's id.
 export mutation add(edit db: State, edit tx: Tx, zone: ServerZone, details: NoticeDetails) -> Text {
   stamp = access.stamp(tx, zone, :keep_book)
+  check_texts(details, none)
   check_number_is_free(db, details.number)
   id = tx.new_id()
   db.notices.insert(id, Notice { details })
@@ -64,6 +66,7 @@ export mutation correct(
   details = change.over(notice.details)
   if details == notice.details { return details }
 
+  check_texts(details, notice.details)
   if number_key(details.number) != number_key(notice.details.number) {
     check_number_is_free(db, details.number)
   }
@@ -86,6 +89,12 @@ fn differences(was: NoticeDetails, now: NoticeDetails) -> List<Replaced> {
     ("Charts", was.charts, now.charts),
     ("Wording", was.wording, now.wording),
   ])
+}
+
+fn check_texts(details: NoticeDetails, was: NoticeDetails?) {
+  check_can_be_seen("number", details.number, was: was?.number)
+  check_can_be_seen("place", details.place, was: was?.place)
+  check_can_be_seen("subject", details.subject, was: was?.subject)
 }
 
 fn check_number_is_free(db: State, number: Str) {

@@ -10,6 +10,7 @@ import server/members
 import server/password_reset
 import ./account
 import ./account_mail
+import ./book/blank { check_can_be_seen, looks_blank }
 import ./book/contact { Name }
 import ./roles { Role }
 import ./state { database, State }
@@ -30,6 +31,8 @@ pub fn add_first_admin() {
 
 // The log shows only names, and this one can't be corrected, so it's one that nobody has.
 fn free_admin_name(db: State) -> Name {
+  claim not looks_blank(result)
+
   taken = Set.of(db.names.all().values().map(name => unicode.name_key(name)))
   var name: Name = "Admin", number = 1
   while taken.has(unicode.name_key(name)) {
@@ -76,6 +79,7 @@ data Invitation { name: Name, email: Text, role: Role }
 
 Invitation is backend.Change {
   fn save(self, staff: Staff, edit db: State, edit tx: Tx) {
+    check_can_be_seen("name", @name)
     member = password_reset.invite(edit tx, @email, members.as_staff(staff), database)
     members.set_role(edit tx, member.id, @role.rank(), members.as_staff(staff), database)
     if tx.members.get(member.id)?.invited != true {

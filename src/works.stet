@@ -3,6 +3,7 @@ import calls { Edit, Seen }
 import time { Date }
 import server/backend { ServerZone, Tx }
 import ./access
+import ./book/blank { check_can_be_seen, looks_blank }
 import ./book/log
 import ./book/stamp { Note, Stamp }
 import ./book/work { Estimate, Kind, News, Title, Work, WorkDetails, check_finish_is_recent }
@@ -25,6 +26,7 @@ export mutation add(
 ) -> Text {
   stamp = access.stamp(tx, zone, :keep_book)
   _ = db.notice_in_force(notice_id)
+  check_can_be_seen("title", entered.title)
   id = tx.new_id()
   work = Work(notice_id, details_of(db, entered), expected, stamp)
   db.works.insert(id, work)
@@ -54,7 +56,7 @@ export mutation log_news(
         :new_date(date) => date >= today and open.expected() != date
         :no_change => true
         :finished(date) => date <= today
-          and not note.is_blank()
+          and not looks_blank(note)
           and (old db.notices.row(open.notice_id)) is some(notice)
           and (time.days_between(date, today) <= 30
             or time.days_between(date, notice.details.issued_on) <= 30)
@@ -112,6 +114,7 @@ export mutation correct(
   entered = change.over(was)
   if entered == was { return entered }
 
+  check_can_be_seen("title", entered.title, was: was.title)
   outgoing = db.contact(work.details.contact_id)
   work.correct(details_of(db, entered), stamp)
   db.works.put(id, work)
@@ -159,7 +162,7 @@ export mutation reopen(
 
   stamp = access.stamp(tx, zone, :keep_book)
   var work = work_as_seen(db, seen)
-  if reason.is_blank() {
+  if looks_blank(reason) {
     fail calls.invalid("Say why it's being reopened.", field: "reason")
   }
 

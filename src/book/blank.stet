@@ -1,5 +1,6 @@
 // Text with nothing to see in it. The saved types only refuse what `is_blank` does, and can't be
 // narrowed, since an older book may have a name or a number that's just a direction mark.
+import calls
 import unicode
 
 // Control characters are among those that are unsafe to print.
@@ -15,4 +16,13 @@ pub fn looks_blank(text: Str) -> Bool {
   }
 
   true
+}
+
+// `was` is what the field held, or none in a new row. Text that's left as it was is never refused.
+pub fn check_can_be_seen(field: Str, text: Str, was: Text? = none) {
+  claim succeeds == (was == text or not looks_blank(text))
+
+  if was != text and looks_blank(text) {
+    fail calls.invalid("This has only spaces and invisible characters.", field: field)
+  }
 }

@@ -2,6 +2,7 @@
 // can happen to one, and schedule.stet has when it's checked.
 import calls
 import time { Date }
+import ./blank { looks_blank }
 import ./stamp { Note, Stamp }
 
 pub type Kind = dredging | buoy | light | construction | survey | obstruction | other
@@ -125,7 +126,7 @@ fn Work.confirm(edit self, finished_on: Date, evidence: Note, stamp: Stamp) {
     )
   }
 
-  if evidence.is_blank() {
+  if looks_blank(evidence) {
     fail calls.invalid(
       "Say how you know that it's finished. The editor relies on this.",
       field: "note",
