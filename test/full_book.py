@@ -36,11 +36,11 @@ class Client:
         return result
 
 
-def sign_in():
+def sign_in(account):
     for _ in range(300):
         try:
             client = Client()
-            client.call("account/sign_in", **ADMIN)
+            client.call("account/sign_in", **account)
             return client
         except ConnectionError:
             time.sleep(0.1)
@@ -48,13 +48,13 @@ def sign_in():
 
 
 @contextlib.contextmanager
-def serving():
+def serving(admin=ADMIN):
     """Runs the built server on the folder data/, and gives its admin's client."""
-    settings = {"ADMIN_EMAIL": ADMIN["email"], "ADMIN_PASSWORD": ADMIN["password"]}
+    settings = {"ADMIN_EMAIL": admin["email"], "ADMIN_PASSWORD": admin["password"]}
     with open("server.log", "w") as log:
         server = subprocess.Popen([os.environ["PROGRAM"]], env={**os.environ, **settings}, stderr=log)
         try:
-            yield sign_in()
+            yield sign_in(admin)
         finally:
             server.terminate()
             server.wait()
