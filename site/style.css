@@ -74,6 +74,7 @@ nav .count {
 .two-lines b, .two-lines a { font-weight: 600 }
 .two-lines small { display: block; color: var(--muted-foreground) }
 td .pace { flex-direction: row-reverse }
+td .late-corrections { max-width: 24rem; margin-block: .4rem }
 
 .as-published {
   display: grid;

@@ -186,6 +186,9 @@ test "an editor or an admin who renumbers a ready notice needs another editor, w
       ]
     }
 
+    // They're in the status's own cell, so hiding another column can't hide them.
+    expect eve.open_tab("/notices").count(css("td:has(.badge) .late-corrections")) == 1
+
     tab.click("Withdraw 13")
     tab.click("Withdraw it")
     expect status_of(eve, ready) is :withdrawn

@@ -113,12 +113,12 @@ table status_label(status: Status) -> Str {
 view Cell(row: NoticeRow, field: Str, today: Date) {
   match field {
     "number" => <a class="row-link notice-number" href="/notices/{row.id}">{row.number}</a>
-    "place" => {
-      <div class="two-lines"><b>{row.place}</b> <small>{row.subject}</small></div>
+    "place" => <div class="two-lines"><b>{row.place}</b> <small>{row.subject}</small></div>
+    "issued_on" => "{words.date(row.issued_on)}"
+    "status" => {
+      <StatusBadge row={row}/>
       <LateCorrections corrections={row.late_corrections}/>
     }
-    "issued_on" => "{words.date(row.issued_on)}"
-    "status" => <StatusBadge row={row}/>
     "next_check" => if row.next_check is some(day) {
       if day <= today {
         <span class="badge caution">"Due"</span>

@@ -22,6 +22,7 @@ pub view WithdrawalBar(notice: NoticeCard) {
     }
   }
 
+  <LateCorrections corrections={notice.late_corrections}/>
   <div class="verdict {notice.status.name}" role="status">
     <p>
       <strong>{headline(notice)}</strong>
@@ -37,7 +38,6 @@ pub view WithdrawalBar(notice: NoticeCard) {
       </button>
     }
   </div>
-  <LateCorrections corrections={notice.late_corrections}/>
 }
 
 pub view LateCorrections(corrections: [LateCorrection]) {
