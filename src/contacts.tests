@@ -1,3 +1,4 @@
+import tasks
 import test_tabs { css, role }
 import time { Date }
 import server/scenarios { TestClient }
@@ -94,6 +95,21 @@ test "a correction is logged on the contact's page, with no phone number for a r
     expect tab.has_text(css("dialog"), "A different person needs a new contact and a handover.")
     tab.click("Save")
     expect tab.count(css("dialog")) == 0 and tab.texts(css(".log li > *")) == entry
+  })
+}
+
+test "of two corrections at the same moment, one is saved, and only that one is logged" {
+  play(() => {
+    (officers, names) = ([officer("ann"), officer("bo")], ["Iain", "Mo"])
+    id = add_contact(officers[0], "Morag")
+    attempts = names.map(
+      name => Server.contacts.correct(id, Edit.of(contact_form("Morag"), contact_form(name)))
+    )
+    statuses =
+      simulate(only: [], () => tasks.map_index(2, i => officers[i].post_call(attempts[i]).status()))
+    file = officers[0].send(Server.contacts.file(id))
+    expect statuses.count(status => status == 200) == 1 and file.log.size == 1
+    expect (file.contact.name == "Iain") == (file.log[0].by == "ann")
   })
 }
 

@@ -223,6 +223,23 @@ test "a correction bars its editor until each earlier confirmation has been made
   })
 }
 
+test "of an editor's correction and withdrawal at the same moment, exactly one goes through" {
+  play(() => {
+    (ann, ed) = (officer("ann"), editor("ed"))
+    id = add_dredging(ann, none)
+    send_news(ann, id, :finished(march(1)))
+    renumbering = Server.notices.correct(id, Edit.of(notice_details("12"), notice_details("13")))
+    withdrawal = withdrawing(ed, id)
+    statuses = simulate(only: [], () => tasks.map_index(2, i => {
+      if i == 0 { ed.post_call(renumbering).status() } else { ed.post_call(withdrawal).status() }
+    }))
+
+    notice = ann.send(Server.notices.file(id)).notice
+    expect statuses.count(status => status == 200) == 1
+    expect (notice.status is :withdrawn) == (notice.details.number == "12")
+  })
+}
+
 // ## The desk
 
 test "the desk has just the notices that are ready, with their evidence" {
