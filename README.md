@@ -13,7 +13,7 @@ Sign in at http://127.0.0.1:8081, and invite your colleagues from People. With n
 ## What's proved
 These are proved of every mutation, including any that's added later, and are also checked as each change is saved. They're about changes, so they say nothing of what an earlier release saved.
 - A notice is only withdrawn by an editor or an admin, when it has works and every one is confirmed finished by some other account. After that, neither it nor its works change.
-- Nobody withdraws a notice whose log has their own correction of it after a confirmation that hasn't been reopened since, or corrects and withdraws it in one change. That the log's order is the order in which things were saved is taken on trust from Stet's ids.
+- Nobody withdraws a notice whose log has their own correction of it after a confirmation that hasn't been reopened since, or corrects and withdraws it in one change. That the log is read back in the order in which it was written is only tested.
 - A finish is only confirmed by an officer or above, in their own name and with evidence that isn't blank, so no job or passing date can do it. It's never more than 30 days before both the day it's confirmed and its notice's issue date at that time. The earliest day that a refusal names is only tested.
 - A confirmed work only changes by being reopened, with a reason. That puts it in doubt, and leaves its details and its dates as they were.
 - A reader changes no contact, notice, work or log entry, and none of those is ever deleted.
@@ -62,5 +62,5 @@ For a hosting service, run `stet release --verify --target x86_64-linux-gnu` and
 - HOST=0.0.0.0 serves other machines, and PORT is 8080 by default. HOSTS lists the names that people call it by, separated by commas, such as notes.example.com or a router's nas.lan or nas.fritz.box. The server refuses any other, apart from an address or a local name such as localhost.
 - STET_BEHIND_PROXY=https says that a proxy in front of it handles TLS. With no proxy, as on a local network, set it to `none`. Passwords and cookies then travel unencrypted.
 - DATA is the folder that it saves in, which has to be on a disk that lasts. After the first start, set DATA_THERE=1, so that it won't start empty if that disk is missing. Back it up with `out/backup --from FOLDER --to NEW_FOLDER`, and never with cp.
-- ADMIN_EMAIL and ADMIN_PASSWORD add an admin. Use an address that's yours, since its mail can reset the password. If no admin can sign in, a new address adds another, who is “Admin 2”, and so on. Any admin can demote or disable the others.
+- ADMIN_EMAIL and ADMIN_PASSWORD add an admin. Use an address that's yours, since its mail can reset the password. If no admin can sign in, a new address adds another, under the first name that's free among “Admin”, “Admin 2” and so on. Any admin can demote or disable the others.
 - SMTP is the mail relay's HOST:PORT, and SMTP_LOGIN is user:password@HOST if it needs a login. MAIL_FROM is the sender's address, and SITE_URL is where a mail's links lead.

@@ -11,6 +11,10 @@ pub fn leaves_a_mark(character: Char) -> Bool {
 }
 
 pub fn looks_blank(text: Str) -> Bool {
+  // The rules on evidence and reasons call this too, so only this claim would notice them allowing
+  // plain spaces.
+  claim if text.is_blank() { result }
+
   for character in text.chars {
     if leaves_a_mark(character) { return false }
   }
