@@ -17,8 +17,11 @@ Nobody joins without an admin's invitation, and a visitor sees nothing. Each rol
 ### Checking
 - Each missed finish date halves the checking interval, down to one day.
 - A date that passes never counts as completion. The work is chased until a person confirms that it's finished, in their own name.
-- Every date counts for exactly one contact, and a handover never changes how many missed dates anyone has.
-- A request only puts off the checks on the works of the contact who was asked.
+- Silence never counts as a finish or as a missed date, and more of it never means a longer wait.
+- Every unfinished work is in exactly one of Due, Awaiting a reply and Coming up, under exactly one contact.
+- Every date counts for exactly one contact, and a handover never changes how many missed dates anyone has. A date that a second contact gave never counts for anyone else.
+- A request only puts off the checks on the works of the contact who was asked, and on those for which they're second and that have two or more unanswered requests.
+- A work's second contact is never its own contact.
 - Nobody can confirm a finish that's still in the future, or that's more than 30 days before both today and the notice's issue date. That refusal names the earliest day allowed. A saved finish stands, even if the issue date is corrected.
 
 ### Withdrawing
@@ -33,6 +36,7 @@ Nobody joins without an admin's invitation, and a visitor sees nothing. Each rol
 - No notice, work or contact is ever deleted, and a work never moves to another notice.
 - Every change to a notice or a work is logged, with who made it and when, and a correction's entry keeps what it replaced. The log is never rewritten.
 - The log shows who had a work before and after each handover, by their names at the time. Entries from before this rule name only the new contact.
+- The log shows each naming, change or removal of a second contact, who was asked, and which of a work's two contacts gave its news, by their names at the time. Requests from before this rule name nobody.
 - Every correction of a contact is logged on their page, newest first, with who made it and when. The entry keeps a name or organization that it replaced, and of a phone number, email address or notes says only which changed. It's never rewritten. Saving no change logs nothing.
 - A date that a contact gave stays on the work's record. Only whoever logged it can strike it out, within an hour.
 - Nobody's name changes once they've joined, since the log shows it. Until then, inviting them again can change it.
@@ -45,10 +49,18 @@ Nobody joins without an admin's invitation, and a visitor sees nothing. Each rol
 - A date is missed once the day is over with no finish confirmed, and doesn't count again when a new date replaces it. If the work later turns out to have finished by that date, it no longer counts.
 - At a handover, each date that has been replaced or has passed stays with the outgoing contact for good. The latest date goes with the work if it's today or later, and hasn't already stayed with someone.
 - Whether a date is kept, missed or brought forward doesn't depend on whose it is. It counts for the contact it belongs to, in their interval and in their all-time record.
-- A work shows all of its dates, is listed under its present contact alone, and goes by that contact's interval.
+- A work shows all of its dates. Whatever shows one that counts for someone other than the work's own contact says whose it is, and that includes the draft.
+- A work goes by its own contact's interval, or by its second contact's if that's shorter and the latest date counts for them.
 - A date that has stayed with someone can still be struck out within its hour, and then counts for nobody.
 - A handover that was logged as only “Handed over to …” left no dates behind: they all went with the work.
-- The next check is one interval after the work was last asked about or heard of, and no later than the day after the expected finish.
+- The next check is one interval after the work was last heard of. After a request it's half an interval with one unanswered, and a quarter with more. It's at least a day later, and no later than the day after an expected finish that's still to come.
+- A work's unanswered requests are the different days on which anyone was asked about it since its entry, last news or last handover, including requests from before this rule. Nothing else clears them, and striking out a date doesn't bring them back. Wherever the work is shown, so are their count and the day of the first.
+- A work may have a second contact, who is picked when it's added or corrected. Naming, changing or removing one doesn't restart the wait. A handover keeps them, unless it's to them, which leaves the work with none unless the same correction names another.
+- A work that's due with two or more unanswered is listed under its second contact, or suggests naming one if it has none. One that's awaiting a reply is under its present second contact if the last request went to them. Any other is under its own contact, who can always be asked from their page.
+- A contact's page lists the open works for which they're second, apart from their own. A request from there covers those that they can be asked about. The list of contacts counts only their own.
+- The draft says when we first asked about each work that has unanswered requests. To a second contact, it adds that the work's own contact hasn't answered.
+- News of a work with a second contact has to say which of the two gave it, and the form picks neither. Either may give it at any time. A confirmation shows the giver's present name. If whoever was picked stops being one of the work's contacts while the form is open, the news is refused until another is picked.
+- Gone quiet has the open works with four or more unanswered, which stay in their usual piles too. The oldest first request comes first. Ties go by notice number, with 9 before 10, and then by the order of entry.
 - A work is “in doubt”, and due for a check at once, if it's entered with a date that has passed, if it's reopened or handed to another contact, or if its date is struck out.
 - A work may have no date, as for "until further notice". It's still checked at its contact's interval.
 - A new expected date can't be in the past.
@@ -59,7 +71,7 @@ Nobody joins without an admin's invitation, and a visitor sees nothing. Each rol
 - Whether a correction came after a confirmation goes by the order of the log, and not by the clock. Changing a field back doesn't lift the bar.
 - Wherever a notice is shown as ready, which includes the list of notices, each correction since a confirmation that still stands is shown with it, newest first: who, when, and what it replaced.
 - The bulletin's list and its copy go from a first day to a last, both included. They start as today and the six days before, and a first day after the last is refused. A copy has only what has been withdrawn by then, so the screen warns of a bulletin that includes today.
-- A request is refused whole if one of its works has been finished or handed over meanwhile. The officer unticks that one, and logs the rest.
+- A request is refused whole if one of its works has been finished, or is no longer one that the contact can be asked about. The officer unticks that one, and logs the rest.
 - Notice numbers are compared, and searched for, without regard to case, to spaces of any kind, or to invisible characters such as a soft hyphen or a direction mark. Full-width digits, letters and punctuation count as the ordinary ones. If an older book has two that differ only in those ways, both stay, and can be corrected or withdrawn.
 - Wherever blank text is refused, so is new text that has only spaces and invisible characters. Such text in an older book stays, and doesn't stop a correction of another field.
 - A search of the notices goes by the first 500 bytes that are typed.
