@@ -8,6 +8,7 @@ import ./account
 import ./book/log { Replaced }
 import ./book/notice { Notice, NoticeDetails }
 import ./book/schedule { Outcome }
+import ./book/silence { Silence }
 import ./book/withdrawal { Status }
 import ./book/work { Standing, Work, WorkDetails }
 import ./outlook { Outlook, Pace }
@@ -80,6 +81,7 @@ pub data WorkCard {
   dates: List<GivenDate>,  // oldest first
   standing: Standing,
   since: Date,
+  silence: Silence,
   next_check: Date?,
   last_word: LastWord?,
   finish: Finish?,
@@ -105,6 +107,7 @@ pub fn work_card(db: State, outlook: Outlook, id: Str, work: Work) -> WorkCard {
     }),
     standing: work.standing,
     since: work.since,
+    silence: db.silence_of(id),
     next_check: outlook.next_check(work),
     last_word: last_word(db, id),
     finish: work.confirmation.map(it => Finish {

@@ -9,6 +9,7 @@ import server/store
 import ./book/contact { Contact, Correction, Name, Reach }
 import ./book/log { Entry, Event }
 import ./book/notice { Notice, number_key }
+import ./book/silence { Silence, ends_silence }
 import ./book/stamp { Note, Stamp }
 import ./book/work { Work }
 import ./roles { Role }
@@ -175,6 +176,17 @@ pub fn State.entries_about(self, work_id: Str) -> Int {
   claim result == min(@log.rows_with(it => it.work, work_id).size(), 1 << 50)
 
   @log.count_by(it => it.work, work_id)
+}
+
+pub fn State.silence_of(self, work_id: Str) -> Silence {
+  var requests = List<Entry>()
+  for row in @log.all_with_key(it => it.work, work_id).reversed() {
+    entry = row.value()
+    if ends_silence(entry.event) { break }
+    if entry.event is :asked(_) { requests.push(entry) }
+  }
+
+  Silence.of(requests)
 }
 
 pub fn State.log_work(

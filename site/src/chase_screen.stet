@@ -71,6 +71,7 @@ view ChaseScreen(edit pile: Pile = :due, edit limit: Size = contacts_at_a_time) 
       contact={call.contact}
       works={call.works}
       sender={@me.name}
+      today={@round.today}
       on.close={@asking = none}
     />
   }

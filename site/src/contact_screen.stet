@@ -64,6 +64,7 @@ view ContactScreen(id: Text) at "/contacts/{id}" in Shell {
       contact={@contact}
       works={works}
       sender={@me.name}
+      today={@me.today}
       on.close={@asking_about = none}
     />
   }

@@ -8,6 +8,7 @@ import ../../src/works
 import ./controls { Field, FormButtons, FormDialog, LongField }
 import ./log_view { LoggedMeanwhile }
 import ./words
+import ./work_view { Unanswered }
 
 table Answer | label: Str {
   no_change  | "No change"
@@ -33,6 +34,7 @@ pub view NewsDialog(
         await on.close()
       }
     >
+      <Unanswered work={work} today={today}/>
       <fieldset class="choices">
         <legend>"What does {work.contact_name} say?"</legend>
         for choice in Answer.all {

@@ -1,14 +1,22 @@
 // The form that drafts a request for news, and logs that it was made.
 import icons { Icon }
+import time { Date }
 import widgets/toasts
 import ../../src/book/log { Channel }
 import ../../src/cards { ContactCard, WorkCard }
 import ../../src/chasing
 import ./controls { CopyButton, FormButtons, FormDialog, LongField }
 import ./request_text
+import ./work_view { Unanswered }
 
 // `works` shouldn't change while this is open, or the log could differ from what was sent.
-pub view RequestDialog(contact: ContactCard, works: [WorkCard], sender: Str, on.close) {
+pub view RequestDialog(
+  contact: ContactCard,
+  works: [WorkCard],
+  sender: Str,
+  today: Date,
+  on.close,
+) {
   var left_out = Set<Text>()
   var channel: Channel = if contact.reach?.email is none { :phone } else { :email }
   live chosen = works.filter(work => not @left_out.has(work.id))
@@ -40,6 +48,7 @@ pub view RequestDialog(contact: ContactCard, works: [WorkCard], sender: Str, on.
             />
             "{work.details.title} ({work.notice_number})"
           </label>
+          <Unanswered work={work} today={today}/>
         }
       </fieldset>
       <fieldset class="choices">

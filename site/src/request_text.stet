@@ -27,8 +27,13 @@ pub fn body(contact_name: Str, works: [WorkCard], sender: Str) -> Text {
 }
 
 fn item(work: WorkCard) -> Text {
-  about = "- {work.details.title}, {work.place} (notice {work.notice_number})"
-  latest = work.dates.last() else return "{about}: no finish date given"
+  line = "- {work.details.title}, {work.place} (notice {work.notice_number}): {expectation(work)}"
+  first = work.silence.first_asked else return line
+  "{line}. We first asked on {words.date(first)}."
+}
+
+fn expectation(work: WorkCard) -> Text {
+  latest = work.dates.last() else return "no finish date given"
   verb = if latest.outcome is :missed { "was due" } else { "expected" }
-  "{about}: {verb} to finish {words.date(latest.date)}"
+  "{verb} to finish {words.date(latest.date)}"
 }

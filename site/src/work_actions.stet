@@ -86,7 +86,12 @@ pub view WorkDialog(opened: OpenForm, today: Date, on.close) {
       today={today}
       on.close={on.close()}
     />
-    :correction => <CorrectWorkDialog work={@work} changes={@changes} on.close={on.close()}/>
+    :correction => <CorrectWorkDialog
+      work={@work}
+      changes={@changes}
+      today={today}
+      on.close={on.close()}
+    />
     :reopening => <ReopenDialog work={@work} changes={@changes} seen={@seen} on.close={on.close()}/>
   }
 }

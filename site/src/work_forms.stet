@@ -1,6 +1,7 @@
 // The forms that add a work to a notice and correct one.
 import editing { Draft }
 import text_search
+import time { Date }
 import widgets/combobox
 import ../../src/book/work { Kind }
 import ../../src/cards { WorkCard }
@@ -11,6 +12,7 @@ import ./contact_forms { NewContactDialog }
 import ./controls { Field, FormButtons, FormDialog }
 import ./log_view { LoggedMeanwhile }
 import ./words
+import ./work_view { Unanswered }
 
 pub view NewWorkDialog(notice_id: Str, on.close) {
   var draft = Draft<WorkForm>.blank()
@@ -46,7 +48,7 @@ pub view NewWorkDialog(notice_id: Str, on.close) {
   }
 }
 
-pub view CorrectWorkDialog(work: WorkCard, changes: [LogLine], on.close) {
+pub view CorrectWorkDialog(work: WorkCard, changes: [LogLine], today: Date, on.close) {
   live details = work.details
   var draft = Draft.of(WorkForm {
     title: @details.title,
@@ -65,6 +67,7 @@ pub view CorrectWorkDialog(work: WorkCard, changes: [LogLine], on.close) {
         await on.close()
       }
     >
+      <Unanswered work={work} today={today}/>
       <WorkFields work={edit @draft} on.new_contact={@is_adding_contact = true}/>
       <p class="muted">
         "At a handover, dates that have passed or been replaced stay with the outgoing contact. "

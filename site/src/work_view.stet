@@ -25,6 +25,7 @@ pub view WorkView(work: WorkCard, today: Date, about: view(), children: view()) 
     <div class="body">
       <div><h3>{work.details.title}</h3>about()</div>
       <DateTrail dates={work.dates} today={today}/>
+      <Unanswered work={work} today={today}/>
       <Quotation work={work} today={today}/>
     </div>
     <div class="state">
@@ -38,6 +39,15 @@ pub view WorkView(work: WorkCard, today: Date, about: view(), children: view()) 
       children()
     </div>
   </article>
+}
+
+pub view Unanswered(work: WorkCard, today: Date) {
+  if work.silence.first_asked is some(first) {
+    <p class="unanswered">
+      "{work.silence.unanswered.with_noun("unanswered request", "unanswered requests")} "
+      "since {words.near_date(first, today)}"
+    </p>
+  }
 }
 
 // The evidence for a finish, or else the last thing that was noted.
