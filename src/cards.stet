@@ -91,6 +91,7 @@ pub data WorkCard {
 pub fn work_card(db: State, outlook: Outlook, id: Str, work: Work) -> WorkCard {
   contact = db.contacts.get(work.details.contact_id) else panic("a work's contact is in the book")
   notice = db.notices.get(work.notice_id) else panic("a work's notice is in the book")
+  silence = db.silence_of(id)
   WorkCard {
     id,
     version: version_of_work(db, id),
@@ -107,8 +108,8 @@ pub fn work_card(db: State, outlook: Outlook, id: Str, work: Work) -> WorkCard {
     }),
     standing: work.standing,
     since: work.since,
-    silence: db.silence_of(id),
-    next_check: outlook.next_check(work),
+    silence,
+    next_check: outlook.next_check(work, silence),
     last_word: last_word(db, id),
     finish: work.confirmation.map(it => Finish {
       date: it.finished_on,

@@ -5,6 +5,7 @@ import server/backend { Now, ServerZone, Tx, User }
 import ./access
 import ./book/log { Channel }
 import ./book/schedule
+import ./book/silence { Silence }
 import ./book/stamp { Note }
 import ./book/withdrawal
 import ./book/work { Work }
@@ -16,24 +17,41 @@ import ./state { State }
 // Every unfinished work is in exactly one of these.
 pub type Pile = due | awaiting_reply | coming_up
 
-fn pile_of(work: Work, outlook: Outlook) -> Pile? {
+// An unfinished work, and where it stands today.
+data Chase { id: Text, work: Work, silence: Silence, next_check: Date, pile: Pile }
+
+fn chase_of(take id: Text, take work: Work, silence: Silence, outlook: Outlook) -> Chase? {
   // No unfinished work can drop off the lists.
   claim (result is none) == (work.confirmation is not none)
 
   // Nor can one be left alone for over 16 days, whatever dates have been given.
   claim if work.confirmation is none and time.days_between(work.since, outlook.today()) >= 16 {
-    result == Pile.due
+    result?.pile == Pile.due
   }
 
   // It's due from the day of its check, and waits for a reply only if someone has asked.
-  claim if outlook.next_check(work) is some(day) {
-    (result == Pile.due) == (day <= outlook.today())
-      and (result == Pile.awaiting_reply) == (day > outlook.today() and work.standing is :asked)
+  claim if outlook.next_check(work, silence) is some(day) {
+    (result?.pile == Pile.due) == (day <= outlook.today())
+      and (result?.pile == Pile.awaiting_reply)
+        == (day > outlook.today() and work.standing is :asked)
   }
 
-  next_check = try outlook.next_check(work)
-  if next_check <= outlook.today() { return :due }
-  if work.standing is :asked { :awaiting_reply } else { :coming_up }
+  next_check = try outlook.next_check(work, silence)
+  pile: Pile = if next_check <= outlook.today() {
+    :due
+  } else if work.standing is :asked {
+    :awaiting_reply
+  } else {
+    :coming_up
+  }
+
+  Chase { id, work, silence, next_check, pile }
+}
+
+fn all_chases(db: State, outlook: Outlook) -> List<Chase> {
+  db.ids_in_force()
+    .flat_map(id => db.open_works_of(id))
+    .filter_map(((id, work)) => chase_of(id, work, db.silence_of(id), outlook))
 }
 
 // These count works, unless they say otherwise.
@@ -48,14 +66,13 @@ pub data Totals {
 
 export query totals(user: User, db: State, now: Now, zone: ServerZone) -> Totals {
   outlook = Outlook(db, user, now, zone)
-  works = db.works_in_force()
-  piles = works.filter_map(work => pile_of(work, outlook))
+  chases = all_chases(db, outlook)
   statuses = db.ids_in_force().map(id => withdrawal.status(db.notice(id), db.works_of(id)))
   Totals {
-    due: piles.count(pile => pile is :due),
-    awaiting_reply: piles.count(pile => pile is :awaiting_reply),
-    coming_up: piles.count(pile => pile is :coming_up),
-    past_their_date: works.count(work => schedule.is_past_its_date(work, outlook.today())),
+    due: chases.count(it => it.pile is :due),
+    awaiting_reply: chases.count(it => it.pile is :awaiting_reply),
+    coming_up: chases.count(it => it.pile is :coming_up),
+    past_their_date: chases.count(it => schedule.is_past_its_date(it.work, outlook.today())),
     notices_without_works: statuses.count(status => status is :no_works),
     notices_ready: statuses.count(status => status is :ready),
   }
@@ -87,20 +104,18 @@ export query round(
   Round { today: outlook.today(), calls: shown, more: by_contact.size - shown.size }
 }
 
-fn cards_of(db: State, outlook: Outlook, works: [(Text, Work)]) -> List<WorkCard> {
-  works.map(((id, work)) => cards.work_card(db, outlook, id, work))
+fn cards_of(db: State, outlook: Outlook, chases: [Chase]) -> List<WorkCard> {
+  chases.map(chase => cards.work_card(db, outlook, chase.id, chase.work))
 }
 
-// Gives a pile's works with their ids, under their contacts' ids, in the order of their checks.
-fn works_by_contact(db: State, outlook: Outlook, pile: Pile) -> Map<Text, List<(Text, Work)>> {
-  var found = db.ids_in_force()
-    .flat_map(id => db.works.all_with_key(it => it.notice, id).to_list())
-    .filter(((_, work)) => pile_of(work, outlook) == pile)
-  found.sort_by(((_, work)) => outlook.next_check(work) else panic("a work in a pile has a check"))
+// Gives a pile's works under their contacts' ids, in the order of their checks.
+fn works_by_contact(db: State, outlook: Outlook, pile: Pile) -> Map<Text, List<Chase>> {
+  var found = all_chases(db, outlook).filter(chase => chase.pile == pile)
+  found.sort_by(chase => chase.next_check)
 
-  var by_contact = Map<Text, List<(Text, Work)>>()
-  for (id, work) in found {
-    by_contact.get_or_insert(work.details.contact_id, []).push((id, work))
+  var by_contact = Map<Text, List<Chase>>()
+  for chase in found {
+    by_contact.get_or_insert(chase.work.details.contact_id, []).push(chase)
   }
 
   by_contact

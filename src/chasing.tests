@@ -144,7 +144,7 @@ test "an officer drafts a request about some of a contact's works, which then aw
     expect tabs_of(tab) == ["Due 2", "Awaiting a reply 2", "Coming up 1"]
     tab.click("Awaiting a reply 2")
     expect tab.texts(css(".standing, .check")).join(". ")
-      == "Next check 12 Mar. Asked today, no reply. Next check 12 Mar. Asked today, no reply"
+      == "Next check 10 Mar. Asked today, no reply. Next check 10 Mar. Asked today, no reply"
     tab.click("13 Mull")
     expect tab.texts(css(".log strong"))[0] == "Asked by email"
   })
@@ -156,7 +156,7 @@ test "a request that's never answered falls due again" {
     notice_id = add_dredging(ann, march(1))
     pass_days(1)
     send_request(ann, notice_id)
-    pass_days(7)
+    pass_days(3)
     expect ann.send(Server.chasing.totals()).awaiting_reply == 1
     pass_days(1)
     expect ann.send(Server.chasing.totals()).due == 1

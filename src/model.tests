@@ -47,6 +47,7 @@ type Steps = List<Step> where it.size <= 30
 data ModelDate { day: Int, contact: Int, logged_on: Int = 0, has_stayed: Bool = false }
 
 // `corrections` are its notice's since it was confirmed, as positions in the Model's `correctors`.
+// `unanswered` has the day of each request that counts.
 data ModelWork {
   notice: Int,
   contact: Int,
@@ -55,6 +56,7 @@ data ModelWork {
   last_check: Int = 0,
   is_in_doubt: Bool = false,
   is_asked: Bool = false,
+  unanswered: List<Int> = [],
   corrections: List<Int> = [],
 }
 
@@ -163,6 +165,8 @@ fn ModelWork.take_step(edit self, step: Step, today: Int) -> Bool {
 
   (@last_check, @is_in_doubt) = (today, step is :reopen(_) | :hand_over(_) | :strike_date(_))
   @is_asked = step is :ask(_, _)
+  if @is_asked and not @unanswered.has(today) { @unanswered.push(today) }
+  if step is :no_change(_) | :new_date(_, _) | :finish(_, _, _) | :hand_over(_) { @unanswered = [] }
   true
 }
 
@@ -204,6 +208,9 @@ fn Model.next_check(self, work: ModelWork) -> Int? {
   if work.is_in_doubt { return work.last_check }
   var interval = 16
   for _ in 0..@misses_in_force(work.contact) { interval = max(1, interval / 2) }
+  if work.is_asked {
+    interval = max(1, interval / if work.unanswered.size == 1 { 2 } else { 4 })
+  }
 
   var day = work.last_check + 1
   while day < work.last_check + interval and work.dates.last()?.day != day - 1 { day += 1 }
@@ -365,6 +372,8 @@ fn compare_notices(scene: Scene, model: Model) {
       == works.map(work => model.next_check(work).map(day => date_of(day)))
     expect shown.works.map(card => card.dates.map(it => it.date))
       == works.map(work => work.dates.map(it => date_of(it.day)))
+    expect shown.works.map(card => (Int(card.silence.unanswered), card.silence.first_asked))
+      == works.map(work => (work.unanswered.size, work.unanswered.first().map(day => date_of(day))))
     if model.status(notice) is :ready { ready.push(id) }
   }
 

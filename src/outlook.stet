@@ -2,6 +2,7 @@
 import time { Date }
 import server/backend { ServerZone, User }
 import ./book/schedule { Interval }
+import ./book/silence { Silence }
 import ./book/stamp { Stamp }
 import ./book/work { Work }
 import ./office
@@ -38,11 +39,11 @@ pub fn Outlook.pace(self, contact_id: Str) -> Pace {
   Pace { missed, interval: schedule.interval(missed) }
 }
 
-pub fn Outlook.next_check(self, work: Work) -> Date? {
-  claim result == schedule.next_check(
-    work,
-    schedule.interval(@missed_by_contact.get(work.details.contact_id) else 0),
-  )
+pub fn Outlook.next_check(self, work: Work, silence: Silence) -> Date? {
+  spec days = schedule.interval(@missed_by_contact.get(work.details.contact_id) else 0)
+  spec divisor = if silence.unanswered == 0 { 1 } else if silence.unanswered == 1 { 2 } else { 4 }
+  claim result == schedule.next_check(work, max(1, days / divisor))
 
-  schedule.next_check(work, @pace(work.details.contact_id).interval)
+  interval = @pace(work.details.contact_id).interval
+  schedule.next_check(work, schedule.after_silence(interval, silence.unanswered))
 }

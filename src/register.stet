@@ -49,7 +49,7 @@ export query list(
   } {
     (notice, works) = (db.notice(id), db.works_of(id))
     if not words.all(word => mentions(notice, works, word)) { continue }
-    row = row_of(outlook, id, notice, works)
+    row = row_of(db, outlook, id, notice, works)
     if statuses.is_empty() or statuses.has(row.status.name) { rows.push(row) }
   }
 
@@ -87,7 +87,9 @@ fn mentions(notice: Notice, works: [Work], word: Str) -> Bool {
     or works.any(work => text_search.contains(work.details.title, word))
 }
 
-fn row_of(outlook: Outlook, id: Str, notice: Notice, works: [Work]) -> NoticeRow {
+fn row_of(db: State, outlook: Outlook, id: Str, notice: Notice, works: [Work]) -> NoticeRow {
+  checks = db.open_works_of(id)
+    .filter_map(((work_id, work)) => outlook.next_check(work, db.silence_of(work_id)))
   NoticeRow {
     id,
     number: notice.details.number,
@@ -97,7 +99,7 @@ fn row_of(outlook: Outlook, id: Str, notice: Notice, works: [Work]) -> NoticeRow
     status: withdrawal.status(notice, works),
     finished_works: works.count(work => work.is_finished()),
     all_works: works.size,
-    next_check: works.filter_map(work => outlook.next_check(work)).min(),
+    next_check: checks.min(),
     withdrawn_on: notice.withdrawal?.day,
   }
 }

@@ -127,6 +127,14 @@ pub fn State.works_of(self, notice_id: Str) -> List<Work> {
   @works.all_with_key(it => it.notice, notice_id).values()
 }
 
+// A notice's unfinished works with their ids, in the order of their entry.
+pub fn State.open_works_of(self, notice_id: Str) -> List<(Text, Work)> {
+  @works
+    .all_with_key(it => it.notice, notice_id)
+    .to_list()
+    .filter(((_, it)) => not it.is_finished())
+}
+
 // Oldest first.
 pub fn State.ids_in_force(self) -> List<Text> {
   claim every id: Text { result.has(id) == @is_in_force(id) }

@@ -1,6 +1,7 @@
 // Requests that get no answer: how they're counted and shown, and what they do to the next check.
 import calls { Edit, Seen }
 import test_tabs { BrowserTab, css }
+import time { Date }
 import server/scenarios { TestClient, wait }
 import ./book/silence { Silence }
 import ./book/work { march }
@@ -122,5 +123,36 @@ test "every screen and form that shows a work shows its count and the day of the
       "- Dredging, Oban Bay (notice 12): no finish date given. We first asked on 1 Mar 2027.",
       "- Piling, Oban Bay (notice 12): no finish date given",
     ]
+  })
+}
+
+// ## The next check
+
+pub fn april(day: Int) -> Date { Date.of(2027, 4, day) else panic("April has no such day") }
+
+test "a request brings the check forward, but never past the day after a date nor to today" {
+  play(() => {
+    ann = officer("ann")
+    id = add_dredging(ann, march(20))
+    pass_days(16)
+    send_request(ann, id)
+    expect work_card(ann, id).next_check == march(21)
+
+    pass_days(4)
+    expect work_card(ann, id).pace.interval == 8
+    send_request(ann, id)
+    expect work_card(ann, id).next_check == march(23)
+
+    pass_days(2)
+    for day in [1, 2, 30] { send_news(ann, id, :new_date(april(day))) }
+    expect work_card(ann, id).pace.interval == 2
+
+    pass_days(2)
+    send_request(ann, id)
+    expect work_card(ann, id).next_check == march(26)
+    pass_days(1)
+    send_request(ann, id)
+    expect work_card(ann, id).next_check == march(27)
+    expect ann.open_tab("/notices").has_text(css("tbody tr"), "27 Mar")
   })
 }

@@ -124,6 +124,15 @@ pub proof fn each_miss_halves_the_interval(missed: Size) {
   claim interval(missed + 1) == max(1, interval(missed) / 2)
 }
 
+// The days until the next check, on a work that goes by this interval.
+pub fn after_silence(days: Interval, unanswered: Size) -> Interval {
+  match unanswered {
+    0 => days
+    1 => max(1, days / 2)
+    else => max(1, days / 4)
+  }
+}
+
 // ## The next check
 
 // Returns none for a work that needs no more checks.
@@ -165,5 +174,12 @@ fn days_to_wait(work: Work, days: Interval) -> Int {
 pub proof fn slipping_never_delays_a_check(work: Work, fewer: Size, more: Size) {
   claim if fewer <= more {
     days_to_wait(work, interval(more)) <= days_to_wait(work, interval(fewer))
+  }
+}
+
+// Nor because they've left more requests unanswered.
+pub proof fn silence_never_delays_a_check(work: Work, days: Interval, fewer: Size, more: Size) {
+  claim if fewer <= more {
+    days_to_wait(work, after_silence(days, more)) <= days_to_wait(work, after_silence(days, fewer))
   }
 }

@@ -8,6 +8,15 @@ fn missed_dates(work: Work, today: Date) -> Int { count_dates(work, "morag", :mi
 
 expect [0, 1, 2, 3, 4, 5, 1_000].map(missed => interval(missed)) == [16, 8, 4, 2, 1, 1, 1]
 
+test after_silence {
+  16, 0   => 16
+  16, 1   => 8
+  16, 2   => 4
+  16, 100 => 4
+  2, 2    => 1
+  1, 1    => 1
+}
+
 test "a date is missed once its day is over, and only once" {
   work = dredging(march(10))
   expect [9, 10, 11, 31].map(day => missed_dates(work, march(day))) == [0, 0, 1, 1]
