@@ -1,9 +1,11 @@
 // The day's round: which contacts to chase, and about what.
 import calls
 import time { Date }
+import extra/text_order
 import server/backend { Now, ServerZone, Tx, User }
 import ./access
 import ./book/log { Channel }
+import ./book/notice { number_key }
 import ./book/schedule
 import ./book/silence { Silence }
 import ./book/stamp { Note }
@@ -14,8 +16,8 @@ import ./outlook { Outlook }
 import ./roles { Role }
 import ./state { State }
 
-// Every unfinished work is in exactly one of these.
-pub type Pile = due | awaiting_reply | coming_up
+// Every unfinished work is in exactly one of the first three, and may be in the last as well.
+pub type Pile = due | awaiting_reply | coming_up | gone_quiet
 
 // An unfinished work, and where it stands today.
 data Chase { id: Text, work: Work, silence: Silence, next_check: Date, pile: Pile }
@@ -48,6 +50,10 @@ fn chase_of(take id: Text, take work: Work, silence: Silence, outlook: Outlook) 
   Chase { id, work, silence, next_check, pile }
 }
 
+fn Chase.is_in(self, pile: Pile) -> Bool {
+  if pile is :gone_quiet { @silence.has_gone_quiet() } else { @pile == pile }
+}
+
 fn all_chases(db: State, outlook: Outlook) -> List<Chase> {
   db.ids_in_force()
     .flat_map(id => db.open_works_of(id))
@@ -59,6 +65,7 @@ pub data Totals {
   due: Int,
   awaiting_reply: Int,
   coming_up: Int,
+  gone_quiet: Int,
   past_their_date: Int,
   notices_without_works: Int,
   notices_ready: Int,
@@ -69,9 +76,10 @@ export query totals(user: User, db: State, now: Now, zone: ServerZone) -> Totals
   chases = all_chases(db, outlook)
   statuses = db.ids_in_force().map(id => withdrawal.status(db.notice(id), db.works_of(id)))
   Totals {
-    due: chases.count(it => it.pile is :due),
-    awaiting_reply: chases.count(it => it.pile is :awaiting_reply),
-    coming_up: chases.count(it => it.pile is :coming_up),
+    due: chases.count(it => it.is_in(:due)),
+    awaiting_reply: chases.count(it => it.is_in(:awaiting_reply)),
+    coming_up: chases.count(it => it.is_in(:coming_up)),
+    gone_quiet: chases.count(it => it.is_in(:gone_quiet)),
     past_their_date: chases.count(it => schedule.is_past_its_date(it.work, outlook.today())),
     notices_without_works: statuses.count(status => status is :no_works),
     notices_ready: statuses.count(status => status is :ready),
@@ -81,10 +89,10 @@ export query totals(user: User, db: State, now: Now, zone: ServerZone) -> Totals
 // One contact and their works in a pile, so that one call can cover them all.
 pub data Call { contact: ContactCard, works: List<WorkCard> }
 
-// `more` is how many contacts come after these.
+// `more` is how many calls come after these.
 pub data Round { today: Date, calls: List<Call>, more: Int }
 
-// Gives the first `limit` contacts in a pile, starting with whoever's check is the earliest.
+// Gives the first `limit` calls in a pile.
 export query round(
   user: User,
   db: State,
@@ -94,31 +102,42 @@ export query round(
   limit: Size,
 ) -> Round {
   outlook = Outlook(db, user, now, zone)
-  by_contact = works_by_contact(db, outlook, pile)
-  contact_ids = by_contact.keys()
-  shown = contact_ids[..min(limit, contact_ids.size)].map(contact_id => Call {
-    contact: cards.contact_card(db, user, outlook, contact_id),
-    works: cards_of(db, outlook, by_contact[contact_id]),
+  found = all_chases(db, outlook).filter(chase => chase.is_in(pile))
+  groups = if pile is :gone_quiet { longest_silent_first(db, found) } else { by_contact(found) }
+  shown = groups[..min(limit, groups.size)].map(chases => Call {
+    contact: cards.contact_card(db, user, outlook, chases[0].work.details.contact_id),
+    works: cards_of(db, outlook, chases),
   })
 
-  Round { today: outlook.today(), calls: shown, more: by_contact.size - shown.size }
+  Round { today: outlook.today(), calls: shown, more: groups.size - shown.size }
 }
 
 fn cards_of(db: State, outlook: Outlook, chases: [Chase]) -> List<WorkCard> {
   chases.map(chase => cards.work_card(db, outlook, chase.id, chase.work))
 }
 
-// Gives a pile's works under their contacts' ids, in the order of their checks.
-fn works_by_contact(db: State, outlook: Outlook, pile: Pile) -> Map<Text, List<Chase>> {
-  var found = all_chases(db, outlook).filter(chase => chase.pile == pile)
-  found.sort_by(chase => chase.next_check)
+// Gives a group for each contact, starting with whoever's check is the earliest.
+fn by_contact(take chases: List<Chase>) -> List<List<Chase>> {
+  chases.sort_by(chase => chase.next_check)
 
-  var by_contact = Map<Text, List<Chase>>()
-  for chase in found {
-    by_contact.get_or_insert(chase.work.details.contact_id, []).push(chase)
+  var groups = Map<Text, List<Chase>>()
+  for chase in chases {
+    groups.get_or_insert(chase.work.details.contact_id, []).push(chase)
   }
 
-  by_contact
+  groups.values()
+}
+
+// Each work is a group of its own, since this order can come back to a contact.
+fn longest_silent_first(db: State, take chases: List<Chase>) -> List<List<Chase>> {
+  text_order.sort_by(edit chases, chase => {
+    notice = db.notices.get(chase.work.notice_id) else panic("a work's notice is in the book")
+    number_key(notice.details.number)
+  })
+
+  // This sort is stable, so ties stay in the order of their numbers.
+  chases.sort_by(chase => chase.silence.first_asked else panic("it's been asked about"))
+  chases.map(chase => [chase])
 }
 
 // Logs one request to this contact for news of all of these works, or of none if any has been

@@ -11,7 +11,7 @@ import ./works { add_dredging, add_work, pass_days, send_hand_over, send_news, w
 
 with scenarios, test_tabs
 
-fn tabs_of(tab: BrowserTab) -> List<Text> { tab.texts(css("[role=tab]")) }
+pub fn tabs_of(tab: BrowserTab) -> List<Text> { tab.texts(css("[role=tab]")) }
 
 // Leaves the clock at March 8. Morag has then missed two dates, and Iain one.
 fn fill_book(ann: TestClient) {
@@ -35,7 +35,7 @@ test "the list has the works that are due, by contact, with the longest overdue 
     expect tab.is_visible(
       "Monday 8 March 2027. 3 works are past their dates with no finish confirmed."
     )
-    expect tabs_of(tab) == ["Due 4", "Awaiting a reply 0", "Coming up 1"]
+    expect tabs_of(tab) == ["Due 4", "Awaiting a reply 0", "Coming up 1", "Gone quiet 0"]
     expect tab.texts(css(".call h2, .work h3"))
       == ["Morag", "Dredging", "Blasting", "Piling", "Iain", "Buoy"]
     expect tab.texts(css(".check")) == List.filled(4, Text("Check due"))
@@ -64,7 +64,7 @@ test "logging news takes a work off the list, on a colleague's screen too" {
     expect tab.is_visible("Nobody needs chasing today.") and tab.is_visible("The news is logged.")
     expect becomes_true(
       5s,
-      () => tabs_of(onlooker) == ["Due 0", "Awaiting a reply 0", "Coming up 1"],
+      () => tabs_of(onlooker) == ["Due 0", "Awaiting a reply 0", "Coming up 1", "Gone quiet 0"],
     )
     tab.click("Coming up 1")
     expect tab.is_visible("Next check 11 Mar")
@@ -141,7 +141,7 @@ test "an officer drafts a request about some of a contact's works, which then aw
     ]
 
     tab.click("Log that I asked")
-    expect tabs_of(tab) == ["Due 2", "Awaiting a reply 2", "Coming up 1"]
+    expect tabs_of(tab) == ["Due 2", "Awaiting a reply 2", "Coming up 1", "Gone quiet 0"]
     tab.click("Awaiting a reply 2")
     expect tab.texts(css(".standing, .check")).join(". ")
       == "Next check 10 Mar. Asked today, no reply. Next check 10 Mar. Asked today, no reply"
@@ -170,7 +170,7 @@ test "a reply ends the wait, and its note replaces the request's" {
     send_request(ann, notice_id, note: "Left a message.")
     send_news(ann, notice_id, :new_date(Date.of(2028, 1, 5) else panic("that's a date")))
     tab = ann.open_tab("/?pile=coming_up")
-    expect tabs_of(tab) == ["Due 0", "Awaiting a reply 0", "Coming up 1"]
+    expect tabs_of(tab) == ["Due 0", "Awaiting a reply 0", "Coming up 1", "Gone quiet 0"]
     expect tab.texts(css(".trail li, .work q, .standing"))
       == ["5 Jan 2028 expected", "They said so.", "Last heard today"]
   })

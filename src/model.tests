@@ -238,6 +238,7 @@ fn Model.totals(self) -> Totals {
     due: @works.count(work => @pile(work) == Pile.due),
     awaiting_reply: @works.count(work => @pile(work) == Pile.awaiting_reply),
     coming_up: @works.count(work => @pile(work) == Pile.coming_up),
+    gone_quiet: @works.count(work => work.unanswered.size >= 4),
     past_their_date: @works.count(
       work => work.finish is none and work.dates.last() is some(date) and date.day < @today
     ),
@@ -355,6 +356,7 @@ fn compare(steps: [Step]) {
 
       compare_notices(scene, model)
       compare_piles(scene, model)
+      compare_gone_quiet(scene, model)
       compare_contacts(scene, model)
     }
   })
@@ -382,7 +384,7 @@ fn compare_notices(scene: Scene, model: Model) {
 
 fn compare_piles(scene: Scene, model: Model) {
   expect scene.people[0].send(Server.chasing.totals()) == model.totals()
-  for pile in Pile.all {
+  for pile in [Pile.due, :awaiting_reply, :coming_up] {
     var wanted = List<(Text, Text)>()
     for i, work in model.works {
       if model.pile(work) == pile {
@@ -400,6 +402,20 @@ fn compare_piles(scene: Scene, model: Model) {
     firsts = checks.map(days => days[0])
     expect checks.all(days => days == days.sorted()) and firsts == firsts.sorted()
   }
+}
+
+fn compare_gone_quiet(scene: Scene, model: Model) {
+  // A notice's number is its place's name.
+  var wanted = List<(Int, Text, Int)>()
+  for i, work in model.works {
+    if work.unanswered.size >= 4 {
+      wanted.push((work.unanswered[0], Text(Place.all[work.notice].name), i))
+    }
+  }
+
+  calls = scene.people[0].send(Server.chasing.round(:gone_quiet, 100)).calls
+  expect calls.flat_map(call => call.works.map(card => card.id))
+    == wanted.sorted().map(it => scene.works[it.2].id)
 }
 
 fn compare_contacts(scene: Scene, model: Model) {

@@ -5,9 +5,11 @@ import time { Date }
 import server/scenarios { TestClient, wait }
 import ./book/silence { Silence }
 import ./book/work { march }
-import ./chasing { send_request }
+import ./account { signed_in }
+import ./chasing { send_request, tabs_of }
 import ./contacts { add_contact }
 import ./main { play }
+import ./notices { add_notice }
 import ./people { officer, reader }
 import ./withdrawals { send_correction }
 import ./works { WorkForm, add_dredging, add_work, pass_days, send_hand_over, send_news, work_card }
@@ -154,5 +156,83 @@ test "a request brings the check forward, but never past the day after a date no
     send_request(ann, id)
     expect work_card(ann, id).next_check == march(27)
     expect ann.open_tab("/notices").has_text(css("tbody tr"), "27 Mar")
+  })
+}
+
+// ## Gone quiet
+
+test "a work is chased harder until it has gone quiet, and any news ends that" {
+  play(() => {
+    (ann, bo) = (officer("ann"), officer("bo"))
+    id = add_dredging(ann, none)
+    dredging = work_card(ann, id)
+    pass_days(16)
+    ann.send(Server.chasing.log_request(dredging.details.contact_id, [dredging.id], :email, ""))
+    send_request(bo, id)
+    expect work_card(ann, id).silence.unanswered == 1 and work_card(ann, id).next_check == march(25)
+    pass_days(8)
+    send_request(ann, id)
+    expect work_card(ann, id).next_check == march(29)
+
+    pass_days(4)
+    due = ann.open_tab("/")
+    expect due.texts(css(".call h2, .work h3, .unanswered"))
+      == ["Morag", "Dredging", "2 unanswered requests since 17 Mar"]
+    due.close()
+    send_request(ann, id)
+
+    // A sign-in lasts 30 days.
+    pass_days(4)
+    again = signed_in("ann")
+    expect again.send(Server.chasing.totals()).gone_quiet == 0
+    send_request(again, id)
+    tab = again.open_tab("/")
+    expect tabs_of(tab) == ["Due 0", "Awaiting a reply 1", "Coming up 0", "Gone quiet 1"]
+    for pile in ["Awaiting a reply 1", "Gone quiet 1"] {
+      tab.click(pile)
+      expect tab.texts(css(".call h2, .pace small, .work h3, .unanswered, .check")) == [
+        "Morag",
+        "Every 16 days",
+        "Dredging",
+        "4 unanswered requests since 17 Mar",
+        "Next check 6 Apr",
+      ]
+    }
+
+    expect again.send(Server.chasing.totals()).notices_ready == 0
+    pass_days(1)
+    send_news(again, id, :no_change)
+    tab.reload()
+    expect tabs_of(tab) == ["Due 0", "Awaiting a reply 0", "Coming up 1", "Gone quiet 0"]
+    expect tab.is_visible("No work has four or more unanswered requests.")
+    expect work_card(again, id).silence == Silence {}
+      and work_card(again, id).next_check == april(19)
+  })
+}
+
+test "Gone quiet starts with the oldest first request, and ties go by notice number" {
+  play(() => {
+    ann = officer("ann")
+    (morag, iain) = (add_contact(ann, "Morag"), add_contact(ann, "Iain"))
+    notices = [("10", morag), ("1", morag), ("11", iain), ("9", iain)].map(((number, contact)) => {
+      id = add_notice(ann, number)
+      _ = add_work(ann, id, "Work {number}", contact, none)
+      id
+    })
+
+    // Notice 1 is first asked about a day after the others.
+    for day in 0..5 {
+      for position, id in notices {
+        if day != (if position == 1 { 0 } else { 4 }) { send_request(ann, id) }
+      }
+
+      pass_days(1)
+    }
+
+    tab = reader("rae").open_tab("/?pile=gone_quiet&limit=3")
+    expect tab.texts(css(".work h3")) == ["Work 9", "Work 10", "Work 11"]
+    tab.click("Show more works (1 left)")
+    expect tab.texts(css(".call h2, .work h3"))
+      == ["Iain", "Work 9", "Morag", "Work 10", "Iain", "Work 11", "Morag", "Work 1"]
   })
 }

@@ -39,7 +39,7 @@ view ChaseScreen(edit pile: Pile = :due, edit limit: Size = contacts_at_a_time) 
     }
   </tabs.Tabs>
   <tabs.Panel id="piles" class="stack">
-    for call in @round.calls key call.contact.id {
+    for call in @round.calls key key_of(call, @pile) {
       <CallCard
         call={call}
         today={@round.today}
@@ -58,7 +58,7 @@ view ChaseScreen(edit pile: Pile = :due, edit limit: Size = contacts_at_a_time) 
     }
     if @round.more > 0 {
       <button on.click={@limit += contacts_at_a_time}>
-        "Show more contacts ({@round.more} left)"
+        "Show more {if @pile is :gone_quiet { "works" } else { "contacts" }} ({@round.more} left)"
       </button>
     }
   </tabs.Panel>
@@ -75,6 +75,11 @@ view ChaseScreen(edit pile: Pile = :due, edit limit: Size = contacts_at_a_time) 
       on.close={@asking = none}
     />
   }
+}
+
+// Gone quiet has a call for each work, so a contact can have several.
+fn key_of(call: Call, pile: Pile) -> Text {
+  if pile is :gone_quiet { call.works[0].id } else { call.contact.id }
 }
 
 view Unchased(count: Int) {
@@ -133,12 +138,14 @@ table title(pile: Pile) -> Str {
   :due            => "Due"
   :awaiting_reply => "Awaiting a reply"
   :coming_up      => "Coming up"
+  :gone_quiet     => "Gone quiet"
 }
 
 table when_empty(pile: Pile) -> Str {
   :due            => "Nobody needs chasing today."
   :awaiting_reply => "Nobody owes you a reply."
   :coming_up      => "No other checks are scheduled."
+  :gone_quiet     => "No work has four or more unanswered requests."
 }
 
 fn count(totals: Totals, pile: Pile) -> Int {
@@ -146,5 +153,6 @@ fn count(totals: Totals, pile: Pile) -> Int {
     :due => totals.due
     :awaiting_reply => totals.awaiting_reply
     :coming_up => totals.coming_up
+    :gone_quiet => totals.gone_quiet
   }
 }

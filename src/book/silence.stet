@@ -6,6 +6,8 @@ import ./log { Entry, Event }
 // `unanswered` is the number of different days on which anyone was asked.
 pub data Silence { unanswered: Size = 0, first_asked: Date? = none }
 
+pub fn Silence.has_gone_quiet(self) -> Bool { @unanswered >= 4 }
+
 pub fn ends_silence(event: Event) -> Bool {
   event is :work_added(_) | :heard(_) | :changed_hands(_, _) | :handed_over(_)
 }
