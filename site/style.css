@@ -100,13 +100,10 @@ td .late-corrections { max-width: 24rem; margin-block: .4rem }
   grid-template-columns: repeat(auto-fit, minmax(13rem, 1fr));
   gap: 1rem;
 }
-.field-with-button {
-  display: grid;
-  grid-template-columns: minmax(0, 1fr) auto;
-  gap: .5rem;
-  align-items: start;
-}
-.field-with-button > button { margin-top: 1.7rem }
+/* The button goes underneath, so that a contact's name and organization have the whole width. */
+.field-with-button { display: grid; gap: .3rem }
+.field-with-button input { width: 100% }
+.field-with-button > button { justify-self: end }
 .choices { display: flex; flex-flow: row wrap; gap: .5rem }
 .choices label {
   flex: 1 0 auto;

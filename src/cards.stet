@@ -5,6 +5,7 @@ import time { Date }
 import server/backend { User }
 import ./access
 import ./account
+import ./book/contact { Contact }
 import ./book/log { Replaced }
 import ./book/notice { Notice, NoticeDetails }
 import ./book/schedule { Outcome }
@@ -48,6 +49,7 @@ pub fn version_of_notice(db: State, id: Str) -> Version {
 
 // ## Works
 
+pub data Second { id: Text, name: Text, organization: Text }
 pub data GivenDate { date: Date, outcome: Outcome }
 pub data Finish { date: Date, evidence: Text, confirmed_by: Text, confirmed_on: Date }
 
@@ -77,6 +79,7 @@ pub data WorkCard {
   place: Text,
   contact_name: Text,
   organization: Text,
+  second: Second?,
   pace: Pace,
   dates: List<GivenDate>,  // oldest first
   standing: Standing,
@@ -88,8 +91,12 @@ pub data WorkCard {
   may_strike_date: Bool,
 }
 
+fn contact_of_work(db: State, contact_id: Str) -> Contact {
+  db.contacts.get(contact_id) else panic("a work's contacts are in the book")
+}
+
 pub fn work_card(db: State, outlook: Outlook, id: Str, work: Work) -> WorkCard {
-  contact = db.contacts.get(work.details.contact_id) else panic("a work's contact is in the book")
+  contact = contact_of_work(db, work.details.contact_id)
   notice = db.notices.get(work.notice_id) else panic("a work's notice is in the book")
   silence = db.silence_of(id)
   WorkCard {
@@ -101,6 +108,10 @@ pub fn work_card(db: State, outlook: Outlook, id: Str, work: Work) -> WorkCard {
     place: notice.details.place,
     contact_name: contact.name,
     organization: contact.organization,
+    second: work.details.second_id.map(second_id => {
+      Contact { name, organization } = contact_of_work(db, second_id)
+      Second { id: second_id, name, organization }
+    }),
     pace: outlook.pace(work.details.contact_id),
     dates: List.filled_by(work.estimates.size, position => GivenDate {
       date: work.estimates[position].date,

@@ -58,8 +58,9 @@ pub data CorrectionLine {
 
 pub data ContactFile {
   contact: ContactCard,
-  form: ContactForm?,     // none for someone who may not see all of it
-  works: List<WorkCard>,  // under notices in force, with the unfinished ones first
+  form: ContactForm?,          // none for someone who may not see all of it
+  works: List<WorkCard>,       // under notices in force, with the unfinished ones first
+  second_for: List<WorkCard>,  // just the unfinished ones
 
   // These include the works of withdrawn notices, and dates that stayed with them at a handover.
   dates_kept: Int,
@@ -75,6 +76,9 @@ export query file(user: User, db: State, now: Now, zone: ServerZone, id: Text) -
     contact,
     form: form_of(db, user, id),
     works,
+    second_for: db.works
+      .all_with_key(it => it.open_for_second, id)
+      .map(row => cards.work_card(db, outlook, row.key(), row.value())),
     dates_kept,
     dates_missed,
     log: log_of(db, id),

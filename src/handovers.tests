@@ -90,6 +90,7 @@ test "whichever of a work's fields are corrected together, the log shows what ea
       title: each("Dredging", "Blasting"),
       kind: each(Kind.dredging, :survey),
       contact_id: each(book.morag, book.iain),
+      second_id: each(none, some(add_contact(book.ann, "Priya"))),
     }
 
     _ = book.ann.send(
@@ -97,10 +98,12 @@ test "whichever of a work's fields are corrected together, the log shows what ea
     )
     shown = book.shown(".log strong, .log .was")
 
-    WorkForm { title, kind, contact_id } = now  // A new field won't compile until it's listed here.
+    // A new field won't compile until it's listed here.
+    WorkForm { title, kind, contact_id, second_id } = now
     expect shown.has("Title was “Dredging”") == (title != was.title)
     expect shown.has("Kind was “dredging”") == (kind != was.kind)
     expect shown.has("Handed over from Morag to Iain") == (contact_id != was.contact_id)
+    expect shown.has("Priya named as second contact") == (second_id != was.second_id)
   })
 }
 

@@ -138,8 +138,9 @@ pub fn standings_follow_the_log(before: State, after: State) -> Bool {
       return work.standing == standing and work.since == entry.logged.day
     }
 
-    // A correction leaves it as it was, unless it comes with a handover.
-    earlier = before.works.get(id) else return false
+    // A correction or a change of second contact leaves it as it was, unless it comes with a
+    // handover. A new work goes by its first entry.
+    earlier = before.works.get(id) else return entry.event is :second_changed(_, _)
     work.details.contact_id != earlier.details.contact_id
       or (work.standing == earlier.standing and work.since == earlier.since)
   })
@@ -330,8 +331,7 @@ pub fn entries_are_true(before: State, after: State) -> Bool {
       after.notices.get(key.0),
     )
     later = after.works.get(id) else return false
-    earlier =
-      before.works.get(id) else return entry.event == :work_added(later.estimates.last()?.date)
+    earlier = before.works.get(id) else return is_true_of_new_work(entry.event, later)
     is_true_of_work(entry.event, earlier, later)
   })
 }
@@ -345,6 +345,11 @@ fn is_true_of_notice(event: Event, was: Notice?, now: Notice?) -> Bool {
   }
 }
 
+fn is_true_of_new_work(event: Event, work: Work) -> Bool {
+  event == :work_added(work.estimates.last()?.date)
+    or (event is :second_changed(_, _) and work.details.second_id is not none)
+}
+
 fn is_true_of_work(event: Event, was: Work, now: Work) -> Bool {
   match event {
     :heard(:new_date(date)) =>
@@ -354,6 +359,7 @@ fn is_true_of_work(event: Event, was: Work, now: Work) -> Bool {
     :heard(:finished(date)) => was.confirmation is none and now.confirmation?.finished_on == date
     :reopened => was.confirmation is not none and now.confirmation is none
     :changed_hands(_, _) => now.details.contact_id != was.details.contact_id
+    :second_changed(_, _) => now.details.second_id != was.details.second_id
     :asked(_) | :heard(:no_change) | :work_corrected(_) => was.confirmation is none
     :work_added(_) | :handed_over(_) | :notice_entered | :notice_corrected(_) | :withdrawn => false
   }
@@ -368,6 +374,19 @@ pub fn handovers_name_both_contacts(before: State, after: State) -> Bool {
     handover = Event.changed_hands(from: outgoing.name, to: incoming.name)
     is_logged(before, after, id, entry => entry.event == handover)
   })
+}
+
+pub fn changes_of_second_are_logged(before: State, after: State) -> Bool {
+  after.works.all_changes(before.works, (id, was, now) => {
+    (earlier, later) = (was?.details.second_id, now?.details.second_id)
+    if later == earlier { return true }
+    change = Event.second_changed(from: name_of(after, earlier), to: name_of(after, later))
+    is_logged(before, after, id, entry => entry.event == change)
+  })
+}
+
+fn name_of(book: State, contact_id: Text?) -> Text? {
+  Text((try book.contacts.get(try contact_id)).name)
 }
 
 // A reopening takes the confirmation off the work, so only the log then has its evidence.
@@ -395,8 +414,8 @@ pub fn work_corrections_keep_what_they_replace(before: State, after: State) -> B
   after.works.all_changes(before.works, (id, was, now) => {
     (some(earlier), some(later)) = (was, now) else return true
 
-    // A new field won't compile until it's listed here. A handover has a rule of its own.
-    WorkDetails { title, kind, contact_id: _ } = earlier.details
+    // A new field won't compile until it's listed here. The contacts have rules of their own.
+    WorkDetails { title, kind, contact_id: _, second_id: _ } = earlier.details
     (title == later.details.title and kind == later.details.kind)
       or is_logged(before, after, id, entry => {
         entry.event is :work_corrected(kept)

@@ -437,6 +437,41 @@ test "the log says who had a work before and after a handover" {
   ) == rule
 }
 
+// Returns the rule that's broken if the dredging gets this second contact, and this is logged.
+fn broken_by_naming(second_id: Text, event: Event) -> Text {
+  broken_by_logging("ann", "dredging", event, "", work => work.details.second_id = second_id)
+}
+
+test "the log names a work's second contact before and after each change" {
+  rule = "the log names a work's second contact before and after each change"
+  expect broken_by_naming("iain", :second_changed(none, "Iain")) == ""
+  for wrong in [
+    Event.work_corrected([]),
+    :second_changed(none, "Morag"),
+    :second_changed("Morag", "Iain"),
+  ] {
+    expect broken_by_naming("iain", wrong) == rule
+  }
+
+  var seconded = Work { ..dredging(none), since: march(20) }
+  seconded.details.second_id = "iain"
+  expect broken_by("ann", :officer, book => {
+    put_work(edit book, "ann", "more", seconded, :work_added(none))
+  }) == rule
+}
+
+test "a work's second contact is someone else in the book" {
+  rule = "a work's second contact is someone else in the book"
+  expect broken_by_naming("morag", :second_changed(none, "Morag")) == rule
+  expect broken_by_naming("nobody", :second_changed(none, none)) == rule
+}
+
+test "naming a second contact can't restart the wait" {
+  expect broken_by_logging("ann", "dredging", :second_changed(none, "Iain"), "", work => {
+    (work.details.second_id, work.since) = (some("iain"), march(20))
+  }) == "a work's standing is what its entry says, from that day"
+}
+
 // Returns the rule that's broken if Morag's piling, with its dates of the 10th and of this day,
 // goes to Iain on the 20th and leaves those dates with these contacts.
 fn broken_by_leaving(day: Int, first: Text?, second: Text?) -> Text {
@@ -740,6 +775,7 @@ test "an entry can't tell of a change that wasn't made" {
     (some("piling"), Event.date_struck(march(30))),
     (some("piling"), Event.reopened),
     (some("piling"), Event.changed_hands("Morag", "Iain")),
+    (some("piling"), Event.second_changed(none, "Iain")),
     (some("buoy"), Event.heard(:finished(march(2)))),
     (some("buoy"), Event.reopened),
     (some("buoy"), Event.asked(:phone)),

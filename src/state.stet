@@ -61,6 +61,7 @@ pub data WorkIndexes {
   notice: store.Index<Text>,
   contact: store.Index<Text>,  // the present one, and each with whom a date has stayed
   open_for_contact: store.Index<Text>,
+  open_for_second: store.Index<Text>,
 }
 
 pub WorkIndexes is store.Indexes<Text, Work> {
@@ -75,7 +76,9 @@ pub WorkIndexes is store.Indexes<Text, Work> {
       if estimate.stays_with is some(contact_id) { @contact.add(contact_id) }
     }
 
-    if not work.is_finished() { @open_for_contact.add(work.details.contact_id) }
+    if work.is_finished() { return }
+    @open_for_contact.add(work.details.contact_id)
+    if work.details.second_id is some(second_id) { @open_for_second.add(second_id) }
   }
 }
 
@@ -338,6 +341,12 @@ pub State is saved_state.Stored {
     )
     proved require named
 
+    seconds_named = tx.keeps_rule(
+      "the log names a work's second contact before and after each change",
+      rules.changes_of_second_are_logged(before, after),
+    )
+    proved require seconds_named
+
     honest = tx.keeps_rule(
       "the log only grows, in its writer's own name",
       rules.log_only_grows(before, after, tx),
@@ -408,5 +417,14 @@ pub State is saved_state.Stored {
       )
     kept_links = checks.keeps_rule("a work's notice and contact are in the book", is_linked)
     proved require kept_links
+
+    has_fair_second = works.all_new_values(
+      before.works,
+      work => (work.details.contact_id, work.details.second_id),
+      ((own, second)) => if second is some(id) { id != own and contacts.has(id) } else { true },
+    )
+    kept_seconds =
+      checks.keeps_rule("a work's second contact is someone else in the book", has_fair_second)
+    proved require kept_seconds
   }
 }

@@ -13,7 +13,17 @@ import ./roles { Role }
 import ./state { State }
 
 // The contact is none until one has been picked.
-pub data WorkForm { title: Title, kind: Kind = :dredging, contact_id: Text? }
+pub data WorkForm {
+  title: Title,
+  kind: Kind = :dredging,
+  contact_id: Text?,
+  second_id: Text? = none,
+}
+
+pub fn WorkForm.of(details: WorkDetails) -> WorkForm {
+  WorkDetails { title, kind, contact_id, second_id } = details
+  WorkForm { title, kind, contact_id, second_id }
+}
 
 // Returns the new work's id.
 export mutation add(
@@ -31,6 +41,7 @@ export mutation add(
   work = Work(notice_id, details_of(db, entered), expected, stamp)
   db.works.insert(id, work)
   db.log_work(edit tx, id, work, :work_added(expected), "", stamp)
+  log_second(edit db, edit tx, id, work, was: none, stamp)
   id
 }
 
@@ -105,12 +116,7 @@ export mutation correct(
 ) -> WorkForm {
   stamp = access.stamp(tx, zone, :keep_book)
   var work = db.work_in_force(id)
-  was = WorkForm {
-    title: work.details.title,
-    kind: work.details.kind,
-    contact_id: work.details.contact_id,
-  }
-
+  was = WorkForm.of(work.details)
   entered = change.over(was)
   if entered == was { return entered }
 
@@ -136,7 +142,16 @@ export mutation correct(
     )
   }
 
-  entered
+  log_second(edit db, edit tx, id, work, was.second_id, stamp)
+  WorkForm.of(work.details)
+}
+
+// Logs the naming, change or removal of the work's second contact, if there has been one.
+fn log_second(edit db: State, edit tx: Tx, id: Str, work: Work, was: Text?, stamp: Stamp) {
+  if work.details.second_id == was { return }
+  from = was.map(it => Text(db.contact(it).name))
+  to = work.details.second_id.map(it => Text(db.contact(it).name))
+  db.log_work(edit tx, id, work, :second_changed(from, to), "", stamp)
 }
 
 export mutation strike_date(edit db: State, edit tx: Tx, zone: ServerZone, seen: Seen<Version>) {
@@ -182,8 +197,13 @@ fn work_as_seen(db: State, seen: Seen<Version>) -> Work {
 }
 
 fn details_of(db: State, entered: WorkForm) -> WorkDetails {
+  WorkForm { title, kind, second_id, .. } = entered
+  if second_id is some(id) and not db.contacts.has(id) {
+    fail calls.invalid("Choose a second contact from the book, or none.", field: "second_id")
+  }
+
   if entered.contact_id is some(contact_id) and db.contacts.has(contact_id) {
-    return WorkDetails { title: entered.title, kind: entered.kind, contact_id }
+    return WorkDetails { title, kind, contact_id, second_id }
   }
 
   fail calls.invalid("Choose the contact who answers for this work.", field: "contact_id")

@@ -38,11 +38,17 @@ pub fn send_news(by: TestClient, notice_id: Str, news: News, position: Int = 0) 
 
 pub fn send_hand_over(by: TestClient, notice_id: Str, contact_id: Str, position: Int = 0) {
   WorkCard { id, details, .. } = work_card(by, notice_id, position)
-  was = WorkForm { title: details.title, kind: details.kind, contact_id: details.contact_id }
+  was = WorkForm.of(details)
   _ = by.send(Server.works.correct(id, Edit.of(was, WorkForm {
     ..was,
     contact_id: Text(contact_id),
   })))
+}
+
+pub fn send_second(by: TestClient, notice_id: Str, second_id: Text?, position: Int = 0) {
+  WorkCard { id, details, .. } = work_card(by, notice_id, position)
+  was = WorkForm.of(details)
+  _ = by.send(Server.works.correct(id, Edit.of(was, WorkForm { ..was, second_id })))
 }
 
 fn log_new_date(tab: BrowserTab, date: Date) {

@@ -24,3 +24,4 @@ with serving() as admin:
     assert dredging["next_check"] == "2027-01-11"
     assert buoy["silence"] == {"unanswered": 1, "first_asked": "2027-01-09"}
     assert buoy["next_check"] == "2027-01-13"
+    assert not dredging.get("second") and file["second_for"] == []

@@ -11,7 +11,7 @@ import ./pace_view { PaceLadder }
 import ./request_form { RequestDialog }
 import ./words
 import ./work_actions { OpenForm, WorkActions, WorkDialog }
-import ./work_view { NoticeLink, WorkView }
+import ./work_view { ContactLinks, NoticeLink, WorkView }
 
 const contacts_at_a_time = 20
 
@@ -117,7 +117,10 @@ view CallCard(call: Call, today: Date, may_change: Bool, on.ask, on.open: OpenFo
     <div class="works">
       for work in call.works {
         <WorkView work={work} today={today}>
-          view about() { <NoticeLink work={work}/> }
+          view about() {
+            <NoticeLink work={work}/>
+            <ContactLinks work={work} under={@contact.id}/>
+          }
           if may_change { <WorkActions work={work} on.open={on.open(value)}/> }
         </WorkView>
       }

@@ -1,6 +1,6 @@
 // One contact: how to reach them, how well they keep their dates, and what they answer for.
 import icons { Icon }
-import ../../src/account
+import ../../src/account { Me }
 import ../../src/contacts { ContactFile }
 import ./contact_forms { CorrectContactDialog }
 import ./contact_view { ReachLinks }
@@ -9,7 +9,7 @@ import ./log_view { ContactLog }
 import ./pace_view { PaceLadder }
 import ./request_form { RequestDialog }
 import ./work_actions { OpenForm, WorkActions, WorkDialog }
-import ./work_view { NoticeLink, WorkView }
+import ./work_view { ContactLinks, NoticeLink, WorkView }
 import ../../src/cards { WorkCard }
 
 view ContactScreen(id: Text) at "/contacts/{id}" in Shell {
@@ -38,15 +38,14 @@ view ContactScreen(id: Text) at "/contacts/{id}" in Shell {
   <div class="with-aside">
     <div class="stack">
       <h2>"Works under notices in force"</h2>
-      for work in @file.works {
-        <div class="card">
-          <WorkView work={work} today={@me.today}>
-            view about() { <NoticeLink work={work}/> }
-            if @me.may_keep_book { <WorkActions work={work} on.open={@opened = value}/> }
-          </WorkView>
-        </div>
-      }
-      if @file.works.is_empty() {
+      <Works works={@file.works} under={id} me={@me} on.open={@opened = value}/>
+      if not @file.second_for.is_empty() {
+        if @file.works.is_empty() {
+          <p class="empty">"{@contact.name} has none of their own."</p>
+        }
+        <h2>"Second contact for"</h2>
+        <Works works={@file.second_for} under={id} me={@me} on.open={@opened = value}/>
+      } else if @file.works.is_empty() {
         <p class="empty">"There's nothing to ask {@contact.name} about."</p>
       }
     </div>
@@ -67,6 +66,20 @@ view ContactScreen(id: Text) at "/contacts/{id}" in Shell {
       today={@me.today}
       on.close={@asking_about = none}
     />
+  }
+}
+
+view Works(works: [WorkCard], under: Text, me: Me, on.open: OpenForm) {
+  for work in works {
+    <div class="card">
+      <WorkView work={work} today={me.today}>
+        view about() {
+          <NoticeLink work={work}/>
+          <ContactLinks work={work} under={under}/>
+        }
+        if me.may_keep_book { <WorkActions work={work} on.open={on.open(value)}/> }
+      </WorkView>
+    </div>
   }
 }
 

@@ -68,6 +68,9 @@ fn describe(event: Event) -> Text {
     :work_corrected(_) => "Work corrected"
     :handed_over(name) => "Handed over to {name}"
     :changed_hands(from, to) => "Handed over from {from} to {to}"
+    :second_changed(some(from), some(to)) => "Second contact changed from {from} to {to}"
+    :second_changed(none, some(to)) => "{to} named as second contact"
+    :second_changed(from, none) => "{from else "Nobody"} removed as second contact"
     :date_struck(date) => "{words.date(date)} struck out as a mistake"
     :reopened => "Reopened"
     :withdrawn => "Notice withdrawn"

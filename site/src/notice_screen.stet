@@ -12,7 +12,7 @@ import ./withdrawal_view { WithdrawalBar }
 import ./words
 import ./work_actions { OpenForm, WorkActions, WorkDialog }
 import ./work_forms { NewWorkDialog }
-import ./work_view { ContactLink, WorkView }
+import ./work_view { ContactLinks, WorkView }
 
 view NoticeScreen(id: Text) at "/notices/{id}" in Shell {
   live me = await Server.account.me()
@@ -73,7 +73,7 @@ view Works(notice: NoticeCard, today: Date, may_change: Bool) {
     <div class="card">
       <WorkView work={work} today={today}>
         view about() {
-          <ContactLink work={work}/>
+          <ContactLinks work={work}/>
           if work.finish is none { <PaceLadder pace={work.pace}/> }
         }
         if may_change { <WorkActions work={work} on.open={@opened = value}/> }

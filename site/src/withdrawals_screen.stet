@@ -7,7 +7,7 @@ import ./controls { CopyButton, Field }
 import ./layout { Shell }
 import ./withdrawal_view { WithdrawalBar }
 import ./words
-import ./work_view { ContactLink, WorkView }
+import ./work_view { ContactLinks, WorkView }
 
 view WithdrawalsScreen() at "/withdrawals" in Shell {
   live desk = await Server.withdrawals.desk()
@@ -46,7 +46,7 @@ view ReadyNotice(notice: NoticeCard, today: Date) {
     </hgroup>
     for work in notice.works {
       <WorkView work={work} today={today}>
-        view about() { <ContactLink work={work}/> }
+        view about() { <ContactLinks work={work}/> }
       </WorkView>
     }
     <WithdrawalBar notice={notice}/>

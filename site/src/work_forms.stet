@@ -14,9 +14,11 @@ import ./log_view { LoggedMeanwhile }
 import ./words
 import ./work_view { Unanswered }
 
+type ContactBox = own | second
+
 pub view NewWorkDialog(notice_id: Str, on.close) {
   var draft = Draft<WorkForm>.blank()
-  var is_adding_contact = false
+  var adding_for: ContactBox? = none
 
   <FormDialog title="Add a work" on.close={on.close()}>
     <form
@@ -28,7 +30,7 @@ pub view NewWorkDialog(notice_id: Str, on.close) {
         await on.close()
       }
     >
-      <WorkFields work={edit @draft} on.new_contact={@is_adding_contact = true}/>
+      <WorkFields work={edit @draft} on.new_contact={@adding_for = value}/>
       <Field
         label="Expected to finish (blank if until further notice)"
         name="expected"
@@ -37,15 +39,7 @@ pub view NewWorkDialog(notice_id: Str, on.close) {
       <FormButtons submit="Add work" on.cancel={on.close()}/>
     </form>
   </FormDialog>
-  if @is_adding_contact {
-    <NewContactDialog
-      on.add={
-        @draft.contact_id.set(value)
-        @is_adding_contact = false
-      }
-      on.close={@is_adding_contact = false}
-    />
-  }
+  <NewContactFor box={edit @adding_for} work={edit @draft}/>
 }
 
 pub view CorrectWorkDialog(work: WorkCard, changes: [LogLine], today: Date, on.close) {
@@ -54,9 +48,10 @@ pub view CorrectWorkDialog(work: WorkCard, changes: [LogLine], today: Date, on.c
     title: @details.title,
     kind: @details.kind,
     contact_id: @details.contact_id,
+    second_id: @details.second_id,
   })
 
-  var is_adding_contact = false
+  var adding_for: ContactBox? = none
 
   <FormDialog title="Correct or hand over" on.close={on.close()}>
     <form
@@ -68,27 +63,33 @@ pub view CorrectWorkDialog(work: WorkCard, changes: [LogLine], today: Date, on.c
       }
     >
       <Unanswered work={work} today={today}/>
-      <WorkFields work={edit @draft} on.new_contact={@is_adding_contact = true}/>
+      <WorkFields work={edit @draft} on.new_contact={@adding_for = value}/>
       <p class="muted">
         "At a handover, dates that have passed or been replaced stay with the outgoing contact. "
-        "The latest date goes with the work if it's today or later, and hasn't stayed with anyone."
+        "The latest date goes with the work if it's today or later, and hasn't stayed with anyone. "
+        "The second contact stays, unless the work is handed to them."
       </p>
       <LoggedMeanwhile lines={changes}/>
       <FormButtons submit="Save" on.cancel={on.close()}/>
     </form>
   </FormDialog>
-  if @is_adding_contact {
+  <NewContactFor box={edit @adding_for} work={edit @draft}/>
+}
+
+// Adds a contact to the book, and picks them in that box.
+view NewContactFor(edit box: ContactBox?, edit work: Draft<WorkForm>) {
+  if @box is some(box) {
     <NewContactDialog
       on.add={
-        @draft.contact_id.set(value)
-        @is_adding_contact = false
+        if box is :own { @work.contact_id.set(value) } else { @work.second_id.set(value) }
+        @box = none
       }
-      on.close={@is_adding_contact = false}
+      on.close={@box = none}
     />
   }
 }
 
-view WorkFields(edit work: Draft<WorkForm>, on.new_contact) {
+view WorkFields(edit work: Draft<WorkForm>, on.new_contact: ContactBox) {
   <div class="field-pair">
     <Field
       label="What is it?"
@@ -105,14 +106,20 @@ view WorkFields(edit work: Draft<WorkForm>, on.new_contact) {
     </label>
   </div>
   <div class="field-with-button">
-    <ContactPicker contact_id={edit @work.contact_id}/>
-    <button type="button" on.click={on.new_contact()}>"New contact"</button>
+    <ContactPicker label="Who answers for it?" contact_id={edit @work.contact_id}/>
+    <button type="button" class="link" on.click={on.new_contact(:own)}>"New contact"</button>
+  </div>
+  <div class="field-with-button">
+    <ContactPicker label="Second contact (blank if none)" contact_id={edit @work.second_id}/>
+    <button type="button" class="link" on.click={on.new_contact(:second)}>
+      "New second contact"
+    </button>
   </div>
 }
 
 const most_suggestions = 50
 
-view ContactPicker(edit contact_id: Draft<Text?>) {
+view ContactPicker(label: Str, edit contact_id: Draft<Text?>) {
   var search = ""
   live everyone = Server.contacts.list()
   live options = (@everyone else []).map(it => combobox.Option {
@@ -124,7 +131,7 @@ view ContactPicker(edit contact_id: Draft<Text?>) {
 
   <div>
     <label>
-      "Who answers for it?"
+      {label}
       <combobox.SelectField
         value={edit @contact_id}
         options={@matches[..min(@matches.size, most_suggestions)]}

@@ -71,10 +71,20 @@ pub view NoticeLink(work: WorkCard) {
   <p><a href="/notices/{work.notice_id}">"{work.notice_number} {work.place}"</a></p>
 }
 
-pub view ContactLink(work: WorkCard) {
-  <p>
-    <a href="/contacts/{work.details.contact_id}">{work.contact_name}</a> ", {work.organization}"
-  </p>
+// Links to the work's contacts, apart from the one under whose name it's being shown.
+pub view ContactLinks(work: WorkCard, under: Text? = none) {
+  if under != work.details.contact_id {
+    <p class="own-contact">
+      if under is not none { <span class="muted">"Own contact: "</span> }
+      <a href="/contacts/{work.details.contact_id}">{work.contact_name}</a> ", {work.organization}"
+    </p>
+  }
+  if work.second is some(second) and under != second.id {
+    <p class="second-contact">
+      <span class="muted">"Second contact: "</span>
+      <a href="/contacts/{second.id}">{second.name}</a> ", {second.organization}"
+    </p>
+  }
 }
 
 view KindIcon(kind: Kind) {

@@ -17,8 +17,8 @@ pub fn replaced(fields: [(Str, Str, Str)]) -> List<Replaced> {
   fields.filter(((_, was, now)) => was != now).map(((field, was, _)) => Replaced { field, was })
 }
 
-// `changed_hands` has the contacts' names, as they were then. Older books have `handed_over` in its
-// place, which is no longer written.
+// `changed_hands` and `second_changed` have the contacts' names, as they were then. Older books
+// have `handed_over` in the former's place, which is no longer written.
 pub type Event =
   | notice_entered
   | notice_corrected(List<Replaced>)
@@ -31,6 +31,7 @@ pub type Event =
   | reopened
   | withdrawn
   | changed_hands(from: Text, to: Text)
+  | second_changed(from: Text?, to: Text?)
 
 // `work_id` is none for an entry about the notice as a whole.
 pub data Entry { work_id: Text? = none, event: Event, note: Note = "", logged: Stamp }

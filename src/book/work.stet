@@ -10,7 +10,8 @@ pub type Kind = dredging | buoy | light | construction | survey | obstruction | 
 pub type Title = Text
   where not it.is_blank() and it.char_count() <= 120, "Describe it in up to 120 characters."
 
-pub data WorkDetails { title: Title, kind: Kind, contact_id: Text }
+// `second_id` is the contact to turn to if its own doesn't answer.
+pub data WorkDetails { title: Title, kind: Kind, contact_id: Text, second_id: Text? = none }
 
 // A finish date that a contact gave. Once a handover has left it behind, `stays_with` is the id of
 // the contact who had the work until then.
@@ -39,8 +40,9 @@ pub const time_to_strike = 1h
 
 // An old notice may be entered with a date that has already passed.
 pub fn Work.new(notice_id: Str, details: WorkDetails, expected: Date?, stamp: Stamp) -> Work {
-  claim result.confirmation is none
+  claim if succeeds { result.confirmation is none }
 
+  check_contacts_differ(details)
   var work = Work { notice_id, details, standing: :heard, since: stamp.day }
   if expected is some(date) {
     work.estimates.push(Estimate { date, logged: stamp })
@@ -48,6 +50,12 @@ pub fn Work.new(notice_id: Str, details: WorkDetails, expected: Date?, stamp: St
   }
 
   work
+}
+
+fn check_contacts_differ(details: WorkDetails) {
+  if details.second_id == details.contact_id {
+    fail calls.invalid("The second contact has to be someone else.", field: "second_id")
+  }
 }
 
 pub fn Work.is_finished(self) -> Bool { @confirmation is not none }
@@ -163,8 +171,15 @@ pub fn Work.reopen(edit self, stamp: Stamp) {
 }
 
 // A new contact hasn't been asked anything yet, so a handover makes the work due.
-pub fn Work.correct(edit self, details: WorkDetails, stamp: Stamp) {
+pub fn Work.correct(edit self, take details: WorkDetails, stamp: Stamp) {
   @check_is_open()
+
+  // A handover to the second contact leaves the work with none, unless it names another.
+  if details.contact_id == @details.second_id and details.second_id == @details.second_id {
+    details.second_id = none
+  }
+
+  check_contacts_differ(details)
   if details.contact_id != @details.contact_id {
     @leave_dates_behind(stamp.day)
     (@standing, @since) = (:in_doubt, stamp.day)

@@ -1,0 +1,187 @@
+// A work's second contact: naming them, turning to them, and whose word the news is.
+import calls { Edit, Seen }
+import test_tabs { BrowserTab, css, role }
+import time { Date }
+import server/scenarios { TestClient, kill, start }
+import ./book/work { march }
+import ./cards { WorkCard }
+import ./chasing
+import ./contacts { add_contact, contact_form }
+import ./main { play }
+import ./notices { add_notice }
+import ./people { editor, officer, reader }
+import ./works { WorkForm, add_work, pass_days, send_hand_over, send_news, send_second, work_card }
+
+with scenarios, test_tabs
+
+data Book { ann: TestClient, notice_id: Text, morag: Text, iain: Text, priya: Text }
+
+// On March 1, Dredging is entered for Morag, with Iain as its second contact.
+fn entered(expected: Date? = none) -> Book {
+  ann = officer("ann")
+  morag = ann.send(Server.contacts.add(contact_form("Morag", phone: "01632 960 111")))
+  iain = ann.send(Server.contacts.add(contact_form("Iain", phone: "01632 960 222")))
+  notice_id = add_notice(ann, "12")
+  form = WorkForm { title: "Dredging", contact_id: morag, second_id: iain }
+  _ = ann.send(Server.works.add(notice_id, form, expected))
+  Book { ann, notice_id, morag, iain, priya: add_contact(ann, "Priya") }
+}
+
+// Morag is asked on the 17th and the 25th, which is where this leaves the clock.
+fn asked_twice() -> Book {
+  book = entered()
+  for days in [16, 8] {
+    pass_days(days)
+    book.ask(book.morag)
+  }
+
+  book
+}
+
+fn Book.dredging(self) -> WorkCard { work_card(@ann, @notice_id) }
+
+fn Book.ask(self, contact_id: Str) {
+  @ann.send(Server.chasing.log_request(contact_id, [@dredging().id], :phone, ""))
+}
+
+fn Book.shown(self, address: Href, selector: Str) -> List<Text> {
+  tab = @ann.open_tab(address)
+  texts = tab.texts(css(selector))
+  tab.close()
+  texts
+}
+
+fn Book.log(self) -> List<Text> { @shown("/notices/{@notice_id}", ".log strong") }
+
+// The contacts and the works in one of the piles of To chase.
+fn Book.pile(self, pile: Str) -> List<Text> { @shown("/?pile={pile}", ".call h2, .work h3") }
+
+// ## Naming them
+
+const second_box = "Second contact (blank if none)"
+
+fn pick(tab: BrowserTab, box: Str, name: Str) {
+  tab.type(box, name)
+  tab.click(role(:option, "{name}, Port Ellen Harbour"))
+}
+
+fn open_correction(tab: BrowserTab) {
+  tab.click("More about Dredging")
+  tab.click("Correct or hand over…")
+}
+
+test "an officer names a second contact with a new work, changes them and removes them" {
+  play(() => {
+    ann = officer("ann")
+    for name in ["Morag", "Iain"] { _ = add_contact(ann, name) }
+    tab = ann.open_tab("/notices/{add_notice(ann, "12")}")
+    tab.click("Add a work")
+    tab.type("What is it?", "Dredging")
+    for box in ["Who answers for it?", second_box] { pick(tab, box, "Morag") }
+    tab.click("Add work")
+    expect tab.is_visible("The second contact has to be someone else.")
+    pick(tab, second_box, "Iain")
+    tab.click("Add work")
+    expect tab.texts(css(".own-contact, .second-contact"))
+      == ["Morag, Port Ellen Harbour", "Second contact: Iain, Port Ellen Harbour"]
+
+    open_correction(tab)
+    expect tab.value(second_box) == "Iain, Port Ellen Harbour"
+    tab.click("New second contact")
+    tab.type("Name", "Priya")
+    tab.type("Organization", "Surveys")
+    tab.type("Phone", "01632 960 003")
+    tab.click("Add contact")
+    tab.click("Save")
+    expect tab.texts(css(".own-contact a, .second-contact a")) == ["Morag", "Priya"]
+
+    open_correction(tab)
+    tab.type(second_box, "")
+    tab.press("tab")
+    tab.click("Save")
+    expect tab.count(css(".second-contact")) == 0
+    expect tab.texts(css(".log strong")) == [
+      "Priya removed as second contact",
+      "Second contact changed from Iain to Priya",
+      "Iain named as second contact",
+      "Work added, with no finish date",
+      "Notice entered",
+    ]
+  })
+}
+
+test "changing or removing the second contact restarts no wait, and the log keeps their names" {
+  play(() => {
+    book = asked_twice()
+    pass_days(2)
+    for second_id in [some(book.priya), none, some(book.iain)] {
+      send_second(book.ann, book.notice_id, second_id)
+      work = book.dredging()
+      expect work.standing is :asked
+        and work.next_check == march(29)
+        and work.silence.unanswered == 2
+    }
+
+    renaming = Edit.of(contact_form("Priya"), contact_form("P. Raman"))
+    _ = book.ann.send(Server.contacts.correct(book.priya, renaming))
+    kill()
+    start([])
+    expect book.log()[1..3]
+      == ["Priya removed as second contact", "Second contact changed from Iain to Priya"]
+    expect send_second(book.ann, book.notice_id, "nobody") fails e and e.kind is :invalid
+  })
+}
+
+test "a handover to the second contact leaves the work with none" {
+  play(() => {
+    book = asked_twice()
+    pass_days(1)
+    tab = book.ann.open_tab("/notices/{book.notice_id}")
+    open_correction(tab)
+    pick(tab, "Who answers for it?", "Iain")
+    tab.click("Save")
+    expect tab.count(css("dialog, .unanswered, .second-contact")) == 0
+    expect book.pile("due") == ["Iain", "Dredging"]
+    expect book.log()[..2] == ["Iain removed as second contact", "Handed over from Morag to Iain"]
+
+    expect send_second(book.ann, book.notice_id, book.iain) fails e
+      and e.message == "The second contact has to be someone else."
+    send_second(book.ann, book.notice_id, book.morag)
+    expect book.dredging().second?.name == "Morag" and book.pile("due") == ["Iain", "Dredging"]
+  })
+}
+
+test "any other handover keeps the second contact, and one correction can swap the two" {
+  play(() => {
+    book = entered()
+    send_hand_over(book.ann, book.notice_id, book.priya)
+    WorkCard { id, details, .. } = book.dredging()
+    expect details.second_id == book.iain
+
+    was = WorkForm.of(details)
+    twice = WorkForm { ..was, contact_id: book.morag, second_id: book.morag }
+    expect book.ann.send(Server.works.correct(id, Edit.of(was, twice))) fails e
+      and e.kind is :invalid
+    swapped = WorkForm { ..was, contact_id: book.iain, second_id: book.priya }
+    expect book.ann.send(Server.works.correct(id, Edit.of(was, swapped))) == swapped
+  })
+}
+
+test "a contact's page lists the open works for which they're second, apart from their own" {
+  play(() => {
+    book = entered()
+    address: Href = "/contacts/{book.iain}"
+    listed = ".with-aside > div h2, .work h3, .own-contact"
+    _ = add_work(book.ann, book.notice_id, "Buoy", book.iain, none)
+    _ = add_work(book.ann, book.notice_id, "Piling", book.priya, none)
+    send_second(book.ann, book.notice_id, book.iain, position: 2)
+    expect book.shown(address, listed) == [
+      "Works under notices in force", "Buoy", "Second contact for", "Dredging",
+      "Own contact: Morag, Port Ellen Harbour", "Piling", "Own contact: Priya, Port Ellen Harbour",
+    ]
+
+    send_news(book.ann, book.notice_id, :finished(march(1)))
+    send_second(book.ann, book.notice_id, none, position: 2)
+    expect book.shown(address, listed) == ["Works under notices in force", "Buoy"]
+  })
+}
