@@ -85,6 +85,7 @@ pub data WorkCard {
   standing: Standing,
   since: Date,
   silence: Silence,
+  calls_for_second: Bool,  // whether a second contact can be asked, if it has one
   next_check: Date?,
   last_word: LastWord?,
   finish: Finish?,
@@ -120,6 +121,7 @@ pub fn work_card(db: State, outlook: Outlook, id: Str, work: Work) -> WorkCard {
     standing: work.standing,
     since: work.since,
     silence,
+    calls_for_second: silence.calls_for_second(),
     next_check: outlook.next_check(work, silence),
     last_word: last_word(db, id),
     finish: work.confirmation.map(it => Finish {

@@ -54,6 +54,24 @@ fn Chase.is_in(self, pile: Pile) -> Bool {
   if pile is :gone_quiet { @silence.has_gone_quiet() } else { @pile == pile }
 }
 
+// The id of the one contact under whom it's listed.
+fn Chase.contact_id(self) -> Str {
+  spec turns = (@pile is :due and @silence.unanswered >= 2)
+    or (@pile is :awaiting_reply and @silence.last_asked == @work.details.second_id)
+  claim if turns and @work.details.second_id is some(second) {
+    result == second
+  } else {
+    result == @work.details.contact_id
+  }
+
+  if @work.details.second_id is some(second_id) {
+    if @pile is :due and @silence.calls_for_second() { return second_id }
+    if @pile is :awaiting_reply and @silence.last_asked == second_id { return second_id }
+  }
+
+  @work.details.contact_id
+}
+
 fn all_chases(db: State, outlook: Outlook) -> List<Chase> {
   db.ids_in_force()
     .flat_map(id => db.open_works_of(id))
@@ -105,7 +123,7 @@ export query round(
   found = all_chases(db, outlook).filter(chase => chase.is_in(pile))
   groups = if pile is :gone_quiet { longest_silent_first(db, found) } else { by_contact(found) }
   shown = groups[..min(limit, groups.size)].map(chases => Call {
-    contact: cards.contact_card(db, user, outlook, chases[0].work.details.contact_id),
+    contact: cards.contact_card(db, user, outlook, chases[0].contact_id()),
     works: cards_of(db, outlook, chases),
   })
 
@@ -121,9 +139,7 @@ fn by_contact(take chases: List<Chase>) -> List<List<Chase>> {
   chases.sort_by(chase => chase.next_check)
 
   var groups = Map<Text, List<Chase>>()
-  for chase in chases {
-    groups.get_or_insert(chase.work.details.contact_id, []).push(chase)
-  }
+  for chase in chases { groups.get_or_insert(chase.contact_id(), []).push(chase) }
 
   groups.values()
 }
@@ -140,8 +156,8 @@ fn longest_silent_first(db: State, take chases: List<Chase>) -> List<List<Chase>
   chases.map(chase => [chase])
 }
 
-// Logs one request to this contact for news of all of these works, or of none if any has been
-// finished or handed over meanwhile.
+// Logs one request to this contact for news of all of these works, or of none if there's any that
+// they can't be asked about.
 export mutation log_request(
   edit db: State,
   edit tx: Tx,
@@ -151,13 +167,14 @@ export mutation log_request(
   channel: Channel,
   note: Note,
 ) {
-  // No check is put off unless the work's own contact was asked about it.
+  // No check is put off unless the work's own contact was asked about it, or its second in their
+  // turn.
   claim every id: Text {
     identical(db.works.row(id), old db.works.row(id))
-      or (work_ids.has(id) and (old db.works.row(id))?.details.contact_id == contact_id)
+      or (work_ids.has(id) and may_ask_about(old db, contact_id, id))
   }
 
-  // An officer's request goes through if every work is still open, in force and that contact's.
+  // An officer's request goes through if that contact can be asked about every work.
   claim succeeds
     == (old tx.role >= Role.officer.rank()
       and not work_ids.is_empty()
@@ -170,6 +187,7 @@ export mutation log_request(
 
   spec first = db
   ids = Set.of(work_ids)
+  for_seconds = Set.of(ids.keys().filter(id => db.silence_of(id).calls_for_second()))
   for id in ids {
     // So far, works have only been marked as asked, and the log has only gained entries that say
     // so.
@@ -211,9 +229,9 @@ export mutation log_request(
     }
 
     var work = db.work_in_force(id)
-    work.ask(contact_id, stamp)
+    work.ask(contact_id, stamp, may_ask_second: for_seconds.has(id))
     db.works.put(id, work)
-    db.log_work(edit tx, id, work, :asked(channel), note, stamp)
+    db.log_work(edit tx, id, work, :asked(channel), note, stamp, contact_id: contact_id)
   }
 }
 
@@ -221,5 +239,6 @@ spec fn may_ask_about(db: State, contact_id: Str, work_id: Str) -> Bool {
   db.works.row(work_id) is some(work)
     and work.confirmation is none
     and db.is_in_force(work.notice_id)
-    and work.details.contact_id == contact_id
+    and (work.details.contact_id == contact_id
+      or (work.details.second_id == contact_id and db.silence_of(work_id).unanswered >= 2))
 }

@@ -146,7 +146,7 @@ test "an officer drafts a request about some of a contact's works, which then aw
     expect tab.texts(css(".standing, .check")).join(". ")
       == "Next check 10 Mar. Asked today, no reply. Next check 10 Mar. Asked today, no reply"
     tab.click("13 Mull")
-    expect tab.texts(css(".log strong"))[0] == "Asked by email"
+    expect tab.texts(css(".log strong"))[0] == "Asked Morag by email"
   })
 }
 
@@ -207,7 +207,9 @@ test "a request to one contact doesn't take a work that's been handed to another
     send_hand_over(bo, notice_id, add_contact(bo, "Iain"))
     tab.click("Log that I asked")
     expect ann.send(Server.chasing.totals()).due == 2
-    expect tab.is_visible("“Dredging” has been handed to another contact, who hasn't been asked.")
+    expect tab.is_visible(
+      "“Dredging” has been handed to another contact, or no longer has this one as second."
+    )
 
     tab.click("Dredging (12)")
     tab.click("Log that I asked")

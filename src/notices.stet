@@ -12,12 +12,13 @@ import ./outlook { Outlook }
 import ./rules
 import ./state { State }
 
-// `work` is the title of the work that the line is about, if any.
+// `work` is the title of the work that the line is about, if any, and `contact` is a name.
 pub data LogLine {
   key id: Text,
   work_id: Text?,
   work: Text?,
   event: Event,
+  contact: Text?,
   note: Text,
   by: Text,
   day: Date,
@@ -38,9 +39,18 @@ export query file(user: User, db: State, now: Now, zone: ServerZone, id: Text) -
 }
 
 fn log_line(db: State, id: Str, entry: Entry) -> LogLine {
-  Entry { work_id, event, note, logged } = entry
+  Entry { work_id, event, note, logged, contact } = entry
   work = work_id.map(it => (db.works.get(it) else panic("no work is deleted")).details.title)
-  LogLine { id, work_id, work, event, note, by: account.name_of(db, logged.by), day: logged.day }
+  LogLine {
+    id,
+    work_id,
+    work,
+    event,
+    contact: contact?.name,
+    note,
+    by: account.name_of(db, logged.by),
+    day: logged.day,
+  }
 }
 
 // Returns the new notice's id.

@@ -156,6 +156,18 @@ fn standing_after(entry: Entry) -> Standing? {
   }
 }
 
+pub fn requests_name_who_may_be_asked(before: State, after: State) -> Bool {
+  after.log.all_changes(before.log, (_, _, now) => {
+    entry = now else return true
+    if entry.event is not :asked(_) { return true }
+    (some(id), some(asked)) = (entry.work_id, entry.contact) else return false
+    details = before.works.get(id)?.details else return false
+    name_of(after, asked.id) == asked.name
+      and (asked.id == details.contact_id
+        or (details.second_id == asked.id and before.silence_of(id).unanswered >= 2))
+  })
+}
+
 // ## The record
 
 pub fn nothing_is_deleted(before: State, after: State) -> Bool {

@@ -7,7 +7,7 @@ import server/private_rows { Private }
 import server/rules as server_rules
 import ./access
 import ./book/contact { Contact, Correction, Name, Phone, Reach }
-import ./book/log { Entry, Event, Replaced }
+import ./book/log { Entry, Event, Named, Replaced }
 import ./book/notice { Notice }
 import ./book/stamp { Note, Stamp, forged }
 import ./book/work { Confirmation, Kind, News, after_news, by, dredging, march }
@@ -141,6 +141,7 @@ test "a change to one work can't be logged against another, or against its notic
       work_id,
       event: :asked(:phone),
       logged: stamp_of("ann"),
+      contact: Named { id: "morag", name: "Morag" },
     })
   })
 
@@ -633,6 +634,39 @@ test "a check is only put off by asking or hearing" {
     :officer,
     book => put_work(edit book, "ann", "more", late, :work_added(march(19))),
   ) == if late.standing is :in_doubt { "" } else { rule }
+}
+
+// The sample, with Iain as the dredging's second contact.
+fn seconded_book() -> State {
+  var book = sample_book()
+  book.contacts.insert("priya", Contact { ..morag, name: "Priya" })
+  _ = book.works.update("dredging", work => { work.details.second_id = "iain" })
+  book
+}
+
+// Returns the rule that's broken by a request about the dredging, after others on these days.
+fn broken_by_asking(contact: Named?, earlier_days: [Int]) -> Text {
+  var before = seconded_book()
+  request = Entry { ..entry_by("ann", :asked(:phone)), work_id: "dredging" }
+  for i, day in earlier_days {
+    before.log.insert(("notice", "later {i}"), Entry { ..request, logged: by("ann", march(day)) })
+  }
+
+  broken_in(before, "ann", :officer, book => {
+    _ = book.works.update("dredging", work => work.ask("morag", stamp_of("ann")))
+    book.log.put(("notice", "next"), Entry { ..request, contact })
+  })
+}
+
+test "a request names the work's own contact, or its second after two unanswered" {
+  rule = "a request names the work's own contact, or its second after two unanswered"
+  iain = Named { id: "iain", name: "Iain" }
+  expect broken_by_asking(Named { id: "morag", name: "Morag" }, []) == ""
+  expect broken_by_asking(iain, [5, 6]) == ""
+  expect broken_by_asking(iain, [5, 5]) == rule
+  expect broken_by_asking(Named { ..iain, name: "Morag" }, [5, 6]) == rule
+  expect broken_by_asking(Named { id: "priya", name: "Priya" }, [5, 6]) == rule
+  expect broken_by_asking(none, []) == rule
 }
 
 // ## What the log says

@@ -1,15 +1,17 @@
 // A work's second contact: naming them, turning to them, and whose word the news is.
 import calls { Edit, Seen }
+import tasks
 import test_tabs { BrowserTab, css, role }
 import time { Date }
 import server/scenarios { TestClient, kill, start }
 import ./book/work { march }
 import ./cards { WorkCard }
-import ./chasing
+import ./chasing { tabs_of }
 import ./contacts { add_contact, contact_form }
 import ./main { play }
 import ./notices { add_notice }
 import ./people { editor, officer, reader }
+import ./unanswered { april, drafted_items }
 import ./works { WorkForm, add_work, pass_days, send_hand_over, send_news, send_second, work_card }
 
 with scenarios, test_tabs
@@ -183,5 +185,96 @@ test "a contact's page lists the open works for which they're second, apart from
     send_news(book.ann, book.notice_id, :finished(march(1)))
     send_second(book.ann, book.notice_id, none, position: 2)
     expect book.shown(address, listed) == ["Works under notices in force", "Buoy"]
+  })
+}
+
+// ## Turning to them
+
+test "a work that's due with two unanswered goes to its second contact, who can't be asked sooner" {
+  play(() => {
+    book = entered()
+    pass_days(16)
+    book.ask(book.morag)
+    expect book.ask(book.iain) fails e and e.message.contains("fewer than two unanswered")
+    expect book.shown("/contacts/{book.iain}", "main header .primary").is_empty()
+    pass_days(8)
+    expect book.pile("due") == ["Morag", "Dredging"]
+    book.ask(book.morag)
+    expect book.pile("awaiting_reply") == ["Morag", "Dredging"]
+
+    pass_days(4)
+    tab = book.ann.open_tab("/")
+    expect tabs_of(tab)[0] == "Due 1" and book.pile("due") == ["Iain", "Dredging"]
+    expect tab.count(css(".suggestion")) == 0
+    tab.click("Ask Iain for news")
+    expect drafted_items(tab) == [
+      "- Dredging, Oban Bay (notice 12): no finish date given. We first asked on 17 Mar 2027, "
+        + "and Morag (Port Ellen Harbour) hasn't answered.",
+    ]
+
+    tab.click("Log that I asked")
+    expect book.log()[..2] == ["Asked Iain by email", "Asked Morag by phone"]
+    expect book.pile("awaiting_reply") == ["Iain", "Dredging"]
+    expect book.dredging().silence.unanswered == 3 and book.dredging().next_check == april(2)
+
+    rae = reader("rae")
+    for address in [
+      "/?pile=awaiting_reply",
+      "/notices/{book.notice_id}",
+      "/contacts/{book.morag}",
+      "/contacts/{book.iain}",
+    ] {
+      onlooker = rae.open_tab(address)
+      expect onlooker.is_visible("Morag") and onlooker.is_visible("Iain")
+      expect not onlooker.received_text().contains("01632")
+    }
+  })
+}
+
+test "a work awaits a reply under its second contact only if the last request went to them" {
+  play(() => {
+    book = asked_twice()
+    for (id, name) in [(book.iain, "Iain"), (book.morag, "Morag"), (book.iain, "Iain")] {
+      tab = book.ann.open_tab("/contacts/{id}")
+      tab.click("Ask for news")
+      tab.click("Log that I asked")
+      expect book.pile("awaiting_reply") == [name, "Dredging"]
+    }
+
+    for second_id in [some(book.priya), none] {
+      send_second(book.ann, book.notice_id, second_id)
+      expect book.pile("awaiting_reply") == ["Morag", "Dredging"]
+      expect book.ask(book.iain) fails e and e.message.contains("no longer has this one as second")
+    }
+  })
+}
+
+test "one request covers someone's own works and those for which they're second, or none of them" {
+  play(() => {
+    (book, bo) = (entered(), officer("bo"))
+    _ = add_work(book.ann, book.notice_id, "Buoy", book.iain, none)
+    for days in [16, 8] {
+      pass_days(days)
+      book.ask(book.morag)
+    }
+
+    pass_days(4)
+    expect book.pile("due") == ["Iain", "Buoy", "Dredging"]
+    tab = book.ann.open_tab(each("/", "/contacts/{book.iain}"))
+    tab.click(css("button", text: "Ask for news"))
+    if each(true, false) {
+      tab.click("Log that I asked")
+      expect book.pile("awaiting_reply") == ["Iain", "Dredging", "Buoy"]
+      return
+    }
+
+    send_news(bo, book.notice_id, :no_change)
+    tab.click("Log that I asked")
+    expect tab.has_text(css("dialog"), "“Dredging” has fewer than two unanswered requests")
+    expect book.pile("due") == ["Iain", "Buoy"]
+    tab.click("Dredging (12)")
+    tab.click("Log that I asked")
+    expect book.pile("awaiting_reply") == ["Iain", "Buoy"]
+    expect book.pile("coming_up") == ["Morag", "Dredging"]
   })
 }

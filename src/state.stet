@@ -7,7 +7,7 @@ import server/private_rows { Private }
 import server/saved_state
 import server/store
 import ./book/contact { Contact, Correction, Name, Reach }
-import ./book/log { Entry, Event }
+import ./book/log { Entry, Event, Named }
 import ./book/notice { Notice, number_key }
 import ./book/silence { Silence, ends_silence }
 import ./book/stamp { Note, Stamp }
@@ -208,12 +208,15 @@ pub fn State.log_work(
   event: Event,
   note: Note,
   stamp: Stamp,
+  contact_id: Text? = none,
 ) {
+  contact = contact_id.map(it => Named { id: it, name: @contact(it).name })
   @log.insert((work.notice_id, tx.new_id()), Entry {
     work_id: Text(id),
     event,
     note,
     logged: stamp,
+    contact,
   })
 }
 
@@ -404,6 +407,12 @@ pub State is saved_state.Stored {
       rules.standings_follow_the_log(before, after),
     )
     proved require chased
+
+    addressed = tx.keeps_rule(
+      "a request names the work's own contact, or its second after two unanswered",
+      rules.requests_name_who_may_be_asked(before, after),
+    )
+    proved require addressed
   }
 
   // A release also tests this on the rows that it starts with.

@@ -178,6 +178,7 @@ test "a work is chased harder until it has gone quiet, and any news ends that" {
     due = ann.open_tab("/")
     expect due.texts(css(".call h2, .work h3, .unanswered"))
       == ["Morag", "Dredging", "2 unanswered requests since 17 Mar"]
+    expect due.has_text(css(".suggestion"), "Consider naming a second contact")
     due.close()
     send_request(ann, id)
 
@@ -190,6 +191,7 @@ test "a work is chased harder until it has gone quiet, and any news ends that" {
     expect tabs_of(tab) == ["Due 0", "Awaiting a reply 1", "Coming up 0", "Gone quiet 1"]
     for pile in ["Awaiting a reply 1", "Gone quiet 1"] {
       tab.click(pile)
+      expect tab.count(css(".suggestion")) == 0
       expect tab.texts(css(".call h2, .pace small, .work h3, .unanswered, .check")) == [
         "Morag",
         "Every 16 days",

@@ -16,7 +16,8 @@ view ContactScreen(id: Text) at "/contacts/{id}" in Shell {
   live me = await Server.account.me()
   live file = await Server.contacts.file(id)
   live contact = @file.contact
-  live open_works = @file.works.filter(work => work.finish is none)
+  live askable = @file.works.filter(work => work.finish is none)
+    + @file.second_for.filter(work => work.calls_for_second)
   var is_correcting = false
   var asking_about: List<WorkCard>? = none
   var opened: OpenForm? = none
@@ -28,8 +29,8 @@ view ContactScreen(id: Text) at "/contacts/{id}" in Shell {
       <button class="ghost" on.click={@is_correcting = true}>
         <Icon name={icons.pencil}/>"Correct contact"
       </button>
-      if not @open_works.is_empty() {
-        <button class="primary" on.click={@asking_about = @open_works}>
+      if not @askable.is_empty() {
+        <button class="primary" on.click={@asking_about = @askable}>
           <Icon name={icons.send}/>"Ask for news"
         </button>
       }

@@ -13,7 +13,7 @@ pub view Log(lines: [LogLine]) {
   <ol class="log">
     for line in lines[..@shown] {
       <li>
-        <strong>{describe(line.event)}</strong>
+        <strong>{describe(line.event, line.contact)}</strong>
         if line.work is some(title) { <span class="muted">{title}</span> }
         if line.event is :notice_corrected(fields) | :work_corrected(fields) {
           <ReplacedFields fields={fields}/>
@@ -59,7 +59,7 @@ pub view ReplacedFields(fields: [Replaced]) {
   }
 }
 
-fn describe(event: Event) -> Text {
+fn describe(event: Event, contact: Text?) -> Text {
   match event {
     :notice_entered => "Notice entered"
     :notice_corrected(_) => "Notice corrected"
@@ -74,7 +74,11 @@ fn describe(event: Event) -> Text {
     :date_struck(date) => "{words.date(date)} struck out as a mistake"
     :reopened => "Reopened"
     :withdrawn => "Notice withdrawn"
-    :asked(channel) => "Asked by {channel.name}"
+    :asked(channel) => if contact is some(name) {
+      "Asked {name} by {channel.name}"
+    } else {
+      "Asked by {channel.name}"
+    }
     :heard(:no_change) => "No change reported"
     :heard(:new_date(date)) => "Now expected {words.date(date)}"
     :heard(:finished(date)) => "Confirmed finished on {words.date(date)}"

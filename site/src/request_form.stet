@@ -76,7 +76,7 @@ pub view RequestDialog(
 
 view Message(contact: ContactCard, works: [WorkCard], sender: Str) {
   live subject = request_text.subject(works)
-  live body = request_text.body(contact.name, works, sender)
+  live body = request_text.body(contact, works, sender)
 
   <div class="draft">
     <p>{@body}</p>

@@ -1,5 +1,5 @@
 // The message that an officer sends to ask a contact for news.
-import ../../src/cards { WorkCard }
+import ../../src/cards { ContactCard, WorkCard }
 import ./words
 
 pub fn subject(works: [WorkCard]) -> Text {
@@ -11,13 +11,13 @@ pub fn subject(works: [WorkCard]) -> Text {
   "News for Notices to Mariners: {numbers.join(", ")}"
 }
 
-pub fn body(contact_name: Str, works: [WorkCard], sender: Str) -> Text {
+pub fn body(contact: ContactCard, works: [WorkCard], sender: Str) -> Text {
   """
-    Dear {contact_name},
+    Dear {contact.name},
 
     We are still warning mariners about the following.
 
-    {works.map(work => item(work)).join("\n")}
+    {works.map(work => item(work, contact.id)).join("\n")}
 
     Please tell us the day on which the work finished, or else the day on which you now expect it to.
 
@@ -26,10 +26,12 @@ pub fn body(contact_name: Str, works: [WorkCard], sender: Str) -> Text {
     """
 }
 
-fn item(work: WorkCard) -> Text {
+fn item(work: WorkCard, contact_id: Str) -> Text {
   line = "- {work.details.title}, {work.place} (notice {work.notice_number}): {expectation(work)}"
   first = work.silence.first_asked else return line
-  "{line}. We first asked on {words.date(first)}."
+  asked = "{line}. We first asked on {words.date(first)}"
+  if contact_id == work.details.contact_id { return "{asked}." }
+  "{asked}, and {work.contact_name} ({work.organization}) hasn't answered."
 }
 
 fn expectation(work: WorkCard) -> Text {

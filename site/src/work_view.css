@@ -26,6 +26,7 @@
 .state { display: flex; flex-direction: column; align-items: end; gap: .2rem }
 .state > :global(.row) { --gap: .25rem; margin-top: auto; padding-top: .4rem }
 .standing { color: var(--muted-foreground) }
+.suggestion { color: var(--muted-foreground); font-size: .86rem }
 .unanswered { margin: 0; color: var(--caution); font-size: .86rem; font-weight: 600 }
 
 blockquote {

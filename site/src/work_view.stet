@@ -26,6 +26,9 @@ pub view WorkView(work: WorkCard, today: Date, about: view(), children: view()) 
       <div><h3>{work.details.title}</h3>about()</div>
       <DateTrail dates={work.dates} today={today}/>
       <Unanswered work={work} today={today}/>
+      if wants_second(work, today) {
+        <p class="suggestion">"Consider naming a second contact, under “Correct or hand over”."</p>
+      }
       <Quotation work={work} today={today}/>
     </div>
     <div class="state">
@@ -48,6 +51,10 @@ pub view Unanswered(work: WorkCard, today: Date) {
       "since {words.near_date(first, today)}"
     </p>
   }
+}
+
+fn wants_second(work: WorkCard, today: Date) -> Bool {
+  work.calls_for_second and work.second is none and work.next_check is some(day) and day <= today
 }
 
 // The evidence for a finish, or else the last thing that was noted.

@@ -33,5 +33,15 @@ pub type Event =
   | changed_hands(from: Text, to: Text)
   | second_changed(from: Text?, to: Text?)
 
-// `work_id` is none for an entry about the notice as a whole.
-pub data Entry { work_id: Text? = none, event: Event, note: Note = "", logged: Stamp }
+// A contact, with the name that they had at the time.
+pub data Named { id: Text, name: Text }
+
+// `work_id` is none for an entry about the notice as a whole. `contact` is who was asked, which an
+// older book's requests don't say.
+pub data Entry {
+  work_id: Text? = none,
+  event: Event,
+  note: Note = "",
+  logged: Stamp,
+  contact: Named? = none,
+}

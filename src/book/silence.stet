@@ -3,8 +3,11 @@
 import time { Date }
 import ./log { Entry, Event }
 
-// `unanswered` is the number of different days on which anyone was asked.
-pub data Silence { unanswered: Size = 0, first_asked: Date? = none }
+// `unanswered` is the number of different days on which anyone was asked. `last_asked` is the id of
+// the contact to whom the last request went.
+pub data Silence { unanswered: Size = 0, first_asked: Date? = none, last_asked: Text? = none }
+
+pub fn Silence.calls_for_second(self) -> Bool { @unanswered >= 2 }
 
 pub fn Silence.has_gone_quiet(self) -> Bool { @unanswered >= 4 }
 
@@ -17,5 +20,6 @@ pub fn Silence.of(requests: [Entry]) -> Silence {
   Silence {
     unanswered: Set.of(requests.map(request => request.logged.day)).size,
     first_asked: requests.last()?.logged.day,
+    last_asked: requests.first()?.contact?.id,
   }
 }

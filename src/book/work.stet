@@ -60,6 +60,10 @@ fn check_contacts_differ(details: WorkDetails) {
 
 pub fn Work.is_finished(self) -> Bool { @confirmation is not none }
 
+fn Work.has_contact(self, contact_id: Str) -> Bool {
+  contact_id == @details.contact_id or @details.second_id == contact_id
+}
+
 pub fn Work.expected(self) -> Date? {
   claim if @estimates.is_empty() {
     result is none
@@ -83,11 +87,17 @@ pub fn Work.contact_for_date(self, position: Int) -> Str {
   @estimates[position].stays_with else @details.contact_id
 }
 
-pub fn Work.ask(edit self, contact_id: Str, stamp: Stamp) {
+pub fn Work.ask(edit self, contact_id: Str, stamp: Stamp, may_ask_second: Bool = false) {
   @check_is_open()
-  if contact_id != @details.contact_id {
+  if not @has_contact(contact_id) {
     fail calls.invalid(
-      "“{@details.title}” has been handed to another contact, who hasn't been asked."
+      "“{@details.title}” has been handed to another contact, or no longer has this one as second."
+    )
+  }
+
+  if contact_id != @details.contact_id and not may_ask_second {
+    fail calls.invalid(
+      "“{@details.title}” has fewer than two unanswered requests, so its second contact can't be asked."
     )
   }
 
