@@ -50,8 +50,18 @@ pub fn version_of_notice(db: State, id: Str) -> Version {
 // ## Works
 
 pub data Second { id: Text, name: Text, organization: Text }
-pub data GivenDate { date: Date, outcome: Outcome }
-pub data Finish { date: Date, evidence: Text, confirmed_by: Text, confirmed_on: Date }
+
+// `counts_for` is a contact's name, unless it counts for the work's own contact.
+pub data GivenDate { date: Date, outcome: Outcome, counts_for: Text? }
+
+// `given_by` is a contact's name, if the work had two.
+pub data Finish {
+  date: Date,
+  evidence: Text,
+  given_by: Text?,
+  confirmed_by: Text,
+  confirmed_on: Date,
+}
 
 // The newest note in a work's log, which is what someone needs before they ring.
 pub data LastWord { note: Text, by: Text, day: Date }
@@ -80,7 +90,8 @@ pub data WorkCard {
   contact_name: Text,
   organization: Text,
   second: Second?,
-  pace: Pace,
+  pace: Pace,  // the one that it goes by
+  is_at_seconds_pace: Bool,
   dates: List<GivenDate>,  // oldest first
   standing: Standing,
   since: Date,
@@ -96,9 +107,23 @@ fn contact_of_work(db: State, contact_id: Str) -> Contact {
   db.contacts.get(contact_id) else panic("a work's contacts are in the book")
 }
 
+fn given_date(db: State, outlook: Outlook, work: Work, position: Int) -> GivenDate {
+  owner = work.contact_for_date(position)
+  GivenDate {
+    date: work.estimates[position].date,
+    outcome: schedule.outcome(work, position, outlook.today()),
+    counts_for: if owner != work.details.contact_id {
+      contact_of_work(db, owner).name
+    } else {
+      none
+    },
+  }
+}
+
 pub fn work_card(db: State, outlook: Outlook, id: Str, work: Work) -> WorkCard {
   contact = contact_of_work(db, work.details.contact_id)
   notice = db.notices.get(work.notice_id) else panic("a work's notice is in the book")
+  pace_setter = outlook.pace_setter(work)
   silence = db.silence_of(id)
   WorkCard {
     id,
@@ -113,11 +138,9 @@ pub fn work_card(db: State, outlook: Outlook, id: Str, work: Work) -> WorkCard {
       Contact { name, organization } = contact_of_work(db, second_id)
       Second { id: second_id, name, organization }
     }),
-    pace: outlook.pace(work.details.contact_id),
-    dates: List.filled_by(work.estimates.size, position => GivenDate {
-      date: work.estimates[position].date,
-      outcome: schedule.outcome(work, position, outlook.today()),
-    }),
+    pace: outlook.pace(pace_setter),
+    is_at_seconds_pace: pace_setter != work.details.contact_id,
+    dates: List.filled_by(work.estimates.size, position => given_date(db, outlook, work, position)),
     standing: work.standing,
     since: work.since,
     silence,
@@ -127,6 +150,7 @@ pub fn work_card(db: State, outlook: Outlook, id: Str, work: Work) -> WorkCard {
     finish: work.confirmation.map(it => Finish {
       date: it.finished_on,
       evidence: it.evidence,
+      given_by: it.given_by.map(giver => Text(contact_of_work(db, giver).name)),
       confirmed_by: account.name_of(db, it.logged.by),
       confirmed_on: it.logged.day,
     }),

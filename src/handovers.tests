@@ -122,7 +122,7 @@ test "a work that's handed over is due under its new contact alone, with all of 
   play(() => {
     book = handed_to_iain()
     expect book.record(book.morag) == one_missed and book.record(book.iain) == clean
-    expect book.shown(".trail li") == ["5 Mar missed", "16 Mar expected"]
+    expect book.shown(".trail li") == ["5 Mar missed (Morag's date)", "16 Mar expected"]
     expect book.shown(".pace small, .check") == ["Every 16 days", "Check due"]
 
     round = book.ann.send(Server.chasing.round(:due, 10))

@@ -39,11 +39,29 @@ pub fn Outlook.pace(self, contact_id: Str) -> Pace {
   Pace { missed, interval: schedule.interval(missed) }
 }
 
+// The id of the contact whose interval a work goes by.
+pub fn Outlook.pace_setter(self, work: Work) -> Text {
+  if work.details.second_id is some(second_id)
+      and not work.estimates.is_empty()
+      and work.contact_for_date(work.estimates.size - 1) == second_id
+      and @pace(second_id).interval < @pace(work.details.contact_id).interval {
+    return second_id
+  }
+
+  work.details.contact_id
+}
+
 pub fn Outlook.next_check(self, work: Work, silence: Silence) -> Date? {
-  spec days = schedule.interval(@missed_by_contact.get(work.details.contact_id) else 0)
+  spec own = schedule.interval(@missed_by_contact.get(work.details.contact_id) else 0)
+  spec days = if work.estimates.last()?.stays_with is some(id) and work.details.second_id == id {
+    min(own, schedule.interval(@missed_by_contact.get(id) else 0))
+  } else {
+    own
+  }
+
   spec divisor = if silence.unanswered == 0 { 1 } else if silence.unanswered == 1 { 2 } else { 4 }
   claim result == schedule.next_check(work, max(1, days / divisor))
 
-  interval = @pace(work.details.contact_id).interval
+  interval = @pace(@pace_setter(work)).interval
   schedule.next_check(work, schedule.after_silence(interval, silence.unanswered))
 }

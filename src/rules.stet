@@ -235,9 +235,11 @@ fn all_new_dates(before: State, after: State, rule: fn(Estimate) -> Bool) -> Boo
 }
 
 pub fn dates_stay_with_their_contacts(before: State, after: State) -> Bool {
-  if not all_new_dates(before, after, date => date.stays_with is none) { return false }
   after.works.all_changes(before.works, (_, was, now) => {
-    (some(earlier), some(later)) = (was, now) else return true
+    later = now else return true
+
+    // A date that's added later goes by `news_is_credited`.
+    earlier = was else return later.estimates.all(date => date.stays_with is none)
     for i in 0..min(earlier.estimates.size, later.estimates.size) {
       if not is_with_right_contact(earlier, later, i) { return false }
     }
@@ -246,8 +248,8 @@ pub fn dates_stay_with_their_contacts(before: State, after: State) -> Bool {
   })
 }
 
-// A date is only left with a contact by a handover, and then for good. `since` is the handover's
-// day, by `standings_follow_the_log`.
+// Once given, a date is only left with a contact by a handover, and then for good. `since` is the
+// handover's day, by `standings_follow_the_log`.
 fn is_with_right_contact(earlier: Work, later: Work, position: Int) -> Bool {
   require 0 <= position < min(earlier.estimates.size, later.estimates.size)
 
@@ -259,6 +261,24 @@ fn is_with_right_contact(earlier: Work, later: Work, position: Int) -> Bool {
   } else {
     now.stays_with == was.stays_with
   }
+}
+
+// Each new date and finish has an entry, by `dates_are_logged` and
+// `finishes_and_reopenings_are_explained`, so this covers them all.
+pub fn news_is_credited(before: State, after: State) -> Bool {
+  after.log.all_changes(before.log, (_, _, now) => {
+    (some(id), some(:heard(news))) = (now?.work_id, now?.event) else return true
+    (some(earlier), some(later)) = (before.works.get(id), after.works.get(id)) else return false
+    (giver, second) = (now?.contact?.id, earlier.details.second_id)
+    is_second = second is not none and giver == second
+    name_of(after, giver) == now?.contact?.name
+      and (is_second or giver == earlier.details.contact_id or (giver is none and second is none))
+      and match news {
+        :new_date(_) => later.estimates.last()?.stays_with == if is_second { second } else { none }
+        :finished(_) => later.confirmation?.given_by == giver
+        :no_change => true
+      }
+  })
 }
 
 // These are the counts that tell whether a screen is out of date.

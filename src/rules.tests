@@ -399,10 +399,13 @@ test "a date is signed by whoever logs it" {
   }
 }
 
-test "a new date hasn't stayed with anyone" {
+const crediting = "news of a work with two contacts is credited to the one that its entry names"
+
+test "a new date hasn't stayed with anyone, on a work with one contact" {
   date = Estimate { date: march(30), logged: stamp_of("bo"), stays_with: each("morag", "iain") }
-  expect broken_by_giving(date, is_new_work: each(true, false))
+  expect broken_by_giving(date, is_new_work: true)
     == "a handover leaves behind just the dates that are over, for good"
+  expect broken_by_giving(date, is_new_work: false) == crediting
 }
 
 fn hand_to_iain(edit work: Work) {
@@ -667,6 +670,30 @@ test "a request names the work's own contact, or its second after two unanswered
   expect broken_by_asking(Named { ..iain, name: "Morag" }, [5, 6]) == rule
   expect broken_by_asking(Named { id: "priya", name: "Priya" }, [5, 6]) == rule
   expect broken_by_asking(none, []) == rule
+}
+
+test "news of a work with two contacts is credited to the one that its entry names" {
+  (morag_named, iain_named) =
+    (Named { id: "morag", name: "Morag" }, Named { id: "iain", name: "Iain" })
+  contact: Named? = each(
+    none,
+    some(morag_named),
+    some(iain_named),
+    some(Named { ..iain_named, name: "Morag" }),
+    some(Named { id: "priya", name: "Priya" }),
+  )
+  (news, giver) = (each(News.new_date(march(30)), :finished(march(20))), each("morag", "iain"))
+  broken = broken_in(seconded_book(), "ann", :officer, book => {
+    _ = book.works.update(
+      "dredging",
+      work => work.hear(news, "Seen.", stamp_of("ann"), giver: Text(giver)),
+    )
+    entry = Entry { ..entry_by("ann", :heard(news)), work_id: "dredging", note: "Seen.", contact }
+    book.log.put(("notice", "next"), entry)
+  })
+
+  is_fair = contact == if giver == "iain" { iain_named } else { morag_named }
+  expect broken == if is_fair { "" } else { crediting }
 }
 
 // ## What the log says

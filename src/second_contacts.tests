@@ -3,7 +3,8 @@ import calls { Edit, Seen }
 import tasks
 import test_tabs { BrowserTab, css, role }
 import time { Date }
-import server/scenarios { TestClient, kill, start }
+import server/scenarios { TestClient, kill, start, wait }
+import ./account { signed_in }
 import ./book/work { march }
 import ./cards { WorkCard }
 import ./chasing { tabs_of }
@@ -12,6 +13,7 @@ import ./main { play }
 import ./notices { add_notice }
 import ./people { editor, officer, reader }
 import ./unanswered { april, drafted_items }
+import ./withdrawals { send_withdrawal }
 import ./works { WorkForm, add_work, pass_days, send_hand_over, send_news, send_second, work_card }
 
 with scenarios, test_tabs
@@ -182,7 +184,7 @@ test "a contact's page lists the open works for which they're second, apart from
       "Own contact: Morag, Port Ellen Harbour", "Piling", "Own contact: Priya, Port Ellen Harbour",
     ]
 
-    send_news(book.ann, book.notice_id, :finished(march(1)))
+    send_news(book.ann, book.notice_id, :finished(march(1)), giver: book.morag)
     send_second(book.ann, book.notice_id, none, position: 2)
     expect book.shown(address, listed) == ["Works under notices in force", "Buoy"]
   })
@@ -268,7 +270,7 @@ test "one request covers someone's own works and those for which they're second,
       return
     }
 
-    send_news(bo, book.notice_id, :no_change)
+    send_news(bo, book.notice_id, :no_change, giver: book.morag)
     tab.click("Log that I asked")
     expect tab.has_text(css("dialog"), "“Dredging” has fewer than two unanswered requests")
     expect book.pile("due") == ["Iain", "Buoy"]
@@ -276,5 +278,162 @@ test "one request covers someone's own works and those for which they're second,
     tab.click("Log that I asked")
     expect book.pile("awaiting_reply") == ["Iain", "Buoy"]
     expect book.pile("coming_up") == ["Morag", "Dredging"]
+  })
+}
+
+// ## Whose word it is
+
+const from_morag = "Morag, Port Ellen Harbour"
+const from_iain = "Iain, Port Ellen Harbour"
+
+// Each contact's missed dates: for their interval, and in their all-time record.
+fn Book.missed(self) -> List<(Int, Int)> {
+  ann = signed_in("ann")  // A sign-in lasts 30 days.
+  [@morag, @iain, @priya].map(id => {
+    file = ann.send(Server.contacts.file(id))
+    (file.contact.pace.missed, file.dates_missed)
+  })
+}
+
+fn start_new_date(tab: BrowserTab, date: Date) {
+  tab.click("Log news of Dredging")
+  tab.click("New date")
+  tab.type("Now expected to finish", "{date}")
+}
+
+test "a second contact's dates count for them for good, and can set the work's interval" {
+  play(() => {
+    book = entered(march(10))
+    address: Href = "/notices/{book.notice_id}"
+    pass_days(3)
+    for date in [march(12), march(15), april(30)] {
+      pass_days(1)
+      tab = book.ann.open_tab(address)
+      start_new_date(tab, date)
+      tab.click(from_iain)
+      tab.click("Log it")
+      tab.close()
+    }
+
+    expect book.missed() == [(1, 1), (2, 2), (0, 0)]
+    expect book.shown(address, ".trail li") == [
+      "10 Mar missed",
+      "12 Mar missed (Iain's date)",
+      "15 Mar missed (Iain's date)",
+      "30 Apr expected (Iain's date)",
+    ]
+
+    expect book.shown(address, ".log .giver") == List.filled(3, Text("Given by Iain"))
+    for screen in [address, "/?pile=coming_up"] {
+      expect book.shown(screen, ".work .pace small, .pace-setter, .check") == [
+        "Every 4 days, after 2 missed dates",
+        "It goes by Iain's interval.",
+        "Next check 11 Mar",
+      ]
+    }
+
+    pass_days(1)
+    send_second(book.ann, book.notice_id, none)
+    expect book.dredging().next_check == march(15)
+    send_hand_over(book.ann, book.notice_id, book.priya)
+    expect book.dredging().dates.map(it => it.counts_for else "")
+      == ["Morag", "Iain", "Iain", "Iain"]
+    pass_days(53)
+    expect book.missed() == [(1, 1), (2, 2), (0, 0)]
+    pass_days(1)
+    expect book.missed() == [(1, 1), (3, 3), (0, 0)]
+  })
+}
+
+test "a work goes by its own contact's interval if that's shorter, or the latest date is theirs" {
+  play(() => {
+    book = entered()
+    for day in [20, 21, 22] {
+      send_news(book.ann, book.notice_id, :new_date(april(day)), giver: book.iain)
+    }
+
+    expect book.dredging().next_check == march(5)
+    send_news(book.ann, book.notice_id, :new_date(april(1)), giver: book.morag)
+    expect book.dredging().next_check == march(17)
+
+    for day in [2, 3] {
+      send_news(book.ann, book.notice_id, :new_date(april(day)), giver: book.morag)
+    }
+
+    send_news(book.ann, book.notice_id, :new_date(april(4)), giver: book.iain)
+    expect book.missed() == [(3, 3), (2, 2), (0, 0)] and book.dredging().next_check == march(3)
+  })
+}
+
+test "whatever shows a second contact's date says so, and it can be struck out in its hour" {
+  play(() => {
+    book = entered(march(10))
+    send_news(book.ann, book.notice_id, :new_date(march(12)), giver: book.iain)
+    tab = book.ann.open_tab("/contacts/{book.morag}")
+    tab.click("Ask for news")
+    expect drafted_items(tab)[0].ends_with("expected to finish 12 Mar 2027 (Iain's date)")
+    tab.click("Cancel")
+    start_new_date(tab, march(13))
+    expect tab.is_visible("If it's later than 12 Mar (Iain's date), that counts as a missed date.")
+    tab.click("Cancel")
+
+    tab.click("More about Dredging")
+    tab.click("Strike out the last date…")
+    expect tab.is_visible("Strike out 12 Mar 2027 (Iain's date)?")
+    tab.click("Strike it out")
+    pass_days(20)
+    expect book.missed() == [(1, 1), (0, 0), (0, 0)]
+  })
+}
+
+test "the news form asks who gave it only where there's a second contact, and picks neither" {
+  play(() => {
+    book = entered()
+    tab = book.ann.open_tab("/notices/{book.notice_id}")
+    tab.click("Log news of Dredging")
+    tab.click("Log it")
+    expect tab.is_visible("Say which of the two contacts gave the news.")
+    tab.click(from_morag)
+    tab.click("Log it")
+    expect tab.texts(css(".log .giver")) == ["Given by Morag"]
+    expect send_news(book.ann, book.notice_id, :no_change, giver: book.priya) fails e
+      and e.kind is :invalid
+
+    send_second(book.ann, book.notice_id, none)
+    tab.reload()
+    tab.click("Log news of Dredging")
+    expect tab.texts(css("legend")) == ["What does Morag say?"]
+  })
+}
+
+test "a second contact's date isn't put down to someone else if they're removed meanwhile" {
+  play(() => {
+    book = entered()
+    tab = book.ann.open_tab("/notices/{book.notice_id}")
+    start_new_date(tab, march(12))
+    tab.click(from_iain)
+    send_second(officer("bo"), book.notice_id, each(none, some(book.priya)))
+    wait(5s)
+    for _ in 0..2 { tab.click("Log it") }
+    expect tab.is_visible("That isn't one of this work's contacts now.")
+    expect book.dredging().dates.is_empty()
+
+    tab.click(from_morag)
+    tab.click("Log it")
+    expect tab.texts(css(".trail li")) == ["12 Mar expected"]
+  })
+}
+
+test "an editor reads which contact gave a finish, and who logged it" {
+  play(() => {
+    (book, ed, eve) = (entered(), editor("ed"), editor("eve"))
+    pass_days(1)
+    send_news(ed, book.notice_id, :finished(march(2)), giver: book.iain)
+    expect eve.open_tab("/withdrawals").texts(css("blockquote small"))
+      == ["Given by Iain, and logged by ed, 2 Mar"]
+    expect send_second(book.ann, book.notice_id, each(none, some(book.priya))) fails e
+      and e.message.contains("already been confirmed")
+    expect send_withdrawal(ed, book.notice_id) fails e and e.kind is :forbidden
+    send_withdrawal(eve, book.notice_id)
   })
 }

@@ -413,6 +413,12 @@ pub State is saved_state.Stored {
       rules.requests_name_who_may_be_asked(before, after),
     )
     proved require addressed
+
+    credited = tx.keeps_rule(
+      "news of a work with two contacts is credited to the one that its entry names",
+      rules.news_is_credited(before, after),
+    )
+    proved require credited
   }
 
   // A release also tests this on the rows that it starts with.

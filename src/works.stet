@@ -52,9 +52,10 @@ export mutation log_news(
   seen: Seen<Version>,
   news: News,
   note: Note,
+  giver: Text? = none,
 ) {
-  // An officer's news of an open work is refused only if their screen is out of date, or it can't
-  // be so.
+  // An officer's news of an open work is refused only if their screen is out of date, it doesn't
+  // say which of the work's contacts gave it, or it can't be so.
   spec was = old db.works.row(seen.value.id)
   spec today = office.today(old tx.now, zone)
   claim succeeds
@@ -63,6 +64,11 @@ export mutation log_news(
       and open.confirmation is none
       and old db.is_in_force(open.notice_id)
       and seen.value.entries == old db.entries_about(seen.value.id)
+      and if giver is none {
+        open.details.second_id is none
+      } else {
+        giver == open.details.contact_id or giver == open.details.second_id
+      }
       and match news {
         :new_date(date) => date >= today and open.expected() != date
         :no_change => true
@@ -80,7 +86,13 @@ export mutation log_news(
       and if news is :new_date(date) {
         identical(
           saved.estimates[..],
-          earlier.estimates + [Estimate { date, logged: Stamp(old tx.user_id, old tx.now, zone) }],
+          earlier.estimates + [
+            Estimate {
+              date,
+              logged: Stamp(old tx.user_id, old tx.now, zone),
+              stays_with: if giver == earlier.details.second_id { giver } else { none },
+            },
+          ],
         )
       } else {
         identical(saved.estimates, earlier.estimates)
@@ -91,20 +103,21 @@ export mutation log_news(
     db.works.row(seen.value.id) is some(saved) and match news {
       :new_date(date) => saved.expected() == date and saved.confirmation is none
       :no_change => saved.expected() == was?.expected() and saved.confirmation is none
-      :finished(date) =>
-        saved.confirmation?.finished_on == date and saved.confirmation?.evidence == note
+      :finished(date) => saved.confirmation?.finished_on == date
+        and saved.confirmation?.evidence == note
+        and saved.confirmation?.given_by == giver
     }
   }
 
   stamp = access.stamp(tx, zone, :keep_book)
   var work = work_as_seen(db, seen)
-  work.hear(news, note, stamp)
+  work.hear(news, note, stamp, giver: giver)
   if news is :finished(date) {
     check_finish_is_recent(date, db.notice(work.notice_id).details.issued_on, stamp.day)
   }
 
   db.works.put(seen.value.id, work)
-  db.log_work(edit tx, seen.value.id, work, :heard(news), note, stamp)
+  db.log_work(edit tx, seen.value.id, work, :heard(news), note, stamp, contact_id: giver)
 }
 
 export mutation correct(

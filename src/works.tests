@@ -31,9 +31,15 @@ pub fn work_card(by: TestClient, notice_id: Str, position: Int = 0) -> WorkCard 
   copy by.send(Server.notices.file(notice_id)).notice.works[position]
 }
 
-pub fn send_news(by: TestClient, notice_id: Str, news: News, position: Int = 0) {
+pub fn send_news(
+  by: TestClient,
+  notice_id: Str,
+  news: News,
+  position: Int = 0,
+  giver: Text? = none,
+) {
   seen = Seen.of(work_card(by, notice_id, position).version)
-  by.send(Server.works.log_news(seen, news, "They said so."))
+  by.send(Server.works.log_news(seen, news, "They said so.", giver: giver))
 }
 
 pub fn send_hand_over(by: TestClient, notice_id: Str, contact_id: Str, position: Int = 0) {

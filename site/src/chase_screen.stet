@@ -11,7 +11,7 @@ import ./pace_view { PaceLadder }
 import ./request_form { RequestDialog }
 import ./words
 import ./work_actions { OpenForm, WorkActions, WorkDialog }
-import ./work_view { ContactLinks, NoticeLink, WorkView }
+import ./work_view { ContactLinks, NoticeLink, WorkPace, WorkView }
 
 const contacts_at_a_time = 20
 
@@ -120,6 +120,7 @@ view CallCard(call: Call, today: Date, may_change: Bool, on.ask, on.open: OpenFo
           view about() {
             <NoticeLink work={work}/>
             <ContactLinks work={work} under={@contact.id}/>
+            if work.pace.interval != @contact.pace.interval { <WorkPace work={work}/> }
           }
           if may_change { <WorkActions work={work} on.open={on.open(value)}/> }
         </WorkView>

@@ -14,6 +14,9 @@ pub view Log(lines: [LogLine]) {
     for line in lines[..@shown] {
       <li>
         <strong>{describe(line.event, line.contact)}</strong>
+        if line.event is :heard(_) and line.contact is some(name) {
+          <span class="giver">"Given by {name}"</span>
+        }
         if line.work is some(title) { <span class="muted">{title}</span> }
         if line.event is :notice_corrected(fields) | :work_corrected(fields) {
           <ReplacedFields fields={fields}/>

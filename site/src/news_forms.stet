@@ -25,18 +25,25 @@ pub view NewsDialog(
 ) {
   var answer = Answer.no_change
 
+  // This outlasts a colleague's change of contacts, so the news can't be put down to someone else.
+  var giver: Text? = none
+  live asks_who = work.second is not none or @giver is not none
+
   <FormDialog title="News of {work.details.title}" on.close={on.close()}>
     <form
       key={work.id}
       on.submit={
-        await Server.works.log_news(seen, form)
+        await Server.works.log_news(seen, form, giver: @giver)
         toasts.show("The news is logged.", kind: :success)
         await on.close()
       }
     >
       <Unanswered work={work} today={today}/>
+      if @asks_who { <GiverChoice work={work} giver={edit @giver}/> }
       <fieldset class="choices">
-        <legend>"What does {work.contact_name} say?"</legend>
+        <legend>
+          if @asks_who { "What do they say?" } else { "What does {work.contact_name} say?" }
+        </legend>
         for choice in Answer.all {
           <label>
             <input
@@ -77,13 +84,32 @@ pub view NewsDialog(
   </FormDialog>
 }
 
+view GiverChoice(work: WorkCard, edit giver: Text?) {
+  <fieldset class="choices">
+    <legend>"Who gave the news?"</legend>
+    for (id, label) in contacts_of(work) key id {
+      <label>
+        <input type="radio" name="giver" checked={@giver == id} on.change={@giver = id}/>
+        {label}
+      </label>
+    }
+  </fieldset>
+}
+
+// Gives each one's id and label.
+fn contacts_of(work: WorkCard) -> List<(Text, Text)> {
+  own = (work.details.contact_id, Text("{work.contact_name}, {work.organization}"))
+  second = work.second else return [own]
+  [own, (second.id, "{second.name}, {second.organization}")]
+}
+
 fn consequence(work: WorkCard, answer: Answer, today: Date) -> Text {
   if answer is :finished {
     return "The confirmation will be in your name, so someone else has to withdraw the notice."
   }
 
   latest = work.dates.last() else return "No finish date has been given so far."
-  date = words.near_date(latest.date, today)
+  date = "{words.near_date(latest.date, today)}{words.whose(latest)}"
   if latest.outcome is :missed { return "{date} has passed, and counts as a missed date." }
   if answer is :new_date {
     "If it's later than {date}, that counts as a missed date."

@@ -7,12 +7,11 @@ import ../../src/notices
 import ./layout { Shell }
 import ./log_view { Log }
 import ./notice_forms { CorrectNoticeDialog }
-import ./pace_view { PaceLadder }
 import ./withdrawal_view { WithdrawalBar }
 import ./words
 import ./work_actions { OpenForm, WorkActions, WorkDialog }
 import ./work_forms { NewWorkDialog }
-import ./work_view { ContactLinks, WorkView }
+import ./work_view { ContactLinks, WorkPace, WorkView }
 
 view NoticeScreen(id: Text) at "/notices/{id}" in Shell {
   live me = await Server.account.me()
@@ -74,7 +73,7 @@ view Works(notice: NoticeCard, today: Date, may_change: Bool) {
       <WorkView work={work} today={today}>
         view about() {
           <ContactLinks work={work}/>
-          if work.finish is none { <PaceLadder pace={work.pace}/> }
+          if work.finish is none { <WorkPace work={work}/> }
         }
         if may_change { <WorkActions work={work} on.open={@opened = value}/> }
       </WorkView>

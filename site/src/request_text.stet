@@ -37,5 +37,5 @@ fn item(work: WorkCard, contact_id: Str) -> Text {
 fn expectation(work: WorkCard) -> Text {
   latest = work.dates.last() else return "no finish date given"
   verb = if latest.outcome is :missed { "was due" } else { "expected" }
-  "{verb} to finish {words.date(latest.date)}"
+  "{verb} to finish {words.date(latest.date)}{words.whose(latest)}"
 }

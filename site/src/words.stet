@@ -3,6 +3,7 @@ import locale
 import time { Date }
 import ../../src/book/schedule { Outcome }
 import ../../src/book/work { Kind, Standing }
+import ../../src/cards { GivenDate }
 import ../../src/outlook { Pace }
 
 // As in "3 Mar 2027". The month is always a word, so no reader can swap it with the day.
@@ -50,6 +51,11 @@ pub fn pace(pace: Pace) -> Text {
   how_often = if pace.interval == 1 { "Every day" } else { "Every {pace.interval} days" }
   if pace.missed == 0 { return how_often }
   "{how_often}, after {pace.missed.with_noun("missed date", "missed dates")}"
+}
+
+// What follows a date that doesn't count for the work's own contact, as in " (Iain's date)".
+pub fn whose(given: GivenDate) -> Text {
+  if given.counts_for is some(name) { " ({name}'s date)" } else { "" }
 }
 
 pub table kind(kind: Kind) -> Str {

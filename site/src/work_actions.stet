@@ -4,7 +4,7 @@ import icons { Icon }
 import time { Date }
 import widgets/dialog
 import widgets/menus
-import ../../src/cards { Version, WorkCard }
+import ../../src/cards { GivenDate, Version, WorkCard }
 import ../../src/notices
 import ../../src/works
 import ./news_forms { NewsDialog, ReopenDialog }
@@ -30,10 +30,10 @@ pub view WorkActions(work: WorkCard, on.open: OpenForm) {
     })
   }
 
-  action strike(date: Date) {
+  action strike(given: GivenDate) {
     skip if running
 
-    question = "Strike out {words.date(date)}?"
+    question = "Strike out {words.date(given.date)}{words.whose(given)}?"
     detail = "This is for a date that you logged by mistake. The log will show that you did."
     if await dialog.confirm(
       question,
@@ -54,9 +54,7 @@ pub view WorkActions(work: WorkCard, on.open: OpenForm) {
         view label() { <Icon name={icons.ellipsis}/> }
         <menus.MenuItem on.click={open(:correction)}>"Correct or hand over…"</menus.MenuItem>
         if work.may_strike_date and work.dates.last() is some(latest) {
-          <menus.MenuItem on.click={strike(latest.date)}>
-            "Strike out the last date…"
-          </menus.MenuItem>
+          <menus.MenuItem on.click={strike(latest)}>"Strike out the last date…"</menus.MenuItem>
         }
       </menus.Menu>
     } else {

@@ -3,6 +3,7 @@ import icons { Icon }
 import time { Date }
 import ../../src/book/work { Kind }
 import ../../src/cards { GivenDate, WorkCard }
+import ./pace_view { PaceLadder }
 import ./words
 
 // `about` goes under the title, and `children` is for buttons.
@@ -63,7 +64,12 @@ view Quotation(work: WorkCard, today: Date) {
     <blockquote>
       <q>{finish.evidence}</q>
       <small>
-        "Confirmed by {finish.confirmed_by}, {words.near_date(finish.confirmed_on, today)}"
+        if finish.given_by is some(giver) {
+          "Given by {giver}, and logged by "
+        } else {
+          "Confirmed by "
+        }
+        "{finish.confirmed_by}, {words.near_date(finish.confirmed_on, today)}"
       </small>
     </blockquote>
   } else if work.last_word is some(word) {
@@ -94,6 +100,16 @@ pub view ContactLinks(work: WorkCard, under: Text? = none) {
   }
 }
 
+// The interval that the work goes by, and whose that is if it has two contacts.
+pub view WorkPace(work: WorkCard) {
+  <PaceLadder pace={work.pace}/>
+  if work.second is some(second) {
+    <small class="muted pace-setter">
+      "It goes by {if work.is_at_seconds_pace { second.name } else { work.contact_name }}'s interval."
+    </small>
+  }
+}
+
 view KindIcon(kind: Kind) {
   match kind {
     :dredging => <Icon name={icons.ship}/>
@@ -112,7 +128,7 @@ view DateTrail(dates: [GivenDate], today: Date) {
     for i, given in dates key i {
       <li class={given.outcome.name}>
         <b>{words.near_date(given.date, today)}</b>
-        " {words.outcome(given.outcome)}"
+        " {words.outcome(given.outcome)}{words.whose(given)}"
       </li>
     }
     if dates.is_empty() { <li>"No finish date given"</li> }

@@ -36,8 +36,8 @@ pub type Event =
 // A contact, with the name that they had at the time.
 pub data Named { id: Text, name: Text }
 
-// `work_id` is none for an entry about the notice as a whole. `contact` is who was asked, which an
-// older book's requests don't say.
+// `work_id` is none for an entry about the notice as a whole. `contact` is who was asked, or which
+// of a work's two contacts gave the news. An older book's entries have none.
 pub data Entry {
   work_id: Text? = none,
   event: Event,

@@ -13,11 +13,12 @@ pub type Title = Text
 // `second_id` is the contact to turn to if its own doesn't answer.
 pub data WorkDetails { title: Title, kind: Kind, contact_id: Text, second_id: Text? = none }
 
-// A finish date that a contact gave. Once a handover has left it behind, `stays_with` is the id of
-// the contact who had the work until then.
+// A finish date that a contact gave. `stays_with` is the id of whoever it counts for, for good: the
+// second contact who gave it, or the contact who had the work when a handover left it behind.
 pub data Estimate { date: Date, logged: Stamp, stays_with: Text? = none }
 
-pub data Confirmation { finished_on: Date, evidence: Note, logged: Stamp }
+// `given_by` is the id of the contact who gave the news, if the work had two.
+pub data Confirmation { finished_on: Date, evidence: Note, logged: Stamp, given_by: Text? = none }
   where finished_on <= logged.day
 
 // A work is `in_doubt` when what the book says of it can't be relied on, as after a reopening.
@@ -104,21 +105,33 @@ pub fn Work.ask(edit self, contact_id: Str, stamp: Stamp, may_ask_second: Bool =
   (@standing, @since) = (:asked, stamp.day)
 }
 
-pub fn Work.hear(edit self, news: News, note: Note, stamp: Stamp) {
+// `giver` is the id of the contact who gave the news, which is needed if the work has two.
+pub fn Work.hear(edit self, news: News, note: Note, stamp: Stamp, giver: Text? = none) {
   claim if succeeds { @is_finished() == (news is :finished(_)) }
   claim if succeeds and @confirmation is some(confirmed) { confirmed.finished_on <= stamp.day }
 
   @check_is_open()
+  @check_giver(giver)
   match news {
-    :new_date(date) => @expect_on(date, stamp)
+    :new_date(date) => @expect_on(date, stamp, giver)
     :no_change => {}
-    :finished(date) => @confirm(date, note, stamp)
+    :finished(date) => @confirm(date, note, stamp, giver)
   }
 
   (@standing, @since) = (:heard, stamp.day)
 }
 
-fn Work.expect_on(edit self, date: Date, stamp: Stamp) {
+fn Work.check_giver(self, giver: Text?) {
+  if giver is some(id) and not @has_contact(id) {
+    fail calls.invalid("That isn't one of this work's contacts now.", field: "giver")
+  }
+
+  if giver is none and @details.second_id is not none {
+    fail calls.invalid("Say which of the two contacts gave the news.", field: "giver")
+  }
+}
+
+fn Work.expect_on(edit self, date: Date, stamp: Stamp, giver: Text?) {
   if date < stamp.day {
     fail calls.invalid(
       "That date has passed. If the work is over, log it as finished.",
@@ -133,10 +146,11 @@ fn Work.expect_on(edit self, date: Date, stamp: Stamp) {
     )
   }
 
-  @estimates.push(Estimate { date, logged: stamp })
+  stays_with = if giver == @details.second_id { giver } else { none }
+  @estimates.push(Estimate { date, logged: stamp, stays_with })
 }
 
-fn Work.confirm(edit self, finished_on: Date, evidence: Note, stamp: Stamp) {
+fn Work.confirm(edit self, finished_on: Date, evidence: Note, stamp: Stamp, given_by: Text?) {
   if finished_on > stamp.day {
     fail calls.invalid(
       "That day hasn't come yet. Log it as a new expected date instead.",
@@ -151,7 +165,7 @@ fn Work.confirm(edit self, finished_on: Date, evidence: Note, stamp: Stamp) {
     )
   }
 
-  @confirmation = Confirmation { finished_on, evidence, logged: stamp }
+  @confirmation = Confirmation { finished_on, evidence, logged: stamp, given_by }
 }
 
 // A work can be over before its notice comes out, but not by more than this.
