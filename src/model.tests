@@ -5,7 +5,7 @@ import time { Date }
 import server/scenarios { TestClient, kill, start }
 import ./account { signed_in }
 import ./book/withdrawal { Status }
-import ./book/work { march }
+import ./book/work { News, march }
 import ./cards { WorkCard }
 import ./chasing { Pile, Totals }
 import ./contacts { add_contact }
@@ -13,7 +13,7 @@ import ./main { play }
 import ./notices { add_notice }
 import ./people { editor, officer }
 import ./withdrawals { send_correction, send_withdrawal }
-import ./works { WorkForm, add_work, pass_days, send_hand_over, work_card }
+import ./works { WorkForm, add_work, pass_days, send_hand_over, send_second, work_card }
 
 // Ann is an officer, and the others are editors.
 type Person = ann | ed | eve
@@ -22,10 +22,12 @@ type Person = ann | ed | eve
 // with no works. `newest` is whichever work was added last.
 type Place = oban | mull | jura
 type Job = dredging | buoy | light | newest
-type Harbor = morag | iain
+type Harbor = morag | iain | priya
+const contact_names: List<Text> = ["Morag", "Iain", "Priya"]
 type Days = Int where -2 <= it <= 9
 type DaysAgo = Int where -2 <= it <= 45
 
+// News is from the work's own contact, apart from `seconds_date`.
 type Step =
   | wait(Days)
   | add_work(Place, Harbor, Days?)
@@ -33,6 +35,8 @@ type Step =
   | ask(Job, Harbor)
   | no_change(Job)
   | new_date(Job, Days)
+  | seconds_date(Job, Days)
+  | name_second(Job, Harbor?)
   | finish(Job, Person, DaysAgo)
   | reopen(Job)
   | hand_over(Job)
@@ -51,12 +55,14 @@ data ModelDate { day: Int, contact: Int, logged_on: Int = 0, has_stayed: Bool = 
 data ModelWork {
   notice: Int,
   contact: Int,
+  second: Int? = none,
   dates: List<ModelDate>,
   finish: (Int, Person)? = none,
   last_check: Int = 0,
   is_in_doubt: Bool = false,
   is_asked: Bool = false,
   unanswered: List<Int> = [],
+  last_asked: Int? = none,
   corrections: List<Int> = [],
 }
 
@@ -84,6 +90,8 @@ fn Model.take_step(edit self, step: Step) -> Bool {
         | :ask(job, _)
         | :no_change(job)
         | :new_date(job, _)
+        | :seconds_date(job, _)
+        | :name_second(job, _)
         | :finish(job, _, _)
         | :reopen(job)
         | :hand_over(job)
@@ -140,18 +148,40 @@ fn Model.withdraw(edit self, notice: Int, person: Person) -> Bool {
 }
 
 fn ModelWork.take_step(edit self, step: Step, today: Int) -> Bool {
+  // Saving no change is allowed even on a finished work.
+  if step is :name_second(_, harbor) and harbor.map(it => Int(it)) == @second { return true }
   if (@finish is none) == (step is :reopen(_)) { return false }
   match step {
     :new_date(_, days) => {
       if days < 0 or @dates.last()?.day == today + days { return false }
       @dates.push(ModelDate { day: today + days, contact: @contact, logged_on: today })
     }
+    :seconds_date(_, days) => {
+      second = @second else return false
+      if days < 0 or @dates.last()?.day == today + days { return false }
+      @dates.push(ModelDate {
+        day: today + days,
+        contact: second,
+        logged_on: today,
+        has_stayed: true,
+      })
+    }
+    :name_second(_, harbor) => {
+      second = harbor.map(it => Int(it))
+      if second == @contact { return false }
+      @second = second
+      return true
+    }
     :finish(_, person, days_ago) => {
       // Every notice is issued on day 0.
       if days_ago < 0 or (days_ago > 30 and today - days_ago < -30) { return false }
       @finish = (today - days_ago, person)
     }
-    :ask(_, harbor) => if Int(harbor) != @contact { return false }
+    :ask(_, harbor) => {
+      is_seconds_turn = @second == Int(harbor) and @unanswered.size >= 2
+      if Int(harbor) != @contact and not is_seconds_turn { return false }
+      @last_asked = Int(harbor)
+    }
     :retitle(_) => return true
     :reopen(_) => (@finish, @corrections) = (none, [])
     :hand_over(_) => @hand_over(today)
@@ -166,12 +196,14 @@ fn ModelWork.take_step(edit self, step: Step, today: Int) -> Bool {
   (@last_check, @is_in_doubt) = (today, step is :reopen(_) | :hand_over(_) | :strike_date(_))
   @is_asked = step is :ask(_, _)
   if @is_asked and not @unanswered.has(today) { @unanswered.push(today) }
-  if step is :no_change(_) | :new_date(_, _) | :finish(_, _, _) | :hand_over(_) { @unanswered = [] }
+  is_news = step is :no_change(_) | :new_date(_, _) | :seconds_date(_, _) | :finish(_, _, _)
+  if is_news or step is :hand_over(_) { @unanswered = [] }
   true
 }
 
 fn ModelWork.hand_over(edit self, today: Int) {
-  @contact = 1 - @contact
+  @contact = if @contact == 0 { 1 } else { 0 }
+  if @second == @contact { @second = none }
   for i in 0..@dates.size {
     if i == @dates.size - 1 and @dates[i].day >= today and not @dates[i].has_stayed {
       @dates[i].contact = @contact
@@ -206,8 +238,12 @@ fn Model.misses_in_force(self, contact: Int) -> Int {
 fn Model.next_check(self, work: ModelWork) -> Int? {
   if work.finish is not none { return none }
   if work.is_in_doubt { return work.last_check }
-  var interval = 16
-  for _ in 0..@misses_in_force(work.contact) { interval = max(1, interval / 2) }
+  var interval = 16, misses = @misses_in_force(work.contact)
+  if work.second is some(second) and work.dates.last()?.contact == second {
+    misses = max(misses, @misses_in_force(second))
+  }
+
+  for _ in 0..misses { interval = max(1, interval / 2) }
   if work.is_asked {
     interval = max(1, interval / if work.unanswered.size == 1 { 2 } else { 4 })
   }
@@ -220,6 +256,15 @@ fn Model.next_check(self, work: ModelWork) -> Int? {
 fn Model.pile(self, work: ModelWork) -> Pile? {
   check = try @next_check(work)
   if check <= @today { :due } else if work.is_asked { :awaiting_reply } else { :coming_up }
+}
+
+fn Model.listed_under(self, work: ModelWork) -> Int {
+  second = work.second else return work.contact
+  match @pile(work) {
+    some(:due) if work.unanswered.size >= 2 => second
+    some(:awaiting_reply) if work.last_asked == second => second
+    else => work.contact
+  }
 }
 
 fn Model.status(self, notice: Int) -> Status {
@@ -287,7 +332,7 @@ fn Scene.take_step(edit self, step: Step, today: Int) {
     }
     :retitle(job) => {
       WorkCard { id, details, .. } = @card(job)
-      was = WorkForm { title: details.title, contact_id: details.contact_id }
+      was = WorkForm.of(details)
       _ = ann.send(Server.works.correct(id, Edit.of(was, WorkForm {
         ..was,
         title: "{was.title}.",
@@ -295,18 +340,22 @@ fn Scene.take_step(edit self, step: Step, today: Int) {
     }
     :ask(job, harbor) =>
       ann.send(Server.chasing.log_request(@contacts[Int(harbor)], [@card(job).id], :phone, ""))
-    :no_change(job) => ann.send(Server.works.log_news(Seen.of(@card(job).version), :no_change, ""))
-    :new_date(job, days) => ann.send(
-      Server.works.log_news(Seen.of(@card(job).version), :new_date(date_of(today + days)), "")
-    )
-    :finish(job, person, days_ago) => {
-      finishing = Server.works.log_news(
-        Seen.of(@card(job).version),
-        :finished(date_of(today - days_ago)),
-        "Seen.",
-      )
-      @people[Int(person)].send(finishing)
+    :no_change(job) => @send_news(ann, job, :no_change)
+    :new_date(job, days) => @send_news(ann, job, :new_date(date_of(today + days)))
+    :seconds_date(job, days) => {
+      WorkCard { details, version, .. } = @card(job)
+      news = News.new_date(date_of(today + days))
+      giver = details.second_id else "nobody"
+      ann.send(Server.works.log_news(Seen.of(version), news, "", giver: giver))
     }
+    :finish(job, person, days_ago) =>
+      @send_news(@people[Int(person)], job, :finished(date_of(today - days_ago)))
+    :name_second(job, harbor) => send_second(
+      ann,
+      @work(job).notice_id,
+      harbor.map(it => copy @contacts[Int(it)]),
+      position: @work(job).position,
+    )
     :reopen(job) => ann.send(Server.works.reopen(Seen.of(@card(job).version), "It's back."))
     :hand_over(job) => @hand_over(job)
     :strike_date(job) => ann.send(Server.works.strike_date(Seen.of(@card(job).version)))
@@ -320,6 +369,13 @@ fn Scene.take_step(edit self, step: Step, today: Int) {
   }
 }
 
+// As the form does, this only names the work's own contact if it has a second.
+fn Scene.send_news(self, by: TestClient, job: Job, news: News) {
+  WorkCard { details, version, .. } = @card(job)
+  giver = details.second_id.map(_ => copy details.contact_id)
+  by.send(Server.works.log_news(Seen.of(version), news, "Seen.", giver: giver))
+}
+
 fn Scene.hand_over(self, job: Job) {
   other = if @card(job).details.contact_id == @contacts[0] { 1 } else { 0 }
   send_hand_over(@people[0], @work(job).notice_id, @contacts[other], position: @work(job).position)
@@ -331,7 +387,7 @@ fn set_the_scene() -> (Scene, Model) {
   var scene = Scene {
     people: [ann, editor("ed"), editor("eve")],
     notices: Place.all.map(place => add_notice(ann, place.name)),
-    contacts: [add_contact(ann, "Morag"), add_contact(ann, "Iain")],
+    contacts: contact_names.map(name => add_contact(ann, name)),
   }
 
   for step in [
@@ -376,6 +432,8 @@ fn compare_notices(scene: Scene, model: Model) {
       == works.map(work => work.dates.map(it => date_of(it.day)))
     expect shown.works.map(card => (Int(card.silence.unanswered), card.silence.first_asked))
       == works.map(work => (work.unanswered.size, work.unanswered.first().map(day => date_of(day))))
+    expect shown.works.map(card => card.dates.map(it => it.counts_for else card.contact_name))
+      == works.map(work => work.dates.map(it => Text(contact_names[it.contact])))
     if model.status(notice) is :ready { ready.push(id) }
   }
 
@@ -388,7 +446,7 @@ fn compare_piles(scene: Scene, model: Model) {
     var wanted = List<(Text, Text)>()
     for i, work in model.works {
       if model.pile(work) == pile {
-        wanted.push((scene.contacts[work.contact], scene.works[i].id))
+        wanted.push((scene.contacts[model.listed_under(work)], scene.works[i].id))
       }
     }
 
@@ -424,6 +482,8 @@ fn compare_contacts(scene: Scene, model: Model) {
     expect file.contact.pace.missed == model.misses_in_force(contact)
     expect file.dates_missed == model.works.sum(work => work.misses(contact, model.today))
     expect file.dates_kept == model.works.sum(work => work.keeps(contact))
+    expect file.second_for.size
+      == model.works.count(work => work.second == contact and work.finish is none)
     expect file.works.size
       == model.works.count(work => work.contact == contact and not model.withdrawn.has(work.notice))
   }
@@ -483,6 +543,55 @@ test "the server agrees with the model as one work goes back and forth" (
   })
 
   compare(steps + [:finish(:light, :ann, days_ago), :withdraw(:light, :ed)])
+}
+
+// Nor do they often leave one unanswered for long. `chase` waits, and then asks Morag about two.
+type Attempt =
+  | chase(Days)
+  | wait(Days)
+  | ask(Harbor)
+  | name_second(Harbor?)
+  | new_date(Days, is_seconds: Bool)
+  | hand_over
+  | strike_date
+
+type Attempts = List<Attempt> where it.size <= 12
+
+test "the server agrees with the model as a work goes unanswered and its second contact is tried" (
+  attempts: Attempts,
+  requests: u8,
+) with scenarios {
+  set_time_limit(3m)
+  first = List.filled(requests % 5, Attempt.chase(1))
+  compare(
+    [Step.name_second(:light, :iain)] + (first + attempts).flat_map(attempt => steps_of(attempt))
+  )
+}
+
+fn steps_of(attempt: Attempt) -> List<Step> {
+  match attempt {
+    :chase(days) => [:wait(days), :ask(:light, :morag), :ask(:dredging, :morag)]
+    :wait(days) => [:wait(days)]
+    :ask(harbor) => [:ask(:light, harbor)]
+    :name_second(harbor) => [:name_second(:light, harbor)]
+    :new_date(days, false) => [:new_date(:light, days)]
+    :new_date(days, true) => [:seconds_date(:light, days)]
+    :hand_over => [:hand_over(:light)]
+    :strike_date => [:strike_date(:light)]
+  }
+}
+
+test "the server agrees with the model as second contacts are asked, heard and changed"
+    with scenarios {
+  compare(
+    [Step.name_second(:light, :priya)] + List.filled(4, Attempt.chase(1)).flat_map(steps_of) + [
+      :ask(:light, :priya), :name_second(:light, :iain), :name_second(:light, :priya), :wait(2),
+      :crash, :seconds_date(:light, 1), :seconds_date(:light, 2), :seconds_date(:light, 3),
+      :seconds_date(:light, 4), :seconds_date(:light, 9), :hand_over(:light), :no_change(:light),
+      :name_second(:light, :morag), :hand_over(:light), :wait(9), :wait(1),
+      :finish(:light, :ann, 0), :name_second(:light, :iain),
+    ]
+  )
 }
 
 // Nor do they often bring a notice as far as a withdrawal, so this begins with a ready one.

@@ -431,9 +431,49 @@ test "an editor reads which contact gave a finish, and who logged it" {
     send_news(ed, book.notice_id, :finished(march(2)), giver: book.iain)
     expect eve.open_tab("/withdrawals").texts(css("blockquote small"))
       == ["Given by Iain, and logged by ed, 2 Mar"]
+    onlooker = reader("rae").open_tab("/notices/{book.notice_id}")
+    expect onlooker.is_visible("Given by Iain") and not onlooker.received_text().contains("01632")
     expect send_second(book.ann, book.notice_id, each(none, some(book.priya))) fails e
       and e.message.contains("already been confirmed")
     expect send_withdrawal(ed, book.notice_id) fails e and e.kind is :forbidden
     send_withdrawal(eve, book.notice_id)
+  })
+}
+
+// ## People acting at once
+
+// Sends both calls at the same moment, and gives whether each went through.
+fn race(first: fn() -> Int, second: fn() -> Int) -> List<Bool> {
+  simulate(only: [], () => tasks.map_index(2, i => (if i == 0 { first() } else { second() }) < 300))
+}
+
+test "a request to the second contact that races with news is either logged first or refused" {
+  play(() => {
+    (book, bo) = (asked_twice(), officer("bo"))
+    work = book.dredging()
+    request = Server.chasing.log_request(book.iain, [work.id], :phone, "")
+    news = Server.works.log_news(Seen.of(work.version), :no_change, "", giver: book.morag)
+    went = race(() => book.ann.post_call(request).status(), () => bo.post_call(news).status())
+
+    // A request that comes first makes the news out of date.
+    expect went[0] != went[1]
+    expect book.dredging().silence.unanswered == if went[0] { 2 } else { 0 }
+    expect book.dredging().version.entries == work.version.entries + 1
+  })
+}
+
+test "naming someone as second while the work is handed to them never makes them both" {
+  play(() => {
+    (book, bo) = (entered(), officer("bo"))
+    WorkCard { id, details, .. } = book.dredging()
+    was = WorkForm.of(details)
+    naming = Server.works.correct(id, Edit.of(was, WorkForm { ..was, second_id: book.priya }))
+    handover = Server.works.correct(id, Edit.of(was, WorkForm { ..was, contact_id: book.priya }))
+    went = race(() => book.ann.post_call(naming).status(), () => bo.post_call(handover).status())
+
+    expect went[0] != went[1]
+    work = book.dredging()
+    expect [work.contact_name, work.second?.name else ""]
+      == if went[0] { ["Morag", "Priya"] } else { ["Priya", "Iain"] }
   })
 }
