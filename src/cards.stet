@@ -103,25 +103,22 @@ pub data WorkCard {
   may_strike_date: Bool,
 }
 
-fn contact_of_work(db: State, contact_id: Str) -> Contact {
-  db.contacts.get(contact_id) else panic("a work's contacts are in the book")
-}
+fn given_dates(db: State, outlook: Outlook, work: Work) -> List<GivenDate> {
+  // The proof in privacy.stet can follow the book into a list's `map`, but not into `filled_by`.
+  names = work.estimates.map(estimate => {
+    id = try estimate.stays_with
+    if id == work.details.contact_id { none } else { some(Text(db.contact_of_work(id).name)) }
+  })
 
-fn given_date(db: State, outlook: Outlook, work: Work, position: Int) -> GivenDate {
-  owner = work.contact_for_date(position)
-  GivenDate {
+  List.filled_by(work.estimates.size, position => GivenDate {
     date: work.estimates[position].date,
     outcome: schedule.outcome(work, position, outlook.today()),
-    counts_for: if owner != work.details.contact_id {
-      contact_of_work(db, owner).name
-    } else {
-      none
-    },
-  }
+    counts_for: names[position],
+  })
 }
 
 pub fn work_card(db: State, outlook: Outlook, id: Str, work: Work) -> WorkCard {
-  contact = contact_of_work(db, work.details.contact_id)
+  contact = db.contact_of_work(work.details.contact_id)
   notice = db.notices.get(work.notice_id) else panic("a work's notice is in the book")
   pace_setter = outlook.pace_setter(work)
   silence = db.silence_of(id)
@@ -135,12 +132,12 @@ pub fn work_card(db: State, outlook: Outlook, id: Str, work: Work) -> WorkCard {
     contact_name: contact.name,
     organization: contact.organization,
     second: work.details.second_id.map(second_id => {
-      Contact { name, organization } = contact_of_work(db, second_id)
+      Contact { name, organization } = db.contact_of_work(second_id)
       Second { id: second_id, name, organization }
     }),
     pace: outlook.pace(pace_setter),
     is_at_seconds_pace: pace_setter != work.details.contact_id,
-    dates: List.filled_by(work.estimates.size, position => given_date(db, outlook, work, position)),
+    dates: given_dates(db, outlook, work),
     standing: work.standing,
     since: work.since,
     silence,
@@ -150,7 +147,7 @@ pub fn work_card(db: State, outlook: Outlook, id: Str, work: Work) -> WorkCard {
     finish: work.confirmation.map(it => Finish {
       date: it.finished_on,
       evidence: it.evidence,
-      given_by: it.given_by.map(giver => Text(contact_of_work(db, giver).name)),
+      given_by: it.given_by.map(giver => Text(db.contact_of_work(giver).name)),
       confirmed_by: account.name_of(db, it.logged.by),
       confirmed_on: it.logged.day,
     }),

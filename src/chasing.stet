@@ -26,6 +26,10 @@ fn chase_of(take id: Text, take work: Work, silence: Silence, outlook: Outlook) 
   // No unfinished work can drop off the lists.
   claim (result is none) == (work.confirmation is not none)
 
+  claim if result is some(chase) {
+    chase.pile is not :gone_quiet and identical(chase.work, work) and chase.silence == silence
+  }
+
   // Nor can one be left alone for over 16 days, whatever dates have been given.
   claim if work.confirmation is none and time.days_between(work.since, outlook.today()) >= 16 {
     result?.pile == Pile.due
@@ -51,6 +55,8 @@ fn chase_of(take id: Text, take work: Work, silence: Silence, outlook: Outlook) 
 }
 
 fn Chase.is_in(self, pile: Pile) -> Bool {
+  claim result == if pile is :gone_quiet { @silence.unanswered >= 4 } else { @pile == pile }
+
   if pile is :gone_quiet { @silence.has_gone_quiet() } else { @pile == pile }
 }
 
@@ -63,6 +69,9 @@ fn Chase.contact_id(self) -> Str {
   } else {
     result == @work.details.contact_id
   }
+
+  // Nobody is told to chase a contact whom they can't ask.
+  claim if @pile is :due and result != @work.details.contact_id { @silence.unanswered >= 2 }
 
   if @work.details.second_id is some(second_id) {
     if @pile is :due and @silence.calls_for_second() { return second_id }
@@ -120,11 +129,10 @@ export query round(
   limit: Size,
 ) -> Round {
   outlook = Outlook(db, user, now, zone)
-  found = all_chases(db, outlook).filter(chase => chase.is_in(pile))
-  groups = if pile is :gone_quiet { longest_silent_first(db, found) } else { by_contact(found) }
-  shown = groups[..min(limit, groups.size)].map(chases => Call {
-    contact: cards.contact_card(db, user, outlook, chases[0].contact_id()),
-    works: cards_of(db, outlook, chases),
+  groups = groups_in(db, outlook, pile)
+  shown = groups[..min(limit, groups.size)].map(group => Call {
+    contact: cards.contact_card(db, user, outlook, group.contact_id),
+    works: cards_of(db, outlook, group.chases),
   })
 
   Round { today: outlook.today(), calls: shown, more: groups.size - shown.size }
@@ -134,26 +142,33 @@ fn cards_of(db: State, outlook: Outlook, chases: [Chase]) -> List<WorkCard> {
   chases.map(chase => cards.work_card(db, outlook, chase.id, chase.work))
 }
 
+data Group { contact_id: Text, chases: List<Chase> }
+
+fn groups_in(db: State, outlook: Outlook, pile: Pile) -> List<Group> {
+  found = all_chases(db, outlook).filter(chase => chase.is_in(pile))
+  if pile is :gone_quiet { longest_silent_first(db, found) } else { by_contact(found) }
+}
+
 // Gives a group for each contact, starting with whoever's check is the earliest.
-fn by_contact(take chases: List<Chase>) -> List<List<Chase>> {
+fn by_contact(take chases: List<Chase>) -> List<Group> {
   chases.sort_by(chase => chase.next_check)
 
   var groups = Map<Text, List<Chase>>()
   for chase in chases { groups.get_or_insert(chase.contact_id(), []).push(chase) }
 
-  groups.values()
+  groups.map((contact_id, chases_of_one) => Group { contact_id, chases: chases_of_one })
 }
 
 // Each work is a group of its own, since this order can come back to a contact.
-fn longest_silent_first(db: State, take chases: List<Chase>) -> List<List<Chase>> {
-  text_order.sort_by(edit chases, chase => {
+fn longest_silent_first(db: State, chases: [Chase]) -> List<Group> {
+  var placed = chases.map(chase => {
     notice = db.notices.get(chase.work.notice_id) else panic("a work's notice is in the book")
-    number_key(notice.details.number)
+    first_asked = chase.silence.first_asked else panic("it's been asked about")
+    (first_asked, text_order.sort_key(number_key(notice.details.number)), chase)
   })
 
-  // This sort is stable, so ties stay in the order of their numbers.
-  chases.sort_by(chase => chase.silence.first_asked else panic("it's been asked about"))
-  chases.map(chase => [chase])
+  placed.sort_by(((first_asked, number, _)) => (first_asked, number[..]))
+  placed.map(((_, _, chase)) => Group { contact_id: chase.contact_id(), chases: [chase] })
 }
 
 // Logs one request to this contact for news of all of these works, or of none if there's any that
@@ -172,6 +187,14 @@ export mutation log_request(
   claim every id: Text {
     identical(db.works.row(id), old db.works.row(id))
       or (work_ids.has(id) and may_ask_about(old db, contact_id, id))
+  }
+
+  // Nor does silence finish a work or miss a date: asking changes only its standing and its day.
+  claim every id: Text {
+    if (old db.works.row(id)) is some(was) {
+      db.works.row(id) is some(now)
+        and identical(now, Work { ..was, standing: now.standing, since: now.since })
+    }
   }
 
   // An officer's request goes through if that contact can be asked about every work.
@@ -207,7 +230,11 @@ export mutation log_request(
           and db.log.row(key) is some(entry)
           and entry.logged == stamp
           and entry.event is :asked(_)
+          and entry.contact is some(asked)
+          and asked.id == contact_id
+          and first.contacts.row(contact_id)?.name == asked.name
           and entry.work_id is some(work_id)
+          and may_ask_about(first, contact_id, work_id)
           and first.works.row(work_id) is some(was)
           and was.confirmation is none
           and was.notice_id == key.0

@@ -76,13 +76,18 @@ export query file(user: User, db: State, now: Now, zone: ServerZone, id: Text) -
     contact,
     form: form_of(db, user, id),
     works,
-    second_for: db.works
-      .all_with_key(it => it.open_for_second, id)
-      .map(row => cards.work_card(db, outlook, row.key(), row.value())),
+    second_for: second_for(db, outlook, id),
     dates_kept,
     dates_missed,
     log: log_of(db, id),
   }
+}
+
+fn second_for(db: State, outlook: Outlook, id: Str) -> List<WorkCard> {
+  db.works
+    .all_with_key(it => it.open_for_second, id)
+    .to_list()
+    .map(((work_id, work)) => cards.work_card(db, outlook, work_id, work))
 }
 
 fn log_of(db: State, id: Str) -> List<CorrectionLine> {

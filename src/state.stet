@@ -100,6 +100,11 @@ pub fn State.contact(self, id: Str) -> Contact {
   @contacts.get(id) else fail calls.not_found("There's no such contact in the book.")
 }
 
+// For an id that comes from a work, and not from a caller.
+pub fn State.contact_of_work(self, id: Str) -> Contact {
+  @contacts.get(id) else panic("a work's contacts are in the book")
+}
+
 pub fn State.work_in_force(self, id: Str) -> Work {
   work = @works.get(id) else fail calls.not_found("There's no such work in the book.")
   _ = @notice_in_force(work.notice_id)
@@ -210,7 +215,7 @@ pub fn State.log_work(
   stamp: Stamp,
   contact_id: Text? = none,
 ) {
-  contact = contact_id.map(it => Named { id: it, name: @contact(it).name })
+  contact = contact_id.map(it => Named { id: it, name: @contact_of_work(it).name })
   @log.insert((work.notice_id, tx.new_id()), Entry {
     work_id: Text(id),
     event,

@@ -162,8 +162,8 @@ export mutation correct(
 // Logs the naming, change or removal of the work's second contact, if there has been one.
 fn log_second(edit db: State, edit tx: Tx, id: Str, work: Work, was: Text?, stamp: Stamp) {
   if work.details.second_id == was { return }
-  from = was.map(it => Text(db.contact(it).name))
-  to = work.details.second_id.map(it => Text(db.contact(it).name))
+  from = was.map(it => Text(db.contact_of_work(it).name))
+  to = work.details.second_id.map(it => Text(db.contact_of_work(it).name))
   db.log_work(edit tx, id, work, :second_changed(from, to), "", stamp)
 }
 

@@ -62,6 +62,12 @@ pub proof fn time_never_forgives(work: Work, id: Text, earlier: Date, later: Dat
   }
 }
 
+// Nor does it matter to their record whether, or when, a work was asked about.
+pub proof fn silence_misses_no_date(work: Work, since: Date, id: Text, today: Date) {
+  claim count_dates(Work { ..work, standing: :asked, since }, id, :missed, today)
+    == count_dates(work, id, :missed, today)
+}
+
 // Adds up the dates that each contact has missed on these works, by contact id.
 pub fn missed_by_contact(works: [Work], today: Date) -> Map<Text, Int> {
   claim every id: Text {

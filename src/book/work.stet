@@ -196,6 +196,18 @@ pub fn Work.reopen(edit self, stamp: Stamp) {
 
 // A new contact hasn't been asked anything yet, so a handover makes the work due.
 pub fn Work.correct(edit self, take details: WorkDetails, stamp: Stamp) {
+  // A correction that leaves the second contact alone keeps them, unless it hands the work to them.
+  claim if (old @confirmation) is none and (old details.second_id) == (old @details.second_id) {
+    succeeds
+      and @details.contact_id == (old details.contact_id)
+      and @details.second_id
+        == if (old @details.second_id) == @details.contact_id {
+          none
+        } else {
+          old @details.second_id
+        }
+  }
+
   @check_is_open()
 
   // A handover to the second contact leaves the work with none, unless it names another.
