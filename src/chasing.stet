@@ -27,7 +27,10 @@ fn chase_of(take id: Text, take work: Work, silence: Silence, outlook: Outlook) 
   claim (result is none) == (work.confirmation is not none)
 
   claim if result is some(chase) {
-    chase.pile is not :gone_quiet and identical(chase.work, work) and chase.silence == silence
+    chase.id == id
+      and chase.pile is not :gone_quiet
+      and identical(chase.work, work)
+      and chase.silence == silence
   }
 
   // Nor can one be left alone for over 16 days, whatever dates have been given.
@@ -82,9 +85,29 @@ fn Chase.contact_id(self) -> Str {
 }
 
 fn all_chases(db: State, outlook: Outlook) -> List<Chase> {
-  db.ids_in_force()
-    .flat_map(id => db.open_works_of(id))
-    .filter_map(((id, work)) => chase_of(id, work, db.silence_of(id), outlook))
+  claim every id: Text {
+    if db.works.row(id) is some(work)
+        and work.confirmation is none
+        and db.is_in_force(work.notice_id) {
+      result.any(chase => chase.id == id)
+    }
+  }
+
+  open = db.ids_in_force().flat_map(id => db.open_works_of(id))
+  prove every id: Text {
+    if db.works.row(id) is some(work)
+        and work.confirmation is none
+        and db.is_in_force(work.notice_id) {
+      open.has((id, work))
+    }
+  }
+
+  chases = open.map(((id, work)) => {
+    chase_of(id, work, db.silence_of(id), outlook) else panic("an open work has a check")
+  })
+
+  prove every i in 0..open.size { chases[i].id == open[i].0 }
+  chases
 }
 
 // These count works, unless they say otherwise.

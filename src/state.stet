@@ -137,6 +137,12 @@ pub fn State.works_of(self, notice_id: Str) -> List<Work> {
 
 // A notice's unfinished works with their ids, in the order of their entry.
 pub fn State.open_works_of(self, notice_id: Str) -> List<(Text, Work)> {
+  claim every id: Text {
+    if @works.row(id) is some(work) and work.notice_id == notice_id and work.confirmation is none {
+      result.has((id, work))
+    }
+  }
+
   @works
     .all_with_key(it => it.notice, notice_id)
     .to_list()
