@@ -69,6 +69,7 @@ nav .count {
   color: #fff;
   background: #b3247e;
 }
+[role=tablist] { flex-wrap: wrap; row-gap: 0 }
 .notice-number { color: var(--caution); font-weight: 600 }
 .two-lines { padding-block: .2rem }
 .two-lines b, .two-lines a { font-weight: 600 }
@@ -107,6 +108,8 @@ td .late-corrections { max-width: 24rem; margin-block: .4rem }
 .choices { display: flex; flex-flow: row wrap; gap: .5rem }
 .choices label {
   flex: 1 0 auto;
+  max-width: 100%;
+  overflow-wrap: anywhere;
   margin: 0;
   padding: .6rem .8rem;
   border: 1px solid var(--border);

@@ -89,7 +89,7 @@ view GiverChoice(work: WorkCard, edit giver: Text?) {
     <legend>"Who gave the news?"</legend>
     for (id, label) in contacts_of(work) key id {
       <label>
-        <input type="radio" name="giver" checked={@giver == id} on.change={@giver = id}/>
+        <input type="radio" name="giver" value={id} checked={@giver == id} on.change={@giver = id}/>
         {label}
       </label>
     }
