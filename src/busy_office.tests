@@ -8,11 +8,11 @@ import ./book/log { Channel }
 import ./book/notice { NoticeDetails }
 import ./book/work { Kind, News, march }
 import ./contacts { ContactForm }
-import ./works { WorkForm, pass_days, work_card }
+import ./works { WorkForm, pass_days, send_news, send_second, work_card }
 import ./main { play }
 import ./people { editor, officer, reader }
 import ./withdrawals { send_withdrawal }
-import ./chasing
+import ./chasing { send_request }
 import ./notices
 
 pub data Office {
@@ -58,7 +58,20 @@ pub fn busy_office() -> Office {
     :new_date(march(16)),
     "Hit rock in the berth pocket. A second barge is coming.",
   )
-  pass_days(7)
+  send_second(ann, jura, morag)
+  send_second(ann, oban, priya, position: 1)
+  send_news(
+    ann,
+    oban,
+    :new_date(Date.of(2027, 5, 28) else panic("that's a date")),
+    position: 1,
+    giver: priya,
+  )
+  for days in [2, 2, 2, 1] {
+    for notice_id in [jura, oban] { send_request(ann, notice_id) }
+    pass_days(days)
+  }
+
   news(ann, oban, 2, :finished(march(11)), "Iain's email: back on station, light checked.")
   pass_days(4)
   news(ann, tiree, 0, :finished(march(14)), "Priya rang. All three moorings are recovered.")

@@ -104,6 +104,25 @@ def read_back(client, notice_id):
     assert paces == [{"missed": NOTICES // CONTACTS, "interval": 1}] * CONTACTS
 
 
+def ask_about_everything(client):
+    """Gives a contact's works a second, and leaves 30 requests unanswered on every work."""
+    files = [client.call("contacts/file", id=row["id"]) for row in client.call("contacts/list")]
+    second_id = files[1]["contact"]["id"]
+    for work in files[0]["works"]:
+        change = {"was": work["details"], "now": {**work["details"], "second_id": second_id}}
+        client.call("works/correct", id=work["id"], change=change)
+    for file in files * 30:
+        work_ids = [work["id"] for work in file["works"]]
+        client.call("chasing/log_request", contact_id=file["contact"]["id"], work_ids=work_ids, channel="phone", note="")
+
+    totals = client.timed("chasing/totals")
+    assert totals["due"] + totals["awaiting_reply"] == 2 * NOTICES and totals["gone_quiet"] == 0
+    assert client.timed("chasing/round", pile="gone_quiet", limit=20)["calls"] == []
+    assert len(client.timed("contacts/file", id=second_id)["second_for"]) == len(files[0]["works"])
+    check_is_cheap(client, "chasing/round", pile="awaiting_reply", limit=CONTACTS)
+    check_is_cheap(client, "register/list", shelf="in_force", query={})
+
+
 def check_is_cheap(client, export, **arguments):
     """An ordinary query takes about 10 ms, and this allows for a far slower machine."""
     start = time.monotonic()
@@ -130,3 +149,4 @@ if __name__ == "__main__":
     with serving() as admin:
         read_back(admin, fill(admin))
         send_the_longest_texts(admin)
+        ask_about_everything(admin)
