@@ -47,7 +47,7 @@ Nobody joins without an admin's invitation, and a visitor sees nothing. Each rol
 - Missed dates add up per contact, over the notices in force. So a slip on one job brings forward the checks on the others, and stops counting when its notice is withdrawn.
 - A date that's put back is missed at once, even before it arrives. Bringing one forward isn't a miss.
 - A date is missed once the day is over with no finish confirmed, and doesn't count again when a new date replaces it. If the work later turns out to have finished by that date, it no longer counts.
-- At a handover, each date that has been replaced or has passed stays with the outgoing contact for good. The latest date goes with the work if it's today or later, and hasn't already stayed with someone.
+- At a handover, each date that has been replaced or has passed stays with the outgoing contact for good. The latest date goes with the work if it's today or later, and hasn't already stayed with someone. A date stays with a second contact from when they give it.
 - Whether a date is kept, missed or brought forward doesn't depend on whose it is. It counts for the contact it belongs to, in their interval and in their all-time record.
 - A work shows all of its dates. Whatever shows one that counts for someone other than the work's own contact says whose it is, and that includes the draft.
 - A work goes by its own contact's interval, or by its second contact's if that's shorter and the latest date counts for them.
@@ -71,7 +71,7 @@ Nobody joins without an admin's invitation, and a visitor sees nothing. Each rol
 - Whether a correction came after a confirmation goes by the order of the log, and not by the clock. Changing a field back doesn't lift the bar.
 - Wherever a notice is shown as ready, which includes the list of notices, each correction since a confirmation that still stands is shown with it, newest first: who, when, and what it replaced.
 - The bulletin's list and its copy go from a first day to a last, both included. They start as today and the six days before, and a first day after the last is refused. A copy has only what has been withdrawn by then, so the screen warns of a bulletin that includes today.
-- A request is refused whole if one of its works has been finished, or is no longer one that the contact can be asked about. The officer unticks that one, and logs the rest.
+- A request is refused whole if one of its works has been finished, or isn't one that the contact can be asked about. The officer unticks that one, and logs the rest.
 - Notice numbers are compared, and searched for, without regard to case, to spaces of any kind, or to invisible characters such as a soft hyphen or a direction mark. Full-width digits, letters and punctuation count as the ordinary ones. If an older book has two that differ only in those ways, both stay, and can be corrected or withdrawn.
 - Wherever blank text is refused, so is new text that has only spaces and invisible characters. Such text in an older book stays, and doesn't stop a correction of another field.
 - A search of the notices goes by the first 500 bytes that are typed.

@@ -1,8 +1,8 @@
 # Is the Dredger Still There
 
-A chart office's follow-up book. Officers enter each temporary notice and the works that it warns of, ask the harbor contacts for news, and log a new date or a confirmed finish. Each date that a contact misses halves the days between checks: 16, 8, 4, 2, 1. Once every work is confirmed finished, an editor who logged none of those confirmations, and hasn't corrected the notice since any of them, withdraws it. NOTES.md has the roles and the rules.
+A chart office's follow-up book. Officers enter each temporary notice and the works that it warns of, ask the harbor contacts for news, and log a new date or a confirmed finish. Each date that a contact misses halves the days between checks: 16, 8, 4, 2, 1. An unanswered request brings the next check sooner still. After two, the office turns to the work's second contact, if it has one, and after four the work is also listed as gone quiet. Once every work is confirmed finished, an editor who logged none of those confirmations, and hasn't corrected the notice since any of them, withdraws it. NOTES.md has the roles and the rules.
 
-When a work is handed over, its dates that have passed or been replaced stay with the outgoing contact, and one that's still to come goes with the work. A handover is also how to mend a work that was entered for the wrong contact, and the book can't tell the two apart. So any date that has passed or been replaced by then stays with the wrong contact for good.
+When a work is handed over, its dates that have passed or been replaced stay with the outgoing contact, and one that's still to come goes with the work, unless a second contact gave it. A handover is also how to mend a work that was entered for the wrong contact, and the book can't tell the two apart. So any date that has passed or been replaced by then stays with the wrong contact for good.
 
 A finish is refused if it's more than 30 days before both today and the notice's issue date. A wrong date within that limit isn't caught, and can still turn missed dates into kept ones until someone reopens the work. The limit goes by the issue date as it was typed.
 
@@ -18,7 +18,10 @@ These are proved of every mutation, including any that's added later, and are al
 - A confirmed work only changes by being reopened, with a reason. That puts it in doubt, and leaves its details and its dates as they were.
 - A reader changes no contact, notice, work or log entry, and none of those is ever deleted.
 - Only an admin sets a colleague's name, and nobody's is changed or removed once they've joined, even by themselves. That an invitation, or canceling one, only touches someone who hasn't joined is checked on every call.
-- A work never moves to another notice, and its notice and its contact are always in the book.
+- A work never moves to another notice, and its notice and its contacts are always in the book. Its second contact is never its own.
+- Each naming, change or removal of a second contact is logged with their names at the time, and only restarts the wait if it comes with a handover.
+- A request's entry names who was asked. That's the work's own contact, or its second if two or more requests are unanswered. Counting those from the log is only tested, here and below.
+- News of a work with two contacts names one of them in the log, and a confirmation has the same one.
 - A notice is never given a number that another has, even one that's withdrawn. That case, width, spaces and invisible characters are ignored in comparing them is only tested.
 - No name, organization, notice's number, place or subject, or work's title is given text that looks blank, and nor is a finish's evidence or a reopening's reason. Which characters count as invisible, and the same rule for a contact's only phone number, is only tested.
 - Each change to a notice or a work adds to that notice's log, and a work's entry is about that work. No entry is rewritten.
@@ -26,28 +29,31 @@ These are proved of every mutation, including any that's added later, and are al
 - Each correction of a contact adds to that contact's log, and no entry is rewritten or added for no change. An entry's only texts are the name and the organization that it replaced, and it says whether anything changed among the phone number, email address and notes. Which of those three it names is only tested. If someone types a phone number as a name, readers see it, and the log keeps it.
 - Each new entry, date, confirmation and withdrawal has the name of whoever saved it, the clock's time, and a day that's within one of UTC's. The exact day is below.
 - A date that was given stays on its work, unless whoever logged it strikes it out within an hour.
-- A handover leaves with the outgoing contact each date that has been replaced, or has passed by its entry's day, and no other. A new date belongs to the work's contact, and one that has stayed with someone never moves to anyone else.
+- A handover leaves with the outgoing contact each date that has been replaced, or has passed by its entry's day, and no other, apart from those that have stayed with someone already. A new date stays with the second contact if its entry says that they gave it, and otherwise belongs to the work's own. One that has stayed with someone never moves to anyone else.
 - The day that a work's next check is counted from only moves when the log says that it was asked about, heard of or put in doubt, and then to that entry's day.
 
 These are proved of the functions that decide:
 - One function makes every stamp, and gives it the day that its time zone shows at that moment. A confirmation's type lets no finish be dated after its stamp's day, so none is in the future. That each mutation passes on the server's own zone is only tested. A zone that's more than a day from UTC is stopped by a check on every call.
-- The interval starts at 16 days, and each missed date halves it, down to one. A work goes by its present contact's count, over the works of just the notices in force. That none of those is listed twice is only tested.
+- The interval starts at 16 days, and each missed date halves it, down to one. A contact's count is over the works of just the notices in force. That none of those is listed twice is only tested. A work goes by its own contact's interval, or by its second's if that's shorter and the latest date counts for them.
 - A date is only kept if a finish is confirmed by then. Otherwise it's missed once it passes or is put back, and waiting never lowers the count.
 - Each missed date is in exactly one contact's count, and a handover leaves everyone's count as it was. Finding the works for a contact's all-time record, and adding them up, is only tested.
-- An unfinished work always has a next check. That's at once if it's in doubt. Otherwise it's one interval after it was last asked about or heard of, or the day after a date that was still to come then, if that's sooner. It's in the pile of those that are due from that day on. Listing and counting the piles is only tested.
+- An unfinished work always has a next check. That's at once if it's in doubt. Otherwise it's counted from when it was last asked about or heard of: one interval with no request unanswered, half with one and a quarter with more, but at least a day. It's the day after a date that was still to come then, if that's sooner.
+- More unanswered requests never mean a longer wait. A request confirms nothing, and changes no date and nobody's missed dates.
+- Every unfinished work in force is given one of Due, Awaiting a reply and Coming up, and is due from the day of its check. It has also gone quiet exactly when four or more requests are unanswered. It goes under its second contact if it's due with two or more, or awaits a reply and they were asked last, and otherwise under its own. Finding who was asked last, that no work comes twice, and grouping, ordering and counting the piles are only tested.
+- A correction of an open work that leaves the second contact alone keeps them, unless it hands the work to them, which leaves it with none. That the form and the mutation pass on what was entered is only tested.
 - A notice is ready exactly when it's in force, has works, and all of them are confirmed. An editor's withdrawal then goes through, unless they logged one of the confirmations, have corrected the notice since one of them, or the notice's log has grown since they saw it. Which corrections are shown with a ready notice is only tested.
 - A bulletin has just the notices that were withdrawn from its first day to its last, both included, and is refused only if the first is after the last. That it lists none twice, and that the page asks for the chosen days and copies every line, is only tested.
-- An officer's news of an open work in force goes through, as they gave it, unless the work's log has grown since they saw it, a new date has passed or is already expected, or a finish is in the future, is past that 30-day limit or has no evidence. A strike or a reopening is refused too if the log has grown.
-- A request changes only works that it names and that belong to the contact who was asked. An officer's is accepted exactly when it names some, and all are open, in force and that contact's. That the page names the right contact, that every one of those works is then marked as asked, and that the other mutations accept what they should, is only tested.
+- An officer's news of an open work in force goes through, as they gave it, unless the work's log has grown since they saw it, it names someone who isn't one of the work's contacts or nobody where there are two, a new date has passed or is already expected, or a finish is in the future, is past that 30-day limit or has no evidence. A strike or a reopening is refused too if the log has grown.
+- A request changes only works that it names and that the contact can be asked about: their own, and those for which they're second with two or more unanswered. An officer's is accepted exactly when it names some, and all are such works, open and in force. That the page names the right contact, that every one of those works is then marked as asked, and that the other mutations accept what they should, is only tested.
 - One function can look inside a contact's phone number, email address and notes, and it gives a reader nothing. Changing them makes no difference to a reader's reply or refusal from any query in src/privacy.stet, which lists all that read the book today. That says nothing of timing. That no mutation gives them away, or copies them into the log, is only tested.
 
 The proofs go by accounts. An admin could invite themselves under a second address, and withdraw a notice on their own confirmation. And a notice is the same one however it's corrected, so they don't say that its works still match its number and wording. That's left to the second person, who is shown the corrections. Nor can the book know whether a confirmation is true, or whether the server's clock is right. The proofs take Stet's store and sign-in on trust, and say nothing of a call that panics, which saves nothing.
 
 ## What's only tested
-Everything else, which includes all that the page shows, who may sign in and manage people, lost replies, crashes, and people acting at once. src/rules.tests breaks each rule on purpose, and src/model.tests compares the server with a plain model over generated weeks of work. test/full_book.py runs the built server with 2,000 notices in force and the longest searches, test/older_book.py opens a book that the first release saved, and test/lax_book.py one with numbers, texts and finishes that are now refused.
+Everything else, which includes all that the page shows, who may sign in and manage people, lost replies, crashes, and people acting at once. src/rules.tests breaks each rule on purpose, and src/model.tests compares the server with a plain model over generated weeks of work. test/full_book.py runs the built server with 2,000 notices in force, 30 requests on each work and the longest searches. test/older_book.py opens a book that the first release saved, test/lax_book.py one with numbers, texts and finishes that are now refused, and test/silent_book.py one from before unanswered requests were counted.
 
 ## Finding your way
-- src/book/ has the works, the schedule and the test for a withdrawal, as plain functions. Start there.
+- src/book/ has the works, the schedule, the count of unanswered requests and the test for a withdrawal, as plain functions. Start there.
 - src/state.stet has the tables and names their rules, and src/rules.stet says what each rule means. src/access.stet says who may do what, and src/privacy.stet has the proof of what a reader can't learn.
 - src/routes.stet lists the files of queries and mutations, and site/src/app.stet the screens.
 - src/busy_office.tests fills a book, for pictures: in `stet eval src/main.stet`, try `busy_office().officer.open_tab("/").screenshot("round")`.
