@@ -49,7 +49,7 @@ Nobody joins without an admin's invitation, and a visitor sees nothing. Each rol
 - A date is missed once the day is over with no finish confirmed, and doesn't count again when a new date replaces it. If the work later turns out to have finished by that date, it no longer counts.
 - At a handover, each date that has been replaced or has passed stays with the outgoing contact for good. The latest date goes with the work if it's today or later, and hasn't already stayed with someone. A date stays with a second contact from when they give it.
 - Whether a date is kept, missed or brought forward doesn't depend on whose it is. It counts for the contact it belongs to, in their interval and in their all-time record.
-- A work shows all of its dates. Whatever shows one that counts for someone other than the work's own contact says whose it is, and that includes the draft.
+- A work shows all of its dates. If one counts for someone other than its own contact, its card, its forms and the draft say whose it is.
 - A work goes by its own contact's interval, or by its second contact's if that's shorter and the latest date counts for them.
 - A date that has stayed with someone can still be struck out within its hour, and then counts for nobody.
 - A handover that was logged as only “Handed over to …” left no dates behind: they all went with the work.

@@ -20,7 +20,7 @@ These are proved of every mutation, including any that's added later, and are al
 - Only an admin sets a colleague's name, and nobody's is changed or removed once they've joined, even by themselves. That an invitation, or canceling one, only touches someone who hasn't joined is checked on every call.
 - A work never moves to another notice, and its notice and its contacts are always in the book. Its second contact is never its own.
 - Each naming, change or removal of a second contact is logged with their names at the time, and only restarts the wait if it comes with a handover.
-- A request's entry names who was asked. That's the work's own contact, or its second if two or more requests are unanswered. Counting those from the log is only tested, here and below.
+- A request's entry names the work's own contact, or its second if two or more requests are unanswered. That it's the one who was asked is only tested, and so is counting the unanswered requests from the log, here and below.
 - News of a work with two contacts names one of them in the log, and a confirmation has the same one.
 - A notice is never given a number that another has, even one that's withdrawn. That case, width, spaces and invisible characters are ignored in comparing them is only tested.
 - No name, organization, notice's number, place or subject, or work's title is given text that looks blank, and nor is a finish's evidence or a reopening's reason. Which characters count as invisible, and the same rule for a contact's only phone number, is only tested.
