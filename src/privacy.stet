@@ -13,11 +13,11 @@ import ./roles { Role }
 import ./state { State }
 import ./withdrawals
 
-// Every query that a reader may use, with its arguments. Add a case for each new one.
+// Every query that a reader may use, with its arguments, apart from the round, which has a proof of
+// its own below. Add a case for each new one.
 pub type Question =
   | me
   | totals
-  | round(Pile, limit: Size)
   | contact_list
   | contact_file(id: Text)
   | notice_file(id: Text)
@@ -44,8 +44,6 @@ pub fn hidden_reach_changes_no_reply(
   match question {
     :me => agree(before, db, book => account.me(user, book, now, zone))
     :totals => agree(before, db, book => chasing.totals(user, book, now, zone))
-    :round(pile, limit) =>
-      agree(before, db, book => chasing.round(user, book, now, zone, pile, limit))
     :contact_list => agree(before, db, book => contacts.list(user, book, now, zone))
     :contact_file(id) => agree(before, db, book => contacts.file(user, book, now, zone, id))
     :notice_file(id) => agree(before, db, book => notices.file(user, book, now, zone, id))
@@ -55,6 +53,25 @@ pub fn hidden_reach_changes_no_reply(
     :bulletin(first, last) =>
       agree(before, db, book => withdrawals.bulletin(user, book, first, last))
   }
+}
+
+// The same for the round. In one proof with the others, the search would reach its limit.
+pub fn hidden_reach_changes_no_round(
+  edit db: State,
+  user: User,
+  now: Now,
+  zone: ServerZone,
+  pile: Pile,
+  limit: Size,
+  contact_id: Text,
+  other: Private<Reach>,
+) -> ProofOnly<Bool> fails nothing {
+  claim result
+
+  if user.role >= Role.officer.rank() { return proof_only(true) }
+  before = copy db
+  db.reaches.put(contact_id, other)
+  agree(before, db, book => chasing.round(user, book, now, zone, pile, limit))
 }
 
 fn agree<T, E>(one: State, other: State, ask: fn(State) -> T fails E) -> ProofOnly<Bool>
