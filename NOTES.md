@@ -9,7 +9,7 @@ Nobody joins without an admin's invitation, and a visitor sees nothing. Each rol
 
 | Role | May |
 |-|-|
-| Reader | Read the notices, the works and the log, but not a contact's phone number, email address or notes |
+| Reader | Read the notices, the works and the log, but not a contact's phone number, email address or notes, even in a request's entry |
 | Officer | See those too. Enter and correct notices, works and contacts, and log requests and news |
 | Editor | Withdraw notices |
 | Admin | Invite people, give them roles and disable them |
@@ -21,6 +21,7 @@ Nobody joins without an admin's invitation, and a visitor sees nothing. Each rol
 - Every unfinished work is in exactly one of Due, Awaiting a reply and Coming up, under exactly one contact.
 - Every date counts for exactly one contact, and a handover never changes how many missed dates anyone has. A date that a second contact gave never counts for anyone else.
 - A request only puts off the checks on the works of the contact who was asked, and on those for which they're second and that have two or more unanswered requests.
+- Where a request went makes no difference to any count, check or pile.
 - A work's second contact is never its own contact.
 - Nobody can confirm a finish that's still in the future, or that's more than 30 days before both today and the notice's issue date. That refusal names the earliest day allowed. A saved finish stands, even if the issue date is corrected.
 
@@ -37,6 +38,7 @@ Nobody joins without an admin's invitation, and a visitor sees nothing. Each rol
 - Every change to a notice or a work is logged, with who made it and when, and a correction's entry keeps what it replaced. The log is never rewritten.
 - The log shows who had a work before and after each handover, by their names at the time. Entries from before this rule name only the new contact.
 - The log shows each naming, change or removal of a second contact, who was asked, and which of a work's two contacts gave its news, by their names at the time. Requests from before this rule name nobody.
+- A request by phone or email keeps, in each work's entry, the number or address that the book had for the contact who was asked when it was logged, exactly as written. No correction, handover or withdrawal changes it. Requests from before this rule have none, and aren't filled in.
 - Every correction of a contact is logged on their page, newest first, with who made it and when. The entry keeps a name or organization that it replaced, and of a phone number, email address or notes says only which changed. It's never rewritten. Saving no change logs nothing.
 - A date that a contact gave stays on the work's record. Only whoever logged it can strike it out, within an hour.
 - Nobody's name changes once they've joined, since the log shows it. Until then, inviting them again can change it.
@@ -59,6 +61,8 @@ Nobody joins without an admin's invitation, and a visitor sees nothing. Each rol
 - A work that's due with two or more unanswered is listed under its second contact, or suggests naming one if it has none. One that's awaiting a reply is under its present second contact if the last request went to them. Any other is under its own contact, who can always be asked from their page.
 - A contact's page lists the open works for which they're second, apart from their own. A request from there covers those that they can be asked about. The list of contacts counts only their own.
 - The draft says when we first asked about each work that has unanswered requests. To a second contact, it adds that the work's own contact hasn't answered.
+- Wherever a request's entry is shown, an officer or above reads where it went, as in “Asked Morag by phone, on 01632 960001” or “Asked Morag by email, at morag@harbour.example”. A reader reads “Asked Morag by phone”, and can't tell whether there was a number.
+- A request goes through if the book has no number or address for that way of asking, and its entry gives none. A number that has only spaces and invisible characters counts as none.
 - News of a work with a second contact has to say which of the two gave it, and the form picks neither. Either may give it at any time. A confirmation shows the giver's present name. If whoever was picked stops being one of the work's contacts while the form is open, the news is refused until another is picked.
 - Gone quiet has the open works with four or more unanswered, which stay in their usual piles too. The oldest first request comes first. Ties go by notice number, with 9 before 10, and then by the order of entry.
 - A work is “in doubt”, and due for a check at once, if it's entered with a date that has passed, if it's reopened or handed to another contact, or if its date is struck out.
