@@ -3,8 +3,9 @@
 import calls
 import server/backend { ServerZone, Tx, User }
 import server/private_rows { Private }
+import ./book/blank { looks_blank }
 import ./book/contact { Reach }
-import ./book/log { Entry }
+import ./book/log { Channel, Entry }
 import ./book/stamp { Stamp }
 import ./book/withdrawal
 import ./book/work { Work }
@@ -50,15 +51,33 @@ pub fn make_private(reach: Reach) -> Private<Reach> { Private(contacts_owner, re
 
 pub fn reach_of(db: State, user: User, contact_id: Str) -> Reach? {
   stored = try db.reaches.get(contact_id)
-  copy try reach(user, stored)
+  copy try look_inside(user, stored)
 }
 
-// This is the only way to look inside a saved Reach, as main.stet claims.
-pub fn reach(user: User, stored: Private<Reach>) -> read Reach? {
+// Where the request with this key in the log went.
+pub fn destination_of(db: State, user: User, key: (Text, Text)) -> Text? {
+  stored = try db.destinations.get(key)
+  copy try look_inside(user, stored)
+}
+
+// This is the only way to get a saved Reach or destination out of its row, as main.stet claims.
+pub fn look_inside<T>(user: User, stored: Private<T>) -> read T? {
   from stored
 
   claim if user.role < Role.officer.rank() { result is none }
 
   if not may(user.role, :keep_book) { return none }
   stored.read(private_rows.read_as(contacts_owner))
+}
+
+// The number or address that the book has for asking this contact in this way. It stays private, so
+// this needs no user.
+pub fn destination_for(db: State, contact_id: Str, channel: Channel) -> Private<Text>? {
+  stored = try db.reaches.get(contact_id)
+  reach = try stored.read(private_rows.read_as(contacts_owner))
+  match channel {
+    :phone if not looks_blank(reach.phone) => Private(contacts_owner, Text(reach.phone))
+    :email => Private(contacts_owner, Text("{try reach.email}"))
+    :phone | :radio | :letter => none
+  }
 }

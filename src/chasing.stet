@@ -232,6 +232,7 @@ export mutation log_request(
   }
 
   spec first = db
+  destination = access.destination_for(db, contact_id, channel)
   ids = Set.of(work_ids)
   for_seconds = Set.of(ids.keys().filter(id => db.silence_of(id).calls_for_second()))
   for id in ids {
@@ -281,7 +282,16 @@ export mutation log_request(
     var work = db.work_in_force(id)
     work.ask(contact_id, stamp, may_ask_second: for_seconds.has(id))
     db.works.put(id, work)
-    db.log_work(edit tx, id, work, :asked(channel), note, stamp, contact_id: contact_id)
+    db.log_work(
+      edit tx,
+      id,
+      work,
+      :asked(channel),
+      note,
+      stamp,
+      contact_id: contact_id,
+      destination: destination,
+    )
   }
 }
 

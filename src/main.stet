@@ -19,8 +19,9 @@ import ./privacy  // so that its claim is proved
 import ./routes
 import ./state { database }
 
-// Only access.reach can look at a contact's phone number, email address or notes.
-claim never uses private_rows.read_as except [access.reach]
+// Only access.look_inside can give out a contact's phone number, email address or notes.
+// access.destination_for just copies a number or an address into another private row.
+claim never uses private_rows.read_as except [access.look_inside, access.destination_for]
 
 // Someone who has joined keeps their account, and never goes back to being invited. Either would
 // let their name change.

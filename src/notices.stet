@@ -13,12 +13,14 @@ import ./rules
 import ./state { State }
 
 // `work` is the title of the work that the line is about, if any, and `contact` is a name.
+// `destination` is the number or address that a request went to, for someone who may see it.
 pub data LogLine {
   key id: Text,
   work_id: Text?,
   work: Text?,
   event: Event,
   contact: Text?,
+  destination: Text?,
   note: Text,
   by: Text,
   day: Date,
@@ -30,7 +32,7 @@ pub data NoticeFile { today: Date, notice: NoticeCard, log: List<LogLine> }
 export query file(user: User, db: State, now: Now, zone: ServerZone, id: Text) -> NoticeFile {
   notice = db.notice(id)
   outlook = Outlook(db, user, now, zone)
-  lines = db.log.all().under(id).reversed().map(row => log_line(db, row.key().1, row.value()))
+  lines = db.log.all().under(id).reversed().map(row => log_line(db, user, row.key(), row.value()))
   NoticeFile {
     today: outlook.today(),
     notice: cards.notice_card(db, outlook, id, notice),
@@ -38,15 +40,16 @@ export query file(user: User, db: State, now: Now, zone: ServerZone, id: Text) -
   }
 }
 
-fn log_line(db: State, id: Str, entry: Entry) -> LogLine {
+fn log_line(db: State, user: User, key: (Text, Text), entry: Entry) -> LogLine {
   Entry { work_id, event, note, logged, contact } = entry
   work = work_id.map(it => (db.works.get(it) else panic("no work is deleted")).details.title)
   LogLine {
-    id,
+    id: key.1,
     work_id,
     work,
     event,
     contact: contact?.name,
+    destination: access.destination_of(db, user, key),
     note,
     by: account.name_of(db, logged.by),
     day: logged.day,

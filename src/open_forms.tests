@@ -29,7 +29,7 @@ test "half-written news outlasts a colleague's request, and is then logged witho
     expect tab.value("Now expected to finish") == "2027-03-20"
       and tab.value("Note") == "Waiting for a part."
     expect tab.texts(css("dialog .log li > *"))
-      == ["Asked Morag by phone", "Dredging", "bo, 3 Mar 2027"]
+      == ["Asked Morag by phone, on +44 1632 960 001", "Dredging", "bo, 3 Mar 2027"]
     tab.click("Log it")
     expect tab.has_text(css("dialog"), "changed since")
     tab.click("Log it")
@@ -42,12 +42,12 @@ test "half-written news outlasts a colleague's request, and is then logged witho
 }
 
 // What a colleague can do to an open work, and the last that the work's log then says.
-table Meanwhile | entry: Str                         | leaves_it_open: Bool {
-  request       | "Asked Morag by phone"             | true
-  new_date      | "Now expected 30 Mar 2027"         | true
-  handover      | "Handed over from Morag to Iain"   | true
-  finish        | "Confirmed finished on 3 Mar 2027" | false
-  withdrawal    | "Confirmed finished on 3 Mar 2027" | false
+table Meanwhile | entry: Str                                  | leaves_it_open: Bool {
+  request       | "Asked Morag by phone, on +44 1632 960 001" | true
+  new_date      | "Now expected 30 Mar 2027"                  | true
+  handover      | "Handed over from Morag to Iain"            | true
+  finish        | "Confirmed finished on 3 Mar 2027"          | false
+  withdrawal    | "Confirmed finished on 3 Mar 2027"          | false
 }
 
 fn Meanwhile.happen(self, bo: TestClient, id: Str) {

@@ -29,14 +29,15 @@ pub fn names_are_fixed_on_joining(before: State, after: State, tx: Tx) -> Bool {
 // A job has no role, so this also stops one from finishing a work whose date has passed.
 pub fn readers_only_read(before: State, after: State, tx: Tx) -> Bool {
   // A new table won't compile until it's listed here.
-  State { names: _, contacts, reaches, notices, works, log, contact_log } = after
+  State { names: _, contacts, reaches, notices, works, log, contact_log, destinations } = after
   tx.role >= Role.officer.rank()
     or (contacts.all_changes(before.contacts, (_, _, _) => false)
       and reaches.all_changes(before.reaches, (_, _, _) => false)
       and notices.all_changes(before.notices, (_, _, _) => false)
       and works.all_changes(before.works, (_, _, _) => false)
       and log.all_changes(before.log, (_, _, _) => false)
-      and contact_log.all_changes(before.contact_log, (_, _, _) => false))
+      and contact_log.all_changes(before.contact_log, (_, _, _) => false)
+      and destinations.all_changes(before.destinations, (_, _, _) => false))
 }
 
 // A rule can't read the office's time zone, so it allows a day either side of UTC. `Stamp.new`

@@ -116,6 +116,10 @@ test "a reader can't change the book" {
   expect broken_by("rae", :reader, book => {
     book.contact_log.put(("morag", "next"), Correction { logged: stamp_of("rae") })
   }) == rule
+
+  expect broken_by("rae", :reader, book => {
+    book.destinations.put(("notice", "first"), Private("office", "999"))
+  }) == rule
 }
 
 test "nothing is deleted" {

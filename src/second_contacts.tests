@@ -215,7 +215,7 @@ test "a work that's due with two unanswered goes to its second contact, who can'
     ]
 
     tab.click("Log that I asked")
-    expect book.log()[..2] == ["Asked Iain by email", "Asked Morag by phone"]
+    expect book.log()[..2] == ["Asked Iain by email", "Asked Morag by phone, on 01632 960 111"]
     expect book.pile("awaiting_reply") == ["Iain", "Dredging"]
     expect book.dredging().silence.unanswered == 3 and book.dredging().next_check == april(2)
 

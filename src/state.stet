@@ -28,6 +28,10 @@ pub type State {
 
   // By the contact's id and then the entry's, in the same way.
   pub contact_log: store.Table<(Text, Text), Correction> = store.Table(),
+
+  // The phone number or email address that a request went to, by its entry's key in `log`. It's
+  // kept apart from the entry, which readers see.
+  pub destinations: store.Table<(Text, Text), Private<Text>> = store.Table(),
 }
 
 pub State is store.Tables
@@ -220,15 +224,12 @@ pub fn State.log_work(
   note: Note,
   stamp: Stamp,
   contact_id: Text? = none,
+  destination: Private<Text>? = none,
 ) {
   contact = contact_id.map(it => Named { id: it, name: @contact_of_work(it).name })
-  @log.insert((work.notice_id, tx.new_id()), Entry {
-    work_id: Text(id),
-    event,
-    note,
-    logged: stamp,
-    contact,
-  })
+  key = (Text(work.notice_id), tx.new_id())
+  @log.insert(key, Entry { work_id: Text(id), event, note, logged: stamp, contact })
+  if destination is some(it) { @destinations.insert(key, it) }
 }
 
 // ## The store

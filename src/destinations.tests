@@ -1,0 +1,201 @@
+// The number or address that a request went to, and who may read it.
+import calls { Edit }
+import email { Email }
+import test_tabs { css }
+import server/scenarios { TestClient, kill, start, wait }
+import ./book/log { Channel }
+import ./book/work { march }
+import ./cards { WorkCard }
+import ./contacts { ContactForm, contact_form }
+import ./main { play }
+import ./notices { add_notice }
+import ./people { editor, invited, officer, reader }
+import ./account { signed_in }
+import ./withdrawals { send_withdrawal }
+import ./works { add_work, pass_days, send_hand_over, send_news, send_second, work_card }
+import ./chasing
+
+with scenarios, test_tabs
+
+data Book { ann: TestClient, bo: TestClient, notice_id: Text, morag: Text, iain: Text }
+
+// On March 1, Dredging is entered for Morag, with no date. Iain has no email address.
+fn entered() -> Book {
+  ann = officer("ann")
+  morag = ann.send(Server.contacts.add(ContactForm {
+    ..contact_form("Morag", phone: "01632 960001"),
+    email: Email.read("morag@harbour.example"),
+  }))
+
+  iain = ann.send(Server.contacts.add(contact_form("Iain", phone: "01632 960002")))
+  notice_id = add_notice(ann, "12")
+  _ = add_work(ann, notice_id, "Dredging", morag, none)
+  Book { ann, bo: officer("bo"), notice_id, morag, iain }
+}
+
+fn Book.dredging(self) -> WorkCard { work_card(@ann, @notice_id) }
+
+fn Book.ask(self, by: TestClient, contact_id: Str, channel: Channel) {
+  by.send(Server.chasing.log_request(contact_id, [@dredging().id], channel, ""))
+}
+
+// Bo makes every correction.
+fn Book.correct(self, contact_id: Str, change: fn(edit ContactForm)) {
+  was = @bo.send(Server.contacts.file(contact_id)).form else panic("Bo is an officer")
+  var now = copy was
+  change(edit now)
+  _ = @bo.send(Server.contacts.correct(contact_id, Edit.of(was, now)))
+}
+
+// The requests that someone reads on a notice's page, newest first.
+fn requests(by: TestClient, notice_id: Str) -> List<Text> {
+  tab = by.open_tab("/notices/{notice_id}")
+  entries = tab.texts(css(".log strong"))
+  tab.close()
+  entries.filter(entry => entry.starts_with("Asked"))
+}
+
+fn Book.requests(self) -> List<Text> { requests(@ann, @notice_id) }
+
+const by_phone = "Asked Morag by phone, on 01632 960001"
+const by_email = "Asked Morag by email, at morag@harbour.example"
+
+test "a request's entry gives the number or the address, and two on one day still count once" {
+  play(() => {
+    book = entered()
+    pass_days(16)
+    book.ask(book.ann, book.morag, :email)
+    book.ask(book.bo, book.morag, :phone)
+    expect book.requests() == [by_phone, by_email]
+    expect book.dredging().silence.unanswered == 1 and book.dredging().next_check == march(25)
+  })
+}
+
+test "a corrected address only shows in later requests, and clears no count" {
+  play(() => {
+    book = entered()
+    for days in [16, 8] {
+      pass_days(days)
+      book.ask(book.ann, book.morag, :email)
+    }
+
+    pass_days(1)
+    book.correct(book.morag, it => it.email = Email.read("m.bain@port.example"))
+    expect book.dredging().silence.unanswered == 2 and book.dredging().next_check == march(29)
+    pass_days(3)
+    book.ask(book.ann, book.morag, :email)
+    wanted: List<Text> = ["Asked Morag by email, at m.bain@port.example", by_email, by_email]
+    expect book.requests() == wanted
+    kill()
+    start([])
+    expect book.requests() == wanted
+  })
+}
+
+test "a request to a second contact has their number, in each work's entry" {
+  play(() => {
+    book = entered()
+    send_second(book.ann, book.notice_id, book.iain)
+    other_id = add_notice(book.ann, "13")
+    _ = add_work(book.ann, other_id, "Buoy", book.iain, none)
+    for days in [16, 8] {
+      pass_days(days)
+      book.ask(book.ann, book.morag, :phone)
+    }
+
+    pass_days(4)
+    tab = book.ann.open_tab("/")
+    tab.click("Ask Iain for news")
+    tab.click("By phone")
+    tab.click("Log that I asked")
+    expect book.requests() == ["Asked Iain by phone, on 01632 960002", by_phone, by_phone]
+    expect requests(book.ann, other_id) == ["Asked Iain by phone, on 01632 960002"]
+  })
+}
+
+test "a request by radio, by letter or to no address gives none, even once there is one" {
+  play(() => {
+    book = entered()
+    for channel in [Channel.radio, :letter] { book.ask(book.ann, book.morag, channel) }
+    send_hand_over(book.ann, book.notice_id, book.iain)
+    book.ask(book.ann, book.iain, :email)
+    wanted: List<Text> = ["Asked Iain by email", "Asked Morag by letter", "Asked Morag by radio"]
+    expect book.requests() == wanted
+    book.correct(book.iain, it => it.email = Email.read("iain@harbour.example"))
+    expect book.requests() == wanted
+  })
+}
+
+test "a number with nothing to see in it counts as none" {
+  play(() => {
+    (book, phone) = (entered(), each("", "  ", "\u{200e}"))
+    book.correct(book.morag, it => it.phone = phone)
+    book.ask(book.ann, book.morag, :phone)
+    expect book.requests() == ["Asked Morag by phone"]
+  })
+}
+
+test "a number is kept exactly as it's written" {
+  play(() => {
+    (book, phone) = (entered(), " +44 (0)1632  960-001 <Ext. ７> ")
+    book.correct(book.morag, it => it.phone = phone)
+    book.ask(book.ann, book.morag, :phone)
+    expect book.ann.send(Server.notices.file(book.notice_id)).log[0].destination == phone
+  })
+}
+
+test "the number is the one in the book when the request is logged, and not when its form opened" {
+  play(() => {
+    book = entered()
+    tab = book.ann.open_tab("/contacts/{book.morag}")
+    tab.click("Ask for news")
+    tab.click("By phone")
+    book.correct(book.morag, it => it.phone = "01632 960009")
+    tab.click("Log that I asked")
+    expect book.requests() == ["Asked Morag by phone, on 01632 960009"]
+  })
+}
+
+test "an open news form shows where a colleague's request went" {
+  play(() => {
+    book = entered()
+    tab = book.ann.open_tab("/notices/{book.notice_id}")
+    tab.click("Log news of Dredging")
+    book.ask(book.bo, book.morag, :phone)
+    wait(5s)
+    expect tab.texts(css("dialog .meanwhile strong")) == [by_phone]
+  })
+}
+
+test "a withdrawn notice keeps the number, whatever becomes of the contact's" {
+  play(() => {
+    book = entered()
+    pass_days(16)
+    book.ask(book.ann, book.morag, :phone)
+    pass_days(1)
+    send_news(book.ann, book.notice_id, :finished(march(18)))
+    send_withdrawal(editor("ed"), book.notice_id)
+    book.correct(book.morag, it => it.phone = "01632 960009")
+    expect requests(editor("eve"), book.notice_id) == [by_phone]
+  })
+}
+
+test "a reader reads the request, but is never sent its number or address" {
+  play(() => {
+    book = entered()
+    for channel in [Channel.email, :phone] { book.ask(book.ann, book.morag, channel) }
+    tab = reader("rae").open_tab("/notices/{book.notice_id}")
+    expect tab.texts(css(".log strong"))[..2] == ["Asked Morag by phone", "Asked Morag by email"]
+    expect not tab.received_text().contains("960001") and not tab.received_text().contains("morag@")
+  })
+}
+
+test "an officer who becomes a reader can't read where their own request went" {
+  play(() => {
+    (book, (cy, id)) = (entered(), invited("cy", :officer))
+    book.ask(cy, book.morag, :phone)
+    expect requests(cy, book.notice_id) == [by_phone]
+    signed_in("admin").send(Server.people.set_role(id, :reader))
+    expect requests(signed_in("cy"), book.notice_id) == ["Asked Morag by phone"]
+  })
+}
