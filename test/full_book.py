@@ -115,6 +115,9 @@ def ask_about_everything(client):
         work_ids = [work["id"] for work in file["works"]]
         client.call("chasing/log_request", contact_id=file["contact"]["id"], work_ids=work_ids, channel="phone", note="")
 
+    log = client.timed("notices/file", id=files[2]["works"][0]["notice_id"])["log"]
+    assert [line.get("destination") for line in log[:61]] == ["01632 960 001"] * 60 + [None]
+
     totals = client.timed("chasing/totals")
     assert totals["due"] + totals["awaiting_reply"] == 2 * NOTICES and totals["gone_quiet"] == 0
     assert client.timed("chasing/round", pile="gone_quiet", limit=20)["calls"] == []

@@ -1,0 +1,28 @@
+#!/usr/bin/env python3
+"""Opens a book that was saved before requests kept where they went.
+
+The build with the types in saved/0012 wrote asked_book.tar.gz. Morag has Dredging, a phone number
+and an email address, and has been asked about it once, by phone.
+"""
+import pathlib
+import tarfile
+
+from full_book import serving
+
+
+def requests(client, notice_id):
+    log = client.call("notices/file", id=notice_id)["log"]
+    return [(line["contact"], line.get("destination")) for line in log if line["event"] == {"asked": "phone"}]
+
+
+with tarfile.open(pathlib.Path(__file__).with_name("asked_book.tar.gz")) as archive:
+    archive.extractall("data")
+
+with serving() as admin:
+    [morag] = admin.call("contacts/list")
+    [dredging] = admin.call("contacts/file", id=morag["id"])["works"]
+    assert morag["phone"] == "01632 960001"
+    assert requests(admin, dredging["notice_id"]) == [("Morag", None)]
+
+    admin.call("chasing/log_request", contact_id=morag["id"], work_ids=[dredging["id"]], channel="phone", note="")
+    assert requests(admin, dredging["notice_id"]) == [("Morag", "01632 960001"), ("Morag", None)]
