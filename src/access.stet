@@ -73,6 +73,17 @@ pub fn look_inside<T>(user: User, stored: Private<T>) -> read T? {
 // The number or address that the book has for asking this contact in this way. It stays private, so
 // this needs no user.
 pub fn destination_for(db: State, contact_id: Str, channel: Channel) -> Private<Text>? {
+  spec book = db.reaches.row(contact_id)?.read(private_rows.read_as(contacts_owner))
+  spec picked = result?.read(private_rows.read_as(contacts_owner))
+  claim (result is none) == (picked is none)
+  claim if channel is :phone and book is some(it) and not looks_blank(it.phone) {
+    picked == it.phone
+  } else if channel is :email and book?.email is some(address) {
+    picked == "{address}"
+  } else {
+    result is none
+  }
+
   stored = try db.reaches.get(contact_id)
   reach = try stored.read(private_rows.read_as(contacts_owner))
   match channel {

@@ -2,6 +2,7 @@
 // after it. They don't call the code in book/, so a mistake there isn't repeated here.
 import time
 import server/saved_state { Tx }
+import ./access
 import ./book/blank { looks_blank }
 import ./book/contact { Contact }
 import ./book/log { Entry, Event, Replaced }
@@ -166,6 +167,21 @@ pub fn requests_name_who_may_be_asked(before: State, after: State) -> Bool {
     name_of(after, asked.id) == asked.name
       and (asked.id == details.contact_id
         or (details.second_id == asked.id and before.silence_of(id).unanswered >= 2))
+  })
+}
+
+// A rule can't look inside a Reach, so `access.destination_for` claims what it picks from one.
+pub fn requests_keep_where_they_went(before: State, after: State) -> Bool {
+  after.log.all_changes(before.log, (key, _, now) => {
+    (some(:asked(channel)), some(asked)) = (now?.event, now?.contact) else return true
+    after.destinations.get(key) == access.destination_for(before, asked.id, channel)
+  })
+}
+
+// So an older request can't be filled in later.
+pub fn destinations_are_fixed(before: State, after: State) -> Bool {
+  after.destinations.all_changes(before.destinations, (key, was, _) => {
+    was is none and not before.log.has(key) and after.log.get(key)?.event is some(:asked(_))
   })
 }
 

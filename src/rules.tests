@@ -7,7 +7,7 @@ import server/private_rows { Private }
 import server/rules as server_rules
 import ./access
 import ./book/contact { Contact, Correction, Name, Phone, Reach }
-import ./book/log { Entry, Event, Named, Replaced }
+import ./book/log { Channel, Entry, Event, Named, Replaced }
 import ./book/notice { Notice }
 import ./book/stamp { Note, Stamp, forged }
 import ./book/work { Confirmation, Kind, News, after_news, by, dredging, march }
@@ -19,6 +19,8 @@ const morag = Contact { name: "Morag", organization: "Oban Harbour" }
 fn reach(phone: Phone) -> Private<Reach> {
   access.make_private(Reach { phone, email: none, hints: "" })
 }
+
+fn destination(text: Text) -> Private<Text> { Private("office", text) }
 
 fn stamp_of(user_id: Str) -> Stamp { by(user_id, march(20)) }
 
@@ -118,7 +120,7 @@ test "a reader can't change the book" {
   }) == rule
 
   expect broken_by("rae", :reader, book => {
-    book.destinations.put(("notice", "first"), Private("office", "999"))
+    book.destinations.put(("notice", "first"), destination("999"))
   }) == rule
 }
 
@@ -147,6 +149,8 @@ test "a change to one work can't be logged against another, or against its notic
       logged: stamp_of("ann"),
       contact: Named { id: "morag", name: "Morag" },
     })
+
+    book.destinations.put(("notice", "next"), destination("01632 960 001"))
   })
 
   expect broken
@@ -662,6 +666,9 @@ fn broken_by_asking(contact: Named?, earlier_days: [Int]) -> Text {
   broken_in(before, "ann", :officer, book => {
     _ = book.works.update("dredging", work => work.ask("morag", stamp_of("ann")))
     book.log.put(("notice", "next"), Entry { ..request, contact })
+    if contact?.id == "morag" {
+      book.destinations.put(("notice", "next"), destination("01632 960 001"))
+    }
   })
 }
 
@@ -674,6 +681,49 @@ test "a request names the work's own contact, or its second after two unanswered
   expect broken_by_asking(Named { ..iain, name: "Morag" }, [5, 6]) == rule
   expect broken_by_asking(Named { id: "priya", name: "Priya" }, [5, 6]) == rule
   expect broken_by_asking(none, []) == rule
+}
+
+// Returns the rule that's broken by asking Morag, who has no email address, and saving this with
+// it.
+fn broken_by_sending(channel: Channel, sent_to: Text?) -> Text {
+  broken_by("ann", :officer, book => {
+    _ = book.works.update("dredging", work => work.ask("morag", stamp_of("ann")))
+    book.log.put(("notice", "next"), Entry {
+      ..entry_by("ann", :asked(channel)),
+      work_id: "dredging",
+      contact: Named { id: "morag", name: "Morag" },
+    })
+
+    if sent_to is some(it) { book.destinations.put(("notice", "next"), destination(it)) }
+  })
+}
+
+test "a request keeps the number or address that the book had for whoever was asked" {
+  rule = "a request keeps the number or address that the book had for whoever was asked"
+  expect broken_by_sending(:phone, "01632 960 001") == ""
+  expect broken_by_sending(:phone, "01632960001") == rule
+  expect broken_by_sending(:phone, none) == rule
+  for channel in [Channel.email, :radio, :letter] {
+    expect broken_by_sending(channel, none) == ""
+    expect broken_by_sending(channel, "01632 960 001") == rule
+  }
+}
+
+test "where a request went is only saved with its entry, and never changes" {
+  var before = sample_book()
+  request = Entry { ..entry_by("ann", :asked(:phone)), work_id: "dredging" }
+  for id in ["older", "newer"] { before.log.insert(("notice", id), request) }
+  before.destinations.insert(("notice", "newer"), destination("999"))
+
+  rule = "where a request went is only saved with its entry, and never changes"
+  expect broken_in(before, "ann", :admin, book => book.destinations.remove(("notice", "newer")))
+    == rule
+  for id in ["older", "newer", "next", "nothing"] {
+    expect broken_in(before, "ann", :admin, book => {
+      book.log.put(("notice", "next"), entry_by("ann"))
+      book.destinations.put(("notice", id), destination("01632 960 001"))
+    }) == rule
+  }
 }
 
 test "news of a work with two contacts is credited to the one that its entry names" {

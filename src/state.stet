@@ -431,6 +431,18 @@ pub State is saved_state.Stored {
       rules.news_is_credited(before, after),
     )
     proved require credited
+
+    traced = tx.keeps_rule(
+      "a request keeps the number or address that the book had for whoever was asked",
+      rules.requests_keep_where_they_went(before, after),
+    )
+    proved require traced
+
+    unrevised = tx.keeps_rule(
+      "where a request went is only saved with its entry, and never changes",
+      rules.destinations_are_fixed(before, after),
+    )
+    proved require unrevised
   }
 
   // A release also tests this on the rows that it starts with.
