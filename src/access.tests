@@ -71,7 +71,7 @@ test "nor can a reader tell from what officers then do about that contact's work
       () => ann.post_call(Server.contacts.correct(morag, Edit.of(was, by_mail))),
     )
 
-    // Any of these could copy it into the log, which a reader sees.
+    // A request keeps it, and any of these could show it in the log, which a reader sees.
     for channel in [Channel.phone, :email] {
       ann.send(Server.chasing.log_request(morag, [work.id], channel, ""))
     }

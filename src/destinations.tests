@@ -1,6 +1,7 @@
 // The number or address that a request went to, and who may read it.
 import calls { Edit }
 import email { Email }
+import tasks
 import test_tabs { css }
 import server/scenarios { TestClient, kill, start, wait }
 import ./book/log { Channel }
@@ -197,5 +198,25 @@ test "an officer who becomes a reader can't read where their own request went" {
     expect requests(cy, book.notice_id) == [by_phone]
     signed_in("admin").send(Server.people.set_role(id, :reader))
     expect requests(signed_in("cy"), book.notice_id) == ["Asked Morag by phone"]
+  })
+}
+
+test "a request that races with a correction has the old number or the new, the same on each work" {
+  play(() => {
+    book = entered()
+    ids = [book.dredging().id, add_work(book.ann, book.notice_id, "Piling", book.morag, none)]
+    was = book.bo.send(Server.contacts.file(book.morag)).form else panic("Bo is an officer")
+    now = ContactForm { ..was, name: "M. Bain", phone: "01632 960009" }
+    simulate(only: [], () => {
+      _ = tasks.map_index(2, i => if i == 0 {
+        book.ann.send(Server.chasing.log_request(book.morag, ids, :phone, ""))
+      } else {
+        _ = book.bo.send(Server.contacts.correct(book.morag, Edit.of(was, now)))
+      })
+    })
+
+    // The name tells which of the two came first.
+    corrected = "Asked M. Bain by phone, on 01632 960009"
+    expect book.requests() == [by_phone, by_phone] or book.requests() == [corrected, corrected]
   })
 }

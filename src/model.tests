@@ -1,14 +1,16 @@
 // Compares the server with a plain model of NOTES.md, over generated weeks of an office's work. The
 // model uses none of the server's code. Its days are counted from March 1, on which a scene starts.
 import calls { Edit, Seen }
+import email { Email }
 import time { Date }
 import server/scenarios { TestClient, kill, start }
 import ./account { signed_in }
+import ./book/log { Channel }
 import ./book/withdrawal { Status }
 import ./book/work { News, march }
 import ./cards { WorkCard }
 import ./chasing { Pile, Totals }
-import ./contacts { add_contact }
+import ./contacts { ContactForm, add_contact }
 import ./main { play }
 import ./notices { add_notice }
 import ./people { editor, officer }
@@ -27,12 +29,21 @@ const contact_names: List<Text> = ["Morag", "Iain", "Priya"]
 type Days = Int where -2 <= it <= 9
 type DaysAgo = Int where -2 <= it <= 45
 
-// News is from the work's own contact, apart from `seconds_date`.
+// What the book can have for a contact. Each starts with the first.
+table Line | phone: Str         | address: Str {
+  desk     | "+44 1632 960 001" | ""
+  mobile   | "07700 900001"     | "boat@harbour.example"
+  mailbox  | ""                 | "office@harbour.example"
+}
+
+// News is from the work's own contact, apart from `seconds_date`. A plain `ask` is by phone.
 type Step =
   | wait(Days)
   | add_work(Place, Harbor, Days?)
   | retitle(Job)
   | ask(Job, Harbor)
+  | ask_by(Job, Harbor, Channel)
+  | correct_contact(Harbor, Line)
   | no_change(Job)
   | new_date(Job, Days)
   | seconds_date(Job, Days)
@@ -66,7 +77,11 @@ data ModelWork {
   corrections: List<Int> = [],
 }
 
+data ModelRequest { notice: Int, went_to: Text? }
+
 data Model {
+  lines: List<Line> = [:desk, :desk, :desk],
+  requests: List<ModelRequest> = [],
   today: Int = 0,
   works: List<ModelWork>,
   correctors: List<Person> = [],
@@ -86,8 +101,10 @@ fn Model.take_step(edit self, step: Step) -> Bool {
     :correct_notice(job, person) =>
       return @correct_notice(@works[job.among(@works.size)].notice, person)
     :add_work(place, harbor, days) => return @add_work(Int(place), Int(harbor), days)
+    :ask(job, harbor) => return @ask(job, harbor, :phone)
+    :ask_by(job, harbor, channel) => return @ask(job, harbor, channel)
+    :correct_contact(harbor, line) => @lines[Int(harbor)] = line
     :retitle(job)
-        | :ask(job, _)
         | :no_change(job)
         | :new_date(job, _)
         | :seconds_date(job, _)
@@ -102,6 +119,23 @@ fn Model.take_step(edit self, step: Step) -> Bool {
     }
   }
 
+  true
+}
+
+fn Model.ask(edit self, job: Job, harbor: Harbor, channel: Channel) -> Bool {
+  (position, today, line) = (job.among(@works.size), @today, @lines[Int(harbor)])
+  notice = @works[position].notice
+  if @withdrawn.has(notice) or not @works[position].take_step(:ask(job, harbor), today) {
+    return false
+  }
+
+  written = match channel {
+    :phone => line.phone
+    :email => line.address
+    :radio | :letter => ""
+  }
+
+  @requests.push(ModelRequest { notice, went_to: if written == "" { none } else { Text(written) } })
   true
 }
 
@@ -338,8 +372,14 @@ fn Scene.take_step(edit self, step: Step, today: Int) {
         title: "{was.title}.",
       })))
     }
-    :ask(job, harbor) =>
-      ann.send(Server.chasing.log_request(@contacts[Int(harbor)], [@card(job).id], :phone, ""))
+    :ask(job, harbor) => @ask(job, harbor, :phone)
+    :ask_by(job, harbor, channel) => @ask(job, harbor, channel)
+    :correct_contact(harbor, line) => {
+      id = copy @contacts[Int(harbor)]
+      was = ann.send(Server.contacts.file(id)).form else panic("Ann is an officer")
+      now = ContactForm { ..was, phone: line.phone, email: Email.read(line.address) }
+      _ = ann.send(Server.contacts.correct(id, Edit.of(was, now)))
+    }
     :no_change(job) => @send_news(ann, job, :no_change)
     :new_date(job, days) => @send_news(ann, job, :new_date(date_of(today + days)))
     :seconds_date(job, days) => {
@@ -367,6 +407,10 @@ fn Scene.take_step(edit self, step: Step, today: Int) {
       start([])
     }
   }
+}
+
+fn Scene.ask(self, job: Job, harbor: Harbor, channel: Channel) {
+  @people[0].send(Server.chasing.log_request(@contacts[Int(harbor)], [@card(job).id], channel, ""))
 }
 
 // As the form does, this only names the work's own contact if it has a second.
@@ -421,7 +465,12 @@ fn compare(steps: [Step]) {
 fn compare_notices(scene: Scene, model: Model) {
   var ready = List<Text>()
   for notice, id in scene.notices {
-    shown = scene.people[0].send(Server.notices.file(id)).notice
+    file = scene.people[0].send(Server.notices.file(id))
+    requests = file.log.reversed().filter(line => line.event is :asked(_))
+    expect requests.map(line => copy line.destination)
+      == model.requests.filter(it => it.notice == notice).map(it => it.went_to)
+
+    shown = file.notice
     works = model.works.filter(work => work.notice == notice)
     expect shown.status == model.status(notice)
     expect shown.late_corrections.map(it => it.by)
@@ -591,6 +640,27 @@ test "the server agrees with the model as second contacts are asked, heard and c
       :name_second(:light, :morag), :hand_over(:light), :wait(9), :wait(1),
       :finish(:light, :ann, 0), :name_second(:light, :iain),
     ]
+  )
+}
+
+// Nor do they often correct a contact between requests. Iain is second, and can soon be asked.
+type Approach = ask(Harbor, Channel) | correct(Harbor, Line) | wait(Days) | hand_over
+type Approaches = List<Approach> where it.size <= 10
+
+test "the server agrees with the model on where each request went" (approaches: Approaches)
+    with scenarios {
+  set_time_limit(3m)
+  first: List<Step> = [
+    :name_second(:light, :iain), :correct_contact(:iain, :mobile), :ask(:light, :morag), :wait(1),
+  ]
+
+  compare(
+    first + approaches.map(approach => match approach {
+      :ask(harbor, channel) => Step.ask_by(:light, harbor, channel)
+      :correct(harbor, line) => :correct_contact(harbor, line)
+      :wait(days) => :wait(days)
+      :hand_over => :hand_over(:light)
+    })
   )
 }
 
