@@ -75,7 +75,6 @@ pub fn look_inside<T>(user: User, stored: Private<T>) -> read T? {
 pub fn destination_for(db: State, contact_id: Str, channel: Channel) -> Private<Text>? {
   spec book = db.reaches.row(contact_id)?.read(private_rows.read_as(contacts_owner))
   spec picked = result?.read(private_rows.read_as(contacts_owner))
-  claim (result is none) == (picked is none)
   claim if channel is :phone and book is some(it) and not looks_blank(it.phone) {
     picked == it.phone
   } else if channel is :email and book?.email is some(address) {

@@ -253,7 +253,7 @@ export mutation log_request(
         or (first.log.row(key) is none
           and db.log.row(key) is some(entry)
           and entry.logged == stamp
-          and entry.event is :asked(_)
+          and entry.event == :asked(channel)
           and entry.contact is some(asked)
           and asked.id == contact_id
           and first.contacts.row(contact_id)?.name == asked.name
@@ -271,6 +271,16 @@ export mutation log_request(
     invariant every work_id: Text {
       identical(db.works.row(work_id), first.works.row(work_id)) or any key: (Text, Text) {
         first.log.row(key) is none and db.log.row(key)?.work_id == work_id
+      }
+    }
+
+    // Each of those entries has the destination, and no other has been touched.
+    invariant db.destinations.has_same_origin(first.destinations)
+    invariant every key: (Text, Text) {
+      if first.log.row(key) is none and db.log.row(key) is not none and destination is not none {
+        first.destinations.row(key) is none and identical(db.destinations.row(key), destination)
+      } else {
+        identical(db.destinations.row(key), first.destinations.row(key))
       }
     }
 

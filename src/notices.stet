@@ -32,7 +32,10 @@ pub data NoticeFile { today: Date, notice: NoticeCard, log: List<LogLine> }
 export query file(user: User, db: State, now: Now, zone: ServerZone, id: Text) -> NoticeFile {
   notice = db.notice(id)
   outlook = Outlook(db, user, now, zone)
-  lines = db.log.all().under(id).reversed().map(row => log_line(db, user, row.key(), row.value()))
+
+  // The proof in privacy.stet can follow a private table into a list's `map`, but not a walk's.
+  entries = db.log.all().under(id).reversed().to_list()
+  lines = entries.map(((key, entry)) => log_line(db, user, key, entry))
   NoticeFile {
     today: outlook.today(),
     notice: cards.notice_card(db, outlook, id, notice),

@@ -174,7 +174,10 @@ pub fn requests_name_who_may_be_asked(before: State, after: State) -> Bool {
 pub fn requests_keep_where_they_went(before: State, after: State) -> Bool {
   after.log.all_changes(before.log, (key, _, now) => {
     (some(:asked(channel)), some(asked)) = (now?.event, now?.contact) else return true
-    after.destinations.get(key) == access.destination_for(before, asked.id, channel)
+    match access.destination_for(before, asked.id, channel) {
+      some(destination) => after.destinations.get(key) == destination
+      none => after.destinations.get(key) == before.destinations.get(key)
+    }
   })
 }
 
