@@ -19,6 +19,8 @@
   background: var(--input);
 }
 .log strong { font-weight: 600 }
+/* A number moves to the next line whole, unless it's too long for one. */
+.log .destination { display: inline-block; white-space: pre-wrap }
 .log q { white-space: pre-line }
 
 .meanwhile { padding: .75rem 1rem 0; border-radius: var(--radius); background: var(--caution-soft) }

@@ -1,5 +1,5 @@
 // A notice's log, and a contact's.
-import ../../src/book/log { Channel, Event, Replaced }
+import ../../src/book/log { Event, Replaced }
 import ../../src/contacts { CorrectionLine }
 import ../../src/notices { LogLine }
 import ./words
@@ -13,7 +13,13 @@ pub view Log(lines: [LogLine]) {
   <ol class="log">
     for line in lines[..@shown] {
       <li>
-        <strong>{describe(line.event, line.contact, line.destination)}</strong>
+        <strong>
+          {describe(line.event, line.contact)}
+          if line.destination is some(destination) {
+            if line.event is :asked(:phone) { ", on " } else { ", at " }
+            <span class="destination">{destination}</span>
+          }
+        </strong>
         if line.event is :heard(_) and line.contact is some(name) {
           <span class="giver">"Given by {name}"</span>
         }
@@ -62,7 +68,7 @@ pub view ReplacedFields(fields: [Replaced]) {
   }
 }
 
-fn describe(event: Event, contact: Text?, destination: Text?) -> Text {
+fn describe(event: Event, contact: Text?) -> Text {
   match event {
     :notice_entered => "Notice entered"
     :notice_corrected(_) => "Notice corrected"
@@ -78,7 +84,7 @@ fn describe(event: Event, contact: Text?, destination: Text?) -> Text {
     :reopened => "Reopened"
     :withdrawn => "Notice withdrawn"
     :asked(channel) => if contact is some(name) {
-      "Asked {name} by {channel.name}{where_to(channel, destination)}"
+      "Asked {name} by {channel.name}"
     } else {
       "Asked by {channel.name}"
     }
@@ -86,9 +92,4 @@ fn describe(event: Event, contact: Text?, destination: Text?) -> Text {
     :heard(:new_date(date)) => "Now expected {words.date(date)}"
     :heard(:finished(date)) => "Confirmed finished on {words.date(date)}"
   }
-}
-
-fn where_to(channel: Channel, destination: Text?) -> Text {
-  known = destination else return ""
-  if channel is :phone { ", on {known}" } else { ", at {known}" }
 }

@@ -1,3 +1,3 @@
 // No mutation writes these kinds of entry any more, so no scene can show one.
-expect describe(:handed_over("Iain"), none, none) == "Handed over to Iain"
-expect describe(:asked(:phone), none, none) == "Asked by phone"
+expect describe(:handed_over("Iain"), none) == "Handed over to Iain"
+expect describe(:asked(:phone), none) == "Asked by phone"
