@@ -4,6 +4,8 @@ A chart office's follow-up book. Officers enter each temporary notice and the wo
 
 When a work is handed over, its dates that have passed or been replaced stay with the outgoing contact, and one that's still to come goes with the work, unless a second contact gave it. A handover is also how to mend a work that was entered for the wrong contact, and the book can't tell the two apart. So any date that has passed or been replaced by then stays with the wrong contact for good.
 
+A request by phone or email is logged with the number or address that the book had for that contact at that moment. The book can't know what was really dialed or typed. Officers and above see it in the request's entry, even once the contact's details have been corrected, and readers never do.
+
 A finish is refused if it's more than 30 days before both today and the notice's issue date. A wrong date within that limit isn't caught, and can still turn missed dates into kept ones until someone reopens the work. The limit goes by the issue date as it was typed.
 
     ADMIN_EMAIL=you@example.com ADMIN_PASSWORD=a-long-password stet run --watch
@@ -21,6 +23,7 @@ These are proved of every mutation, including any that's added later, and are al
 - A work never moves to another notice, and its notice and its contacts are always in the book. Its second contact is never its own.
 - Each naming, change or removal of a second contact is logged with their names at the time, and only restarts the wait if it comes with a handover.
 - A request's entry names the work's own contact, or its second if two or more requests are unanswered. That it's the one who was asked is only tested, and so is counting the unanswered requests from the log, here and below.
+- A request by phone or email is saved with the number or address that the book has for the contact whom its entry names, exactly as written, unless there's none or the number looks blank. No other entry is given one, none is added later, and none is changed or removed. That an officer is shown it with the right entry is only tested.
 - News of a work with two contacts names one of them in the log, and a confirmation has the same one.
 - A notice is never given a number that another has, even one that's withdrawn. That case, width, spaces and invisible characters are ignored in comparing them is only tested.
 - No name, organization, notice's number, place or subject, or work's title is given text that looks blank, and nor is a finish's evidence or a reopening's reason. Which characters count as invisible, and the same rule for a contact's only phone number, is only tested.
@@ -45,16 +48,17 @@ These are proved of the functions that decide:
 - A bulletin has just the notices that were withdrawn from its first day to its last, both included, and is refused only if the first is after the last. That it lists none twice, and that the page asks for the chosen days and copies every line, is only tested.
 - An officer's news of an open work in force goes through, as they gave it, unless the work's log has grown since they saw it, it names someone who isn't one of the work's contacts or nobody where there are two, a new date has passed or is already expected, or a finish is in the future, is past that 30-day limit or has no evidence. A strike or a reopening is refused too if the log has grown.
 - A request changes only works that it names and that the contact can be asked about: their own, and those for which they're second with two or more unanswered. An officer's is accepted exactly when it names some, and all are such works, open and in force. That the page names the right contact, that every one of those works is then marked as asked, and that the other mutations accept what they should, is only tested.
-- One function can look inside a contact's phone number, email address and notes, and it gives a reader nothing. Changing them makes no difference to a reader's reply or refusal from any query in src/privacy.stet, which lists all that read the book today. That says nothing of timing. That no mutation gives them away, or copies them into the log, is only tested.
+- Where requests went makes no difference to any count, check or pile that a query in src/privacy.stet gives, whoever asks.
+- One function can give out a contact's phone number, email address and notes, or where a request went, and it gives a reader nothing. The only other that can look inside them copies a number or an address into a request's private row. Changing any of them makes no difference to a reader's reply or refusal from any query in src/privacy.stet, which lists all that read the book today. That says nothing of timing. That no mutation gives them away, or copies them into the part of the log that readers see, is only tested.
 
 The proofs go by accounts. An admin could invite themselves under a second address, and withdraw a notice on their own confirmation. And a notice is the same one however it's corrected, so they don't say that its works still match its number and wording. That's left to the second person, who is shown the corrections. Nor can the book know whether a confirmation is true, or whether the server's clock is right. The proofs take Stet's store and sign-in on trust, and say nothing of a call that panics, which saves nothing.
 
 ## What's only tested
-Everything else, which includes all that the page shows, who may sign in and manage people, lost replies, crashes, and people acting at once. src/rules.tests breaks each rule on purpose, and src/model.tests compares the server with a plain model over generated weeks of work. test/full_book.py runs the built server with 2,000 notices in force, 30 requests on each work and the longest searches. test/older_book.py opens a book that the first release saved, test/lax_book.py one with numbers, texts and finishes that are now refused, and test/silent_book.py one from before unanswered requests were counted.
+Everything else, which includes all that the page shows, who may sign in and manage people, lost replies, crashes, and people acting at once. src/rules.tests breaks each rule on purpose, and src/model.tests compares the server with a plain model over generated weeks of work. test/full_book.py runs the built server with 2,000 notices in force, 30 requests on each work and the longest searches. test/older_book.py opens a book that the first release saved, test/lax_book.py one with numbers, texts and finishes that are now refused, test/silent_book.py one from before unanswered requests were counted, and test/asked_book.py one from before requests kept where they went.
 
 ## Finding your way
 - src/book/ has the works, the schedule, the count of unanswered requests and the test for a withdrawal, as plain functions. Start there.
-- src/state.stet has the tables and names their rules, and src/rules.stet says what each rule means. src/access.stet says who may do what, and src/privacy.stet has the proof of what a reader can't learn.
+- src/state.stet has the tables and names their rules, and src/rules.stet says what each rule means. src/access.stet says who may do what, and src/privacy.stet has the proofs of what a reader can't learn, and that where a request went moves no check.
 - src/routes.stet lists the files of queries and mutations, and site/src/app.stet the screens.
 - src/busy_office.tests fills a book, for pictures: in `stet eval src/main.stet`, try `busy_office().officer.open_tab("/").screenshot("round")`.
 
