@@ -13,45 +13,87 @@ A finish is refused if it's more than 30 days before both today and the notice's
 Sign in at http://127.0.0.1:8081, and invite your colleagues from People. With no mail settings, their links are printed in the terminal. The server also starts with no settings at all, but nobody can sign in until there's an admin. `stet test` runs the tests, and `stet prove` the proofs. The tests and `--watch` need Node 22.15 or later.
 
 ## What's proved
-These are proved of every mutation, including any that's added later, and are also checked as each change is saved. They're about changes, so they say nothing of what an earlier release saved.
-- A notice is only withdrawn by an editor or an admin, when it has works and every one is confirmed finished by some other account. After that, neither it nor its works change.
-- Nobody withdraws a notice whose log has their own correction of it after a confirmation that hasn't been reopened since, or corrects and withdraws it in one change. That the log is read back in the order in which it was written is only tested.
-- A finish is only confirmed by an officer or above, in their own name and with evidence that isn't blank, so no job or passing date can do it. It's never more than 30 days before both the day it's confirmed and its notice's issue date at that time. The earliest day that a refusal names is only tested.
-- A confirmed work only changes by being reopened, with a reason. That puts it in doubt, and leaves its details and its dates as they were.
-- A reader changes no contact, notice, work or log entry, and none of those is ever deleted.
-- Only an admin sets a colleague's name, and nobody's is changed or removed once they've joined, even by themselves. That an invitation, or canceling one, only touches someone who hasn't joined is checked on every call.
-- A work never moves to another notice, and its notice and its contacts are always in the book. Its second contact is never its own.
-- Each naming, change or removal of a second contact is logged with their names at the time, and only restarts the wait if it comes with a handover.
-- A request's entry names the work's own contact, or its second if two or more requests are unanswered. That it's the one who was asked is only tested, and so is counting the unanswered requests from the log, here and below.
-- A request by phone or email is saved with the number or address that the book has for the contact whom its entry names, exactly as written, unless there's none or the number looks blank. No other entry is given one, none is added later, and none is changed or removed. That an officer is shown it with the right entry is only tested.
-- News of a work with two contacts names one of them in the log, and a confirmation has the same one.
-- A notice is never given a number that another has, even one that's withdrawn. That case, width, spaces and invisible characters are ignored in comparing them is only tested.
-- No name, organization, notice's number, place or subject, or work's title is given text that looks blank, and nor is a finish's evidence or a reopening's reason. Which characters count as invisible, and the same rule for a contact's only phone number, is only tested.
-- Each change to a notice or a work adds to that notice's log, and a work's entry is about that work. No entry is rewritten.
-- The log has each notice and work that's entered, each date that's given or struck out, each finish with its evidence, each reopening and each withdrawal, and tells of none of those that didn't happen. A correction's entry keeps every field that it replaced, and a handover's names both contacts. A request's channel and note, and the note on other news, are only tested.
-- Each correction of a contact adds to that contact's log, and no entry is rewritten or added for no change. An entry's only texts are the name and the organization that it replaced, and it says whether anything changed among the phone number, email address and notes. Which of those three it names is only tested. If someone types a phone number as a name, readers see it, and the log keeps it.
-- Each new entry, date, confirmation and withdrawal has the name of whoever saved it, the clock's time, and a day that's within one of UTC's. The exact day is below.
-- A date that was given stays on its work, unless whoever logged it strikes it out within an hour.
-- A handover leaves with the outgoing contact each date that has been replaced, or has passed by its entry's day, and no other, apart from those that have stayed with someone already. A new date stays with the second contact if its entry says that they gave it, and otherwise belongs to the work's own. One that has stayed with someone never moves to anyone else.
-- The day that a work's next check is counted from only moves when the log says that it was asked about, heard of or put in doubt, and then to that entry's day.
+NOTES.md has the rules in full. This says how much of them is proved, and “Where the proofs stop” applies to all of it.
 
-These are proved of the functions that decide:
-- One function makes every stamp, and gives it the day that its time zone shows at that moment. A confirmation's type lets no finish be dated after its stamp's day, so none is in the future. That each mutation passes on the server's own zone is only tested. A zone that's more than a day from UTC is stopped by a check on every call.
-- The interval starts at 16 days, and each missed date halves it, down to one. A contact's count is over the works of just the notices in force. That none of those is listed twice is only tested. A work goes by its own contact's interval, or by its second's if that's shorter and the latest date counts for them.
-- A date is only kept if a finish is confirmed by then. Otherwise it's missed once it passes or is put back, and waiting never lowers the count.
-- Each missed date is in exactly one contact's count, and a handover leaves everyone's count as it was. Finding the works for a contact's all-time record, and adding them up, is only tested.
-- An unfinished work always has a next check. That's at once if it's in doubt. Otherwise it's counted from when it was last asked about or heard of: one interval with no request unanswered, half with one and a quarter with more, but at least a day. It's the day after a date that was still to come then, if that's sooner.
-- More unanswered requests never mean a longer wait. A request confirms nothing, and changes no date and nobody's missed dates.
-- Every unfinished work in force is given one of Due, Awaiting a reply and Coming up, and is due from the day of its check. It has also gone quiet exactly when four or more requests are unanswered. It goes under its second contact if it's due with two or more, or awaits a reply and they were asked last, and otherwise under its own. Finding who was asked last, that no work comes twice, and grouping, ordering and counting the piles are only tested.
-- A correction of an open work that leaves the second contact alone keeps them, unless it hands the work to them, which leaves it with none. That the form and the mutation pass on what was entered is only tested.
-- A notice is ready exactly when it's in force, has works, and all of them are confirmed. An editor's withdrawal then goes through, unless they logged one of the confirmations, have corrected the notice since one of them, or the notice's log has grown since they saw it. Which corrections are shown with a ready notice is only tested.
-- A bulletin has just the notices that were withdrawn from its first day to its last, both included, and is refused only if the first is after the last. That it lists none twice, and that the page asks for the chosen days and copies every line, is only tested.
-- An officer's news of an open work in force goes through, as they gave it, unless the work's log has grown since they saw it, it names someone who isn't one of the work's contacts or nobody where there are two, a new date has passed or is already expected, or a finish is in the future, is past that 30-day limit or has no evidence. A strike or a reopening is refused too if the log has grown.
-- A request changes only works that it names and that the contact can be asked about: their own, and those for which they're second with two or more unanswered. An officer's is accepted exactly when it names some, and all are such works, open and in force. That the page names the right contact, that every one of those works is then marked as asked, and that the other mutations accept what they should, is only tested.
-- Where requests went makes no difference to any count, check or pile that a query in src/privacy.stet gives, whoever asks.
-- One function can give out a contact's phone number, email address and notes, or where a request went, and it gives a reader nothing. The only other that can look inside them copies a number or an address into a request's private row. Changing any of them makes no difference to a reader's reply or refusal from any query in src/privacy.stet, which lists all that read the book today. That says nothing of timing. That no mutation gives them away, or copies them into the part of the log that readers see, is only tested.
+### Of every change to the book
+These hold for every change, including any kind that's added later, and are checked again as each one is saved. They say nothing of what an earlier release saved.
 
-The proofs go by accounts. An admin could invite themselves under a second address, and withdraw a notice on their own confirmation. And a notice is the same one however it's corrected, so they don't say that its works still match its number and wording. That's left to the second person, who is shown the corrections. Nor can the book know whether a confirmation is true, or whether the server's clock is right. The proofs take Stet's store and sign-in on trust, and say nothing of a call that panics, which saves nothing.
+Finishing and withdrawing:
+- Only an officer or above confirms a finish, in their own name and with evidence. No passing date or background job can do it.
+- A finish is never more than 30 days before both the day it's confirmed and the issue date that its notice has then. The earliest day that a refusal names is only tested.
+- A confirmed work only changes by being reopened, with a reason. That puts it in doubt, and leaves its details and dates as they were.
+- Only an editor or an admin withdraws a notice, and only if it has works and someone else confirmed every one. After that, neither it nor its works change.
+- Nobody withdraws a notice that they corrected after one of its confirmations was logged, unless that work has been reopened since. Nor can one change both correct and withdraw it.
+
+Dates and checks:
+- A date stays on its work, unless whoever logged it strikes it out within an hour.
+- A new date counts for the second contact if the log says that they gave it, and otherwise for the work's own contact.
+- At a handover, the outgoing contact keeps just those of their dates that have passed or been replaced. Once a date has stayed with an outgoing or a second contact, it never moves.
+- The wait for a check only restarts when the log says that the work was asked about, heard of or put in doubt, and it restarts from that day. A change of second contact doesn't restart it.
+
+Contacts and requests:
+- A work never moves to another notice. Its notice and its contacts are always in the book, and its second contact is never its own.
+- A request's entry names the work's own contact, or its second if two or more requests are unanswered.
+- A request by phone or email keeps the number or address that the book has for that contact when it's logged, exactly as written, unless there's none or the number looks blank. It's never changed, removed or filled in later, and no other entry has one.
+- News of a work with two contacts is credited to one of them, and a confirmation has the same one as its entry.
+
+The record:
+- A reader changes no contact, notice, work or log entry. Nobody deletes one, or rewrites an entry.
+- Every change to a notice or a work adds an entry about it to the notice's log.
+- The log has each notice and work that's entered, each date that's given or struck out, each finish with its evidence, each reopening and each withdrawal. It tells of none that didn't happen. A request's channel and note, and the note on other news, are only tested.
+- A correction of a notice or a work keeps in the log what it replaced. A handover or a change of second contact is logged with the contacts' names at the time.
+- A contact's log gains an entry for each correction, and for nothing else. The entry keeps a name or organization that was replaced. Of the phone number, email address and notes, it says only whether they changed. Which of those three it names is only tested.
+- Each new entry, date, confirmation and withdrawal is signed with the account that saved it and the clock's time.
+- No notice is given a number that another has, even a withdrawn one. That the comparison ignores case, full-width characters, spaces and invisible characters is only tested.
+- Text that looks blank is never saved as a new name, organization, notice's number, place or subject, work's title, evidence or reason for reopening. The same rule for a contact's only phone number is only tested.
+- Only an admin sets a colleague's name, and nobody's is changed or removed once they've joined. That sending or canceling an invitation never touches someone who has joined is checked on every call.
+
+### Of the functions that decide
+Missed dates:
+- A date is kept exactly when the work's confirmed finish is on or before it, however late that's logged. Otherwise it's missed as soon as it's put back, or once it has passed, unless it was replaced by an earlier date.
+- Each missed date counts for exactly one contact. Waiting never lowers anyone's count, and neither a handover nor a request changes it.
+- A contact's interval starts at 16 days. Each date that they've missed under a notice in force halves it, down to one day.
+- A work goes by its own contact's interval, or by its second's if that's shorter and the latest date counts for them.
+
+Checks:
+- An unfinished work always has a next check, which is at once if it's in doubt.
+- Otherwise the wait runs from its entry, or its last news or request. It's one interval with no request unanswered, half with one and a quarter with more, but at least a day. So each request restarts the wait, but more of them never make it longer.
+- If the latest date hadn't passed when the wait began, the check comes on the day after it, if that's sooner.
+- Every unfinished work in force is given one of Due, Awaiting a reply and Coming up, and is due from the day of its check. It has also gone quiet exactly when four or more requests are unanswered.
+- A work is listed under its second contact if it's due with two or more unanswered, or awaits a reply and they were asked last. Any other is under its own contact.
+
+What goes through:
+- An officer's request is accepted exactly when it names some works, and all are open, in force and ones that the contact can be asked about. It confirms nothing, changes no date and touches no other work. That every work it names is then marked as asked is only tested.
+- An officer's news of an open work in force is saved as they gave it, and is refused only if:
+  - something has been logged about the work since they saw it;
+  - it's credited to someone who isn't one of the work's contacts, or to nobody where there are two;
+  - a new date has passed, or is already expected; or
+  - a finish is in the future, is past the 30-day limit or has no evidence.
+- A strike or a reopening is also refused if something has been logged about the work since it was shown.
+- Correcting an open work keeps its second contact, unless that's what is corrected. If the work is handed to them and no other is named, it has none.
+- A notice is ready exactly when it's in force, has works, and all of them are confirmed. An editor's withdrawal then goes through, unless their own confirmation or correction bars them, or the notice's log has grown since they saw it.
+- A bulletin has just the notices that were withdrawn from its first day to its last, both included. It's refused only if the first is after the last.
+- The day on a signature is the one that the given time zone shows at that moment, and no finish is dated after it. That each change uses the office's zone is only tested. That the zone is within a day of UTC is checked on every call.
+
+Numbers, addresses and notes:
+- Whatever a reader looks up, they get the same answer or refusal whatever a contact's phone number, email address and notes are, and wherever requests went. A contact's log does tell them when one of those details was corrected.
+- Only one function can give out those details or where a request went, and it gives a reader nothing. That saving a change never gives them away, or copies them to where readers can see, is only tested.
+- Where requests went makes no difference to anyone's counts, checks or piles.
+
+The first and last of these three cover the queries in src/privacy.stet, which are all that read the book today. They say nothing of timing. A number that someone types in a name or in a log entry's note is shown to readers, and the log keeps it.
+
+### Where the proofs stop
+Several rules rest on jobs that are only tested:
+- **Getting from the book to the screen, and back.** That covers handing each function the right works, listing, grouping and counting its answers with none left out or repeated, and passing on what a form was given. So the lists, the totals, a contact's all-time record, a bulletin's lines, the corrections shown with a ready notice and the address shown with a request are only tested. So is that a request names the contact who was really picked.
+- **Reading the log.** That covers its order, who was asked last, and counting unanswered requests. Several on one day count as one.
+- **What the words mean:** how the four roles rank, and which characters count as invisible.
+- **That other fair changes go through,** such as entering a notice or reopening a work.
+
+And some things are outside the proofs altogether:
+- They go by accounts, and not by people. An admin could invite themselves under a second address, and withdraw a notice on their own confirmation. Two accounts can also have the same name, and the log shows only names.
+- They don't say that a notice's works still match its number and wording once it's corrected. The editor is shown the corrections since a confirmation. A correction that's saved before the first confirmation is only in the log and bars nobody, even if the officer already had their form open.
+- The book can't know whether a confirmation is true, where a request really went, or whether the server's clock is right.
+- They take Stet's store and sign-in on trust, and say nothing of a call that panics, which saves nothing.
 
 ## What's only tested
 Everything else, which includes all that the page shows, who may sign in and manage people, lost replies, crashes, and people acting at once. src/rules.tests breaks each rule on purpose, and src/model.tests compares the server with a plain model over generated weeks of work. test/full_book.py runs the built server with 2,000 notices in force, 30 requests on each work and the longest searches. test/older_book.py opens a book that the first release saved, test/lax_book.py one with numbers, texts and finishes that are now refused, test/silent_book.py one from before unanswered requests were counted, and test/asked_book.py one from before requests kept where they went.
