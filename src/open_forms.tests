@@ -2,7 +2,7 @@
 import test_tabs { BrowserTab, css }
 import server/scenarios { TestClient, becomes_true, wait }
 import ./book/work { march }
-import ./chasing { send_request }
+import ./chasing { Pile, send_request }
 import ./contacts { add_contact }
 import ./main { play }
 import ./people { editor, officer }
@@ -63,13 +63,14 @@ fn Meanwhile.happen(self, bo: TestClient, id: Str) {
 }
 
 // Opens each screen that has a work's buttons.
-fn open_each_screen(ann: TestClient, id: Str) -> BrowserTab {
-  ann.open_tab(each("/", "/notices/{id}", "/contacts/{work_card(ann, id).details.contact_id}"))
+pub fn open_each_screen(ann: TestClient, id: Str, pile: Pile = :due) -> BrowserTab {
+  morag = work_card(ann, id).details.contact_id
+  ann.open_tab(each("/?pile={pile.name}", "/notices/{id}", "/contacts/{morag}"))
 }
 
 // When the colleague's change reaches the page: before the first press, only after it, or while
 // it's on its way.
-type Timing = shown | unheard | overtaking
+pub type Timing = shown | unheard | overtaking
 
 test "news is kept on every screen whatever a colleague does, and is logged once that's shown" {
   set_time_limit(3m)
