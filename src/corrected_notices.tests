@@ -1,9 +1,13 @@
 // A notice's correction counts as a change to each of its works.
+import calls { Edit, Seen }
+import tasks
 import test_tabs { BrowserTab, css }
 import server/scenarios { TestClient, wait }
 import ./book/work { march }
+import ./cards { Version }
+import ./contacts { contact_form }
 import ./main { play }
-import ./notices { add_notice }
+import ./notices { add_notice, notice_details }
 import ./open_forms { Timing, open_each_screen }
 import ./people { editor, officer }
 import ./withdrawals { send_correction, send_withdrawal }
@@ -139,5 +143,98 @@ test "an officer's own correction of the notice doesn't stop the news that they 
     tab.click("Log news of Dredging")
     tab.click("Log it")
     expect tab.texts(css(".log strong"))[..2] == ["No change reported", "Notice corrected"]
+  })
+}
+
+// ## Any changes, under any decision
+
+type NoticeField = number | issue_date | place | subject | charts | wording
+
+// What can happen after a screen has shown Dredging. `correct_and_undo` corrects its notice twice.
+type Change =
+  | correct(NoticeField)
+  | correct_and_undo
+  | save_notice_unchanged
+  | correct_other_notice
+  | news_of_other_work
+  | add_other_work
+  | rename_contact
+
+type Changes = List<Change> where it.size <= 4
+type Decision = news | finish | strike | reopening
+
+fn Change.happen(self, bo: TestClient, id: Str, other_id: Str) {
+  morag = work_card(bo, id).details.contact_id
+  match self {
+    :correct(field) => send_correction(bo, id, it => match field {
+      :number => it.number += "a"
+      :issue_date => it.issued_on = march(it.issued_on.day + 1)
+      :place => it.place += "a"
+      :subject => it.subject += "a"
+      :charts => it.charts += "a"
+      :wording => it.wording += "a"
+    })
+    :correct_and_undo => {
+      was = copy bo.send(Server.notices.file(id)).notice.details
+      send_correction(bo, id, it => it.place = "Mull")
+      send_correction(bo, id, it => it = was)
+    }
+    :save_notice_unchanged => send_correction(bo, id, _ => {})
+    :correct_other_notice => send_correction(bo, other_id, it => it.wording += "a")
+    :news_of_other_work => send_news(bo, id, :no_change, position: 1)
+    :add_other_work => _ = add_work(bo, id, "Light", morag, none)
+    :rename_contact => {
+      name = work_card(bo, id).contact_name
+      _ = bo.send(
+        Server.contacts.correct(morag, Edit.of(contact_form(name), contact_form("{name}a")))
+      )
+    }
+  }
+}
+
+fn Decision.send(self, ann: TestClient, seen: Seen<Version>) {
+  match self {
+    :news => ann.send(Server.works.log_news(seen, :no_change, ""))
+    :finish => ann.send(Server.works.log_news(seen, :finished(march(1)), "It has sailed."))
+    :strike => ann.send(Server.works.strike_date(seen))
+    :reopening => ann.send(Server.works.reopen(seen, "It's back."))
+  }
+}
+
+test "a decision is stopped if its own notice has been corrected, and by none of the rest" (
+  changes: Changes,
+  decision: Decision,
+) {
+  set_time_limit(3m)
+  play(() => {
+    (ann, bo) = (officer("ann"), officer("bo"))
+    (id, other_id) = (add_dredging(ann, march(10)), add_notice(ann, "14"))
+    _ = add_work(ann, id, "Buoy", work_card(ann, id).details.contact_id, none)
+    if decision is :reopening { send_news(ann, id, :finished(march(1))) }
+    seen = Seen.of(work_card(ann, id).version)
+    for change in changes { change.happen(bo, id, other_id) }
+
+    if changes.any(it => it is :correct(_) | :correct_and_undo) {
+      expect decision.send(ann, seen) fails e and e.code == "changed_elsewhere"
+      decision.send(ann, Seen.of(work_card(ann, id).version))
+    } else {
+      decision.send(ann, seen)
+    }
+  })
+}
+
+test "a finish that races with its notice's correction is either logged first or refused" {
+  play(() => {
+    (ann, ed) = (officer("ann"), editor("ed"))
+    id = add_dredging(ann, none)
+    finish =
+      Server.works.log_news(Seen.of(work_card(ann, id).version), :finished(march(1)), "Gone.")
+    correction = Server.notices.correct(id, Edit.of(notice_details("12"), notice_details("13")))
+    _ = simulate(only: [], () => tasks.map_index(2, i => {
+      if i == 0 { ann.post_call(finish).status() } else { ed.post_call(correction).status() }
+    }))
+
+    expect ann.send(Server.notices.file(id)).log[0].event is :notice_corrected(_)
+    expect send_withdrawal(ed, id) fails e and e.kind is :forbidden
   })
 }

@@ -86,15 +86,24 @@ pub WorkIndexes is store.Indexes<Text, Work> {
   }
 }
 
-pub data LogIndexes { work: store.Index<Text> }
+pub data LogIndexes {
+  work: store.Index<Text>,
+  correction: store.Index<Text>,  // a notice's corrections, by its id
+}
 
 pub LogIndexes is store.Indexes<(Text, Text), Entry> {
-  fn add_keys(edit self, _key: (Text, Text), entry: Entry) {
+  fn add_keys(edit self, key: (Text, Text), entry: Entry) {
     claim every id: Text {
       @work.has(id) == ((old @work).has(id) or entry.work_id == id)
     }
 
+    claim every id: Text {
+      @correction.has(id)
+        == ((old @correction).has(id) or (key.0 == id and entry.event is :notice_corrected(_)))
+    }
+
     if entry.work_id is some(id) { @work.add(id) }
+    if entry.event is :notice_corrected(_) { @correction.add(key.0) }
   }
 }
 
@@ -202,6 +211,12 @@ pub fn State.entries_about(self, work_id: Str) -> Int {
   claim result == min(@log.rows_with(it => it.work, work_id).size(), 1 << 50)
 
   @log.count_by(it => it.work, work_id)
+}
+
+pub fn State.corrections_of(self, notice_id: Str) -> Int {
+  claim result == min(@log.rows_with(it => it.correction, notice_id).size(), 1 << 50)
+
+  @log.count_by(it => it.correction, notice_id)
 }
 
 pub fn State.silence_of(self, work_id: Str) -> Silence {

@@ -63,7 +63,7 @@ export mutation log_news(
       and was is some(open)
       and open.confirmation is none
       and old db.is_in_force(open.notice_id)
-      and seen.value.entries == old db.entries_about(seen.value.id)
+      and is_up_to_date(old db, seen.value)
       and if giver is none {
         open.details.second_id is none
       } else {
@@ -169,7 +169,7 @@ fn log_second(edit db: State, edit tx: Tx, id: Str, work: Work, was: Text?, stam
 
 export mutation strike_date(edit db: State, edit tx: Tx, zone: ServerZone, seen: Seen<Version>) {
   // So it's the date that they were shown, and not a later one.
-  claim if succeeds { seen.value.entries == old db.entries_about(seen.value.id) }
+  claim if succeeds { is_up_to_date(old db, seen.value) }
 
   stamp = access.stamp(tx, zone, :keep_book)
   var work = work_as_seen(db, seen)
@@ -186,7 +186,7 @@ export mutation reopen(
   reason: Note,
 ) {
   // So it's the confirmation that they were shown, and not a later one.
-  claim if succeeds { seen.value.entries == old db.entries_about(seen.value.id) }
+  claim if succeeds { is_up_to_date(old db, seen.value) }
 
   stamp = access.stamp(tx, zone, :keep_book)
   var work = work_as_seen(db, seen)
@@ -199,9 +199,16 @@ export mutation reopen(
   db.log_work(edit tx, seen.value.id, work, :reopened, reason, stamp)
 }
 
-// Refuses if anything has been logged about the work since the person's screen showed it.
+// The log only grows, so a screen from before an entry about the work, or from before a correction
+// of its notice, counted fewer.
+spec fn is_up_to_date(db: State, shown: Version) -> Bool {
+  db.works.row(shown.id) is some(work)
+    and shown.entries == db.entries_about(shown.id) + db.corrections_of(work.notice_id)
+}
+
+// Refuses if the work or its notice has changed since the person's screen showed it.
 fn work_as_seen(db: State, seen: Seen<Version>) -> Work {
-  claim if succeeds { seen.value.entries == db.entries_about(seen.value.id) }
+  claim if succeeds { is_up_to_date(db, seen.value) }
 
   id = seen.value.id
   work = db.work_in_force(id)
