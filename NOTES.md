@@ -29,6 +29,7 @@ Nobody joins without an admin's invitation, and a visitor sees nothing. Each rol
 - A notice is only withdrawn if it has works, and every one is confirmed finished.
 - The editor who withdraws it logged none of those confirmations. That goes for admins too. One of their own is enough to bar them, so an office with a single editor should leave confirmations to its officers. The rule goes by accounts, and the owner accepts that limit.
 - Nobody withdraws a notice on a confirmation that's older than their own correction of it, whichever field that changed. That goes for admins, and for corrections from before this rule. Another editor may withdraw it, or a colleague may reopen those works and confirm them again.
+- No finish is confirmed from a screen that's older than the notice's latest correction.
 - A confirmed work can't be altered without being reopened, which cancels the confirmation.
 - A withdrawn notice and its works never change again.
 - Every withdrawal is in exactly one of any run of bulletins that covers its day without overlap.
@@ -70,8 +71,8 @@ Nobody joins without an admin's invitation, and a visitor sees nothing. Each rol
 - A new expected date can't be in the past.
 - A confirmation has to say how the finish is known, and a reopening has to say why.
 - A work that was canceled, or entered by mistake, is closed by confirming it with a note that says so.
-- News, a strike or a reopening is refused if the work has changed since it was shown, and so is a withdrawal if the notice or any of its works has.
-- A work's form stays open, with all that was entered, when the work leaves the list. It shows what has been logged about the work since it opened. News is then stopped once, and the next press logs it if the work is still open.
+- News, a strike or a reopening is refused if the work has changed since it was shown, and so is a withdrawal if the notice or any of its works has. A notice's correction, of any field, counts as a change to each of its works. An entry about another work doesn't.
+- A work's form stays open, with all that was entered, when the work leaves the list. It shows its notice's present number and place, what has been logged about the work since it opened, and each correction of the notice since then, with what it replaced. News or a reopening is then stopped once, and the next press logs it if the work still allows that.
 - Whether a correction came after a confirmation goes by the order of the log, and not by the clock. Changing a field back doesn't lift the bar.
 - Wherever a notice is shown as ready, which includes the list of notices, each correction since a confirmation that still stands is shown with it, newest first: who, when, and what it replaced.
 - The bulletin's list and its copy go from a first day to a last, both included. They start as today and the six days before, and a first day after the last is refused. A copy has only what has been withdrawn by then, so the screen warns of a bulletin that includes today.

@@ -39,8 +39,9 @@ pub fn contact_card(db: State, user: User, outlook: Outlook, id: Str) -> Contact
 // Every change is logged, so the number of entries tells whether a screen is out of date.
 pub data Version { id: Text, entries: Int }
 
-pub fn version_of_work(db: State, id: Str) -> Version {
-  Version { id, entries: db.entries_about(id) }
+// A notice's correction counts as a change to each of its works.
+pub fn version_of_work(db: State, id: Str, work: Work) -> Version {
+  Version { id, entries: db.entries_about(id) + db.corrections_of(work.notice_id) }
 }
 
 pub fn version_of_notice(db: State, id: Str) -> Version {
@@ -124,7 +125,7 @@ pub fn work_card(db: State, outlook: Outlook, id: Str, work: Work) -> WorkCard {
   silence = db.silence_of(id)
   WorkCard {
     id,
-    version: version_of_work(db, id),
+    version: version_of_work(db, id, work),
     details: work.details,
     notice_id: work.notice_id,
     notice_number: notice.details.number,

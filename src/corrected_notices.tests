@@ -3,13 +3,14 @@ import calls { Edit, Seen }
 import tasks
 import test_tabs { BrowserTab, css }
 import server/scenarios { TestClient, wait }
+import ./account { sign_in_by_form, signed_in }
 import ./book/work { march }
 import ./cards { Version }
 import ./contacts { contact_form }
 import ./main { play }
 import ./notices { add_notice, notice_details }
 import ./open_forms { Timing, open_each_screen }
-import ./people { editor, officer }
+import ./people { editor, invited, officer }
 import ./withdrawals { send_correction, send_withdrawal }
 import ./works { add_dredging, add_work, send_news, work_card }
 
@@ -143,6 +144,61 @@ test "an officer's own correction of the notice doesn't stop the news that they 
     tab.click("Log news of Dredging")
     tab.click("Log it")
     expect tab.texts(css(".log strong"))[..2] == ["No change reported", "Notice corrected"]
+  })
+}
+
+fn end_sessions(user_id: Str) {
+  admin = signed_in("admin")
+  for is_disabled in [true, false] { admin.send(Server.people.set_disabled(user_id, is_disabled)) }
+  wait(5s)
+}
+
+test "a correction that reaches the page as an officer signs in again stops their finish too" {
+  play(() => {
+    ann = officer("ann")
+    (id, ed) = (add_dredging(ann, none), editor("ed"))
+    (bo, bo_id) = invited("bo", :officer)
+    tab = bo.open_tab("/notices/{id}")
+    tab.click("Log news of Dredging")
+    tab.click("Finished")
+    tab.type("How do you know?", "Morag saw it sail.")
+    end_sessions(bo_id)
+    renumber(ed, id)
+    sign_in_by_form(tab, "bo", "a-password")
+    tab.click("Log it")
+    expect work_card(ann, id).finish is none and shows_the_renumbering(tab)
+    tab.click("Log it")
+    expect work_card(ann, id).finish?.evidence == "Morag saw it sail."
+  })
+}
+
+test "and so it does a strike or a withdrawal whose question is open" {
+  play(() => {
+    ((bo, bo_id), ed) = (invited("bo", :editor), editor("ed"))
+    (id, is_strike) = (add_dredging(bo, march(10)), each(true, false))
+    if not is_strike { send_news(officer("ann"), id, :finished(march(1))) }
+    tab = bo.open_tab("/notices/{id}")
+    tab.click(if is_strike { "More about Dredging" } else { "Withdraw 12" })
+    if is_strike { tab.click("Strike out the last date…") }
+    end_sessions(bo_id)
+    renumber(ed, id)
+    sign_in_by_form(tab, "bo", "a-password")
+    tab.click(if is_strike { "Strike it out" } else { "Withdraw it" })
+    expect ed.send(Server.notices.file(id)).log[0].event is :notice_corrected(_)
+  })
+}
+
+test "a form can show all of many corrections" {
+  play(() => {
+    (ann, bo) = (officer("ann"), officer("bo"))
+    id = add_dredging(ann, none)
+    tab = ann.open_tab("/?pile=coming_up")
+    tab.click("Log news of Dredging")
+    for _ in 0..13 { send_correction(bo, id, it => it.wording += ".") }
+    wait(5s)
+    tab.click("Log it")
+    tab.click("Show all 13 entries")
+    expect tab.count(css("dialog .log li")) == 13
   })
 }
 

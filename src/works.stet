@@ -212,7 +212,7 @@ fn work_as_seen(db: State, seen: Seen<Version>) -> Work {
 
   id = seen.value.id
   work = db.work_in_force(id)
-  seen.check_unchanged(cards.version_of_work(db, id))
+  seen.check_unchanged(cards.version_of_work(db, id, work))
   work
 }
 

@@ -33,11 +33,12 @@ pub view Log(lines: [LogLine]) {
     }
   </ol>
   if @shown < lines.size {
-    <button class="link" on.click={@shows_all = true}>"Show all {lines.size} entries"</button>
+    <button type="button" class="link" on.click={@shows_all = true}>"Show all {lines.size} entries"</button>
   }
 }
 
-// What colleagues have logged about a work while its form has been open.
+// What colleagues have logged about a work, or corrected in its notice, while its form has been
+// open.
 pub view LoggedMeanwhile(lines: [LogLine]) {
   if not lines.is_empty() {
     <div class="meanwhile" role="status">

@@ -8,7 +8,7 @@ import ../../src/works
 import ./controls { Field, FormButtons, FormDialog, LongField }
 import ./log_view { LoggedMeanwhile }
 import ./words
-import ./work_view { Unanswered }
+import ./work_view { Unanswered, UnderNotice }
 
 table Answer | label: Str {
   no_change  | "No change"
@@ -16,11 +16,13 @@ table Answer | label: Str {
   finished   | "Finished"
 }
 
+// In both forms, `on.stop` says that a press was stopped because `seen` is out of date.
 pub view NewsDialog(
   work: WorkCard,
   changes: [LogLine],
   seen: Seen<Version>,
   today: Date,
+  on.stop,
   on.close,
 ) {
   var answer = Answer.no_change
@@ -33,11 +35,15 @@ pub view NewsDialog(
     <form
       key={work.id}
       on.submit={
-        await Server.works.log_news(seen, form, giver: @giver)
+        await Server.works.log_news(seen, form, giver: @giver) catch error {
+          if error.code == "changed_elsewhere" { on.stop() }
+          fail error
+        }
         toasts.show("The news is logged.", kind: :success)
         await on.close()
       }
     >
+      <UnderNotice work={work}/>
       <Unanswered work={work} today={today}/>
       if @asks_who { <GiverChoice work={work} giver={edit @giver}/> }
       <fieldset class="choices">
@@ -118,15 +124,19 @@ fn consequence(work: WorkCard, answer: Answer, today: Date) -> Text {
   }
 }
 
-pub view ReopenDialog(work: WorkCard, changes: [LogLine], seen: Seen<Version>, on.close) {
+pub view ReopenDialog(work: WorkCard, changes: [LogLine], seen: Seen<Version>, on.stop, on.close) {
   <FormDialog title="Reopen {work.details.title}" on.close={on.close()}>
     <form
       key={work.id}
       on.submit={
-        await Server.works.reopen(seen, form)
+        await Server.works.reopen(seen, form) catch error {
+          if error.code == "changed_elsewhere" { on.stop() }
+          fail error
+        }
         await on.close()
       }
     >
+      <UnderNotice work={work}/>
       <p>"This cancels the confirmation, and makes the work due for a check today."</p>
       <LongField label="Why?" name="reason" autofocus/>
       <LoggedMeanwhile lines={changes}/>

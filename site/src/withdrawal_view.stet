@@ -13,11 +13,12 @@ pub view WithdrawalBar(notice: NoticeCard) {
   live decision = calls.deciding_on(notice.version)
 
   fn confirm_and_withdraw() {
+    seen = copy @decision.seen
     question = "Withdraw {@number}?"
     detail = "Mariners will no longer be warned about {notice.details.place}. This can't be undone."
     if await dialog.confirm(question, detail: detail, accept: "Withdraw it") {
       done = "{@number} is withdrawn."
-      await Server.withdrawals.withdraw(@decision.seen)
+      await Server.withdrawals.withdraw(seen)
       toasts.show(done, kind: :success)
     }
   }

@@ -13,26 +13,20 @@ import ./work_forms { CorrectWorkDialog }
 
 pub type Form = news | correction | reopening
 
-// `work` is as it was shown when the form was opened. If its row had changed by then, only the
-// row's decision knows whether that was a colleague's doing, and so `seen` is the row's.
-pub data OpenForm { form: Form, work: WorkCard, seen: Seen<Version>? }
+// `work` is as it was shown when the form was opened. `seen` is its row's, since only that knows
+// whether a colleague had just changed it.
+pub data OpenForm { form: Form, work: WorkCard, seen: Seen<Version> }
 
 pub view WorkActions(work: WorkCard, on.open: OpenForm) {
   live title = work.details.title
   live decision = calls.deciding_on(work.version)
-  var first_drawn = work.version
 
-  fn open(form: Form) {
-    on.open(OpenForm {
-      form,
-      work,
-      seen: if work.version != @first_drawn { @decision.seen } else { none },
-    })
-  }
+  fn open(form: Form) { on.open(OpenForm { form, work, seen: @decision.seen }) }
 
   action strike(given: GivenDate) {
     skip if running
 
+    seen = copy @decision.seen
     question = "Strike out {words.date(given.date)}{words.whose(given)}?"
     detail = "This is for a date that you logged by mistake. The log will show that you did."
     if await dialog.confirm(
@@ -41,7 +35,7 @@ pub view WorkActions(work: WorkCard, on.open: OpenForm) {
       accept: "Strike it out",
       is_destructive: true,
     ) {
-      await Server.works.strike_date(@decision.seen)
+      await Server.works.strike_date(seen)
     }
   }
 
@@ -71,10 +65,16 @@ pub view WorkDialog(opened: OpenForm, today: Date, on.close) {
   live latest = Server.notices.file(opened.work.notice_id)
   live file = calls.keep_previous(@latest)
   live work = @file.value?.notice.works.first_where(it => it.id == opened.work.id) else opened.work
-  live lines = (@file.value?.log else []).filter(line => line.work_id == opened.work.id)
+  live lines = (@file.value?.log else []).filter(
+    line => line.work_id == opened.work.id or line.event is :notice_corrected(_)
+  )
   live changes = @lines[..@work.version.entries - opened.work.version.entries]
-  live decision = calls.deciding_on(@work.version)
-  live seen = if @changes.is_empty() and opened.seen is some(it) { it } else { @decision.seen }
+
+  // This only moves on once a press has been stopped. `deciding_on` would let through a change that
+  // comes with the answer to any call, such as signing in again.
+  var seen = opened.seen
+
+  fn catch_up() { @seen = Seen.of(@work.version) }
 
   match opened.form {
     :news => <NewsDialog
@@ -82,6 +82,7 @@ pub view WorkDialog(opened: OpenForm, today: Date, on.close) {
       changes={@changes}
       seen={@seen}
       today={today}
+      on.stop={catch_up()}
       on.close={on.close()}
     />
     :correction => <CorrectWorkDialog
@@ -90,6 +91,12 @@ pub view WorkDialog(opened: OpenForm, today: Date, on.close) {
       today={today}
       on.close={on.close()}
     />
-    :reopening => <ReopenDialog work={@work} changes={@changes} seen={@seen} on.close={on.close()}/>
+    :reopening => <ReopenDialog
+      work={@work}
+      changes={@changes}
+      seen={@seen}
+      on.stop={catch_up()}
+      on.close={on.close()}
+    />
   }
 }

@@ -12,7 +12,7 @@ import ./contact_forms { NewContactDialog }
 import ./controls { Field, FormButtons, FormDialog }
 import ./log_view { LoggedMeanwhile }
 import ./words
-import ./work_view { Unanswered }
+import ./work_view { Unanswered, UnderNotice }
 
 type ContactBox = own | second
 
@@ -62,6 +62,7 @@ pub view CorrectWorkDialog(work: WorkCard, changes: [LogLine], today: Date, on.c
         await on.close()
       }
     >
+      <UnderNotice work={work}/>
       <Unanswered work={work} today={today}/>
       <WorkFields work={edit @draft} on.new_contact={@adding_for = value}/>
       <p class="muted">

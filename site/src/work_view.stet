@@ -80,6 +80,11 @@ view Quotation(work: WorkCard, today: Date) {
   }
 }
 
+// For a work's form, which a link would take them away from.
+pub view UnderNotice(work: WorkCard) {
+  <p class="under-notice">"Under notice " <b>"{work.notice_number} {work.place}"</b></p>
+}
+
 pub view NoticeLink(work: WorkCard) {
   <p><a href="/notices/{work.notice_id}">"{work.notice_number} {work.place}"</a></p>
 }
