@@ -1,9 +1,10 @@
 // What becomes of an invitation when the admin who sent it is disabled or demoted.
+import tasks
 import test_tabs { css }
 import server/scenarios { TestClient, anonymous, checkpoint, kill, start }
 import ./account { mailed_code, signed_in }
 import ./main { play }
-import ./people { invited }
+import ./people { id_of, invited }
 import ./reset
 import ./roles { Role }
 
@@ -63,5 +64,102 @@ test "an invitation belongs to whoever sent it last" {
     bea.send(Server.people.set_disabled(al_id, true))
     join(zed)
     expect join(yan) fails e and e.code == "bad-link"
+  })
+}
+
+// ## Any run of invitations and removals
+
+// The first admin gives the roles and does the disabling.
+type Sender = al | bea
+type Guest = zed | yan
+
+type Step =
+  | invite(Sender, Guest, Role)
+  | join(Guest)
+  | cancel(Guest)
+  | set_role(Sender, Role)
+  | set_disabled(Sender, Bool)
+  | restart
+
+type Steps = List<Step> where it.size <= 8
+
+// `waits_on` is the sender of a link that should still work.
+data Link { code: Text, waits_on: Sender? }
+
+test "just the links that wait on an admin who has stayed one let anybody join" (steps: Steps) {
+  set_time_limit(3m)
+  play(() => {
+    first = signed_in("admin")
+    ids = Sender.all.map(sender => invited(sender.name, :admin).1)
+    var links = Map<Guest, Link>(), joined = Set<Guest>()
+    var demoted = Set<Sender>(), disabled = Set<Sender>()
+    opening: List<Step> = [:invite(:al, :zed, :admin), :invite(:bea, :yan, :reader)]
+    for step in opening + steps + [:join(:zed), :join(:yan)] {
+      match step {
+        :invite(sender, guest, role) => {
+          if demoted.has(sender) or disabled.has(sender) or joined.has(guest) { continue }
+          code = invite(signed_in(sender.name), guest.name, role)
+          links[guest] = Link { code, waits_on: sender }
+        }
+        :join(guest) => {
+          if joined.has(guest) { continue }
+          is_refused = join(links[guest].code) fails e and e.code == "bad-link"
+          expect is_refused == (links[guest].waits_on is none)
+          if not is_refused { _ = joined.add(guest) }
+          links[guest].waits_on = none
+        }
+        :cancel(guest) => if links[guest].waits_on is not none {
+          first.send(Server.people.uninvite(id_of(first, guest.name)))
+          links[guest].waits_on = none
+        }
+        :set_role(sender, role) => {
+          first.send(Server.people.set_role(ids[Int(sender)], role))
+          _ = if role is :admin { demoted.swap_remove(sender) } else { demoted.add(sender) }
+        }
+        :set_disabled(sender, is_disabled) => {
+          first.send(Server.people.set_disabled(ids[Int(sender)], is_disabled))
+          _ = if is_disabled { disabled.add(sender) } else { disabled.swap_remove(sender) }
+        }
+        :restart => {
+          kill()
+          start([])
+        }
+      }
+
+      for guest in links.keys() {
+        if links[guest].waits_on is some(sender) and (demoted.has(sender) or disabled.has(sender)) {
+          links[guest].waits_on = none
+        }
+
+        expect names(first).has(guest.name)
+          == (joined.has(guest) or links[guest].waits_on is not none)
+      }
+    }
+  })
+}
+
+test "an invitation that races with its sender's removal is refused or canceled" {
+  play(() => {
+    ((al, al_id), bea) = (invited("Al", :admin), signed_in("admin"))
+    invitation = Server.people.invite("Zed", "zed@example.com", :admin)
+    removal = each(Server.people.set_disabled(al_id, true), Server.people.set_role(al_id, :editor))
+    _ = simulate(only: [], () => tasks.map_index(2, i => {
+      if i == 0 { al.post_call(invitation).status() } else { bea.post_call(removal).status() }
+    }))
+
+    expect names(bea) == ["Admin", "Al"]
+  })
+}
+
+test "someone who joins as their sender is disabled is either in for good or not at all" {
+  play(() => {
+    ((al, al_id), bea) = (invited("Al", :admin), signed_in("admin"))
+    joining = Server.reset.set_password(invite(al, "Zed", :officer), "a-password")
+    removal = Server.people.set_disabled(al_id, true)
+    went = simulate(only: [], () => tasks.map_index(2, i => {
+      (if i == 0 { anonymous().post_call(joining) } else { bea.post_call(removal) }).status() < 300
+    }))
+
+    expect went[1] and names(bea).has("Zed") == went[0]
   })
 }

@@ -19,7 +19,7 @@ pub fn reader(name: Str) -> TestClient { invited(name, :reader).0 }
 pub fn officer(name: Str) -> TestClient { invited(name, :officer).0 }
 pub fn editor(name: Str) -> TestClient { invited(name, :editor).0 }
 
-fn id_of(staff: TestClient, name: Str) -> Text {
+pub fn id_of(staff: TestClient, name: Str) -> Text {
   everyone = staff.send(Server.people.list())
   copy (everyone.first_where(it => it.email == "{name.lower_ascii()}@example.com")
     else panic("not listed")).id
