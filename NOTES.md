@@ -14,6 +14,8 @@ Nobody joins without an admin's invitation, and a visitor sees nothing. Each rol
 | Editor | Withdraw notices |
 | Admin | Invite people, give them roles and disable them |
 
+Nobody joins on an invitation whose recorded sender has since been disabled or demoted.
+
 ### Checking
 - Each missed finish date halves the checking interval, down to one day.
 - A date that passes never counts as completion. The work is chased until a person confirms that it's finished, in their own name.
@@ -84,5 +86,6 @@ Nobody joins without an admin's invitation, and a visitor sees nothing. Each rol
 - Works show a contact's present name, and correcting it moves no missed date. So the form says that a different person needs a new contact and a handover.
 - The app sends contacts no mail. It drafts a message for the officer to send.
 - An admin whom ADMIN_EMAIL adds takes the first name that nobody has among “Admin”, “Admin 2”, “Admin 3” and so on. That ignores case, and counts people who are invited or disabled. Earlier admins keep their names, even if two are “Admin”.
+- An invitation belongs to whoever sent it last, and People shows that name while it waits. Disabling or demoting an admin cancels each of theirs that's waiting, whatever its role, as “Cancel the invitation” does. Restoring the admin brings none back, and anyone who has joined stays.
 - A sign-in lasts 30 days at most.
 - Days begin and end in the server's time zone, which the setting TZ chooses.

@@ -1,6 +1,6 @@
 // What becomes of an invitation when the admin who sent it is disabled or demoted.
 import tasks
-import test_tabs { css }
+import test_tabs { BrowserTab, css }
 import server/scenarios { TestClient, anonymous, checkpoint, kill, start }
 import ./account { mailed_code, signed_in }
 import ./main { play }
@@ -25,6 +25,11 @@ fn names(admin: TestClient) -> List<Text> {
   admin.send(Server.people.list()).map(person => person.name).sorted()
 }
 
+// Each person whom People shows with a sender.
+fn senders(tab: BrowserTab) -> List<Text> {
+  tab.texts(css("tr:has(.sender) :is(b, .sender)")).chunks(2).map(pair => pair.join(": "))
+}
+
 test "an admin who is disabled or demoted loses their waiting invitations, for good" {
   play(() => {
     ((al, _), (bea, _)) = (invited("Al", :admin), invited("Bea", :admin))
@@ -32,6 +37,7 @@ test "an admin who is disabled or demoted loses their waiting invitations, for g
     (xia, wyn) = (invite(al, "Xia", :officer), invite(bea, "Wyn", :officer))
     join(xia)
     tab = bea.open_tab("/people")
+    expect senders(tab) == ["Wyn: Invited by Bea", "Yan: Invited by Al", "Zed: Invited by Al"]
     (removal, restoration) = each(("Disable", "Enable"), ("Make editor", "Make admin"))
     tab.click("Change al@example.com")
     tab.click(removal)
@@ -61,9 +67,21 @@ test "an invitation belongs to whoever sent it last" {
     zed = invite(bea, "Zed", role)
     _ = invite(bea, "Yan", role)
     yan = invite(al, "Yan", role)
+    expect senders(bea.open_tab("/people")) == ["Yan: Invited by Al", "Zed: Invited by Bea"]
     bea.send(Server.people.set_disabled(al_id, true))
     join(zed)
     expect join(yan) fails e and e.code == "bad-link"
+  })
+}
+
+test "an invitation is canceled even if it has been disabled, or has been given another role" {
+  play(() => {
+    ((al, al_id), bea) = (invited("Al", :admin), signed_in("admin"))
+    _ = invite(al, "Zed", :reader)
+    zed = id_of(bea, "Zed")
+    bea.send(each(Server.people.set_disabled(zed, true), Server.people.set_role(zed, :admin)))
+    bea.send(Server.people.set_disabled(al_id, true))
+    expect names(bea) == ["Admin", "Al"]
   })
 }
 

@@ -8,6 +8,7 @@ import unicode
 import server/backend { After, Staff, Tx }
 import server/members
 import server/password_reset
+import ./access
 import ./account
 import ./account_mail
 import ./book/blank { check_can_be_seen, looks_blank }
@@ -43,12 +44,14 @@ fn free_admin_name(db: State) -> Name {
   name
 }
 
+// `invited_by` is the name of whoever sent an invitation that's waiting, if the book has it.
 pub data Person {
   key id: Text,
   name: Text,
   email: Text,
   role: Role,
   is_invited: Bool,
+  invited_by: Text?,
   is_disabled: Bool,
   may_change: Bool,
 }
@@ -62,6 +65,7 @@ export query list(staff: Staff) -> List<Person> {
     email: member.name,
     role: roles.with_rank(member.role),
     is_invited: member.invited,
+    invited_by: database.state().senders.get(member.id).map(id => account.name_of(database.state(), id)),
     is_disabled: member.disabled,
     may_change: member.id != staff.id,
   })
@@ -87,30 +91,45 @@ Invitation is backend.Change {
     }
 
     db.names.put(member.id, @name)
+    db.senders.put(member.id, tx.user_id)
   }
 }
 
-// Removes someone who hasn't accepted, which ends their link and frees their address.
 export mutation uninvite(staff: Staff, edit db: State, edit tx: Tx, id: Text) {
-  members.withdraw_invitation(edit tx, id, members.as_staff(staff), database)
-  if tx.members.get(id) is not none { panic("withdrawing an invitation removes its account") }
-  db.names.remove(id)
+  cancel_invitations(staff, edit db, edit tx, [id])
 }
 
-export mutation set_role(staff: Staff, edit _db: State, edit tx: Tx, id: Text, role: Role) {
+// Removes people who haven't accepted, which ends their links and frees their addresses.
+fn cancel_invitations(staff: Staff, edit db: State, edit tx: Tx, ids: [Text]) {
+  for id in ids { members.withdraw_invitation(edit tx, id, members.as_staff(staff), database) }
+  for id in ids {
+    if tx.members.get(id) is not none { panic("withdrawing an invitation removes its account") }
+    db.names.remove(id)
+    db.senders.remove(id)
+  }
+}
+
+// An admin's invitations go when the admin does, or one of those links could let them back in.
+fn invited_by(db: State, admin_id: Str) -> List<Text> {
+  db.senders.all().to_list().filter(((_, sender)) => sender == admin_id).map(((id, _)) => id)
+}
+
+export mutation set_role(staff: Staff, edit db: State, edit tx: Tx, id: Text, role: Role) {
   members.set_role(edit tx, id, role.rank(), members.as_staff(staff), database)
+  if not access.may(role.rank(), :manage_people) { cancel_invitations(staff, edit db, edit tx, invited_by(db, id)) }
 }
 
 // For someone who has left. They're signed out and can't sign in, and their rows stay.
 export mutation set_disabled(
   staff: Staff,
-  edit _db: State,
+  edit db: State,
   edit tx: Tx,
   id: Text,
   is_disabled: Bool,
 ) {
   if is_disabled {
     members.disable(edit tx, id, members.as_staff(staff), database)
+    cancel_invitations(staff, edit db, edit tx, invited_by(db, id))
   } else {
     members.enable(edit tx, id, members.as_staff(staff), database)
   }

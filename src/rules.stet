@@ -27,10 +27,33 @@ pub fn names_are_fixed_on_joining(before: State, after: State, tx: Tx) -> Bool {
   })
 }
 
+// A change to an account isn't in the State, so this looks at every invitation that's waiting.
+pub fn invitations_have_their_senders(before: State, after: State, tx: Tx) -> Bool {
+  after.senders.all_changes(before.senders, (id, _, now) => {
+    if now is none { tx.members.get(id)?.invited != true } else { now == tx.user_id }
+  })
+    and after.senders.all().values().all(id => {
+      tx.members.get(id) is some(sender)
+        and sender.role >= Role.admin.rank()
+        and not sender.disabled
+    })
+}
+
 // A job has no role, so this also stops one from finishing a work whose date has passed.
 pub fn readers_only_read(before: State, after: State, tx: Tx) -> Bool {
   // A new table won't compile until it's listed here.
-  State { names: _, contacts, reaches, notices, works, log, contact_log, destinations } = after
+  State {
+    names: _,
+    senders: _,
+    contacts,
+    reaches,
+    notices,
+    works,
+    log,
+    contact_log,
+    destinations,
+  } = after
+
   tx.role >= Role.officer.rank()
     or (contacts.all_changes(before.contacts, (_, _, _) => false)
       and reaches.all_changes(before.reaches, (_, _, _) => false)

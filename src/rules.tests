@@ -96,6 +96,53 @@ test "nobody's name changes once they've joined"
   expect broken_by_renaming(has_joined: true, is_herself, none) == rule
 }
 
+type Account = admin | editor | disabled_admin
+
+// Returns the rule that's broken if Al, whose account is now like this, makes this edit. It's given
+// his id and Zed's, who is waiting on an invitation from him if `is_sent`.
+fn broken_by_sender(account: Account, is_sent: Bool, make_edit: fn(edit State, Str, Str)) -> Text {
+  (al, zed, accounts) = accounts_of_al_and_zed(account)
+  var tx = saved_state.fake_tx(al, stamp_of(al).at, Role.admin.rank())
+  tx.members = accounts
+
+  var before = State {}
+  if is_sent { before.senders.insert(zed, al) }
+  var after = copy before
+  make_edit(edit after, al, zed)
+  saved_state.run_rules(before, after, edit tx)
+  if tx.broken_rule is some(rule) { "{rule.text()}" } else { "" }
+}
+
+fn accounts_of_al_and_zed(account: Account) -> (Text, Text, members.Members) {
+  with saved_state.Store = database.open(store_options) {
+    password = members.hash_password("a-password", database)
+    database.change(server_rules.no_caller(), (_, tx) => {
+      al = copy members.add_account(edit tx, "al@example.com", password, database).id
+      zed = copy members.add_account(edit tx, "zed@example.com", members.no_password(), database).id
+      role = if account is :editor { Role.editor } else { Role.admin }
+      members.set_role(edit tx, al, role.rank(), members.allowed_by_app(), database)
+      if account is :disabled_admin {
+        members.disable(edit tx, al, members.allowed_by_app(), database)
+      }
+
+      tx.rollback()
+      (al, zed, copy tx.members)
+    })
+  }
+}
+
+test "an invitation only waits while its sender is an admin who isn't disabled"
+    with Fs, Disk, FileInfo, FileControl = system.FakeDisk.new() {
+  rule = "an invitation only waits while its sender is an admin who isn't disabled"
+  expect broken_by_sender(:admin, is_sent: false, (book, al, zed) => book.senders.put(zed, al))
+    == ""
+  expect broken_by_sender(:admin, is_sent: true, (_, _, _) => {}) == ""
+  expect broken_by_sender(each(:editor, :disabled_admin), is_sent: true, (_, _, _) => {}) == rule
+  expect broken_by_sender(:admin, is_sent: true, (book, _, zed) => book.senders.remove(zed)) == rule
+  expect broken_by_sender(:admin, is_sent: true, (book, _, zed) => book.senders.put(zed, "bo"))
+    == rule
+}
+
 test "only an admin can set someone else's name" {
   expect broken_by("ann", :reader, book => book.names.put("ann", "Ann")) == ""
   expect broken_by("bo", :admin, book => book.names.put("ann", "Ann")) == ""

@@ -18,6 +18,10 @@ import ./rules
 pub type State {
   // The office's own people, by user id. Show these to others, and not email addresses.
   pub names: store.Table<Text, Name> = store.Table(),
+
+  // Who last sent each invitation that's waiting, by the invited person's id. An older book's
+  // invitations aren't here.
+  pub senders: store.Table<Text, Text> = store.Table(),
   pub contacts: store.Table<Text, Contact> = store.Table(),  // by id
   pub reaches: store.Table<Text, Private<Reach>> = store.Table(),  // by contact id
   pub notices: store.Table<Text, Notice, store.InMemory, NoticeIndexes> = store.Table(),  // by id
@@ -279,6 +283,12 @@ pub State is saved_state.Stored {
       rules.names_are_fixed_on_joining(before, after, tx),
     )
     proved require named_for_good
+
+    // A proof doesn't know what the library does to an account, so this one is only checked.
+    tx.guard_rule(
+      "an invitation only waits while its sender is an admin who isn't disabled",
+      rules.invitations_have_their_senders(before, after, tx),
+    )
 
     readers =
       tx.keeps_rule("a reader can't change the book", rules.readers_only_read(before, after, tx))

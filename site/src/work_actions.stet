@@ -74,7 +74,10 @@ pub view WorkDialog(opened: OpenForm, today: Date, on.close) {
   // comes with the answer to any call, such as signing in again.
   var seen = opened.seen
 
-  fn catch_up() { @seen = Seen.of(@work.version) }
+  fn catch_up() {
+    // allow(unchecked-edit): They have just been told that it has changed, and are shown how.
+    @seen = Seen.of(@work.version)
+  }
 
   match opened.form {
     :news => <NewsDialog
