@@ -2,7 +2,7 @@
 import calls { Edit }
 import email { Email }
 import tasks
-import test_tabs { css }
+import test_tabs { BrowserTab, css }
 import server/scenarios { TestClient, kill, start, wait }
 import ./book/log { Channel }
 import ./book/work { march }
@@ -10,6 +10,7 @@ import ./cards { WorkCard }
 import ./contacts { ContactForm, contact_form }
 import ./main { play }
 import ./notices { add_notice }
+import ./open_forms { Timing }
 import ./people { editor, invited, officer, reader }
 import ./account { signed_in }
 import ./withdrawals { send_withdrawal }
@@ -145,18 +146,6 @@ test "a number is kept exactly as it's written" {
   })
 }
 
-test "the number is the one in the book when the request is logged, and not when its form opened" {
-  play(() => {
-    book = entered()
-    tab = book.ann.open_tab("/contacts/{book.morag}")
-    tab.click("Ask for news")
-    tab.click("By phone")
-    book.correct(book.morag, it => it.phone = "01632 960009")
-    tab.click("Log that I asked")
-    expect book.requests() == ["Asked Morag by phone, on 01632 960009"]
-  })
-}
-
 test "an open news form shows where a colleague's request went" {
   play(() => {
     book = entered()
@@ -218,5 +207,86 @@ test "a request that races with a correction has the old number or the new, the 
     // The name tells which of the two came first.
     corrected = "Asked M. Bain by phone, on 01632 960009"
     expect book.requests() == [by_phone, by_phone] or book.requests() == [corrected, corrected]
+  })
+}
+
+// ## A contact who is corrected under the form
+
+// Opens Ann's request on each screen that has one, on March 17.
+fn Book.open_request(self) -> BrowserTab {
+  pass_days(16)
+  tab = @ann.open_tab(each("/", "/contacts/{@morag}"))
+  tab.click(css("button", text: "Ask for news"))
+  tab
+}
+
+fn Book.readdress(self) {
+  @correct(@morag, it => it.email = Email.read("new@port.example"))
+  wait(5s)
+}
+
+test "a mail is drafted to the contact's present address" {
+  play(() => {
+    book = entered()
+    tab = book.open_request()
+    book.readdress()
+    expect (tab.attribute("Open in my mail", "href") else "").starts_with(
+      "mailto:new@port.example?"
+    )
+  })
+}
+
+test "a request is stopped once if its address has changed, and then logged with the new one" {
+  play(() => {
+    book = entered()
+    tab = book.open_request()
+    tab.click("By email")
+    tab.type("Note", "Second try.")
+
+    timing = each(Timing.all)
+    if timing is :unheard { tab.set_network(:offline) }
+    if timing is :overtaking {
+      tab.set_network(:late_request(4s), only: "log_request")
+      tab.click("Log that I asked")
+    }
+
+    book.readdress()
+    tab.set_network(:ok)
+    if timing is not :overtaking { tab.click("Log that I asked") }
+    expect book.requests() == [] and tab.value("Note") == "Second try."
+    expect tab.has_text(css("dialog .form-error"), "email address has changed")
+    expect tab.texts(css("dialog .meanwhile")) == ["Morag's email address is now new@port.example"]
+
+    tab.click("Log that I asked")
+    expect book.requests() == ["Asked Morag by email, at new@port.example"]
+    work = book.dredging()
+    expect work.last_word?.note == "Second try."
+    expect work.silence.unanswered == 1 and work.next_check == march(25)
+  })
+}
+
+test "a request by phone isn't stopped by a new address" {
+  play(() => {
+    book = entered()
+    tab = book.open_request()
+    tab.click("By phone")
+    book.readdress()
+    tab.click("Log that I asked")
+    expect book.requests() == [by_phone]
+  })
+}
+
+test "the number is the one in the book when the request is logged, and not when its form opened" {
+  play(() => {
+    book = entered()
+    tab = book.open_request()
+    tab.click("By phone")
+    book.correct(book.morag, it => it.phone = "01632 960009")
+    tab.click("Log that I asked")
+    expect book.requests() == []
+    expect tab.has_text(css("dialog .form-error"), "phone number has changed")
+    expect tab.texts(css("dialog .meanwhile")) == ["Morag's phone number is now 01632 960009"]
+    tab.click("Log that I asked")
+    expect book.requests() == ["Asked Morag by phone, on 01632 960009"]
   })
 }
