@@ -290,3 +290,67 @@ test "the number is the one in the book when the request is logged, and not when
     expect book.requests() == ["Asked Morag by phone, on 01632 960009"]
   })
 }
+
+// What Bo and Ann can do while her form is open. The number and the address come round again, and
+// the address can be removed.
+type Detail = phone | email | name | notes
+type Move = correct(Detail) | choose(Channel) | press | go_offline
+type Moves = List<Move> where it.size <= 8
+
+fn next_of(values: [Str], value: Str) -> Text {
+  Text(values[((values.find(value) else panic("it's one of them")) + 1) % values.size])
+}
+
+fn Detail.change(self, edit contact: ContactForm) {
+  address = if contact.email is some(it) { Text("{it}") } else { "" }
+  match self {
+    :phone => contact.phone = next_of(["01632 960001", "01632 960009"], contact.phone)
+    :email => contact.email =
+      Email.read(next_of(["morag@harbour.example", "new@port.example", ""], address))
+    :name => contact.name += "a"
+    :notes => contact.hints += "a"
+  }
+}
+
+test "a press is stopped just when its number or address has changed since she was last told" (
+  moves: Moves,
+) {
+  set_time_limit(3m)
+  play(() => {
+    book = entered()
+    tab = book.open_request()
+    var channel = Channel.email, untold = Set<Channel>()
+    for move in moves + [:press, :press] {
+      match move {
+        :correct(detail) => {
+          book.correct(book.morag, it => detail.change(edit it))
+          if detail is :phone { _ = untold.add(:phone) }
+          if detail is :email { _ = untold.add(:email) }
+          wait(5s)
+        }
+        :choose(way) => {
+          tab.click("By {way.name}")
+          channel = way
+        }
+        :go_offline => tab.set_network(:offline, optional: true)
+        :press => {
+          tab.set_network(:ok)
+          tab.click("Log that I asked")
+          is_stopped = untold.swap_remove(channel)
+          expect book.requests().size == if is_stopped { 0 } else { 1 }
+          if not is_stopped { return }
+
+          // She's shown what her next press would log.
+          now = book.bo.send(Server.contacts.file(book.morag)).form else panic("Bo is an officer")
+          present = match (channel, now.email) {
+            (:phone, _) => Text(now.phone)
+            (_, some(address)) => "{address}"
+            (_, none) => "has no email address"
+          }
+
+          expect tab.has_text(css("dialog .meanwhile"), present)
+        }
+      }
+    }
+  })
+}
