@@ -42,6 +42,7 @@ Nobody joins on an invitation whose recorded sender has since been disabled or d
 - The log shows who had a work before and after each handover, by their names at the time. Entries from before this rule name only the new contact.
 - The log shows each naming, change or removal of a second contact, who was asked, and which of a work's two contacts gave its news, by their names at the time. Requests from before this rule name nobody.
 - A request by phone or email keeps, in each work's entry, the number or address that the book had for the contact who was asked when it was logged, exactly as written. No correction, handover or withdrawal changes it. Requests from before this rule have none, and aren't filled in.
+- A request is never logged with a number or address that changed under its form, until the officer has been told.
 - Every correction of a contact is logged on their page, newest first, with who made it and when. The entry keeps a name or organization that it replaced, and of a phone number, email address or notes says only which changed. It's never rewritten. Saving no change logs nothing.
 - A date that a contact gave stays on the work's record. Only whoever logged it can strike it out, within an hour.
 - Nobody's name changes once they've joined, since the log shows it. Until then, inviting them again can change it.
@@ -65,6 +66,7 @@ Nobody joins on an invitation whose recorded sender has since been disabled or d
 - A contact's page lists the open works for which they're second, apart from their own. A request from there covers those that they can be asked about. The list of contacts counts only their own.
 - The draft says when we first asked about each work that has unanswered requests. To a second contact, it adds that the work's own contact hasn't answered.
 - Wherever a request's entry is shown, an officer or above reads where it went, as in “Asked Morag by phone, on 01632 960001” or “Asked Morag by email, at morag@harbour.example”. A reader reads “Asked Morag by phone”, and can't tell whether there was a number.
+- A request's form follows its contact's present details, but keeps its works as they were when it opened. If the number or address for the chosen way of asking has changed since then, the form shows the present one and one press is stopped. That includes one that was added, removed, or changed and changed back. No other correction of the contact stops a request.
 - A request goes through if the book has no number or address for that way of asking, and its entry gives none. A number that has only spaces and invisible characters counts as none.
 - News of a work with a second contact has to say which of the two gave it, and the form picks neither. Either may give it at any time. A confirmation shows the giver's present name. If whoever was picked stops being one of the work's contacts while the form is open, the news is refused until another is picked.
 - Gone quiet has the open works with four or more unanswered, which stay in their usual piles too. The oldest first request comes first. Ties go by notice number, with 9 before 10, and then by the order of entry.

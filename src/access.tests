@@ -73,7 +73,7 @@ test "nor can a reader tell from what officers then do about that contact's work
 
     // A request keeps it, and any of these could show it in the log, which a reader sees.
     for channel in [Channel.phone, :email] {
-      ann.send(Server.chasing.log_request(morag, [work.id], channel, ""))
+      ann.send(chasing.request(ann, morag, [work.id], channel))
     }
 
     send_news(ann, notice_id, :new_date(march(5)))

@@ -79,9 +79,7 @@ pub fn busy_office() -> Office {
   news(ann, jura, 1, :no_change, "On schedule.")
   send_withdrawal(ed, coll)
   pass_days(5)
-  ann.send(
-    Server.chasing.log_request(iain, [work_card(ann, mull).id], Channel.phone, "Left a message.")
-  )
+  ann.send(chasing.request(ann, iain, [work_card(ann, mull).id], Channel.phone, "Left a message."))
   Office { officer: ann, editor: ed, reader: reader("Rae"), notice_id: oban, contact_id: morag }
 }
 

@@ -6,7 +6,7 @@ import server/backend { User }
 import ./access
 import ./account
 import ./book/contact { Contact }
-import ./book/log { Replaced }
+import ./book/log { Channel, Replaced }
 import ./book/notice { Notice, NoticeDetails }
 import ./book/schedule { Outcome }
 import ./book/silence { Silence }
@@ -17,7 +17,34 @@ import ./state { State }
 
 // ## Contacts
 
-pub data ReachCard { phone: Text, email: Email?, hints: Text }
+// What a request by phone or email would be logged with. `correction` is the id of the last entry
+// in the contact's log that changed it, so one that's changed and changed back isn't the same.
+pub data Destination { text: Text?, correction: Text? }
+
+// Returns none for a way of asking that needs no number or address.
+pub fn destination(db: State, user: User, contact_id: Str, channel: Channel) -> Destination? {
+  if channel is :radio | :letter { return none }
+  text = access.destination_for(db, contact_id, channel)
+  corrections = db.contact_log.all().under(contact_id).to_list()
+  last = corrections.last_where(((_, it)) => if channel is :phone {
+    it.has_new_phone
+  } else {
+    it.has_new_email
+  })
+
+  Destination {
+    text: if text is some(stored) { copy access.look_inside(user, stored) } else { none },
+    correction: last?.0.1,
+  }
+}
+
+pub data ReachCard {
+  phone: Text,
+  email: Email?,
+  hints: Text,
+  by_phone: Destination?,
+  by_email: Destination?,
+}
 
 // `reach` is none for someone who may not see it.
 pub data ContactCard { key id: Text, name: Text, organization: Text, reach: ReachCard?, pace: Pace }
@@ -28,8 +55,13 @@ pub fn contact_card(db: State, user: User, outlook: Outlook, id: Str) -> Contact
     id,
     name: contact.name,
     organization: contact.organization,
-    reach: access.reach_of(db, user, id)
-      .map(it => ReachCard { phone: it.phone, email: it.email, hints: it.hints }),
+    reach: access.reach_of(db, user, id).map(it => ReachCard {
+      phone: it.phone,
+      email: it.email,
+      hints: it.hints,
+      by_phone: destination(db, user, id, :phone),
+      by_email: destination(db, user, id, :email),
+    }),
     pace: outlook.pace(id),
   }
 }

@@ -1,5 +1,5 @@
 // The day's round: which contacts to chase, and about what.
-import calls
+import calls { Seen }
 import time { Date }
 import extra/text_order
 import server/backend { Now, ServerZone, Tx, User }
@@ -11,7 +11,7 @@ import ./book/silence { Silence }
 import ./book/stamp { Note }
 import ./book/withdrawal
 import ./book/work { Work }
-import ./cards { ContactCard, WorkCard }
+import ./cards { ContactCard, Destination, WorkCard }
 import ./outlook { Outlook }
 import ./roles { Role }
 import ./state { State }
@@ -195,14 +195,16 @@ fn longest_silent_first(db: State, chases: [Chase]) -> List<Group> {
 }
 
 // Logs one request to this contact for news of all of these works, or of none if there's any that
-// they can't be asked about.
+// they can't be asked about. `seen` is the number or address that the officer knows of.
 export mutation log_request(
+  user: User,
   edit db: State,
   edit tx: Tx,
   zone: ServerZone,
   contact_id: Text,
   work_ids: List<Text>,
   channel: Channel,
+  seen: Seen<Destination?>,
   note: Note,
 ) {
   // No check is put off unless the work's own contact was asked about it, or its second in their
@@ -220,11 +222,23 @@ export mutation log_request(
     }
   }
 
-  // An officer's request goes through if that contact can be asked about every work.
+  // An officer's request goes through if that contact can be asked about every work, and the
+  // number or address is still the one that they know of.
   claim succeeds
     == (old tx.role >= Role.officer.rank()
       and not work_ids.is_empty()
-      and every id in work_ids { may_ask_about(old db, contact_id, id) })
+      and every id in work_ids { may_ask_about(old db, contact_id, id) }
+      and seen.value == cards.destination(old db, user, contact_id, channel))
+
+  // So no entry is given a number or an address that they weren't shown.
+  claim every key: (Text, Text) {
+    if succeeds
+        and user.role >= Role.officer.rank()
+        and (old db.destinations.row(key)) is none
+        and db.destinations.row(key) is some(saved) {
+      access.look_inside(user, saved) == seen.value?.text
+    }
+  }
 
   stamp = access.stamp(tx, zone, :keep_book)
   if work_ids.is_empty() {
@@ -233,6 +247,7 @@ export mutation log_request(
 
   spec first = db
   destination = access.destination_for(db, contact_id, channel)
+  present = cards.destination(db, user, contact_id, channel)
   ids = Set.of(work_ids)
   for_seconds = Set.of(ids.keys().filter(id => db.silence_of(id).calls_for_second()))
   for id in ids {
@@ -303,6 +318,13 @@ export mutation log_request(
       destination: destination,
     )
   }
+
+  // This comes last, so that it only stops a request that the next press would log.
+  detail = if channel is :phone { "phone number" } else { "email address" }
+  seen.check_unchanged(
+    present,
+    message: "The {detail} has changed since you opened this form, so nothing was logged. Check it, and press again.",
+  )
 }
 
 spec fn may_ask_about(db: State, contact_id: Str, work_id: Str) -> Bool {

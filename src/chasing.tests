@@ -1,3 +1,4 @@
+import calls { ExportCall }
 import email { Email }
 import test_tabs { BrowserTab, css }
 import time { Date }
@@ -120,10 +121,28 @@ test "a long list comes a part at a time" {
 
 // ## Asking for news
 
+// The call that a form would make if it were opened now.
+pub fn request(
+  by: TestClient,
+  contact_id: Str,
+  work_ids: [Text],
+  channel: Channel,
+  note: Note = "",
+) -> ExportCall<()> {
+  reach = copy by.send(Server.contacts.file(contact_id)).contact.reach
+  shown = match channel {
+    :phone => reach?.by_phone
+    :email => reach?.by_email
+    :radio | :letter => none
+  }
+
+  Server.chasing.log_request(contact_id, work_ids, channel, Seen.of(shown), note)
+}
+
 // Asks the contact of a notice's first work about it.
 pub fn send_request(by: TestClient, notice_id: Str, note: Note = "") {
   work = work_card(by, notice_id)
-  by.send(Server.chasing.log_request(work.details.contact_id, [work.id], :phone, note))
+  by.send(request(by, work.details.contact_id, [work.id], :phone, note))
 }
 
 test "an officer drafts a request about some of a contact's works, which then await a reply" {
@@ -184,11 +203,10 @@ test "a request is refused whole if it's about nothing or a finished work, or fr
     morag = dredging.details.contact_id
     piling = add_work(ann, notice_id, "Piling", morag, none)
     send_news(ann, notice_id, :finished(march(1)))
-    expect ann.send(Server.chasing.log_request(morag, [], :phone, "")) fails e
-      and e.message.contains("at least one")
-    expect ann.send(Server.chasing.log_request(morag, [piling, dredging.id], :phone, "")) fails e
+    expect ann.send(request(ann, morag, [], :phone)) fails e and e.message.contains("at least one")
+    expect ann.send(request(ann, morag, [piling, dredging.id], :phone)) fails e
       and e.message == "“Dredging” has already been confirmed finished."
-    expect reader("rae").send(Server.chasing.log_request(morag, [piling], :phone, "")) fails e
+    expect reader("rae").send(request(ann, morag, [piling], :phone)) fails e
       and e.kind is :forbidden
     expect ann.send(Server.chasing.totals()).awaiting_reply == 0
   })

@@ -38,7 +38,7 @@ fn entered() -> Book {
 fn Book.dredging(self) -> WorkCard { work_card(@ann, @notice_id) }
 
 fn Book.ask(self, by: TestClient, contact_id: Str, channel: Channel) {
-  by.send(Server.chasing.log_request(contact_id, [@dredging().id], channel, ""))
+  by.send(chasing.request(by, contact_id, [@dredging().id], channel))
 }
 
 // Bo makes every correction.
@@ -190,23 +190,20 @@ test "an officer who becomes a reader can't read where their own request went" {
   })
 }
 
-test "a request that races with a correction has the old number or the new, the same on each work" {
+test "a request that races with a correction has the old number on each work, or is refused" {
   play(() => {
     book = entered()
     ids = [book.dredging().id, add_work(book.ann, book.notice_id, "Piling", book.morag, none)]
     was = book.bo.send(Server.contacts.file(book.morag)).form else panic("Bo is an officer")
     now = ContactForm { ..was, name: "M. Bain", phone: "01632 960009" }
-    simulate(only: [], () => {
-      _ = tasks.map_index(2, i => if i == 0 {
-        book.ann.send(Server.chasing.log_request(book.morag, ids, :phone, ""))
-      } else {
-        _ = book.bo.send(Server.contacts.correct(book.morag, Edit.of(was, now)))
-      })
-    })
+    request = chasing.request(book.ann, book.morag, ids, :phone)
+    correction = Server.contacts.correct(book.morag, Edit.of(was, now))
+    went = simulate(only: [], () => tasks.map_index(2, i => {
+      (if i == 0 { book.ann.post_call(request) } else { book.bo.post_call(correction) }).status()
+        < 300
+    }))
 
-    // The name tells which of the two came first.
-    corrected = "Asked M. Bain by phone, on 01632 960009"
-    expect book.requests() == [by_phone, by_phone] or book.requests() == [corrected, corrected]
+    expect went[1] and book.requests() == List.filled(if went[0] { 2 } else { 0 }, Text(by_phone))
   })
 }
 
@@ -288,6 +285,31 @@ test "the number is the one in the book when the request is logged, and not when
     expect tab.texts(css("dialog .meanwhile")) == ["Morag's phone number is now 01632 960009"]
     tab.click("Log that I asked")
     expect book.requests() == ["Asked Morag by phone, on 01632 960009"]
+  })
+}
+
+test "an address that's changed and changed back stops the press, since she may have used it" {
+  play(() => {
+    book = entered()
+    tab = book.open_request()
+    book.readdress()
+    book.correct(book.morag, it => it.email = Email.read("morag@harbour.example"))
+    tab.click("Log that I asked")
+    expect book.requests() == []
+    tab.click("Log that I asked")
+    expect book.requests() == [by_email]
+  })
+}
+
+test "the form follows the contact even once their works have left the list" {
+  play(() => {
+    book = entered()
+    tab = book.open_request()
+    send_news(book.bo, book.notice_id, :no_change)
+    book.correct(book.morag, it => it.name = "Morag Bain")
+    book.readdress()
+    expect tab.texts(css("dialog h2, dialog .meanwhile"))
+      == ["Ask Morag Bain for news", "Morag Bain's email address is now new@port.example"]
   })
 }
 

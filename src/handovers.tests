@@ -261,7 +261,7 @@ test "a request and a handover at the same moment leave the work due, whichever 
     id = work_card(book.ann, book.notice_id).id
     was = WorkForm { title: "Dredging", contact_id: book.morag }
     handover = Server.works.correct(id, Edit.of(was, WorkForm { ..was, contact_id: book.iain }))
-    (request, bo) = (Server.chasing.log_request(book.morag, [id], :phone, ""), officer("bo"))
+    (request, bo) = (chasing.request(book.ann, book.morag, [id], :phone), officer("bo"))
     _ = simulate(only: [], () => tasks.map_index(2, i => {
       if i == 0 { book.ann.post_call(request).status() } else { bo.post_call(handover).status() }
     }))

@@ -410,7 +410,7 @@ fn Scene.take_step(edit self, step: Step, today: Int) {
 }
 
 fn Scene.ask(self, job: Job, harbor: Harbor, channel: Channel) {
-  @people[0].send(Server.chasing.log_request(@contacts[Int(harbor)], [@card(job).id], channel, ""))
+  @people[0].send(chasing.request(@people[0], @contacts[Int(harbor)], [@card(job).id], channel))
 }
 
 // As the form does, this only names the work's own contact if it has a second.

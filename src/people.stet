@@ -65,7 +65,9 @@ export query list(staff: Staff) -> List<Person> {
     email: member.name,
     role: roles.with_rank(member.role),
     is_invited: member.invited,
-    invited_by: database.state().senders.get(member.id).map(id => account.name_of(database.state(), id)),
+    invited_by: database.state().senders
+      .get(member.id)
+      .map(id => account.name_of(database.state(), id)),
     is_disabled: member.disabled,
     may_change: member.id != staff.id,
   })
@@ -101,7 +103,10 @@ export mutation uninvite(staff: Staff, edit db: State, edit tx: Tx, id: Text) {
 
 // Removes people who haven't accepted, which ends their links and frees their addresses.
 fn cancel_invitations(staff: Staff, edit db: State, edit tx: Tx, ids: [Text]) {
-  for id in ids { members.withdraw_invitation(edit tx, id, members.as_staff(staff), database) }
+  for id in ids {
+    members.withdraw_invitation(edit tx, id, members.as_staff(staff), database)
+  }
+
   for id in ids {
     if tx.members.get(id) is not none { panic("withdrawing an invitation removes its account") }
     db.names.remove(id)
@@ -116,7 +121,9 @@ fn invited_by(db: State, admin_id: Str) -> List<Text> {
 
 export mutation set_role(staff: Staff, edit db: State, edit tx: Tx, id: Text, role: Role) {
   members.set_role(edit tx, id, role.rank(), members.as_staff(staff), database)
-  if not access.may(role.rank(), :manage_people) { cancel_invitations(staff, edit db, edit tx, invited_by(db, id)) }
+  if not access.may(role.rank(), :manage_people) {
+    cancel_invitations(staff, edit db, edit tx, invited_by(db, id))
+  }
 }
 
 // For someone who has left. They're signed out and can't sign in, and their rows stay.

@@ -45,7 +45,7 @@ fn asked_twice() -> Book {
 fn Book.dredging(self) -> WorkCard { work_card(@ann, @notice_id) }
 
 fn Book.ask(self, contact_id: Str) {
-  @ann.send(Server.chasing.log_request(contact_id, [@dredging().id], :phone, ""))
+  @ann.send(chasing.request(@ann, contact_id, [@dredging().id], :phone))
 }
 
 fn Book.shown(self, address: Href, selector: Str) -> List<Text> {
@@ -451,7 +451,7 @@ test "a request to the second contact that races with news is either logged firs
   play(() => {
     (book, bo) = (asked_twice(), officer("bo"))
     work = book.dredging()
-    request = Server.chasing.log_request(book.iain, [work.id], :phone, "")
+    request = chasing.request(book.ann, book.iain, [work.id], :phone)
     news = Server.works.log_news(Seen.of(work.version), :no_change, "", giver: book.morag)
     went = race(() => book.ann.post_call(request).status(), () => bo.post_call(news).status())
 

@@ -167,7 +167,7 @@ test "a work is chased harder until it has gone quiet, and any news ends that" {
     id = add_dredging(ann, none)
     dredging = work_card(ann, id)
     pass_days(16)
-    ann.send(Server.chasing.log_request(dredging.details.contact_id, [dredging.id], :email, ""))
+    ann.send(chasing.request(ann, dredging.details.contact_id, [dredging.id], :email))
     send_request(bo, id)
     expect work_card(ann, id).silence.unanswered == 1 and work_card(ann, id).next_check == march(25)
     pass_days(8)

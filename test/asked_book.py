@@ -7,7 +7,7 @@ and an email address, and has been asked about it once, by phone.
 import pathlib
 import tarfile
 
-from full_book import serving
+from full_book import ask_by_phone, serving
 
 
 def requests(client, notice_id):
@@ -24,5 +24,5 @@ with serving() as admin:
     assert morag["phone"] == "01632 960001"
     assert requests(admin, dredging["notice_id"]) == [("Morag", None)]
 
-    admin.call("chasing/log_request", contact_id=morag["id"], work_ids=[dredging["id"]], channel="phone", note="")
+    ask_by_phone(admin, admin.call("contacts/file", id=morag["id"]))
     assert requests(admin, dredging["notice_id"]) == [("Morag", "01632 960001"), ("Morag", None)]

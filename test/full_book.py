@@ -65,6 +65,13 @@ def hand_over(client, work, contact_id):
     client.timed("works/correct", id=work["id"], change=change)
 
 
+def ask_by_phone(client, file):
+    """Asks the contact whose file this is about all of their works."""
+    contact, work_ids = file["contact"], [work["id"] for work in file["works"]]
+    seen = contact["reach"]["by_phone"]
+    client.call("chasing/log_request", contact_id=contact["id"], work_ids=work_ids, channel="phone", seen=seen, note="")
+
+
 def fill(client):
     """Gives each notice two works, of which one is past its date and the other has years to run."""
     today = datetime.date.today()
@@ -112,8 +119,7 @@ def ask_about_everything(client):
         change = {"was": work["details"], "now": {**work["details"], "second_id": second_id}}
         client.call("works/correct", id=work["id"], change=change)
     for file in files * 30:
-        work_ids = [work["id"] for work in file["works"]]
-        client.call("chasing/log_request", contact_id=file["contact"]["id"], work_ids=work_ids, channel="phone", note="")
+        ask_by_phone(client, file)
 
     log = client.timed("notices/file", id=files[2]["works"][0]["notice_id"])["log"]
     assert [line.get("destination") for line in log[:61]] == ["01632 960 001"] * 60 + [None]

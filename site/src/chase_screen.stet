@@ -68,8 +68,7 @@ view ChaseScreen(edit pile: Pile = :due, edit limit: Size = contacts_at_a_time) 
   if @asking is some(call) {
     <RequestDialog
       key={call.contact.id}
-      contact={call.contact}
-      works={call.works}
+      opened={call}
       sender={@me.name}
       today={@round.today}
       on.close={@asking = none}

@@ -1,6 +1,7 @@
 // One contact: how to reach them, how well they keep their dates, and what they answer for.
 import icons { Icon }
 import ../../src/account { Me }
+import ../../src/chasing { Call }
 import ../../src/contacts { ContactFile }
 import ./contact_forms { CorrectContactDialog }
 import ./contact_view { ReachLinks }
@@ -19,7 +20,7 @@ view ContactScreen(id: Text) at "/contacts/{id}" in Shell {
   live askable = @file.works.filter(work => work.finish is none)
     + @file.second_for.filter(work => work.calls_for_second)
   var is_correcting = false
-  var asking_about: List<WorkCard>? = none
+  var asking: Call? = none
   var opened: OpenForm? = none
 
   <title>{@contact.name}</title>
@@ -30,7 +31,7 @@ view ContactScreen(id: Text) at "/contacts/{id}" in Shell {
         <Icon name={icons.pencil}/>"Correct contact"
       </button>
       if not @askable.is_empty() {
-        <button class="primary" on.click={@asking_about = @askable}>
+        <button class="primary" on.click={@asking = Call { contact: @contact, works: @askable }}>
           <Icon name={icons.send}/>"Ask for news"
         </button>
       }
@@ -58,15 +59,8 @@ view ContactScreen(id: Text) at "/contacts/{id}" in Shell {
   if @is_correcting and @file.form is some(saved) {
     <CorrectContactDialog id={id} saved={saved} on.close={@is_correcting = false}/>
   }
-  if @asking_about is some(works) {
-    <RequestDialog
-      key={id}
-      contact={@contact}
-      works={works}
-      sender={@me.name}
-      today={@me.today}
-      on.close={@asking_about = none}
-    />
+  if @asking is some(call) {
+    <RequestDialog opened={call} sender={@me.name} today={@me.today} on.close={@asking = none}/>
   }
 }
 

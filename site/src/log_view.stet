@@ -33,7 +33,9 @@ pub view Log(lines: [LogLine]) {
     }
   </ol>
   if @shown < lines.size {
-    <button type="button" class="link" on.click={@shows_all = true}>"Show all {lines.size} entries"</button>
+    <button type="button" class="link" on.click={@shows_all = true}>
+      "Show all {lines.size} entries"
+    </button>
   }
 }
 

@@ -38,7 +38,9 @@ view Cell(person: Person, field: Str) {
       <span class="badge">{person.role.name}</span>
       if person.is_invited { <span class="badge warning">"invited"</span> }
       if person.is_disabled { <span class="badge danger">"disabled"</span> }
-      if person.invited_by is some(sender) { <small class="muted sender">"Invited by {sender}"</small> }
+      if person.invited_by is some(sender) {
+        <small class="muted sender">"Invited by {sender}"</small>
+      }
     </div>
     else => if person.may_change { <Changes person={person}/> }
   }

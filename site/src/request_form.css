@@ -12,3 +12,11 @@
   white-space: pre-line;
   overflow-wrap: anywhere;
 }
+
+.meanwhile {
+  padding: .75rem 1rem;
+  border-radius: var(--radius);
+  color: var(--caution);
+  background: var(--caution-soft);
+  overflow-wrap: anywhere;
+}

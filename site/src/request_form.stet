@@ -1,39 +1,55 @@
 // The form that drafts a request for news, and logs that it was made.
+import calls { Seen }
 import icons { Icon }
 import time { Date }
 import widgets/toasts
 import ../../src/book/log { Channel }
-import ../../src/cards { ContactCard, WorkCard }
-import ../../src/chasing
+import ../../src/cards { ContactCard, Destination, WorkCard }
+import ../../src/chasing { Call }
+import ../../src/contacts
 import ./controls { CopyButton, FormButtons, FormDialog, LongField }
 import ./request_text
 import ./work_view { Unanswered }
 
-// `works` shouldn't change while this is open, or the log could differ from what was sent.
-pub view RequestDialog(
-  contact: ContactCard,
-  works: [WorkCard],
-  sender: Str,
-  today: Date,
-  on.close,
-) {
+// `opened` is as it was shown when the form was opened. The form follows its contact from there,
+// but not its works, or the log could differ from what was sent.
+pub view RequestDialog(opened: Call, sender: Str, today: Date, on.close) {
+  live latest = Server.contacts.file(opened.contact.id)
+  live file = calls.keep_previous(@latest)
+  live contact = @file.value?.contact else opened.contact
   var left_out = Set<Text>()
-  var channel: Channel = if contact.reach?.email is none { :phone } else { :email }
-  live chosen = works.filter(work => not @left_out.has(work.id))
+  var channel: Channel = if opened.contact.reach?.email is none { :phone } else { :email }
+  live chosen = opened.works.filter(work => not @left_out.has(work.id))
+  live first = destination(opened.contact, @channel)
+  live present = destination(@contact, @channel)
 
-  <FormDialog title="Ask {contact.name} for news" on.close={on.close()}>
-    // allow(unchecked-edit): This only adds to the log, and the saved address just suggests a channel.
+  // For each way of asking, what the form showed when it last stopped a press.
+  var told = Map<Channel, Destination?>()
+  live known = if @told.get(@channel) is some(it) { it } else { @first }
+
+  <FormDialog title="Ask {@contact.name} for news" on.close={on.close()}>
     <form
-      key={contact.id}
+      key={@contact.id}
       on.submit={
-        await Server.chasing.log_request(contact.id, @chosen.map(work => work.id), @channel, form)
+        work_ids = @chosen.map(work => work.id)
+        // allow(unchecked-edit): `known` doesn't follow the contact until a press has been stopped.
+        await Server.chasing.log_request(
+          @contact.id,
+          work_ids,
+          @channel,
+          Seen.of(@known),
+          form,
+        ) catch error {
+          if error.code == "changed_elsewhere" { @told[@channel] = @present }
+          fail error
+        }
         toasts.show("The request is logged.", kind: :success)
         await on.close()
       }
     >
       <fieldset>
         <legend>"About"</legend>
-        for work in works {
+        for work in opened.works {
           <label>
             <input
               type="checkbox"
@@ -66,12 +82,35 @@ pub view RequestDialog(
         }
       </fieldset>
       if @channel is :email | :letter and not @chosen.is_empty() {
-        <Message contact={contact} works={@chosen} sender={sender}/>
+        <Message contact={@contact} works={@chosen} sender={sender}/>
       }
       <LongField label="Note" name="note"/>
+      if @present != @first and @present is some(it) {
+        <NewDestination name={@contact.name} channel={@channel} text={it.text}/>
+      }
       <FormButtons submit="Log that I asked" on.cancel={on.close()}/>
     </form>
   </FormDialog>
+}
+
+fn destination(contact: ContactCard, channel: Channel) -> Destination? {
+  match channel {
+    :phone => contact.reach?.by_phone
+    :email => contact.reach?.by_email
+    :radio | :letter => none
+  }
+}
+
+view NewDestination(name: Str, channel: Channel, text: Text?) {
+  live detail = if channel is :phone { "phone number" } else { "email address" }
+
+  <p class="meanwhile" role="status">
+    if text is some(present) {
+      "{name}'s {@detail} is now " <b>{present}</b>
+    } else {
+      "{name} now has no {@detail}."
+    }
+  </p>
 }
 
 view Message(contact: ContactCard, works: [WorkCard], sender: Str) {
