@@ -1,13 +1,16 @@
 // What becomes of an open form when the book is restored from a backup.
+import calls { Seen }
 import test_tabs { BrowserTab, css }
-import server/scenarios { kill, main_host, start, wait }
+import server/scenarios { TestClient, kill, main_host, start, wait }
+import ./book/work { march }
 import ./chasing { send_request }
+import ./contacts { add_contact }
 import ./main { play }
 import ./open_forms { open_each_screen }
-import ./people { officer }
-import ./works { add_dredging, add_work, work_card }
+import ./people { editor, officer }
+import ./withdrawals { send_correction }
+import ./works { add_dredging, add_work, send_news, work_card }
 import ./notices { add_notice }
-import ./contacts { add_contact }
 
 with scenarios, test_tabs
 
@@ -90,5 +93,117 @@ test "news keeps its text, and says so, if the restored book lacks its work" {
       and tab.value("Note") == "Still there."
     tab.click("Cancel")
     expect tab.count(css("dialog")) == 0
+  })
+}
+
+// ## Any history, under any form
+
+// Each of these adds one entry that the form would show.
+type Act = request | no_change | correct_notice
+type Acts = List<Act> where it.size <= 3
+
+fn Act.happen(self, bo: TestClient, id: Str) {
+  // Only its notice can change under a finished work.
+  if self is :correct_notice or work_card(bo, id).finish is not none {
+    send_correction(bo, id, it => it.place += "a")
+  } else if self is :request {
+    send_request(bo, id)
+  } else {
+    send_news(bo, id, :no_change)
+  }
+}
+
+table Form   | field: Str    | button: Str {
+  news       | "Note"        | "Log it"
+  correction | "What is it?" | "Save"
+  reopening  | "Why?"        | "Reopen it"
+}
+
+fn Form.open(self, tab: BrowserTab) {
+  match self {
+    :news => tab.click("Log news of Dredging")
+    :correction => {
+      tab.click("More about Dredging")
+      tab.click("Correct or hand over…")
+    }
+    :reopening => tab.click("Reopen Dredging")
+  }
+
+  tab.type(@field, "Still there.")
+}
+
+test "a form shows just what the restored book has, whatever was lost and whatever is logged next" (
+  lost: Acts,
+  later: Acts,
+) {
+  set_time_limit(3m)
+  play(() => {
+    (ann, bo, form) = (officer("ann"), officer("bo"), each(Form.all))
+    id = add_dredging(ann, none)
+    if form is :reopening { send_news(bo, id, :finished(march(1))) }
+    backup = back_up()
+    for act in lost { act.happen(bo, id) }
+    tab = ann.open_tab("/notices/{id}")
+    form.open(tab)
+    backup.restore()
+    for act in later { act.happen(bo, id) }
+    wait(5s)
+
+    work = work_card(ann, id)
+    expect tab.texts(css("dialog .under-notice")) == ["Under notice 12 {work.place}"]
+    expect tab.count(css("dialog .unanswered")) == work.silence.unanswered
+    expect tab.count(css("dialog .log li")) == later.size
+    if form is not :correction and not (lost + later).is_empty() {
+      tab.click(form.button)
+      expect work_card(ann, id) == work and tab.value(form.field) == "Still there."
+    }
+
+    tab.click(form.button)
+    saved = work_card(ann, id)
+    expect saved.details.title == "Still there." or saved.last_word?.note == "Still there."
+  })
+}
+
+test "a screen from before a restore isn't taken for a later one that has as many entries" {
+  play(() => {
+    (ann, ed) = (officer("ann"), editor("ed"))
+    id = add_dredging(ann, none)
+    backup = back_up()
+    send_news(ann, id, :finished(march(1)))
+    shown = copy ed.send(Server.notices.file(id)).notice
+    backup.restore()
+    seen = Seen.of(work_card(ann, id).version)
+    ann.send(Server.works.log_news(seen, :finished(march(1)), "Only a rumor."))
+
+    expect ed.send(Server.withdrawals.withdraw(Seen.of(shown.version))) fails e
+      and e.code == "changed_elsewhere"
+    expect ann.send(Server.works.reopen(Seen.of(shown.works[0].version), "It's back.")) fails e
+      and e.code == "changed_elsewhere"
+  })
+}
+
+test "a work's other forms, and a request's, keep their text if the restored book is empty" {
+  set_time_limit(3m)
+  play(() => {
+    (ann, form) = (officer("ann"), each(some(Form.correction), some(Form.reopening), none))
+    backup = back_up()
+    id = add_dredging(ann, none)
+    morag = work_card(ann, id).details.contact_id
+    if form == Form.reopening { send_news(ann, id, :finished(march(1))) }
+    tab = ann.open_tab(
+      each("/contacts/{morag}", if form is none { "/?pile=coming_up" } else { "/notices/{id}" })
+    )
+    if form is some(it) {
+      it.open(tab)
+    } else {
+      tab.click(css("button", text: "Ask for news"))
+      tab.type("Note", "Still there.")
+    }
+
+    backup.restore()
+    expect tab.is_visible(gone) or form is none
+    for _ in 0..2 { tab.click(form?.button else "Log that I asked") }
+    expect tab.is_visible("There's no such work in the book.")
+    expect tab.value(form?.field else "Note") == "Still there."
   })
 }
