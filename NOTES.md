@@ -77,6 +77,7 @@ Nobody joins on an invitation whose recorded sender has since been disabled or d
 - A work that was canceled, or entered by mistake, is closed by confirming it with a note that says so.
 - News, a strike or a reopening is refused if the work has changed since it was shown, and so is a withdrawal if the notice or any of its works has. A notice's correction, of any field, counts as a change to each of its works. An entry about another work doesn't.
 - A work's form stays open, with all that was entered, when the work leaves the list. It shows its notice's present number and place, what has been logged about the work since it opened, and each correction of the notice since then, with what it replaced. News or a reopening is then stopped once, and the next press logs it if the work still allows that.
+- A work's forms, and a request's, outlast a restore from a backup, with all that was entered. A work's form then shows the work as it now is, and a difference counts as a change to it. If the restored book lacks the work, the form says so and saves nothing.
 - Whether a correction came after a confirmation goes by the order of the log, and not by the clock. Changing a field back doesn't lift the bar.
 - Wherever a notice is shown as ready, which includes the list of notices, each correction since a confirmation that still stands is shown with it, newest first: who, when, and what it replaced.
 - The bulletin's list and its copy go from a first day to a last, both included. They start as today and the six days before, and a first day after the last is refused. A copy has only what has been withdrawn by then, so the screen warns of a bulletin that includes today.

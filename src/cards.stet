@@ -68,16 +68,22 @@ pub fn contact_card(db: State, user: User, outlook: Outlook, id: Str) -> Contact
 
 // ## Versions
 
-// Every change is logged, so the number of entries tells whether a screen is out of date.
-pub data Version { id: Text, entries: Int }
+// Every change is logged, so the number of entries tells whether a screen is out of date. But a
+// book that's restored from a backup can reach the same number by other entries, so `last` has the
+// id of the newest.
+pub data Version { id: Text, entries: Int, last: Text? }
 
 // A notice's correction counts as a change to each of its works.
 pub fn version_of_work(db: State, id: Str, work: Work) -> Version {
-  Version { id, entries: db.entries_about(id) + db.corrections_of(work.notice_id) }
+  Version {
+    id,
+    entries: db.entries_about(id) + db.corrections_of(work.notice_id),
+    last: db.last_change_to(id, work.notice_id),
+  }
 }
 
 pub fn version_of_notice(db: State, id: Str) -> Version {
-  Version { id, entries: db.log.count_under(id) }
+  Version { id, entries: db.log.count_under(id), last: db.last_entry_of(id) }
 }
 
 // ## Works

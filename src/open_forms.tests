@@ -179,3 +179,18 @@ test "news is kept when a new day moves its work to another list" {
     expect work_card(ann, id).last_word?.note == "Still going."
   })
 }
+
+test "a form closes when its screen is left, and its text is quoted on coming back" {
+  play(() => {
+    ann = officer("ann")
+    _ = add_dredging(ann, none)
+    tab = ann.open_tab("/?pile=coming_up")
+    tab.click(each("12 Oban Bay", "Morag"))
+    tab.click("Log news of Dredging")
+    tab.type("Note", "Still going.")
+    tab.back()
+    expect tab.count(css("dialog")) == 0
+    tab.forward()
+    expect tab.count(css("dialog")) == 0 and tab.screen().contains("You had typed: “Still going.”")
+  })
+}

@@ -2,6 +2,7 @@
 import calls { Seen }
 import test_tabs { BrowserTab, css }
 import server/scenarios { TestClient, kill, main_host, start, wait }
+import ./account { sign_in_by_form, signed_in }
 import ./book/work { march }
 import ./chasing { send_request }
 import ./contacts { add_contact }
@@ -55,6 +56,41 @@ test "news outlasts a restore, shows the work as it now is, and is stopped once"
     log = ann.send(Server.notices.file(id)).log
     expect log.map(line => line.event) == [:heard(:no_change), :work_added(none), :notice_entered]
     expect log[0].note == "Still there."
+  })
+}
+
+test "news outlasts a restore that ends her session, and is still stopped once" {
+  play(() => {
+    id = add_dredging(officer("ann"), none)
+    backup = back_up()
+    ann = signed_in("ann")
+    send_request(ann, id)
+    tab = open_each_screen(ann, id, pile: :awaiting_reply)
+    tab.click("Log news of Dredging")
+    tab.type("Note", "Still there.")
+
+    backup.restore()
+    sign_in_by_form(tab, "ann", "a-password")
+    expect tab.count(css("dialog .unanswered")) == 0
+    tab.click("Log it")
+    expect tab.has_text(css("dialog"), "changed since")
+    tab.click("Log it")
+    expect work_card(signed_in("ann"), id).last_word?.note == "Still there."
+  })
+}
+
+test "a new work keeps its title if the restored book lacks its notice" {
+  play(() => {
+    ann = officer("ann")
+    _ = add_contact(ann, "Morag")
+    backup = back_up()
+    tab = ann.open_tab("/notices/{add_notice(ann, "12")}")
+    tab.click("Add a work")
+    tab.type("What is it?", "Survey")
+    backup.restore()
+    tab.click("Add work")
+    expect tab.texts(css("dialog .form-error")) == ["There's no such notice in the book."]
+    expect tab.value("What is it?") == "Survey"
   })
 }
 

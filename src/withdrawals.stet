@@ -67,7 +67,8 @@ export mutation withdraw(edit db: State, edit tx: Tx, zone: ServerZone, seen: Se
         work.confirmation is some(it) and it.logged.by != old tx.user_id
       }
       and not rules.has_corrected_since_a_confirmation(old db.log_of(seen.value.id), old tx.user_id)
-      and seen.value.entries == old db.log.count_under(seen.value.id))
+      and seen.value.entries == old db.log.count_under(seen.value.id)
+      and seen.value.last == old db.last_entry_of(seen.value.id))
   claim if succeeds { db.notices.row(seen.value.id)?.withdrawal is not none }
 
   stamp = access.stamp(tx, zone, :withdraw)

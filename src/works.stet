@@ -200,10 +200,11 @@ export mutation reopen(
 }
 
 // The log only grows, so a screen from before an entry about the work, or from before a correction
-// of its notice, counted fewer.
+// of its notice, counted fewer. One from before a restore may have had another last entry.
 spec fn is_up_to_date(db: State, shown: Version) -> Bool {
   db.works.row(shown.id) is some(work)
     and shown.entries == db.entries_about(shown.id) + db.corrections_of(work.notice_id)
+    and shown.last == db.last_change_to(shown.id, work.notice_id)
 }
 
 // Refuses if the work or its notice has changed since the person's screen showed it.

@@ -7,10 +7,10 @@ import ../../src/account
 import ../../src/chasing { Call, Pile, Totals }
 import ./contact_view { ReachLinks }
 import ./layout { Shell }
+import ./open_forms { OpenForms }
 import ./pace_view { PaceLadder }
-import ./request_form { RequestDialog }
 import ./words
-import ./work_actions { OpenForm, WorkActions, WorkDialog }
+import ./work_actions { WorkActions }
 import ./work_view { ContactLinks, NoticeLink, WorkPace, WorkView }
 
 const contacts_at_a_time = 20
@@ -19,8 +19,6 @@ view ChaseScreen(edit pile: Pile = :due, edit limit: Size = contacts_at_a_time) 
   live me = await Server.account.me()
   live totals = await Server.chasing.totals()
   live round = await Server.chasing.round(@pile, @limit)
-  var asking: Call? = none
-  var opened: OpenForm? = none
 
   <title>"To chase"</title>
   <header>
@@ -40,13 +38,7 @@ view ChaseScreen(edit pile: Pile = :due, edit limit: Size = contacts_at_a_time) 
   </tabs.Tabs>
   <tabs.Panel id="piles" class="stack">
     for call in @round.calls key key_of(call, @pile) {
-      <CallCard
-        call={call}
-        today={@round.today}
-        may_change={@me.may_keep_book}
-        on.ask={@asking = call}
-        on.open={@opened = value}
-      />
+      <CallCard call={call} today={@round.today} may_change={@me.may_keep_book}/>
     }
     if @totals.due + @totals.awaiting_reply + @totals.coming_up == 0 {
       <div class="empty">
@@ -62,18 +54,7 @@ view ChaseScreen(edit pile: Pile = :due, edit limit: Size = contacts_at_a_time) 
       </button>
     }
   </tabs.Panel>
-  if @opened is some(form) {
-    <WorkDialog opened={form} today={@round.today} on.close={@opened = none}/>
-  }
-  if @asking is some(call) {
-    <RequestDialog
-      key={call.contact.id}
-      opened={call}
-      sender={@me.name}
-      today={@round.today}
-      on.close={@asking = none}
-    />
-  }
+  <OpenForms me={@me}/>
 }
 
 // Gone quiet has a call for each work, so a contact can have several.
@@ -93,7 +74,7 @@ view Unchased(count: Int) {
   </div>
 }
 
-view CallCard(call: Call, today: Date, may_change: Bool, on.ask, on.open: OpenForm) {
+view CallCard(call: Call, today: Date, may_change: Bool) {
   live contact = call.contact
 
   <div class="card call" role="group" aria-label={@contact.name}>
@@ -108,7 +89,11 @@ view CallCard(call: Call, today: Date, may_change: Bool, on.ask, on.open: OpenFo
       if @contact.reach is some(reach) { <ReachLinks reach={reach}/> }
       <PaceLadder pace={@contact.pace}/>
       if may_change {
-        <button class="primary" aria-label="Ask {@contact.name} for news" on.click={on.ask()}>
+        <button
+          class="primary"
+          aria-label="Ask {@contact.name} for news"
+          on.click={open_forms.open(:request(call))}
+        >
           <Icon name={icons.send}/>"Ask for news"
         </button>
       }
@@ -121,7 +106,7 @@ view CallCard(call: Call, today: Date, may_change: Bool, on.ask, on.open: OpenFo
             <ContactLinks work={work} under={@contact.id}/>
             if work.pace.interval != @contact.pace.interval { <WorkPace work={work}/> }
           }
-          if may_change { <WorkActions work={work} on.open={on.open(value)}/> }
+          if may_change { <WorkActions work={work}/> }
         </WorkView>
       }
     </div>

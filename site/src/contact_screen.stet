@@ -7,21 +7,27 @@ import ./contact_forms { CorrectContactDialog }
 import ./contact_view { ReachLinks }
 import ./layout { Shell }
 import ./log_view { ContactLog }
+import ./open_forms { OpenForms }
 import ./pace_view { PaceLadder }
-import ./request_form { RequestDialog }
-import ./work_actions { OpenForm, WorkActions, WorkDialog }
+import ./work_actions { WorkActions }
 import ./work_view { ContactLinks, NoticeLink, WorkView }
 import ../../src/cards { WorkCard }
 
-view ContactScreen(id: Text) at "/contacts/{id}" in Shell {
+// This stays if the screen is refused, as it is when a restored book lacks the contact.
+view ContactFrame(id: Text, children: view()) at "/contacts/{id}" in Shell {
+  live me = await Server.account.me()
+
+  children()
+  <OpenForms key={id} me={@me}/>
+}
+
+view ContactScreen(id: Text) at "/contacts/{id}" in ContactFrame {
   live me = await Server.account.me()
   live file = await Server.contacts.file(id)
   live contact = @file.contact
   live askable = @file.works.filter(work => work.finish is none)
     + @file.second_for.filter(work => work.calls_for_second)
   var is_correcting = false
-  var asking: Call? = none
-  var opened: OpenForm? = none
 
   <title>{@contact.name}</title>
   <header>
@@ -31,7 +37,10 @@ view ContactScreen(id: Text) at "/contacts/{id}" in Shell {
         <Icon name={icons.pencil}/>"Correct contact"
       </button>
       if not @askable.is_empty() {
-        <button class="primary" on.click={@asking = Call { contact: @contact, works: @askable }}>
+        <button
+          class="primary"
+          on.click={open_forms.open(:request(Call { contact: @contact, works: @askable }))}
+        >
           <Icon name={icons.send}/>"Ask for news"
         </button>
       }
@@ -40,31 +49,25 @@ view ContactScreen(id: Text) at "/contacts/{id}" in Shell {
   <div class="with-aside">
     <div class="stack">
       <h2>"Works under notices in force"</h2>
-      <Works works={@file.works} under={id} me={@me} on.open={@opened = value}/>
+      <Works works={@file.works} under={id} me={@me}/>
       if not @file.second_for.is_empty() {
         if @file.works.is_empty() {
           <p class="empty">"{@contact.name} has none of their own."</p>
         }
         <h2>"Second contact for"</h2>
-        <Works works={@file.second_for} under={id} me={@me} on.open={@opened = value}/>
+        <Works works={@file.second_for} under={id} me={@me}/>
       } else if @file.works.is_empty() {
         <p class="empty">"There's nothing to ask {@contact.name} about."</p>
       }
     </div>
     <aside class="stack"><Particulars file={@file}/></aside>
   </div>
-  if @opened is some(form) {
-    <WorkDialog opened={form} today={@me.today} on.close={@opened = none}/>
-  }
   if @is_correcting and @file.form is some(saved) {
     <CorrectContactDialog id={id} saved={saved} on.close={@is_correcting = false}/>
   }
-  if @asking is some(call) {
-    <RequestDialog opened={call} sender={@me.name} today={@me.today} on.close={@asking = none}/>
-  }
 }
 
-view Works(works: [WorkCard], under: Text, me: Me, on.open: OpenForm) {
+view Works(works: [WorkCard], under: Text, me: Me) {
   for work in works {
     <div class="card">
       <WorkView work={work} today={me.today}>
@@ -72,7 +75,7 @@ view Works(works: [WorkCard], under: Text, me: Me, on.open: OpenForm) {
           <NoticeLink work={work}/>
           <ContactLinks work={work} under={under}/>
         }
-        if me.may_keep_book { <WorkActions work={work} on.open={on.open(value)}/> }
+        if me.may_keep_book { <WorkActions work={work}/> }
       </WorkView>
     </div>
   }

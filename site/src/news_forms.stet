@@ -3,10 +3,9 @@ import calls { Seen }
 import time { Date }
 import widgets/toasts
 import ../../src/cards { Version, WorkCard }
-import ../../src/notices { LogLine }
 import ../../src/works
 import ./controls { Field, FormButtons, FormDialog, LongField }
-import ./log_view { LoggedMeanwhile }
+import ./log_view { LoggedMeanwhile, Meanwhile }
 import ./words
 import ./work_view { Unanswered, UnderNotice }
 
@@ -19,7 +18,7 @@ table Answer | label: Str {
 // In both forms, `on.stop` says that a press was stopped because `seen` is out of date.
 pub view NewsDialog(
   work: WorkCard,
-  changes: [LogLine],
+  meanwhile: Meanwhile,
   seen: Seen<Version>,
   today: Date,
   on.stop,
@@ -84,7 +83,7 @@ pub view NewsDialog(
         label={if @answer is :finished { "How do you know?" } else { "Note" }}
         name="note"
       />
-      <LoggedMeanwhile lines={changes}/>
+      <LoggedMeanwhile meanwhile={meanwhile}/>
       <FormButtons submit="Log it" on.cancel={on.close()}/>
     </form>
   </FormDialog>
@@ -124,7 +123,13 @@ fn consequence(work: WorkCard, answer: Answer, today: Date) -> Text {
   }
 }
 
-pub view ReopenDialog(work: WorkCard, changes: [LogLine], seen: Seen<Version>, on.stop, on.close) {
+pub view ReopenDialog(
+  work: WorkCard,
+  meanwhile: Meanwhile,
+  seen: Seen<Version>,
+  on.stop,
+  on.close,
+) {
   <FormDialog title="Reopen {work.details.title}" on.close={on.close()}>
     <form
       key={work.id}
@@ -139,7 +144,7 @@ pub view ReopenDialog(work: WorkCard, changes: [LogLine], seen: Seen<Version>, o
       <UnderNotice work={work}/>
       <p>"This cancels the confirmation, and makes the work due for a check today."</p>
       <LongField label="Why?" name="reason" autofocus/>
-      <LoggedMeanwhile lines={changes}/>
+      <LoggedMeanwhile meanwhile={meanwhile}/>
       <FormButtons submit="Reopen it" on.cancel={on.close()}/>
     </form>
   </FormDialog>

@@ -7,13 +7,21 @@ import ../../src/notices
 import ./layout { Shell }
 import ./log_view { Log }
 import ./notice_forms { CorrectNoticeDialog }
+import ./open_forms { OpenForms }
 import ./withdrawal_view { WithdrawalBar }
 import ./words
-import ./work_actions { OpenForm, WorkActions, WorkDialog }
-import ./work_forms { NewWorkDialog }
+import ./work_actions { WorkActions }
 import ./work_view { ContactLinks, WorkPace, WorkView }
 
-view NoticeScreen(id: Text) at "/notices/{id}" in Shell {
+// This stays if the screen is refused, as it is when a restored book lacks the notice.
+view NoticeFrame(id: Text, children: view()) at "/notices/{id}" in Shell {
+  live me = await Server.account.me()
+
+  children()
+  <OpenForms key={id} me={@me}/>
+}
+
+view NoticeScreen(id: Text) at "/notices/{id}" in NoticeFrame {
   live me = await Server.account.me()
   live file = await Server.notices.file(id)
   live details = @file.notice.details
@@ -52,13 +60,10 @@ view NoticeScreen(id: Text) at "/notices/{id}" in Shell {
 }
 
 view Works(notice: NoticeCard, today: Date, may_change: Bool) {
-  var is_adding = false
-  var opened: OpenForm? = none
-
   <div class="row">
     <h2>"Works"</h2>
     if may_change {
-      <button class="end" on.click={@is_adding = true}>
+      <button class="end" on.click={open_forms.open(:new_work(notice.id))}>
         <Icon name={icons.plus}/>"Add a work"
       </button>
     }
@@ -75,14 +80,8 @@ view Works(notice: NoticeCard, today: Date, may_change: Bool) {
           <ContactLinks work={work}/>
           if work.finish is none { <WorkPace work={work}/> }
         }
-        if may_change { <WorkActions work={work} on.open={@opened = value}/> }
+        if may_change { <WorkActions work={work}/> }
       </WorkView>
     </div>
-  }
-  if @opened is some(form) {
-    <WorkDialog opened={form} today={today} on.close={@opened = none}/>
-  }
-  if @is_adding {
-    <NewWorkDialog notice_id={notice.id} on.close={@is_adding = false}/>
   }
 }

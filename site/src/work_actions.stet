@@ -5,9 +5,11 @@ import time { Date }
 import widgets/dialog
 import widgets/menus
 import ../../src/cards { GivenDate, Version, WorkCard }
-import ../../src/notices
+import ../../src/notices { LogLine }
 import ../../src/works
+import ./log_view { Meanwhile }
 import ./news_forms { NewsDialog, ReopenDialog }
+import ./open_forms
 import ./words
 import ./work_forms { CorrectWorkDialog }
 
@@ -17,11 +19,11 @@ pub type Form = news | correction | reopening
 // whether a colleague had just changed it.
 pub data OpenForm { form: Form, work: WorkCard, seen: Seen<Version> }
 
-pub view WorkActions(work: WorkCard, on.open: OpenForm) {
+pub view WorkActions(work: WorkCard) {
   live title = work.details.title
   live decision = calls.deciding_on(work.version)
 
-  fn open(form: Form) { on.open(OpenForm { form, work, seen: @decision.seen }) }
+  fn open(form: Form) { open_forms.open(:work(OpenForm { form, work, seen: @decision.seen })) }
 
   action strike(given: GivenDate) {
     skip if running
@@ -59,16 +61,15 @@ pub view WorkActions(work: WorkCard, on.open: OpenForm) {
   </div>
 }
 
-// A screen draws this outside its lists, since a colleague's change can take the work off those
-// while its form is open.
 pub view WorkDialog(opened: OpenForm, today: Date, on.close) {
   live latest = Server.notices.file(opened.work.notice_id)
   live file = calls.keep_previous(@latest)
-  live work = @file.value?.notice.works.first_where(it => it.id == opened.work.id) else opened.work
-  live lines = (@file.value?.log else []).filter(
-    line => line.work_id == opened.work.id or line.event is :notice_corrected(_)
-  )
-  live changes = @lines[..@work.version.entries - opened.work.version.entries]
+  live found = @file.value?.notice.works.first_where(it => it.id == opened.work.id)
+  live work = @found else opened.work
+  live meanwhile = Meanwhile {
+    lines: (@file.value?.log else []).filter(line => is_later_change(line, opened.work)),
+    is_gone: @latest.failure?.kind == :not_found or (@file.value is not none and @found is none),
+  }
 
   // This only moves on once a press has been stopped. `deciding_on` would let through a change that
   // comes with the answer to any call, such as signing in again.
@@ -82,7 +83,7 @@ pub view WorkDialog(opened: OpenForm, today: Date, on.close) {
   match opened.form {
     :news => <NewsDialog
       work={@work}
-      changes={@changes}
+      meanwhile={@meanwhile}
       seen={@seen}
       today={today}
       on.stop={catch_up()}
@@ -90,16 +91,22 @@ pub view WorkDialog(opened: OpenForm, today: Date, on.close) {
     />
     :correction => <CorrectWorkDialog
       work={@work}
-      changes={@changes}
+      meanwhile={@meanwhile}
       today={today}
       on.close={on.close()}
     />
     :reopening => <ReopenDialog
       work={@work}
-      changes={@changes}
+      meanwhile={@meanwhile}
       seen={@seen}
       on.stop={catch_up()}
       on.close={on.close()}
     />
   }
+}
+
+// This goes by ids, which keep their order even if a restore has taken entries away.
+fn is_later_change(line: LogLine, shown: WorkCard) -> Bool {
+  (line.work_id == shown.id or line.event is :notice_corrected(_))
+    and line.id > (shown.version.last else "")
 }

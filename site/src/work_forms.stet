@@ -6,11 +6,10 @@ import widgets/combobox
 import ../../src/book/work { Kind }
 import ../../src/cards { WorkCard }
 import ../../src/contacts
-import ../../src/notices { LogLine }
 import ../../src/works { WorkForm }
 import ./contact_forms { NewContactDialog }
 import ./controls { Field, FormButtons, FormDialog }
-import ./log_view { LoggedMeanwhile }
+import ./log_view { LoggedMeanwhile, Meanwhile }
 import ./words
 import ./work_view { Unanswered, UnderNotice }
 
@@ -42,7 +41,7 @@ pub view NewWorkDialog(notice_id: Str, on.close) {
   <NewContactFor box={edit @adding_for} work={edit @draft}/>
 }
 
-pub view CorrectWorkDialog(work: WorkCard, changes: [LogLine], today: Date, on.close) {
+pub view CorrectWorkDialog(work: WorkCard, meanwhile: Meanwhile, today: Date, on.close) {
   live details = work.details
   var draft = Draft.of(WorkForm {
     title: @details.title,
@@ -70,7 +69,7 @@ pub view CorrectWorkDialog(work: WorkCard, changes: [LogLine], today: Date, on.c
         "The latest date goes with the work if it's today or later, and hasn't stayed with anyone. "
         "The second contact stays, unless the work is handed to them."
       </p>
-      <LoggedMeanwhile lines={changes}/>
+      <LoggedMeanwhile meanwhile={meanwhile}/>
       <FormButtons submit="Save" on.cancel={on.close()}/>
     </form>
   </FormDialog>
