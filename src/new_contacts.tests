@@ -60,3 +60,49 @@ test "a box's list never covers a button that adds a contact" {
     }
   })
 }
+
+// What can be done to a box before its button is pressed. `add_namesake` adds someone whose label
+// is the same as the new contact's will be.
+type Use = search(is_found: Bool) | type_whole_label | pick | clear | leave | add_namesake
+type Uses = List<Use> where it.size <= 3
+
+fn Use.happen(self, tab: BrowserTab, box: Box) {
+  match self {
+    :search(is_found) => tab.type(box.label, if is_found { "Ia" } else { "Nobody" })
+    :type_whole_label => tab.type(box.label, "Iain, Port Ellen Harbour")
+    :pick => {
+      tab.type(box.label, "Ia")
+      tab.click(role(:option, "Iain, Port Ellen Harbour"))
+    }
+    :clear => tab.type(box.label, "")
+    :leave => tab.focus("What is it?")
+    :add_namesake => box.add_contact(tab, "Priya", "Surveys")
+  }
+}
+
+test "a new contact is the one who's saved, whatever their box held, in either form" (uses: Uses) {
+  set_time_limit(5m)
+  play(() => {
+    (ann, box, is_new_work) = (officer("ann"), each(Box.all), each(true, false))
+    id = add_dredging(ann, none)
+    _ = add_contact(ann, "Iain")
+    tab = ann.open_tab("/notices/{id}")
+    if is_new_work {
+      tab.click("Add a work")
+      tab.type("What is it?", "Survey")
+      if box is :second { Use.pick.happen(tab, :own) }
+    } else {
+      tab.click("More about Dredging")
+      tab.click("Correct or hand over…")
+    }
+
+    for use in uses { use.happen(tab, box) }
+    box.add_contact(tab, "Priya", "Surveys")
+    expect tab.value(box.label) == "Priya, Surveys"
+    tab.click(if is_new_work { "Add work" } else { "Save" })
+
+    saved = work_card(ann, id, position: if is_new_work { 1 } else { 0 }).details
+    newest = ann.send(Server.contacts.list()).map(contact => contact.id).max()
+    expect newest == if box is :own { some(saved.contact_id) } else { saved.second_id }
+  })
+}
