@@ -86,6 +86,7 @@ Nobody joins on an invitation whose recorded sender has since been disabled or d
 - Wherever blank text is refused, so is new text that has only spaces and invisible characters. Such text in an older book stays, and doesn't stop a correction of another field.
 - A search of the notices goes by the first 500 bytes that are typed.
 - A contact needs a phone number or an email address.
+- A contact who is added from a box in a work's form is picked in that box, whatever it held.
 - Works show a contact's present name, and correcting it moves no missed date. So the form says that a different person needs a new contact and a handover.
 - The app sends contacts no mail. It drafts a message for the officer to send.
 - An admin whom ADMIN_EMAIL adds takes the first name that nobody has among “Admin”, “Admin 2”, “Admin 3” and so on. That ignores case, and counts people who are invited or disabled. Earlier admins keep their names, even if two are “Admin”.

@@ -101,10 +101,18 @@ td .late-corrections { max-width: 24rem; margin-block: .4rem }
   grid-template-columns: repeat(auto-fit, minmax(13rem, 1fr));
   gap: 1rem;
 }
-/* The button goes underneath, so that a contact's name and organization have the whole width. */
-.field-with-button { display: grid; gap: .3rem }
+/* The button goes beside the box, whose list can open either below or above it. */
+.field-with-button { display: grid; grid-template-columns: minmax(0, 1fr) 5.5rem; gap: .6rem }
 .field-with-button input { width: 100% }
-.field-with-button > button { justify-self: end }
+.field-with-button [role=listbox] { max-width: calc(var(--anchor-width) - .75rem) }
+.field-with-button [role=option] { padding-block: .3rem; white-space: normal; overflow-wrap: anywhere }
+.field-with-button > button {
+  align-self: start;
+  height: 2.4rem;
+  margin-top: 1.45rem;
+  line-height: 1.2;
+  white-space: normal;
+}
 .choices { display: flex; flex-flow: row wrap; gap: .5rem }
 .choices label {
   flex: 1 0 auto;

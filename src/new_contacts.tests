@@ -46,7 +46,10 @@ test "a box's list never covers a button that adds a contact" {
   play(() => {
     ann = officer("ann")
     id = add_dredging(ann, none)
-    for number in 0..12 { _ = add_contact(ann, "Morag {number}") }
+    for number in 0..12 {
+      _ = add_contact(ann, "Morag {number} {"of the Isles ".repeat(6)}")
+    }
+
     tab = ann.open_tab("/notices/{id}")
     (width, height) = each((1280, 800), (390, 600))
     tab.resize(width, height)
@@ -63,24 +66,40 @@ test "a box's list never covers a button that adds a contact" {
 
 // What can be done to a box before its button is pressed. `add_namesake` adds someone whose label
 // is the same as the new contact's will be.
-type Use = search(is_found: Bool) | type_whole_label | pick | clear | leave | add_namesake
-type Uses = List<Use> where it.size <= 3
+type Use =
+  | search_in_vain
+  | search
+  | type_whole_label
+  | pick
+  | clear
+  | search_and_leave
+  | be_refused
+  | add_namesake
 
 fn Use.happen(self, tab: BrowserTab, box: Box) {
   match self {
-    :search(is_found) => tab.type(box.label, if is_found { "Ia" } else { "Nobody" })
+    :search_in_vain => tab.type(box.label, "Nobody")
+    :search => tab.type(box.label, "Ia")
     :type_whole_label => tab.type(box.label, "Iain, Port Ellen Harbour")
     :pick => {
       tab.type(box.label, "Ia")
       tab.click(role(:option, "Iain, Port Ellen Harbour"))
     }
     :clear => tab.type(box.label, "")
-    :leave => tab.focus("What is it?")
+    :search_and_leave => {
+      tab.type(box.label, "Nobody")
+      tab.focus("What is it?")
+    }
+    :be_refused => {
+      tab.type(box.label, "Nobody")
+      tab.press("enter")
+      expect tab.is_visible("Choose one of the options.")
+    }
     :add_namesake => box.add_contact(tab, "Priya", "Surveys")
   }
 }
 
-test "a new contact is the one who's saved, whatever their box held, in either form" (uses: Uses) {
+test "a new contact is the one who's saved, whatever their box held, in either form" {
   set_time_limit(5m)
   play(() => {
     (ann, box, is_new_work) = (officer("ann"), each(Box.all), each(true, false))
@@ -96,7 +115,7 @@ test "a new contact is the one who's saved, whatever their box held, in either f
       tab.click("Correct or hand over…")
     }
 
-    for use in uses { use.happen(tab, box) }
+    each(Use.all).happen(tab, box)
     box.add_contact(tab, "Priya", "Surveys")
     expect tab.value(box.label) == "Priya, Surveys"
     tab.click(if is_new_work { "Add work" } else { "Save" })

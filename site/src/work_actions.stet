@@ -23,7 +23,9 @@ pub view WorkActions(work: WorkCard) {
   live title = work.details.title
   live decision = calls.deciding_on(work.version)
 
-  fn open(form: Form) { open_forms.open(:work(OpenForm { form, work, seen: @decision.seen })) }
+  fn open(form: Form) {
+    open_forms.open(:work(OpenForm { form, work, seen: @decision.seen }))
+  }
 
   action strike(given: GivenDate) {
     skip if running

@@ -15,9 +15,12 @@ import ./work_view { Unanswered, UnderNotice }
 
 type ContactBox = own | second
 
+// `adding_for` is the box whose "New contact" form is open. `added` has a box for each one so far.
+data NewContacts { adding_for: ContactBox? = none, added: List<ContactBox> = [] }
+
 pub view NewWorkDialog(notice_id: Str, on.close) {
   var draft = Draft<WorkForm>.blank()
-  var adding_for: ContactBox? = none
+  var new_contacts = NewContacts {}
 
   <FormDialog title="Add a work" on.close={on.close()}>
     <form
@@ -29,7 +32,7 @@ pub view NewWorkDialog(notice_id: Str, on.close) {
         await on.close()
       }
     >
-      <WorkFields work={edit @draft} on.new_contact={@adding_for = value}/>
+      <WorkFields work={edit @draft} new_contacts={edit @new_contacts}/>
       <Field
         label="Expected to finish (blank if until further notice)"
         name="expected"
@@ -38,7 +41,7 @@ pub view NewWorkDialog(notice_id: Str, on.close) {
       <FormButtons submit="Add work" on.cancel={on.close()}/>
     </form>
   </FormDialog>
-  <NewContactFor box={edit @adding_for} work={edit @draft}/>
+  <NewContactFor new_contacts={edit @new_contacts} work={edit @draft}/>
 }
 
 pub view CorrectWorkDialog(work: WorkCard, meanwhile: Meanwhile, today: Date, on.close) {
@@ -50,7 +53,7 @@ pub view CorrectWorkDialog(work: WorkCard, meanwhile: Meanwhile, today: Date, on
     second_id: @details.second_id,
   })
 
-  var adding_for: ContactBox? = none
+  var new_contacts = NewContacts {}
 
   <FormDialog title="Correct or hand over" on.close={on.close()}>
     <form
@@ -63,7 +66,7 @@ pub view CorrectWorkDialog(work: WorkCard, meanwhile: Meanwhile, today: Date, on
     >
       <UnderNotice work={work}/>
       <Unanswered work={work} today={today}/>
-      <WorkFields work={edit @draft} on.new_contact={@adding_for = value}/>
+      <WorkFields work={edit @draft} new_contacts={edit @new_contacts}/>
       <p class="muted">
         "At a handover, dates that have passed or been replaced stay with the outgoing contact. "
         "The latest date goes with the work if it's today or later, and hasn't stayed with anyone. "
@@ -73,23 +76,30 @@ pub view CorrectWorkDialog(work: WorkCard, meanwhile: Meanwhile, today: Date, on
       <FormButtons submit="Save" on.cancel={on.close()}/>
     </form>
   </FormDialog>
-  <NewContactFor box={edit @adding_for} work={edit @draft}/>
+  <NewContactFor new_contacts={edit @new_contacts} work={edit @draft}/>
 }
 
 // Adds a contact to the book, and picks them in that box.
-view NewContactFor(edit box: ContactBox?, edit work: Draft<WorkForm>) {
-  if @box is some(box) {
+view NewContactFor(edit new_contacts: NewContacts, edit work: Draft<WorkForm>) {
+  if @new_contacts.adding_for is some(box) {
     <NewContactDialog
       on.add={
         if box is :own { @work.contact_id.set(value) } else { @work.second_id.set(value) }
-        @box = none
+        @new_contacts.added.push(box)
+        @new_contacts.adding_for = none
       }
-      on.close={@box = none}
+      on.close={@new_contacts.adding_for = none}
     />
   }
 }
 
-view WorkFields(edit work: Draft<WorkForm>, on.new_contact: ContactBox) {
+view WorkFields(edit work: Draft<WorkForm>, edit new_contacts: NewContacts) {
+  live everyone = Server.contacts.list()
+  live options = (@everyone else []).map(it => combobox.Option {
+    value: it.id,
+    label: "{it.name}, {it.organization}",
+  })
+
   <div class="field-pair">
     <Field
       label="What is it?"
@@ -105,13 +115,27 @@ view WorkFields(edit work: Draft<WorkForm>, on.new_contact: ContactBox) {
       </select>
     </label>
   </div>
+
+  // A box holds on to a search's words, so it starts over for each contact who is added from it.
   <div class="field-with-button">
-    <ContactPicker label="Who answers for it?" contact_id={edit @work.contact_id}/>
-    <button type="button" class="link" on.click={on.new_contact(:own)}>"New contact"</button>
+    <ContactPicker
+      key={@new_contacts.added.count(it => it is :own)}
+      label="Who answers for it?"
+      options={@options}
+      contact_id={edit @work.contact_id}
+    />
+    <button type="button" class="link" on.click={@new_contacts.adding_for = :own}>
+      "New contact"
+    </button>
   </div>
   <div class="field-with-button">
-    <ContactPicker label="Second contact (blank if none)" contact_id={edit @work.second_id}/>
-    <button type="button" class="link" on.click={on.new_contact(:second)}>
+    <ContactPicker
+      key={@new_contacts.added.count(it => it is :second)}
+      label="Second contact (blank if none)"
+      options={@options}
+      contact_id={edit @work.second_id}
+    />
+    <button type="button" class="link" on.click={@new_contacts.adding_for = :second}>
       "New second contact"
     </button>
   </div>
@@ -119,15 +143,9 @@ view WorkFields(edit work: Draft<WorkForm>, on.new_contact: ContactBox) {
 
 const most_suggestions = 50
 
-view ContactPicker(label: Str, edit contact_id: Draft<Text?>) {
+view ContactPicker(label: Str, options: [combobox.Option], edit contact_id: Draft<Text?>) {
   var search = ""
-  live everyone = Server.contacts.list()
-  live options = (@everyone else []).map(it => combobox.Option {
-    value: it.id,
-    label: "{it.name}, {it.organization}",
-  })
-
-  live matches = @options.filter(option => text_search.contains(option.label, @search))
+  live matches = options.filter(option => text_search.contains(option.label, @search))
 
   <div>
     <label>
@@ -135,7 +153,7 @@ view ContactPicker(label: Str, edit contact_id: Draft<Text?>) {
       <combobox.SelectField
         value={edit @contact_id}
         options={@matches[..min(@matches.size, most_suggestions)]}
-        saved={@options.first_where(option => option.value == @contact_id.text())}
+        saved={options.first_where(option => option.value == @contact_id.text())}
         placeholder="Search the contacts"
         on.search={@search = value}
       />
