@@ -238,3 +238,29 @@ test "Gone quiet starts with the oldest first request, and ties go by notice num
       == ["Iain", "Work 9", "Morag", "Work 10", "Iain", "Work 11", "Morag", "Work 1"]
   })
 }
+
+// Asks on March 17 and 25, and leaves the clock on the 29th, when the work is due again.
+fn leave_two_unanswered(ann: TestClient) -> Text {
+  id = add_dredging(ann, none)
+  for days in [16, 8] {
+    pass_days(days)
+    send_request(ann, id)
+  }
+
+  pass_days(4)
+  id
+}
+
+test "a reader sees that a work is due and unanswered, but isn't told to name a second contact" {
+  play(() => {
+    (ann, rae) = (officer("ann"), reader("rae"))
+    _ = leave_two_unanswered(ann)
+    tabs = [ann.open_tab("/"), rae.open_tab("/")]
+    for tab in tabs {
+      expect tab.texts(css(".unanswered, .check"))
+        == ["2 unanswered requests since 17 Mar", "Check due"]
+    }
+
+    expect tabs.map(tab => tab.count(css(".suggestion"))) == [1, 0]
+  })
+}
