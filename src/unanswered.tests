@@ -10,7 +10,9 @@ import ./chasing { send_request, tabs_of }
 import ./contacts { add_contact }
 import ./main { play }
 import ./notices { add_notice }
-import ./people { officer, reader }
+import ./open_forms { open_each_screen }
+import ./roles { Role }
+import ./people { invited, officer, reader }
 import ./withdrawals { send_correction }
 import ./works { WorkForm, add_dredging, add_work, pass_days, send_hand_over, send_news, work_card }
 
@@ -262,5 +264,13 @@ test "a reader sees that a work is due and unanswered, but isn't told to name a 
     }
 
     expect tabs.map(tab => tab.count(css(".suggestion"))) == [1, 0]
+  })
+}
+
+test "on every screen, just those who have “Correct or hand over” are sent to it" {
+  play(() => {
+    (ann, (viewer, _)) = (officer("ann"), invited("cy", each(Role.all)))
+    tab = open_each_screen(viewer, leave_two_unanswered(ann))
+    expect tab.screen().contains("Correct or hand over") == tab.is_visible("More about Dredging")
   })
 }
