@@ -62,7 +62,7 @@ Nobody joins on an invitation whose recorded sender has since been disabled or d
 - The next check is one interval after the work was last heard of. After a request it's half an interval with one unanswered, and a quarter with more. It's at least a day later, and no later than the day after an expected finish that's still to come.
 - A work's unanswered requests are the different days on which anyone was asked about it since its entry, last news or last handover, including requests from before this rule. Nothing else clears them, and striking out a date doesn't bring them back. Wherever the work is shown, so are their count and the day of the first.
 - A work may have a second contact, who is picked when it's added or corrected. Naming, changing or removing one doesn't restart the wait. A handover keeps them, unless it's to them, which leaves the work with none unless the same correction names another.
-- A work that's due with two or more unanswered is listed under its second contact, or suggests naming one if it has none. One that's awaiting a reply is under its present second contact if the last request went to them. Any other is under its own contact, who can always be asked from their page.
+- A work that's due with two or more unanswered is listed under its second contact, or, if it has none, suggests naming one to officers and above. One that's awaiting a reply is under its present second contact if the last request went to them. Any other is under its own contact, who can always be asked from their page.
 - A contact's page lists the open works for which they're second, apart from their own. A request from there covers those that they can be asked about. The list of contacts counts only their own.
 - The draft says when we first asked about each work that has unanswered requests. To a second contact, it adds that the work's own contact hasn't answered.
 - Wherever a request's entry is shown, an officer or above reads where it went, as in “Asked Morag by phone, on 01632 960001” or “Asked Morag by email, at morag@harbour.example”. A reader reads “Asked Morag by phone”, and can't tell whether there was a number.

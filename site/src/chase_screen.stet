@@ -100,7 +100,7 @@ view CallCard(call: Call, today: Date, may_change: Bool) {
     </div>
     <div class="works">
       for work in call.works {
-        <WorkView work={work} today={today}>
+        <WorkView work={work} today={today} may_change={may_change}>
           view about() {
             <NoticeLink work={work}/>
             <ContactLinks work={work} under={@contact.id}/>

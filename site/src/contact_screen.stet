@@ -70,7 +70,7 @@ view ContactScreen(id: Text) at "/contacts/{id}" in ContactFrame {
 view Works(works: [WorkCard], under: Text, me: Me) {
   for work in works {
     <div class="card">
-      <WorkView work={work} today={me.today}>
+      <WorkView work={work} today={me.today} may_change={me.may_keep_book}>
         view about() {
           <NoticeLink work={work}/>
           <ContactLinks work={work} under={under}/>

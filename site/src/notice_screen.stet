@@ -75,7 +75,7 @@ view Works(notice: NoticeCard, today: Date, may_change: Bool) {
   }
   for work in notice.works {
     <div class="card">
-      <WorkView work={work} today={today}>
+      <WorkView work={work} today={today} may_change={may_change}>
         view about() {
           <ContactLinks work={work}/>
           if work.finish is none { <WorkPace work={work}/> }

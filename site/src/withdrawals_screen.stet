@@ -45,7 +45,7 @@ view ReadyNotice(notice: NoticeCard, today: Date) {
       <p>{@details.subject}</p>
     </hgroup>
     for work in notice.works {
-      <WorkView work={work} today={today}>
+      <WorkView work={work} today={today} may_change={false}>
         view about() { <ContactLinks work={work}/> }
       </WorkView>
     }

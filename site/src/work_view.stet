@@ -7,7 +7,7 @@ import ./pace_view { PaceLadder }
 import ./words
 
 // `about` goes under the title, and `children` is for buttons.
-pub view WorkView(work: WorkCard, today: Date, about: view(), children: view()) {
+pub view WorkView(work: WorkCard, today: Date, may_change: Bool, about: view(), children: view()) {
   <article
     class="work"
     class.finished={work.finish is not none}
@@ -27,7 +27,7 @@ pub view WorkView(work: WorkCard, today: Date, about: view(), children: view()) 
       <div><h3>{work.details.title}</h3>about()</div>
       <DateTrail dates={work.dates} today={today}/>
       <Unanswered work={work} today={today}/>
-      if wants_second(work, today) {
+      if may_change and wants_second(work, today) {
         <p class="suggestion">"Consider naming a second contact, under “Correct or hand over”."</p>
       }
       <Quotation work={work} today={today}/>
