@@ -274,3 +274,14 @@ test "on every screen, just those who have “Correct or hand over” are sent t
     expect tab.screen().contains("Correct or hand over") == tab.is_visible("More about Dredging")
   })
 }
+
+test "a draft's item ends with a full stop before the first request too" {
+  play(() => {
+    ann = officer("ann")
+    _ = add_dredging(ann, none)
+    pass_days(16)
+    tab = ann.open_tab("/")
+    tab.click("Ask Morag for news")
+    expect drafted_items(tab) == ["- Dredging, Oban Bay (notice 12): no finish date given."]
+  })
+}
