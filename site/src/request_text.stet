@@ -27,6 +27,8 @@ pub fn body(contact: ContactCard, works: [WorkCard], sender: Str) -> Text {
 }
 
 fn item(work: WorkCard, contact_id: Str) -> Text {
+  claim result.ends_with(".")
+
   line = "- {work.details.title}, {work.place} (notice {work.notice_number}): {expectation(work)}"
   first = work.silence.first_asked else return line
   asked = "{line}. We first asked on {words.date(first)}"
