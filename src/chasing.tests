@@ -155,8 +155,8 @@ test "an officer drafts a request about some of a contact's works, which then aw
     tab.click("By email")
     tab.click("Copy")
     expect (tab.copied() else "").lines().filter(line => line.starts_with("- ")) == [
-      "- Dredging, Mull (notice 13): was due to finish 2 Mar 2027",
-      "- Piling, Oban Bay (notice 12): expected to finish 30 Mar 2027",
+      "- Dredging, Mull (notice 13): was due to finish 2 Mar 2027.",
+      "- Piling, Oban Bay (notice 12): expected to finish 30 Mar 2027.",
     ]
 
     tab.click("Log that I asked")

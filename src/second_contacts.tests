@@ -371,7 +371,7 @@ test "whatever shows a second contact's date says so, and it can be struck out i
     send_news(book.ann, book.notice_id, :new_date(march(12)), giver: book.iain)
     tab = book.ann.open_tab("/contacts/{book.morag}")
     tab.click("Ask for news")
-    expect drafted_items(tab)[0].ends_with("expected to finish 12 Mar 2027 (Iain's date)")
+    expect drafted_items(tab)[0].ends_with("expected to finish 12 Mar 2027 (Iain's date).")
     tab.click("Cancel")
     start_new_date(tab, march(13))
     expect tab.is_visible("If it's later than 12 Mar (Iain's date), that counts as a missed date.")

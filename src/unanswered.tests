@@ -125,7 +125,7 @@ test "every screen and form that shows a work shows its count and the day of the
     tab.click("Ask for news")
     expect drafted_items(tab) == [
       "- Dredging, Oban Bay (notice 12): no finish date given. We first asked on 1 Mar 2027.",
-      "- Piling, Oban Bay (notice 12): no finish date given",
+      "- Piling, Oban Bay (notice 12): no finish date given.",
     ]
   })
 }

@@ -29,9 +29,9 @@ pub fn body(contact: ContactCard, works: [WorkCard], sender: Str) -> Text {
 fn item(work: WorkCard, contact_id: Str) -> Text {
   claim result.ends_with(".")
 
-  line = "- {work.details.title}, {work.place} (notice {work.notice_number}): {expectation(work)}"
+  line = "- {work.details.title}, {work.place} (notice {work.notice_number}): {expectation(work)}."
   first = work.silence.first_asked else return line
-  asked = "{line}. We first asked on {words.date(first)}"
+  asked = "{line} We first asked on {words.date(first)}"
   if contact_id == work.details.contact_id { return "{asked}." }
   "{asked}, and {work.contact_name} ({work.organization}) hasn't answered."
 }
