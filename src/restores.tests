@@ -1,11 +1,11 @@
 // What becomes of an open form when the book is restored from a backup.
-import calls { Seen }
+import calls { Edit, Seen }
 import test_tabs { BrowserTab, css }
 import server/scenarios { TestClient, kill, main_host, start, wait }
 import ./account { sign_in_by_form, signed_in }
 import ./book/work { march }
 import ./chasing { send_request }
-import ./contacts { add_contact }
+import ./contacts { add_contact, contact_form }
 import ./main { play }
 import ./open_forms { open_each_screen }
 import ./people { editor, officer }
@@ -91,6 +91,24 @@ test "a new work keeps its title if the restored book lacks its notice" {
     tab.click("Add work")
     expect tab.texts(css("dialog .form-error")) == ["There's no such notice in the book."]
     expect tab.value("What is it?") == "Survey"
+  })
+}
+
+test "a request is stopped again, and shows its number, if a restore takes back a correction" {
+  play(() => {
+    ann = officer("ann")
+    morag = work_card(ann, add_dredging(ann, none)).details.contact_id
+    backup = back_up()
+    tab = ann.open_tab("/contacts/{morag}")
+    tab.click("Ask for news")
+    change = Edit.of(contact_form("Morag"), contact_form("Morag", phone: "01632 960009"))
+    _ = officer("bo").send(Server.contacts.correct(morag, change))
+    tab.click("Log that I asked")
+    backup.restore()
+    tab.click("Log that I asked")
+    expect tab.texts(css("dialog .meanwhile")) == ["Morag's phone number is now +44 1632 960 001"]
+    tab.click("Log that I asked")
+    expect tab.count(css("dialog")) == 0
   })
 }
 

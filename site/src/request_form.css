@@ -14,6 +14,7 @@
 }
 
 .meanwhile {
+  margin: 0;
   padding: .75rem 1rem;
   border-radius: var(--radius);
   color: var(--caution);

@@ -85,7 +85,7 @@ pub view RequestDialog(opened: Call, sender: Str, today: Date, on.close) {
         <Message contact={@contact} works={@chosen} sender={sender}/>
       }
       <LongField label="Note" name="note"/>
-      if @present != @first and @present is some(it) {
+      if (@present != @first or @told.has(@channel)) and @present is some(it) {
         <NewDestination name={@contact.name} channel={@channel} text={it.text}/>
       }
       <FormButtons submit="Log that I asked" on.cancel={on.close()}/>

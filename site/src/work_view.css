@@ -27,7 +27,7 @@
 .state > :global(.row) { --gap: .25rem; margin-top: auto; padding-top: .4rem }
 .standing { color: var(--muted-foreground) }
 .suggestion { color: var(--muted-foreground); font-size: .86rem }
-.under-notice { overflow-wrap: anywhere }
+.under-notice { margin: 0; overflow-wrap: anywhere }
 /* In a request's form, it goes under its work's label. */
 :global(label) + .unanswered { margin: -.5rem 0 0 1.55rem }
 .unanswered { margin: 0; color: var(--caution); font-size: .86rem; font-weight: 600 }
