@@ -4,13 +4,15 @@ A chart office's follow-up book. Officers enter each temporary notice and the wo
 
 When a work is handed over, its dates that have passed or been replaced stay with the outgoing contact, and one that's still to come goes with the work, unless a second contact gave it. A handover is also how to mend a work that was entered for the wrong contact, and the book can't tell the two apart. So any date that has passed or been replaced by then stays with the wrong contact for good.
 
-A request by phone or email is logged with the number or address that the book had for that contact at that moment. The book can't know what was really dialed or typed. Officers and above see it in the request's entry, even once the contact's details have been corrected, and readers never do.
+A request by phone or email is logged with the number or address that the book had for that contact at that moment. If that changed while the form was open, the officer is stopped once and shown the present one. The book can't know what was really dialed or typed. Officers and above see it in the request's entry, even once the contact's details have been corrected, and readers never do.
+
+Disabling or demoting an admin cancels their invitations that are still waiting. Invitations from before the book kept senders have none, so they stay whatever becomes of the admin who sent them. People shows those with no sender: cancel them there, or send them again. Anyone who has already joined stays too, so look through People when you remove an admin.
 
 A finish is refused if it's more than 30 days before both today and the notice's issue date. A wrong date within that limit isn't caught, and can still turn missed dates into kept ones until someone reopens the work. The limit goes by the issue date as it was typed.
 
     ADMIN_EMAIL=you@example.com ADMIN_PASSWORD=a-long-password stet run --watch
 
-Sign in at http://127.0.0.1:8081, and invite your colleagues from People. With no mail settings, their links are printed in the terminal. The server also starts with no settings at all, but nobody can sign in until there's an admin. `stet test` runs the tests, and `stet prove` the proofs. The tests and `--watch` need Node 22.15 or later.
+Sign in at http://127.0.0.1:8081, and invite your colleagues from People. With no mail settings, their links are printed in the terminal. The server also starts with no settings at all, but nobody can sign in until there's an admin. `stet test` runs the tests, and `stet prove` the proofs. The tests and `--watch` need Node 22.15 or later, and some tests need Chromium.
 
 ## What's proved
 NOTES.md has the rules in full. This says how much of them is proved, and “Where the proofs stop” applies to all of it.
@@ -63,17 +65,20 @@ Checks:
 - A work is listed under its second contact if it's due with two or more unanswered, or awaits a reply and they were asked last. Any other is under its own contact.
 
 What goes through:
-- An officer's request is accepted exactly when it names some works, and all are open, in force and ones that the contact can be asked about. It confirms nothing, changes no date and touches no other work. That every work it names is then marked as asked is only tested.
-- An officer's news of an open work in force is saved as they gave it, and is refused only if:
-  - something has been logged about the work since they saw it;
+- An officer's request is accepted exactly when it names some works, and all are open, in force and ones that the contact can be asked about, and the number or address that the form sends as known is still the book's. No entry is given any other. It confirms nothing, changes no date and touches no other work. That every work it names is then marked as asked is only tested. So is that a number that's changed and changed back counts as changed, and that the form only sends a new one once it has stopped a press and shown it.
+- An officer's news of an open work in force is saved as they gave it, and is refused exactly if:
+  - something has been logged about the work, or its notice has been corrected, since they saw it;
   - it's credited to someone who isn't one of the work's contacts, or to nobody where there are two;
   - a new date has passed, or is already expected; or
   - a finish is in the future, is past the 30-day limit or has no evidence.
-- A strike or a reopening is also refused if something has been logged about the work since it was shown.
+- A strike or a reopening is also refused if something has been logged about the work, or its notice has been corrected, since it was shown.
 - Correcting an open work keeps its second contact, unless that's what is corrected. If the work is handed to them and no other is named, it has none.
-- A notice is ready exactly when it's in force, has works, and all of them are confirmed. An editor's withdrawal then goes through, unless their own confirmation or correction bars them, or the notice's log has grown since they saw it.
+- A notice is ready exactly when it's in force, has works, and all of them are confirmed. An editor's withdrawal then goes through, unless their own confirmation or correction bars them, or the notice's log has changed since they saw it.
 - A bulletin has just the notices that were withdrawn from its first day to its last, both included. It's refused only if the first is after the last.
 - The day on a signature is the one that the given time zone shows at that moment, and no finish is dated after it. That each change uses the office's zone is only tested. That the zone is within a day of UTC is checked on every call.
+
+Drafts:
+- Each item in a request's draft ends with a full stop.
 
 Numbers, addresses and notes:
 - Whatever a reader looks up, they get the same answer or refusal whatever a contact's phone number, email address and notes are, and wherever requests went. A contact's log does tell them when one of those details was corrected.
@@ -84,24 +89,24 @@ The first and last of these three cover the queries in src/privacy.stet, which a
 
 ### Where the proofs stop
 Several rules rest on jobs that are only tested:
-- **Getting from the book to the screen, and back.** That covers handing each function the right works, listing, grouping and counting its answers with none left out or repeated, and passing on what a form was given. So the lists, the totals, a contact's all-time record, a bulletin's lines, the corrections shown with a ready notice and the address shown with a request are only tested. So is that a request names the contact who was really picked.
-- **Reading the log.** That covers its order, who was asked last, and counting unanswered requests. Several on one day count as one.
+- **Getting from the book to the screen, and back.** That covers handing each function the right works, listing, grouping and counting its answers with none left out or repeated, and passing on what a form was given. So the lists, the totals, a contact's all-time record, a bulletin's lines, the corrections shown with a ready notice and the address shown with a request are only tested. So is that a request names the contact who was really picked, and that a form keeps to the work as it was shown until a press has been stopped.
+- **Reading the log.** That covers its order, who was asked last, and counting unanswered requests. Several on one day count as one. The proofs tell that a screen is out of date by how many entries it had. A restored book can have as many, and telling that apart by its newest entry is only tested.
 - **What the words mean:** how the four roles rank, and which characters count as invisible.
 - **That other fair changes go through,** such as entering a notice or reopening a work.
 
 And some things are outside the proofs altogether:
 - They go by accounts, and not by people. An admin could invite themselves under a second address, and withdraw a notice on their own confirmation. Two accounts can also have the same name, and the log shows only names.
-- They don't say that a notice's works still match its number and wording once it's corrected. The editor is shown the corrections since a confirmation. A correction that's saved before the first confirmation is only in the log and bars nobody, even if the officer already had their form open.
+- They don't say that a notice's works still match its number and wording once it's corrected. The editor is shown the corrections since a confirmation. A correction that's saved before the first confirmation bars nobody. An officer whose form was already open is shown it and stopped once, and it's for them to judge whether their evidence still applies.
 - The book can't know whether a confirmation is true, where a request really went, or whether the server's clock is right.
 - They take Stet's store and sign-in on trust, and say nothing of a call that panics, which saves nothing.
 
 ## What's only tested
-Everything else, which includes all that the page shows, who may sign in and manage people, lost replies, crashes, and people acting at once. src/rules.tests breaks each rule on purpose, and src/model.tests compares the server with a plain model over generated weeks of work. test/full_book.py runs the built server with 2,000 notices in force, 30 requests on each work and the longest searches. test/older_book.py opens a book that the first release saved, test/lax_book.py one with numbers, texts and finishes that are now refused, test/silent_book.py one from before unanswered requests were counted, and test/asked_book.py one from before requests kept where they went.
+Everything else, which includes all that the page shows, who may sign in and manage people, lost replies, crashes, restores, and people acting at once. That no invitation waits on a sender who has been disabled or demoted isn't proved, but is checked on every change, and src/invitations.tests tries the links over generated runs. src/rules.tests breaks each rule on purpose, and src/model.tests compares the server with a plain model over generated weeks of work. test/full_book.py runs the built server with 2,000 notices in force, 30 requests on each work and the longest searches. test/older_book.py opens a book that the first release saved, test/lax_book.py one with numbers, texts and finishes that are now refused, test/silent_book.py one from before unanswered requests were counted, test/asked_book.py one from before requests kept where they went, and test/invited_book.py one from before invitations kept their senders.
 
 ## Finding your way
 - src/book/ has the works, the schedule, the count of unanswered requests and the test for a withdrawal, as plain functions. Start there.
 - src/state.stet has the tables and names their rules, and src/rules.stet says what each rule means. src/access.stet says who may do what, and src/privacy.stet has the proofs of what a reader can't learn, and that where a request went moves no check.
-- src/routes.stet lists the files of queries and mutations, and site/src/app.stet the screens.
+- src/routes.stet lists the files of queries and mutations, and site/src/app.stet the screens. site/src/open_forms.stet holds whichever form about a work is open.
 - src/busy_office.tests fills a book, for pictures: in `stet eval src/main.stet`, try `busy_office().officer.open_tab("/").screenshot("round")`.
 
 The page uses Stet's look, data tables, dialogs, tabs, menus, toasts, tooltips and combobox. It leaves out `relative_time`, since the book counts the office's calendar days and not hours; `MultiSelect`, since a request is about a few works that all start ticked; and `shortcuts` and `panes`, since there are few commands and nothing to resize.
