@@ -3,14 +3,17 @@ import email { Email }
 import server/access_test { Customer }
 import server/scenarios { anonymous }
 import server/two_worlds
-import ./account { signed_in }
 import ./book/log { Channel }
-import ./book/work { march }
-import ./chasing
-import ./contacts { ContactForm, add_contact, contact_form }
+import ./contacts { ContactForm }
+import ./helpers/accounts { editor, invited, officer, reader, signed_in }
+import ./helpers/calendar { march }
+import ./helpers/samples { contact_form }
+import ./helpers/sending {
+  add_contact, add_dredging, add_work, request, send_hand_over, send_news, work_card,
+}
 import ./main { play }
-import ./people { editor, invited, officer, reader }
-import ./works { add_dredging, add_work, send_hand_over, send_news, work_card }
+import ./people
+import ./works
 
 // The whole office shares one book, so this is about roles. It finds each export by itself.
 test "each route refuses the roles that may not use it" with scenarios {
@@ -72,9 +75,7 @@ test "nor can a reader tell from what officers then do about that contact's work
     )
 
     // A request keeps it, and any of these could show it in the log, which a reader sees.
-    for channel in [Channel.phone, :email] {
-      ann.send(chasing.request(ann, morag, [work.id], channel))
-    }
+    for channel in [Channel.phone, :email] { ann.send(request(ann, morag, [work.id], channel)) }
 
     send_news(ann, notice_id, :new_date(march(5)))
     for contact_id in [add_contact(ann, "Iain"), morag] {

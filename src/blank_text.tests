@@ -2,14 +2,15 @@
 import calls { Edit, Seen }
 import test_tabs { css, role }
 import server/scenarios { TestClient }
-import ./book/work { march }
-import ./account { signed_in }
-import ./contacts { contact_form }
-import ./notices { notice_details }
-import ./withdrawals { send_correction }
+import ./contacts
+import ./helpers/accounts { officer, signed_in }
+import ./helpers/calendar { march }
+import ./helpers/samples { contact_form, notice_details }
+import ./helpers/sending { add_dredging, add_work, correct_notice, send_news, work_card }
 import ./main { play }
-import ./people { officer }
-import ./works { WorkForm, add_dredging, add_work, send_news, work_card }
+import ./notices
+import ./people
+import ./works { WorkForm }
 
 with scenarios, test_tabs
 
@@ -71,7 +72,7 @@ fn send_text(by: TestClient, id: Str, field: Field, text: Str, is_new: Bool) {
     if is_new {
       _ = by.send(Server.notices.add(now))
     } else {
-      send_correction(by, id, it => it = copy now)
+      correct_notice(by, id, it => it = copy now)
     }
   }
 }

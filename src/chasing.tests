@@ -1,18 +1,19 @@
-import calls { ExportCall }
 import email { Email }
-import test_tabs { BrowserTab, css }
+import test_tabs { css }
 import time { Date }
 import server/scenarios { TestClient, becomes_true, wait }
-import ./book/work { march }
-import ./contacts { ContactForm, add_contact, contact_form }
+import ./contacts { ContactForm }
+import ./helpers/accounts { officer, reader }
+import ./helpers/calendar { march, pass_days }
+import ./helpers/pages { tabs_of }
+import ./helpers/samples { contact_form }
+import ./helpers/sending {
+  add_contact, add_dredging, add_notice, add_work, request, send_hand_over, send_news, send_request,
+  work_card,
+}
 import ./main { play, play_in }
-import ./notices { add_notice }
-import ./people { officer, reader }
-import ./works { add_dredging, add_work, pass_days, send_hand_over, send_news, work_card }
 
 with scenarios, test_tabs
-
-pub fn tabs_of(tab: BrowserTab) -> List<Text> { tab.texts(css("[role=tab]")) }
 
 // Leaves the clock at March 8. Morag has then missed two dates, and Iain one.
 fn fill_book(ann: TestClient) {
@@ -120,30 +121,6 @@ test "a long list comes a part at a time" {
 }
 
 // ## Asking for news
-
-// The call that a form would make if it were opened now.
-pub fn request(
-  by: TestClient,
-  contact_id: Str,
-  work_ids: [Text],
-  channel: Channel,
-  note: Note = "",
-) -> ExportCall<()> {
-  reach = copy by.send(Server.contacts.file(contact_id)).contact.reach
-  shown = match channel {
-    :phone => reach?.by_phone
-    :email => reach?.by_email
-    :radio | :letter => none
-  }
-
-  Server.chasing.log_request(contact_id, work_ids, channel, Seen.of(shown), note)
-}
-
-// Asks the contact of a notice's first work about it.
-pub fn send_request(by: TestClient, notice_id: Str, note: Note = "") {
-  work = work_card(by, notice_id)
-  by.send(request(by, work.details.contact_id, [work.id], :phone, note))
-}
 
 test "an officer drafts a request about some of a contact's works, which then await a reply" {
   play(() => {

@@ -1,23 +1,14 @@
 import tasks
 import test_tabs { css, role }
 import time { Date }
-import server/scenarios { TestClient }
-import ./book/work { march }
+import server/scenarios
+import ./helpers/accounts { editor, officer, reader }
+import ./helpers/calendar { march, pass_days }
+import ./helpers/samples { contact_form }
+import ./helpers/sending { add_contact, add_notice, add_work, send_news, send_withdrawal }
 import ./main { play }
-import ./notices { add_notice }
-import ./people { editor, officer, reader }
-import ./withdrawals { send_withdrawal }
-import ./works { add_work, pass_days, send_news }
 
 with scenarios, test_tabs
-
-pub fn contact_form(name: Name, phone: Phone = "+44 1632 960 001") -> ContactForm {
-  ContactForm { name, organization: "Port Ellen Harbour", phone, email: none, hints: "" }
-}
-
-pub fn add_contact(by: TestClient, name: Name) -> Text {
-  by.send(Server.contacts.add(contact_form(name)))
-}
 
 test "an officer adds a contact, who needs a phone number or an email address" {
   play(() => {

@@ -3,21 +3,25 @@ import calls { Edit, Seen }
 import tasks
 import test_tabs { BrowserTab, css }
 import server/scenarios { TestClient, wait }
-import ./account { sign_in_by_form, signed_in }
-import ./book/work { march }
 import ./cards { Version }
-import ./contacts { contact_form }
+import ./contacts
+import ./helpers/accounts { editor, invited, officer, sign_in_by_form, signed_in }
+import ./helpers/calendar { march }
+import ./helpers/overlaps { Timing }
+import ./helpers/pages { open_each_screen }
+import ./helpers/samples { contact_form, notice_details }
+import ./helpers/sending {
+  add_dredging, add_notice, add_work, correct_notice, send_news, send_withdrawal, work_card,
+}
 import ./main { play }
-import ./notices { add_notice, notice_details }
-import ./open_forms { Timing, open_each_screen }
-import ./people { editor, invited, officer }
-import ./withdrawals { send_correction, send_withdrawal }
-import ./works { add_dredging, add_work, send_news, work_card }
+import ./notices
+import ./people
+import ./works
 
 with scenarios, test_tabs
 
 fn renumber(by: TestClient, id: Str) {
-  send_correction(by, id, it => (it.number, it.place) = ("13", "Mull"))
+  correct_notice(by, id, it => (it.number, it.place) = ("13", "Mull"))
   wait(5s)
 }
 
@@ -64,14 +68,14 @@ test "news isn't stopped by other works or notices, but is by a correction of ju
     tab = open_each_screen(ann, id, pile: :coming_up)
     tab.click("Log news of Dredging")
     send_news(bo, id, :new_date(march(20)), position: 1)
-    send_correction(bo, other_id, it => it.place = "Mull")
+    correct_notice(bo, other_id, it => it.place = "Mull")
     wait(5s)
     expect tab.count(css(".meanwhile")) == 0
     tab.click("Log it")
     expect tab.count(css("dialog")) == 0 and work_card(ann, id).next_check == march(17)
 
     tab.click("Log news of Dredging")
-    send_correction(bo, id, it => it.charts = "1790")
+    correct_notice(bo, id, it => it.charts = "1790")
     wait(5s)
     tab.click("Log it")
     expect tab.has_text(css("dialog"), "changed since")
@@ -194,7 +198,7 @@ test "a form can show all of many corrections" {
     id = add_dredging(ann, none)
     tab = ann.open_tab("/?pile=coming_up")
     tab.click("Log news of Dredging")
-    for _ in 0..13 { send_correction(bo, id, it => it.wording += ".") }
+    for _ in 0..13 { correct_notice(bo, id, it => it.wording += ".") }
     wait(5s)
     tab.click("Log it")
     tab.click("Show all 13 entries")
@@ -222,7 +226,7 @@ type Decision = news | finish | strike | reopening
 fn Change.happen(self, bo: TestClient, id: Str, other_id: Str) {
   morag = work_card(bo, id).details.contact_id
   match self {
-    :correct(field) => send_correction(bo, id, it => match field {
+    :correct(field) => correct_notice(bo, id, it => match field {
       :number => it.number += "a"
       :issue_date => it.issued_on = march(it.issued_on.day + 1)
       :place => it.place += "a"
@@ -232,11 +236,11 @@ fn Change.happen(self, bo: TestClient, id: Str, other_id: Str) {
     })
     :correct_and_undo => {
       was = copy bo.send(Server.notices.file(id)).notice.details
-      send_correction(bo, id, it => it.place = "Mull")
-      send_correction(bo, id, it => it = was)
+      correct_notice(bo, id, it => it.place = "Mull")
+      correct_notice(bo, id, it => it = was)
     }
-    :save_notice_unchanged => send_correction(bo, id, _ => {})
-    :correct_other_notice => send_correction(bo, other_id, it => it.wording += "a")
+    :save_notice_unchanged => correct_notice(bo, id, _ => {})
+    :correct_other_notice => correct_notice(bo, other_id, it => it.wording += "a")
     :news_of_other_work => send_news(bo, id, :no_change, position: 1)
     :add_other_work => _ = add_work(bo, id, "Light", morag, none)
     :rename_contact => {

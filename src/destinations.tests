@@ -5,17 +5,18 @@ import tasks
 import test_tabs { BrowserTab, css }
 import server/scenarios { TestClient, kill, start, wait }
 import ./book/log { Channel }
-import ./book/work { march }
 import ./cards { WorkCard }
-import ./contacts { ContactForm, contact_form }
+import ./contacts { ContactForm }
+import ./helpers/accounts { editor, invited, officer, reader, signed_in }
+import ./helpers/calendar { march, pass_days }
+import ./helpers/overlaps { Timing }
+import ./helpers/samples { contact_form }
+import ./helpers/sending {
+  add_notice, add_work, request, send_hand_over, send_news, send_second, send_withdrawal, work_card,
+}
 import ./main { play }
-import ./notices { add_notice }
-import ./open_forms { Timing }
-import ./people { editor, invited, officer, reader }
-import ./account { signed_in }
-import ./withdrawals { send_withdrawal }
-import ./works { add_work, pass_days, send_hand_over, send_news, send_second, work_card }
-import ./chasing
+import ./notices
+import ./people
 
 with scenarios, test_tabs
 
@@ -38,7 +39,7 @@ fn entered() -> Book {
 fn Book.dredging(self) -> WorkCard { work_card(@ann, @notice_id) }
 
 fn Book.ask(self, by: TestClient, contact_id: Str, channel: Channel) {
-  by.send(chasing.request(by, contact_id, [@dredging().id], channel))
+  by.send(request(by, contact_id, [@dredging().id], channel))
 }
 
 // Bo makes every correction.
@@ -196,7 +197,7 @@ test "a request that races with a correction has the old number on each work, or
     ids = [book.dredging().id, add_work(book.ann, book.notice_id, "Piling", book.morag, none)]
     was = book.bo.send(Server.contacts.file(book.morag)).form else panic("Bo is an officer")
     now = ContactForm { ..was, name: "M. Bain", phone: "01632 960009" }
-    request = chasing.request(book.ann, book.morag, ids, :phone)
+    request = request(book.ann, book.morag, ids, :phone)
     correction = Server.contacts.correct(book.morag, Edit.of(was, now))
     went = simulate(only: [], () => tasks.map_index(2, i => {
       (if i == 0 { book.ann.post_call(request) } else { book.bo.post_call(correction) }).status()

@@ -4,14 +4,18 @@ import tasks
 import test_tabs { css }
 import time { Date }
 import server/scenarios { TestClient, kill, start }
-import ./book/work { Kind, march }
-import ./contacts { add_contact, contact_form }
-import ./main { play }
-import ./notices { add_notice }
-import ./people { editor, officer }
-import ./withdrawals { send_withdrawal }
-import ./works { WorkForm, add_work, pass_days, send_hand_over, send_news, work_card }
+import ./book/work { Kind }
 import ./chasing
+import ./contacts
+import ./helpers/accounts { editor, officer }
+import ./helpers/calendar { march, pass_days }
+import ./helpers/samples { contact_form }
+import ./helpers/sending {
+  add_contact, add_notice, add_work, request, send_hand_over, send_news, send_withdrawal, work_card,
+}
+import ./main { play }
+import ./notices
+import ./works { WorkForm }
 
 with scenarios, test_tabs
 
@@ -261,7 +265,7 @@ test "a request and a handover at the same moment leave the work due, whichever 
     id = work_card(book.ann, book.notice_id).id
     was = WorkForm { title: "Dredging", contact_id: book.morag }
     handover = Server.works.correct(id, Edit.of(was, WorkForm { ..was, contact_id: book.iain }))
-    (request, bo) = (chasing.request(book.ann, book.morag, [id], :phone), officer("bo"))
+    (request, bo) = (request(book.ann, book.morag, [id], :phone), officer("bo"))
     _ = simulate(only: [], () => tasks.map_index(2, i => {
       if i == 0 { book.ann.post_call(request).status() } else { bo.post_call(handover).status() }
     }))

@@ -4,18 +4,22 @@ import calls { Edit, Seen }
 import email { Email }
 import time { Date }
 import server/scenarios { TestClient, kill, start }
-import ./account { signed_in }
 import ./book/log { Channel }
 import ./book/withdrawal { Status }
-import ./book/work { News, march }
+import ./book/work { News }
 import ./cards { WorkCard }
 import ./chasing { Pile, Totals }
-import ./contacts { ContactForm, add_contact }
+import ./contacts { ContactForm }
+import ./helpers/accounts { editor, officer, signed_in }
+import ./helpers/calendar { march, pass_days }
+import ./helpers/sending {
+  add_contact, add_notice, add_work, correct_notice, request, send_hand_over, send_second,
+  send_withdrawal, work_card,
+}
 import ./main { play }
-import ./notices { add_notice }
-import ./people { editor, officer }
-import ./withdrawals { send_correction, send_withdrawal }
-import ./works { WorkForm, add_work, pass_days, send_hand_over, send_second, work_card }
+import ./notices
+import ./withdrawals
+import ./works { WorkForm }
 
 // Ann is an officer, and the others are editors.
 type Person = ann | ed | eve
@@ -400,7 +404,7 @@ fn Scene.take_step(edit self, step: Step, today: Int) {
     :hand_over(job) => @hand_over(job)
     :strike_date(job) => ann.send(Server.works.strike_date(Seen.of(@card(job).version)))
     :correct_notice(job, person) =>
-      send_correction(@people[Int(person)], @work(job).notice_id, it => it.wording += ".")
+      correct_notice(@people[Int(person)], @work(job).notice_id, it => it.wording += ".")
     :withdraw(job, person) => send_withdrawal(@people[Int(person)], @work(job).notice_id)
     :crash => {
       kill()
@@ -410,7 +414,7 @@ fn Scene.take_step(edit self, step: Step, today: Int) {
 }
 
 fn Scene.ask(self, job: Job, harbor: Harbor, channel: Channel) {
-  @people[0].send(chasing.request(@people[0], @contacts[Int(harbor)], [@card(job).id], channel))
+  @people[0].send(request(@people[0], @contacts[Int(harbor)], [@card(job).id], channel))
 }
 
 // As the form does, this only names the work's own contact if it has a second.

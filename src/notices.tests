@@ -1,22 +1,13 @@
 import tasks
 import test_tabs { css, role }
-import server/scenarios { TestClient }
-import ./book/notice { Heading, Number }
-import ./book/work { march }
-import ./main { play }
-import ./people { officer, reader }
-import ./works { add_dredging, send_news }
+import server/scenarios
 import ./chasing
+import ./helpers/accounts { officer, reader }
+import ./helpers/samples { notice_details }
+import ./helpers/sending { add_dredging, add_notice, send_news }
+import ./main { play }
 
 with scenarios, test_tabs
-
-pub fn notice_details(number: Number, place: Heading = "Oban Bay") -> NoticeDetails {
-  NoticeDetails { number, issued_on: march(1), place, subject: "Works.", charts: "", wording: "" }
-}
-
-pub fn add_notice(by: TestClient, number: Number, place: Heading = "Oban Bay") -> Text {
-  by.send(Server.notices.add(notice_details(number, place)))
-}
 
 test "an officer enters a notice, another corrects it, and the log has both" {
   play(() => {

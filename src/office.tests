@@ -1,15 +1,18 @@
 // The office's calendar, at an hour when it doesn't show UTC's date.
 import calls { Edit, Seen }
 import server/scenarios { wait }
-import ./book/work { march }
-import ./chasing { send_request }
-import ./contacts { add_contact, contact_form }
-import ./main { play_in }
-import ./notices { notice_details }
-import ./people { editor, officer }
-import ./withdrawals { send_withdrawal }
-import ./works { add_dredging, add_work, send_hand_over, send_news, work_card }
 import ./account
+import ./contacts
+import ./helpers/accounts { editor, officer }
+import ./helpers/calendar { march }
+import ./helpers/samples { contact_form, notice_details }
+import ./helpers/sending {
+  add_contact, add_dredging, add_work, send_hand_over, send_news, send_request, send_withdrawal,
+  work_card,
+}
+import ./main { play_in }
+import ./notices
+import ./works
 
 with scenarios
 

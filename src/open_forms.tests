@@ -1,13 +1,14 @@
 // What becomes of a work's form while colleagues change the work.
-import test_tabs { BrowserTab, css }
+import test_tabs { css }
 import server/scenarios { TestClient, becomes_true, wait }
-import ./book/work { march }
-import ./chasing { Pile, send_request }
-import ./contacts { add_contact }
+import ./helpers/accounts { editor, officer }
+import ./helpers/calendar { march, pass_days }
+import ./helpers/overlaps { Timing }
+import ./helpers/pages { open_each_screen }
+import ./helpers/sending {
+  add_contact, add_dredging, send_hand_over, send_news, send_request, send_withdrawal, work_card,
+}
 import ./main { play }
-import ./people { editor, officer }
-import ./withdrawals { send_withdrawal }
-import ./works { add_dredging, pass_days, send_hand_over, send_news, work_card }
 import ./notices
 
 with scenarios, test_tabs
@@ -61,16 +62,6 @@ fn Meanwhile.happen(self, bo: TestClient, id: Str) {
   if self is :withdrawal { send_withdrawal(editor("ed"), id) }
   wait(5s)
 }
-
-// Opens each screen that has a work's buttons.
-pub fn open_each_screen(ann: TestClient, id: Str, pile: Pile = :due) -> BrowserTab {
-  morag = work_card(ann, id).details.contact_id
-  ann.open_tab(each("/?pile={pile.name}", "/notices/{id}", "/contacts/{morag}"))
-}
-
-// When the colleague's change reaches the page: before the first press, only after it, or while
-// it's on its way.
-pub type Timing = shown | unheard | overtaking
 
 test "news is kept on every screen whatever a colleague does, and is logged once that's shown" {
   set_time_limit(3m)

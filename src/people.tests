@@ -1,29 +1,12 @@
 import test_tabs { css }
-import server/scenarios { TestClient, anonymous, checkpoint, start }
-import ./account { mailed_code, signed_in }
+import server/scenarios { anonymous, checkpoint, start }
+import ./account
+import ./helpers/accounts { id_of, invited, mailed_code, officer, signed_in }
+import ./helpers/sending { add_notice }
 import ./main { play }
-import ./notices { add_notice }
+import ./notices
 import ./people
 import ./reset
-import ./roles { Role }
-
-// Returns someone whom the admin has invited, and their account's id.
-pub fn invited(name: Str, role: Role = :reader) -> (TestClient, Text) {
-  (admin, since) = (signed_in("admin"), checkpoint())
-  admin.send(Server.people.invite(name, "{name.lower_ascii()}@example.com", role))
-  anonymous().send(Server.reset.set_password(mailed_code(name, since), "a-password"))
-  (signed_in(name), id_of(admin, name))
-}
-
-pub fn reader(name: Str) -> TestClient { invited(name, :reader).0 }
-pub fn officer(name: Str) -> TestClient { invited(name, :officer).0 }
-pub fn editor(name: Str) -> TestClient { invited(name, :editor).0 }
-
-pub fn id_of(staff: TestClient, name: Str) -> Text {
-  everyone = staff.send(Server.people.list())
-  copy (everyone.first_where(it => it.email == "{name.lower_ascii()}@example.com")
-    else panic("not listed")).id
-}
 
 test "an admin invites someone as an admin, demotes them, and disables them"
     with scenarios, test_tabs {

@@ -1,13 +1,10 @@
 import test_tabs { BrowserTab, css }
 import server/scenarios { TestClient, wait }
-import ./book/notice { full_width }
-import ./book/work { march }
-import ./contacts { add_contact }
+import ./helpers/accounts { editor, officer }
+import ./helpers/calendar { march }
+import ./helpers/samples { full_width, notice_details }
+import ./helpers/sending { add_contact, add_notice, add_work, send_news, send_withdrawal }
 import ./main { play }
-import ./notices { add_notice, notice_details }
-import ./people { editor, officer }
-import ./withdrawals { send_withdrawal }
-import ./works { add_work, send_news }
 
 with scenarios, test_tabs
 

@@ -2,16 +2,19 @@
 import calls { Edit, Seen }
 import test_tabs { BrowserTab, css }
 import server/scenarios { TestClient, kill, main_host, start, wait }
-import ./account { sign_in_by_form, signed_in }
-import ./book/work { march }
-import ./chasing { send_request }
-import ./contacts { add_contact, contact_form }
+import ./contacts
+import ./helpers/accounts { editor, officer, sign_in_by_form, signed_in }
+import ./helpers/calendar { march }
+import ./helpers/pages { open_each_screen }
+import ./helpers/samples { contact_form }
+import ./helpers/sending {
+  add_contact, add_dredging, add_notice, add_work, correct_notice, send_news, send_request,
+  work_card,
+}
 import ./main { play }
-import ./open_forms { open_each_screen }
-import ./people { editor, officer }
-import ./withdrawals { send_correction }
-import ./works { add_dredging, add_work, send_news, work_card }
-import ./notices { add_notice }
+import ./notices
+import ./withdrawals
+import ./works
 
 with scenarios, test_tabs
 
@@ -159,7 +162,7 @@ type Acts = List<Act> where it.size <= 3
 fn Act.happen(self, bo: TestClient, id: Str) {
   // Only its notice can change under a finished work.
   if self is :correct_notice or work_card(bo, id).finish is not none {
-    send_correction(bo, id, it => it.place += "a")
+    correct_notice(bo, id, it => it.place += "a")
   } else if self is :request {
     send_request(bo, id)
   } else {

@@ -10,8 +10,9 @@ import ./book/contact { Contact, Correction, Name, Phone, Reach }
 import ./book/log { Channel, Entry, Event, Named, Replaced }
 import ./book/notice { Notice }
 import ./book/stamp { Note, Stamp, forged }
-import ./book/work { Confirmation, Kind, News, after_news, by, dredging, march }
-import ./notices { notice_details }
+import ./book/work { Confirmation, Kind, News }
+import ./helpers/calendar { march }
+import ./helpers/samples { after_news, by, dredging, notice_details }
 import ./state { database, store_options }
 
 const morag = Contact { name: "Morag", organization: "Oban Harbour" }

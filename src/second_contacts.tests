@@ -4,17 +4,18 @@ import tasks
 import test_tabs { BrowserTab, css, role }
 import time { Date }
 import server/scenarios { TestClient, kill, start, wait }
-import ./account { signed_in }
-import ./book/work { march }
 import ./cards { WorkCard }
-import ./chasing { tabs_of }
-import ./contacts { add_contact, contact_form }
+import ./contacts
+import ./helpers/accounts { editor, officer, reader, signed_in }
+import ./helpers/calendar { april, march, pass_days }
+import ./helpers/pages { drafted_items, tabs_of }
+import ./helpers/samples { contact_form }
+import ./helpers/sending {
+  add_contact, add_notice, add_work, request, send_hand_over, send_news, send_second,
+  send_withdrawal, work_card,
+}
 import ./main { play }
-import ./notices { add_notice }
-import ./people { editor, officer, reader }
-import ./unanswered { april, drafted_items }
-import ./withdrawals { send_withdrawal }
-import ./works { WorkForm, add_work, pass_days, send_hand_over, send_news, send_second, work_card }
+import ./works { WorkForm }
 
 with scenarios, test_tabs
 
@@ -45,7 +46,7 @@ fn asked_twice() -> Book {
 fn Book.dredging(self) -> WorkCard { work_card(@ann, @notice_id) }
 
 fn Book.ask(self, contact_id: Str) {
-  @ann.send(chasing.request(@ann, contact_id, [@dredging().id], :phone))
+  @ann.send(request(@ann, contact_id, [@dredging().id], :phone))
 }
 
 fn Book.shown(self, address: Href, selector: Str) -> List<Text> {
@@ -451,7 +452,7 @@ test "a request to the second contact that races with news is either logged firs
   play(() => {
     (book, bo) = (asked_twice(), officer("bo"))
     work = book.dredging()
-    request = chasing.request(book.ann, book.iain, [work.id], :phone)
+    request = request(book.ann, book.iain, [work.id], :phone)
     news = Server.works.log_news(Seen.of(work.version), :no_change, "", giver: book.morag)
     went = race(() => book.ann.post_call(request).status(), () => bo.post_call(news).status())
 

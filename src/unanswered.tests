@@ -1,29 +1,21 @@
 // Requests that get no answer: how they're counted and shown, and what they do to the next check.
 import calls { Edit, Seen }
-import test_tabs { BrowserTab, css }
-import time { Date }
-import server/scenarios { TestClient, wait }
+import test_tabs { css }
+import server/scenarios { TestClient }
 import ./book/silence { Silence }
-import ./book/work { march }
-import ./account { signed_in }
-import ./chasing { send_request, tabs_of }
-import ./contacts { add_contact }
+import ./chasing
+import ./helpers/accounts { invited, officer, reader, signed_in }
+import ./helpers/calendar { april, march, pass_days }
+import ./helpers/pages { drafted_items, open_each_screen, tabs_of }
+import ./helpers/sending {
+  add_contact, add_dredging, add_notice, add_work, correct_notice, request, send_hand_over,
+  send_news, send_request, work_card,
+}
 import ./main { play }
-import ./notices { add_notice }
-import ./open_forms { open_each_screen }
 import ./roles { Role }
-import ./people { invited, officer, reader }
-import ./withdrawals { send_correction }
-import ./works { WorkForm, add_dredging, add_work, pass_days, send_hand_over, send_news, work_card }
+import ./works { WorkForm }
 
 with scenarios, test_tabs
-
-// The items of the draft in a request's form.
-pub fn drafted_items(tab: BrowserTab) -> List<Text> {
-  tab.click("By email")
-  tab.click("Copy")
-  (tab.copied() else "").lines().filter(line => line.starts_with("- ")).map(line => Text(line))
-}
 
 // Asks about a notice's first work today and on each of the next days.
 fn ask_daily(by: TestClient, notice_id: Str, times: Int) {
@@ -75,7 +67,7 @@ test "news or a handover clears the count, and nothing else does" {
           title: "Dig",
         })))
       }
-      :new_wording => send_correction(ann, id, it => it.wording += ".")
+      :new_wording => correct_notice(ann, id, it => it.wording += ".")
       :other_work => send_news(ann, id, :no_change, position: 1)
     }
 
@@ -132,8 +124,6 @@ test "every screen and form that shows a work shows its count and the day of the
 
 // ## The next check
 
-pub fn april(day: Int) -> Date { Date.of(2027, 4, day) else panic("April has no such day") }
-
 test "a request brings the check forward, but never past the day after a date nor to today" {
   play(() => {
     ann = officer("ann")
@@ -169,7 +159,7 @@ test "a work is chased harder until it has gone quiet, and any news ends that" {
     id = add_dredging(ann, none)
     dredging = work_card(ann, id)
     pass_days(16)
-    ann.send(chasing.request(ann, dredging.details.contact_id, [dredging.id], :email))
+    ann.send(request(ann, dredging.details.contact_id, [dredging.id], :email))
     send_request(bo, id)
     expect work_card(ann, id).silence.unanswered == 1 and work_card(ann, id).next_check == march(25)
     pass_days(8)

@@ -1,24 +1,21 @@
-import calls { Edit, ExportCall }
+import calls { Edit }
 import tasks
 import test_tabs { BrowserTab, css }
 import server/scenarios { TestClient, kill, move_clock, start, wait }
-import ./account { signed_in }
-import ./book/notice { NoticeDetails, Number }
+import ./book/notice { Number }
 import ./book/withdrawal { Status }
-import ./book/work { march }
-import ./contacts { add_contact }
+import ./helpers/accounts { editor, officer, signed_in }
+import ./helpers/calendar { march, pass_days }
+import ./helpers/samples { notice_details }
+import ./helpers/sending {
+  add_contact, add_dredging, add_notice, add_work, correct_notice, send_news, send_withdrawal,
+  withdrawing, work_card,
+}
 import ./main { play }
-import ./notices { add_notice, notice_details }
-import ./people { editor, officer }
-import ./works { add_dredging, add_work, pass_days, send_news, work_card }
+import ./notices
+import ./works
 
 with scenarios, test_tabs
-
-fn withdrawing(by: TestClient, id: Str) -> ExportCall<()> {
-  Server.withdrawals.withdraw(Seen.of(by.send(Server.notices.file(id)).notice.version))
-}
-
-pub fn send_withdrawal(by: TestClient, id: Str) { by.send(withdrawing(by, id)) }
 
 fn status_of(by: TestClient, id: Str) -> Status { by.send(Server.notices.file(id)).notice.status }
 
@@ -144,13 +141,6 @@ test "of two withdrawals and a reopening at the same moment, exactly one goes th
 
 // ## Corrections
 
-pub fn send_correction(by: TestClient, id: Str, correct: fn(edit NoticeDetails)) {
-  was = copy by.send(Server.notices.file(id)).notice.details
-  var now = copy was
-  correct(edit now)
-  _ = by.send(Server.notices.correct(id, Edit.of(was, now)))
-}
-
 const own_correction = """
   You corrected this notice after a work was confirmed. Another editor has to withdraw it, unless a colleague reopens the works that were confirmed before then and confirms them again.
   """
@@ -163,8 +153,8 @@ test "an editor or an admin who renumbers a ready notice needs another editor, w
     (ready, missing) = (add_dredging(ann, none), add_notice(ann, "13"))
     _ = add_work(ann, missing, "Buoy", add_contact(ann, "Iain"), none)
     send_news(ann, ready, :finished(march(1)))
-    send_correction(ed, missing, it => it.number = "14")
-    send_correction(ed, ready, it => it.number = "13")
+    correct_notice(ed, missing, it => it.number = "14")
+    correct_notice(ed, ready, it => it.number = "13")
     expect status_of(ed, ready) is :ready
     expect send_withdrawal(ed, ready) fails e and e.message == own_correction
     for address in ["/withdrawals", "/notices/{ready}"] {
@@ -172,7 +162,7 @@ test "an editor or an admin who renumbers a ready notice needs another editor, w
       expect tab.is_visible(own_correction) and not tab.is_visible("Withdraw 13")
     }
 
-    send_correction(bo, ready, it => it.subject = "Dredging.")
+    correct_notice(bo, ready, it => it.subject = "Dredging.")
     expect send_withdrawal(ed, ready) fails e and e.message == own_correction
 
     tab = eve.open_tab("/")
@@ -206,7 +196,7 @@ test "a correction bars its editor until each earlier confirmation has been made
 
     // It goes by the order of the log, even if the clock is set back.
     move_clock(each(0s, -30s, -2h))
-    send_correction(ed, id, it => it.wording = "Keep clear.")
+    correct_notice(ed, id, it => it.wording = "Keep clear.")
     send_news(ann, id, :finished(march(1)), position: 1)
     expect send_withdrawal(ed, id) fails e and e.message == own_correction
     tab = ed.open_tab("/notices/{id}")

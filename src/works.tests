@@ -1,61 +1,15 @@
 import test_tabs { BrowserTab, css, role }
-import server/scenarios { TestClient, move_clock, wait }
-import ./book/work { march }
-import ./cards { WorkCard }
-import ./contacts { add_contact }
+import server/scenarios { wait }
+import ./helpers/accounts { editor, officer, reader }
+import ./helpers/calendar { march, pass_days }
+import ./helpers/sending {
+  add_contact, add_dredging, add_notice, add_work, correct_notice, send_news, send_withdrawal,
+  work_card,
+}
 import ./main { play }
-import ./notices { add_notice }
-import ./people { editor, officer, reader }
-import ./withdrawals { send_correction, send_withdrawal }
+import ./notices
 
 with scenarios, test_tabs
-
-pub fn add_work(
-  by: TestClient,
-  notice_id: Str,
-  title: Title,
-  contact_id: Str,
-  expected: Date?,
-) -> Text {
-  by.send(Server.works.add(notice_id, WorkForm { title, contact_id: Text(contact_id) }, expected))
-}
-
-// Enters a notice with one work, "Dredging", and returns the notice's id.
-pub fn add_dredging(by: TestClient, expected: Date?) -> Text {
-  notice_id = add_notice(by, "12")
-  _ = add_work(by, notice_id, "Dredging", add_contact(by, "Morag"), expected)
-  notice_id
-}
-
-pub fn work_card(by: TestClient, notice_id: Str, position: Int = 0) -> WorkCard {
-  copy by.send(Server.notices.file(notice_id)).notice.works[position]
-}
-
-pub fn send_news(
-  by: TestClient,
-  notice_id: Str,
-  news: News,
-  position: Int = 0,
-  giver: Text? = none,
-) {
-  seen = Seen.of(work_card(by, notice_id, position).version)
-  by.send(Server.works.log_news(seen, news, "They said so.", giver: giver))
-}
-
-pub fn send_hand_over(by: TestClient, notice_id: Str, contact_id: Str, position: Int = 0) {
-  WorkCard { id, details, .. } = work_card(by, notice_id, position)
-  was = WorkForm.of(details)
-  _ = by.send(Server.works.correct(id, Edit.of(was, WorkForm {
-    ..was,
-    contact_id: Text(contact_id),
-  })))
-}
-
-pub fn send_second(by: TestClient, notice_id: Str, second_id: Text?, position: Int = 0) {
-  WorkCard { id, details, .. } = work_card(by, notice_id, position)
-  was = WorkForm.of(details)
-  _ = by.send(Server.works.correct(id, Edit.of(was, WorkForm { ..was, second_id })))
-}
 
 fn log_new_date(tab: BrowserTab, date: Date) {
   tab.click("Log news of Dredging")
@@ -63,8 +17,6 @@ fn log_new_date(tab: BrowserTab, date: Date) {
   tab.type("Now expected to finish", "{date}")
   tab.click("Log it")
 }
-
-pub fn pass_days(days: Int) { move_clock(24h * days) }
 
 test "an officer adds a work for a contact in the book, and another for a new one" {
   play(() => {
@@ -212,7 +164,7 @@ test "a finish long before the notice is refused, so it can't clear a contact's 
     tab.type("Finished on", "2027-01-30")
     tab.click("Log it")
 
-    send_correction(ann, id, it => it.issued_on = march(4))
+    correct_notice(ann, id, it => it.issued_on = march(4))
     expect work_card(ann, id).finish?.date == date("2027-01-30")
     send_withdrawal(editor("ed"), id)
   })
@@ -222,7 +174,7 @@ test "a notice whose issue date is still to come allows a finish 30 days before 
   play(() => {
     ann = officer("ann")
     id = add_dredging(ann, none)
-    send_correction(ann, id, it => it.issued_on = date("9999-12-31"))
+    correct_notice(ann, id, it => it.issued_on = date("9999-12-31"))
     expect send_news(ann, id, :finished(date("2027-01-29"))) fails e
       and e.message.contains("30 January 2027")
     send_news(ann, id, :finished(date("2027-01-30")))
@@ -233,7 +185,7 @@ test "a notice from the calendar's first day allows any finish that has come" {
   play(() => {
     ann = officer("ann")
     id = add_dredging(ann, none)
-    send_correction(ann, id, it => it.issued_on = date("0000-01-01"))
+    correct_notice(ann, id, it => it.issued_on = date("0000-01-01"))
     send_news(ann, id, :finished(date("0000-01-01")))
   })
 }

@@ -1,5 +1,5 @@
 // The rules go by `looks_blank`, so only these tests would notice a mistake in it.
-import ./notice { characters_with }
+import ../helpers/samples { characters_with }
 
 test "text looks blank until it has something that can be seen" {
   for unseen in characters_with(each("White_Space", "Control", "Default_Ignorable_Code_Point")) {

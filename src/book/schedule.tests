@@ -1,4 +1,5 @@
-import ./work { after_news, by, dredging, march }
+import ../helpers/calendar { march }
+import ../helpers/samples { after_news, by, dredging }
 
 fn outcomes(work: Work, today: Date) -> List<Outcome> {
   List.filled_by(work.estimates.size, position => outcome(work, position, today))

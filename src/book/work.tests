@@ -1,21 +1,5 @@
-import zone { Zone }
-
-pub fn march(day: Int) -> Date { Date.of(2027, 3, day) else panic("March has no such day") }
-
-pub fn by(user_id: Str, day: Date, after: Duration = 0s) -> Stamp {
-  Stamp(user_id, day.start_of_day() + after, Zone.new_utc())
-}
-
-// A work that Ann entered on March 1.
-pub fn dredging(expected: Date?, contact_id: Str = "morag") -> Work {
-  details = WorkDetails { title: "Dredging", kind: :dredging, contact_id }
-  Work("notice", details, expected, by("ann", march(1)))
-}
-
-pub fn after_news(take work: Work, news: News, today: Date, logged_by: Str = "ann") -> Work {
-  work.hear(news, "They said so.", by(logged_by, today))
-  work
-}
+import ../helpers/calendar { march }
+import ../helpers/samples { after_news, by, dredging }
 
 test "a new date may be today, but not in the past or the one that's already expected" {
   work = dredging(march(10))

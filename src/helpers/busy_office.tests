@@ -1,19 +1,17 @@
 // Three weeks of an office's work, for pictures of the screens and for tests that visit them all.
 import calls { Seen }
 import email { Email }
-import test_tabs { css, open_tab }
 import time { Date }
 import server/scenarios { TestClient }
-import ./book/log { Channel }
-import ./book/notice { NoticeDetails }
-import ./book/work { Kind, News, march }
-import ./contacts { ContactForm }
-import ./works { WorkForm, pass_days, send_news, send_second, work_card }
-import ./main { play }
-import ./people { editor, officer, reader }
-import ./withdrawals { send_withdrawal }
-import ./chasing { send_request }
-import ./notices
+import ../book/log { Channel }
+import ../book/notice { NoticeDetails }
+import ../book/work { Kind, News }
+import ../contacts { ContactForm }
+import ../notices
+import ../works { WorkForm }
+import ./accounts { editor, officer, reader }
+import ./calendar { march, pass_days }
+import ./sending { request, send_news, send_request, send_second, send_withdrawal, work_card }
 
 pub data Office {
   officer: TestClient,
@@ -79,38 +77,8 @@ pub fn busy_office() -> Office {
   news(ann, jura, 1, :no_change, "On schedule.")
   send_withdrawal(ed, coll)
   pass_days(5)
-  ann.send(chasing.request(ann, iain, [work_card(ann, mull).id], Channel.phone, "Left a message."))
+  ann.send(request(ann, iain, [work_card(ann, mull).id], Channel.phone, "Left a message."))
   Office { officer: ann, editor: ed, reader: reader("Rae"), notice_id: oban, contact_id: morag }
-}
-
-test "every screen opens for every role, and none for a visitor" with scenarios, test_tabs {
-  play(() => {
-    office = busy_office()
-    screens = [
-      ("/", "To chase"),
-      ("/withdrawals", "To withdraw"),
-      ("/notices", "Notices"),
-      ("/notices/{office.notice_id}", "212(T)/27 Oban Bay"),
-      ("/contacts", "Contacts"),
-      ("/contacts/{office.contact_id}", "Morag Bain"),
-    ]
-
-    for (address, heading) in screens {
-      for person in [office.officer, office.editor, office.reader] {
-        tab = person.open_tab(address)
-        expect tab.texts(css("h1")) == [heading]
-
-        // A keyboard can only bring up the tooltip of something that takes the focus.
-        expect tab.count(css("[data-tip]:not(a, button, [tabindex='0'])")) == 0
-        tab.close()
-      }
-
-      visitor = open_tab(address)
-      expect visitor.is_visible("Sign in to the book")
-        and not visitor.received_text().contains("Oban")
-      visitor.close()
-    }
-  })
 }
 
 fn contact(by: TestClient, name: Str, organization: Str, mailbox: Str, hints: Str) -> Text {
