@@ -101,13 +101,13 @@ And some things are outside the proofs altogether:
 - They take Stet's store and sign-in on trust, and say nothing of a call that panics, which saves nothing.
 
 ## What's only tested
-Everything else, which includes all that the page shows, who may sign in and manage people, lost replies, crashes, restores, and people acting at once. That no invitation waits on a sender who has been disabled or demoted isn't proved, but is checked on every change, and src/invitations.tests tries the links over generated runs. src/rules.tests breaks each rule on purpose, and src/model.tests compares the server with a plain model over generated weeks of work. test/full_book.py runs the built server with 2,000 notices in force, 30 requests on each work and the longest searches. test/older_book.py opens a book that the first release saved, test/lax_book.py one with numbers, texts and finishes that are now refused, test/silent_book.py one from before unanswered requests were counted, test/asked_book.py one from before requests kept where they went, and test/invited_book.py one from before invitations kept their senders.
+Everything else, which includes all that the page shows, who may sign in and manage people, lost replies, crashes, restores, and people acting at once. That no invitation waits on a sender who has been disabled or demoted isn't proved, but is checked on every change, and src/features/invitations.tests tries the links over generated runs. src/rules.tests breaks each rule on purpose, and src/model.tests compares the server with a plain model over generated weeks of work. test/full_book.py runs the built server with 2,000 notices in force, 30 requests on each work and the longest searches. test/older_book.py opens a book that the first release saved, test/lax_book.py one with numbers, texts and finishes that are now refused, test/silent_book.py one from before unanswered requests were counted, test/asked_book.py one from before requests kept where they went, and test/invited_book.py one from before invitations kept their senders.
 
 ## Finding your way
 - src/book/ has the works, the schedule, the count of unanswered requests and the test for a withdrawal, as plain functions. Start there.
 - src/state.stet has the tables and names their rules, and src/rules.stet says what each rule means. src/access.stet says who may do what, and src/privacy.stet has the proofs of what a reader can't learn, and that where a request went moves no check.
 - src/routes.stet lists the files of queries and mutations, and site/src/app.stet the screens. site/src/open_forms.stet holds whichever form about a work is open.
-- src/busy_office.tests fills a book, for pictures: in `stet eval src/main.stet`, try `busy_office().officer.open_tab("/").screenshot("round")`.
+- src/helpers/busy_office.tests fills a book, for pictures: in `stet eval src/main.stet`, try `busy_office().officer.open_tab("/").screenshot("round")`.
 
 The page uses Stet's look, data tables, dialogs, tabs, menus, toasts, tooltips and combobox. It leaves out `relative_time`, since the book counts the office's calendar days and not hours; `MultiSelect`, since a request is about a few works that all start ticked; and `shortcuts` and `panes`, since there are few commands and nothing to resize.
 

@@ -5,7 +5,7 @@ import server/scenarios { TestClient, becomes_true, wait }
 import ./contacts { ContactForm }
 import ./helpers/accounts { officer, reader }
 import ./helpers/calendar { march, pass_days }
-import ./helpers/pages { tabs_of }
+import ./helpers/pages { drafted_items, tabs_of }
 import ./helpers/samples { contact_form }
 import ./helpers/sending {
   add_contact, add_dredging, add_notice, add_work, request, send_hand_over, send_news, send_request,
@@ -211,6 +211,17 @@ test "a request to one contact doesn't take a work that's been handed to another
     (dredging, piling) = (work_card(ann, notice_id), work_card(ann, notice_id, position: 1))
     expect dredging.standing is :in_doubt and dredging.next_check == march(2)
     expect piling.standing is :asked and piling.last_word?.note == "Left a message."
+  })
+}
+
+test "a draft's item ends with a full stop before the first request too" {
+  play(() => {
+    ann = officer("ann")
+    _ = add_dredging(ann, none)
+    pass_days(16)
+    tab = ann.open_tab("/")
+    tab.click("Ask Morag for news")
+    expect drafted_items(tab) == ["- Dredging, Oban Bay (notice 12): no finish date given."]
   })
 }
 

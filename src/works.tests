@@ -190,26 +190,6 @@ test "a notice from the calendar's first day allows any finish that has come" {
   })
 }
 
-test "news is stopped once if a colleague has logged some since the form was opened" {
-  play(() => {
-    (ann, bo) = (officer("ann"), officer("bo"))
-    id = add_dredging(ann, march(10))
-    tab = ann.open_tab("/notices/{id}")
-    tab.click("Log news of Dredging")
-    tab.type("Note", "Still going.")
-    stale = Seen.of(work_card(ann, id).version)
-    send_news(bo, id, :new_date(march(15)))
-    expect ann.send(Server.works.log_news(stale, :no_change, "")) fails e
-      and e.code == "changed_elsewhere"
-
-    tab.click("Log it")
-    expect tab.has_text(css("dialog"), "changed since") and tab.value("Note") == "Still going."
-    expect tab.is_visible("It's still expected to finish on 15 Mar.")
-    tab.click("Log it")
-    expect tab.texts(css(".log strong"))[..2] == ["No change reported", "Now expected 15 Mar 2027"]
-  })
-}
-
 test "a slip is logged once, whatever the network does" {
   play(() => {
     ann = officer("ann")
@@ -290,29 +270,6 @@ test "a strike or a reopening that arrives late doesn't undo what has been logge
     officer("bo").send(reopening)
     send_news(ann, id, :finished(march(1)))
     expect ann.send(reopening) fails e and e.code == "changed_elsewhere"
-  })
-}
-
-test "a work that's handed over leaves its missed dates behind" {
-  play(() => {
-    ann = officer("ann")
-    id = add_dredging(ann, march(10))
-    _ = add_work(ann, id, "Piling", work_card(ann, id).details.contact_id, none)
-    _ = add_contact(ann, "Iain")
-    send_news(ann, id, :new_date(march(20)))
-    tab = ann.open_tab("/notices/{id}")
-    expect tab.texts(css(".pace .current")) == ["8", "8"]
-    tab.click("More about Dredging")
-    tab.click("Correct or hand over…")
-    expect tab.has_text(css("dialog"), "passed or been replaced stay with the outgoing contact")
-    tab.type("Who answers for it?", "Iain")
-    tab.click(role(:option, "Iain, Port Ellen Harbour"))
-    tab.type("What is it?", "Capital dredging")
-    tab.click("Save")
-    expect tab.texts(css(".pace .current")) == ["16", "8"]
-      and tab.is_visible("Handed over from Morag to Iain")
-    expect tab.texts(css(".log .was")) == ["Title was “Dredging”"]
-    expect tab.texts(css(".check")) == ["Check due", "Next check 9 Mar"]
   })
 }
 

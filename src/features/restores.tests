@@ -2,19 +2,19 @@
 import calls { Edit, Seen }
 import test_tabs { BrowserTab, css }
 import server/scenarios { TestClient, kill, main_host, start, wait }
-import ./contacts
-import ./helpers/accounts { editor, officer, sign_in_by_form, signed_in }
-import ./helpers/calendar { march }
-import ./helpers/pages { open_each_screen }
-import ./helpers/samples { contact_form }
-import ./helpers/sending {
+import ../contacts
+import ../helpers/accounts { editor, officer, sign_in_by_form, signed_in }
+import ../helpers/calendar { march }
+import ../helpers/pages { open_each_screen }
+import ../helpers/samples { contact_form }
+import ../helpers/sending {
   add_contact, add_dredging, add_notice, add_work, correct_notice, send_news, send_request,
   work_card,
 }
-import ./main { play }
-import ./notices
-import ./withdrawals
-import ./works
+import ../main { play }
+import ../notices
+import ../withdrawals
+import ../works
 
 with scenarios, test_tabs
 

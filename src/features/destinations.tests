@@ -4,19 +4,19 @@ import email { Email }
 import tasks
 import test_tabs { BrowserTab, css }
 import server/scenarios { TestClient, kill, start, wait }
-import ./book/log { Channel }
-import ./cards { WorkCard }
-import ./contacts { ContactForm }
-import ./helpers/accounts { editor, invited, officer, reader, signed_in }
-import ./helpers/calendar { march, pass_days }
-import ./helpers/overlaps { Timing }
-import ./helpers/samples { contact_form }
-import ./helpers/sending {
+import ../book/log { Channel }
+import ../cards { WorkCard }
+import ../contacts { ContactForm }
+import ../helpers/accounts { editor, invited, officer, reader, signed_in }
+import ../helpers/calendar { march, pass_days }
+import ../helpers/overlaps { Timing }
+import ../helpers/samples { contact_form }
+import ../helpers/sending {
   add_notice, add_work, request, send_hand_over, send_news, send_second, send_withdrawal, work_card,
 }
-import ./main { play }
-import ./notices
-import ./people
+import ../main { play }
+import ../notices
+import ../people
 
 with scenarios, test_tabs
 

@@ -2,18 +2,18 @@
 import calls { Edit, Seen }
 import test_tabs { css }
 import server/scenarios { TestClient }
-import ./book/silence { Silence }
-import ./chasing
-import ./helpers/accounts { invited, officer, reader, signed_in }
-import ./helpers/calendar { april, march, pass_days }
-import ./helpers/pages { drafted_items, open_each_screen, tabs_of }
-import ./helpers/sending {
+import ../book/silence { Silence }
+import ../chasing
+import ../helpers/accounts { invited, officer, reader, signed_in }
+import ../helpers/calendar { april, march, pass_days }
+import ../helpers/pages { drafted_items, open_each_screen, tabs_of }
+import ../helpers/sending {
   add_contact, add_dredging, add_notice, add_work, correct_notice, request, send_hand_over,
   send_news, send_request, work_card,
 }
-import ./main { play }
-import ./roles { Role }
-import ./works { WorkForm }
+import ../main { play }
+import ../roles { Role }
+import ../works { WorkForm }
 
 with scenarios, test_tabs
 
@@ -262,16 +262,5 @@ test "on every screen, just those who have “Correct or hand over” are sent t
     (ann, (viewer, _)) = (officer("ann"), invited("cy", each(Role.all)))
     tab = open_each_screen(viewer, leave_two_unanswered(ann))
     expect tab.screen().contains("Correct or hand over") == tab.is_visible("More about Dredging")
-  })
-}
-
-test "a draft's item ends with a full stop before the first request too" {
-  play(() => {
-    ann = officer("ann")
-    _ = add_dredging(ann, none)
-    pass_days(16)
-    tab = ann.open_tab("/")
-    tab.click("Ask Morag for news")
-    expect drafted_items(tab) == ["- Dredging, Oban Bay (notice 12): no finish date given."]
   })
 }

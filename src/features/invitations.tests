@@ -2,12 +2,12 @@
 import tasks
 import test_tabs { BrowserTab, css }
 import server/scenarios { TestClient, anonymous, checkpoint, kill, start }
-import ./account
-import ./helpers/accounts { id_of, invited, mailed_code, signed_in }
-import ./main { play }
-import ./people
-import ./reset
-import ./roles { Role }
+import ../account
+import ../helpers/accounts { id_of, invited, mailed_code, signed_in }
+import ../main { play }
+import ../people
+import ../reset
+import ../roles { Role }
 
 with scenarios, test_tabs
 

@@ -3,20 +3,20 @@ import calls { Edit, Seen }
 import tasks
 import test_tabs { BrowserTab, css }
 import server/scenarios { TestClient, wait }
-import ./cards { Version }
-import ./contacts
-import ./helpers/accounts { editor, invited, officer, sign_in_by_form, signed_in }
-import ./helpers/calendar { march }
-import ./helpers/overlaps { Timing }
-import ./helpers/pages { open_each_screen }
-import ./helpers/samples { contact_form, notice_details }
-import ./helpers/sending {
+import ../cards { Version }
+import ../contacts
+import ../helpers/accounts { editor, invited, officer, sign_in_by_form, signed_in }
+import ../helpers/calendar { march }
+import ../helpers/overlaps { Timing }
+import ../helpers/pages { open_each_screen }
+import ../helpers/samples { contact_form, notice_details }
+import ../helpers/sending {
   add_dredging, add_notice, add_work, correct_notice, send_news, send_withdrawal, work_card,
 }
-import ./main { play }
-import ./notices
-import ./people
-import ./works
+import ../main { play }
+import ../notices
+import ../people
+import ../works
 
 with scenarios, test_tabs
 

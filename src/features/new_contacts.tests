@@ -1,10 +1,10 @@
 // Adding a contact from one of the boxes in a work's form.
 import test_tabs { BrowserTab, css, role }
 import server/scenarios
-import ./contacts
-import ./helpers/accounts { officer }
-import ./helpers/sending { add_contact, add_dredging, work_card }
-import ./main { play }
+import ../contacts
+import ../helpers/accounts { officer }
+import ../helpers/sending { add_contact, add_dredging, work_card }
+import ../main { play }
 
 with scenarios, test_tabs
 

@@ -1,21 +1,22 @@
 // Handing a work from one contact to another: what the log says, and whose its dates then are.
 import calls { Edit, Seen }
 import tasks
-import test_tabs { css }
+import test_tabs { css, role }
 import time { Date }
 import server/scenarios { TestClient, kill, start }
-import ./book/work { Kind }
-import ./chasing
-import ./contacts
-import ./helpers/accounts { editor, officer }
-import ./helpers/calendar { march, pass_days }
-import ./helpers/samples { contact_form }
-import ./helpers/sending {
-  add_contact, add_notice, add_work, request, send_hand_over, send_news, send_withdrawal, work_card,
+import ../book/work { Kind }
+import ../chasing
+import ../contacts
+import ../helpers/accounts { editor, officer }
+import ../helpers/calendar { march, pass_days }
+import ../helpers/samples { contact_form }
+import ../helpers/sending {
+  add_contact, add_dredging, add_notice, add_work, request, send_hand_over, send_news,
+  send_withdrawal, work_card,
 }
-import ./main { play }
-import ./notices
-import ./works { WorkForm }
+import ../main { play }
+import ../notices
+import ../works { WorkForm }
 
 with scenarios, test_tabs
 
@@ -112,6 +113,29 @@ test "whichever of a work's fields are corrected together, the log shows what ea
 }
 
 // ## Whose dates they are
+
+test "a work that's handed over leaves its missed dates behind" {
+  play(() => {
+    ann = officer("ann")
+    id = add_dredging(ann, march(10))
+    _ = add_work(ann, id, "Piling", work_card(ann, id).details.contact_id, none)
+    _ = add_contact(ann, "Iain")
+    send_news(ann, id, :new_date(march(20)))
+    tab = ann.open_tab("/notices/{id}")
+    expect tab.texts(css(".pace .current")) == ["8", "8"]
+    tab.click("More about Dredging")
+    tab.click("Correct or hand over…")
+    expect tab.has_text(css("dialog"), "passed or been replaced stay with the outgoing contact")
+    tab.type("Who answers for it?", "Iain")
+    tab.click(role(:option, "Iain, Port Ellen Harbour"))
+    tab.type("What is it?", "Capital dredging")
+    tab.click("Save")
+    expect tab.texts(css(".pace .current")) == ["16", "8"]
+      and tab.is_visible("Handed over from Morag to Iain")
+    expect tab.texts(css(".log .was")) == ["Title was “Dredging”"]
+    expect tab.texts(css(".check")) == ["Check due", "Next check 9 Mar"]
+  })
+}
 
 test "dates that were put back stay with the contact who gave them" {
   play(() => {

@@ -1,17 +1,39 @@
 // What becomes of a work's form while colleagues change the work.
+import calls { Seen }
 import test_tabs { css }
 import server/scenarios { TestClient, becomes_true, wait }
-import ./helpers/accounts { editor, officer }
-import ./helpers/calendar { march, pass_days }
-import ./helpers/overlaps { Timing }
-import ./helpers/pages { open_each_screen }
-import ./helpers/sending {
+import ../helpers/accounts { editor, officer }
+import ../helpers/calendar { march, pass_days }
+import ../helpers/overlaps { Timing }
+import ../helpers/pages { open_each_screen }
+import ../helpers/sending {
   add_contact, add_dredging, send_hand_over, send_news, send_request, send_withdrawal, work_card,
 }
-import ./main { play }
-import ./notices
+import ../main { play }
+import ../notices
+import ../works
 
 with scenarios, test_tabs
+
+test "news is stopped once if a colleague has logged some since the form was opened" {
+  play(() => {
+    (ann, bo) = (officer("ann"), officer("bo"))
+    id = add_dredging(ann, march(10))
+    tab = ann.open_tab("/notices/{id}")
+    tab.click("Log news of Dredging")
+    tab.type("Note", "Still going.")
+    stale = Seen.of(work_card(ann, id).version)
+    send_news(bo, id, :new_date(march(15)))
+    expect ann.send(Server.works.log_news(stale, :no_change, "")) fails e
+      and e.code == "changed_elsewhere"
+
+    tab.click("Log it")
+    expect tab.has_text(css("dialog"), "changed since") and tab.value("Note") == "Still going."
+    expect tab.is_visible("It's still expected to finish on 15 Mar.")
+    tab.click("Log it")
+    expect tab.texts(css(".log strong"))[..2] == ["No change reported", "Now expected 15 Mar 2027"]
+  })
+}
 
 test "half-written news outlasts a colleague's request, and is then logged without retyping" {
   play(() => {

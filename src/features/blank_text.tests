@@ -2,15 +2,15 @@
 import calls { Edit, Seen }
 import test_tabs { css, role }
 import server/scenarios { TestClient }
-import ./contacts
-import ./helpers/accounts { officer, signed_in }
-import ./helpers/calendar { march }
-import ./helpers/samples { contact_form, notice_details }
-import ./helpers/sending { add_dredging, add_work, correct_notice, send_news, work_card }
-import ./main { play }
-import ./notices
-import ./people
-import ./works { WorkForm }
+import ../contacts
+import ../helpers/accounts { officer, signed_in }
+import ../helpers/calendar { march }
+import ../helpers/samples { contact_form, notice_details }
+import ../helpers/sending { add_dredging, add_work, correct_notice, send_news, work_card }
+import ../main { play }
+import ../notices
+import ../people
+import ../works { WorkForm }
 
 with scenarios, test_tabs
 

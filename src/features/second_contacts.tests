@@ -4,18 +4,18 @@ import tasks
 import test_tabs { BrowserTab, css, role }
 import time { Date }
 import server/scenarios { TestClient, kill, start, wait }
-import ./cards { WorkCard }
-import ./contacts
-import ./helpers/accounts { editor, officer, reader, signed_in }
-import ./helpers/calendar { april, march, pass_days }
-import ./helpers/pages { drafted_items, tabs_of }
-import ./helpers/samples { contact_form }
-import ./helpers/sending {
+import ../cards { WorkCard }
+import ../contacts
+import ../helpers/accounts { editor, officer, reader, signed_in }
+import ../helpers/calendar { april, march, pass_days }
+import ../helpers/pages { drafted_items, tabs_of }
+import ../helpers/samples { contact_form }
+import ../helpers/sending {
   add_contact, add_notice, add_work, request, send_hand_over, send_news, send_second,
   send_withdrawal, work_card,
 }
-import ./main { play }
-import ./works { WorkForm }
+import ../main { play }
+import ../works { WorkForm }
 
 with scenarios, test_tabs
 
