@@ -2,9 +2,10 @@ import test_tabs { BrowserTab, css, role }
 import server/scenarios { wait }
 import ./helpers/accounts { editor, officer, reader }
 import ./helpers/calendar { march, pass_days }
+import ./helpers/pages { start_new_date }
 import ./helpers/sending {
-  add_contact, add_dredging, add_notice, add_work, correct_notice, send_news, send_withdrawal,
-  work_card,
+  add_contact, add_dredging, add_notice, add_work, correct_notice, correct_work, send_news,
+  send_withdrawal, work_card,
 }
 import ./main { play }
 import ./notices
@@ -12,9 +13,7 @@ import ./notices
 with scenarios, test_tabs
 
 fn log_new_date(tab: BrowserTab, date: Date) {
-  tab.click("Log news of Dredging")
-  tab.click("New date")
-  tab.type("Now expected to finish", "{date}")
+  start_new_date(tab, date)
   tab.click("Log it")
 }
 
@@ -278,12 +277,8 @@ test "a confirmed work can't be corrected into something else" {
     ann = officer("ann")
     id = add_dredging(ann, none)
     send_news(ann, id, :finished(march(1)))
-    work = work_card(ann, id)
-    was = WorkForm { title: "Dredging", contact_id: work.details.contact_id }
-    expect ann.send(Server.works.correct(work.id, Edit.of(was, WorkForm {
-      ..was,
-      title: "Blasting",
-    }))) fails e and e.message == "“Dredging” has already been confirmed finished."
+    expect correct_work(ann, id, it => it.title = "Blasting") fails e
+      and e.message == "“Dredging” has already been confirmed finished."
   })
 }
 

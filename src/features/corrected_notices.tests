@@ -4,14 +4,14 @@ import tasks
 import test_tabs { BrowserTab, css }
 import server/scenarios { TestClient, wait }
 import ../cards { Version }
-import ../contacts
 import ../helpers/accounts { editor, invited, officer, sign_in_by_form, signed_in }
 import ../helpers/calendar { march }
 import ../helpers/overlaps { Timing }
-import ../helpers/pages { open_each_screen }
-import ../helpers/samples { contact_form, notice_details }
+import ../helpers/pages { open_correction, open_each_screen }
+import ../helpers/samples { notice_details }
 import ../helpers/sending {
-  add_dredging, add_notice, add_work, correct_notice, send_news, send_withdrawal, work_card,
+  add_dredging, add_notice, add_work, correct_contact, correct_notice, send_news, send_withdrawal,
+  work_card,
 }
 import ../main { play }
 import ../notices
@@ -128,8 +128,7 @@ test "a work's correction shows its notice's, and isn't stopped by it" {
     ann = officer("ann")
     id = add_dredging(ann, none)
     tab = ann.open_tab("/notices/{id}")
-    tab.click("More about Dredging")
-    tab.click("Correct or hand over…")
+    open_correction(tab)
     tab.type("What is it?", "Blasting")
     renumber(editor("ed"), id)
     expect shows_the_renumbering(tab)
@@ -243,12 +242,7 @@ fn Change.happen(self, bo: TestClient, id: Str, other_id: Str) {
     :correct_other_notice => correct_notice(bo, other_id, it => it.wording += "a")
     :news_of_other_work => send_news(bo, id, :no_change, position: 1)
     :add_other_work => _ = add_work(bo, id, "Light", morag, none)
-    :rename_contact => {
-      name = work_card(bo, id).contact_name
-      _ = bo.send(
-        Server.contacts.correct(morag, Edit.of(contact_form(name), contact_form("{name}a")))
-      )
-    }
+    :rename_contact => correct_contact(bo, morag, it => it.name += "a")
   }
 }
 

@@ -5,14 +5,15 @@ import tasks
 import test_tabs { BrowserTab, css }
 import server/scenarios { TestClient, kill, start, wait }
 import ../book/log { Channel }
-import ../cards { WorkCard }
 import ../contacts { ContactForm }
-import ../helpers/accounts { editor, invited, officer, reader, signed_in }
+import ../helpers/accounts { editor, invited, reader, signed_in }
+import ../helpers/book { Book, entered }
 import ../helpers/calendar { march, pass_days }
 import ../helpers/overlaps { Timing }
-import ../helpers/samples { contact_form }
+import ../helpers/pages { shown }
 import ../helpers/sending {
-  add_notice, add_work, request, send_hand_over, send_news, send_second, send_withdrawal, work_card,
+  add_notice, add_work, correct_contact, request, send_hand_over, send_news, send_second,
+  send_withdrawal,
 }
 import ../main { play }
 import ../notices
@@ -20,55 +21,22 @@ import ../people
 
 with scenarios, test_tabs
 
-data Book { ann: TestClient, bo: TestClient, notice_id: Text, morag: Text, iain: Text }
-
-// On March 1, Dredging is entered for Morag, with no date. Iain has no email address.
-fn entered() -> Book {
-  ann = officer("ann")
-  morag = ann.send(Server.contacts.add(ContactForm {
-    ..contact_form("Morag", phone: "01632 960001"),
-    email: Email.read("morag@harbour.example"),
-  }))
-
-  iain = ann.send(Server.contacts.add(contact_form("Iain", phone: "01632 960002")))
-  notice_id = add_notice(ann, "12")
-  _ = add_work(ann, notice_id, "Dredging", morag, none)
-  Book { ann, bo: officer("bo"), notice_id, morag, iain }
-}
-
-fn Book.dredging(self) -> WorkCard { work_card(@ann, @notice_id) }
-
-fn Book.ask(self, by: TestClient, contact_id: Str, channel: Channel) {
-  by.send(request(by, contact_id, [@dredging().id], channel))
-}
-
-// Bo makes every correction.
-fn Book.correct(self, contact_id: Str, change: fn(edit ContactForm)) {
-  was = @bo.send(Server.contacts.file(contact_id)).form else panic("Bo is an officer")
-  var now = copy was
-  change(edit now)
-  _ = @bo.send(Server.contacts.correct(contact_id, Edit.of(was, now)))
-}
-
 // The requests that someone reads on a notice's page, newest first.
 fn requests(by: TestClient, notice_id: Str) -> List<Text> {
-  tab = by.open_tab("/notices/{notice_id}")
-  entries = tab.texts(css(".log strong"))
-  tab.close()
-  entries.filter(entry => entry.starts_with("Asked"))
+  shown(by, "/notices/{notice_id}", ".log strong").filter(entry => entry.starts_with("Asked"))
 }
 
 fn Book.requests(self) -> List<Text> { requests(@ann, @notice_id) }
 
 const by_phone = "Asked Morag by phone, on 01632 960001"
-const by_email = "Asked Morag by email, at morag@harbour.example"
+const by_email = "Asked Morag by email, at old@harbour.example"
 
 test "a request's entry gives the number or the address, and two on one day still count once" {
   play(() => {
     book = entered()
     pass_days(16)
-    book.ask(book.ann, book.morag, :email)
-    book.ask(book.bo, book.morag, :phone)
+    book.ask(book.morag, :email)
+    book.ask(book.morag, :phone, by: book.bo)
     expect book.requests() == [by_phone, by_email]
     expect book.dredging().silence.unanswered == 1 and book.dredging().next_check == march(25)
   })
@@ -79,14 +47,14 @@ test "a corrected address only shows in later requests, and clears no count" {
     book = entered()
     for days in [16, 8] {
       pass_days(days)
-      book.ask(book.ann, book.morag, :email)
+      book.ask(book.morag, :email)
     }
 
     pass_days(1)
-    book.correct(book.morag, it => it.email = Email.read("m.bain@port.example"))
+    correct_contact(book.bo, book.morag, it => it.email = Email.read("m.bain@port.example"))
     expect book.dredging().silence.unanswered == 2 and book.dredging().next_check == march(29)
     pass_days(3)
-    book.ask(book.ann, book.morag, :email)
+    book.ask(book.morag, :email)
     wanted: List<Text> = ["Asked Morag by email, at m.bain@port.example", by_email, by_email]
     expect book.requests() == wanted
     kill()
@@ -103,7 +71,7 @@ test "a request to a second contact has their number, in each work's entry" {
     _ = add_work(book.ann, other_id, "Buoy", book.iain, none)
     for days in [16, 8] {
       pass_days(days)
-      book.ask(book.ann, book.morag, :phone)
+      book.ask(book.morag, :phone)
     }
 
     pass_days(4)
@@ -119,12 +87,12 @@ test "a request to a second contact has their number, in each work's entry" {
 test "a request by radio, by letter or to no address gives none, even once there is one" {
   play(() => {
     book = entered()
-    for channel in [Channel.radio, :letter] { book.ask(book.ann, book.morag, channel) }
+    for channel in [Channel.radio, :letter] { book.ask(book.morag, channel) }
     send_hand_over(book.ann, book.notice_id, book.iain)
-    book.ask(book.ann, book.iain, :email)
+    book.ask(book.iain, :email)
     wanted: List<Text> = ["Asked Iain by email", "Asked Morag by letter", "Asked Morag by radio"]
     expect book.requests() == wanted
-    book.correct(book.iain, it => it.email = Email.read("iain@harbour.example"))
+    correct_contact(book.bo, book.iain, it => it.email = Email.read("iain@harbour.example"))
     expect book.requests() == wanted
   })
 }
@@ -132,8 +100,8 @@ test "a request by radio, by letter or to no address gives none, even once there
 test "a number with nothing to see in it counts as none" {
   play(() => {
     (book, phone) = (entered(), each("", "  ", "\u{200e}"))
-    book.correct(book.morag, it => it.phone = phone)
-    book.ask(book.ann, book.morag, :phone)
+    correct_contact(book.bo, book.morag, it => it.phone = phone)
+    book.ask(book.morag, :phone)
     expect book.requests() == ["Asked Morag by phone"]
   })
 }
@@ -141,8 +109,8 @@ test "a number with nothing to see in it counts as none" {
 test "a number is kept exactly as it's written" {
   play(() => {
     (book, phone) = (entered(), " +44 (0)1632  960-001 <Ext. ７> ")
-    book.correct(book.morag, it => it.phone = phone)
-    book.ask(book.ann, book.morag, :phone)
+    correct_contact(book.bo, book.morag, it => it.phone = phone)
+    book.ask(book.morag, :phone)
     expect book.ann.send(Server.notices.file(book.notice_id)).log[0].destination == phone
   })
 }
@@ -152,7 +120,7 @@ test "an open news form shows where a colleague's request went" {
     book = entered()
     tab = book.ann.open_tab("/notices/{book.notice_id}")
     tab.click("Log news of Dredging")
-    book.ask(book.bo, book.morag, :phone)
+    book.ask(book.morag, :phone, by: book.bo)
     wait(5s)
     expect tab.texts(css("dialog .meanwhile strong")) == [by_phone]
   })
@@ -162,11 +130,11 @@ test "a withdrawn notice keeps the number, whatever becomes of the contact's" {
   play(() => {
     book = entered()
     pass_days(16)
-    book.ask(book.ann, book.morag, :phone)
+    book.ask(book.morag, :phone)
     pass_days(1)
     send_news(book.ann, book.notice_id, :finished(march(18)))
     send_withdrawal(editor("ed"), book.notice_id)
-    book.correct(book.morag, it => it.phone = "01632 960009")
+    correct_contact(book.bo, book.morag, it => it.phone = "01632 960009")
     expect requests(editor("eve"), book.notice_id) == [by_phone]
   })
 }
@@ -174,17 +142,17 @@ test "a withdrawn notice keeps the number, whatever becomes of the contact's" {
 test "a reader reads the request, but is never sent its number or address" {
   play(() => {
     book = entered()
-    for channel in [Channel.email, :phone] { book.ask(book.ann, book.morag, channel) }
+    for channel in [Channel.email, :phone] { book.ask(book.morag, channel) }
     tab = reader("rae").open_tab("/notices/{book.notice_id}")
     expect tab.texts(css(".log strong"))[..2] == ["Asked Morag by phone", "Asked Morag by email"]
-    expect not tab.received_text().contains("960001") and not tab.received_text().contains("morag@")
+    expect not tab.received_text().contains("960001") and not tab.received_text().contains("old@")
   })
 }
 
 test "an officer who becomes a reader can't read where their own request went" {
   play(() => {
     (book, (cy, id)) = (entered(), invited("cy", :officer))
-    book.ask(cy, book.morag, :phone)
+    book.ask(book.morag, :phone, by: cy)
     expect requests(cy, book.notice_id) == [by_phone]
     signed_in("admin").send(Server.people.set_role(id, :reader))
     expect requests(signed_in("cy"), book.notice_id) == ["Asked Morag by phone"]
@@ -219,7 +187,7 @@ fn Book.open_request(self) -> BrowserTab {
 }
 
 fn Book.readdress(self) {
-  @correct(@morag, it => it.email = Email.read("new@port.example"))
+  correct_contact(@bo, @morag, it => it.email = Email.read("new@port.example"))
   wait(5s)
 }
 
@@ -279,7 +247,7 @@ test "the number is the one in the book when the request is logged, and not when
     book = entered()
     tab = book.open_request()
     tab.click("By phone")
-    book.correct(book.morag, it => it.phone = "01632 960009")
+    correct_contact(book.bo, book.morag, it => it.phone = "01632 960009")
     tab.click("Log that I asked")
     expect book.requests() == []
     expect tab.has_text(css("dialog .form-error"), "phone number has changed")
@@ -294,7 +262,7 @@ test "an address that's changed and changed back stops the press, since she may 
     book = entered()
     tab = book.open_request()
     book.readdress()
-    book.correct(book.morag, it => it.email = Email.read("morag@harbour.example"))
+    correct_contact(book.bo, book.morag, it => it.email = Email.read("old@harbour.example"))
     tab.click("Log that I asked")
     expect book.requests() == []
     tab.click("Log that I asked")
@@ -307,7 +275,7 @@ test "the form follows the contact even once their works have left the list" {
     book = entered()
     tab = book.open_request()
     send_news(book.bo, book.notice_id, :no_change)
-    book.correct(book.morag, it => it.name = "Morag Bain")
+    correct_contact(book.bo, book.morag, it => it.name = "Morag Bain")
     book.readdress()
     expect tab.texts(css("dialog h2, dialog .meanwhile"))
       == ["Ask Morag Bain for news", "Morag Bain's email address is now new@port.example"]
@@ -328,8 +296,8 @@ fn Detail.change(self, edit contact: ContactForm) {
   address = if contact.email is some(it) { Text("{it}") } else { "" }
   match self {
     :phone => contact.phone = next_of(["01632 960001", "01632 960009"], contact.phone)
-    :email => contact.email =
-      Email.read(next_of(["morag@harbour.example", "new@port.example", ""], address))
+    :email =>
+      contact.email = Email.read(next_of(["old@harbour.example", "new@port.example", ""], address))
     :name => contact.name += "a"
     :notes => contact.hints += "a"
   }
@@ -346,7 +314,7 @@ test "a press is stopped just when its number or address has changed since she w
     for move in moves + [:press, :press] {
       match move {
         :correct(detail) => {
-          book.correct(book.morag, it => detail.change(edit it))
+          correct_contact(book.bo, book.morag, it => detail.change(edit it))
           if detail is :phone { _ = untold.add(:phone) }
           if detail is :email { _ = untold.add(:email) }
           wait(5s)

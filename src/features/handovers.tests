@@ -1,17 +1,18 @@
 // Handing a work from one contact to another: what the log says, and whose its dates then are.
 import calls { Edit, Seen }
 import tasks
-import test_tabs { css, role }
+import test_tabs { css }
 import time { Date }
-import server/scenarios { TestClient, kill, start }
+import server/scenarios { kill, start }
 import ../book/work { Kind }
 import ../chasing
 import ../contacts
 import ../helpers/accounts { editor, officer }
+import ../helpers/book { Book, entered }
 import ../helpers/calendar { march, pass_days }
-import ../helpers/samples { contact_form }
+import ../helpers/pages { open_correction, pick, shown }
 import ../helpers/sending {
-  add_contact, add_dredging, add_notice, add_work, request, send_hand_over, send_news,
+  add_contact, add_dredging, add_work, correct_contact, request, send_hand_over, send_news,
   send_withdrawal, work_card,
 }
 import ../main { play }
@@ -19,18 +20,6 @@ import ../notices
 import ../works { WorkForm }
 
 with scenarios, test_tabs
-
-// A notice with one work, and two contacts who have no other.
-data Book { ann: TestClient, notice_id: Text, morag: Text, iain: Text }
-
-// On March 1, the work is entered for Morag.
-fn entered(expected: Date) -> Book {
-  ann = officer("ann")
-  (morag, iain) = (add_contact(ann, "Morag"), add_contact(ann, "Iain"))
-  notice_id = add_notice(ann, "12")
-  _ = add_work(ann, notice_id, "Dredging", morag, expected)
-  Book { ann, notice_id, morag, iain }
-}
 
 // It's expected on the 5th, put back to the 16th on the 6th, and handed to Iain on the 8th.
 fn handed_to_iain() -> Book {
@@ -45,23 +34,13 @@ fn handed_to_iain() -> Book {
 fn Book.hand_to(self, contact_id: Str) { send_hand_over(@ann, @notice_id, contact_id) }
 
 fn Book.strike_date(self) {
-  @ann.send(Server.works.strike_date(Seen.of(work_card(@ann, @notice_id).version)))
-}
-
-// What the notice's screen shows in these elements.
-fn Book.shown(self, selector: Str) -> List<Text> {
-  tab = @ann.open_tab("/notices/{@notice_id}")
-  texts = tab.texts(css(selector))
-  tab.close()
-  texts
+  @ann.send(Server.works.strike_date(Seen.of(@dredging().version)))
 }
 
 // What the contact's screen says of their interval, and then of their all-time record.
 fn Book.record(self, contact_id: Str) -> Text {
-  tab = @ann.open_tab("/contacts/{contact_id}")
-  (pace, counts) = (tab.texts(css("aside .pace small")), tab.texts(css(".stats dd")))
-  tab.close()
-  "{pace[0]}. {counts[0]} kept, {counts[1]} missed"
+  figures = shown(@ann, "/contacts/{contact_id}", "aside .pace small, .stats dd")
+  "{figures[0]}. {figures[1]} kept, {figures[2]} missed"
 }
 
 const clean = "Every 16 days. 0 kept, 0 missed"
@@ -74,15 +53,15 @@ const two_missed = "Every 4 days, after 2 missed dates. 0 kept, 2 missed"
 test "the log names both contacts as they were called then, even after a renaming and a restart" {
   play(() => {
     book = handed_to_iain()
-    expect book.shown(".log strong")[0] == "Handed over from Morag to Iain"
+    expect book.log()[0] == "Handed over from Morag to Iain"
 
-    for (id, was, now) in [(book.morag, "Morag", "Mòrag Bain"), (book.iain, "Iain", "Iain Gow")] {
-      _ = book.ann.send(Server.contacts.correct(id, Edit.of(contact_form(was), contact_form(now))))
+    for (id, name) in [(book.morag, "Mòrag Bain"), (book.iain, "Iain Gow")] {
+      correct_contact(book.ann, id, it => it.name = name)
     }
 
     kill()
     start([])
-    expect book.shown(".log strong")[0] == "Handed over from Morag to Iain"
+    expect book.log()[0] == "Handed over from Morag to Iain"
     expect book.record(book.morag) == one_missed
   })
 }
@@ -95,20 +74,18 @@ test "whichever of a work's fields are corrected together, the log shows what ea
       title: each("Dredging", "Blasting"),
       kind: each(Kind.dredging, :survey),
       contact_id: each(book.morag, book.iain),
-      second_id: each(none, some(add_contact(book.ann, "Priya"))),
+      second_id: each(none, some(book.priya)),
     }
 
-    _ = book.ann.send(
-      Server.works.correct(work_card(book.ann, book.notice_id).id, Edit.of(was, now))
-    )
-    shown = book.shown(".log strong, .log .was")
+    _ = book.ann.send(Server.works.correct(book.dredging().id, Edit.of(was, now)))
+    lines = book.shown(".log strong, .log .was")
 
     // A new field won't compile until it's listed here.
     WorkForm { title, kind, contact_id, second_id } = now
-    expect shown.has("Title was “Dredging”") == (title != was.title)
-    expect shown.has("Kind was “dredging”") == (kind != was.kind)
-    expect shown.has("Handed over from Morag to Iain") == (contact_id != was.contact_id)
-    expect shown.has("Priya named as second contact") == (second_id != was.second_id)
+    expect lines.has("Title was “Dredging”") == (title != was.title)
+    expect lines.has("Kind was “dredging”") == (kind != was.kind)
+    expect lines.has("Handed over from Morag to Iain") == (contact_id != was.contact_id)
+    expect lines.has("Priya named as second contact") == (second_id != was.second_id)
   })
 }
 
@@ -123,11 +100,9 @@ test "a work that's handed over leaves its missed dates behind" {
     send_news(ann, id, :new_date(march(20)))
     tab = ann.open_tab("/notices/{id}")
     expect tab.texts(css(".pace .current")) == ["8", "8"]
-    tab.click("More about Dredging")
-    tab.click("Correct or hand over…")
+    open_correction(tab)
     expect tab.has_text(css("dialog"), "passed or been replaced stay with the outgoing contact")
-    tab.type("Who answers for it?", "Iain")
-    tab.click(role(:option, "Iain, Port Ellen Harbour"))
+    pick(tab, "Who answers for it?", "Iain")
     tab.type("What is it?", "Capital dredging")
     tab.click("Save")
     expect tab.texts(css(".pace .current")) == ["16", "8"]
@@ -158,7 +133,7 @@ test "a work that's handed over is due under its new contact alone, with all of 
     expect [book.morag, book.iain].map(id => book.ann.send(Server.contacts.file(id)).works.size)
       == [0, 1]
     expect book.ann.send(Server.contacts.list()).map(row => (row.open_works, row.pace.missed))
-      == [(0, 1), (1, 0)]
+      == [(0, 1), (1, 0), (0, 0)]
   })
 }
 
@@ -202,7 +177,7 @@ test "handing a work back moves only the date that's still to come" {
     pass_days(1)
     book.hand_to(book.morag)
     expect book.record(book.morag) == one_missed and book.record(book.iain) == one_missed
-    expect book.shown(".log strong")[..3] == [
+    expect book.log()[..3] == [
       "Handed over from Iain to Morag",
       "Now expected 25 Mar 2027",
       "Handed over from Morag to Iain",
@@ -262,9 +237,9 @@ test "of two handovers at the same moment, one goes through, and the log says wh
   play(() => {
     book = entered(march(5))
     send_news(book.ann, book.notice_id, :new_date(march(16)))
-    (officers, names) = ([book.ann, officer("bo")], ["Iain", "Priya"])
-    takers = [book.iain, add_contact(book.ann, "Priya")]
-    id = work_card(book.ann, book.notice_id).id
+    (officers, names) = ([book.ann, book.bo], ["Iain", "Priya"])
+    takers = [book.iain, book.priya]
+    id = book.dredging().id
     was = WorkForm { title: "Dredging", contact_id: book.morag }
     attempts = takers.map(taker => Server.works.correct(id, Edit.of(was, WorkForm {
       ..was,
@@ -286,12 +261,16 @@ test "of two handovers at the same moment, one goes through, and the log says wh
 test "a request and a handover at the same moment leave the work due, whichever comes first" {
   play(() => {
     book = entered(march(5))
-    id = work_card(book.ann, book.notice_id).id
+    id = book.dredging().id
     was = WorkForm { title: "Dredging", contact_id: book.morag }
     handover = Server.works.correct(id, Edit.of(was, WorkForm { ..was, contact_id: book.iain }))
-    (request, bo) = (request(book.ann, book.morag, [id], :phone), officer("bo"))
+    asking = request(book.ann, book.morag, [id], :phone)
     _ = simulate(only: [], () => tasks.map_index(2, i => {
-      if i == 0 { book.ann.post_call(request).status() } else { bo.post_call(handover).status() }
+      if i == 0 {
+        book.ann.post_call(asking).status()
+      } else {
+        book.bo.post_call(handover).status()
+      }
     }))
 
     expect book.ann.send(Server.chasing.round(:due, 10)).calls.map(it => it.contact.name)

@@ -3,6 +3,7 @@ import test_tabs { BrowserTab, css, role }
 import server/scenarios
 import ../contacts
 import ../helpers/accounts { officer }
+import ../helpers/pages { open_correction }
 import ../helpers/sending { add_contact, add_dredging, work_card }
 import ../main { play }
 
@@ -111,8 +112,7 @@ test "a new contact is the one who's saved, whatever their box held, in either f
       tab.type("What is it?", "Survey")
       if box is :second { Use.pick.happen(tab, :own) }
     } else {
-      tab.click("More about Dredging")
-      tab.click("Correct or hand over…")
+      open_correction(tab)
     }
 
     each(Use.all).happen(tab, box)

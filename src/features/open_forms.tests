@@ -5,7 +5,7 @@ import server/scenarios { TestClient, becomes_true, wait }
 import ../helpers/accounts { editor, officer }
 import ../helpers/calendar { march, pass_days }
 import ../helpers/overlaps { Timing }
-import ../helpers/pages { open_each_screen }
+import ../helpers/pages { open_correction, open_each_screen, start_new_date }
 import ../helpers/sending {
   add_contact, add_dredging, send_hand_over, send_news, send_request, send_withdrawal, work_card,
 }
@@ -41,9 +41,7 @@ test "half-written news outlasts a colleague's request, and is then logged witho
     id = add_dredging(ann, march(2))
     pass_days(2)
     tab = ann.open_tab("/")
-    tab.click("Log news of Dredging")
-    tab.click("New date")
-    tab.type("Now expected to finish", "2027-03-20")
+    start_new_date(tab, march(20))
     tab.type("Note", "Waiting for a part.")
     send_request(bo, id)
     expect becomes_true(5s, () => tab.count(css(".work")) == 0)
@@ -129,8 +127,7 @@ test "a work's correction is kept on every screen whatever a colleague does" {
     id = add_dredging(ann, march(2))
     pass_days(2)
     tab = open_each_screen(ann, id)
-    tab.click("More about Dredging")
-    tab.click("Correct or hand over…")
+    open_correction(tab)
     tab.type("What is it?", "Blasting")
     meanwhile.happen(bo, id)
     expect tab.value("What is it?") == "Blasting"

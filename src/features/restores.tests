@@ -1,15 +1,13 @@
 // What becomes of an open form when the book is restored from a backup.
-import calls { Edit, Seen }
+import calls { Seen }
 import test_tabs { BrowserTab, css }
 import server/scenarios { TestClient, kill, main_host, start, wait }
-import ../contacts
 import ../helpers/accounts { editor, officer, sign_in_by_form, signed_in }
 import ../helpers/calendar { march }
-import ../helpers/pages { open_each_screen }
-import ../helpers/samples { contact_form }
+import ../helpers/pages { open_correction, open_each_screen }
 import ../helpers/sending {
-  add_contact, add_dredging, add_notice, add_work, correct_notice, send_news, send_request,
-  work_card,
+  add_contact, add_dredging, add_notice, add_work, correct_contact, correct_notice, send_news,
+  send_request, work_card,
 }
 import ../main { play }
 import ../notices
@@ -104,8 +102,7 @@ test "a request is stopped again, and shows its number, if a restore takes back 
     backup = back_up()
     tab = ann.open_tab("/contacts/{morag}")
     tab.click("Ask for news")
-    change = Edit.of(contact_form("Morag"), contact_form("Morag", phone: "01632 960009"))
-    _ = officer("bo").send(Server.contacts.correct(morag, change))
+    correct_contact(officer("bo"), morag, it => it.phone = "01632 960009")
     tab.click("Log that I asked")
     backup.restore()
     tab.click("Log that I asked")
@@ -179,10 +176,7 @@ table Form   | field: Str    | button: Str {
 fn Form.open(self, tab: BrowserTab) {
   match self {
     :news => tab.click("Log news of Dredging")
-    :correction => {
-      tab.click("More about Dredging")
-      tab.click("Correct or hand over…")
-    }
+    :correction => open_correction(tab)
     :reopening => tab.click("Reopen Dredging")
   }
 

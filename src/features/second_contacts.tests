@@ -1,40 +1,26 @@
 // A work's second contact: naming them, turning to them, and whose word the news is.
 import calls { Edit, Seen }
 import tasks
-import test_tabs { BrowserTab, css, role }
-import time { Date }
-import server/scenarios { TestClient, kill, start, wait }
+import test_tabs { css }
+import server/scenarios { kill, start, wait }
 import ../cards { WorkCard }
 import ../contacts
 import ../helpers/accounts { editor, officer, reader, signed_in }
+import ../helpers/book { Book, entered }
 import ../helpers/calendar { april, march, pass_days }
-import ../helpers/pages { drafted_items, tabs_of }
-import ../helpers/samples { contact_form }
+import ../helpers/pages { drafted_items, open_correction, pick, shown, start_new_date, tabs_of }
 import ../helpers/sending {
-  add_contact, add_notice, add_work, request, send_hand_over, send_news, send_second,
-  send_withdrawal, work_card,
+  add_contact, add_notice, add_work, correct_contact, request, send_hand_over, send_news,
+  send_second, send_withdrawal,
 }
 import ../main { play }
 import ../works { WorkForm }
 
 with scenarios, test_tabs
 
-data Book { ann: TestClient, notice_id: Text, morag: Text, iain: Text, priya: Text }
-
-// On March 1, Dredging is entered for Morag, with Iain as its second contact.
-fn entered(expected: Date? = none) -> Book {
-  ann = officer("ann")
-  morag = ann.send(Server.contacts.add(contact_form("Morag", phone: "01632 960 111")))
-  iain = ann.send(Server.contacts.add(contact_form("Iain", phone: "01632 960 222")))
-  notice_id = add_notice(ann, "12")
-  form = WorkForm { title: "Dredging", contact_id: morag, second_id: iain }
-  _ = ann.send(Server.works.add(notice_id, form, expected))
-  Book { ann, notice_id, morag, iain, priya: add_contact(ann, "Priya") }
-}
-
 // Morag is asked on the 17th and the 25th, which is where this leaves the clock.
 fn asked_twice() -> Book {
-  book = entered()
+  book = entered(has_second: true)
   for days in [16, 8] {
     pass_days(days)
     book.ask(book.morag)
@@ -43,37 +29,12 @@ fn asked_twice() -> Book {
   book
 }
 
-fn Book.dredging(self) -> WorkCard { work_card(@ann, @notice_id) }
-
-fn Book.ask(self, contact_id: Str) {
-  @ann.send(request(@ann, contact_id, [@dredging().id], :phone))
-}
-
-fn Book.shown(self, address: Href, selector: Str) -> List<Text> {
-  tab = @ann.open_tab(address)
-  texts = tab.texts(css(selector))
-  tab.close()
-  texts
-}
-
-fn Book.log(self) -> List<Text> { @shown("/notices/{@notice_id}", ".log strong") }
-
 // The contacts and the works in one of the piles of To chase.
-fn Book.pile(self, pile: Str) -> List<Text> { @shown("/?pile={pile}", ".call h2, .work h3") }
+fn Book.pile(self, pile: Str) -> List<Text> { shown(@ann, "/?pile={pile}", ".call h2, .work h3") }
 
 // ## Naming them
 
 const second_box = "Second contact (blank if none)"
-
-fn pick(tab: BrowserTab, box: Str, name: Str) {
-  tab.type(box, name)
-  tab.click(role(:option, "{name}, Port Ellen Harbour"))
-}
-
-fn open_correction(tab: BrowserTab) {
-  tab.click("More about Dredging")
-  tab.click("Correct or hand over…")
-}
 
 test "an officer names a second contact with a new work, changes them and removes them" {
   play(() => {
@@ -127,8 +88,7 @@ test "changing or removing the second contact restarts no wait, and the log keep
         and work.silence.unanswered == 2
     }
 
-    renaming = Edit.of(contact_form("Priya"), contact_form("P. Raman"))
-    _ = book.ann.send(Server.contacts.correct(book.priya, renaming))
+    correct_contact(book.ann, book.priya, it => it.name = "P. Raman")
     kill()
     start([])
     expect book.log()[1..3]
@@ -158,7 +118,7 @@ test "a handover to the second contact leaves the work with none" {
 
 test "any other handover keeps the second contact, and one correction can swap the two" {
   play(() => {
-    book = entered()
+    book = entered(has_second: true)
     send_hand_over(book.ann, book.notice_id, book.priya)
     WorkCard { id, details, .. } = book.dredging()
     expect details.second_id == book.iain
@@ -174,20 +134,20 @@ test "any other handover keeps the second contact, and one correction can swap t
 
 test "a contact's page lists the open works for which they're second, apart from their own" {
   play(() => {
-    book = entered()
+    book = entered(has_second: true)
     address: Href = "/contacts/{book.iain}"
     listed = ".with-aside > div h2, .work h3, .own-contact"
     _ = add_work(book.ann, book.notice_id, "Buoy", book.iain, none)
     _ = add_work(book.ann, book.notice_id, "Piling", book.priya, none)
     send_second(book.ann, book.notice_id, book.iain, position: 2)
-    expect book.shown(address, listed) == [
+    expect shown(book.ann, address, listed) == [
       "Works under notices in force", "Buoy", "Second contact for", "Dredging",
       "Own contact: Morag, Port Ellen Harbour", "Piling", "Own contact: Priya, Port Ellen Harbour",
     ]
 
     send_news(book.ann, book.notice_id, :finished(march(1)), giver: book.morag)
     send_second(book.ann, book.notice_id, none, position: 2)
-    expect book.shown(address, listed) == ["Works under notices in force", "Buoy"]
+    expect shown(book.ann, address, listed) == ["Works under notices in force", "Buoy"]
   })
 }
 
@@ -195,11 +155,11 @@ test "a contact's page lists the open works for which they're second, apart from
 
 test "a work that's due with two unanswered goes to its second contact, who can't be asked sooner" {
   play(() => {
-    book = entered()
+    book = entered(has_second: true)
     pass_days(16)
     book.ask(book.morag)
     expect book.ask(book.iain) fails e and e.message.contains("fewer than two unanswered")
-    expect book.shown("/contacts/{book.iain}", "main header .primary").is_empty()
+    expect shown(book.ann, "/contacts/{book.iain}", "main header .primary").is_empty()
     pass_days(8)
     expect book.pile("due") == ["Morag", "Dredging"]
     book.ask(book.morag)
@@ -216,7 +176,7 @@ test "a work that's due with two unanswered goes to its second contact, who can'
     ]
 
     tab.click("Log that I asked")
-    expect book.log()[..2] == ["Asked Iain by email", "Asked Morag by phone, on 01632 960 111"]
+    expect book.log()[..2] == ["Asked Iain by email", "Asked Morag by phone, on 01632 960001"]
     expect book.pile("awaiting_reply") == ["Iain", "Dredging"]
     expect book.dredging().silence.unanswered == 3 and book.dredging().next_check == april(2)
 
@@ -254,7 +214,7 @@ test "a work awaits a reply under its second contact only if the last request we
 
 test "one request covers someone's own works and those for which they're second, or none of them" {
   play(() => {
-    (book, bo) = (entered(), officer("bo"))
+    book = entered(has_second: true)
     _ = add_work(book.ann, book.notice_id, "Buoy", book.iain, none)
     for days in [16, 8] {
       pass_days(days)
@@ -271,7 +231,7 @@ test "one request covers someone's own works and those for which they're second,
       return
     }
 
-    send_news(bo, book.notice_id, :no_change, giver: book.morag)
+    send_news(book.bo, book.notice_id, :no_change, giver: book.morag)
     tab.click("Log that I asked")
     expect tab.has_text(css("dialog"), "“Dredging” has fewer than two unanswered requests")
     expect book.pile("due") == ["Iain", "Buoy"]
@@ -296,15 +256,9 @@ fn Book.missed(self) -> List<(Int, Int)> {
   })
 }
 
-fn start_new_date(tab: BrowserTab, date: Date) {
-  tab.click("Log news of Dredging")
-  tab.click("New date")
-  tab.type("Now expected to finish", "{date}")
-}
-
 test "a second contact's dates count for them for good, and can set the work's interval" {
   play(() => {
-    book = entered(march(10))
+    book = entered(march(10), has_second: true)
     address: Href = "/notices/{book.notice_id}"
     pass_days(3)
     for date in [march(12), march(15), april(30)] {
@@ -317,16 +271,16 @@ test "a second contact's dates count for them for good, and can set the work's i
     }
 
     expect book.missed() == [(1, 1), (2, 2), (0, 0)]
-    expect book.shown(address, ".trail li") == [
+    expect book.shown(".trail li") == [
       "10 Mar missed",
       "12 Mar missed (Iain's date)",
       "15 Mar missed (Iain's date)",
       "30 Apr expected (Iain's date)",
     ]
 
-    expect book.shown(address, ".log .giver") == List.filled(3, Text("Given by Iain"))
+    expect book.shown(".log .giver") == List.filled(3, Text("Given by Iain"))
     for screen in [address, "/?pile=coming_up"] {
-      expect book.shown(screen, ".work .pace small, .pace-setter, .check") == [
+      expect shown(book.ann, screen, ".work .pace small, .pace-setter, .check") == [
         "Every 4 days, after 2 missed dates",
         "It goes by Iain's interval.",
         "Next check 11 Mar",
@@ -348,7 +302,7 @@ test "a second contact's dates count for them for good, and can set the work's i
 
 test "a work goes by its own contact's interval if that's shorter, or the latest date is theirs" {
   play(() => {
-    book = entered()
+    book = entered(has_second: true)
     for day in [20, 21, 22] {
       send_news(book.ann, book.notice_id, :new_date(april(day)), giver: book.iain)
     }
@@ -368,7 +322,7 @@ test "a work goes by its own contact's interval if that's shorter, or the latest
 
 test "whatever shows a second contact's date says so, and it can be struck out in its hour" {
   play(() => {
-    book = entered(march(10))
+    book = entered(march(10), has_second: true)
     send_news(book.ann, book.notice_id, :new_date(march(12)), giver: book.iain)
     tab = book.ann.open_tab("/contacts/{book.morag}")
     tab.click("Ask for news")
@@ -389,7 +343,7 @@ test "whatever shows a second contact's date says so, and it can be struck out i
 
 test "the news form asks who gave it only where there's a second contact, and picks neither" {
   play(() => {
-    book = entered()
+    book = entered(has_second: true)
     tab = book.ann.open_tab("/notices/{book.notice_id}")
     tab.click("Log news of Dredging")
     tab.click("Log it")
@@ -409,11 +363,11 @@ test "the news form asks who gave it only where there's a second contact, and pi
 
 test "a second contact's date isn't put down to someone else if they're removed meanwhile" {
   play(() => {
-    book = entered()
+    book = entered(has_second: true)
     tab = book.ann.open_tab("/notices/{book.notice_id}")
     start_new_date(tab, march(12))
     tab.click(from_iain)
-    send_second(officer("bo"), book.notice_id, each(none, some(book.priya)))
+    send_second(book.bo, book.notice_id, each(none, some(book.priya)))
     wait(5s)
     for _ in 0..2 { tab.click("Log it") }
     expect tab.is_visible("That isn't one of this work's contacts now.")
@@ -427,7 +381,7 @@ test "a second contact's date isn't put down to someone else if they're removed 
 
 test "an editor reads which contact gave a finish, and who logged it" {
   play(() => {
-    (book, ed, eve) = (entered(), editor("ed"), editor("eve"))
+    (book, ed, eve) = (entered(has_second: true), editor("ed"), editor("eve"))
     pass_days(1)
     send_news(ed, book.notice_id, :finished(march(2)), giver: book.iain)
     expect eve.open_tab("/withdrawals").texts(css("blockquote small"))
@@ -450,11 +404,11 @@ fn race(first: fn() -> Int, second: fn() -> Int) -> List<Bool> {
 
 test "a request to the second contact that races with news is either logged first or refused" {
   play(() => {
-    (book, bo) = (asked_twice(), officer("bo"))
+    book = asked_twice()
     work = book.dredging()
     request = request(book.ann, book.iain, [work.id], :phone)
     news = Server.works.log_news(Seen.of(work.version), :no_change, "", giver: book.morag)
-    went = race(() => book.ann.post_call(request).status(), () => bo.post_call(news).status())
+    went = race(() => book.ann.post_call(request).status(), () => book.bo.post_call(news).status())
 
     // A request that comes first makes the news out of date.
     expect went[0] != went[1]
@@ -465,12 +419,13 @@ test "a request to the second contact that races with news is either logged firs
 
 test "naming someone as second while the work is handed to them never makes them both" {
   play(() => {
-    (book, bo) = (entered(), officer("bo"))
+    book = entered(has_second: true)
     WorkCard { id, details, .. } = book.dredging()
     was = WorkForm.of(details)
     naming = Server.works.correct(id, Edit.of(was, WorkForm { ..was, second_id: book.priya }))
     handover = Server.works.correct(id, Edit.of(was, WorkForm { ..was, contact_id: book.priya }))
-    went = race(() => book.ann.post_call(naming).status(), () => bo.post_call(handover).status())
+    went =
+      race(() => book.ann.post_call(naming).status(), () => book.bo.post_call(handover).status())
 
     expect went[0] != went[1]
     work = book.dredging()

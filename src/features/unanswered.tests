@@ -1,5 +1,5 @@
 // Requests that get no answer: how they're counted and shown, and what they do to the next check.
-import calls { Edit, Seen }
+import calls { Seen }
 import test_tabs { css }
 import server/scenarios { TestClient }
 import ../book/silence { Silence }
@@ -8,12 +8,12 @@ import ../helpers/accounts { invited, officer, reader, signed_in }
 import ../helpers/calendar { april, march, pass_days }
 import ../helpers/pages { drafted_items, open_each_screen, tabs_of }
 import ../helpers/sending {
-  add_contact, add_dredging, add_notice, add_work, correct_notice, request, send_hand_over,
-  send_news, send_request, work_card,
+  add_contact, add_dredging, add_notice, add_work, correct_notice, correct_work, request,
+  send_hand_over, send_news, send_request, work_card,
 }
 import ../main { play }
 import ../roles { Role }
-import ../works { WorkForm }
+import ../works
 
 with scenarios, test_tabs
 
@@ -60,13 +60,7 @@ test "news or a handover clears the count, and nothing else does" {
         ann.send(Server.works.reopen(Seen.of(work_card(ann, id).version), "It's back."))
       }
       :handover => send_hand_over(ann, id, add_contact(ann, "Iain"))
-      :retitling => {
-        was = WorkForm { title: "Dredging", contact_id: dredging.details.contact_id }
-        _ = ann.send(Server.works.correct(dredging.id, Edit.of(was, WorkForm {
-          ..was,
-          title: "Dig",
-        })))
-      }
+      :retitling => correct_work(ann, id, it => it.title = "Dig")
       :new_wording => correct_notice(ann, id, it => it.wording += ".")
       :other_work => send_news(ann, id, :no_change, position: 1)
     }

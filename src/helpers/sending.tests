@@ -10,7 +10,7 @@ import ../book/stamp { Note }
 import ../book/work { News, Title }
 import ../cards { WorkCard }
 import ../chasing
-import ../contacts
+import ../contacts { ContactForm }
 import ../notices
 import ../withdrawals
 import ../works { WorkForm }
@@ -56,19 +56,27 @@ pub fn correct_notice(by: TestClient, id: Str, correct: fn(edit NoticeDetails)) 
   _ = by.send(Server.notices.correct(id, Edit.of(was, now)))
 }
 
-pub fn send_hand_over(by: TestClient, notice_id: Str, contact_id: Str, position: Int = 0) {
+pub fn correct_contact(by: TestClient, id: Str, correct: fn(edit ContactForm)) {
+  was = by.send(Server.contacts.file(id)).form else panic("a reader can't correct a contact")
+  var now = copy was
+  correct(edit now)
+  _ = by.send(Server.contacts.correct(id, Edit.of(was, now)))
+}
+
+pub fn correct_work(by: TestClient, notice_id: Str, position: Int = 0, correct: fn(edit WorkForm)) {
   WorkCard { id, details, .. } = work_card(by, notice_id, position)
   was = WorkForm.of(details)
-  _ = by.send(Server.works.correct(id, Edit.of(was, WorkForm {
-    ..was,
-    contact_id: Text(contact_id),
-  })))
+  var now = copy was
+  correct(edit now)
+  _ = by.send(Server.works.correct(id, Edit.of(was, now)))
+}
+
+pub fn send_hand_over(by: TestClient, notice_id: Str, contact_id: Str, position: Int = 0) {
+  correct_work(by, notice_id, position: position, it => it.contact_id = Text(contact_id))
 }
 
 pub fn send_second(by: TestClient, notice_id: Str, second_id: Text?, position: Int = 0) {
-  WorkCard { id, details, .. } = work_card(by, notice_id, position)
-  was = WorkForm.of(details)
-  _ = by.send(Server.works.correct(id, Edit.of(was, WorkForm { ..was, second_id })))
+  correct_work(by, notice_id, position: position, it => it.second_id = second_id)
 }
 
 // ## Asking, hearing and withdrawing
