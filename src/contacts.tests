@@ -1,9 +1,9 @@
-import tasks
 import test_tabs { css, role }
 import time { Date }
 import server/scenarios
 import ./helpers/accounts { editor, officer, reader }
 import ./helpers/calendar { march, pass_days }
+import ./helpers/overlaps { race_all }
 import ./helpers/samples { contact_form }
 import ./helpers/sending { add_contact, add_notice, add_work, send_news, send_withdrawal }
 import ./main { play }
@@ -96,10 +96,9 @@ test "of two corrections at the same moment, one is saved, and only that one is 
     attempts = names.map(
       name => Server.contacts.correct(id, Edit.of(contact_form("Morag"), contact_form(name)))
     )
-    statuses =
-      simulate(only: [], () => tasks.map_index(2, i => officers[i].post_call(attempts[i]).status()))
+    went = race_all(officers, attempts)
     file = officers[0].send(Server.contacts.file(id))
-    expect statuses.count(status => status == 200) == 1 and file.log.size == 1
+    expect went.count(it => it) == 1 and file.log.size == 1
     expect (file.contact.name == "Iain") == (file.log[0].by == "ann")
   })
 }

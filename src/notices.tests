@@ -1,8 +1,8 @@
-import tasks
 import test_tabs { css, role }
 import server/scenarios
 import ./chasing
 import ./helpers/accounts { officer, reader }
+import ./helpers/overlaps { race_all }
 import ./helpers/samples { notice_details }
 import ./helpers/sending { add_dredging, add_notice, send_news }
 import ./main { play }
@@ -68,9 +68,8 @@ test "of two officers who enter a number at the same moment, one gets it" {
   play(() => {
     (officers, numbers) = ([officer("ann"), officer("bo")], ["12(T)/27", "12 (t)/27"])
     attempts = numbers.map(number => Server.notices.add(notice_details(number)))
-    statuses =
-      simulate(only: [], () => tasks.map_index(2, i => officers[i].post_call(attempts[i]).status()))
-    expect statuses.count(status => status == 200) == 1
+    went = race_all(officers, attempts)
+    expect went.count(it => it) == 1
     expect officers[0].send(Server.chasing.totals()).notices_without_works == 1
   })
 }

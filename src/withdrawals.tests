@@ -1,11 +1,11 @@
 import calls { Edit }
-import tasks
 import test_tabs { BrowserTab, css }
 import server/scenarios { TestClient, kill, move_clock, start, wait }
 import ./book/notice { Number }
 import ./book/withdrawal { Status }
 import ./helpers/accounts { editor, officer, signed_in }
 import ./helpers/calendar { march, pass_days }
+import ./helpers/overlaps { race, race_all }
 import ./helpers/samples { notice_details }
 import ./helpers/sending {
   add_contact, add_dredging, add_notice, add_work, correct_notice, send_news, send_withdrawal,
@@ -131,11 +131,9 @@ test "of two withdrawals and a reopening at the same moment, exactly one goes th
     send_news(people[0], id, :finished(march(1)))
     reopening = Server.works.reopen(Seen.of(work_card(people[0], id).version), "It's back.")
     attempts = [reopening, withdrawing(people[1], id), withdrawing(people[2], id)]
-    statuses =
-      simulate(only: [], () => tasks.map_index(3, i => people[i].post_call(attempts[i]).status()))
-    expect statuses.count(status => status == 200) == 1
-    expect status_of(people[0], id)
-      == if statuses[0] == 200 { Status.under_way } else { Status.withdrawn }
+    went = race_all(people, attempts)
+    expect went.count(it => it) == 1
+    expect status_of(people[0], id) == if went[0] { Status.under_way } else { Status.withdrawn }
   })
 }
 
@@ -220,12 +218,9 @@ test "of an editor's correction and withdrawal at the same moment, exactly one g
     send_news(ann, id, :finished(march(1)))
     renumbering = Server.notices.correct(id, Edit.of(notice_details("12"), notice_details("13")))
     withdrawal = withdrawing(ed, id)
-    statuses = simulate(only: [], () => tasks.map_index(2, i => {
-      if i == 0 { ed.post_call(renumbering).status() } else { ed.post_call(withdrawal).status() }
-    }))
-
+    went = race(ed, renumbering, ed, withdrawal)
     notice = ann.send(Server.notices.file(id)).notice
-    expect statuses.count(status => status == 200) == 1
+    expect went.count(it => it) == 1
     expect (notice.status is :withdrawn) == (notice.details.number == "12")
   })
 }

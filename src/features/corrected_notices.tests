@@ -1,12 +1,11 @@
 // A notice's correction counts as a change to each of its works.
 import calls { Edit, Seen }
-import tasks
 import test_tabs { BrowserTab, css }
 import server/scenarios { TestClient, wait }
 import ../cards { Version }
 import ../helpers/accounts { editor, invited, officer, sign_in_by_form, signed_in }
 import ../helpers/calendar { march }
-import ../helpers/overlaps { Timing }
+import ../helpers/overlaps { press_around_change, race }
 import ../helpers/pages { open_correction, open_each_screen }
 import ../helpers/samples { notice_details }
 import ../helpers/sending {
@@ -41,16 +40,7 @@ test "a finish is stopped once if its notice is renumbered under the form, which
     tab.click("Finished")
     tab.type("How do you know?", "Morag saw it sail.")
 
-    timing = each(Timing.all)
-    if timing is :unheard { tab.set_network(:offline) }
-    if timing is :overtaking {
-      tab.set_network(:late_request(4s), only: "log_news")
-      tab.click("Log it")
-    }
-
-    renumber(ed, id)
-    tab.set_network(:ok)
-    if timing is not :overtaking { tab.click("Log it") }
+    press_around_change(tab, "Log it", "log_news", () => renumber(ed, id))
     expect work_card(ann, id).finish is none
     expect shows_the_renumbering(tab) and tab.value("How do you know?") == "Morag saw it sail."
 
@@ -284,10 +274,7 @@ test "a finish that races with its notice's correction is either logged first or
     finish =
       Server.works.log_news(Seen.of(work_card(ann, id).version), :finished(march(1)), "Gone.")
     correction = Server.notices.correct(id, Edit.of(notice_details("12"), notice_details("13")))
-    _ = simulate(only: [], () => tasks.map_index(2, i => {
-      if i == 0 { ann.post_call(finish).status() } else { ed.post_call(correction).status() }
-    }))
-
+    _ = race(ann, finish, ed, correction)
     expect ann.send(Server.notices.file(id)).log[0].event is :notice_corrected(_)
     expect send_withdrawal(ed, id) fails e and e.kind is :forbidden
   })

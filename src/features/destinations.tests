@@ -1,7 +1,6 @@
 // The number or address that a request went to, and who may read it.
 import calls { Edit }
 import email { Email }
-import tasks
 import test_tabs { BrowserTab, css }
 import server/scenarios { TestClient, kill, start, wait }
 import ../book/log { Channel }
@@ -9,7 +8,7 @@ import ../contacts { ContactForm }
 import ../helpers/accounts { editor, invited, reader, signed_in }
 import ../helpers/book { Book, entered }
 import ../helpers/calendar { march, pass_days }
-import ../helpers/overlaps { Timing }
+import ../helpers/overlaps { press_around_change, race }
 import ../helpers/pages { shown }
 import ../helpers/sending {
   add_notice, add_work, correct_contact, request, send_hand_over, send_news, send_second,
@@ -165,13 +164,9 @@ test "a request that races with a correction has the old number on each work, or
     ids = [book.dredging().id, add_work(book.ann, book.notice_id, "Piling", book.morag, none)]
     was = book.bo.send(Server.contacts.file(book.morag)).form else panic("Bo is an officer")
     now = ContactForm { ..was, name: "M. Bain", phone: "01632 960009" }
-    request = request(book.ann, book.morag, ids, :phone)
+    asking = request(book.ann, book.morag, ids, :phone)
     correction = Server.contacts.correct(book.morag, Edit.of(was, now))
-    went = simulate(only: [], () => tasks.map_index(2, i => {
-      (if i == 0 { book.ann.post_call(request) } else { book.bo.post_call(correction) }).status()
-        < 300
-    }))
-
+    went = race(book.ann, asking, book.bo, correction)
     expect went[1] and book.requests() == List.filled(if went[0] { 2 } else { 0 }, Text(by_phone))
   })
 }
@@ -209,16 +204,7 @@ test "a request is stopped once if its address has changed, and then logged with
     tab.click("By email")
     tab.type("Note", "Second try.")
 
-    timing = each(Timing.all)
-    if timing is :unheard { tab.set_network(:offline) }
-    if timing is :overtaking {
-      tab.set_network(:late_request(4s), only: "log_request")
-      tab.click("Log that I asked")
-    }
-
-    book.readdress()
-    tab.set_network(:ok)
-    if timing is not :overtaking { tab.click("Log that I asked") }
+    press_around_change(tab, "Log that I asked", "log_request", () => book.readdress())
     expect book.requests() == [] and tab.value("Note") == "Second try."
     expect tab.has_text(css("dialog .form-error"), "email address has changed")
     expect tab.texts(css("dialog .meanwhile")) == ["Morag's email address is now new@port.example"]

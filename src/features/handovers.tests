@@ -1,6 +1,5 @@
 // Handing a work from one contact to another: what the log says, and whose its dates then are.
 import calls { Edit, Seen }
-import tasks
 import test_tabs { css }
 import time { Date }
 import server/scenarios { kill, start }
@@ -10,6 +9,7 @@ import ../contacts
 import ../helpers/accounts { editor, officer }
 import ../helpers/book { Book, entered }
 import ../helpers/calendar { march, pass_days }
+import ../helpers/overlaps { race, race_all }
 import ../helpers/pages { open_correction, pick, shown }
 import ../helpers/sending {
   add_contact, add_dredging, add_work, correct_contact, request, send_hand_over, send_news,
@@ -246,11 +246,10 @@ test "of two handovers at the same moment, one goes through, and the log says wh
       contact_id: taker,
     })))
 
-    statuses =
-      simulate(only: [], () => tasks.map_index(2, i => officers[i].post_call(attempts[i]).status()))
-    expect statuses.count(status => status == 200) == 1
+    went = race_all(officers, attempts)
+    expect went.count(it => it) == 1
 
-    winner = if statuses[0] == 200 { 0 } else { 1 }
+    winner = if went[0] { 0 } else { 1 }
     file = book.ann.send(Server.notices.file(book.notice_id))
     expect file.log.size == 4 and file.log[0].event == :changed_hands("Morag", names[winner])
     expect file.notice.works[0].details.contact_id == takers[winner]
@@ -265,14 +264,7 @@ test "a request and a handover at the same moment leave the work due, whichever 
     was = WorkForm { title: "Dredging", contact_id: book.morag }
     handover = Server.works.correct(id, Edit.of(was, WorkForm { ..was, contact_id: book.iain }))
     asking = request(book.ann, book.morag, [id], :phone)
-    _ = simulate(only: [], () => tasks.map_index(2, i => {
-      if i == 0 {
-        book.ann.post_call(asking).status()
-      } else {
-        book.bo.post_call(handover).status()
-      }
-    }))
-
+    _ = race(book.ann, asking, book.bo, handover)
     expect book.ann.send(Server.chasing.round(:due, 10)).calls.map(it => it.contact.name)
       == ["Iain"]
   })

@@ -1,9 +1,9 @@
 // What becomes of an invitation when the admin who sent it is disabled or demoted.
-import tasks
 import test_tabs { BrowserTab, css }
 import server/scenarios { TestClient, anonymous, checkpoint, kill, start }
 import ../account
 import ../helpers/accounts { id_of, invited, mailed_code, signed_in }
+import ../helpers/overlaps { race }
 import ../main { play }
 import ../people
 import ../reset
@@ -162,10 +162,7 @@ test "an invitation that races with its sender's removal is refused or canceled"
     ((al, al_id), bea) = (invited("Al", :admin), signed_in("admin"))
     invitation = Server.people.invite("Zed", "zed@example.com", :admin)
     removal = each(Server.people.set_disabled(al_id, true), Server.people.set_role(al_id, :editor))
-    _ = simulate(only: [], () => tasks.map_index(2, i => {
-      if i == 0 { al.post_call(invitation).status() } else { bea.post_call(removal).status() }
-    }))
-
+    _ = race(al, invitation, bea, removal)
     expect names(bea) == ["Admin", "Al"]
   })
 }
@@ -175,10 +172,7 @@ test "someone who joins as their sender is disabled is either in for good or not
     ((al, al_id), bea) = (invited("Al", :admin), signed_in("admin"))
     joining = Server.reset.set_password(invite(al, "Zed", :officer), "a-password")
     removal = Server.people.set_disabled(al_id, true)
-    went = simulate(only: [], () => tasks.map_index(2, i => {
-      (if i == 0 { anonymous().post_call(joining) } else { bea.post_call(removal) }).status() < 300
-    }))
-
+    went = race(anonymous(), joining, bea, removal)
     expect went[1] and names(bea).has("Zed") == went[0]
   })
 }

@@ -4,7 +4,7 @@ import test_tabs { css }
 import server/scenarios { TestClient, becomes_true, wait }
 import ../helpers/accounts { editor, officer }
 import ../helpers/calendar { march, pass_days }
-import ../helpers/overlaps { Timing }
+import ../helpers/overlaps { press_around_change }
 import ../helpers/pages { open_correction, open_each_screen, start_new_date }
 import ../helpers/sending {
   add_contact, add_dredging, send_hand_over, send_news, send_request, send_withdrawal, work_card,
@@ -95,16 +95,7 @@ test "news is kept on every screen whatever a colleague does, and is logged once
     tab.type("Finished on", "2027-03-02")
     tab.type("How do you know?", "Morag saw it sail.")
 
-    timing = each(Timing.all)
-    if timing is :unheard { tab.set_network(:offline) }
-    if timing is :overtaking {
-      tab.set_network(:late_request(4s), only: "log_news")
-      tab.click("Log it")
-    }
-
-    meanwhile.happen(bo, id)
-    tab.set_network(:ok)
-    if timing is not :overtaking { tab.click("Log it") }
+    press_around_change(tab, "Log it", "log_news", () => meanwhile.happen(bo, id))
     expect work_card(ann, id).version.entries == 2
     expect tab.texts(css("dialog .log strong")) == [meanwhile.entry]
     tab.click("Log it")

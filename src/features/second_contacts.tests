@@ -1,6 +1,5 @@
 // A work's second contact: naming them, turning to them, and whose word the news is.
 import calls { Edit, Seen }
-import tasks
 import test_tabs { css }
 import server/scenarios { kill, start, wait }
 import ../cards { WorkCard }
@@ -8,6 +7,7 @@ import ../contacts
 import ../helpers/accounts { editor, officer, reader, signed_in }
 import ../helpers/book { Book, entered }
 import ../helpers/calendar { april, march, pass_days }
+import ../helpers/overlaps { race }
 import ../helpers/pages { drafted_items, open_correction, pick, shown, start_new_date, tabs_of }
 import ../helpers/sending {
   add_contact, add_notice, add_work, correct_contact, request, send_hand_over, send_news,
@@ -397,18 +397,13 @@ test "an editor reads which contact gave a finish, and who logged it" {
 
 // ## People acting at once
 
-// Sends both calls at the same moment, and gives whether each went through.
-fn race(first: fn() -> Int, second: fn() -> Int) -> List<Bool> {
-  simulate(only: [], () => tasks.map_index(2, i => (if i == 0 { first() } else { second() }) < 300))
-}
-
 test "a request to the second contact that races with news is either logged first or refused" {
   play(() => {
     book = asked_twice()
     work = book.dredging()
-    request = request(book.ann, book.iain, [work.id], :phone)
+    asking = request(book.ann, book.iain, [work.id], :phone)
     news = Server.works.log_news(Seen.of(work.version), :no_change, "", giver: book.morag)
-    went = race(() => book.ann.post_call(request).status(), () => book.bo.post_call(news).status())
+    went = race(book.ann, asking, book.bo, news)
 
     // A request that comes first makes the news out of date.
     expect went[0] != went[1]
@@ -424,8 +419,7 @@ test "naming someone as second while the work is handed to them never makes them
     was = WorkForm.of(details)
     naming = Server.works.correct(id, Edit.of(was, WorkForm { ..was, second_id: book.priya }))
     handover = Server.works.correct(id, Edit.of(was, WorkForm { ..was, contact_id: book.priya }))
-    went =
-      race(() => book.ann.post_call(naming).status(), () => book.bo.post_call(handover).status())
+    went = race(book.ann, naming, book.bo, handover)
 
     expect went[0] != went[1]
     work = book.dredging()
