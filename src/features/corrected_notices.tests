@@ -4,6 +4,7 @@ import test_tabs { BrowserTab, css }
 import server/scenarios { TestClient, wait }
 import ../cards { Version }
 import ../helpers/accounts { editor, invited, officer, sign_in_by_form, signed_in }
+import ../helpers/book { entered }
 import ../helpers/calendar { march }
 import ../helpers/overlaps { press_around_change, race }
 import ../helpers/pages { open_correction, open_each_screen }
@@ -47,6 +48,28 @@ test "a finish is stopped once if its notice is renumbered under the form, which
     tab.click("Log it")
     expect work_card(ann, id).finish?.evidence == "Morag saw it sail."
     send_withdrawal(ed, id)
+  })
+}
+
+test "each of two corrections stops a finish once, and the form shows both, newest first" {
+  play(() => {
+    (book, ed) = (entered(), editor("ed"))
+    tab = book.ann.open_tab("/notices/{book.notice_id}")
+    tab.click("Log news of Dredging")
+    tab.click("Finished")
+    tab.type("How do you know?", "Morag saw it sail.")
+    for (number, place) in [("12", "Mull"), ("13", "Mull")] {
+      correct_notice(ed, book.notice_id, it => (it.number, it.place) = (number, place))
+      wait(5s)
+      tab.click("Log it")
+      expect tab.has_text(css("dialog"), "changed since") and book.dredging().finish is none
+    }
+
+    expect tab.texts(css("dialog .under-notice, dialog .was"))
+      == ["Under notice 13 Mull", "Number was “12”", "Place was “Oban Bay”"]
+    tab.click("Log it")
+    expect book.dredging().finish?.evidence == "Morag saw it sail."
+    send_withdrawal(ed, book.notice_id)
   })
 }
 

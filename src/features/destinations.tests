@@ -256,6 +256,47 @@ test "an address that's changed and changed back stops the press, since she may 
   })
 }
 
+test "a finished work refuses a request first, and a new number then stops it once" {
+  play(() => {
+    book = entered()
+    _ = add_work(book.ann, book.notice_id, "Buoy", book.morag, none)
+    tab = book.open_request()
+    tab.click("By phone")
+    send_news(book.bo, book.notice_id, :finished(march(17)), position: 1)
+    correct_contact(book.bo, book.morag, it => it.phone = "01632 960009")
+    wait(5s)
+    tab.click("Log that I asked")
+    expect tab.texts(css("dialog .form-error")) == ["“Buoy” has already been confirmed finished."]
+
+    tab.click("Buoy (12)")
+    tab.click("Log that I asked")
+    expect tab.texts(css("dialog .form-error")) == [
+      "The phone number has changed since you opened this form, so nothing was logged. Check it, and press again.",
+    ]
+    expect book.requests() == []
+
+    tab.click("Log that I asked")
+    expect book.requests() == ["Asked Morag by phone, on 01632 960009"]
+    expect book.dredging().standing is :asked and book.dredging().next_check == march(25)
+  })
+}
+
+test "the form says that a number has been removed, until a way that needs none is picked" {
+  play(() => {
+    book = entered()
+    tab = book.ann.open_tab("/contacts/{book.morag}")
+    tab.click("Ask for news")
+    tab.click("By phone")
+    correct_contact(book.bo, book.morag, it => it.phone = "")
+    wait(5s)
+    expect tab.texts(css("dialog .meanwhile")) == ["Morag now has no phone number."]
+    tab.click("By radio")
+    expect tab.count(css("dialog .meanwhile")) == 0
+    tab.click("Log that I asked")
+    expect book.requests() == ["Asked Morag by radio"]
+  })
+}
+
 test "the form follows the contact even once their works have left the list" {
   play(() => {
     book = entered()

@@ -1,6 +1,6 @@
 // What becomes of an invitation when the admin who sent it is disabled or demoted.
 import test_tabs { BrowserTab, css }
-import server/scenarios { TestClient, anonymous, checkpoint, kill, start }
+import server/scenarios { TestClient, anonymous, checkpoint, kill, start, wait }
 import ../account
 import ../helpers/accounts { id_of, invited, mailed_code, signed_in }
 import ../helpers/overlaps { race }
@@ -15,6 +15,13 @@ with scenarios, test_tabs
 fn invite(by: TestClient, name: Str, role: Role) -> Text {
   since = checkpoint()
   by.send(Server.people.invite(name, "{name.lower_ascii()}@example.com", role))
+  mailed_code(name, since)
+}
+
+// The same, for a link to reset their password.
+fn ask_for_link(name: Str) -> Text {
+  since = checkpoint()
+  anonymous().send(Server.reset.send_link("{name}@example.com"))
   mailed_code(name, since)
 }
 
@@ -72,6 +79,22 @@ test "an invitation belongs to whoever sent it last" {
     bea.send(Server.people.set_disabled(al_id, true))
     join(zed)
     expect join(yan) fails e and e.code == "bad-link"
+  })
+}
+
+test "a link to reset a password counts as the invitation, for someone who hasn't joined" {
+  play(() => {
+    ((al, al_id), (bea, _)) = (invited("Al", :admin), invited("Bea", :admin))
+    _ = (invite(al, "Zed", :officer), invite(al, "Yan", :admin))
+    wait(2h)
+    (zed, yan) = (ask_for_link("zed"), ask_for_link("yan"))
+    join(zed)
+    bea.send(Server.people.set_disabled(al_id, true))
+    expect join(yan) fails e and e.code == "bad-link"
+
+    tab = bea.open_tab("/people")
+    expect tab.texts(css("tbody b")) == ["Admin", "Al", "Bea", "Zed"] and senders(tab) == []
+    expect signed_in("zed").send(Server.account.me()).role is :officer
   })
 }
 

@@ -3,7 +3,7 @@ import test_tabs { BrowserTab, css, role }
 import server/scenarios
 import ../contacts
 import ../helpers/accounts { officer }
-import ../helpers/pages { open_correction }
+import ../helpers/pages { open_correction, pick }
 import ../helpers/sending { add_contact, add_dredging, work_card }
 import ../main { play }
 
@@ -40,6 +40,26 @@ test "contacts who are added after a search that found nobody are picked" {
     work = work_card(ann, id, position: 1)
     expect work.details.title == "Survey"
     expect work.contact_name == "Priya Raman" and work.second?.name == "Iain"
+  })
+}
+
+test "canceling a new contact leaves the box as it was" {
+  play(() => {
+    ann = officer("ann")
+    id = add_dredging(ann, none)
+    tab = ann.open_tab("/notices/{id}")
+    tab.click("Add a work")
+    tab.type("What is it?", "Survey")
+    pick(tab, Box.own.label, "Morag")
+    tab.click(Box.own.button)
+    tab.type("Name", "Priya")
+    tab.click(css("dialog[aria-label='New contact'] button", text: "Cancel"))
+    expect tab.value(Box.own.label) == "Morag, Port Ellen Harbour"
+
+    tab.click("Add work")
+    work = work_card(ann, id, position: 1)
+    expect work.details.title == "Survey" and work.contact_name == "Morag"
+    expect ann.send(Server.contacts.list()).size == 1
   })
 }
 

@@ -3,6 +3,7 @@ import calls { Seen }
 import test_tabs { css }
 import server/scenarios { TestClient, becomes_true, wait }
 import ../helpers/accounts { editor, officer }
+import ../helpers/book { entered }
 import ../helpers/calendar { march, pass_days }
 import ../helpers/overlaps { press_around_change }
 import ../helpers/pages { open_correction, open_each_screen, start_new_date }
@@ -32,6 +33,25 @@ test "news is stopped once if a colleague has logged some since the form was ope
     expect tab.is_visible("It's still expected to finish on 15 Mar.")
     tab.click("Log it")
     expect tab.texts(css(".log strong"))[..2] == ["No change reported", "Now expected 15 Mar 2027"]
+  })
+}
+
+test "a date that a colleague has just logged is stopped once, and then refused" {
+  play(() => {
+    book = entered()
+    tab = book.ann.open_tab("/notices/{book.notice_id}")
+    start_new_date(tab, march(20))
+    send_news(book.bo, book.notice_id, :new_date(march(20)))
+    wait(5s)
+    tab.click("Log it")
+    expect tab.has_text(css("dialog"), "changed since")
+    tab.click("Log it")
+    expect tab.is_visible("That's the date already expected. Choose “No change”.")
+
+    tab.click("No change")
+    tab.click("Log it")
+    expect book.log()[..2] == ["No change reported", "Now expected 20 Mar 2027"]
+    expect book.shown(".trail li, .check") == ["20 Mar expected", "Next check 17 Mar"]
   })
 }
 

@@ -116,6 +116,28 @@ test "a handover to the second contact leaves the work with none" {
   })
 }
 
+test "one save can retitle a work, hand it to its second contact and name another" {
+  play(() => {
+    book = entered(march(5), has_second: true)
+    pass_days(7)
+    tab = book.ann.open_tab("/notices/{book.notice_id}")
+    open_correction(tab)
+    tab.type("What is it?", "Blasting")
+    pick(tab, "Who answers for it?", "Iain")
+    pick(tab, second_box, "Priya")
+    tab.click("Save")
+    expect book.shown(".log strong, .log .was")[..4] == [
+      "Second contact changed from Iain to Priya",
+      "Handed over from Morag to Iain",
+      "Work corrected",
+      "Title was “Dredging”",
+    ]
+
+    expect book.shown(".trail li, .check") == ["5 Mar missed (Morag's date)", "Check due"]
+    expect book.ann.send(Server.contacts.list()).map(row => Int(row.pace.interval)) == [8, 16, 16]
+  })
+}
+
 test "any other handover keeps the second contact, and one correction can swap the two" {
   play(() => {
     book = entered(has_second: true)
