@@ -14,6 +14,7 @@ import ./book/withdrawal { Status }
 import ./book/work { Standing, Work, WorkDetails }
 import ./outlook { Outlook, Pace }
 import ./state { State }
+import ./versions { Version }
 
 // ## Contacts
 
@@ -64,26 +65,6 @@ pub fn contact_card(db: State, user: User, outlook: Outlook, id: Str) -> Contact
     }),
     pace: outlook.pace(id),
   }
-}
-
-// ## Versions
-
-// Every change is logged, so the number of entries tells whether a screen is out of date. But a
-// book that's restored from a backup can reach the same number by other entries, so `last` has the
-// id of the newest.
-pub data Version { id: Text, entries: Int, last: Text? }
-
-// A notice's correction counts as a change to each of its works.
-pub fn version_of_work(db: State, id: Str, work: Work) -> Version {
-  Version {
-    id,
-    entries: db.entries_about(id) + db.corrections_of(work.notice_id),
-    last: db.last_change_to(id, work.notice_id),
-  }
-}
-
-pub fn version_of_notice(db: State, id: Str) -> Version {
-  Version { id, entries: db.log.count_under(id), last: db.last_entry_of(id) }
 }
 
 // ## Works
@@ -163,7 +144,7 @@ pub fn work_card(db: State, outlook: Outlook, id: Str, work: Work) -> WorkCard {
   silence = db.silence_of(id)
   WorkCard {
     id,
-    version: version_of_work(db, id, work),
+    version: versions.of_work(db, id, work),
     details: work.details,
     notice_id: work.notice_id,
     notice_number: notice.details.number,
@@ -225,7 +206,7 @@ pub fn notice_card(db: State, outlook: Outlook, id: Str, notice: Notice) -> Noti
   status = withdrawal.status(notice, works)
   NoticeCard {
     id,
-    version: version_of_notice(db, id),
+    version: versions.of_notice(db, id),
     details: notice.details,
     status,
     late_corrections: late_corrections(db, id, status),

@@ -11,6 +11,7 @@ import ./book/stamp { Stamp }
 import ./book/work { Estimate, Standing, Work, WorkDetails }
 import ./roles { Role }
 import ./state { State }
+import ./versions
 
 // ## Who may write
 
@@ -324,7 +325,8 @@ pub fn news_is_credited(before: State, after: State) -> Bool {
   })
 }
 
-// These are the counts that tell whether a screen is out of date.
+// So each change gives its notice or its work a new Version. These counts are only part of one:
+// versions.stet adds a notice's corrections to its works', and the newest entry to both.
 pub fn changes_are_logged(before: State, after: State) -> Bool {
   after.notices.all_changes(before.notices, (id, _, _) => {
     after.log.count_under(id) > before.log.count_under(id)
@@ -334,7 +336,7 @@ pub fn changes_are_logged(before: State, after: State) -> Bool {
 // The count answers at once, however many works a request is about. The search says the same, and
 // is what a proof can follow through a loop.
 fn has_more_entries(before: State, after: State, work_id: Str) -> Bool {
-  after.entries_about(work_id) > before.entries_about(work_id)
+  versions.entries_about(after, work_id) > versions.entries_about(before, work_id)
     or not after.log.all_changes(before.log, (_, _, now) => now?.work_id != work_id)
 }
 

@@ -210,30 +210,6 @@ pub fn State.log_of(self, notice_id: Str) -> List<Entry> {
   @log.all().under(notice_id).values()
 }
 
-pub fn State.entries_about(self, work_id: Str) -> Int {
-  // A screen's version and the rule on logging both call this.
-  claim result == min(@log.rows_with(it => it.work, work_id).size(), 1 << 50)
-
-  @log.count_by(it => it.work, work_id)
-}
-
-pub fn State.corrections_of(self, notice_id: Str) -> Int {
-  claim result == min(@log.rows_with(it => it.correction, notice_id).size(), 1 << 50)
-
-  @log.count_by(it => it.correction, notice_id)
-}
-
-// The id of the newest entry that's about this work, or that corrects its notice.
-pub fn State.last_change_to(self, work_id: Str, notice_id: Str) -> Text? {
-  own = @log.all_with_key(it => it.work, work_id).reversed().limit(1).keys()
-  correction = @log.all_with_key(it => it.correction, notice_id).reversed().limit(1).keys()
-  (own + correction).map(key => key.1).max()
-}
-
-pub fn State.last_entry_of(self, notice_id: Str) -> Text? {
-  @log.all().under(notice_id).reversed().limit(1).keys().first()?.1
-}
-
 pub fn State.silence_of(self, work_id: Str) -> Silence {
   var requests = List<Entry>()
   for row in @log.all_with_key(it => it.work, work_id).reversed() {

@@ -7,11 +7,12 @@ import ./account
 import ./book/log { Entry }
 import ./book/notice { Notice }
 import ./book/withdrawal
-import ./cards { NoticeCard, Version }
+import ./cards { NoticeCard }
 import ./outlook { Outlook }
 import ./roles { Role }
 import ./rules
 import ./state { State }
+import ./versions { Version }
 
 // `ready` starts with the oldest notice.
 pub data Desk { today: Date, ready: List<NoticeCard> }
@@ -68,7 +69,7 @@ export mutation withdraw(edit db: State, edit tx: Tx, zone: ServerZone, seen: Se
       }
       and not rules.has_corrected_since_a_confirmation(old db.log_of(seen.value.id), old tx.user_id)
       and seen.value.entries == old db.log.count_under(seen.value.id)
-      and seen.value.last == old db.last_entry_of(seen.value.id))
+      and seen.value.last == versions.last_entry_of(old db, seen.value.id))
   claim if succeeds { db.notices.row(seen.value.id)?.withdrawal is not none }
 
   stamp = access.stamp(tx, zone, :withdraw)
@@ -79,7 +80,7 @@ export mutation withdraw(edit db: State, edit tx: Tx, zone: ServerZone, seen: Se
     fail calls.forbidden(reason)
   }
 
-  seen.check_unchanged(cards.version_of_notice(db, id))
+  seen.check_unchanged(versions.of_notice(db, id))
   db.notices.put(id, Notice { ..notice, withdrawal: stamp })
   db.log.insert((id, tx.new_id()), Entry { event: :withdrawn, logged: stamp })
 }

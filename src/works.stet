@@ -7,10 +7,10 @@ import ./book/blank { check_can_be_seen, looks_blank }
 import ./book/log
 import ./book/stamp { Note, Stamp }
 import ./book/work { Estimate, Kind, News, Title, Work, WorkDetails, check_finish_is_recent }
-import ./cards { Version }
 import ./office
 import ./roles { Role }
 import ./state { State }
+import ./versions { Version }
 
 // The contact is none until one has been picked.
 pub data WorkForm {
@@ -203,8 +203,8 @@ export mutation reopen(
 // of its notice, counted fewer. One from before a restore may have had another last entry.
 spec fn is_up_to_date(db: State, shown: Version) -> Bool {
   db.works.row(shown.id) is some(work)
-    and shown.entries == db.entries_about(shown.id) + db.corrections_of(work.notice_id)
-    and shown.last == db.last_change_to(shown.id, work.notice_id)
+    and shown.entries == versions.entries_about(db, shown.id) + versions.corrections_of(db, work.notice_id)
+    and shown.last == versions.last_change_to(db, shown.id, work.notice_id)
 }
 
 // Refuses if the work or its notice has changed since the person's screen showed it.
@@ -213,7 +213,7 @@ fn work_as_seen(db: State, seen: Seen<Version>) -> Work {
 
   id = seen.value.id
   work = db.work_in_force(id)
-  seen.check_unchanged(cards.version_of_work(db, id, work))
+  seen.check_unchanged(versions.of_work(db, id, work))
   work
 }
 

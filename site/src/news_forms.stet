@@ -2,7 +2,8 @@
 import calls { Seen }
 import time { Date }
 import widgets/toasts
-import ../../src/cards { Version, WorkCard }
+import ../../src/cards { WorkCard }
+import ../../src/versions { Version }
 import ../../src/works
 import ./controls { Field, FormButtons, FormDialog, LongField }
 import ./log_view { LoggedMeanwhile, Meanwhile }

@@ -4,8 +4,9 @@ import icons { Icon }
 import time { Date }
 import widgets/dialog
 import widgets/menus
-import ../../src/cards { GivenDate, Version, WorkCard }
+import ../../src/cards { GivenDate, WorkCard }
 import ../../src/notices { LogLine }
+import ../../src/versions { Version }
 import ../../src/works
 import ./log_view { Meanwhile }
 import ./news_forms { NewsDialog, ReopenDialog }

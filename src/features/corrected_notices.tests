@@ -2,7 +2,6 @@
 import calls { Edit, Seen }
 import test_tabs { BrowserTab, css }
 import server/scenarios { TestClient, wait }
-import ../cards { Version }
 import ../helpers/accounts { editor, invited, officer, sign_in_by_form, signed_in }
 import ../helpers/book { entered }
 import ../helpers/calendar { march }
@@ -16,6 +15,7 @@ import ../helpers/sending {
 import ../main { play }
 import ../notices
 import ../people
+import ../versions { Version }
 import ../works
 
 with scenarios, test_tabs
