@@ -13,3 +13,4 @@ limits site
   may connect to self
 
 ui site/
+shared share/  // Both the server and the page may import these files, so anyone can read them.

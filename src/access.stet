@@ -54,7 +54,7 @@ pub fn reach_of(db: State, user: User, contact_id: Str) -> Reach? {
   copy try look_inside(user, stored)
 }
 
-// Where the request with this key in the log went.
+// The destination of the request with this key in the log, for someone who may see it.
 pub fn destination_of(db: State, user: User, key: (Text, Text)) -> Text? {
   stored = try db.destinations.get(key)
   copy try look_inside(user, stored)
@@ -70,9 +70,9 @@ pub fn look_inside<T>(user: User, stored: Private<T>) -> read T? {
   stored.read(private_rows.read_as(contacts_owner))
 }
 
-// The number or address that the book has for asking this contact in this way. It stays private, so
-// this needs no user.
-pub fn destination_for(db: State, contact_id: Str, channel: Channel) -> Private<Text>? {
+// What the book has now for asking this contact in this way, which a request would keep as its
+// destination. It stays private, so this needs no user.
+pub fn number_or_address(db: State, contact_id: Str, channel: Channel) -> Private<Text>? {
   spec book = db.reaches.row(contact_id)?.read(private_rows.read_as(contacts_owner))
   spec picked = result?.read(private_rows.read_as(contacts_owner))
   claim if channel is :phone and book is some(it) and not looks_blank(it.phone) {

@@ -6,7 +6,7 @@ import server/backend { User }
 import ./access
 import ./account
 import ./book/contact { Contact }
-import ./book/log { Channel, Replaced }
+import ./book/log { Replaced }
 import ./book/notice { Notice, NoticeDetails }
 import ./book/schedule { Outcome }
 import ./book/silence { Silence }
@@ -14,37 +14,16 @@ import ./book/withdrawal { Status }
 import ./book/work { Standing, Work, WorkDetails }
 import ./outlook { Outlook, Pace }
 import ./state { State }
-import ./versions { Version }
+import ./versions { ReachVersion, Version }
 
 // ## Contacts
-
-// What a request by phone or email would be logged with. `correction` is the id of the last entry
-// in the contact's log that changed it, so one that's changed and changed back isn't the same.
-pub data Destination { text: Text?, correction: Text? }
-
-// Returns none for a way of asking that needs no number or address.
-pub fn destination(db: State, user: User, contact_id: Str, channel: Channel) -> Destination? {
-  if channel is :radio | :letter { return none }
-  text = access.destination_for(db, contact_id, channel)
-  corrections = db.contact_log.all().under(contact_id).to_list()
-  last = corrections.last_where(((_, it)) => if channel is :phone {
-    it.has_new_phone
-  } else {
-    it.has_new_email
-  })
-
-  Destination {
-    text: if text is some(stored) { copy access.look_inside(user, stored) } else { none },
-    correction: last?.0.1,
-  }
-}
 
 pub data ReachCard {
   phone: Text,
   email: Email?,
   hints: Text,
-  by_phone: Destination?,
-  by_email: Destination?,
+  by_phone: ReachVersion?,
+  by_email: ReachVersion?,
 }
 
 // `reach` is none for someone who may not see it.
@@ -60,8 +39,8 @@ pub fn contact_card(db: State, user: User, outlook: Outlook, id: Str) -> Contact
       phone: it.phone,
       email: it.email,
       hints: it.hints,
-      by_phone: destination(db, user, id, :phone),
-      by_email: destination(db, user, id, :email),
+      by_phone: versions.of_reach(db, user, id, :phone),
+      by_email: versions.of_reach(db, user, id, :email),
     }),
     pace: outlook.pace(id),
   }

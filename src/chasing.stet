@@ -3,6 +3,7 @@ import calls { Seen }
 import time { Date }
 import extra/text_order
 import server/backend { Now, ServerZone, Tx, User }
+import ../share/wording
 import ./access
 import ./book/log { Channel }
 import ./book/notice { number_key }
@@ -11,10 +12,11 @@ import ./book/silence { Silence }
 import ./book/stamp { Note }
 import ./book/withdrawal
 import ./book/work { Work }
-import ./cards { ContactCard, Destination, WorkCard }
+import ./cards { ContactCard, WorkCard }
 import ./outlook { Outlook }
 import ./roles { Role }
 import ./state { State }
+import ./versions { ReachVersion }
 
 // Every unfinished work is in exactly one of the first three, and may be in the last as well.
 pub type Pile = due | awaiting_reply | coming_up | gone_quiet
@@ -204,7 +206,7 @@ export mutation log_request(
   contact_id: Text,
   work_ids: List<Text>,
   channel: Channel,
-  seen: Seen<Destination?>,
+  seen: Seen<ReachVersion?>,
   note: Note,
 ) {
   // No check is put off unless the work's own contact was asked about it, or its second in their
@@ -228,7 +230,7 @@ export mutation log_request(
     == (old tx.role >= Role.officer.rank()
       and not work_ids.is_empty()
       and every id in work_ids { may_ask_about(old db, contact_id, id) }
-      and seen.value == cards.destination(old db, user, contact_id, channel))
+      and seen.value == versions.of_reach(old db, user, contact_id, channel))
 
   // So no entry is given a number or an address that they weren't shown.
   claim every key: (Text, Text) {
@@ -246,8 +248,8 @@ export mutation log_request(
   }
 
   spec first = db
-  destination = access.destination_for(db, contact_id, channel)
-  present = cards.destination(db, user, contact_id, channel)
+  destination = access.number_or_address(db, contact_id, channel)
+  present = versions.of_reach(db, user, contact_id, channel)
   ids = Set.of(work_ids)
   for_seconds = Set.of(ids.keys().filter(id => db.silence_of(id).calls_for_second()))
   for id in ids {
@@ -320,7 +322,7 @@ export mutation log_request(
   }
 
   // This comes last, so that it only stops a request that the next press would log.
-  detail = if channel is :phone { "phone number" } else { "email address" }
+  detail = wording.reach_noun(is_by_phone: channel is :phone)
   seen.check_unchanged(
     present,
     message: "The {detail} has changed since you opened this form, so nothing was logged. Check it, and press again.",

@@ -20,8 +20,8 @@ import ./routes
 import ./state { database }
 
 // Only access.look_inside can give out a contact's phone number, email address or notes.
-// access.destination_for just copies a number or an address into another private row.
-claim never uses private_rows.read_as except [access.look_inside, access.destination_for]
+// access.number_or_address just copies a number or an address into another private row.
+claim never uses private_rows.read_as except [access.look_inside, access.number_or_address]
 
 // Someone who has joined keeps their account, and never goes back to being invited. Either would
 // let their name change.

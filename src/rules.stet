@@ -194,11 +194,11 @@ pub fn requests_name_who_may_be_asked(before: State, after: State) -> Bool {
   })
 }
 
-// A rule can't look inside a Reach, so `access.destination_for` claims what it picks from one.
+// A rule can't look inside a Reach, so `access.number_or_address` claims what it picks from one.
 pub fn requests_keep_where_they_went(before: State, after: State) -> Bool {
   after.log.all_changes(before.log, (key, _, now) => {
     (some(:asked(channel)), some(asked)) = (now?.event, now?.contact) else return true
-    match access.destination_for(before, asked.id, channel) {
+    match access.number_or_address(before, asked.id, channel) {
       some(destination) => after.destinations.get(key) == destination
       none => after.destinations.get(key) == before.destinations.get(key)
     }

@@ -33,8 +33,8 @@ pub type State {
   // By the contact's id and then the entry's, in the same way.
   pub contact_log: store.Table<(Text, Text), Correction> = store.Table(),
 
-  // The phone number or email address that a request went to, by its entry's key in `log`. It's
-  // kept apart from the entry, which readers see.
+  // A destination is the phone number or email address that a logged request went to. It's under
+  // its entry's key in `log`, and is kept apart from the entry, which readers see.
   pub destinations: store.Table<(Text, Text), Private<Text>> = store.Table(),
 }
 

@@ -1,6 +1,9 @@
 // What makes a screen out of date. A screen is given the version of what it shows, and sends that
 // back with a decision, which is stopped if the book's is no longer the same. The claims in
-// works.stet and withdrawals.stet spell out separately what has to match.
+// works.stet, withdrawals.stet and chasing.stet say separately what has to match.
+import server/backend { User }
+import ./access
+import ./book/log { Channel }
 import ./book/work { Work }
 import ./state { State }
 
@@ -53,4 +56,28 @@ pub fn of_notice(db: State, id: Str) -> Version {
 
 pub fn last_entry_of(db: State, notice_id: Str) -> Text? {
   db.log.all().under(notice_id).reversed().limit(1).keys().first()?.1
+}
+
+// ## A contact's number or address
+
+// A request's form goes by one of these. `text` is the number or address for one way of asking.
+// `correction` is the id of the last entry in the contact's log that changed it, so one that's
+// changed and changed back isn't the same.
+pub data ReachVersion { text: Text?, correction: Text? }
+
+// Returns none for a way of asking that needs no number or address.
+pub fn of_reach(db: State, user: User, contact_id: Str, channel: Channel) -> ReachVersion? {
+  if channel is :radio | :letter { return none }
+  text = access.number_or_address(db, contact_id, channel)
+  corrections = db.contact_log.all().under(contact_id).to_list()
+  last = corrections.last_where(((_, it)) => if channel is :phone {
+    it.has_new_phone
+  } else {
+    it.has_new_email
+  })
+
+  ReachVersion {
+    text: if text is some(stored) { copy access.look_inside(user, stored) } else { none },
+    correction: last?.0.1,
+  }
 }

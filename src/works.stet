@@ -203,7 +203,8 @@ export mutation reopen(
 // of its notice, counted fewer. One from before a restore may have had another last entry.
 spec fn is_up_to_date(db: State, shown: Version) -> Bool {
   db.works.row(shown.id) is some(work)
-    and shown.entries == versions.entries_about(db, shown.id) + versions.corrections_of(db, work.notice_id)
+    and shown.entries
+      == versions.entries_about(db, shown.id) + versions.corrections_of(db, work.notice_id)
     and shown.last == versions.last_change_to(db, shown.id, work.notice_id)
 }
 

@@ -3,10 +3,12 @@ import calls { Seen }
 import icons { Icon }
 import time { Date }
 import widgets/toasts
+import ../../share/wording
 import ../../src/book/log { Channel }
-import ../../src/cards { ContactCard, Destination, WorkCard }
+import ../../src/cards { ContactCard, WorkCard }
 import ../../src/chasing { Call }
 import ../../src/contacts
+import ../../src/versions { ReachVersion }
 import ./controls { CopyButton, FormButtons, FormDialog, LongField }
 import ./request_text
 import ./work_view { Unanswered }
@@ -20,11 +22,11 @@ pub view RequestDialog(opened: Call, sender: Str, today: Date, on.close) {
   var left_out = Set<Text>()
   var channel: Channel = if opened.contact.reach?.email is none { :phone } else { :email }
   live chosen = opened.works.filter(work => not @left_out.has(work.id))
-  live first = destination(opened.contact, @channel)
-  live present = destination(@contact, @channel)
+  live first = reach_by(opened.contact, @channel)
+  live present = reach_by(@contact, @channel)
 
   // For each way of asking, what the form showed when it last stopped a press.
-  var told = Map<Channel, Destination?>()
+  var told = Map<Channel, ReachVersion?>()
   live known = if @told.get(@channel) is some(it) { it } else { @first }
 
   <FormDialog title="Ask {@contact.name} for news" on.close={on.close()}>
@@ -86,14 +88,14 @@ pub view RequestDialog(opened: Call, sender: Str, today: Date, on.close) {
       }
       <LongField label="Note" name="note"/>
       if (@present != @first or @told.has(@channel)) and @present is some(it) {
-        <NewDestination name={@contact.name} channel={@channel} text={it.text}/>
+        <ChangedReach name={@contact.name} channel={@channel} text={it.text}/>
       }
       <FormButtons submit="Log that I asked" on.cancel={on.close()}/>
     </form>
   </FormDialog>
 }
 
-fn destination(contact: ContactCard, channel: Channel) -> Destination? {
+fn reach_by(contact: ContactCard, channel: Channel) -> ReachVersion? {
   match channel {
     :phone => contact.reach?.by_phone
     :email => contact.reach?.by_email
@@ -101,8 +103,8 @@ fn destination(contact: ContactCard, channel: Channel) -> Destination? {
   }
 }
 
-view NewDestination(name: Str, channel: Channel, text: Text?) {
-  live detail = if channel is :phone { "phone number" } else { "email address" }
+view ChangedReach(name: Str, channel: Channel, text: Text?) {
+  live detail = wording.reach_noun(is_by_phone: channel is :phone)
 
   <p class="meanwhile" role="status">
     if text is some(present) {
