@@ -9,7 +9,7 @@ import ./book/log { Channel }
 import ./book/notice { number_key }
 import ./book/schedule
 import ./book/silence { Silence }
-import ./book/stamp { Note }
+import ./book/stamp { Note, Stamp }
 import ./book/withdrawal
 import ./book/work { Work }
 import ./cards { ContactCard, WorkCard }
@@ -247,22 +247,41 @@ export mutation log_request(
     fail calls.invalid("Tick at least one work that you asked about.")
   }
 
+  ask_about_each(edit db, edit tx, contact_id, work_ids, channel, note, stamp)
+
+  // This comes last, so that it only stops a request that the next press would log.
+  noun = wording.reach_noun(is_by_phone: channel is :phone)
+  seen.check_unchanged(
+    versions.of_reach(db, user, contact_id, channel),
+    message: "The {noun} has changed since you opened this form, so nothing was logged. Check it, and press again.",
+  )
+}
+
+// Marks each work as asked, and gives it an entry with the request's destination.
+fn ask_about_each(
+  edit db: State,
+  edit tx: Tx,
+  contact_id: Text,
+  work_ids: [Text],
+  channel: Channel,
+  note: Note,
+  stamp: Stamp,
+) {
   spec first = db
   destination = access.number_or_address(db, contact_id, channel)
-  present = versions.of_reach(db, user, contact_id, channel)
   ids = Set.of(work_ids)
-  for_seconds = Set.of(ids.keys().filter(id => db.silence_of(id).calls_for_second()))
+
+  // The rule on who may be asked counts unanswered requests in the log as it was before this one.
+  // The loop adds to that log, and a proof can't tell that one work's entry leaves another's count
+  // alone. So they're all counted first.
+  open_to_second = Set.of(ids.keys().filter(id => db.silence_of(id).calls_for_second()))
   for id in ids {
     // So far, works have only been marked as asked, and the log has only gained entries that say
     // so.
     invariant db.log.has_same_origin(first.log)
     invariant every work_id: Text {
       identical(db.works.row(work_id), first.works.row(work_id))
-        or (first.works.row(work_id) is some(was)
-          and identical(
-            db.works.row(work_id),
-            some(Work { ..was, standing: :asked, since: stamp.day }),
-          ))
+        or is_marked_as_asked(first, db, work_id, stamp.day)
     }
 
     invariant every key: (Text, Text) {
@@ -276,22 +295,18 @@ export mutation log_request(
           and first.contacts.row(contact_id)?.name == asked.name
           and entry.work_id is some(work_id)
           and may_ask_about(first, contact_id, work_id)
-          and first.works.row(work_id) is some(was)
-          and was.confirmation is none
-          and was.notice_id == key.0
-          and identical(
-            db.works.row(work_id),
-            some(Work { ..was, standing: :asked, since: stamp.day }),
-          ))
+          and first.works.row(work_id)?.notice_id == key.0
+          and is_marked_as_asked(first, db, work_id, stamp.day))
     }
 
+    // Each work that has changed has one of those entries.
     invariant every work_id: Text {
       identical(db.works.row(work_id), first.works.row(work_id)) or any key: (Text, Text) {
         first.log.row(key) is none and db.log.row(key)?.work_id == work_id
       }
     }
 
-    // Each of those entries has the destination, and no other has been touched.
+    // Each of them has the destination, and no other has been touched.
     invariant db.destinations.has_same_origin(first.destinations)
     invariant every key: (Text, Text) {
       if first.log.row(key) is none and db.log.row(key) is not none and destination is not none {
@@ -307,7 +322,7 @@ export mutation log_request(
     }
 
     var work = db.work_in_force(id)
-    work.ask(contact_id, stamp, may_ask_second: for_seconds.has(id))
+    work.ask(contact_id, stamp, may_ask_second: open_to_second.has(id))
     db.works.put(id, work)
     db.log_work(
       edit tx,
@@ -320,13 +335,11 @@ export mutation log_request(
       destination: destination,
     )
   }
+}
 
-  // This comes last, so that it only stops a request that the next press would log.
-  detail = wording.reach_noun(is_by_phone: channel is :phone)
-  seen.check_unchanged(
-    present,
-    message: "The {detail} has changed since you opened this form, so nothing was logged. Check it, and press again.",
-  )
+spec fn is_marked_as_asked(before: State, after: State, work_id: Text, day: Date) -> Bool {
+  before.works.row(work_id) is some(was)
+    and identical(after.works.row(work_id), some(Work { ..was, standing: :asked, since: day }))
 }
 
 spec fn may_ask_about(db: State, contact_id: Str, work_id: Str) -> Bool {
