@@ -106,7 +106,7 @@ Everything else, which includes all that the page shows, who may sign in and man
 ## Finding your way
 - src/book/ has the works, the schedule, the count of unanswered requests and the test for a withdrawal, as plain functions. Start there.
 - src/state.stet has the tables and names their rules, and src/rules.stet says what each rule means. src/access.stet says who may do what, and src/privacy.stet has the proofs of what a reader can't learn, and that where a request went moves no check.
-- src/routes.stet lists the files of queries and mutations, and site/src/app.stet the screens. site/src/open_forms.stet holds whichever form about a work is open.
+- src/routes.stet lists the files of queries and mutations, and site/src/app.stet the screens. site/src/open_form.stet holds whichever form about a work is open.
 - src/helpers/busy_office.tests fills a book, for pictures: in `stet eval src/main.stet`, try `busy_office().officer.open_tab("/").screenshot("round")`.
 
 The page uses Stet's look, data tables, dialogs, tabs, menus, toasts, tooltips and combobox. It leaves out `relative_time`, since the book counts the office's calendar days and not hours; `MultiSelect`, since a request is about a few works that all start ticked; and `shortcuts` and `panes`, since there are few commands and nothing to resize.

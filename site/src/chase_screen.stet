@@ -7,7 +7,7 @@ import ../../src/account
 import ../../src/chasing { Call, Pile, Totals }
 import ./contact_view { ReachLinks }
 import ./layout { Shell }
-import ./open_forms { OpenForms }
+import ./open_form { OpenFormDialog }
 import ./pace_view { PaceLadder }
 import ./words
 import ./work_actions { WorkActions }
@@ -54,7 +54,7 @@ view ChaseScreen(edit pile: Pile = :due, edit limit: Size = contacts_at_a_time) 
       </button>
     }
   </tabs.Panel>
-  <OpenForms me={@me}/>
+  <OpenFormDialog me={@me}/>
 }
 
 // Gone quiet has a call for each work, so a contact can have several.
@@ -92,7 +92,7 @@ view CallCard(call: Call, today: Date, may_change: Bool) {
         <button
           class="primary"
           aria-label="Ask {@contact.name} for news"
-          on.click={open_forms.open(:request(call))}
+          on.click={open_form.open(:request(call))}
         >
           <Icon name={icons.send}/>"Ask for news"
         </button>

@@ -7,7 +7,7 @@ import ./contact_forms { CorrectContactDialog }
 import ./contact_view { ReachLinks }
 import ./layout { Shell }
 import ./log_view { ContactLog }
-import ./open_forms { OpenForms }
+import ./open_form { OpenFormDialog }
 import ./pace_view { PaceLadder }
 import ./work_actions { WorkActions }
 import ./work_view { ContactLinks, NoticeLink, WorkView }
@@ -18,7 +18,7 @@ view ContactFrame(id: Text, children: view()) at "/contacts/{id}" in Shell {
   live me = await Server.account.me()
 
   children()
-  <OpenForms key={id} me={@me}/>
+  <OpenFormDialog key={id} me={@me}/>
 }
 
 view ContactScreen(id: Text) at "/contacts/{id}" in ContactFrame {
@@ -39,7 +39,7 @@ view ContactScreen(id: Text) at "/contacts/{id}" in ContactFrame {
       if not @askable.is_empty() {
         <button
           class="primary"
-          on.click={open_forms.open(:request(Call { contact: @contact, works: @askable }))}
+          on.click={open_form.open(:request(Call { contact: @contact, works: @askable }))}
         >
           <Icon name={icons.send}/>"Ask for news"
         </button>

@@ -22,6 +22,3 @@
 /* A number moves to the next line whole, unless it's too long for one. */
 .log .destination { display: inline-block; white-space: pre-wrap }
 .log q { white-space: pre-line }
-
-.meanwhile { padding: .75rem 1rem 0; border-radius: var(--radius); background: var(--caution-soft) }
-.meanwhile p { margin: 0 0 .5rem; color: var(--caution); font-weight: 600 }

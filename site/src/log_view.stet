@@ -39,24 +39,6 @@ pub view Log(lines: [LogLine]) {
   }
 }
 
-// What has become of a work while its form has been open. `lines` are the entries about it and its
-// notice's corrections. It `is_gone` if the book has been restored from a backup that lacks it.
-pub data Meanwhile { lines: List<LogLine>, is_gone: Bool }
-
-pub view LoggedMeanwhile(meanwhile: Meanwhile) {
-  if meanwhile.is_gone {
-    <div class="meanwhile" role="status">
-      <p>"This work is no longer in the book."</p>
-      <p>"A backup may have been restored. Copy your text before you close this form."</p>
-    </div>
-  } else if not meanwhile.lines.is_empty() {
-    <div class="meanwhile" role="status">
-      <p>"Logged since you opened this form:"</p>
-      <Log lines={meanwhile.lines}/>
-    </div>
-  }
-}
-
 pub view ContactLog(lines: [CorrectionLine]) {
   <ol class="log">
     for line in lines {

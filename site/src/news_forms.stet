@@ -6,7 +6,8 @@ import ../../src/cards { WorkCard }
 import ../../src/versions { Version }
 import ../../src/works
 import ./controls { Field, FormButtons, FormDialog, LongField }
-import ./log_view { LoggedMeanwhile, Meanwhile }
+import ./followed_work { Meanwhile, followed_work }
+import ./stop_once { stop_once }
 import ./words
 import ./work_view { Unanswered, UnderNotice }
 
@@ -16,39 +17,33 @@ table Answer | label: Str {
   finished   | "Finished"
 }
 
-// In both forms, `on.stop` says that a press was stopped because `seen` is out of date.
-pub view NewsDialog(
-  work: WorkCard,
-  meanwhile: Meanwhile,
-  seen: Seen<Version>,
-  today: Date,
-  on.stop,
-  on.close,
-) {
+pub view NewsDialog(opened: WorkCard, seen: Seen<Version>, today: Date, on.close) {
+  live followed = followed_work(opened)
+  live work = @followed.work
+  live stop = stop_once(opened.id, seen, @work.version)
   var answer = Answer.no_change
 
   // This outlasts a colleague's change of contacts, so the news can't be put down to someone else.
   var giver: Text? = none
-  live asks_who = work.second is not none or @giver is not none
+  live asks_who = @work.second is not none or @giver is not none
 
-  <FormDialog title="News of {work.details.title}" on.close={on.close()}>
+  <FormDialog title="News of {@work.details.title}" on.close={on.close()}>
     <form
-      key={work.id}
+      key={@work.id}
       on.submit={
-        await Server.works.log_news(seen, form, giver: @giver) catch error {
-          if error.code == "changed_elsewhere" { on.stop() }
-          fail error
+        await Server.works.log_news(@stop.known, form, giver: @giver) catch error {
+          fail @stop.noted(error)
         }
         toasts.show("The news is logged.", kind: :success)
         await on.close()
       }
     >
-      <UnderNotice work={work}/>
-      <Unanswered work={work} today={today}/>
-      if @asks_who { <GiverChoice work={work} giver={edit @giver}/> }
+      <UnderNotice work={@work}/>
+      <Unanswered work={@work} today={today}/>
+      if @asks_who { <GiverChoice work={@work} giver={edit @giver}/> }
       <fieldset class="choices">
         <legend>
-          if @asks_who { "What do they say?" } else { "What does {work.contact_name} say?" }
+          if @asks_who { "What do they say?" } else { "What does {@work.contact_name} say?" }
         </legend>
         for choice in Answer.all {
           <label>
@@ -79,12 +74,12 @@ pub view NewsDialog(
           required
         />
       }
-      <p class="muted">{consequence(work, @answer, today)}</p>
+      <p class="muted">{consequence(@work, @answer, today)}</p>
       <LongField
         label={if @answer is :finished { "How do you know?" } else { "Note" }}
         name="note"
       />
-      <LoggedMeanwhile meanwhile={meanwhile}/>
+      <Meanwhile followed={@followed}/>
       <FormButtons submit="Log it" on.cancel={on.close()}/>
     </form>
   </FormDialog>
@@ -124,28 +119,23 @@ fn consequence(work: WorkCard, answer: Answer, today: Date) -> Text {
   }
 }
 
-pub view ReopenDialog(
-  work: WorkCard,
-  meanwhile: Meanwhile,
-  seen: Seen<Version>,
-  on.stop,
-  on.close,
-) {
-  <FormDialog title="Reopen {work.details.title}" on.close={on.close()}>
+pub view ReopenDialog(opened: WorkCard, seen: Seen<Version>, on.close) {
+  live followed = followed_work(opened)
+  live work = @followed.work
+  live stop = stop_once(opened.id, seen, @work.version)
+
+  <FormDialog title="Reopen {@work.details.title}" on.close={on.close()}>
     <form
-      key={work.id}
+      key={@work.id}
       on.submit={
-        await Server.works.reopen(seen, form) catch error {
-          if error.code == "changed_elsewhere" { on.stop() }
-          fail error
-        }
+        await Server.works.reopen(@stop.known, form) catch error { fail @stop.noted(error) }
         await on.close()
       }
     >
-      <UnderNotice work={work}/>
+      <UnderNotice work={@work}/>
       <p>"This cancels the confirmation, and makes the work due for a check today."</p>
       <LongField label="Why?" name="reason" autofocus/>
-      <LoggedMeanwhile meanwhile={meanwhile}/>
+      <Meanwhile followed={@followed}/>
       <FormButtons submit="Reopen it" on.cancel={on.close()}/>
     </form>
   </FormDialog>

@@ -7,7 +7,7 @@ import ../../src/notices
 import ./layout { Shell }
 import ./log_view { Log }
 import ./notice_forms { CorrectNoticeDialog }
-import ./open_forms { OpenForms }
+import ./open_form { OpenFormDialog }
 import ./withdrawal_view { WithdrawalBar }
 import ./words
 import ./work_actions { WorkActions }
@@ -18,7 +18,7 @@ view NoticeFrame(id: Text, children: view()) at "/notices/{id}" in Shell {
   live me = await Server.account.me()
 
   children()
-  <OpenForms key={id} me={@me}/>
+  <OpenFormDialog key={id} me={@me}/>
 }
 
 view NoticeScreen(id: Text) at "/notices/{id}" in NoticeFrame {
@@ -63,7 +63,7 @@ view Works(notice: NoticeCard, today: Date, may_change: Bool) {
   <div class="row">
     <h2>"Works"</h2>
     if may_change {
-      <button class="end" on.click={open_forms.open(:new_work(notice.id))}>
+      <button class="end" on.click={open_form.open(:new_work(notice.id))}>
         <Icon name={icons.plus}/>"Add a work"
       </button>
     }

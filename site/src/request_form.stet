@@ -11,6 +11,7 @@ import ../../src/contacts
 import ../../src/versions { ReachVersion }
 import ./controls { CopyButton, FormButtons, FormDialog, LongField }
 import ./request_text
+import ./stop_once { stop_once }
 import ./work_view { Unanswered }
 
 // `opened` is as it was shown when the form was opened. The form follows its contact from there,
@@ -22,28 +23,22 @@ pub view RequestDialog(opened: Call, sender: Str, today: Date, on.close) {
   var left_out = Set<Text>()
   var channel: Channel = if opened.contact.reach?.email is none { :phone } else { :email }
   live chosen = opened.works.filter(work => not @left_out.has(work.id))
-  live first = reach_by(opened.contact, @channel)
+
+  // A press is stopped once if the number or address for this way of asking changes.
   live present = reach_by(@contact, @channel)
 
-  // For each way of asking, what the form showed when it last stopped a press.
-  var told = Map<Channel, ReachVersion?>()
-  live known = if @told.get(@channel) is some(it) { it } else { @first }
+  // allow(unchecked-edit): `opened` doesn't follow the contact.
+  live stop = stop_once(@channel.name, Seen.of(reach_by(opened.contact, @channel)), @present)
 
   <FormDialog title="Ask {@contact.name} for news" on.close={on.close()}>
     <form
       key={@contact.id}
       on.submit={
         work_ids = @chosen.map(work => work.id)
-        // allow(unchecked-edit): `known` doesn't follow the contact until a press has been stopped.
         await Server.chasing.log_request(
-          @contact.id,
-          work_ids,
-          @channel,
-          Seen.of(@known),
-          form,
+          @contact.id, work_ids, @channel, @stop.known, form,
         ) catch error {
-          if error.code == "changed_elsewhere" { @told[@channel] = @present }
-          fail error
+          fail @stop.noted(error)
         }
         toasts.show("The request is logged.", kind: :success)
         await on.close()
@@ -87,7 +82,7 @@ pub view RequestDialog(opened: Call, sender: Str, today: Date, on.close) {
         <Message contact={@contact} works={@chosen} sender={sender}/>
       }
       <LongField label="Note" name="note"/>
-      if (@present != @first or @told.has(@channel)) and @present is some(it) {
+      if @stop.has_changed and @present is some(it) {
         <ChangedReach name={@contact.name} channel={@channel} text={it.text}/>
       }
       <FormButtons submit="Log that I asked" on.cancel={on.close()}/>

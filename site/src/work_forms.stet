@@ -9,7 +9,7 @@ import ../../src/contacts
 import ../../src/works { WorkForm }
 import ./contact_forms { NewContactDialog }
 import ./controls { Field, FormButtons, FormDialog }
-import ./log_view { LoggedMeanwhile, Meanwhile }
+import ./followed_work { Meanwhile, followed_work }
 import ./words
 import ./work_view { Unanswered, UnderNotice }
 
@@ -44,8 +44,10 @@ pub view NewWorkDialog(notice_id: Str, on.close) {
   <NewContactFor new_contacts={edit @new_contacts} work={edit @draft}/>
 }
 
-pub view CorrectWorkDialog(work: WorkCard, meanwhile: Meanwhile, today: Date, on.close) {
-  live details = work.details
+pub view CorrectWorkDialog(opened: WorkCard, today: Date, on.close) {
+  live followed = followed_work(opened)
+  live work = @followed.work
+  live details = @work.details
   var draft = Draft.of(WorkForm {
     title: @details.title,
     kind: @details.kind,
@@ -58,21 +60,21 @@ pub view CorrectWorkDialog(work: WorkCard, meanwhile: Meanwhile, today: Date, on
   <FormDialog title="Correct or hand over" on.close={on.close()}>
     <form
       edits={edit @draft}
-      key={work.id}
+      key={@work.id}
       on.submit={
-        await Server.works.correct(work.id, form)
+        await Server.works.correct(@work.id, form)
         await on.close()
       }
     >
-      <UnderNotice work={work}/>
-      <Unanswered work={work} today={today}/>
+      <UnderNotice work={@work}/>
+      <Unanswered work={@work} today={today}/>
       <WorkFields work={edit @draft} new_contacts={edit @new_contacts}/>
       <p class="muted">
         "At a handover, dates that have passed or been replaced stay with the outgoing contact. "
         "The latest date goes with the work if it's today or later, and hasn't stayed with anyone. "
         "The second contact stays, unless the work is handed to them."
       </p>
-      <LoggedMeanwhile meanwhile={meanwhile}/>
+      <Meanwhile followed={@followed}/>
       <FormButtons submit="Save" on.cancel={on.close()}/>
     </form>
   </FormDialog>
