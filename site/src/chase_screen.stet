@@ -106,7 +106,7 @@ view CallCard(call: Call, today: Date, may_change: Bool) {
             <ContactLinks work={work} under={@contact.id}/>
             if work.pace.interval != @contact.pace.interval { <WorkPace work={work}/> }
           }
-          if may_change { <WorkActions work={work}/> }
+          <WorkActions work={work}/>
         </WorkView>
       }
     </div>

@@ -75,7 +75,7 @@ view Works(works: [WorkCard], under: Text, me: Me) {
           <NoticeLink work={work}/>
           <ContactLinks work={work} under={under}/>
         }
-        if me.may_keep_book { <WorkActions work={work}/> }
+        <WorkActions work={work}/>
       </WorkView>
     </div>
   }

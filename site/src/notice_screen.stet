@@ -80,7 +80,7 @@ view Works(notice: NoticeCard, today: Date, may_change: Bool) {
           <ContactLinks work={work}/>
           if work.finish is none { <WorkPace work={work}/> }
         }
-        if may_change { <WorkActions work={work}/> }
+        <WorkActions work={work}/>
       </WorkView>
     </div>
   }

@@ -15,8 +15,9 @@ import ./work_view { Unanswered, UnderNotice }
 
 type ContactBox = own | second
 
-// `adding_for` is the box whose "New contact" form is open. `added` has a box for each one so far.
-data NewContacts { adding_for: ContactBox? = none, added: List<ContactBox> = [] }
+// `adding_for` is the box whose "New contact" form is open. The others count the contacts who have
+// been added from each box.
+data NewContacts { adding_for: ContactBox? = none, from_own: Int = 0, from_second: Int = 0 }
 
 pub view NewWorkDialog(notice_id: Str, on.close) {
   var draft = Draft<WorkForm>.blank()
@@ -86,8 +87,14 @@ view NewContactFor(edit new_contacts: NewContacts, edit work: Draft<WorkForm>) {
   if @new_contacts.adding_for is some(box) {
     <NewContactDialog
       on.add={
-        if box is :own { @work.contact_id.set(value) } else { @work.second_id.set(value) }
-        @new_contacts.added.push(box)
+        if box is :own {
+          @work.contact_id.set(value)
+          @new_contacts.from_own += 1
+        } else {
+          @work.second_id.set(value)
+          @new_contacts.from_second += 1
+        }
+
         @new_contacts.adding_for = none
       }
       on.close={@new_contacts.adding_for = none}
@@ -121,7 +128,7 @@ view WorkFields(edit work: Draft<WorkForm>, edit new_contacts: NewContacts) {
   // A box holds on to a search's words, so it starts over for each contact who is added from it.
   <div class="field-with-button">
     <ContactPicker
-      key={@new_contacts.added.count(it => it is :own)}
+      key={@new_contacts.from_own}
       label="Who answers for it?"
       options={@options}
       contact_id={edit @work.contact_id}
@@ -132,7 +139,7 @@ view WorkFields(edit work: Draft<WorkForm>, edit new_contacts: NewContacts) {
   </div>
   <div class="field-with-button">
     <ContactPicker
-      key={@new_contacts.added.count(it => it is :second)}
+      key={@new_contacts.from_second}
       label="Second contact (blank if none)"
       options={@options}
       contact_id={edit @work.second_id}

@@ -6,7 +6,7 @@ import ../../src/cards { GivenDate, WorkCard }
 import ./pace_view { PaceLadder }
 import ./words
 
-// `about` goes under the title, and `children` is for buttons.
+// `about` goes under the title, and `children` is for buttons, which only show if `may_change`.
 pub view WorkView(work: WorkCard, today: Date, may_change: Bool, about: view(), children: view()) {
   <article
     class="work"
@@ -40,7 +40,7 @@ pub view WorkView(work: WorkCard, today: Date, may_change: Bool, about: view(), 
         <span class="badge check" class.caution={day <= today}>{words.next_check(day, today)}</span>
         <small class="standing">{words.standing(work.standing, work.since, today)}</small>
       }
-      children()
+      if may_change { children() }
     </div>
   </article>
 }
