@@ -22,13 +22,13 @@ Nobody joins without an admin's invitation, and a visitor sees nothing. Each rol
   - Disabling or demoting an admin cancels each of theirs that's waiting, whatever its role, as “Cancel the invitation” does. Restoring the admin brings none back.
 
 ### The record
-- No notice, work or contact is ever deleted, and a work never moves to another notice.
+- No notice, work or contact is ever deleted.
 - No two notices have the same number.
   - Numbers are compared, and searched for, without regard to case, to spaces of any kind, or to invisible characters such as a soft hyphen or a direction mark. Full-width digits, letters and punctuation count as the ordinary ones.
 - A work's second contact is never its own contact.
 
 ### Dates
-- A date that a contact gave stays on the work's record. Only whoever logged it can strike it out, within an hour.
+- A work never moves to another notice, and a date that a contact gave stays on its record. Only whoever logged the date can strike it out, within an hour.
 - Every date counts for exactly one contact, and a handover never changes how many missed dates anyone has. A date that a second contact gave never counts for anyone else.
   - Any other date counts for the work's own contact. At a handover, each that has been replaced or has passed stays with the outgoing contact for good. The latest goes with the work if it's today or later, and hasn't already stayed with someone.
   - It counts in that contact's interval and in their all-time record.

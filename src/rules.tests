@@ -1,5 +1,5 @@
-// These tests break each rule on purpose. The mutations never do, so nothing else
-// would notice if a rule were weakened or removed.
+// These tests break each rule on purpose, in the order of `State.rules`. The mutations never do, so
+// nothing else would notice if a rule were weakened or removed.
 
 import system
 import server/members
@@ -14,6 +14,8 @@ import ./book/work { Confirmation, Kind, News }
 import ./helpers/calendar { march }
 import ./helpers/samples { after_news, by, dredging, notice_details }
 import ./state { database, store_options }
+
+// ## The sample, and ways to break it
 
 const morag = Contact { name: "Morag", organization: "Oban Harbour" }
 
@@ -43,6 +45,13 @@ fn sample_book() -> State {
   book
 }
 
+// The sample with only its buoy, which Ann confirmed.
+fn finished_book() -> State {
+  var book = sample_book()
+  for id in ["dredging", "piling"] { book.works.remove(id) }
+  book
+}
+
 // Returns the name of the rule that this edit breaks, or "" if it's allowed.
 fn broken_in(before: State, user_id: Str, role: Role, make_edit: fn(edit State)) -> Text {
   var after = copy before, tx = saved_state.fake_tx(user_id, stamp_of(user_id).at, role.rank())
@@ -53,6 +62,54 @@ fn broken_in(before: State, user_id: Str, role: Role, make_edit: fn(edit State))
 
 fn broken_by(user_id: Str, role: Role, make_edit: fn(edit State)) -> Text {
   broken_in(sample_book(), user_id, role, make_edit)
+}
+
+// Saves a work along with an entry about it, which by default says nothing.
+fn put_work(
+  edit book: State,
+  user_id: Str,
+  id: Str,
+  work: Work,
+  event: Event = :work_corrected([]),
+  note: Note = "",
+) {
+  book.works.put(id, work)
+  book.log.put((work.notice_id, "next"), Entry {
+    work_id: Text(id),
+    event,
+    note,
+    logged: stamp_of(user_id),
+  })
+}
+
+// Returns the rule that's broken if this user edits one of the sample's works, and logs this.
+fn broken_by_logging(
+  user_id: Str,
+  id: Str,
+  event: Event,
+  note: Note,
+  make_edit: fn(edit Work),
+) -> Text {
+  var work = sample_book().works.get(id) else panic("the sample has no such work")
+  make_edit(edit work)
+  broken_by(
+    user_id,
+    :admin,
+    book => put_work(edit book, user_id, id, work, event: event, note: note),
+  )
+}
+
+fn broken_by_editing(user_id: Str, id: Str, make_edit: fn(edit Work)) -> Text {
+  broken_by_logging(user_id, id, :work_corrected([]), "", make_edit)
+}
+
+// ## Who may do what
+
+test "only an admin can set someone else's name" {
+  expect broken_by("ann", :reader, book => book.names.put("ann", "Ann")) == ""
+  expect broken_by("bo", :admin, book => book.names.put("ann", "Ann")) == ""
+  expect broken_by("bo", :editor, book => book.names.put("ann", "Ann"))
+    == "only an admin can set someone else's name"
 }
 
 // Returns Ann's id, and the accounts with hers among them. Only an open store can make one.
@@ -144,13 +201,6 @@ test "an invitation only waits while its sender is an admin who isn't disabled"
     == rule
 }
 
-test "only an admin can set someone else's name" {
-  expect broken_by("ann", :reader, book => book.names.put("ann", "Ann")) == ""
-  expect broken_by("bo", :admin, book => book.names.put("ann", "Ann")) == ""
-  expect broken_by("bo", :editor, book => book.names.put("ann", "Ann"))
-    == "only an admin can set someone else's name"
-}
-
 test "a reader can't change the book" {
   rule = "a reader can't change the book"
   expect broken_by("ann", :officer, book => book.contacts.put("new", morag)) == ""
@@ -172,202 +222,13 @@ test "a reader can't change the book" {
   }) == rule
 }
 
+// ## The record
+
 test "nothing is deleted" {
   expect broken_by("ann", :admin, book => book.contacts.remove("morag")) == "nothing is deleted"
   expect broken_by("ann", :admin, book => book.reaches.remove("morag")) == "nothing is deleted"
   expect broken_by("ann", :admin, book => book.notices.remove("notice")) == "nothing is deleted"
   expect broken_by("ann", :admin, book => book.works.remove("dredging")) == "nothing is deleted"
-}
-
-test "every change to a notice or a work is logged" {
-  renumbered = Notice { details: notice_details("13") }
-  expect broken_by("ann", :officer, book => book.notices.put("notice", renumbered))
-    == "every change to a notice or a work is logged"
-  expect broken_by("ann", :officer, book => book.works.put("more", dredging(none)))
-    == "every change to a notice or a work is logged"
-}
-
-test "a change to one work can't be logged against another, or against its notice alone" {
-  work_id: Text? = each("dredging", "piling", none)
-  broken = broken_by("ann", :officer, book => {
-    _ = book.works.update("dredging", work => work.ask("morag", stamp_of("ann")))
-    book.log.put(("notice", "next"), Entry {
-      work_id,
-      event: :asked(:phone),
-      logged: stamp_of("ann"),
-      contact: Named { id: "morag", name: "Morag" },
-    })
-
-    book.destinations.put(("notice", "next"), destination("01632 960 001"))
-  })
-
-  expect broken
-    == if work_id == "dredging" { "" } else { "every change to a notice or a work is logged" }
-}
-
-test "an entry is filed under the notice that it's about" {
-  var two_notices = sample_book()
-  two_notices.notices.insert("other", Notice { details: notice_details("13") })
-  (notice_id, work_id): (Text, Text?) =
-    each(("other", some("dredging")), ("notice", some("nothing")), ("nowhere", none))
-  expect broken_in(two_notices, "ann", :officer, book => {
-    book.log.put((notice_id, "next"), Entry { ..entry_by("ann"), work_id })
-  }) == "an entry is filed under the notice that it's about"
-}
-
-test "the log only grows, in its writer's own name" {
-  rule = "the log only grows, in its writer's own name"
-  backdated = Entry { ..entry_by("bo"), logged: by("bo", march(1)) }
-  expect broken_by("bo", :officer, book => book.log.put(("notice", "next"), entry_by("bo"))) == ""
-  expect broken_by("bo", :officer, book => book.log.put(("notice", "next"), entry_by("ann")))
-    == rule
-  expect broken_by("bo", :officer, book => book.log.put(("notice", "next"), backdated)) == rule
-  expect broken_by("bo", :officer, book => book.log.put(("notice", "first"), entry_by("bo")))
-    == rule
-  expect broken_by("bo", :admin, book => book.log.remove(("notice", "first"))) == rule
-}
-
-test "a stamp's day is no more than one from the clock's" {
-  day = each(18..=22)
-  entry = Entry { ..entry_by("bo"), logged: forged("bo", stamp_of("bo").at, march(day)) }
-  expect broken_by("bo", :officer, book => book.log.put(("notice", "next"), entry))
-    == if 19 <= day <= 21 { "" } else { "the log only grows, in its writer's own name" }
-}
-
-// Saves a work along with an entry about it, which by default says nothing.
-fn put_work(
-  edit book: State,
-  user_id: Str,
-  id: Str,
-  work: Work,
-  event: Event = :work_corrected([]),
-  note: Note = "",
-) {
-  book.works.put(id, work)
-  book.log.put((work.notice_id, "next"), Entry {
-    work_id: Text(id),
-    event,
-    note,
-    logged: stamp_of(user_id),
-  })
-}
-
-test "a work's notice and contact are in the book" {
-  expect broken_by(
-    "ann",
-    :officer,
-    book => put_work(
-      edit book,
-      "ann",
-      "more",
-      Work { ..dredging(none), since: march(20) },
-      :work_added(none),
-    ),
-  ) == ""
-  expect broken_by(
-    "ann",
-    :officer,
-    book => put_work(
-      edit book,
-      "ann",
-      "more",
-      Work { ..dredging(none, "nobody"), since: march(20) },
-      :work_added(none),
-    ),
-  ) == "a work's notice and contact are in the book"
-}
-
-test "a finish is only confirmed by a person, in their own name" {
-  (news, user_id) = (News.finished(march(20)), each("ann", "bo"))
-  expect broken_by_logging(
-    user_id,
-    "dredging",
-    :heard(news),
-    "Seen.",
-    work => work.hear(news, "Seen.", stamp_of("ann")),
-  )
-    == if user_id == "ann" {
-      ""
-    } else {
-      "a finish is only confirmed by a person, in their own name"
-    }
-}
-
-test "a finish that's still to come can't be confirmed by dating its stamp ahead" {
-  logged = forged("ann", stamp_of("ann").at, march(25))
-  expect broken_by_editing(
-    "ann",
-    "dredging",
-    work => work.hear(:finished(march(25)), "Seen.", logged),
-  ) == "a finish is only confirmed by a person, in their own name"
-}
-
-test "a new finish isn't over 30 days before both its confirmation and its notice" {
-  rule = "a new finish isn't over 30 days before both its confirmation and its notice"
-
-  // It's confirmed on the 20th.
-  (issued_on, earlier) = each((march(1), march(1)), (march(25), march(20)))
-  days = each(30, 31, 365)
-  news = News.finished(earlier.plus_days(-days) else panic("that's a date"))
-  var before = sample_book(), work = dredging(march(10))
-  _ = before.notices.update("notice", notice => { notice.details.issued_on = issued_on })
-  work.hear(news, "Seen.", stamp_of("ann"))
-  expect broken_in(before, "ann", :officer, book => {
-    put_work(edit book, "ann", "dredging", work, :heard(news), "Seen.")
-  }) == if days == 30 { "" } else { rule }
-}
-
-// Returns the rule that's broken if this user edits one of the sample's works, and logs this.
-fn broken_by_logging(
-  user_id: Str,
-  id: Str,
-  event: Event,
-  note: Note,
-  make_edit: fn(edit Work),
-) -> Text {
-  var work = sample_book().works.get(id) else panic("the sample has no such work")
-  make_edit(edit work)
-  broken_by(
-    user_id,
-    :admin,
-    book => put_work(edit book, user_id, id, work, event: event, note: note),
-  )
-}
-
-fn broken_by_editing(user_id: Str, id: Str, make_edit: fn(edit Work)) -> Text {
-  broken_by_logging(user_id, id, :work_corrected([]), "", make_edit)
-}
-
-test "a confirmed work only changes by being reopened" {
-  rule = "a confirmed work only changes by being reopened"
-  expect broken_by_logging(
-    "bo",
-    "buoy",
-    :reopened,
-    "It's back.",
-    work => work.reopen(stamp_of("bo")),
-  ) == ""
-  expect broken_by_editing("ann", "buoy", work => work.details.title = "Another buoy") == rule
-  expect broken_by_editing("ann", "buoy", work => work.since = march(20)) == rule
-}
-
-type Alteration = title | kind | contact | date | confirmation
-
-test "a reopening can't alter the work as well" {
-  stamp = stamp_of("bo")
-  alteration = each(Alteration.all)
-  broken = broken_by_editing("bo", "buoy", work => {
-    work.reopen(stamp)
-    match alteration {
-      :title => work.details.title = "Another buoy"
-      :kind => work.details.kind = :buoy
-      :contact => work.details.contact_id = "iain"
-      :date => work.hear(:new_date(march(30)), "", stamp)
-      :confirmation => work.hear(:finished(march(2)), "They said so.", stamp)
-    }
-  })
-
-  expect broken == "a confirmed work only changes by being reopened"
 }
 
 test "a notice isn't given another's number" {
@@ -413,6 +274,8 @@ test "a new name, number, place, subject or title can be seen, and an older one 
     book.log.put(("notice", "withdrawal"), entry_by("ed", :withdrawn))
   }) == ""
 }
+
+// ## Dates
 
 test "a work keeps its notice and the dates that were given" {
   rule = "a work keeps its notice and the dates that were given"
@@ -474,64 +337,6 @@ fn force_handover(edit book: State, id: Str, logged_for: Str, event: Event) {
   book.log.put(("notice", "next"), Entry { ..entry_by("ann"), work_id: Text(logged_for), event })
 }
 
-test "the log says who had a work before and after a handover" {
-  rule = "the log says who had a work before and after a handover"
-  both = Event.changed_hands("Morag", "Iain")
-  wrong = each(
-    Event.handed_over("Iain"),
-    :changed_hands("Iain", "Morag"),
-    :changed_hands("Morag", "Morag"),
-    :changed_hands("Iain", "Iain"),
-  )
-  expect broken_by("ann", :officer, book => force_handover(edit book, "dredging", "dredging", both))
-    == ""
-  expect broken_by("ann", :officer, book => {
-    force_handover(edit book, "dredging", "piling", both)
-    book.log.put(("notice", "other"), Entry { ..entry_by("ann"), work_id: "dredging" })
-  }) == rule
-
-  expect broken_by(
-    "ann",
-    :officer,
-    book => force_handover(edit book, "dredging", "dredging", wrong),
-  ) == rule
-}
-
-// Returns the rule that's broken if the dredging gets this second contact, and this is logged.
-fn broken_by_naming(second_id: Text, event: Event) -> Text {
-  broken_by_logging("ann", "dredging", event, "", work => work.details.second_id = second_id)
-}
-
-test "the log names a work's second contact before and after each change" {
-  rule = "the log names a work's second contact before and after each change"
-  expect broken_by_naming("iain", :second_changed(none, "Iain")) == ""
-  for wrong in [
-    Event.work_corrected([]),
-    :second_changed(none, "Morag"),
-    :second_changed("Morag", "Iain"),
-  ] {
-    expect broken_by_naming("iain", wrong) == rule
-  }
-
-  var seconded = Work { ..dredging(none), since: march(20) }
-  seconded.details.second_id = "iain"
-  expect broken_by("ann", :officer, book => {
-    put_work(edit book, "ann", "more", seconded, :work_added(none))
-  }) == rule
-}
-
-test "a work's second contact is someone else in the book" {
-  rule = "a work's second contact is someone else in the book"
-  expect broken_by_naming("morag", :second_changed(none, "Morag")) == rule
-  expect broken_by_naming("nobody", :second_changed(none, none)) == rule
-}
-
-test "naming a second contact can't restart the wait" {
-  expect broken_by_logging("ann", "dredging", :second_changed(none, "Iain"), "", work => {
-    (work.details.second_id, work.since) = (some("iain"), march(20))
-  }) == "a work's standing is what its entry says, from that day"
-}
-
 // Returns the rule that's broken if Morag's piling, with its dates of the 10th and of this day,
 // goes to Iain on the 20th and leaves those dates with these contacts.
 fn broken_by_leaving(day: Int, first: Text?, second: Text?) -> Text {
@@ -567,6 +372,80 @@ test "a handover leaves behind just the dates that are over, for good" {
   expect broken == if stays_with == "iain" { "" } else { rule }
 }
 
+// ## Confirming and withdrawing
+
+test "a finish is only confirmed by a person, in their own name" {
+  (news, user_id) = (News.finished(march(20)), each("ann", "bo"))
+  expect broken_by_logging(
+    user_id,
+    "dredging",
+    :heard(news),
+    "Seen.",
+    work => work.hear(news, "Seen.", stamp_of("ann")),
+  )
+    == if user_id == "ann" {
+      ""
+    } else {
+      "a finish is only confirmed by a person, in their own name"
+    }
+}
+
+test "a finish that's still to come can't be confirmed by dating its stamp ahead" {
+  logged = forged("ann", stamp_of("ann").at, march(25))
+  expect broken_by_editing(
+    "ann",
+    "dredging",
+    work => work.hear(:finished(march(25)), "Seen.", logged),
+  ) == "a finish is only confirmed by a person, in their own name"
+}
+
+test "a new finish isn't over 30 days before both its confirmation and its notice" {
+  rule = "a new finish isn't over 30 days before both its confirmation and its notice"
+
+  // It's confirmed on the 20th.
+  (issued_on, earlier) = each((march(1), march(1)), (march(25), march(20)))
+  days = each(30, 31, 365)
+  news = News.finished(earlier.plus_days(-days) else panic("that's a date"))
+  var before = sample_book(), work = dredging(march(10))
+  _ = before.notices.update("notice", notice => { notice.details.issued_on = issued_on })
+  work.hear(news, "Seen.", stamp_of("ann"))
+  expect broken_in(before, "ann", :officer, book => {
+    put_work(edit book, "ann", "dredging", work, :heard(news), "Seen.")
+  }) == if days == 30 { "" } else { rule }
+}
+
+test "a confirmed work only changes by being reopened" {
+  rule = "a confirmed work only changes by being reopened"
+  expect broken_by_logging(
+    "bo",
+    "buoy",
+    :reopened,
+    "It's back.",
+    work => work.reopen(stamp_of("bo")),
+  ) == ""
+  expect broken_by_editing("ann", "buoy", work => work.details.title = "Another buoy") == rule
+  expect broken_by_editing("ann", "buoy", work => work.since = march(20)) == rule
+}
+
+type Alteration = title | kind | contact | date | confirmation
+
+test "a reopening can't alter the work as well" {
+  stamp = stamp_of("bo")
+  alteration = each(Alteration.all)
+  broken = broken_by_editing("bo", "buoy", work => {
+    work.reopen(stamp)
+    match alteration {
+      :title => work.details.title = "Another buoy"
+      :kind => work.details.kind = :buoy
+      :contact => work.details.contact_id = "iain"
+      :date => work.hear(:new_date(march(30)), "", stamp)
+      :confirmation => work.hear(:finished(march(2)), "They said so.", stamp)
+    }
+  })
+
+  expect broken == "a confirmed work only changes by being reopened"
+}
+
 // Withdraws the sample's notice in this editor's name, without any of the mutation's checks.
 fn force_withdrawal(edit book: State, editor_id: Str, user_id: Str) {
   book.notices.put("notice", Notice {
@@ -575,13 +454,6 @@ fn force_withdrawal(edit book: State, editor_id: Str, user_id: Str) {
   })
 
   book.log.put(("notice", "withdrawal"), entry_by(user_id, :withdrawn))
-}
-
-// The sample with only its buoy, which Ann confirmed.
-fn finished_book() -> State {
-  var book = sample_book()
-  for id in ["dredging", "piling"] { book.works.remove(id) }
-  book
 }
 
 test "only an editor withdraws a notice, once others have confirmed all of its works" {
@@ -642,163 +514,108 @@ test "a withdrawn notice and its works never change" {
   ) == rule
 }
 
-// ## Checking
+// ## A notice's log
 
-test "a handover can't go by some other day, to leave more or fewer dates behind" {
-  other_day = each(9, 31)
-  broken = broken_by_logging(
-    "ann",
-    each("dredging", "piling"),
-    :changed_hands("Morag", "Iain"),
-    "",
-    work => {
-      work.correct(WorkDetails { ..work.details, contact_id: "iain" }, by("ann", march(other_day)))
-    },
-  )
-
-  expect broken == "a work's standing is what its entry says, from that day"
+test "every change to a notice or a work is logged" {
+  renumbered = Notice { details: notice_details("13") }
+  expect broken_by("ann", :officer, book => book.notices.put("notice", renumbered))
+    == "every change to a notice or a work is logged"
+  expect broken_by("ann", :officer, book => book.works.put("more", dredging(none)))
+    == "every change to a notice or a work is logged"
 }
 
-test "a check is only put off by asking or hearing" {
-  rule = "a work's standing is what its entry says, from that day"
-  stamp = stamp_of("ann")
-  expect broken_by_editing("ann", "dredging", work => work.since = march(20)) == rule
-  expect broken_by_editing("ann", "dredging", work => work.standing = :asked) == rule
-  expect broken_by_logging(
-    "ann",
-    "dredging",
-    :asked(:phone),
-    "",
-    work => work.ask("morag", by("ann", march(21))),
-  ) == rule
-  expect broken_by_logging(
-    "ann",
-    "dredging",
-    :heard(:no_change),
-    "",
-    work => work.ask("morag", stamp),
-  ) == rule
-  expect broken_by_logging("ann", "buoy", :reopened, "It's back.", work => {
-    work.reopen(stamp)
-    work.standing = :heard
-  }) == rule
+test "a change to one work can't be logged against another, or against its notice alone" {
+  work_id: Text? = each("dredging", "piling", none)
+  broken = broken_by("ann", :officer, book => {
+    _ = book.works.update("dredging", work => work.ask("morag", stamp_of("ann")))
+    book.log.put(("notice", "next"), Entry {
+      work_id,
+      event: :asked(:phone),
+      logged: stamp_of("ann"),
+      contact: Named { id: "morag", name: "Morag" },
+    })
 
-  late = Work {
-    ..Work("notice", dredging(none).details, march(19), stamp),
-    standing: each(Standing.all),
-  }
+    book.destinations.put(("notice", "next"), destination("01632 960 001"))
+  })
+
+  expect broken
+    == if work_id == "dredging" { "" } else { "every change to a notice or a work is logged" }
+}
+
+test "an entry is filed under the notice that it's about" {
+  var two_notices = sample_book()
+  two_notices.notices.insert("other", Notice { details: notice_details("13") })
+  (notice_id, work_id): (Text, Text?) =
+    each(("other", some("dredging")), ("notice", some("nothing")), ("nowhere", none))
+  expect broken_in(two_notices, "ann", :officer, book => {
+    book.log.put((notice_id, "next"), Entry { ..entry_by("ann"), work_id })
+  }) == "an entry is filed under the notice that it's about"
+}
+
+test "the log only grows, in its writer's own name" {
+  rule = "the log only grows, in its writer's own name"
+  backdated = Entry { ..entry_by("bo"), logged: by("bo", march(1)) }
+  expect broken_by("bo", :officer, book => book.log.put(("notice", "next"), entry_by("bo"))) == ""
+  expect broken_by("bo", :officer, book => book.log.put(("notice", "next"), entry_by("ann")))
+    == rule
+  expect broken_by("bo", :officer, book => book.log.put(("notice", "next"), backdated)) == rule
+  expect broken_by("bo", :officer, book => book.log.put(("notice", "first"), entry_by("bo")))
+    == rule
+  expect broken_by("bo", :admin, book => book.log.remove(("notice", "first"))) == rule
+}
+
+test "a stamp's day is no more than one from the clock's" {
+  day = each(18..=22)
+  entry = Entry { ..entry_by("bo"), logged: forged("bo", stamp_of("bo").at, march(day)) }
+  expect broken_by("bo", :officer, book => book.log.put(("notice", "next"), entry))
+    == if 19 <= day <= 21 { "" } else { "the log only grows, in its writer's own name" }
+}
+
+test "the log says who had a work before and after a handover" {
+  rule = "the log says who had a work before and after a handover"
+  both = Event.changed_hands("Morag", "Iain")
+  wrong = each(
+    Event.handed_over("Iain"),
+    :changed_hands("Iain", "Morag"),
+    :changed_hands("Morag", "Morag"),
+    :changed_hands("Iain", "Iain"),
+  )
+  expect broken_by("ann", :officer, book => force_handover(edit book, "dredging", "dredging", both))
+    == ""
+  expect broken_by("ann", :officer, book => {
+    force_handover(edit book, "dredging", "piling", both)
+    book.log.put(("notice", "other"), Entry { ..entry_by("ann"), work_id: "dredging" })
+  }) == rule
 
   expect broken_by(
     "ann",
     :officer,
-    book => put_work(edit book, "ann", "more", late, :work_added(march(19))),
-  ) == if late.standing is :in_doubt { "" } else { rule }
+    book => force_handover(edit book, "dredging", "dredging", wrong),
+  ) == rule
 }
 
-// The sample, with Iain as the dredging's second contact.
-fn seconded_book() -> State {
-  var book = sample_book()
-  book.contacts.insert("priya", Contact { ..morag, name: "Priya" })
-  _ = book.works.update("dredging", work => { work.details.second_id = "iain" })
-  book
+// Returns the rule that's broken if the dredging gets this second contact, and this is logged.
+fn broken_by_naming(second_id: Text, event: Event) -> Text {
+  broken_by_logging("ann", "dredging", event, "", work => work.details.second_id = second_id)
 }
 
-// Returns the rule that's broken by a request about the dredging, after others on these days.
-fn broken_by_asking(contact: Named?, earlier_days: [Int]) -> Text {
-  var before = seconded_book()
-  request = Entry { ..entry_by("ann", :asked(:phone)), work_id: "dredging" }
-  for i, day in earlier_days {
-    before.log.insert(("notice", "later {i}"), Entry { ..request, logged: by("ann", march(day)) })
+test "the log names a work's second contact before and after each change" {
+  rule = "the log names a work's second contact before and after each change"
+  expect broken_by_naming("iain", :second_changed(none, "Iain")) == ""
+  for wrong in [
+    Event.work_corrected([]),
+    :second_changed(none, "Morag"),
+    :second_changed("Morag", "Iain"),
+  ] {
+    expect broken_by_naming("iain", wrong) == rule
   }
 
-  broken_in(before, "ann", :officer, book => {
-    _ = book.works.update("dredging", work => work.ask("morag", stamp_of("ann")))
-    book.log.put(("notice", "next"), Entry { ..request, contact })
-    if contact?.id == "morag" {
-      book.destinations.put(("notice", "next"), destination("01632 960 001"))
-    }
-  })
+  var seconded = Work { ..dredging(none), since: march(20) }
+  seconded.details.second_id = "iain"
+  expect broken_by("ann", :officer, book => {
+    put_work(edit book, "ann", "more", seconded, :work_added(none))
+  }) == rule
 }
-
-test "a request names the work's own contact, or its second after two unanswered" {
-  rule = "a request names the work's own contact, or its second after two unanswered"
-  iain = Named { id: "iain", name: "Iain" }
-  expect broken_by_asking(Named { id: "morag", name: "Morag" }, []) == ""
-  expect broken_by_asking(iain, [5, 6]) == ""
-  expect broken_by_asking(iain, [5, 5]) == rule
-  expect broken_by_asking(Named { ..iain, name: "Morag" }, [5, 6]) == rule
-  expect broken_by_asking(Named { id: "priya", name: "Priya" }, [5, 6]) == rule
-  expect broken_by_asking(none, []) == rule
-}
-
-// Returns the rule that's broken by asking Morag, who has no email address, and saving this with
-// it.
-fn broken_by_sending(channel: Channel, sent_to: Text?) -> Text {
-  broken_by("ann", :officer, book => {
-    _ = book.works.update("dredging", work => work.ask("morag", stamp_of("ann")))
-    book.log.put(("notice", "next"), Entry {
-      ..entry_by("ann", :asked(channel)),
-      work_id: "dredging",
-      contact: Named { id: "morag", name: "Morag" },
-    })
-
-    if sent_to is some(it) { book.destinations.put(("notice", "next"), destination(it)) }
-  })
-}
-
-test "a request keeps the number or address that the book had for whoever was asked" {
-  rule = "a request keeps the number or address that the book had for whoever was asked"
-  expect broken_by_sending(:phone, "01632 960 001") == ""
-  expect broken_by_sending(:phone, "01632960001") == rule
-  expect broken_by_sending(:phone, none) == rule
-  for channel in [Channel.email, :radio, :letter] {
-    expect broken_by_sending(channel, none) == ""
-    expect broken_by_sending(channel, "01632 960 001") == rule
-  }
-}
-
-test "where a request went is only saved with its entry, and never changes" {
-  var before = sample_book()
-  request = Entry { ..entry_by("ann", :asked(:phone)), work_id: "dredging" }
-  for id in ["older", "newer"] { before.log.insert(("notice", id), request) }
-  before.destinations.insert(("notice", "newer"), destination("999"))
-
-  rule = "where a request went is only saved with its entry, and never changes"
-  expect broken_in(before, "ann", :admin, book => book.destinations.remove(("notice", "newer")))
-    == rule
-  for id in ["older", "newer", "next", "nothing"] {
-    expect broken_in(before, "ann", :admin, book => {
-      book.log.put(("notice", "next"), entry_by("ann"))
-      book.destinations.put(("notice", id), destination("01632 960 001"))
-    }) == rule
-  }
-}
-
-test "news of a work with two contacts is credited to the one that its entry names" {
-  (morag_named, iain_named) =
-    (Named { id: "morag", name: "Morag" }, Named { id: "iain", name: "Iain" })
-  contact: Named? = each(
-    none,
-    some(morag_named),
-    some(iain_named),
-    some(Named { ..iain_named, name: "Morag" }),
-    some(Named { id: "priya", name: "Priya" }),
-  )
-  (news, giver) = (each(News.new_date(march(30)), :finished(march(20))), each("morag", "iain"))
-  broken = broken_in(seconded_book(), "ann", :officer, book => {
-    _ = book.works.update(
-      "dredging",
-      work => work.hear(news, "Seen.", stamp_of("ann"), giver: Text(giver)),
-    )
-    entry = Entry { ..entry_by("ann", :heard(news)), work_id: "dredging", note: "Seen.", contact }
-    book.log.put(("notice", "next"), entry)
-  })
-
-  is_fair = contact == if giver == "iain" { iain_named } else { morag_named }
-  expect broken == if is_fair { "" } else { crediting }
-}
-
-// ## What the log says
 
 test "a confirmation says how the finish is known, on the work and in the log" {
   rule = "a confirmation says how the finish is known, and a reopening says why"
@@ -1027,4 +844,199 @@ test "a contact's log only grows, by signed entries that say just what changed" 
     book.reaches.put("morag", reach("999"))
     book.contact_log.put(("morag", "first"), Correction { has_new_phone: true, logged })
   }) == rule
+}
+
+// ## Checks and requests
+
+test "a check is only put off by asking or hearing" {
+  rule = "a work's standing is what its entry says, from that day"
+  stamp = stamp_of("ann")
+  expect broken_by_editing("ann", "dredging", work => work.since = march(20)) == rule
+  expect broken_by_editing("ann", "dredging", work => work.standing = :asked) == rule
+  expect broken_by_logging(
+    "ann",
+    "dredging",
+    :asked(:phone),
+    "",
+    work => work.ask("morag", by("ann", march(21))),
+  ) == rule
+  expect broken_by_logging(
+    "ann",
+    "dredging",
+    :heard(:no_change),
+    "",
+    work => work.ask("morag", stamp),
+  ) == rule
+  expect broken_by_logging("ann", "buoy", :reopened, "It's back.", work => {
+    work.reopen(stamp)
+    work.standing = :heard
+  }) == rule
+
+  late = Work {
+    ..Work("notice", dredging(none).details, march(19), stamp),
+    standing: each(Standing.all),
+  }
+
+  expect broken_by(
+    "ann",
+    :officer,
+    book => put_work(edit book, "ann", "more", late, :work_added(march(19))),
+  ) == if late.standing is :in_doubt { "" } else { rule }
+}
+
+test "a handover can't go by some other day, to leave more or fewer dates behind" {
+  other_day = each(9, 31)
+  broken = broken_by_logging(
+    "ann",
+    each("dredging", "piling"),
+    :changed_hands("Morag", "Iain"),
+    "",
+    work => {
+      work.correct(WorkDetails { ..work.details, contact_id: "iain" }, by("ann", march(other_day)))
+    },
+  )
+
+  expect broken == "a work's standing is what its entry says, from that day"
+}
+
+test "naming a second contact can't restart the wait" {
+  expect broken_by_logging("ann", "dredging", :second_changed(none, "Iain"), "", work => {
+    (work.details.second_id, work.since) = (some("iain"), march(20))
+  }) == "a work's standing is what its entry says, from that day"
+}
+
+// The sample, with Iain as the dredging's second contact.
+fn seconded_book() -> State {
+  var book = sample_book()
+  book.contacts.insert("priya", Contact { ..morag, name: "Priya" })
+  _ = book.works.update("dredging", work => { work.details.second_id = "iain" })
+  book
+}
+
+// Returns the rule that's broken by a request about the dredging, after others on these days.
+fn broken_by_asking(contact: Named?, earlier_days: [Int]) -> Text {
+  var before = seconded_book()
+  request = Entry { ..entry_by("ann", :asked(:phone)), work_id: "dredging" }
+  for i, day in earlier_days {
+    before.log.insert(("notice", "later {i}"), Entry { ..request, logged: by("ann", march(day)) })
+  }
+
+  broken_in(before, "ann", :officer, book => {
+    _ = book.works.update("dredging", work => work.ask("morag", stamp_of("ann")))
+    book.log.put(("notice", "next"), Entry { ..request, contact })
+    if contact?.id == "morag" {
+      book.destinations.put(("notice", "next"), destination("01632 960 001"))
+    }
+  })
+}
+
+test "a request names the work's own contact, or its second after two unanswered" {
+  rule = "a request names the work's own contact, or its second after two unanswered"
+  iain = Named { id: "iain", name: "Iain" }
+  expect broken_by_asking(Named { id: "morag", name: "Morag" }, []) == ""
+  expect broken_by_asking(iain, [5, 6]) == ""
+  expect broken_by_asking(iain, [5, 5]) == rule
+  expect broken_by_asking(Named { ..iain, name: "Morag" }, [5, 6]) == rule
+  expect broken_by_asking(Named { id: "priya", name: "Priya" }, [5, 6]) == rule
+  expect broken_by_asking(none, []) == rule
+}
+
+test "news of a work with two contacts is credited to the one that its entry names" {
+  (morag_named, iain_named) =
+    (Named { id: "morag", name: "Morag" }, Named { id: "iain", name: "Iain" })
+  contact: Named? = each(
+    none,
+    some(morag_named),
+    some(iain_named),
+    some(Named { ..iain_named, name: "Morag" }),
+    some(Named { id: "priya", name: "Priya" }),
+  )
+  (news, giver) = (each(News.new_date(march(30)), :finished(march(20))), each("morag", "iain"))
+  broken = broken_in(seconded_book(), "ann", :officer, book => {
+    _ = book.works.update(
+      "dredging",
+      work => work.hear(news, "Seen.", stamp_of("ann"), giver: Text(giver)),
+    )
+    entry = Entry { ..entry_by("ann", :heard(news)), work_id: "dredging", note: "Seen.", contact }
+    book.log.put(("notice", "next"), entry)
+  })
+
+  is_fair = contact == if giver == "iain" { iain_named } else { morag_named }
+  expect broken == if is_fair { "" } else { crediting }
+}
+
+// Returns the rule that's broken by asking Morag, who has no email address, and saving this with
+// it.
+fn broken_by_sending(channel: Channel, sent_to: Text?) -> Text {
+  broken_by("ann", :officer, book => {
+    _ = book.works.update("dredging", work => work.ask("morag", stamp_of("ann")))
+    book.log.put(("notice", "next"), Entry {
+      ..entry_by("ann", :asked(channel)),
+      work_id: "dredging",
+      contact: Named { id: "morag", name: "Morag" },
+    })
+
+    if sent_to is some(it) { book.destinations.put(("notice", "next"), destination(it)) }
+  })
+}
+
+test "a request keeps the number or address that the book had for whoever was asked" {
+  rule = "a request keeps the number or address that the book had for whoever was asked"
+  expect broken_by_sending(:phone, "01632 960 001") == ""
+  expect broken_by_sending(:phone, "01632960001") == rule
+  expect broken_by_sending(:phone, none) == rule
+  for channel in [Channel.email, :radio, :letter] {
+    expect broken_by_sending(channel, none) == ""
+    expect broken_by_sending(channel, "01632 960 001") == rule
+  }
+}
+
+test "where a request went is only saved with its entry, and never changes" {
+  var before = sample_book()
+  request = Entry { ..entry_by("ann", :asked(:phone)), work_id: "dredging" }
+  for id in ["older", "newer"] { before.log.insert(("notice", id), request) }
+  before.destinations.insert(("notice", "newer"), destination("999"))
+
+  rule = "where a request went is only saved with its entry, and never changes"
+  expect broken_in(before, "ann", :admin, book => book.destinations.remove(("notice", "newer")))
+    == rule
+  for id in ["older", "newer", "next", "nothing"] {
+    expect broken_in(before, "ann", :admin, book => {
+      book.log.put(("notice", "next"), entry_by("ann"))
+      book.destinations.put(("notice", id), destination("01632 960 001"))
+    }) == rule
+  }
+}
+
+// ## `State.invariants`
+
+test "a work's notice and contact are in the book" {
+  expect broken_by(
+    "ann",
+    :officer,
+    book => put_work(
+      edit book,
+      "ann",
+      "more",
+      Work { ..dredging(none), since: march(20) },
+      :work_added(none),
+    ),
+  ) == ""
+  expect broken_by(
+    "ann",
+    :officer,
+    book => put_work(
+      edit book,
+      "ann",
+      "more",
+      Work { ..dredging(none, "nobody"), since: march(20) },
+      :work_added(none),
+    ),
+  ) == "a work's notice and contact are in the book"
+}
+
+test "a work's second contact is someone else in the book" {
+  rule = "a work's second contact is someone else in the book"
+  expect broken_by_naming("morag", :second_changed(none, "Morag")) == rule
+  expect broken_by_naming("nobody", :second_changed(none, none)) == rule
 }

@@ -258,18 +258,22 @@ pub State is saved_state.Stored {
 
   // This runs after every change. If a rule is broken, nothing is saved. Each `proved require` also
   // has `stet prove` show that no mutation can break its rule, including any that's added later.
+  // Each is named for its function in rules.stet, which has them in this order, as rules.tests
+  // does.
   fn rules(before: State, after: State, edit tx: saved_state.Tx) {
-    own = tx.keeps_rule(
+    // ## Who may do what
+
+    names_are_own = tx.keeps_rule(
       "only an admin can set someone else's name",
       rules.names_are_own(before, after, tx),
     )
-    proved require own
+    proved require names_are_own
 
-    named_for_good = tx.keeps_rule(
+    names_are_fixed_on_joining = tx.keeps_rule(
       "nobody's name changes once they've joined",
       rules.names_are_fixed_on_joining(before, after, tx),
     )
-    proved require named_for_good
+    proved require names_are_fixed_on_joining
 
     // A proof doesn't know what the library does to an account, so this one is only checked.
     tx.guard_rule(
@@ -277,184 +281,197 @@ pub State is saved_state.Stored {
       rules.invitations_have_their_senders(before, after, tx),
     )
 
-    readers =
+    readers_only_read =
       tx.keeps_rule("a reader can't change the book", rules.readers_only_read(before, after, tx))
-    proved require readers
+    proved require readers_only_read
 
-    rows = tx.keeps_rule("nothing is deleted", rules.nothing_is_deleted(before, after))
-    proved require rows
+    // ## The record
 
-    signed = tx.keeps_rule(
-      "a finish is only confirmed by a person, in their own name",
-      rules.confirmations_are_signed(before, after, tx),
-    )
-    proved require signed
+    nothing_is_deleted =
+      tx.keeps_rule("nothing is deleted", rules.nothing_is_deleted(before, after))
+    proved require nothing_is_deleted
 
-    recent = tx.keeps_rule(
-      "a new finish isn't over 30 days before both its confirmation and its notice",
-      rules.finishes_are_recent(before, after),
-    )
-    proved require recent
-
-    settled = tx.keeps_rule(
-      "a confirmed work only changes by being reopened",
-      rules.confirmed_works_are_fixed(before, after),
-    )
-    proved require settled
-
-    distinct_numbers = tx.keeps_rule(
+    numbers_are_unique = tx.keeps_rule(
       "a notice isn't given another's number",
       rules.numbers_are_unique(before, after),
     )
-    proved require distinct_numbers
+    proved require numbers_are_unique
 
-    legible = tx.keeps_rule(
+    new_texts_can_be_seen = tx.keeps_rule(
       "a new name, number, place, subject or title can be seen",
       rules.new_texts_can_be_seen(before, after),
     )
-    proved require legible
+    proved require new_texts_can_be_seen
 
-    history = tx.keeps_rule(
+    // ## Dates
+
+    works_keep_their_history = tx.keeps_rule(
       "a work keeps its notice and the dates that were given",
       rules.works_keep_their_history(before, after, tx),
     )
-    proved require history
+    proved require works_keep_their_history
 
-    given = tx.keeps_rule(
+    new_dates_are_signed = tx.keeps_rule(
       "a date is signed by whoever logs it",
       rules.new_dates_are_signed(before, after, tx),
     )
-    proved require given
+    proved require new_dates_are_signed
 
-    attributed = tx.keeps_rule(
+    dates_stay_with_their_contacts = tx.keeps_rule(
       "a handover leaves behind just the dates that are over, for good",
       rules.dates_stay_with_their_contacts(before, after),
     )
-    proved require attributed
+    proved require dates_stay_with_their_contacts
 
-    withdrawals = tx.keeps_rule(
+    // ## Confirming and withdrawing
+
+    confirmations_are_signed = tx.keeps_rule(
+      "a finish is only confirmed by a person, in their own name",
+      rules.confirmations_are_signed(before, after, tx),
+    )
+    proved require confirmations_are_signed
+
+    finishes_are_recent = tx.keeps_rule(
+      "a new finish isn't over 30 days before both its confirmation and its notice",
+      rules.finishes_are_recent(before, after),
+    )
+    proved require finishes_are_recent
+
+    confirmed_works_are_fixed = tx.keeps_rule(
+      "a confirmed work only changes by being reopened",
+      rules.confirmed_works_are_fixed(before, after),
+    )
+    proved require confirmed_works_are_fixed
+
+    withdrawals_are_sound = tx.keeps_rule(
       "only an editor withdraws a notice, once others have confirmed all of its works",
       rules.withdrawals_are_sound(before, after, tx),
     )
-    proved require withdrawals
+    proved require withdrawals_are_sound
 
-    seconded = tx.keeps_rule(
+    corrections_get_a_second_person = tx.keeps_rule(
       "nobody withdraws a notice on a confirmation that's older than their own correction of it",
       rules.corrections_get_a_second_person(before, after, tx),
     )
-    proved require seconded
+    proved require corrections_get_a_second_person
 
-    closed = tx.keeps_rule(
+    withdrawn_notices_are_fixed = tx.keeps_rule(
       "a withdrawn notice and its works never change",
       rules.withdrawn_notices_are_fixed(before, after),
     )
-    proved require closed
+    proved require withdrawn_notices_are_fixed
 
-    logged = tx.keeps_rule(
+    // ## A notice's log
+
+    changes_are_logged = tx.keeps_rule(
       "every change to a notice or a work is logged",
       rules.changes_are_logged(before, after),
     )
-    proved require logged
+    proved require changes_are_logged
 
-    filed = tx.keeps_rule(
+    entries_are_filed_by_notice = tx.keeps_rule(
       "an entry is filed under the notice that it's about",
       rules.entries_are_filed_by_notice(before, after),
     )
-    proved require filed
+    proved require entries_are_filed_by_notice
 
-    named = tx.keeps_rule(
-      "the log says who had a work before and after a handover",
-      rules.handovers_name_both_contacts(before, after),
-    )
-    proved require named
-
-    seconds_named = tx.keeps_rule(
-      "the log names a work's second contact before and after each change",
-      rules.changes_of_second_are_logged(before, after),
-    )
-    proved require seconds_named
-
-    honest = tx.keeps_rule(
+    log_only_grows = tx.keeps_rule(
       "the log only grows, in its writer's own name",
       rules.log_only_grows(before, after, tx),
     )
-    proved require honest
+    proved require log_only_grows
 
-    explained = tx.keeps_rule(
+    handovers_name_both_contacts = tx.keeps_rule(
+      "the log says who had a work before and after a handover",
+      rules.handovers_name_both_contacts(before, after),
+    )
+    proved require handovers_name_both_contacts
+
+    changes_of_second_are_logged = tx.keeps_rule(
+      "the log names a work's second contact before and after each change",
+      rules.changes_of_second_are_logged(before, after),
+    )
+    proved require changes_of_second_are_logged
+
+    finishes_and_reopenings_are_explained = tx.keeps_rule(
       "a confirmation says how the finish is known, and a reopening says why",
       rules.finishes_and_reopenings_are_explained(before, after),
     )
-    proved require explained
+    proved require finishes_and_reopenings_are_explained
 
-    works_recoverable = tx.keeps_rule(
+    work_corrections_keep_what_they_replace = tx.keeps_rule(
       "the entry for a work's correction keeps what it replaced",
       rules.work_corrections_keep_what_they_replace(before, after),
     )
-    proved require works_recoverable
+    proved require work_corrections_keep_what_they_replace
 
-    notices_recoverable = tx.keeps_rule(
+    notice_corrections_keep_what_they_replace = tx.keeps_rule(
       "the entry for a notice's correction keeps what it replaced",
       rules.notice_corrections_keep_what_they_replace(before, after),
     )
-    proved require notices_recoverable
+    proved require notice_corrections_keep_what_they_replace
 
-    contacts_logged = tx.keeps_rule(
-      "every correction of a contact is logged",
-      rules.contact_corrections_are_logged(before, after),
-    )
-    proved require contacts_logged
-
-    contacts_truthful = tx.keeps_rule(
-      "a contact's log only grows, by signed entries that say just what changed",
-      rules.contact_log_is_true(before, after, tx),
-    )
-    proved require contacts_truthful
-
-    bookended = tx.keeps_rule(
+    beginnings_and_withdrawals_are_logged = tx.keeps_rule(
       "the log says when a notice or a work was entered, and when a notice was withdrawn",
       rules.beginnings_and_withdrawals_are_logged(before, after),
     )
-    proved require bookended
+    proved require beginnings_and_withdrawals_are_logged
 
-    dated = tx.keeps_rule(
+    dates_are_logged = tx.keeps_rule(
       "the log has each date that's given or struck out",
       rules.dates_are_logged(before, after),
     )
-    proved require dated
+    proved require dates_are_logged
 
-    truthful =
+    entries_are_true =
       tx.keeps_rule("an entry only says what has happened", rules.entries_are_true(before, after))
-    proved require truthful
+    proved require entries_are_true
 
-    chased = tx.keeps_rule(
+    // ## A contact's log
+
+    contact_corrections_are_logged = tx.keeps_rule(
+      "every correction of a contact is logged",
+      rules.contact_corrections_are_logged(before, after),
+    )
+    proved require contact_corrections_are_logged
+
+    contact_log_is_true = tx.keeps_rule(
+      "a contact's log only grows, by signed entries that say just what changed",
+      rules.contact_log_is_true(before, after, tx),
+    )
+    proved require contact_log_is_true
+
+    // ## Checks and requests
+
+    standings_follow_the_log = tx.keeps_rule(
       "a work's standing is what its entry says, from that day",
       rules.standings_follow_the_log(before, after),
     )
-    proved require chased
+    proved require standings_follow_the_log
 
-    addressed = tx.keeps_rule(
+    requests_name_who_may_be_asked = tx.keeps_rule(
       "a request names the work's own contact, or its second after two unanswered",
       rules.requests_name_who_may_be_asked(before, after),
     )
-    proved require addressed
+    proved require requests_name_who_may_be_asked
 
-    credited = tx.keeps_rule(
+    news_is_credited = tx.keeps_rule(
       "news of a work with two contacts is credited to the one that its entry names",
       rules.news_is_credited(before, after),
     )
-    proved require credited
+    proved require news_is_credited
 
-    traced = tx.keeps_rule(
+    requests_keep_where_they_went = tx.keeps_rule(
       "a request keeps the number or address that the book had for whoever was asked",
       rules.requests_keep_where_they_went(before, after),
     )
-    proved require traced
+    proved require requests_keep_where_they_went
 
-    unrevised = tx.keeps_rule(
+    destinations_are_fixed = tx.keeps_rule(
       "where a request went is only saved with its entry, and never changes",
       rules.destinations_are_fixed(before, after),
     )
-    proved require unrevised
+    proved require destinations_are_fixed
   }
 
   // A release also tests this on the rows that it starts with.
@@ -466,16 +483,16 @@ pub State is saved_state.Stored {
         work => work.details.contact_id,
         id => contacts.has(id),
       )
-    kept_links = checks.keeps_rule("a work's notice and contact are in the book", is_linked)
-    proved require kept_links
+    works_are_linked = checks.keeps_rule("a work's notice and contact are in the book", is_linked)
+    proved require works_are_linked
 
     has_fair_second = works.all_new_values(
       before.works,
       work => (work.details.contact_id, work.details.second_id),
       ((own, second)) => if second is some(id) { id != own and contacts.has(id) } else { true },
     )
-    kept_seconds =
+    seconds_are_someone_else =
       checks.keeps_rule("a work's second contact is someone else in the book", has_fair_second)
-    proved require kept_seconds
+    proved require seconds_are_someone_else
   }
 }
