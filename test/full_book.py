@@ -1,75 +1,12 @@
 #!/usr/bin/env python3
 """Fills the built server with a large office's book, and reads back each screen's query."""
-import contextlib
 import datetime
-import http.client
-import json
-import os
-import subprocess
 import time
-import uuid
+
+from built_server import ask_by_phone, hand_over, serving
 
 NOTICES = 2_000
 CONTACTS = 400
-ADMIN = {"email": "admin@example.com", "password": "a-long-enough-password"}
-
-
-class Client:
-    def __init__(self):
-        self.connection = http.client.HTTPConnection("127.0.0.1", int(os.environ["PORT"]), timeout=30)
-        self.headers = {"content-type": "application/json", "origin": os.environ["URL"].rstrip("/")}
-
-    def call(self, export, **arguments):
-        headers = {**self.headers, "idempotency-key": uuid.uuid4().hex}
-        self.connection.request("POST", f"/_calls/{export}", json.dumps(arguments), headers)
-        reply = self.connection.getresponse()
-        body = reply.read()
-        assert reply.status < 300, (export, reply.status, body)
-        if cookie := reply.getheader("set-cookie"):
-            self.headers["cookie"] = cookie.split(";")[0]
-        return json.loads(body or "null")
-
-    def timed(self, export, **arguments):
-        start = time.monotonic()
-        result = self.call(export, **arguments)
-        print(f"{export}: {(time.monotonic() - start) * 1000:.0f} ms")
-        return result
-
-
-def sign_in(account):
-    for _ in range(300):
-        try:
-            client = Client()
-            client.call("account/sign_in", **account)
-            return client
-        except ConnectionError:
-            time.sleep(0.1)
-    raise SystemExit("the server didn't start")
-
-
-@contextlib.contextmanager
-def serving(admin=ADMIN):
-    """Runs the built server on the folder data/, and gives its admin's client."""
-    settings = {"ADMIN_EMAIL": admin["email"], "ADMIN_PASSWORD": admin["password"]}
-    with open("server.log", "w") as log:
-        server = subprocess.Popen([os.environ["PROGRAM"]], env={**os.environ, **settings}, stderr=log)
-        try:
-            yield sign_in(admin)
-        finally:
-            server.terminate()
-            server.wait()
-
-
-def hand_over(client, work, contact_id):
-    change = {"was": work["details"], "now": {**work["details"], "contact_id": contact_id}}
-    client.timed("works/correct", id=work["id"], change=change)
-
-
-def ask_by_phone(client, file):
-    """Asks the contact whose file this is about all of their works."""
-    contact, work_ids = file["contact"], [work["id"] for work in file["works"]]
-    seen = contact["reach"]["by_phone"]
-    client.call("chasing/log_request", contact_id=contact["id"], work_ids=work_ids, channel="phone", seen=seen, note="")
 
 
 def fill(client):
@@ -154,8 +91,7 @@ def send_the_longest_texts(client):
             check_is_cheap(client, "register/list", shelf="in_force", query={field: text})
 
 
-if __name__ == "__main__":
-    with serving() as admin:
-        read_back(admin, fill(admin))
-        send_the_longest_texts(admin)
-        ask_about_everything(admin)
+with serving() as admin:
+    read_back(admin, fill(admin))
+    send_the_longest_texts(admin)
+    ask_about_everything(admin)

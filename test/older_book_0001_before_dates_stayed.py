@@ -1,13 +1,11 @@
 #!/usr/bin/env python3
-"""Opens a book that was saved with the types in saved/0001, and hands its work over again.
+"""Opens a book that was saved before a handover left dates behind, and hands its work over again.
 
-That build wrote older_book.tar.gz. It has one work, which was entered for Morag with a date in 2020,
-put back twice to dates in 2999, and handed to Iain. It showed Iain with both missed dates.
+The build with the types in saved/0001 wrote it. It has one work, which was entered for Morag with a
+date in 2020, put back twice to dates in 2999, and handed to Iain. It showed Iain with both missed
+dates.
 """
-import pathlib
-import tarfile
-
-from full_book import hand_over, serving
+from built_server import hand_over, serving, unpack_older_book
 
 
 def missed_dates(client):
@@ -16,9 +14,7 @@ def missed_dates(client):
     return {it["contact"]["name"]: (it["contact"]["pace"]["missed"], it["dates_missed"]) for it in files}
 
 
-with tarfile.open(pathlib.Path(__file__).with_name("older_book.tar.gz")) as archive:
-    archive.extractall("data")
-
+unpack_older_book(__file__)
 with serving() as admin:
     morag, iain = [row["id"] for row in admin.call("contacts/list")]
     [work] = admin.call("contacts/file", id=iain)["works"]

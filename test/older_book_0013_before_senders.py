@@ -1,22 +1,18 @@
 #!/usr/bin/env python3
 """Opens a book that was saved before invitations kept their senders.
 
-The build with the types in saved/0013 wrote invited_book.tar.gz. Al is an admin, and has invited Zed.
+The build with the types in saved/0013 wrote it. Al is an admin, and has invited Zed.
 """
 import os
-import pathlib
-import tarfile
 
-from full_book import serving
+from built_server import serving, unpack_older_book
 
 
 def waiting(client):
     return [(it["name"], it.get("invited_by")) for it in client.call("people/list") if it["is_invited"]]
 
 
-with tarfile.open(pathlib.Path(__file__).with_name("invited_book.tar.gz")) as archive:
-    archive.extractall("data")
-
+unpack_older_book(__file__)
 os.environ["SMTP"] = "log"
 with serving() as admin:
     assert waiting(admin) == [("Zed", None)]

@@ -1,13 +1,10 @@
 #!/usr/bin/env python3
 """Opens a book that was saved before requests kept where they went.
 
-The build with the types in saved/0012 wrote asked_book.tar.gz. Morag has Dredging, a phone number
-and an email address, and has been asked about it once, by phone.
+The build with the types in saved/0012 wrote it. Morag has Dredging, a phone number and an email
+address, and has been asked about it once, by phone.
 """
-import pathlib
-import tarfile
-
-from full_book import ask_by_phone, serving
+from built_server import ask_by_phone, serving, unpack_older_book
 
 
 def requests(client, notice_id):
@@ -15,9 +12,7 @@ def requests(client, notice_id):
     return [(line["contact"], line.get("destination")) for line in log if line["event"] == {"asked": "phone"}]
 
 
-with tarfile.open(pathlib.Path(__file__).with_name("asked_book.tar.gz")) as archive:
-    archive.extractall("data")
-
+unpack_older_book(__file__)
 with serving() as admin:
     [morag] = admin.call("contacts/list")
     [dredging] = admin.call("contacts/file", id=morag["id"])["works"]

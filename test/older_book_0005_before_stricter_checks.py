@@ -1,15 +1,12 @@
 #!/usr/bin/env python3
 """Opens a book that has what's now refused, and corrects and withdraws each of its notices.
 
-The build with the types in saved/0005 wrote lax_book.tar.gz. Its notices are 12(T)/27, the same in
-full-width characters, and a lone direction mark. Every other text that can't be blank is that mark
-too, apart from the first two notices' places and subjects. One admin confirmed each work finished
-on 0001-01-01, and then ADMIN corrected the first notice. Both are called "Admin".
+The build with the types in saved/0005 wrote it. Its notices are 12(T)/27, the same in full-width
+characters, and a lone direction mark. Every other text that can't be blank is that mark too, apart
+from the first two notices' places and subjects. One admin confirmed each work finished on
+0001-01-01, and then ADMIN corrected the first notice. Both are called "Admin".
 """
-import pathlib
-import tarfile
-
-from full_book import ADMIN, serving, sign_in
+from built_server import ADMIN, serving, sign_in, unpack_older_book
 
 MARK = "\u200e"
 
@@ -22,9 +19,7 @@ def correct(client, export, id, was, **changes):
     client.call(export, id=id, change={"was": was, "now": {**was, **changes}})
 
 
-with tarfile.open(pathlib.Path(__file__).with_name("lax_book.tar.gz")) as archive:
-    archive.extractall("data")
-
+unpack_older_book(__file__)
 with serving({**ADMIN, "email": "third@example.com"}) as newcomer:
     corrector = sign_in(ADMIN)
     assert [it["name"] for it in newcomer.call("people/list")] == ["Admin", "Admin", "Admin 2"]

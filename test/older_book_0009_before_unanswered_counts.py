@@ -1,19 +1,14 @@
 #!/usr/bin/env python3
 """Opens a book that was saved before unanswered requests were counted.
 
-The build with the types in saved/0009 wrote silent_book.tar.gz. Morag has Dredging, with no date,
-and a Buoy whose date she missed. On 8 January 2027 both were asked about and then heard of. Dredging
-was asked about again that day and twice on the 9th, and Buoy once on the 9th. It showed both with
-an interval of 8 days, and a check on the 17th.
+The build with the types in saved/0009 wrote it. Morag has Dredging, with no date, and a Buoy whose
+date she missed. On 8 January 2027 both were asked about and then heard of. Dredging was asked about
+again that day and twice on the 9th, and Buoy once on the 9th. It showed both with an interval of 8
+days, and a check on the 17th.
 """
-import pathlib
-import tarfile
+from built_server import serving, unpack_older_book
 
-from full_book import serving
-
-with tarfile.open(pathlib.Path(__file__).with_name("silent_book.tar.gz")) as archive:
-    archive.extractall("data")
-
+unpack_older_book(__file__)
 with serving() as admin:
     [morag] = admin.call("contacts/list")
     file = admin.call("contacts/file", id=morag["id"])
