@@ -1,5 +1,6 @@
-// Compares the server with a plain model of NOTES.md, over generated weeks of an office's work. The
-// model uses none of the server's code. Its days are counted from March 1, on which a scene starts.
+// Compares the server with a plain model of the rules in NOTES.md and README.md, over generated
+// weeks of an office's work. The model uses none of the server's code. Its days are counted from
+// March 1, on which a scene starts.
 import calls { Edit, Seen }
 import email { Email }
 import time { Date }
